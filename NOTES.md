@@ -1,0 +1,38 @@
+# Notes
+
+## Open questions
+- **A trainee can add up their own readings.** The closing error follows from what they wrote, so the app can only keep from telling them. The reference heights are the real secret, and the surveyor sees every correction with its time and reason. Is that enough?
+- **May a leg be ordered again before the book is signed?** We say no, since the order would hint at the result.
+- **A trainee who measures a leg again has already seen the result.** We hide it until they sign again, but they may remember it.
+- **Is a leg always one instrument setup?** We say yes, so a surveyor marks every change point.
+- **Should another surveyor be able to take over a loop?** We say no, since its heights are private. If its surveyor leaves, its books can still be finished and signed, but not reviewed.
+
+## Rules that always hold
+Who may do what:
+- A **trainee** sees only their own books. They enter readings, correct them and sign.
+- A **surveyor** sees only their own loops and the books issued for them, with every crossed-out reading. They set out loops, issue books, order a leg measured again and accept a book. They can also invite and disable trainees.
+- An **admin** is a surveyor who also gives out roles. That shows them nobody else's heights or books.
+- A **visitor** sees nothing. Anyone who joins is a trainee.
+
+What can't go wrong:
+1. The closing error is exactly the sum of the current backward readings minus the sum of the current forward ones.
+2. Nothing written in a book is ever changed or removed. A correction leaves the old reading visible, crossed out.
+3. Only a book's owner enters readings in it or signs it. Only its surveyor orders a leg again or accepts it.
+4. Every entry has the time at which the server took it.
+5. A trainee isn't shown the reference heights, the comparison with them or the closing error unless their book is signed.
+6. A book can't be signed until every leg has both readings.
+7. A signed book takes no readings. An order opens just the one leg, which has to be measured again before the book is signed again.
+8. A loop, with its heights and allowances, can't change once it has a book.
+9. Nobody has two books for one loop, or a book for their own loop.
+
+## Other rules
+- A loop has 2 to 40 points with different names, and its last leg returns to the first point.
+- A reading is a whole number of millimeters from 0 to 9,999, so there are no inverted-staff readings. Heights are in meters, to the millimeter, and neighboring points can't be further apart in height than one setup can measure.
+- Legs are entered in order, both readings at once.
+- A correction needs a reason, and has to differ from the reading that it replaces. A book takes 200 corrections, and can still be finished and signed after that.
+- An error that equals its allowance is within it. A book that's outside its allowances can still be signed and accepted.
+- The surveyor sees the result as soon as every leg has readings, even before it's signed.
+- Accepting a book is final.
+- Books are issued only to trainees who aren't disabled. A book can be withdrawn only while it's blank, and a loop can be deleted only while it has no books.
+- A due date can't be in the past when it's set. It's a reminder, and a late book can still be written in and signed.
+- A surveyor who is made a trainee can't see their loops or those loops' books until they're a surveyor again.
