@@ -1,0 +1,28 @@
+// A surveyor's list of their loops.
+import ../../src/loops { ListedLoop }
+import ./layout { Shell }
+
+view LoopsScreen() at "/loops" in Shell {
+  live listed = await Server.loops.list()
+
+  <title>"Loops"</title>
+  <header>
+    <hgroup>
+      <h1>"Loops"</h1>
+      <p>"The routes that you've set out, each with its private heights."</p>
+    </hgroup>
+  </header>
+  if @listed.is_empty() {
+    <p class="empty">"Set out your first loop, and then issue a field book to each trainee."</p>
+  }
+  <ul class="covers">
+    for summary in @listed { <LoopCard summary={summary}/> }
+  </ul>
+}
+
+view LoopCard(summary: ListedLoop) {
+  <li class="card stack">
+    <h2><a href="/loops/{summary.id}">{summary.title}</a></h2>
+    <p class="muted">{summary.point_names.join(" → ")}</p>
+  </li>
+}
