@@ -1,7 +1,21 @@
 // The quantities of leveling. A form shows the message that follows each `where`.
 
+pub const min_points = 2
+pub const max_points = 40
+
+// A leveling staff is read to four digits.
+pub const max_reading = 9_999
+
+// Heights are quoted in meters, and `units` gives them in millimeters.
+pub type Meters = Decimal(3)
+
+pub type Height = Meters
+  where -1_000_000 <= it.units <= 9_000_000, "Enter a height in meters, from -1,000 to 9,000."
+
 // How many millimeters an error may be, either way, and still be good work.
 pub type Allowance = Int where 0 <= it <= 999, "Enter whole millimeters, from 0 to 999."
 
-pub const min_points = 2
-pub const max_points = 40
+// The point at which a leg ends. The last leg returns to the first point.
+pub fn end_of(leg: Int, leg_count: Int) -> Int {
+  if leg + 1 == leg_count { 0 } else { leg + 1 }
+}

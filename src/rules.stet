@@ -8,7 +8,7 @@ pub State is saved_state.Stored {
   staff_role = Role.surveyor.rank()  // The lowest rank for an export that takes `Staff`.
 
   fn rules(before: State, after: State, edit tx: saved_state.Tx) {
-    State { names, loops } = after
+    State { names, loops, heights } = after
     is_surveyor = tx.role >= Role.surveyor.rank()
 
     only_own_name = names.all_changes(before.names, (member_id, _, _) => member_id == tx.user_id)
@@ -21,5 +21,11 @@ pub State is saved_state.Stored {
         id => id == tx.user_id and is_surveyor,
       )
     tx.guard_rule("only a surveyor has loops, and only they can change them", only_own_loops)
+
+    only_own_heights = heights.all_changes(before.heights, (id, _, _) => {
+      (before.loops.get(id) else loops.get(id))?.surveyor_id == tx.user_id
+    })
+
+    tx.guard_rule("only a loop's surveyor sets its heights", only_own_heights)
   }
 }

@@ -1,13 +1,18 @@
 // What the server saves. The tables are private to this module and its parts: access.stet says who
-// may see what, and rules.stet has the rules that every change has to follow.
+// may see what, changes.stet edits them, and rules.stet has what every change has to follow.
 part access
+part changes
 part rules
 
-import server/backend { Staff }
+import calls
+import server/backend { Staff, Tx }
 import server/members
+import server/private_rows { Private }
 import server/saved_state
 import server/store
+import ../share/measures { Height }
 import ./course { Course }
+import ./plan { Plan }
 import ./roles { Role }
 
 // A form shows the message that follows each `where`.
@@ -26,6 +31,9 @@ pub type State {
   // By user id. Show these to others, and not email addresses.
   pub names: store.Table<Text, UserName> = store.Table(),
   loops: store.Table<Text, Loop, store.InMemory, LoopIndexes> = store.Table(),
+
+  // By loop id, with a height for each of its points. Each row's owner is the loop's surveyor.
+  heights: store.Table<Text, Private<List<Height>>> = store.Table(),
 }
 
 pub State is store.Tables

@@ -14,10 +14,15 @@ fn loop_of(surveyor_id: Str, title: course.Title = "Yard") -> Loop {
   }
 }
 
+fn heights_of(surveyor_id: Str, second: Height) -> Private<List<Height>> {
+  Private<List<Height>>(surveyor_id, [10.0, second])
+}
+
 // Sue and Sam are surveyors, and everyone else is a trainee. Sue has a loop.
 fn sample_state() -> State {
   var sample = State {}
   sample.loops.insert("yard", loop_of("sue"))
+  sample.heights.insert("yard", heights_of("sue", 11.0))
   sample
 }
 
@@ -43,4 +48,10 @@ test "only a surveyor has loops, and only they can change them" {
   )
   expect not is_allowed("sue", current => current.loops.put("yard", loop_of("sam")))
   expect not is_allowed("tom", current => current.loops.put("quay", loop_of("tom")))
+}
+
+test "only a loop's surveyor sets its heights" {
+  expect is_allowed("sue", current => current.heights.put("yard", heights_of("sue", 12.0)))
+  expect not is_allowed("sam", current => current.heights.put("yard", heights_of("sam", 12.0)))
+  expect not is_allowed("sam", current => current.heights.remove("yard"))
 }

@@ -1,0 +1,78 @@
+// A loop as its surveyor sets it out, with a height beside each point. It's saved in two pieces,
+// so that the course can be shown to trainees without the heights.
+import calls
+import unicode
+import ../share/measures { Allowance, end_of, Height, max_points, max_reading, min_points }
+import ./course { Course, Point, PointName, Remark, Title }
+
+pub data PlannedPoint { key id: Int, name: PointName, description: Remark, height: Height }
+
+pub data Plan {
+  title: Title,
+  instructions: Remark,
+  closing_allowance: Allowance,
+  leg_allowance: Allowance,
+  points: List<PlannedPoint>,
+}
+
+pub fn Plan.new(saved: Course, heights: [Height]) -> Plan {
+  Course { title, instructions, closing_allowance, leg_allowance, points } = saved
+  planned = List.filled_by(points.size, i => PlannedPoint {
+    id: points[i].id,
+    name: points[i].name,
+    description: points[i].description,
+    height: heights[i],
+  })
+
+  Plan { title, instructions, closing_allowance, leg_allowance, points: planned }
+}
+
+// Returns the part that trainees may see, and the heights. Fails if the loop couldn't be measured.
+pub fn Plan.split(self) -> (Course, List<Height>) {
+  claim if succeeds { result.0.points.size == result.1.size }
+
+  if not (min_points <= @points.size <= max_points) {
+    fail calls.invalid("A loop needs from {min_points} to {max_points} points.")
+  }
+
+  check_distinct(@points)
+  check_within_reach(@points)
+  shown = Course {
+    title: @title,
+    instructions: @instructions,
+    closing_allowance: @closing_allowance,
+    leg_allowance: @leg_allowance,
+    points: @points.map(it => Point { id: it.id, name: it.name, description: it.description }),
+  }
+
+  (shown, @points.map(point => point.height))
+}
+
+fn check_distinct(points: [PlannedPoint]) {
+  var ids = Set<Int>(), names = Set<Text>()
+  for i, point in points {
+    name = unicode.name_key(point.name)
+    if ids.has(point.id) or names.has(name) {
+      fail calls.invalid(
+        "That point is already listed. The loop returns to its first point by itself.",
+        field: "points[{i}].name",
+      )
+    }
+
+    ids.add(point.id)
+    names.add(name)
+  }
+}
+
+// This also catches most misplaced decimal points.
+fn check_within_reach(points: [PlannedPoint]) {
+  for leg, start in points {
+    end = end_of(leg, points.size)
+    if (points[end].height.units - start.height.units).abs() > max_reading {
+      fail calls.invalid(
+        "One setup can't reach here from {start.name}, which is 10 m or more above or below.",
+        field: "points[{end}].height",
+      )
+    }
+  }
+}

@@ -1,0 +1,31 @@
+import ./helpers { point, yard }
+
+fn with_points(points: List<PlannedPoint>) -> Plan { Plan { ..yard(), points } }
+
+fn level_points(count: Size) -> List<PlannedPoint> {
+  List.filled_by(count, i => point(i, PointName.of("P{i}") else panic("that's short"), 1.0))
+}
+
+test "a plan is put together again from its course and its heights" {
+  (shown, heights) = yard().split()
+  expect Plan(shown, heights) == yard()
+}
+
+test "a loop has from 2 to 40 points" {
+  _ = with_points(level_points(each(2, 40))).split()
+  expect with_points(level_points(each(0, 1, 41))).split() fails e
+    and e.message == "A loop needs from 2 to 40 points."
+}
+
+test "a point isn't listed twice, however it's spelled" {
+  repeated = with_points([point(1, "BM1", 1.0), point(2, "Gate", 2.0), point(3, "bm1 ", 1.0)])
+  expect repeated.split() fails e and e.field == "points[2].name"
+}
+
+test "each leg is within reach of one setup, including the one that closes the loop" {
+  _ = with_points([point(1, "A", 0.0), point(2, "B", 9.999)]).split()
+  expect with_points([point(1, "A", 0.0), point(2, "B", -10.0)]).split() fails e
+    and e.field == "points[1].height"
+  expect with_points([point(1, "A", 0.0), point(2, "B", 6.0), point(3, "C", 12.0)]).split() fails e
+    and e.field == "points[0].height"
+}
