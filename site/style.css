@@ -18,6 +18,19 @@
 .covers h2 a { color: inherit; text-decoration: none }
 .covers h2 a::after { content: ""; position: absolute; inset: 0 }
 
+/* What someone has typed, with its line breaks. */
+.prose { white-space: pre-line; overflow-wrap: anywhere; max-width: 70ch }
+
+.plan-heading { display: grid; grid-template-columns: 1fr 12rem 12rem; gap: 1rem }
+.plan-point { flex: 1; display: grid; grid-template-columns: 9rem 9rem 1fr auto; gap: .75rem; align-items: start }
+.plan-point > button { margin-top: 1.6rem }
+@media (max-width: 44rem) {
+  .plan-heading { grid-template-columns: 1fr 1fr }
+  .plan-heading > :first-child { grid-column: span 2 }
+  .plan-point { grid-template-columns: 1fr 1fr auto }
+  .plan-point > :nth-child(3) { grid-area: 2 / 1 / auto / span 3 }
+}
+
 .sign-in { width: 100%; max-width: 24rem; margin-inline: auto }
 .signed-out { visibility: hidden }
 .sign-in-again { width: 26rem; border: 0; background: none; box-shadow: none }

@@ -5,6 +5,8 @@ import site
 import ./layout { Layout }
 import ./account_screen
 import ./home_screen
+import ./loop_editor
+import ./loop_screen
 import ./loops_screen
 import ./people_screen
 import ./reset_screens

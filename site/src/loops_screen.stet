@@ -1,5 +1,7 @@
 // A surveyor's list of their loops.
+import icons { Icon }
 import ../../src/loops { ListedLoop }
+import ./figures
 import ./layout { Shell }
 
 view LoopsScreen() at "/loops" in Shell {
@@ -11,6 +13,7 @@ view LoopsScreen() at "/loops" in Shell {
       <h1>"Loops"</h1>
       <p>"The routes that you've set out, each with its private heights."</p>
     </hgroup>
+    <a class="button primary" href="/loops/new"><Icon name={icons.plus}/>"Set out a loop"</a>
   </header>
   if @listed.is_empty() {
     <p class="empty">"Set out your first loop, and then issue a field book to each trainee."</p>
@@ -23,6 +26,6 @@ view LoopsScreen() at "/loops" in Shell {
 view LoopCard(summary: ListedLoop) {
   <li class="card stack">
     <h2><a href="/loops/{summary.id}">{summary.title}</a></h2>
-    <p class="muted">{summary.point_names.join(" → ")}</p>
+    <p class="muted">{figures.route(summary.point_names)}</p>
   </li>
 }

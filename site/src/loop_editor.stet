@@ -1,0 +1,143 @@
+// The screens on which a surveyor sets out a loop, or edits one.
+import editing { Draft }
+import icons { Icon }
+import router
+import extra/sortable { Sortable }
+import ../../share/measures { max_points, min_points }
+import ../../src/loops
+import ../../src/plan { Plan, PlannedPoint }
+import ./layout { Field, Shell }
+
+view NewLoop() at "/loops/new" in Shell {
+  var draft = Draft<Plan>.blank().preset((edit new) => {
+    new.closing_allowance.set(10)
+    new.leg_allowance.set(4)
+    for id in 1..=3 { new.points.add().id.set(id) }
+  })
+
+  <title>"Set out a loop"</title>
+  <h1>"Set out a loop"</h1>
+  <form
+    edits={edit @draft}
+    key={1}
+    on.submit={
+      id = await Server.loops.add(form)
+      router.push("/loops/{id}")
+    }
+  >
+    <PlanFields plan={edit @draft} on.cancel={router.push("/loops")}/>
+  </form>
+}
+
+view EditLoop(id: Text) at "/loops/{id}/edit" in Shell {
+  live saved = await Server.loops.one(id)
+  var draft = Draft.of(@saved.plan)
+
+  <title>"Edit {@saved.plan.title}"</title>
+  <h1>"Edit {@saved.plan.title}"</h1>
+  <form
+    edits={edit @draft}
+    key={id}
+    on.submit={
+      await Server.loops.update(id, form)
+      router.push("/loops/{id}")
+    }
+  >
+    <PlanFields plan={edit @draft} on.cancel={router.push("/loops/{id}")}/>
+  </form>
+}
+
+view PlanFields(edit plan: Draft<Plan>, on.cancel) {
+  <div class="plan-heading">
+    <Field label="Title" value={edit @plan.title} required/>
+    <Field
+      label="Closing allowance (± mm)"
+      value={edit @plan.closing_allowance}
+      inputmode="numeric"
+      required
+    />
+    <Field
+      label="Leg allowance (± mm)"
+      value={edit @plan.leg_allowance}
+      inputmode="numeric"
+      required
+    />
+  </div>
+  <label>"Instructions for trainees" <textarea value={edit @plan.instructions}></textarea></label>
+  <hgroup>
+    <h2>"Marked points"</h2>
+    <p>
+      "List them in walking order, one instrument setup apart. The last leg returns to the first point by itself. Trainees don't see the heights until they sign."
+    </p>
+  </hgroup>
+  <PointList points={edit @plan.points}/>
+  <footer>
+    <button class="primary">"Save the loop"</button>
+    <button type="button" on.click={on.cancel()}>"Cancel"</button>
+  </footer>
+}
+
+view PointList(edit points: Draft<List<PlannedPoint>>) {
+  live ids = @points.map(point => point.id.value() else 0)
+
+  fn number_of(id: Int) -> Int { (@ids.find(id) else 0) + 1 }
+
+  <Sortable
+    class="plan-points"
+    items={@ids}
+    id={id => id}
+    name={id => "Point {number_of(id)}"}
+    label="Marked points"
+    by_handle_only={true}
+    on.move={@points.insert(value.to.index, @points.remove(value.from.index))}
+  >
+    view row(id) {
+      i = @ids.find(id) else return
+      <PointFields
+        point={edit @points[i]}
+        number={i + 1}
+        may_remove={@points.size > min_points}
+        on.remove={@points.retain(point => point.id.value() != id)}
+      />
+    }
+  </Sortable>
+  <div>
+    <button
+      type="button"
+      disabled={@points.size >= max_points}
+      on.click={@points.add().id.set(Random.below(1 << 50))}
+    >
+      <Icon name={icons.plus}/>"Add a point"
+    </button>
+  </div>
+}
+
+view PointFields(edit point: Draft<PlannedPoint>, number: Int, may_remove: Bool, on.remove) {
+  <div class="plan-point">
+    <Field label="Point {number}" value={edit @point.name} required autocomplete="off"/>
+
+    // The device may be a shared one, which a trainee takes into the field next.
+    <Field
+      label="Height (m)"
+      aria-label="Height of point {number} (m)"
+      value={edit @point.height}
+      required
+      autocomplete="off"
+      data-never-store=""
+    />
+    <Field
+      label="Where to find it"
+      aria-label="Where to find it (point {number})"
+      value={edit @point.description}
+    />
+    <button
+      type="button"
+      class="ghost icon"
+      aria-label="Remove point {number}"
+      disabled={not may_remove}
+      on.click={on.remove()}
+    >
+      <Icon name={icons.trash}/>
+    </button>
+  </div>
+}

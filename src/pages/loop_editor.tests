@@ -1,0 +1,69 @@
+import test_tabs { BrowserTab, css }
+import server/scenarios
+import ../helpers { surveyor, yard }
+import ../loops
+import ../main { play }
+
+with scenarios, test_tabs
+
+fn type_point(tab: BrowserTab, number: Int, name: Str, height: Str) {
+  tab.type("Point {number}", name)
+  tab.type("Height of point {number} (m)", height)
+}
+
+test "a surveyor sets out a loop, and reads back its heights and rises" {
+  play(() => {
+    tab = surveyor("sue").open_tab("/loops")
+    tab.click("Set out a loop")
+    tab.type("Title", "Yard")
+    type_point(tab, 1, "BM1", "42.315")
+    type_point(tab, 2, "Spare", "40")
+    type_point(tab, 3, "Gate", "43.5")
+    tab.click("Add a point")
+    type_point(tab, 4, "Pump", "41.69")
+    tab.click("Remove point 2")
+    tab.click("Save the loop")
+
+    expect tab.is_visible("3 legs · close within ±10 mm · each leg within ±4 mm")
+    expect tab.texts(css("#points tbody tr"))
+      == ["BM1 42.315 +1185", "Gate 43.500 −1810", "Pump 41.690 +625"]
+    tab.click("Loops")
+    expect tab.is_visible("BM1 → Gate → Pump → BM1")
+  })
+}
+
+test "a slipped decimal point is explained, and what was typed stays" {
+  play(() => {
+    sue = surveyor("sue")
+    tab = sue.open_tab("/loops/{sue.send(Server.loops.add(yard()))}/edit")
+    tab.type("Height of point 2 (m)", "435.65")
+    tab.click("Save the loop")
+    expect tab.has_text(css(".field-error"), "One setup can't reach here from BM1")
+    expect tab.value("Height of point 2 (m)") == "435.65"
+  })
+}
+
+test "a point keeps its height when it's moved" {
+  play(() => {
+    sue = surveyor("sue")
+    id = sue.send(Server.loops.add(yard()))
+    tab = sue.open_tab("/loops/{id}/edit")
+    tab.press_in("Move Point 1", "space")
+    tab.press("down")
+    tab.press("space")
+    tab.click("Save the loop")
+    points = yard().points
+    expect sue.send(Server.loops.one(id)).plan.points == [points[1], points[0], points[2]]
+  })
+}
+
+test "deleting a loop asks first" {
+  play(() => {
+    sue = surveyor("sue")
+    tab = sue.open_tab("/loops/{sue.send(Server.loops.add(yard()))}")
+    tab.click("Delete")
+    expect sue.send(Server.loops.list()).size == 1
+    tab.click("Delete the loop")
+    expect tab.address() == "/loops" and tab.count(css(".covers li")) == 0
+  })
+}
