@@ -6,6 +6,11 @@ pub const max_points = 40
 // A leveling staff is read to four digits.
 pub const max_reading = 9_999
 
+pub type Reading = Int where 0 <= it <= max_reading, "Enter whole millimeters, from 0 to 9999."
+
+// At each setup, the staff is read back to the last point, and then forward to the next.
+pub type Side = back | fore
+
 // Heights are quoted in meters, and `units` gives them in millimeters.
 pub type Meters = Decimal(3)
 
