@@ -45,6 +45,22 @@ pub data Book {
 
 // The reading that this mark writes in one place of the book, if any.
 pub fn Mark.reading(self, leg: Int, side: Side) -> Reading? {
+  // The code and the claims about it both call this, so only these would notice a mistake in it.
+  claim if self is :setup(setup) {
+    result
+      == if setup.leg != leg {
+        none
+      } else if side is :fore {
+        some(setup.fore)
+      } else {
+        some(setup.back)
+      }
+  }
+
+  claim if self is :correction(fix) {
+    result == if (fix.leg, fix.side) == (leg, side) { some(fix.reading) } else { none }
+  }
+
   match self {
     :setup(setup) if setup.leg == leg => if side is :back { setup.back } else { setup.fore }
     :correction(fix) if fix.leg == leg and fix.side == side => fix.reading

@@ -1,0 +1,68 @@
+// What is true of every book, whatever has been written in it. Nothing calls these functions.
+import ../share/measures { Side }
+import ./book { Book, Entry }
+
+spec fn adds(before: Book, entry: Entry, after: Book) -> Bool {
+  after.entries == before.entries + [entry]
+}
+
+// An entry adds its reading below those that were there, and takes none away.
+pub proof fn old_readings_stay_visible(
+  before: Book,
+  entry: Entry,
+  after: Book,
+  leg: Int,
+  side: Side,
+) {
+  require adds(before, entry, after)
+
+  spec (was, now) = (before.inks(leg, side), after.inks(leg, side))
+  claim if entry.mark.reading(leg, side) is some(reading) {
+    now.size == was.size + 1 and now[..was.size] == was and now[was.size].reading == reading
+  } else {
+    now == was
+  }
+}
+
+pub proof fn a_surveyor_writes_no_readings(entry: Entry, leg: Int, side: Side) {
+  claim if entry.mark.hand() is :surveyor { entry.mark.reading(leg, side) is none }
+}
+
+pub proof fn a_signed_book_takes_no_readings(before: Book, entry: Entry, leg: Int, side: Side) {
+  claim if before.is_signed() and before.refusal(entry.mark) is none {
+    entry.mark.reading(leg, side) is none
+  }
+}
+
+// The order stands until the next signature, and until then no other leg's readings can change.
+pub proof fn an_order_opens_one_leg(before: Book, entry: Entry, after: Book, leg: Int, side: Side) {
+  require adds(before, entry, after)
+  claim if before.stage() is :remeasuring(order) and before.refusal(entry.mark) is none {
+    (leg == order.leg or entry.mark.reading(leg, side) is none)
+      and (entry.mark is :signature(_) or after.stage() == before.stage())
+  }
+}
+
+pub proof fn an_order_is_answered_by_a_setup(before: Book, entry: Entry, after: Book, next: Entry) {
+  require adds(before, entry, after)
+  claim if entry.mark is :order(order) and after.refusal(next.mark) is none {
+    next.mark is :setup(setup) and setup.leg == order.leg
+  }
+}
+
+// So nothing that a surveyor writes can make an unsigned book count as signed.
+pub proof fn only_a_signature_signs(before: Book, entry: Entry, after: Book) {
+  require adds(before, entry, after)
+  claim if before.refusal(entry.mark) is none and not before.is_signed() {
+    after.is_signed() == (entry.mark is :signature(_))
+  }
+}
+
+// A trainee can sign a first time exactly when every leg has both of its readings.
+pub proof fn a_whole_book_can_be_signed(before: Book) {
+  claim if before.stage() is :measuring {
+    (before.refusal(:signature("")) is none) == every leg in 0..before.leg_count {
+      before.current(leg, :back) is not none and before.current(leg, :fore) is not none
+    }
+  }
+}

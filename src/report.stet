@@ -1,0 +1,97 @@
+// How well a book's readings close, and how they compare with the reference heights. Every figure
+// is in millimeters.
+import ../share/measures { end_of, Height, Side }
+import ./book { Book, Entry }
+import ./course { Course }
+
+pub data LegResult {
+  measured_rise: Int,
+  reference_rise: Int,
+  difference: Int,
+  is_within: Bool,
+  reference_height: Int,  // of the point where the leg ends
+}
+
+pub data Report {
+  back_total: Int,
+  fore_total: Int,
+  closing_error: Int,
+  closes: Bool,
+  legs: List<LegResult>,
+}
+
+// The current reading, as the rules define it: the last one that was written in that place.
+spec fn last_written(entries: [Entry], leg: Int, side: Side) -> Int {
+  newest = entries.last() else return 0
+  newest.mark.reading(leg, side) else last_written(entries[..entries.size - 1], leg, side)
+}
+
+// Call this only once every leg is measured.
+fn reading(written: Book, leg: Int, side: Side) -> Int {
+  claim result == last_written(written.entries, leg, side)
+
+  written.current(leg, side) else panic("every leg is measured")
+}
+
+fn total(written: Book, side: Side) -> Int {
+  claim result
+    == range_list(0, written.leg_count).sum(leg => last_written(written.entries, leg, side))
+
+  var sum = 0
+  for leg in 0..written.leg_count { sum += reading(written, leg, side) }
+  sum
+}
+
+pub fn closing_error(written: Book) -> Int { total(written, :back) - total(written, :fore) }
+
+pub fn Report.new(written: Book, shown: Course, heights: [Height]) -> Report {
+  require heights.size == written.leg_count
+  spec legs = range_list(0, written.leg_count)
+  claim result.closing_error
+    == legs.sum(leg => last_written(written.entries, leg, :back))
+      - legs.sum(leg => last_written(written.entries, leg, :fore))
+
+  // A loop that's too far out is never said to close, in either direction, and a good one is.
+  claim result.closes
+    == (-shown.closing_allowance <= result.closing_error <= shown.closing_allowance)
+
+  // The legs account for all of the closing error, so none of it can hide between them.
+  claim result.legs.size == written.leg_count
+  claim result.legs.sum(leg => leg.difference) == result.closing_error
+
+  error = closing_error(written)
+  var results = List<LegResult>()
+  for leg in 0..written.leg_count {
+    // The reference rises so far add up to the climb from the first point, which ends at zero.
+    invariant results.size == leg
+    invariant results.sum(done => done.difference)
+      == range_list(0, leg).sum(done => last_written(written.entries, done, :back))
+        - range_list(0, leg).sum(done => last_written(written.entries, done, :fore))
+        - (if leg < heights.size { heights[leg].units - heights[0].units } else { 0 })
+
+    results.push(compare(written, shown, heights, leg))
+  }
+
+  Report {
+    back_total: total(written, :back),
+    fore_total: total(written, :fore),
+    closing_error: error,
+    closes: error.abs() <= shown.closing_allowance,
+    legs: results,
+  }
+}
+
+fn compare(written: Book, shown: Course, heights: [Height], leg: Int) -> LegResult {
+  claim result.reference_rise == heights[(leg + 1) % heights.size].units - heights[leg].units
+  claim result.difference
+    == last_written(written.entries, leg, :back)
+      - last_written(written.entries, leg, :fore)
+      - result.reference_rise
+
+  reference_height = heights[end_of(leg, heights.size)].units
+  reference_rise = reference_height - heights[leg].units
+  measured_rise = reading(written, leg, :back) - reading(written, leg, :fore)
+  difference = measured_rise - reference_rise
+  is_within = difference.abs() <= shown.leg_allowance
+  LegResult { measured_rise, reference_rise, difference, is_within, reference_height }
+}

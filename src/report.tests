@@ -1,0 +1,35 @@
+import ./book { correction, measured, order, setup, signature }
+import ./helpers { yard }
+
+// The yard allows 6 mm for closing, and 3 mm for each leg.
+fn report_on(written: Book) -> Report {
+  (shown, heights) = yard().split()
+  Report(written, shown, heights)
+}
+
+test "a book is compared with the reference heights, leg by leg" {
+  found = report_on(measured())
+  expect (found.back_total, found.fore_total, found.closing_error) == (4356, 4358, -2)
+  expect found.legs.map(leg => leg.measured_rise) == [1252, -1880, 626]
+  expect found.legs.map(leg => leg.reference_rise) == [1250, -1875, 625]
+  expect found.legs.map(leg => leg.difference) == [2, -5, 1]
+  expect found.legs.map(leg => leg.reference_height) == [43_565, 41_690, 42_315]
+  expect found.closes and found.legs.map(leg => leg.is_within) == [true, false, true]
+}
+
+test "crossed-out readings don't count" {
+  expect closing_error(measured([correction(0, :back, 9000), correction(0, :back, 2110)])) == 8
+  expect closing_error(measured([
+    correction(1, :fore, 1),
+    signature,
+    order(1),
+    setup(1, 600, 2475),
+  ])) == 3
+}
+
+test "an error that equals its allowance is within it" {
+  expect report_on(measured([correction(0, :back, each(2096, 2108))])).closes
+  expect not report_on(measured([correction(0, :back, each(2095, 2109))])).closes
+  expect report_on(measured([correction(0, :back, each(2095, 2101))])).legs[0].is_within
+  expect not report_on(measured([correction(0, :back, each(2094, 2102))])).legs[0].is_within
+}
