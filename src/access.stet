@@ -24,3 +24,40 @@ pub fn State.own_plan(self, surveyor_id: Str, id: Str) -> Plan {
   heights = stored.read(private_rows.read_as(surveyor_id)) else panic("they're its surveyor's")
   Plan(saved.course, heights)
 }
+
+// ## Books
+// A book is for its trainee and its surveyor. To anyone else, it doesn't exist.
+
+// Returns the book, and which of its two people is asking.
+pub fn State.open_book(self, user_id: Str, rank: Int, id: Str) -> (Book, Hand) {
+  claim if succeeds {
+    @books.row(id) == result.0
+      and user_id == if result.1 is :trainee { result.0.trainee_id } else { result.0.surveyor_id }
+  }
+
+  if @books.get(id) is some(written) {
+    if written.trainee_id == user_id { return (written, :trainee) }
+    if written.surveyor_id == user_id and rank >= Role.surveyor.rank() {
+      return (written, :surveyor)
+    }
+  }
+
+  fail calls.not_found("You have no such book. It may have been withdrawn.")
+}
+
+// Gives ids, newest first.
+pub fn State.books_kept_by(self, user: User) -> List<Text> {
+  @books.all_with_key(it => it.trainee, user.id).reversed().keys()
+}
+
+// Gives ids, newest first, for one loop or for all of the surveyor's.
+pub fn State.books_issued_by(self, staff: Staff, loop_id: Text?) -> List<Text> {
+  only = loop_id else return @books.all_with_key(it => it.surveyor, staff.id).reversed().keys()
+  if @loops.get(only)?.surveyor_id != staff.id { return [] }
+  @books.all_with_key(it => it.loop_id, only).reversed().keys()
+}
+
+// Whoever may open a book may read its course.
+pub fn State.course_of(self, written: Book) -> Course {
+  @loops.get(written.loop_id)?.course else panic("a loop that has a book isn't removed")
+}

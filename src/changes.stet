@@ -14,14 +14,55 @@ pub fn State.add_loop(edit self, edit tx: Tx, planned: Plan) -> Text {
 }
 
 pub fn State.replace_loop(edit self, tx: Tx, id: Str, planned: Plan) {
-  _ = @own_loop(tx.user_id, id)
+  @check_loop_is_free(tx.user_id, id)
   (shown, heights) = planned.split()
   @loops.put(id, Loop { surveyor_id: tx.user_id, course: shown })
   @heights.put(id, Private(tx.user_id, heights))
 }
 
 pub fn State.remove_loop(edit self, tx: Tx, id: Str) {
-  _ = @own_loop(tx.user_id, id)
+  @check_loop_is_free(tx.user_id, id)
   @loops.remove(id)
   @heights.remove(id)
+}
+
+fn State.check_loop_is_free(self, surveyor_id: Str, id: Str) {
+  _ = @own_loop(surveyor_id, id)
+  if @books.count_by(it => it.loop_id, id) > 0 {
+    fail calls.invalid("This loop has books, so it can't change. Make a copy of it instead.")
+  }
+}
+
+// ## Books
+
+pub fn State.add_book(edit self, edit tx: Tx, loop_id: Str, trainee_id: Str, due: time.Date?) {
+  leg_count = @own_loop(tx.user_id, loop_id).course.points.size
+  if trainee_id == tx.user_id or not is_active_trainee(tx.members.get(trainee_id)) {
+    fail calls.invalid("Someone whom you chose is no longer a trainee.", field: "trainee_ids")
+  }
+
+  if @books.count_by(it => it.assignment, (loop_id, trainee_id)) > 0 {
+    name = @names.get(trainee_id) else "Someone"
+    fail calls.invalid("{name} already has a book for this loop.", field: "trainee_ids")
+  }
+
+  blank = Book { loop_id, trainee_id, surveyor_id: tx.user_id, leg_count, issued: tx.now, due }
+  @books.insert(tx.new_id(), blank)
+}
+
+fn is_active_trainee(found: members.Member?) -> Bool {
+  found is some(member) and member.role == Role.trainee.rank() and not member.disabled
+}
+
+pub fn State.remove_blank_book(edit self, tx: Tx, id: Str) {
+  (written, hand) = @open_book(tx.user_id, tx.role, id)
+  if hand is not :surveyor {
+    fail calls.forbidden("Only its surveyor can withdraw a book.")
+  }
+
+  if not written.entries.is_empty() {
+    fail calls.invalid("This book has been written in, so it can't be withdrawn.")
+  }
+
+  @books.remove(id)
 }

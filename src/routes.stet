@@ -3,6 +3,8 @@ import server/backend
 import server/http
 import ./account
 import ./account_mail
+import ./covers
+import ./issuing
 import ./loops
 import ./people
 import ./reset
@@ -18,6 +20,8 @@ pub fn config() -> http.Config {
 // A file's add_routes serves its queries and mutations.
 pub fn add(edit router: backend.Router) {
   account.add_routes(edit router)
+  covers.add_routes(edit router)
+  issuing.add_routes(edit router)
   loops.add_routes(edit router)
   people.add_routes(edit router)
   reset.add_routes(edit router)

@@ -8,7 +8,7 @@ pub State is saved_state.Stored {
   staff_role = Role.surveyor.rank()  // The lowest rank for an export that takes `Staff`.
 
   fn rules(before: State, after: State, edit tx: saved_state.Tx) {
-    State { names, loops, heights } = after
+    State { names, loops, heights, books } = after
     is_surveyor = tx.role >= Role.surveyor.rank()
 
     only_own_name = names.all_changes(before.names, (member_id, _, _) => member_id == tx.user_id)
@@ -27,5 +27,30 @@ pub State is saved_state.Stored {
     })
 
     tx.guard_rule("only a loop's surveyor sets its heights", only_own_heights)
+
+    loops_are_fixed = loops.all_changes(
+      before.loops,
+      (id, old_loop, _) => old_loop is none or not before.has_books(id),
+    )
+      and heights.all_changes(
+        before.heights,
+        (id, old_row, _) => old_row is none or not before.has_books(id),
+      )
+    tx.guard_rule("a loop and its heights don't change once it has a book", loops_are_fixed)
+
+    issued_fairly = books.all_changes(before.books, (_, old_book, new_book) => {
+      if old_book is not none { return true }
+      blank = new_book else return true
+      blank.entries.is_empty()
+        and blank.surveyor_id == tx.user_id
+        and blank.trainee_id != tx.user_id
+        and loops.get(blank.loop_id) is some(assigned)
+        and assigned.surveyor_id == tx.user_id
+        and assigned.course.points.size == blank.leg_count
+    })
+
+    tx.guard_rule("a loop's surveyor issues its books, blank, to other people", issued_fairly)
   }
 }
+
+fn State.has_books(self, loop_id: Str) -> Bool { @books.count_by(it => it.loop_id, loop_id) > 0 }

@@ -5,12 +5,14 @@ part changes
 part rules
 
 import calls
-import server/backend { Staff, Tx }
+import time
+import server/backend { Staff, Tx, User }
 import server/members
 import server/private_rows { Private }
 import server/saved_state
 import server/store
 import ../share/measures { Height }
+import ./book { Book, Hand }
 import ./course { Course }
 import ./plan { Plan }
 import ./roles { Role }
@@ -27,6 +29,24 @@ pub LoopIndexes is store.Indexes<Text, Loop> {
   fn add_keys(edit self, _id: Text, saved: Loop) { @surveyor.add(saved.surveyor_id) }
 }
 
+pub data BookIndexes {
+  trainee: store.Index<Text>,
+  surveyor: store.Index<Text>,
+  loop_id: store.Index<Text>,
+  assignment: store.Index<(Text, Text)>,  // by loop and trainee
+}
+
+pub BookIndexes is store.Indexes<Text, Book> {
+  fn add_keys(edit self, _id: Text, written: Book) {
+    @trainee.add(written.trainee_id)
+    @surveyor.add(written.surveyor_id)
+    @loop_id.add(written.loop_id)
+
+    // Otherwise signing one book would show a trainee the heights for their other one.
+    @assignment.add_unique((written.loop_id, written.trainee_id))
+  }
+}
+
 pub type State {
   // By user id. Show these to others, and not email addresses.
   pub names: store.Table<Text, UserName> = store.Table(),
@@ -34,6 +54,7 @@ pub type State {
 
   // By loop id, with a height for each of its points. Each row's owner is the loop's surveyor.
   heights: store.Table<Text, Private<List<Height>>> = store.Table(),
+  books: store.Table<Text, Book, store.InMemory, BookIndexes> = store.Table(),
 }
 
 pub State is store.Tables

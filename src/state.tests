@@ -1,11 +1,13 @@
 // These tests break each rule in rules.stet on purpose. The mutations never do, so nothing else
 // would notice if a rule were weakened or removed.
+import ./book { book_with, setup }
 import ./course { Point }
 
 fn loop_of(surveyor_id: Str, title: course.Title = "Yard") -> Loop {
   points: List<Point> = [
     Point { id: 1, name: "A", description: "" },
     Point { id: 2, name: "B", description: "" },
+    Point { id: 3, name: "C", description: "" },
   ]
 
   Loop {
@@ -15,7 +17,7 @@ fn loop_of(surveyor_id: Str, title: course.Title = "Yard") -> Loop {
 }
 
 fn heights_of(surveyor_id: Str, second: Height) -> Private<List<Height>> {
-  Private<List<Height>>(surveyor_id, [10.0, second])
+  Private<List<Height>>(surveyor_id, [10.0, second, 9.0])
 }
 
 // Sue and Sam are surveyors, and everyone else is a trainee. Sue has a loop.
@@ -26,9 +28,11 @@ fn sample_state() -> State {
   sample
 }
 
-fn is_allowed(user_id: Str, make_edit: fn(edit State)) -> Bool {
+// If `held` is given, it's Tom's book for that loop.
+fn is_allowed(user_id: Str, held: Book? = none, make_edit: fn(edit State)) -> Bool {
   role: Role = if user_id is "sue" | "sam" { :surveyor } else { :trainee }
-  before = sample_state()
+  var before = sample_state()
+  if held is some(written) { before.books.insert("tom's", written) }
   var after = copy before, tx = saved_state.fake_tx(user_id, Moment.epoch(), role.rank())
   make_edit(edit after)
   saved_state.run_rules(before, after, edit tx)
@@ -54,4 +58,33 @@ test "only a loop's surveyor sets its heights" {
   expect is_allowed("sue", current => current.heights.put("yard", heights_of("sue", 12.0)))
   expect not is_allowed("sam", current => current.heights.put("yard", heights_of("sam", 12.0)))
   expect not is_allowed("sam", current => current.heights.remove("yard"))
+}
+
+test "a loop and its heights don't change once it has a book" {
+  blank = book_with([])
+  expect not is_allowed("sue", blank, current => current.loops.put("yard", loop_of("sue", "Quay")))
+  expect not is_allowed("sue", blank, current => current.loops.remove("yard"))
+  expect not is_allowed(
+    "sue",
+    blank,
+    current => current.heights.put("yard", heights_of("sue", 12.0)),
+  )
+}
+
+test "a loop's surveyor issues its books, blank, to other people" {
+  blank = book_with([])
+  expect is_allowed("sue", current => current.books.put("new", blank))
+  expect not is_allowed(each("tom", "sam"), current => current.books.put("new", blank))
+  expect not is_allowed("sam", current => current.books.put("new", Book {
+    ..blank,
+    surveyor_id: "sam",
+  }))
+
+  for forged in [
+    book_with([setup(0, 1, 1)]),
+    Book { ..blank, trainee_id: "sue" },
+    Book { ..blank, leg_count: 2 },
+  ] {
+    expect not is_allowed("sue", current => current.books.put("new", forged))
+  }
 }

@@ -1,0 +1,8 @@
+// Where a book has got to, in the words that lists and badges use.
+pub table Status | label: Str        | tone: Literal {
+  blank          | "Not started"     | "plain-tone"
+  measuring      | "In the field"    | "primary"
+  remeasuring    | "Measuring again" | "warning"
+  signed         | "Awaiting review" | "hue-2"
+  accepted       | "Accepted"        | "success"
+}

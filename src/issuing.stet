@@ -1,0 +1,30 @@
+// A surveyor assigns a loop by issuing a blank book for it.
+import calls
+import time
+import server/backend { Staff, Tx }
+import ./state { State }
+
+// Issues a book to each of these trainees, or else to none of them.
+export mutation issue(
+  _: Staff,
+  edit db: State,
+  edit tx: Tx,
+  loop_id: Text,
+  trainee_ids: List<Text>,
+  due: time.Date?,
+) {
+  if trainee_ids.is_empty() {
+    fail calls.invalid("Choose at least one trainee.", field: "trainee_ids")
+  }
+
+  // The server doesn't know the surveyor's time zone, so it goes by the one that's furthest behind.
+  if due is some(day) and day < time.date(tx.now - 12h) {
+    fail calls.invalid("That date has already passed.", field: "due")
+  }
+
+  for trainee_id in trainee_ids { db.add_book(edit tx, loop_id, trainee_id, due) }
+}
+
+export mutation withdraw(_: Staff, edit db: State, edit tx: Tx, id: Text) {
+  db.remove_blank_book(tx, id)
+}
