@@ -45,6 +45,16 @@ pub fn State.open_book(self, user_id: Str, rank: Int, id: Str) -> (Book, Hand) {
   fail calls.not_found("You have no such book. It may have been withdrawn.")
 }
 
+// Returns the book, if this kind of mark is the user's to make in it.
+fn State.book_to_write_in(self, user_id: Str, rank: Int, id: Str, mark: Mark) -> Book {
+  (written, hand) = @open_book(user_id, rank, id)
+  if mark.hand() == hand { return written }
+  fail calls.forbidden(match hand {
+    :surveyor => "Only the book's owner can enter readings or sign."
+    :trainee => "Only the book's surveyor can review it."
+  })
+}
+
 // Gives ids, newest first.
 pub fn State.books_kept_by(self, user: User) -> List<Text> {
   @books.all_with_key(it => it.trainee, user.id).reversed().keys()

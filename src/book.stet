@@ -41,6 +41,11 @@ pub data Book {
   entries: List<Entry> = [],
 } where min_points <= leg_count <= max_points
 
+// Since a book only grows, its count of entries says exactly what someone has seen of it.
+pub data Edition { id: Text, entry_count: Int }
+
+pub fn Book.edition(self, id: Str) -> Edition { Edition { id, entry_count: @entries.size } }
+
 // ## Readings
 
 // The reading that this mark writes in one place of the book, if any.

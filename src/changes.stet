@@ -66,3 +66,12 @@ pub fn State.remove_blank_book(edit self, tx: Tx, id: Str) {
 
   @books.remove(id)
 }
+
+pub fn State.write(edit self, tx: Tx, seen: Seen<Edition>, mark: Mark) {
+  id = seen.value.id
+  var written = @book_to_write_in(tx.user_id, tx.role, id, mark)
+  if written.refusal(mark) is some(why) { fail calls.invalid(why) }
+  seen.check_unchanged(written.edition(id))
+  written.entries.push(Entry { at: tx.now, mark })
+  @books.put(id, written)
+}

@@ -1,8 +1,12 @@
 // What the scenes share.
+import calls { Seen }
 import server/scenarios { TestClient }
 import ../share/measures { Height }
 import ./course { PointName, Title }
+import ./book { Edition }
+import ./books
 import ./covers
+import ./entries
 import ./issuing
 import ./loops
 import ./people { invited }
@@ -34,4 +38,26 @@ pub fn issued_yard() -> Job {
   sue.send(Server.issuing.issue(loop_id, [tom_id], none))
   id = copy tom.send(Server.covers.mine())[0].id
   Job { sue, tom, tom_id, loop_id, id }
+}
+
+// The book as it is now, for the next call.
+pub fn Job.seen(self) -> Seen<Edition> { Seen.of(@tom.send(Server.books.one(@id)).edition) }
+
+// The legs are out by +2, −5 and +1 mm, so the closing error is −2 mm.
+pub fn Job.measure(self) {
+  @tom.send(Server.entries.record(@seen(), 0, 2100, 848))
+  @tom.send(Server.entries.record(@seen(), 1, 530, 2410))
+  @tom.send(Server.entries.record(@seen(), 2, 1726, 1100))
+}
+
+pub fn measured_yard() -> Job {
+  job = issued_yard()
+  job.measure()
+  job
+}
+
+pub fn signed_yard() -> Job {
+  job = measured_yard()
+  job.tom.send(Server.entries.sign(job.seen(), ""))
+  job
 }

@@ -3,7 +3,9 @@ import server/backend
 import server/http
 import ./account
 import ./account_mail
+import ./books
 import ./covers
+import ./entries
 import ./issuing
 import ./loops
 import ./people
@@ -20,7 +22,9 @@ pub fn config() -> http.Config {
 // A file's add_routes serves its queries and mutations.
 pub fn add(edit router: backend.Router) {
   account.add_routes(edit router)
+  books.add_routes(edit router)
   covers.add_routes(edit router)
+  entries.add_routes(edit router)
   issuing.add_routes(edit router)
   loops.add_routes(edit router)
   people.add_routes(edit router)

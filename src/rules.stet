@@ -50,7 +50,40 @@ pub State is saved_state.Stored {
     })
 
     tx.guard_rule("a loop's surveyor issues its books, blank, to other people", issued_fairly)
+
+    is_in_ink = books.all_changes(before.books, (_, old_book, new_book) => {
+      was = old_book else return true
+      now = new_book else return was.entries.is_empty() and was.surveyor_id == tx.user_id
+      adds_one_entry(was, now)
+    })
+
+    tx.guard_rule("nothing in a book is ever changed or removed", is_in_ink)
+
+    in_own_hand = books.all_changes(before.books, (_, old_book, new_book) => {
+      (some(was), some(entry)) = (old_book, new_book?.entries.last()) else return true
+      entry.at == tx.now
+        and tx.user_id == match entry.mark {
+          :setup(_) | :correction(_) | :signature(_) => was.trainee_id
+          :order(_) | :acceptance(_) => was.surveyor_id
+        }
+    })
+
+    tx.guard_rule("only its owner measures and signs, and only its surveyor reviews", in_own_hand)
+
+    in_turn = books.all_changes(before.books, (_, old_book, new_book) => {
+      (some(was), some(entry)) = (old_book, new_book?.entries.last()) else return true
+      was.refusal(entry.mark) is none
+    })
+
+    tx.guard_rule("a book only takes the entries that its stage allows", in_turn)
   }
 }
 
 fn State.has_books(self, loop_id: Str) -> Bool { @books.count_by(it => it.loop_id, loop_id) > 0 }
+
+// Whether `now` is `was` with one more entry at the end, and is otherwise the same.
+fn adds_one_entry(was: Book, now: Book) -> Bool {
+  now.entries.size == was.entries.size + 1
+    and now.entries[..was.entries.size] == was.entries
+    and Book { ..now, entries: was.entries } == was
+}

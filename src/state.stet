@@ -4,7 +4,7 @@ part access
 part changes
 part rules
 
-import calls
+import calls { Seen }
 import time
 import server/backend { Staff, Tx, User }
 import server/members
@@ -12,7 +12,7 @@ import server/private_rows { Private }
 import server/saved_state
 import server/store
 import ../share/measures { Height }
-import ./book { Book, Hand }
+import ./book { Book, Edition, Entry, Hand, Mark }
 import ./course { Course }
 import ./plan { Plan }
 import ./roles { Role }

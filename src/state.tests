@@ -1,6 +1,6 @@
 // These tests break each rule in rules.stet on purpose. The mutations never do, so nothing else
 // would notice if a rule were weakened or removed.
-import ./book { book_with, setup }
+import ./book { acceptance, book_with, correction, measured, order, setup, signature }
 import ./course { Point }
 
 fn loop_of(surveyor_id: Str, title: course.Title = "Yard") -> Loop {
@@ -87,4 +87,47 @@ test "a loop's surveyor issues its books, blank, to other people" {
   ] {
     expect not is_allowed("sue", current => current.books.put("new", forged))
   }
+}
+
+// Whether the rules let this user turn Tom's book from `was` into `now`.
+fn may_rewrite(user_id: Str, was: Book, now: Book) -> Bool {
+  is_allowed(user_id, was, current => current.books.put("tom's", now))
+}
+
+test "nothing in a book is ever changed or removed" {
+  begun = book_with([setup(0, 2100, 848)])
+  next = book_with([setup(0, 2100, 848), setup(1, 1, 1)])
+  expect may_rewrite("tom", begun, next)
+  expect not may_rewrite("tom", begun, book_with([setup(0, 2101, 848), setup(1, 1, 1)]))
+  expect not may_rewrite("tom", begun, book_with([]))
+  expect not may_rewrite("tom", begun, Book { ..next, surveyor_id: "sam" })
+  expect not is_allowed(each("tom", "sue"), begun, current => current.books.remove("tom's"))
+  expect is_allowed("sue", book_with([]), current => current.books.remove("tom's"))
+  expect not is_allowed("tom", book_with([]), current => current.books.remove("tom's"))
+}
+
+test "only its owner measures and signs, and only its surveyor reviews" {
+  for mark in [correction(0, :back, 1), signature] {
+    expect may_rewrite("tom", measured(), measured([mark]))
+    expect not may_rewrite(each("sue", "una"), measured(), measured([mark]))
+  }
+
+  for mark in [order(0), acceptance] {
+    expect may_rewrite("sue", measured([signature]), measured([signature, mark]))
+    expect not may_rewrite(each("tom", "sam"), measured([signature]), measured([signature, mark]))
+  }
+}
+
+test "an entry can't be given another time" {
+  var postdated = measured([signature])
+  postdated.entries[3].at = Moment.epoch() + 1h
+  expect not may_rewrite("tom", measured(), postdated)
+}
+
+test "a book only takes the entries that its stage allows" {
+  expect not may_rewrite(
+    "tom",
+    measured([signature]),
+    measured([signature, correction(0, :back, 1)]),
+  )
 }

@@ -1,0 +1,44 @@
+// One book, open at its pages.
+import server/backend { User }
+import ./book { Edition, Entry, Ink, Order }
+import ./course { Course }
+import ./covers
+import ./covers { Cover }
+import ./state { State }
+
+// Each side lists its readings oldest first, so all but the last are crossed out.
+pub data LegLine { back: List<Ink>, fore: List<Ink>, may_correct: Bool }
+
+pub data OpenBook {
+  edition: Edition,
+  cover: Cover,
+  course: Course,
+  legs: List<LegLine>,
+  entries: List<Entry>,
+  order: Order?,  // until the trainee has signed again
+  next_leg: Int?,
+  is_own: Bool,
+  may_sign: Bool,
+  may_review: Bool,
+}
+
+export query one(user: User, db: State, id: Text) -> OpenBook {
+  (written, hand) = db.open_book(user.id, user.role, id)
+  is_own = hand is :trainee
+  OpenBook {
+    edition: written.edition(id),
+    cover: covers.cover(db, user, id),
+    course: db.course_of(written),
+    legs: List.filled_by(written.leg_count, leg => LegLine {
+      back: written.inks(leg, :back),
+      fore: written.inks(leg, :fore),
+      may_correct: is_own and written.correction_refusal(leg) is none,
+    }),
+    entries: written.entries,
+    order: if written.stage() is :remeasuring(order) { order } else { none },
+    next_leg: written.next_leg(),
+    is_own,
+    may_sign: is_own and written.signature_refusal() is none,
+    may_review: not is_own and written.review_refusal() is none,
+  }
+}
