@@ -71,3 +71,26 @@ pub fn State.books_issued_by(self, staff: Staff, loop_id: Text?) -> List<Text> {
 pub fn State.course_of(self, written: Book) -> Course {
   @loops.get(written.loop_id)?.course else panic("a loop that has a book isn't removed")
 }
+
+// ## Results
+
+// Returns the closing error and the comparison with the reference heights, or none if the user may
+// not have them yet. This is a trainee's only way to either.
+pub fn State.report(self, user_id: Str, rank: Int, id: Str) -> Report? {
+  claim if succeeds and @books.row(id) is some(held) {
+    (result is not none)
+      == (held.first_unmeasured() is none and (held.trainee_id != user_id or held.is_signed()))
+  }
+
+  claim if succeeds {
+    @books.row(id) is some(held) and (held.trainee_id == user_id or held.surveyor_id == user_id)
+  }
+
+  (written, hand) = @open_book(user_id, rank, id)
+  if hand is :trainee and not written.is_signed() { return none }
+  if written.first_unmeasured() is not none { return none }
+  stored = @heights.get(written.loop_id) else panic("every loop has heights")
+  heights =
+    stored.read(private_rows.read_as(written.surveyor_id)) else panic("they're its surveyor's")
+  Report(written, @course_of(written), heights)
+}

@@ -4,6 +4,7 @@ import ./book { Edition, Entry, Ink, Order }
 import ./course { Course }
 import ./covers
 import ./covers { Cover }
+import ./report { Report }
 import ./state { State }
 
 // Each side lists its readings oldest first, so all but the last are crossed out.
@@ -17,6 +18,7 @@ pub data OpenBook {
   entries: List<Entry>,
   order: Order?,  // until the trainee has signed again
   next_leg: Int?,
+  report: Report?,
   is_own: Bool,
   may_sign: Bool,
   may_review: Bool,
@@ -37,6 +39,7 @@ export query one(user: User, db: State, id: Text) -> OpenBook {
     entries: written.entries,
     order: if written.stage() is :remeasuring(order) { order } else { none },
     next_leg: written.next_leg(),
+    report: db.report(user.id, user.role, id),
     is_own,
     may_sign: is_own and written.signature_refusal() is none,
     may_review: not is_own and written.review_refusal() is none,

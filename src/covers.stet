@@ -6,6 +6,9 @@ import ./account { name_of }
 import ./book { Book }
 import ./state { State }
 
+// The short form of a book's report.
+pub data Outcome { closing_error: Int, closes: Bool, legs_outside: Int }
+
 pub data Cover {
   key id: Text,
   loop_id: Text,
@@ -19,6 +22,7 @@ pub data Cover {
   correction_count: Int,
   due: time.Date?,
   last_written: Moment,
+  outcome: Outcome?,
 }
 
 // The books that have been issued to the user, newest first.
@@ -46,6 +50,11 @@ pub fn cover(db: State, user: User, id: Str) -> Cover {
     correction_count: written.correction_count(),
     due: written.due,
     last_written: written.entries.last()?.at else written.issued,
+    outcome: db.report(user.id, user.role, id).map(found => Outcome {
+      closing_error: found.closing_error,
+      closes: found.closes,
+      legs_outside: found.legs.count(leg => not leg.is_within),
+    }),
   }
 }
 

@@ -36,8 +36,13 @@ pub fn issued_yard() -> Job {
   (sue, (tom, tom_id)) = (surveyor("sue"), invited("tom"))
   loop_id = sue.send(Server.loops.add(yard()))
   sue.send(Server.issuing.issue(loop_id, [tom_id], none))
-  id = copy tom.send(Server.covers.mine())[0].id
-  Job { sue, tom, tom_id, loop_id, id }
+  Job.of(sue, tom)
+}
+
+// The newest book that the trainee has been issued.
+pub fn Job.of(sue: TestClient, tom: TestClient) -> Job {
+  newest = copy tom.send(Server.covers.mine())[0]
+  Job { sue, tom, tom_id: newest.trainee_id, loop_id: newest.loop_id, id: newest.id }
 }
 
 // The book as it is now, for the next call.

@@ -12,13 +12,13 @@ import server/earlier_pages
 import server/http
 import server/private_rows
 import server/saved_state
-import ./book_proofs
+import ./book_proofs  // so that `stet prove` covers it
 import ./people
 import ./routes
 import ./state { database }
 
 // Nothing else can look inside the saved reference heights.
-claim never uses private_rows.read_as except [state.State.own_plan]
+claim never uses private_rows.read_as except [state.State.own_plan, state.State.report]
 
 fn main() {
   system.private_file_modes()  // so that this machine's other users can't read what it saves

@@ -3,6 +3,7 @@
 part access
 part changes
 part rules
+part secrecy
 
 import calls { Seen }
 import time
@@ -13,8 +14,10 @@ import server/saved_state
 import server/store
 import ../share/measures { Height }
 import ./book { Book, Edition, Entry, Hand, Mark }
+import ./books
 import ./course { Course }
 import ./plan { Plan }
+import ./report { Report }
 import ./roles { Role }
 
 // A form shows the message that follows each `where`.

@@ -1,0 +1,93 @@
+import calls { Edit }
+import server/scenarios { anonymous }
+import server/two_worlds
+import ./account { signed_in }
+import ./entries
+import ./helpers { issued_yard, Job, measured_yard, signed_yard, surveyor, yard }
+import ./issuing
+import ./loops
+import ./main { play }
+import ./people { invited }
+
+with scenarios
+
+// The closing error that Tom is sent with the open book, and with its cover.
+fn shown_to_tom(job: Job) -> (Int?, Int?) {
+  (
+    job.tom.send(Server.books.one(job.id)).report?.closing_error,
+    job.tom.send(Server.covers.mine())[0].outcome?.closing_error,
+  )
+}
+
+test "a trainee gets the result only while their book is signed" {
+  play(() => {
+    job = measured_yard()
+    expect shown_to_tom(job) == (none, none)
+    job.tom.send(Server.entries.sign(job.seen(), ""))
+    expect shown_to_tom(job) == (-2, -2)
+
+    job.sue.send(Server.entries.order_again(job.seen(), 1, "Again"))
+    expect shown_to_tom(job) == (none, none)
+    job.tom.send(Server.entries.record(job.seen(), 1, 600, 2475))
+    expect shown_to_tom(job) == (none, none)
+    job.tom.send(Server.entries.sign(job.seen(), ""))
+    expect shown_to_tom(job) == (3, 3)
+  })
+}
+
+test "the surveyor gets the result once every leg is measured" {
+  play(() => {
+    job = issued_yard()
+    expect job.sue.send(Server.books.one(job.id)).report is none
+    job.measure()
+    expect job.sue.send(Server.books.one(job.id)).report?.closing_error == -2
+  })
+}
+
+test "a promotion doesn't show a trainee the heights" {
+  play(() => {
+    job = measured_yard()
+    signed_in("admin").send(Server.people.set_role(job.tom_id, :admin))
+    expect shown_to_tom(job) == (none, none)
+    expect job.tom.send(Server.loops.one(job.loop_id)) fails e and e.kind is :not_found
+  })
+}
+
+test "a demoted surveyor can't open their books, which their trainees still can" {
+  play(() => {
+    (job, admin) = (signed_yard(), signed_in("admin"))
+    sue = admin.send(Server.people.list()).first_where(it => it.name == "sue") else panic("listed")
+    admin.send(Server.people.set_role(sue.id, :trainee))
+    expect job.sue.send(Server.books.one(job.id)) fails e and e.kind is :not_found
+    expect shown_to_tom(job) == (-2, -2)
+  })
+}
+
+// This runs twice with different heights. At the end the outsiders make every call, including any
+// that's added later, and the test fails if one of their replies differs.
+test "nothing that a trainee does before signing tells them the heights, even if another has signed" {
+  set_time_limit(5m)
+  two_worlds.run(play, except: ["POST /_calls/entries/sign"], worlds => {
+    (sue, sam, (tom, tom_id), (una, una_id)) =
+      (surveyor("sue"), surveyor("sam"), invited("tom"), invited("una"))
+    loop_id = sue.send(Server.loops.add(yard()))
+    var (higher, lower) = (yard(), yard())
+    (higher.points[1].height, lower.points[1].height) = (43.567, 43.001)
+    _ = worlds.secretly_either(
+      owner: sue,
+      outsiders: [tom, sam, anonymous()],
+      () => sue.post_call(Server.loops.update(loop_id, Edit.of(yard(), higher))),
+      () => sue.post_call(Server.loops.update(loop_id, Edit.of(yard(), lower))),
+    )
+
+    // A right guess at the heights is refused just as a wrong one is.
+    expect sam.send(Server.loops.update(loop_id, Edit.of(higher, yard()))) fails _
+
+    sue.send(Server.issuing.issue(loop_id, [tom_id, una_id], none))
+    (toms, unas) = (Job.of(sue, tom), Job.of(sue, una))
+    toms.measure()
+    tom.send(Server.entries.correct(toms.seen(), 0, :back, 2101, "Misread"))
+    unas.measure()
+    una.send(Server.entries.sign(unas.seen(), ""))
+  })
+}
