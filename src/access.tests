@@ -1,9 +1,14 @@
 import server/access_test { Customer }
-import server/scenarios { anonymous }
+import server/scenarios { anonymous, TestClient }
 import server/two_worlds
 import ./account { joined, signed_in }
+import ./course { Title }
+import ./entries
+import ./helpers { Job, yard }
+import ./issuing
+import ./loops
 import ./main { play }
-import ./people { invited }
+import ./people { id_of, invited }
 
 // This fails if a user can see or change what's another's, or use what's only for staff. It finds
 // each export by itself.
@@ -16,18 +21,22 @@ test "each route keeps users apart" with scenarios {
 }
 
 // The test above lets a `:shared` route send anything. This one plays a scene twice, changing only
-// a secret, and fails if any route then sends an outsider something different. Copy it for each
-// thing that your app hides, such as a private title or a bid.
-test "only staff can tell what a member's email address is" with scenarios {
+// a secret, and fails if any route then sends an outsider something different. books.tests does
+// the same for the reference heights.
+test "only surveyors can tell what someone's email address is" with scenarios {
   set_time_limit(5m)
   two_worlds.run(play, worlds => {
-    (admin, (bo, _)) = (signed_in("admin"), invited("bo"))
+    (admin, (bo, bo_id)) = (signed_in("admin"), invited("bo"))
     _ = worlds.secretly_either(
       owner: admin,
       outsiders: [bo, anonymous()],
       () => admin.post_call(Server.people.invite("Ann", "ann@example.com", :trainee)),
       () => admin.post_call(Server.people.invite("Ann", "amy@example.com", :trainee)),
     )
+
+    for outsider in [bo, anonymous()] {
+      expect outsider.send(Server.issuing.issue("any", [bo_id], none)) fails _
+    }
   })
 }
 
@@ -42,16 +51,37 @@ const only_for_admins = """
 fn set_up_users(name: Str) -> Customer {
   (user, signed_out, admin) = (joined(name), joined("old-{name}"), signed_in("admin"))
   expect signed_out.post("/_calls/sign_out", "").status() == 204
-  ((clerk, _), (leaver, leaver_id)) =
-    (invited("clerk-{name}", :surveyor), invited("left-{name}", :surveyor))
+  ((surveyor, _), (leaver, leaver_id)) =
+    (invited("surveyor-{name}", :surveyor), invited("left-{name}"))
+  issue_books(name, surveyor, user, leaver_id)
+  admin.send(Server.people.set_role(leaver_id, :surveyor))
+
+  // This invitation is left for the test to withdraw.
+  admin.send(Server.people.invite("Newcomer", "new-{name}@example.com", :trainee))
   Customer {
     people: [user],
-    staff: [copy admin, copy clerk],  // They may see every user's data.
+    staff: [copy admin, copy surveyor],  // They may use the routes below.
     staff_only: [
       "/_calls/people/*", "/_calls/loops/*", "/_calls/issuing/*", "/_calls/covers/issued",
       "/_calls/entries/order_again", "/_calls/entries/accept",
     ],
-    refused: [(signed_out, "/_calls/account/my_name"), (clerk, only_for_admins)],
+    refused: [(signed_out, "/_calls/account/my_name"), (surveyor, only_for_admins)],
     leavers: [(leaver, admin.new_call(Server.people.set_disabled(leaver_id, true)))],
+  }
+}
+
+// Gives the trainee a book at each stage, so that every kind of entry has somewhere to go.
+fn issue_books(name: Str, surveyor: TestClient, trainee: TestClient, classmate_id: Text) {
+  for stage in ["blank", "measured", "signed"] {
+    plan = yard(Title.of("{name}'s {stage} loop") else panic("that's short enough"))
+    loop_id = surveyor.send(Server.loops.add(plan))
+    surveyor.send(Server.issuing.issue(loop_id, [id_of(surveyor, name), classmate_id], none))
+    job = Job.of(surveyor, trainee)
+    if stage == "blank" { continue }
+    job.measure()
+    trainee.send(Server.entries.correct(job.seen(), 0, :back, 2101, "Misread"))
+    if stage == "signed" {
+      trainee.send(Server.entries.sign(job.seen(), "Signed by {name}"))
+    }
   }
 }

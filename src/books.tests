@@ -7,7 +7,7 @@ import ./helpers { issued_yard, Job, measured_yard, signed_yard, surveyor, yard 
 import ./issuing
 import ./loops
 import ./main { play }
-import ./people { invited }
+import ./people { id_of, invited }
 
 with scenarios
 
@@ -56,8 +56,7 @@ test "a promotion doesn't show a trainee the heights" {
 test "a demoted surveyor can't open their books, which their trainees still can" {
   play(() => {
     (job, admin) = (signed_yard(), signed_in("admin"))
-    sue = admin.send(Server.people.list()).first_where(it => it.name == "sue") else panic("listed")
-    admin.send(Server.people.set_role(sue.id, :trainee))
+    admin.send(Server.people.set_role(id_of(admin, "sue"), :trainee))
     expect job.sue.send(Server.books.one(job.id)) fails e and e.kind is :not_found
     expect shown_to_tom(job) == (-2, -2)
   })

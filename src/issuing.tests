@@ -5,7 +5,7 @@ import ./account { signed_in }
 import ./helpers { issued_yard, surveyor, yard }
 import ./loops { OwnLoop }
 import ./main { play }
-import ./people { invited }
+import ./people { id_of, invited }
 import ./covers
 
 with scenarios
@@ -71,6 +71,17 @@ test "only the loop's surveyor issues or withdraws its books" {
         and e.kind == kind
       expect other.send(Server.issuing.withdraw(job.id)) fails e and e.kind == kind
     }
+  })
+}
+
+test "a surveyor who has been demoted or disabled can't issue books" {
+  play(() => {
+    (job, admin, (_, una_id)) = (issued_yard(), signed_in("admin"), invited("una"))
+    issuing = Server.issuing.issue(job.loop_id, [una_id], none)
+    admin.send(Server.people.set_role(id_of(admin, "sue"), :trainee))
+    expect job.sue.send(issuing) fails e and e.kind is :forbidden
+    admin.send(Server.people.set_disabled(id_of(admin, "sue"), true))
+    expect job.sue.send(issuing) fails e and e.kind is :signed_out
   })
 }
 

@@ -7,83 +7,114 @@ pub State is saved_state.Stored {
   keeps_jobs = true
   staff_role = Role.surveyor.rank()  // The lowest rank for an export that takes `Staff`.
 
+  // It's proved that no mutation breaks a rule that says `keeps_rule`.
   fn rules(before: State, after: State, edit tx: saved_state.Tx) {
-    State { names, loops, heights, books } = after
+    State { names, loops: _, heights: _, books } = after
     is_surveyor = tx.role >= Role.surveyor.rank()
 
     only_own_name = names.all_changes(before.names, (member_id, _, _) => member_id == tx.user_id)
     tx.guard_rule("only a surveyor can set someone else's name", only_own_name or is_surveyor)
 
-    only_own_loops = loops.all_old_rows(before.loops, row => row.surveyor_id == tx.user_id)
-      and loops.all_new_values(
-        before.loops,
-        row => row.surveyor_id,
-        id => id == tx.user_id and is_surveyor,
-      )
-    tx.guard_rule("only a surveyor has loops, and only they can change them", only_own_loops)
-
-    only_own_heights = heights.all_changes(before.heights, (id, _, _) => {
-      (before.loops.get(id) else loops.get(id))?.surveyor_id == tx.user_id
-    })
-
-    tx.guard_rule("only a loop's surveyor sets its heights", only_own_heights)
-
-    loops_are_fixed = loops.all_changes(
-      before.loops,
-      (id, old_loop, _) => old_loop is none or not before.has_books(id),
+    kept_own_loops = tx.keeps_rule(
+      "only a surveyor has loops, and only they can change them or their heights",
+      changes_own_loops(before, after, tx.user_id, is_surveyor),
     )
-      and heights.all_changes(
-        before.heights,
-        (id, old_row, _) => old_row is none or not before.has_books(id),
-      )
-    tx.guard_rule("a loop and its heights don't change once it has a book", loops_are_fixed)
+    proved require kept_own_loops
 
-    issued_fairly = books.all_changes(before.books, (_, old_book, new_book) => {
-      if old_book is not none { return true }
-      blank = new_book else return true
-      blank.entries.is_empty()
-        and blank.surveyor_id == tx.user_id
-        and blank.trainee_id != tx.user_id
-        and loops.get(blank.loop_id) is some(assigned)
-        and assigned.surveyor_id == tx.user_id
-        and assigned.course.points.size == blank.leg_count
-    })
+    kept_loops_fixed = tx.keeps_rule(
+      "a loop and its heights don't change once it has a book",
+      leaves_assigned_loops(before, after),
+    )
+    proved require kept_loops_fixed
 
-    tx.guard_rule("a loop's surveyor issues its books, blank, to other people", issued_fairly)
+    kept_fair_issues = tx.keeps_rule(
+      "a loop's surveyor issues its books, blank, to other people",
+      books.all_changes(before.books, (_, was, now) => is_fair_issue(was, now, after, tx.user_id)),
+    )
+    proved require kept_fair_issues
 
-    is_in_ink = books.all_changes(before.books, (_, old_book, new_book) => {
-      was = old_book else return true
-      now = new_book else return was.entries.is_empty() and was.surveyor_id == tx.user_id
-      adds_one_entry(was, now)
-    })
+    kept_in_ink = tx.keeps_rule(
+      "nothing in a book is ever changed or removed",
+      books.all_changes(before.books, (_, was, now) => is_in_ink(was, now, tx.user_id)),
+    )
+    proved require kept_in_ink
 
-    tx.guard_rule("nothing in a book is ever changed or removed", is_in_ink)
+    kept_own_hands = tx.keeps_rule(
+      "only its owner measures and signs, only its surveyor reviews, and neither picks the time",
+      books.all_changes(before.books, (_, was, now) => is_own_hand(was, now, tx.user_id, tx.now)),
+    )
+    proved require kept_own_hands
 
-    in_own_hand = books.all_changes(before.books, (_, old_book, new_book) => {
-      (some(was), some(entry)) = (old_book, new_book?.entries.last()) else return true
-      entry.at == tx.now
-        and tx.user_id == match entry.mark {
-          :setup(_) | :correction(_) | :signature(_) => was.trainee_id
-          :order(_) | :acceptance(_) => was.surveyor_id
-        }
-    })
-
-    tx.guard_rule("only its owner measures and signs, and only its surveyor reviews", in_own_hand)
-
-    in_turn = books.all_changes(before.books, (_, old_book, new_book) => {
-      (some(was), some(entry)) = (old_book, new_book?.entries.last()) else return true
-      was.refusal(entry.mark) is none
-    })
-
-    tx.guard_rule("a book only takes the entries that its stage allows", in_turn)
+    kept_in_turn = tx.keeps_rule(
+      "a book only takes the entries that its stage allows",
+      books.all_changes(before.books, (_, was, now) => is_in_turn(was, now)),
+    )
+    proved require kept_in_turn
   }
+}
+
+// ## Loops
+
+fn changes_own_loops(before: State, after: State, user_id: Str, is_surveyor: Bool) -> Bool {
+  edits_own = after.loops.all_old_rows(before.loops, row => row.surveyor_id == user_id)
+  adds_own = after.loops.all_new_values(
+    before.loops,
+    row => row.surveyor_id,
+    id => id == user_id and is_surveyor,
+  )
+  sets_own_heights = after.heights.all_changes(before.heights, (id, _, _) => {
+    (before.loops.get(id) else after.loops.get(id))?.surveyor_id == user_id
+  })
+
+  edits_own and adds_own and sets_own_heights
+}
+
+fn leaves_assigned_loops(before: State, after: State) -> Bool {
+  after.loops.all_changes(before.loops, (id, was, _) => was is none or not before.has_books(id))
+    and after.heights.all_changes(
+      before.heights,
+      (id, was, _) => was is none or not before.has_books(id),
+    )
 }
 
 fn State.has_books(self, loop_id: Str) -> Bool { @books.count_by(it => it.loop_id, loop_id) > 0 }
 
-// Whether `now` is `was` with one more entry at the end, and is otherwise the same.
-fn adds_one_entry(was: Book, now: Book) -> Bool {
-  now.entries.size == was.entries.size + 1
-    and now.entries[..was.entries.size] == was.entries
-    and Book { ..now, entries: was.entries } == was
+// ## Books
+// Each of these judges one book that has changed. `was` is none if it has just been issued, and
+// `now` is none if it has just been removed.
+
+fn is_fair_issue(was: Book?, now: Book?, after: State, user_id: Str) -> Bool {
+  (none, some(issued)) = (was, now) else return true
+  issued.entries.is_empty()
+    and issued.surveyor_id == user_id
+    and issued.trainee_id != user_id
+    and after.loops.get(issued.loop_id) is some(assigned)
+    and assigned.surveyor_id == user_id
+    and assigned.course.points.size == issued.leg_count
+}
+
+// A book may gain one entry at its end, or be withdrawn while it's blank.
+fn is_in_ink(was: Book?, now: Book?, user_id: Str) -> Bool {
+  earlier = was else return true
+  later = now else return earlier.entries.is_empty() and earlier.surveyor_id == user_id
+  later.entries.size == earlier.entries.size + 1
+    and later.entries[..earlier.entries.size] == earlier.entries
+    and Book { ..later, entries: earlier.entries } == earlier
+}
+
+// This doesn't ask `Mark.hand`, as the mutations do, so that a mistake there would be caught.
+fn is_own_hand(was: Book?, now: Book?, user_id: Str, time_saved: Moment) -> Bool {
+  (some(earlier), some(entry)) = (was, now?.entries.last()) else return true
+  writer_id = match entry.mark {
+    :setup(_) | :correction(_) | :signature(_) => earlier.trainee_id
+    :order(_) | :acceptance(_) => earlier.surveyor_id
+  }
+
+  user_id == writer_id and entry.at == time_saved
+}
+
+// book_proofs.stet says what follows from this.
+fn is_in_turn(was: Book?, now: Book?) -> Bool {
+  (some(earlier), some(entry)) = (was, now?.entries.last()) else return true
+  earlier.refusal(entry.mark) is none
 }
