@@ -1,6 +1,6 @@
 // Where a book has got to, in the words that lists and badges use.
 pub table Status | label: Str        | tone: Literal {
-  blank          | "Not started"     | "plain-tone"
+  blank          | "Not started"     | ""
   measuring      | "In the field"    | "primary"
   remeasuring    | "Measuring again" | "warning"
   signed         | "Awaiting review" | "hue-2"

@@ -5,6 +5,7 @@
 
 :root {
   --radius: 6px;
+  --spine: #e07b1a;
   --font-heading: "Iowan Old Style", "Palatino Linotype", Palatino, Charter, Georgia, serif;
 }
 
@@ -17,6 +18,12 @@
 .covers > li:hover { border-color: var(--primary) }
 .covers h2 a { color: inherit; text-decoration: none }
 .covers h2 a::after { content: ""; position: absolute; inset: 0 }
+
+/* A field book has an orange spine, so that it can be found in long grass. */
+.book-cover { border-inline-start: .75rem solid var(--spine); justify-content: space-between }
+.book-cover progress { width: 100% }
+.closure { font-variant-numeric: tabular-nums; font-weight: 600 }
+.status-cell { display: inline-flex; gap: .5rem; align-items: center }
 
 /* What someone has typed, with its line breaks. */
 .prose { white-space: pre-line; overflow-wrap: anywhere; max-width: 70ch }

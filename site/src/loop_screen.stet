@@ -6,14 +6,19 @@ import router
 import extra/data_table
 import widgets/dialog
 import ../../share/measures { end_of }
+import ../../src/covers
 import ../../src/loops { OwnLoop }
 import ../../src/plan { Plan }
+import ./book_table { BookTable }
 import ./figures
+import ./issue_dialog { IssueDialog }
 import ./layout { Shell }
 
 view LoopScreen(id: Text) at "/loops/{id}" in Shell {
   live saved = await Server.loops.one(id)
+  live issued = await Server.covers.issued(id)
   live shown = @saved.plan
+  var is_issuing = false
 
   <title>{@shown.title}</title>
   <header>
@@ -21,35 +26,51 @@ view LoopScreen(id: Text) at "/loops/{id}" in Shell {
       <h1>{@shown.title}</h1>
       <p>{figures.terms(@shown.points.size, @shown.closing_allowance, @shown.leg_allowance)}</p>
     </hgroup>
-    <LoopButtons saved={@saved}/>
+    <div class="row">
+      if @issued.is_empty() { <EditButtons saved={@saved}/> }
+      <button class="primary" on.click={@is_issuing = true}>
+        <Icon name={icons.book_plus}/>"Issue books"
+      </button>
+    </div>
   </header>
+  if @is_issuing {
+    <IssueDialog
+      loop_id={id}
+      holder_ids={@issued.map(it => it.trainee_id)}
+      on.close={@is_issuing = false}
+    />
+  }
   if not @shown.instructions.is_blank() { <p class="prose">{@shown.instructions}</p> }
+  if not @issued.is_empty() {
+    <section>
+      <h2>"Field books"</h2>
+      <BookTable covers={@issued} shows_loop={false}/>
+    </section>
+  }
   <section>
     <h2>"Points and private heights"</h2>
     <PointTable shown={@shown}/>
   </section>
 }
 
-view LoopButtons(saved: OwnLoop) {
+view EditButtons(saved: OwnLoop) {
   live decision = calls.deciding_on(saved)
 
-  <div class="row">
-    <a class="button" href="/loops/{saved.id}/edit"><Icon name={icons.pencil}/>"Edit"</a>
-    <button
-      on.click={
-        if await dialog.confirm(
-          "Delete {saved.plan.title}?",
-          accept: "Delete the loop",
-          is_destructive: true,
-        ) {
-          await Server.loops.delete(@decision.seen)
-          router.push("/loops")
-        }
+  <a class="button" href="/loops/{saved.id}/edit"><Icon name={icons.pencil}/>"Edit"</a>
+  <button
+    on.click={
+      if await dialog.confirm(
+        "Delete {saved.plan.title}?",
+        accept: "Delete the loop",
+        is_destructive: true,
+      ) {
+        await Server.loops.delete(@decision.seen)
+        router.push("/loops")
       }
-    >
-      <Icon name={icons.trash}/>"Delete"
-    </button>
-  </div>
+    }
+  >
+    <Icon name={icons.trash}/>"Delete"
+  </button>
 }
 
 data PointRow { name: Text, description: Text, height: Text, rise: Text }

@@ -1,0 +1,56 @@
+// The dialog in which a surveyor assigns a loop to trainees.
+import text_search
+import widgets/combobox { MultiSelect, Option }
+import widgets/dialog { Dialog }
+import widgets/toasts
+import ../../src/issuing
+import ../../src/people
+import ./layout { Field }
+
+// `holder_ids` are the trainees who already have a book for this loop.
+pub view IssueDialog(loop_id: Text, holder_ids: List<Text>, on.close) {
+  live everyone = Server.people.list()
+  live available = (@everyone else [])
+    .filter(it => it.role is :trainee and not it.is_disabled and not holder_ids.has(it.id))
+    .map(it => Option { value: it.id, label: "{it.name} ({it.email})" })
+  var chosen: List<Option> = []
+  var search = ""
+
+  <Dialog aria-label="Issue books" on.close={on.close()}>
+    <h2>"Issue books"</h2>
+    // allow(unchecked-edit): This only adds books, and shows nothing that it replaces.
+    <form
+      on.submit={
+        await Server.issuing.issue(loop_id, form)
+        toasts.show("Issued {@chosen.size.with_noun("book", "books")}.", kind: :success)
+        on.close()
+      }
+    >
+      <fieldset class="stack" name="trainee_ids">
+        <label for="trainees">"Trainees"</label>
+        <MultiSelect
+          id="trainees"
+          name="trainee_ids"
+          chosen={@chosen}
+          options={@available.filter(option => text_search.contains(option.label, @search))}
+          no_options="No trainee is left to choose. You can invite more under People."
+          on.search={@search = value}
+          on.change={@chosen = value}
+        />
+        if @chosen.size < @available.size {
+          <div>
+            <button type="button" class="link" on.click={@chosen = @available}>
+              "Choose all who have no book ({@available.size})"
+            </button>
+          </div>
+        }
+      </fieldset>
+      <Field label="Due (optional)" name="due" type="date"/>
+      <p class="muted">"Once a loop has a book, its points and heights can't be edited."</p>
+      <footer>
+        <button type="button" on.click={on.close()}>"Cancel"</button>
+        <button class="primary">"Issue"</button>
+      </footer>
+    </form>
+  </Dialog>
+}

@@ -1,0 +1,88 @@
+import test_tabs { css }
+import time
+import server/scenarios { becomes_true, wait }
+import ../account { joined, signed_in }
+import ../covers
+import ../entries
+import ../helpers { issued_yard, Job, signed_yard, surveyor, yard }
+import ../issuing
+import ../loops
+import ../main { play }
+import ../people { invited }
+
+with scenarios, test_tabs
+
+test "a surveyor issues a book, and it appears on the trainee's open screen" {
+  play(() => {
+    (sue, shelf) = (surveyor("sue"), joined("tom").open_tab("/"))
+    _ = joined("una")
+    expect shelf.has_text(css(".empty"), "You have no books yet.")
+    tab = sue.open_tab("/loops/{sue.send(Server.loops.add(yard()))}")
+    tab.click("Issue books")
+    tab.click("Issue")
+    expect tab.is_visible("Choose at least one trainee.")
+    tab.type("Trainees", "to")
+    tab.click("tom (tom@example.com)")
+    tab.type("Due (optional)", "2027-03-02")
+    tab.click("Issue")
+
+    expect tab.texts(css("#books .row-link")) == ["tom"]
+    expect not tab.is_visible("Edit") and not tab.is_visible("Delete")
+    expect becomes_true(15s, () => shelf.is_visible("0 of 3 legs"))
+    expect shelf.is_visible("Due Mar 2")
+
+    tab.click("Issue books")
+    tab.click("Choose all who have no book (1)")
+    tab.click("Issue")
+    expect tab.texts(css("#books .row-link")) == ["una", "tom"]
+  })
+}
+
+test "a late book is marked overdue, and can still be signed" {
+  play(() => {
+    (sue, (tom, tom_id)) = (surveyor("sue"), invited("tom"))
+    due = time.Date.parse("2027-03-01")
+    sue.send(Server.issuing.issue(sue.send(Server.loops.add(yard())), [tom_id], due))
+    expect tom.open_tab("/").is_visible("Due Mar 1")
+    wait(24h)
+    expect tom.open_tab("/").is_visible("Overdue since Mar 1")
+
+    job = Job.of(sue, tom)
+    job.measure()
+    expect tom.open_tab("/").is_visible("Ready to sign")
+    tom.send(Server.entries.sign(job.seen(), ""))
+    tab = tom.open_tab("/")
+    expect tab.is_visible("−2 mm") and tab.is_visible("Due Mar 1")
+  })
+}
+
+// Issues the same loop to one more trainee.
+fn classmate(first: Job, name: Str) -> Job {
+  (trainee, id) = invited(name)
+  first.sue.send(Server.issuing.issue(first.loop_id, [id], none))
+  Job.of(first.sue, trainee)
+}
+
+test "the surveyor's desk counts and lists each book as it stands" {
+  play(() => {
+    toms = signed_yard()
+    (unas, vics) = (classmate(toms, "una"), classmate(toms, "vic"))
+    _ = classmate(toms, "wes")
+    wait(2m)
+    vics.tom.send(Server.entries.record(vics.seen(), 0, 2100, 848))
+    wait(2m)
+    unas.measure()
+    unas.tom.send(Server.entries.correct(unas.seen(), 2, :back, 1737, "Misread"))
+    wait(2m)
+
+    tab = toms.sue.open_tab("/")
+    expect tab.texts(css(".stats dd")) == ["1", "2", "1", "0"]
+    expect tab.texts(css("#books tbody tr")) == [
+      "una Yard In the field 3 of 3 1 +9 mm, too far out 2 2 minutes ago",
+      "vic Yard In the field 1 of 3 0 4 minutes ago",
+      "wes Yard Not started 0 of 3 0 6 minutes ago",
+      "tom Yard Awaiting review 3 of 3 0 −2 mm 1 6 minutes ago",
+    ]
+    expect signed_in("admin").open_tab("/").has_text(css(".empty"), "You haven't issued any books.")
+  })
+}
