@@ -5,7 +5,11 @@
 
 :root {
   --radius: 6px;
+  --font-figures: ui-monospace, "SF Mono", Menlo, Consolas, "Liberation Mono", monospace;
   --spine: #e07b1a;
+  --paper: light-dark(#fffcf2, #21201c);
+  --ruling: light-dark(#c9dcec, #323e4b);
+  --margin-line: light-dark(#ecb9b2, #59352f);
   --font-heading: "Iowan Old Style", "Palatino Linotype", Palatino, Charter, Georgia, serif;
 }
 
@@ -37,6 +41,38 @@
   .plan-point { grid-template-columns: 1fr 1fr auto }
   .plan-point > :nth-child(3) { grid-area: 2 / 1 / auto / span 3 }
 }
+
+/* An open book has its pages, and a margin beside them. */
+.book { display: grid; grid-template-columns: minmax(0, 1fr) 21rem; gap: 2rem 2.5rem; align-items: start }
+.pages, .book > aside { display: grid; grid-template-columns: minmax(0, 1fr); gap: 2rem }
+.book section { display: grid; grid-template-columns: minmax(0, 1fr); gap: .75rem }
+@media (max-width: 60rem) { .book { grid-template-columns: minmax(0, 1fr) } }
+@media print { .screen-only, .task { display: none } }
+
+.points { display: grid; grid-template-columns: auto 1fr; gap: .25rem .75rem; overflow-wrap: anywhere }
+.points dt { font-weight: 600; color: var(--foreground); white-space: nowrap }
+.points dd { margin: 0; color: var(--muted-foreground) }
+
+/* The card for whatever someone has to do next. */
+.task { border-top: 4px solid var(--spine) }
+.task footer { justify-content: space-between; align-items: center }
+.sights { display: grid; grid-template-columns: 1fr 1fr; gap: 1rem; overflow-wrap: anywhere }
+.reading-field { font: 600 1.75rem var(--font-figures); height: 3.25rem; color: var(--primary-text) }
+
+/* The readings are on paper that's ruled in blue, with red columns. */
+.ink { font: 600 1.15rem var(--font-figures); color: var(--primary-text) }
+del.ink { color: var(--muted-foreground); font-weight: 400; text-decoration: line-through 2px var(--destructive) }
+#ledger { --row-background: var(--paper) }
+#ledger td { border-color: var(--ruling); vertical-align: bottom; padding-block: .5rem }
+#ledger td + td { border-inline-start: 1px solid var(--margin-line); width: 34% }
+#ledger tr:has(.next) { --row-background: var(--selected) }
+.leg { display: flex; gap: .6rem; align-items: baseline; padding-block: .2rem }
+.leg b { min-width: 1.2em; color: var(--muted-foreground); font-weight: 400 }
+.readings { display: grid; justify-items: end; gap: .15rem }
+.crossed, .current { display: flex; flex-wrap: wrap; gap: 0 .6rem; justify-content: end; align-items: center }
+.crossed small { color: var(--destructive); font-style: italic; overflow-wrap: anywhere }
+button.current { width: 100%; min-height: 1.75rem; color: var(--muted-foreground) }
+button.current:hover { color: var(--primary-text) }
 
 .sign-in { width: 100%; max-width: 24rem; margin-inline: auto }
 .signed-out { visibility: hidden }

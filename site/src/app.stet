@@ -4,6 +4,7 @@ import calls { CallError }
 import site
 import ./layout { Layout }
 import ./account_screen
+import ./book/screen
 import ./home_screen
 import ./loop_editor
 import ./loop_screen

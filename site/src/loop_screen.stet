@@ -13,6 +13,7 @@ import ./book_table { BookTable }
 import ./figures
 import ./issue_dialog { IssueDialog }
 import ./layout { Shell }
+import ./tables
 
 view LoopScreen(id: Text) at "/loops/{id}" in Shell {
   live saved = await Server.loops.one(id)
@@ -94,9 +95,7 @@ view PointTable(shown: Plan) {
     data_table.column("height", "Height (m)", sortable: false, numeric: true),
     data_table.column("rise", "Rise to the next (mm)", sortable: false, numeric: true),
   ]
-  live table = data_table.table(point_rows(shown), row => row.name, @columns, in_order)
+  live table = data_table.table(point_rows(shown), row => row.name, @columns, tables.whole_loop)
 
   <data_table.Table id="points" table={@table} label="Points"/>
 }
-
-const in_order = data_table.Query { page_size: 50 }

@@ -1,0 +1,87 @@
+// One field book, for its trainee or its surveyor.
+import icons { Icon }
+import router
+import widgets/dialog
+import ../../../src/books { OpenBook }
+import ../../../src/issuing
+import ../badges { DueDate, StatusBadge }
+import ../figures
+import ../layout { Shell }
+import ./ledger { Ledger }
+import ./setup_form { SetupForm }
+
+view BookScreen(id: Text) at "/books/{id}" in Shell {
+  live book = await Server.books.one(id)
+
+  <title>"{@book.course.title}, by {@book.cover.trainee}"</title>
+  <Heading book={@book}/>
+  <div class="book">
+    <div class="pages">
+      <NextStep book={@book}/>
+      <Ledger book={@book}/>
+    </div>
+    <aside><Brief book={@book}/></aside>
+  </div>
+}
+
+view Heading(book: OpenBook) {
+  live cover = book.cover
+
+  <header>
+    <hgroup>
+      <h1>{@cover.title}</h1>
+      <p class="row">
+        <StatusBadge status={@cover.status}/>
+        <span>"Kept by {@cover.trainee} for {@cover.surveyor}"</span>
+        <DueDate cover={@cover}/>
+      </p>
+    </hgroup>
+    <div class="row screen-only">
+      if not book.is_own {
+        <a class="button ghost" href="/loops/{@cover.loop_id}">
+          <Icon name={icons.waypoints}/>"The loop"
+        </a>
+        if @cover.status is :blank { <WithdrawButton book={book}/> }
+      }
+      <button class="ghost" on.click={Window.print()}><Icon name={icons.printer}/>"Print"</button>
+    </div>
+  </header>
+}
+
+view WithdrawButton(book: OpenBook) {
+  <button
+    class="ghost"
+    on.click={
+      question = "Withdraw {book.cover.trainee}'s blank book?"
+      if await dialog.confirm(question, accept: "Withdraw the book", is_destructive: true) {
+        await Server.issuing.withdraw(book.cover.id)
+        router.push("/loops/{book.cover.loop_id}")
+      }
+    }
+  >
+    <Icon name={icons.trash}/>"Withdraw"
+  </button>
+}
+
+// Whatever this person has to do next.
+view NextStep(book: OpenBook) {
+  if book.is_own and book.next_leg is some(leg) { <SetupForm key={leg} book={book} leg={leg}/> }
+}
+
+view Brief(book: OpenBook) {
+  live shown = book.course
+
+  <section>
+    <h2>"The loop"</h2>
+    <p class="muted">
+      {figures.terms(@shown.points.size, @shown.closing_allowance, @shown.leg_allowance)}
+    </p>
+    if not @shown.instructions.is_blank() { <p class="prose">{@shown.instructions}</p> }
+    <dl class="points">
+      for point in @shown.points if not point.description.is_blank() {
+        <dt>{point.name}</dt>
+        <dd>{point.description}</dd>
+      }
+    </dl>
+  </section>
+}
