@@ -74,6 +74,20 @@ del.ink { color: var(--muted-foreground); font-weight: 400; text-decoration: lin
 button.current { width: 100%; min-height: 1.75rem; color: var(--muted-foreground) }
 button.current:hover { color: var(--primary-text) }
 
+.signature { font: italic 1.75rem var(--font-heading); color: var(--primary-text); border-bottom: 1px solid var(--input); overflow-wrap: anywhere }
+
+/* The closing error is shown as the subtraction that it comes from. */
+.verdict { --tone: var(--destructive); display: flex; flex-wrap: wrap; gap: 1rem 2rem; align-items: center; background: var(--destructive-soft); border: 0 }
+.verdict.closes { --tone: var(--success); background: var(--success-soft) }
+.verdict > div { flex: 1 1 14rem }
+.verdict h3 { display: flex; gap: .4rem; align-items: center; color: var(--tone); font-size: 1.15rem }
+.sum { flex: 1 1 16rem; display: grid; gap: .1rem }
+.sum > div { display: flex; justify-content: space-between; align-items: baseline; gap: 1rem }
+.sum dd { margin: 0; font-family: var(--font-figures) }
+.sum > :nth-child(2) dd::before { content: "− " }
+.sum > :last-child { border-top: 1px solid var(--tone); margin-top: .3rem; padding-top: .3rem }
+.sum > :last-child dd { font-size: 2rem; font-weight: 700; color: var(--tone); white-space: nowrap }
+
 .sign-in { width: 100%; max-width: 24rem; margin-inline: auto }
 .signed-out { visibility: hidden }
 .sign-in-again { width: 26rem; border: 0; background: none; box-shadow: none }

@@ -8,7 +8,9 @@ import ../badges { DueDate, StatusBadge }
 import ../figures
 import ../layout { Shell }
 import ./ledger { Ledger }
+import ./result { Result }
 import ./setup_form { SetupForm }
+import ./signing { SigningCard }
 
 view BookScreen(id: Text) at "/books/{id}" in Shell {
   live book = await Server.books.one(id)
@@ -18,6 +20,7 @@ view BookScreen(id: Text) at "/books/{id}" in Shell {
   <div class="book">
     <div class="pages">
       <NextStep book={@book}/>
+      if @book.report is some(found) { <Result book={@book} found={found}/> }
       <Ledger book={@book}/>
     </div>
     <aside><Brief book={@book}/></aside>
@@ -66,6 +69,7 @@ view WithdrawButton(book: OpenBook) {
 // Whatever this person has to do next.
 view NextStep(book: OpenBook) {
   if book.is_own and book.next_leg is some(leg) { <SetupForm key={leg} book={book} leg={leg}/> }
+  if book.may_sign { <SigningCard book={book}/> }
 }
 
 view Brief(book: OpenBook) {

@@ -1,0 +1,114 @@
+// What signing reveals: the closing error, and how each leg compares with the reference heights.
+import fields
+import icons { Icon }
+import extra/data_table
+import ../../../src/books { OpenBook }
+import ../../../src/course { Course }
+import ../../../src/report { Report }
+import ../figures { meters, signed }
+import ../tables
+import ./legs
+
+pub view Result(book: OpenBook, found: Report) {
+  <section id="result">
+    <h2>"Result"</h2>
+    if book.cover.status is :measuring | :remeasuring {
+      <p class="muted">
+        "This may still change, and {book.cover.trainee} can't see it until they sign."
+      </p>
+    }
+    <Verdict shown={book.course} found={found}/>
+    <Comparison shown={book.course} found={found}/>
+  </section>
+}
+
+view Verdict(shown: Course, found: Report) {
+  <div class="card verdict" class.closes={found.closes}>
+    <dl class="sum">
+      <div><dt>"Sum of backward"</dt><dd>"{found.back_total}"</dd></div>
+      <div><dt>"Sum of forward"</dt><dd>"{found.fore_total}"</dd></div>
+      <div><dt>"Closing error"</dt><dd>"{signed(found.closing_error)} mm"</dd></div>
+    </dl>
+    <div>
+      <h3>
+        if found.closes {
+          <Icon name={icons.circle_check}/>"Closes within ±{shown.closing_allowance} mm"
+        } else {
+          <Icon name={icons.circle_alert}/>"Doesn't close within ±{shown.closing_allowance} mm"
+        }
+      </h3>
+      <p>
+        {about_the_legs(
+          found.closes,
+          found.legs.count(leg => not leg.is_within),
+          shown.leg_allowance,
+        )}
+      </p>
+    </div>
+  </div>
+}
+
+fn about_the_legs(closes: Bool, outside: Int, allowance: Int) -> Text {
+  off = "{outside.with_noun("leg is", "legs are")} more than {allowance} mm from the reference."
+  match (closes, outside == 0) {
+    (true, true) => "Every leg is within {allowance} mm of the reference too."
+    (false, true) =>
+      "Every leg is within {allowance} mm of the reference, but the small errors add up."
+    (true, false) => "But {off} A loop can close and still hold errors."
+    (false, false) => off
+  }
+}
+
+expect about_the_legs(true, 0, 3) == "Every leg is within 3 mm of the reference too."
+expect about_the_legs(false, 0, 3).ends_with("but the small errors add up.")
+expect about_the_legs(false, 2, 3) == "2 legs are more than 3 mm from the reference."
+
+data ComparisonRow {
+  leg: Int,
+  name: Text,
+  height: Text,
+  reference: Text,
+  measured: Text,
+  difference: Text,
+}
+
+ComparisonRow is fields.Fields
+
+fn comparison_rows(shown: Course, found: Report) -> List<ComparisonRow> {
+  List.filled_by(found.legs.size, leg => ComparisonRow {
+    leg,
+    name: legs.name(shown, leg),
+    height: meters(found.legs[leg].reference_height),
+    reference: signed(found.legs[leg].reference_rise),
+    measured: signed(found.legs[leg].measured_rise),
+    difference: signed(found.legs[leg].difference),
+  })
+}
+
+view Comparison(shown: Course, found: Report) {
+  live columns = [
+    data_table.column("name", "Leg", sortable: false),
+    data_table.column("height", "Ends at (m)", sortable: false, numeric: true),
+    data_table.column("reference", "Reference rise", sortable: false, numeric: true),
+    data_table.column("measured", "Measured rise", sortable: false, numeric: true),
+    data_table.column("difference", "Difference", sortable: false, numeric: true),
+  ]
+  live table =
+    data_table.table(comparison_rows(shown, found), row => "{row.leg}", @columns, tables.whole_loop)
+
+  <data_table.Table id="comparison" table={@table} label="Each leg against the reference">
+    view cell(row, field) {
+      match field {
+        "name" => <span class="leg"><b>"{row.leg + 1}"</b>{row.name}</span>
+        "difference" if not found.legs[row.leg].is_within => <span class="closure danger">
+          <span class="badge danger">"Out"</span>" {row.difference}"
+        </span>
+        "difference" => <span class="closure">{row.difference}</span>
+        else => "{@table.cell_text(row, field)}"
+      }
+    }
+  </data_table.Table>
+  <small class="muted">
+    "Rises and differences are in millimeters. “Ends at” is the surveyor's height for the point where the leg ends."
+  </small>
+}

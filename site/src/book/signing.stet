@@ -1,0 +1,48 @@
+// A trainee signs for their readings, without knowing yet how well they close.
+import calls
+import icons { Icon }
+import widgets/dialog { Dialog }
+import ../../../src/books { OpenBook }
+import ../../../src/entries
+
+pub view SigningCard(book: OpenBook) {
+  live decision = calls.deciding_on(book.edition)
+  var is_signing = false
+
+  <div class="card stack task">
+    <h2>
+      if book.order is none {
+        "You're back at {book.course.points[0].name}"
+      } else {
+        "The leg is measured again"
+      }
+    </h2>
+    <p>
+      "Check your readings below, and press any that's wrong to correct it. Signing closes the book, and shows you how closely the loop closes."
+    </p>
+    <div>
+      <button class="primary" on.click={@is_signing = true}>
+        <Icon name={icons.signature}/>"Sign the book"
+      </button>
+    </div>
+  </div>
+  if @is_signing {
+    <Dialog aria-label="Sign the book" on.close={@is_signing = false}>
+      <h2>"Sign the book"</h2>
+      <p>
+        "I took these readings myself, and wrote them as I read them. I can't correct them after I sign."
+      </p>
+      <p class="signature">{book.cover.trainee}</p>
+      <form on.submit={await Server.entries.sign(@decision.seen, form)}>
+        <label>
+          "Remarks (optional)"
+          <textarea name="remark" placeholder="Weather, instrument, who held the staff"></textarea>
+        </label>
+        <footer>
+          <button type="button" on.click={@is_signing = false}>"Not yet"</button>
+          <button class="primary">"Sign and see the result"</button>
+        </footer>
+      </form>
+    </Dialog>
+  }
+}

@@ -1,0 +1,60 @@
+import test_tabs { BrowserTab, css }
+import server/scenarios { wait }
+import ../entries
+import ../helpers { measured_yard }
+import ../main { play }
+
+with scenarios, test_tabs
+
+pub fn sign(tab: BrowserTab) {
+  tab.click("Sign the book")
+  tab.click("Sign and see the result")
+}
+
+test "signing reveals the closing error and each leg, and closes the readings" {
+  play(() => {
+    job = measured_yard()
+    tab = job.tom.open_tab("/books/{job.id}")
+    expect tab.count(css("#result")) == 0 and not tab.screen().contains("43.565")
+    sign(tab)
+
+    expect tab.texts(css(".sum dd")) == ["4356", "4358", "−2 mm"]
+    expect tab.is_visible("Closes within ±6 mm")
+    expect tab.has_text(css(".verdict"), "But 1 leg is more than 3 mm from the reference.")
+    expect tab.texts(css("#comparison tbody tr")) == [
+      "1 BM1 → Gate 43.565 +1250 +1252 +2",
+      "2 Gate → Pump 41.690 −1875 −1880 Out −5",
+      "3 Pump → BM1 42.315 +625 +626 +1",
+    ]
+    expect tab.count(css("#ledger tbody button")) == 0 and tab.count(css("dialog")) == 0
+  })
+}
+
+test "the sums use a corrected reading, and a loop that's too far out is said to be" {
+  play(() => {
+    job = measured_yard()
+    job.tom.send(Server.entries.correct(job.seen(), 0, :back, 2200, "Misread"))
+    watching = job.sue.open_tab("/books/{job.id}")
+    expect watching.has_text(css("#result"), "tom can't see it until they sign")
+    expect not watching.is_visible("Sign the book")
+
+    tab = job.tom.open_tab("/books/{job.id}")
+    sign(tab)
+    expect tab.texts(css(".sum dd")) == ["4456", "4358", "+98 mm"]
+    expect tab.is_visible("Doesn't close within ±6 mm")
+  })
+}
+
+test "a trainee is stopped once if a reading changed while they were about to sign" {
+  play(() => {
+    job = measured_yard()
+    tab = job.tom.open_tab("/books/{job.id}")
+    tab.click("Sign the book")
+    job.tom.send(Server.entries.correct(job.seen(), 0, :back, 2101, "From my phone"))
+    wait(15s)
+    tab.click("Sign and see the result")
+    expect tab.has_text(css("body"), "has changed since") and tab.count(css("#result")) == 0
+    tab.click("Sign and see the result")
+    expect tab.texts(css(".sum dd"))[2] == "−1 mm"
+  })
+}
