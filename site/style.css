@@ -88,6 +88,15 @@ button.current:hover { color: var(--primary-text) }
 .sum > :last-child { border-top: 1px solid var(--tone); margin-top: .3rem; padding-top: .3rem }
 .sum > :last-child dd { font-size: 2rem; font-weight: 700; color: var(--tone); white-space: nowrap }
 
+/* A line runs down the history, with a dot for each entry. */
+.history { list-style: none; padding: 0; margin-inline-start: .3rem; border-inline-start: 1px solid var(--ruling); display: grid; gap: .7rem }
+.history li { position: relative; padding-inline-start: 1rem; overflow-wrap: anywhere }
+.history li::before { content: ""; position: absolute; inset-inline-start: -5px; top: .45em; width: 9px; height: 9px; border-radius: 50%; background: var(--ruling) }
+.history .crossing_out::before { background: var(--destructive) }
+.history .milestone::before { background: var(--primary-text) }
+.history .milestone p { font-weight: 600 }
+.history q { display: block; font-style: italic }
+
 .sign-in { width: 100%; max-width: 24rem; margin-inline: auto }
 .signed-out { visibility: hidden }
 .sign-in-again { width: 26rem; border: 0; background: none; box-shadow: none }

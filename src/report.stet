@@ -18,6 +18,8 @@ pub data Report {
   closing_error: Int,
   closes: Bool,
   legs: List<LegResult>,
+  first_error: Int,          // what the closing error would be if nothing had been crossed out
+  signed_errors: List<Int>,  // what it was at each signature
 }
 
 // The current reading, as the rules define it: the last one that was written in that place.
@@ -78,6 +80,8 @@ pub fn Report.new(written: Book, shown: Course, heights: [Height]) -> Report {
     closing_error: error,
     closes: error.abs() <= shown.closing_allowance,
     legs: results,
+    first_error: first_error(written),
+    signed_errors: signed_errors(written),
   }
 }
 
@@ -94,4 +98,24 @@ fn compare(written: Book, shown: Course, heights: [Height], leg: Int) -> LegResu
   difference = measured_rise - reference_rise
   is_within = difference.abs() <= shown.leg_allowance
   LegResult { measured_rise, reference_rise, difference, is_within, reference_height }
+}
+
+fn first_error(written: Book) -> Int {
+  var error = 0
+  for leg in 0..written.leg_count {
+    error += written.inks(leg, :back)[0].reading - written.inks(leg, :fore)[0].reading
+  }
+
+  error
+}
+
+fn signed_errors(written: Book) -> List<Int> {
+  var errors = List<Int>()
+  for i, entry in written.entries {
+    if entry.mark is :signature(_) {
+      errors.push(closing_error(Book { ..written, entries: copy written.entries[..i] }))
+    }
+  }
+
+  errors
 }

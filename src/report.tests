@@ -33,3 +33,14 @@ test "an error that equals its allowance is within it" {
   expect report_on(measured([correction(0, :back, each(2095, 2101))])).legs[0].is_within
   expect not report_on(measured([correction(0, :back, each(2094, 2102))])).legs[0].is_within
 }
+
+test "the closing error is also given as it was first written, and at each signature" {
+  found = report_on(measured([
+    correction(0, :back, 2110),
+    signature,
+    order(1),
+    setup(1, 600, 2475),
+    signature,
+  ]))
+  expect found.first_error == -2 and found.signed_errors == [8, 13]
+}

@@ -44,6 +44,11 @@ view Verdict(shown: Course, found: Report) {
           shown.leg_allowance,
         )}
       </p>
+      if found.first_error != found.closing_error {
+        <p>
+          "As first written, before anything was crossed out, it was {signed(found.first_error)} mm."
+        </p>
+      }
     </div>
   </div>
 }

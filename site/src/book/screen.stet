@@ -7,8 +7,10 @@ import ../../../src/issuing
 import ../badges { DueDate, StatusBadge }
 import ../figures
 import ../layout { Shell }
+import ./history { History }
 import ./ledger { Ledger }
 import ./result { Result }
+import ./review { AcceptanceNotice, OrderNotice, ReviewCard }
 import ./setup_form { SetupForm }
 import ./signing { SigningCard }
 
@@ -23,7 +25,10 @@ view BookScreen(id: Text) at "/books/{id}" in Shell {
       if @book.report is some(found) { <Result book={@book} found={found}/> }
       <Ledger book={@book}/>
     </div>
-    <aside><Brief book={@book}/></aside>
+    <aside>
+      <Brief book={@book}/>
+      <History book={@book}/>
+    </aside>
   </div>
 }
 
@@ -68,8 +73,13 @@ view WithdrawButton(book: OpenBook) {
 
 // Whatever this person has to do next.
 view NextStep(book: OpenBook) {
+  if book.order is some(order) { <OrderNotice book={book} order={order}/> }
   if book.is_own and book.next_leg is some(leg) { <SetupForm key={leg} book={book} leg={leg}/> }
   if book.may_sign { <SigningCard book={book}/> }
+  if book.may_review and book.report is some(found) { <ReviewCard book={book} found={found}/> }
+  if book.entries.last()?.mark is some(:acceptance(remark)) {
+    <AcceptanceNotice book={book} remark={remark}/>
+  }
 }
 
 view Brief(book: OpenBook) {

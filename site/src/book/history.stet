@@ -1,0 +1,69 @@
+// Everything that has been written in a book, in order and with its time.
+import locale
+import ../../../share/measures { Side }
+import ../../../src/books { OpenBook }
+import ../figures { signed }
+import ./legs
+
+type Kind = reading | crossing_out | milestone
+
+// `remark` is in the writer's own words.
+data Event { at: Moment, kind: Kind, text: Text, remark: Text = "" }
+
+fn events(open: OpenBook) -> List<Event> {
+  var found = List<Event>(), latest = Map<(Int, Side), Int>(), signatures = 0
+  for entry in open.entries {
+    at = entry.at
+    match entry.mark {
+      :setup(setup) => {
+        is_again = latest.has((setup.leg, :back))
+        latest[(setup.leg, :back)] = setup.back
+        latest[(setup.leg, :fore)] = setup.fore
+        name = if is_again { "Leg {setup.leg + 1} again" } else { "Leg {setup.leg + 1}" }
+        text = "{name}: back {setup.back}, forward {setup.fore}"
+        found.push(Event { at, kind: if is_again { :crossing_out } else { :reading }, text })
+      }
+      :correction(fix) => {
+        was = latest.get((fix.leg, fix.side)) else panic("a correction follows a setup")
+        text = "Leg {fix.leg + 1}: {legs.direction(fix.side)} {was} corrected to {fix.reading}"
+        latest[(fix.leg, fix.side)] = fix.reading
+        found.push(Event { at, kind: :crossing_out, text, remark: fix.reason })
+      }
+      :signature(remark) => {
+        found.push(Event { at, kind: :milestone, text: signing(open, signatures), remark })
+        signatures += 1
+      }
+      :order(order) => {
+        text = "{open.cover.surveyor} ordered leg {order.leg + 1} again"
+        found.push(Event { at, kind: :milestone, text, remark: order.reason })
+      }
+      :acceptance(remark) => {
+        found.push(Event { at, kind: :milestone, text: "{open.cover.surveyor} accepted", remark })
+      }
+    }
+  }
+
+  found
+}
+
+fn signing(open: OpenBook, earlier_signatures: Int) -> Text {
+  found = open.report else return "{open.cover.trainee} signed"
+  "{open.cover.trainee} signed, closing at {signed(found.signed_errors[earlier_signatures])} mm"
+}
+
+pub view History(book: OpenBook) {
+  if book.entries.is_empty() { return }
+
+  <section>
+    <h2>"History"</h2>
+    <ol class="history">
+      for i, happened in events(book) key i {
+        <li class={happened.kind.name}>
+          <p>{happened.text}</p>
+          if not happened.remark.is_blank() { <q class="prose">{happened.remark}</q> }
+          <small class="muted">{locale.date_time(happened.at)}</small>
+        </li>
+      }
+    </ol>
+  </section>
+}

@@ -1,0 +1,102 @@
+// A surveyor accepts a signed book, or orders one leg measured again.
+import calls
+import icons { Icon }
+import widgets/dialog { Dialog }
+import ../../../src/book { Order }
+import ../../../src/books { OpenBook }
+import ../../../src/entries
+import ../../../src/report { Report }
+import ../figures { signed }
+import ../layout { Field }
+import ./legs
+
+type Choice = accept | order
+
+pub view ReviewCard(book: OpenBook, found: Report) {
+  live decision = calls.deciding_on(book.edition)
+  var choice: Choice? = none
+
+  <div class="card stack task">
+    <h2>"{book.cover.trainee} has signed"</h2>
+    <p>
+      "Look over the result and any crossed-out readings. Then accept the book, or send one leg back."
+    </p>
+    <div class="row">
+      <button class="primary" on.click={@choice = :accept}>
+        <Icon name={icons.stamp}/>"Accept"
+      </button>
+      <button on.click={@choice = :order}>
+        <Icon name={icons.rotate_ccw}/>"Order a leg again"
+      </button>
+    </div>
+  </div>
+  if @choice == :accept {
+    <Dialog aria-label="Accept the book" on.close={@choice = none}>
+      <h2>"Accept the book"</h2>
+      <p>"This is final. No leg can be measured again afterward."</p>
+      <form on.submit={await Server.entries.accept(@decision.seen, form)}>
+        <label>"Remarks (optional)" <textarea name="remark"></textarea></label>
+        <Buttons accept="Accept the book" on.cancel={@choice = none}/>
+      </form>
+    </Dialog>
+  }
+  if @choice == :order {
+    <Dialog aria-label="Order a leg again" on.close={@choice = none}>
+      <h2>"Order a leg again"</h2>
+      <p>
+        "Only that leg reopens. The result is hidden from {book.cover.trainee} until they sign again."
+      </p>
+      // allow(unchecked-edit): The leg is only a suggestion, and the decision is checked.
+      <form on.submit={await Server.entries.order_again(@decision.seen, form)}>
+        <LegChoice book={book} found={found}/>
+        <Field label="Reason" name="reason" placeholder="Check that the staff is upright" required/>
+        <Buttons accept="Send the order" on.cancel={@choice = none}/>
+      </form>
+    </Dialog>
+  }
+}
+
+// This suggests the leg that's furthest from the reference.
+view LegChoice(book: OpenBook, found: Report) {
+  live sizes = found.legs.map(result => result.difference.abs())
+
+  <label>
+    "Leg"
+    <select name="leg" value="{@sizes.find(@sizes.max() else 0) else 0}">
+      for leg, result in found.legs key leg {
+        <option value="{leg}">
+          "{leg + 1}. {legs.name(book.course, leg)} ({signed(result.difference)} mm)"
+        </option>
+      }
+    </select>
+  </label>
+}
+
+view Buttons(accept: Str, on.cancel) {
+  <footer>
+    <button type="button" on.click={on.cancel()}>"Cancel"</button>
+    <button class="primary">{accept}</button>
+  </footer>
+}
+
+pub view OrderNotice(book: OpenBook, order: Order) {
+  <div class="alert warning" role="status">
+    <Icon name={icons.rotate_ccw}/>
+    <div class="prose">
+      <strong>
+        "{book.cover.surveyor} ordered leg {order.leg + 1}, {legs.name(book.course, order.leg)}, measured again."
+      </strong>
+      <p>{order.reason}</p>
+    </div>
+  </div>
+}
+
+pub view AcceptanceNotice(book: OpenBook, remark: Str) {
+  <div class="alert success" role="status">
+    <Icon name={icons.stamp}/>
+    <div class="prose">
+      <strong>"{book.cover.surveyor} accepted this book."</strong>
+      if not remark.is_blank() { <p>{remark}</p> }
+    </div>
+  </div>
+}

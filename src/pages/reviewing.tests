@@ -1,0 +1,78 @@
+import test_tabs { css }
+import server/scenarios { becomes_true, wait }
+import ../entries
+import ../helpers { measured_yard, signed_yard }
+import ../main { play }
+import ./measuring { ledger, write_setup }
+import ./signing { sign }
+
+with scenarios, test_tabs
+
+test "a leg is ordered again, measured, signed for and accepted" {
+  play(() => {
+    job = signed_yard()
+    (desk, field) = (job.sue.open_tab("/books/{job.id}"), job.tom.open_tab("/books/{job.id}"))
+    expect not field.is_visible("Accept")
+    desk.click("Order a leg again")
+    desk.type("Reason", "Check the bubble")
+    desk.click("Send the order")
+
+    // The leg that was furthest out was suggested.
+    expect becomes_true(
+      15s,
+      () => field.is_visible("sue ordered leg 2, Gate → Pump, measured again."),
+    )
+    expect field.count(css("#result")) == 0 and not field.screen().contains("closing at")
+    write_setup(field, "Gate", "600", "Pump", "2475")
+    expect ledger(field)[1] == "2 Gate → Pump Measured again 530 600 Measured again 2410 2475"
+    expect field.texts(css("#ledger tbody button")) == ["600", "2475"]
+    sign(field)
+    expect field.texts(css(".sum dd")) == ["4426", "4423", "+3 mm"]
+
+    expect becomes_true(15s, () => desk.is_visible("Accept"))
+    desk.click("Accept")
+    desk.type("Remarks (optional)", "Well done")
+    desk.click("Accept the book")
+    expect becomes_true(15s, () => field.is_visible("sue accepted this book."))
+    expect not desk.is_visible("Order a leg again")
+    expect field.texts(css(".history p"))[3..] == [
+      "tom signed, closing at −2 mm",
+      "sue ordered leg 2 again",
+      "Leg 2 again: back 600, forward 2475",
+      "tom signed, closing at +3 mm",
+      "sue accepted",
+    ]
+    expect field.texts(css(".history q")) == ["Check the bubble", "Well done"]
+  })
+}
+
+test "a surveyor can order a leg other than the one that's suggested" {
+  play(() => {
+    job = signed_yard()
+    desk = job.sue.open_tab("/books/{job.id}")
+    desk.click("Order a leg again")
+    desk.type("Leg", "3. Pump → BM1 (+1 mm)")
+    desk.type("Reason", "For practice")
+    desk.click("Send the order")
+    expect job.tom.open_tab("/books/{job.id}").is_visible("Setup 3 of 3")
+  })
+}
+
+test "the surveyor sees when each correction was made, and what they did to the closing error" {
+  play(() => {
+    job = measured_yard()
+    wait(1h)
+    job.tom.send(Server.entries.correct(job.seen(), 1, :fore, 2401, "Swapped"))
+    job.tom.send(Server.entries.correct(job.seen(), 1, :fore, 2408, "Misread"))
+    desk = job.sue.open_tab("/books/{job.id}")
+    expect desk.texts(css(".history p"))[2..] == [
+      "Leg 3: back 1726, forward 1100",
+      "Leg 2: forward 2410 corrected to 2401",
+      "Leg 2: forward 2401 corrected to 2408",
+    ]
+    times = desk.texts(css(".history small"))
+    expect times[2].starts_with("Mar 1, 2027, 9:0") and times[3].starts_with("Mar 1, 2027, 10:0")
+    expect desk.texts(css(".sum dd"))[2] == "0 mm"
+    expect desk.is_visible("As first written, before anything was crossed out, it was −2 mm.")
+  })
+}
