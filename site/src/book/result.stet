@@ -7,6 +7,7 @@ import ../../../src/course { Course }
 import ../../../src/report { Report }
 import ../figures { meters, signed }
 import ../tables
+import ./drift_chart { DriftChart }
 import ./legs
 
 pub view Result(book: OpenBook, found: Report) {
@@ -18,6 +19,7 @@ pub view Result(book: OpenBook, found: Report) {
       </p>
     }
     <Verdict shown={book.course} found={found}/>
+    <DriftChart shown={book.course} found={found}/>
     <Comparison shown={book.course} found={found}/>
   </section>
 }

@@ -9,6 +9,7 @@ import ../figures
 import ../layout { Shell }
 import ./history { History }
 import ./ledger { Ledger }
+import ./loop_map { LoopMap }
 import ./result { Result }
 import ./review { AcceptanceNotice, OrderNotice, ReviewCard }
 import ./setup_form { SetupForm }
@@ -87,6 +88,7 @@ view Brief(book: OpenBook) {
 
   <section>
     <h2>"The loop"</h2>
+    <LoopMap book={book}/>
     <p class="muted">
       {figures.terms(@shown.points.size, @shown.closing_allowance, @shown.leg_allowance)}
     </p>

@@ -1,0 +1,75 @@
+// The loop drawn as a ring, walked clockwise from the top. It isn't to scale.
+import math
+import ../../../src/books { OpenBook }
+
+const center_x = 190.0
+const center_y = 125.0
+const radius = 92.0
+
+// With more points than this, their names would overlap.
+const max_labeled = 14
+
+type LegState = to_do | next | measured | within | outside
+
+fn state_of(open: OpenBook, leg: Int) -> LegState {
+  if open.next_leg == leg { return :next }
+  if open.report is some(found) {
+    return if found.legs[leg].is_within { :within } else { :outside }
+  }
+
+  if open.legs[leg].back.is_empty() { :to_do } else { :measured }
+}
+
+data Spot { x: F64, y: F64 }
+
+// `step` counts legs from the first point, and may be between two points.
+fn spot(step: F64, leg_count: Int, distance: F64) -> Spot {
+  angle = math.tau * step / F64(leg_count)
+  Spot { x: center_x + distance * angle.sin(), y: center_y - distance * angle.cos() }
+}
+
+pub view LoopMap(book: OpenBook) {
+  live count = book.legs.size
+  live progress = "{book.cover.legs_measured} of {@count}"
+
+  <svg class="loop-map" viewBox="0 0 380 250" role="img" aria-label="{@progress} legs measured">
+    for leg in 0..@count {
+      (from, to) = (spot(F64(leg), @count, radius), spot(F64(leg + 1), @count, radius))
+      <path
+        class={state_of(book, leg).name}
+        d="M {from.x} {from.y} A {radius} {radius} 0 0 1 {to.x} {to.y}"
+      />
+      if @count <= max_labeled {
+        middle = spot(F64(leg) + 0.5, @count, radius - 18.0)
+        <text class="leg-number" x={middle.x} y={middle.y}>"{leg + 1}"</text>
+      }
+    }
+    for i, point in book.course.points {
+      at = spot(F64(i), @count, radius)
+      <circle
+        class.start={i == 0}
+        cx={at.x}
+        cy={at.y}
+        r={if @count <= max_labeled { 6 } else { 4 }}
+      />
+      if @count <= max_labeled or i % @count.ceil_div(8) == 0 and i + 2 < @count {
+        <PointLabel name={point.name} at={spot(F64(i), @count, radius + 17.0)}/>
+      }
+    }
+    <text class="progress" x={center_x} y={center_y - 6.0}>{@progress}</text>
+    <text class="leg-number" x={center_x} y={center_y + 18.0}>"legs measured"</text>
+  </svg>
+}
+
+// A name runs away from the ring, on whichever side it is.
+view PointLabel(name: Str, at: Spot) {
+  <text
+    class="point-name"
+    class.left={at.x < center_x - 5.0}
+    class.right={at.x > center_x + 5.0}
+    x={at.x}
+    y={at.y}
+  >
+    {name}
+  </text>
+}
