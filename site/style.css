@@ -13,7 +13,9 @@
   --font-heading: "Iowan Old Style", "Palatino Linotype", Palatino, Charter, Georgia, serif;
 }
 
-.account { color: inherit; text-decoration: none; flex-wrap: nowrap }
+h2 { font-family: var(--font-heading); font-size: 1.3rem }
+
+.account { flex-wrap: nowrap }
 .short-form { max-width: 28rem }
 
 /* Cards that each open something. The title's link covers the whole card. */
@@ -27,13 +29,16 @@
 .book-cover { border-inline-start: .75rem solid var(--spine); justify-content: space-between }
 .book-cover progress { width: 100% }
 .closure { font-variant-numeric: tabular-nums; font-weight: 600 }
+.byline > span + span:not(.badge + *)::before { content: "·"; margin-inline-end: .5rem; color: var(--muted-foreground) }
+.desk-counts { margin-bottom: 2rem }
 .status-cell { display: inline-flex; gap: .5rem; align-items: center }
 
 /* What someone has typed, with its line breaks. */
 .prose { white-space: pre-line; overflow-wrap: anywhere; max-width: 70ch }
 
+.plan { max-width: 56rem }
 .plan-heading { display: grid; grid-template-columns: 1fr 12rem 12rem; gap: 1rem }
-.plan-point { flex: 1; display: grid; grid-template-columns: 9rem 9rem 1fr auto; gap: .75rem; align-items: start }
+.plan-point { flex: 1; padding-block: .4rem .6rem; display: grid; grid-template-columns: 9rem 9rem 1fr auto; gap: .75rem; align-items: start }
 .plan-point > button { margin-top: 1.6rem }
 @media (max-width: 44rem) {
   .plan-heading { grid-template-columns: 1fr 1fr }
@@ -45,28 +50,34 @@
 /* An open book has its pages, and a margin beside them. */
 .book { display: grid; grid-template-columns: minmax(0, 1fr) 21rem; gap: 2rem 2.5rem; align-items: start }
 .pages, .book > aside { display: grid; grid-template-columns: minmax(0, 1fr); gap: 2rem }
-.book section { display: grid; grid-template-columns: minmax(0, 1fr); gap: .75rem }
+.book section { display: grid; grid-template-columns: minmax(0, 1fr); gap: 1rem }
+.book section > *, .task > *, .history li > *, .covers li > div > * { margin-block: 0 }
 @media (max-width: 60rem) { .book { grid-template-columns: minmax(0, 1fr) } }
 @media print { .screen-only, .task { display: none } }
 
 .points { display: grid; grid-template-columns: auto 1fr; gap: .25rem .75rem; overflow-wrap: anywhere }
-.points dt { font-weight: 600; color: var(--foreground); white-space: nowrap }
+.points dt { font-size: inherit; font-weight: 600; color: var(--foreground); white-space: nowrap }
 .points dd { margin: 0; color: var(--muted-foreground) }
 
 /* The card for whatever someone has to do next. */
 .task { border-top: 4px solid var(--spine) }
 .task footer { justify-content: space-between; align-items: center }
 .sights { display: grid; grid-template-columns: 1fr 1fr; gap: 1rem; overflow-wrap: anywhere }
+@media (max-width: 30rem) { .sights { grid-template-columns: 1fr } }
 .reading-field { font: 600 1.75rem var(--font-figures); height: 3.25rem; color: var(--primary-text) }
 
 /* The readings are on paper that's ruled in blue, with red columns. */
 .ink { font: 600 1.15rem var(--font-figures); color: var(--primary-text) }
-del.ink { color: var(--muted-foreground); font-weight: 400; text-decoration: line-through 2px var(--destructive) }
-#ledger { --row-background: var(--paper) }
-#ledger td { border-color: var(--ruling); vertical-align: bottom; padding-block: .5rem }
-#ledger td + td { border-inline-start: 1px solid var(--margin-line); width: 34% }
+del.ink { color: var(--foreground); font-weight: 400; text-decoration: line-through 1px var(--destructive) }
+#ledger { --row-background: var(--paper); margin: 0; padding: 0; border: 1px solid var(--ruling); border-radius: var(--radius) }
+#ledger table { table-layout: fixed; width: 100% }
+#ledger :is(th, td) { min-width: 0; padding-inline: .7rem; border-color: var(--ruling) }
+#ledger :is(th, td):not(:first-child) { border-inline-start: 1px solid var(--margin-line) }
+#ledger td { vertical-align: bottom; padding-block: .5rem }
+#ledger tr:last-child td { border-bottom: 0 }
 #ledger tr:has(.next) { --row-background: var(--selected) }
 .leg { display: flex; gap: .6rem; align-items: baseline; padding-block: .2rem }
+.leg span span { display: inline-block }
 .leg b { min-width: 1.2em; color: var(--muted-foreground); font-weight: 400 }
 .readings { display: grid; justify-items: end; gap: .15rem }
 .crossed, .current { display: flex; flex-wrap: wrap; gap: 0 .6rem; justify-content: end; align-items: center }
@@ -87,6 +98,15 @@ button.current:hover { color: var(--primary-text) }
 .sum > :nth-child(2) dd::before { content: "− " }
 .sum > :last-child { border-top: 1px solid var(--tone); margin-top: .3rem; padding-top: .3rem }
 .sum > :last-child dd { font-size: 2rem; font-weight: 700; color: var(--tone); white-space: nowrap }
+
+/* All five columns have to fit across a phone. */
+@media (max-width: 40rem) {
+  #comparison :is(th, td) { min-width: 0; padding-inline: .25rem; font-size: .8rem; white-space: normal }
+  #comparison th * { white-space: normal }
+  .leg { gap: .4rem }
+  #ledger :is(th, td) { padding-inline: .5rem }
+  .leg b { min-width: 0 }
+}
 
 /* A line runs down the history, with a dot for each entry. */
 .history { list-style: none; padding: 0; margin-inline-start: .3rem; border-inline-start: 1px solid var(--ruling); display: grid; gap: .7rem }

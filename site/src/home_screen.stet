@@ -19,10 +19,12 @@ view Home() at "/" in Shell {
 view Desk() {
   live found = Server.covers.issued(none)
 
-  <hgroup>
-    <h1>"Field books"</h1>
-    <p>"The books that you've issued, as they stand right now."</p>
-  </hgroup>
+  <header>
+    <hgroup>
+      <h1>"Field books"</h1>
+      <p>"The books that you've issued, as they stand right now."</p>
+    </hgroup>
+  </header>
 
   issued = @found else return
 
@@ -36,7 +38,7 @@ view Desk() {
     return
   }
 
-  <dl class="stats">
+  <dl class="stats desk-counts">
     <Count label="Awaiting your review" count={issued.count(it => it.status is :signed)}/>
     <Count label="In the field" count={issued.count(it => it.status is :measuring | :remeasuring)}/>
     <Count label="Not started" count={issued.count(it => it.status is :blank)}/>
@@ -48,10 +50,14 @@ view Desk() {
 view Count(label: Str, count: Int) { <div><dt>{label}</dt><dd>"{count}"</dd></div> }
 
 view Shelf(own: List<Cover>) {
-  <hgroup>
-    <h1>"Your field books"</h1>
-    <p>"Everything is written in ink. You learn how closely a loop closes when you sign for it."</p>
-  </hgroup>
+  <header>
+    <hgroup>
+      <h1>"Your field books"</h1>
+      <p>
+        "Everything is written in ink. You learn how closely a loop closes when you sign for it."
+      </p>
+    </hgroup>
+  </header>
   if own.is_empty() {
     <p class="empty">
       "You have no books yet. One will appear here when a surveyor assigns you a loop."
@@ -69,7 +75,9 @@ view BookCover(cover: Cover) {
   <li class="card stack book-cover">
     <div>
       <h2><a href="/books/{cover.id}">{cover.title}</a></h2>
-      <p class="muted row"><span>"Issued by {cover.surveyor}"</span><DueDate cover={cover}/></p>
+      <p class="muted row byline">
+        <span>"Issued by {cover.surveyor}"</span><DueDate cover={cover}/>
+      </p>
     </div>
     <progress
       aria-label="Legs measured"

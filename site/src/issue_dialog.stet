@@ -26,11 +26,12 @@ pub view IssueDialog(loop_id: Text, holder_ids: List<Text>, on.close) {
         on.close()
       }
     >
-      <fieldset class="stack" name="trainee_ids">
+      <fieldset class="stack" name="trainee_ids" style.gap="0.4rem">
         <label for="trainees">"Trainees"</label>
         <MultiSelect
           id="trainees"
           name="trainee_ids"
+          placeholder="Type a name"
           chosen={@chosen}
           options={@available.filter(option => text_search.contains(option.label, @search))}
           no_options="No trainee is left to choose. You can invite more under People."

@@ -28,7 +28,6 @@ pub view Doorway(children: view()) in Layout { <main class="flow narrow">childre
 pub view Shell(children: view()) in Layout {
   live name = await Server.account.my_name()
   live is_surveyor = await Server.account.is_surveyor()
-  live section = Text(router.segments().first() else "books")
 
   // A surveyor sees readings arrive, and a trainee sees an order, without reloading.
   task live { await Server.follow_changes() }
@@ -37,28 +36,27 @@ pub view Shell(children: view()) in Layout {
     <header>
       <a class="brand" href="/"><Icon name={icons.pen_tool}/>"Field Book in Ink"</a>
       <nav>
-        <a href="/" aria-current={if @section == "books" { "page" }}>
-          <Icon name={icons.notebook_text}/>"Books"
-        </a>
+        <NavLink href="/" section="books" icon={icons.notebook_text} label="Books"/>
         if @is_surveyor {
-          <a href="/loops" aria-current={if @section == "loops" { "page" }}>
-            <Icon name={icons.waypoints}/>"Loops"
-          </a>
-          <a href="/people" aria-current={if @section == "people" { "page" }}>
-            <Icon name={icons.users}/>"People"
-          </a>
+          <NavLink href="/loops" section="loops" icon={icons.waypoints} label="Loops"/>
+          <NavLink href="/people" section="people" icon={icons.users} label="People"/>
         }
+        <NavLink href="/account" section="account" icon={icons.key_round} label="Account"/>
       </nav>
-      <div class="row">
-        <a class="row account" href="/account" aria-label="Your account">
-          <Avatar name={@name}/>
-          <span class="wide-only">{@name}</span>
-        </a>
+      <div class="row account">
+        <Avatar name={@name}/>
+        <span class="wide-only">{@name}</span>
         <button class="ghost small" on.click={Server.sign_out("/")}>"Sign out"</button>
       </div>
     </header>
     <main class="flow">children()</main>
   </div>
+}
+
+view NavLink(href: Href, section: Str, icon: icons.Drawing, label: Str) {
+  <a href={href} aria-current={if (router.segments().first() else "books") == section { "page" }}>
+    <Icon name={icon}/>{label}
+  </a>
 }
 
 // An input and its label. If what's typed is refused, Stet puts the reason after the label, inside

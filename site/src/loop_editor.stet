@@ -18,6 +18,7 @@ view NewLoop() at "/loops/new" in Shell {
   <title>"Set out a loop"</title>
   <h1>"Set out a loop"</h1>
   <form
+    class="plan"
     edits={edit @draft}
     key={1}
     on.submit={
@@ -36,6 +37,7 @@ view EditLoop(id: Text) at "/loops/{id}/edit" in Shell {
   <title>"Edit {@saved.plan.title}"</title>
   <h1>"Edit {@saved.plan.title}"</h1>
   <form
+    class="plan"
     edits={edit @draft}
     key={id}
     on.submit={

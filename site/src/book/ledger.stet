@@ -45,9 +45,7 @@ pub view Ledger(book: OpenBook) {
             on.correct={@correcting = (row.leg, side)}
           />
         } else {
-          <span class="leg" class.next={book.next_leg == row.leg}>
-            <b>"{row.leg + 1}"</b>{row.name}
-          </span>
+          <legs.LegLabel shown={book.course} leg={row.leg} is_next={book.next_leg == row.leg}/>
         }
       }
     </data_table.Table>

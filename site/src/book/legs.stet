@@ -15,3 +15,14 @@ pub table direction(side: Side) -> Str {
   :back => "backward"
   :fore => "forward"
 }
+
+// A leg's number and name in a table. It wraps at the arrow, and not inside a point's name.
+pub view LegLabel(shown: Course, leg: Int, is_next: Bool = false) {
+  <span class="leg" class.next={is_next}>
+    <b>"{leg + 1}"</b>
+    <span>
+      <span>"{sighted(shown, leg, :back).name} →"</span>" "
+      <span>{sighted(shown, leg, :fore).name}</span>
+    </span>
+  </span>
+}

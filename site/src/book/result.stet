@@ -94,19 +94,24 @@ fn comparison_rows(shown: Course, found: Report) -> List<ComparisonRow> {
 
 view Comparison(shown: Course, found: Report) {
   live columns = [
-    data_table.column("name", "Leg", sortable: false),
-    data_table.column("height", "Ends at (m)", sortable: false, numeric: true),
-    data_table.column("reference", "Reference rise", sortable: false, numeric: true),
-    data_table.column("measured", "Measured rise", sortable: false, numeric: true),
+    data_table.column("name", "Leg", sortable: false, cell_class: "wrap"),
+    data_table.column("height", "Ends at", sortable: false, numeric: true),
+    data_table.column("reference", "Reference", sortable: false, numeric: true),
+    data_table.column("measured", "Measured", sortable: false, numeric: true),
     data_table.column("difference", "Difference", sortable: false, numeric: true),
   ]
   live table =
     data_table.table(comparison_rows(shown, found), row => "{row.leg}", @columns, tables.whole_loop)
 
-  <data_table.Table id="comparison" table={@table} label="Each leg against the reference">
+  <data_table.Table
+    id="comparison"
+    table={@table}
+    label="Each leg against the reference"
+    cards={false}
+  >
     view cell(row, field) {
       match field {
-        "name" => <span class="leg"><b>"{row.leg + 1}"</b>{row.name}</span>
+        "name" => <legs.LegLabel shown={shown} leg={row.leg}/>
         "difference" if not found.legs[row.leg].is_within => <span class="closure danger">
           <span class="badge danger">"Out"</span>" {row.difference}"
         </span>
@@ -116,6 +121,6 @@ view Comparison(shown: Course, found: Report) {
     }
   </data_table.Table>
   <small class="muted">
-    "Rises and differences are in millimeters. “Ends at” is the surveyor's height for the point where the leg ends."
+    "Each leg ends at the surveyor's height, in meters. The other columns give its rise or fall, in millimeters."
   </small>
 }

@@ -39,7 +39,7 @@ view Heading(book: OpenBook) {
   <header>
     <hgroup>
       <h1>{@cover.title}</h1>
-      <p class="row">
+      <p class="row byline">
         <StatusBadge status={@cover.status}/>
         <span>"Kept by {@cover.trainee} for {@cover.surveyor}"</span>
         <DueDate cover={@cover}/>
@@ -52,7 +52,9 @@ view Heading(book: OpenBook) {
         </a>
         if @cover.status is :blank { <WithdrawButton book={book}/> }
       }
-      <button class="ghost" on.click={Window.print()}><Icon name={icons.printer}/>"Print"</button>
+      <button class="ghost wide-only" on.click={Window.print()}>
+        <Icon name={icons.printer}/>"Print"
+      </button>
     </div>
   </header>
 }

@@ -20,6 +20,10 @@ pub view SetupForm(book: OpenBook, leg: Int) {
       <p>"Setup {leg + 1} of {book.legs.size}"</p>
       <h2>{legs.name(book.course, leg)}</h2>
     </hgroup>
+    // On a phone, the margin that has the instructions is far below.
+    if book.entries.is_empty() and not book.course.instructions.is_blank() {
+      <p class="prose narrow-only">{book.course.instructions}</p>
+    }
     <div class="sights">
       <ReadingField
         label="Back to {@behind.name} (mm)"
