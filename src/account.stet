@@ -8,7 +8,8 @@ import ./state { database, State }
 
 pub type UserName = state.UserName
 
-pub fn name_of(db: State, user_id: Str) -> Text { db.names.get(user_id) else "" }
+// An invitee may be issued a book, and their name goes if the invitation is then withdrawn.
+pub fn name_of(db: State, user_id: Str) -> Text { db.names.get(user_id) else "A former invitee" }
 
 export query my_name(user: User, db: State) -> Text { name_of(db, user.id) }
 

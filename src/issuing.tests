@@ -85,6 +85,19 @@ test "a surveyor who has been demoted or disabled can't issue books" {
   })
 }
 
+test "an invitee can be issued a book, which can still be withdrawn if their invitation is" {
+  play(() => {
+    job = issued_yard()
+    job.sue.send(Server.people.invite("una", "una@example.com", :trainee))
+    una_id = id_of(job.sue, "una")
+    job.sue.send(Server.issuing.issue(job.loop_id, [una_id], none))
+    job.sue.send(Server.people.withdraw(una_id))
+    left = job.sue.send(Server.covers.issued(none))[0]
+    expect left.trainee == "A former invitee"
+    job.sue.send(Server.issuing.withdraw(left.id))
+  })
+}
+
 test "a loop is fixed for as long as it has a book" {
   play(() => {
     job = issued_yard()

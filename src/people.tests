@@ -1,4 +1,4 @@
-import test_tabs { open_tab }
+import test_tabs { css }
 import server/scenarios { TestClient, anonymous, checkpoint }
 import ./account { mailed_code, signed_in }
 import ./main { play }
@@ -23,6 +23,7 @@ test "an admin invites a surveyor, demotes them, and disables them" with scenari
   play(() => {
     (office, since) = (signed_in("admin").open_tab("/account"), checkpoint())
     office.click("People")
+    office.click("Invite someone")
     office.type("Their name", "ann")
     office.type("Their email", "ann@example.com")
     office.type("Their role", "surveyor")
@@ -31,6 +32,7 @@ test "an admin invites a surveyor, demotes them, and disables them" with scenari
 
     ann = signed_in("ann")
     expect ann.send(Server.people.list()).size == 2
+    expect office.texts(css("#people tbody td"))[5..8] == ["ann", "ann@example.com", "surveyor"]
     office.click("Make ann@example.com trainee")
     expect ann.send(Server.people.list()) fails e and e.kind is :forbidden
     office.click("Disable ann@example.com")
