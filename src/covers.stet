@@ -6,8 +6,8 @@ import ./account { name_of }
 import ./book { Book }
 import ./state { State }
 
-// The short form of a book's report.
-pub data Outcome { closing_error: Int, closes: Bool, legs_outside: Int }
+// The short form of a book's report. `legs_outside` lists those that miss their allowance.
+pub data Outcome { closing_error: Int, closes: Bool, legs_outside: List<Int> }
 
 pub data Cover {
   key id: Text,
@@ -53,7 +53,9 @@ pub fn cover(db: State, user: User, id: Str) -> Cover {
     outcome: db.report(user.id, user.role, id).map(found => Outcome {
       closing_error: found.closing_error,
       closes: found.closes,
-      legs_outside: found.legs.count(leg => not leg.is_within),
+      legs_outside: List
+        .filled_by(found.legs.size, leg => Int(leg))
+        .filter(leg => not found.legs[leg].is_within),
     }),
   }
 }

@@ -4,7 +4,7 @@ import server/backend { Staff, Tx }
 import ./plan { Plan }
 import ./state { State }
 
-pub data ListedLoop { key id: Text, title: Text, point_names: List<Text> }
+pub data ListedLoop { key id: Text, title: Text, point_names: List<Text>, book_count: Int }
 pub data OwnLoop { id: Text, plan: Plan }
 
 export query list(staff: Staff, db: State) -> List<ListedLoop> {
@@ -12,6 +12,7 @@ export query list(staff: Staff, db: State) -> List<ListedLoop> {
     id,
     title: saved.course.title,
     point_names: saved.course.points.map(point => Text(point.name)),
+    book_count: db.books_issued_by(staff, id).size,
   })
 }
 

@@ -29,7 +29,7 @@ fn BookRow.new(cover: Cover) -> BookRow {
     legs_measured: cover.legs_measured,
     correction_count: cover.correction_count,
     error_size: cover.outcome?.closing_error.abs(),
-    legs_outside: cover.outcome?.legs_outside,
+    legs_outside: cover.outcome?.legs_outside.size,
     last_written: cover.last_written,
   }
 }

@@ -1,4 +1,4 @@
-// The screens on which a surveyor sets out a loop, or edits one.
+// The screens on which a surveyor sets out, copies or edits a loop.
 import editing { Draft }
 import icons { Icon }
 import router
@@ -9,14 +9,29 @@ import ../../src/plan { Plan, PlannedPoint }
 import ./layout { Field, Shell }
 
 view NewLoop() at "/loops/new" in Shell {
+  <title>"Set out a loop"</title>
+  <h1>"Set out a loop"</h1>
+  <NewLoopForm original={none}/>
+}
+
+// A loop that has books is fixed, so this is how a surveyor varies it, or mends a height.
+view CopyLoop(id: Text) at "/loops/{id}/copy" in Shell {
+  live saved = await Server.loops.one(id)
+
+  <title>"Copy {@saved.plan.title}"</title>
+  <h1>"Copy {@saved.plan.title}"</h1>
+  <p class="muted">"Trainees who have signed for the original have seen its heights."</p>
+  <NewLoopForm original={@saved.plan}/>
+}
+
+view NewLoopForm(original: Plan?) {
   var draft = Draft<Plan>.blank().preset((edit new) => {
+    if original is some(copied) { return new.set(copied) }
     new.closing_allowance.set(10)
     new.leg_allowance.set(4)
     for id in 1..=3 { new.points.add().id.set(id) }
   })
 
-  <title>"Set out a loop"</title>
-  <h1>"Set out a loop"</h1>
   <form
     class="plan"
     edits={edit @draft}

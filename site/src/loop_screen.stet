@@ -6,7 +6,7 @@ import router
 import extra/data_table
 import widgets/dialog
 import ../../share/measures { end_of }
-import ../../src/covers
+import ../../src/covers { Outcome }
 import ../../src/loops { OwnLoop }
 import ../../src/plan { Plan }
 import ./book_table { BookTable }
@@ -29,6 +29,7 @@ view LoopScreen(id: Text) at "/loops/{id}" in Shell {
     </hgroup>
     <div class="row">
       if @issued.is_empty() { <EditButtons saved={@saved}/> }
+      <a class="button" href="/loops/{id}/copy"><Icon name={icons.files}/>"Copy"</a>
       <button class="primary" on.click={@is_issuing = true}>
         <Icon name={icons.book_plus}/>"Issue books"
       </button>
@@ -50,7 +51,7 @@ view LoopScreen(id: Text) at "/loops/{id}" in Shell {
   }
   <section>
     <h2>"Points and private heights"</h2>
-    <PointTable shown={@shown}/>
+    <PointTable shown={@shown} outcomes={@issued.filter_map(cover => cover.outcome)}/>
   </section>
 }
 
@@ -74,28 +75,42 @@ view EditButtons(saved: OwnLoop) {
   </button>
 }
 
-data PointRow { name: Text, description: Text, height: Text, rise: Text }
+data PointRow { name: Text, description: Text, height: Text, rise: Text, misses: Text }
 
 PointRow is fields.Fields
 
-fn point_rows(shown: Plan) -> List<PointRow> {
+// If most books are out on the same leg, the reference may be what's wrong.
+fn misses(outcomes: [Outcome], leg: Int) -> Text {
+  "{outcomes.count(outcome => outcome.legs_outside.has(leg))} of {outcomes.size}"
+}
+
+fn point_rows(shown: Plan, outcomes: [Outcome]) -> List<PointRow> {
   points = shown.points
   List.filled_by(points.size, i => PointRow {
     name: points[i].name,
     description: points[i].description,
     height: figures.meters(points[i].height.units),
     rise: figures.signed(points[end_of(i, points.size)].height.units - points[i].height.units),
+    misses: misses(outcomes, i),
   })
 }
 
-view PointTable(shown: Plan) {
+view PointTable(shown: Plan, outcomes: List<Outcome>) {
   live columns = [
     data_table.column("name", "Point", sortable: false),
     data_table.column("description", "Where to find it", sortable: false, cell_class: "wrap"),
     data_table.column("height", "Height (m)", sortable: false, numeric: true),
     data_table.column("rise", "Rise to the next (mm)", sortable: false, numeric: true),
+    data_table.column(
+      "misses",
+      "Books out on that leg",
+      sortable: false,
+      hidden: outcomes.is_empty(),
+      numeric: true,
+    ),
   ]
-  live table = data_table.table(point_rows(shown), row => row.name, @columns, tables.whole_loop)
+  live table =
+    data_table.table(point_rows(shown, outcomes), row => row.name, @columns, tables.whole_loop)
 
   <data_table.Table id="points" table={@table} label="Points"/>
 }

@@ -27,5 +27,11 @@ view LoopCard(summary: ListedLoop) {
   <li class="card stack">
     <h2><a href="/loops/{summary.id}">{summary.title}</a></h2>
     <p class="muted">{figures.route(summary.point_names)}</p>
+    <p class="row">
+      <span class="badge">"{summary.point_names.size} legs"</span>
+      <span class="badge" class.primary={summary.book_count > 0}>
+        {summary.book_count.with_noun("book", "books")}
+      </span>
+    </p>
   </li>
 }

@@ -83,6 +83,10 @@ test "the surveyor's desk counts and lists each book as it stands" {
       "wes Yard Not started 0 of 3 0 6 minutes ago",
       "tom Yard Awaiting review 3 of 3 0 −2 mm 1 6 minutes ago",
     ]
+
+    // Tom and Una are both out on the second leg, and only Una on the third.
+    tab.visit("/loops/{toms.loop_id}")
+    expect tab.texts(css("#points tbody td:last-child")) == ["0 of 2", "2 of 2", "1 of 2"]
     expect signed_in("admin").open_tab("/").has_text(css(".empty"), "You haven't issued any books.")
   })
 }

@@ -1,6 +1,6 @@
 import test_tabs { BrowserTab, css }
 import server/scenarios
-import ../helpers { surveyor, yard }
+import ../helpers { issued_yard, surveyor, yard }
 import ../loops
 import ../main { play }
 
@@ -65,5 +65,20 @@ test "deleting a loop asks first" {
     expect sue.send(Server.loops.list()).size == 1
     tab.click("Delete the loop")
     expect tab.address() == "/loops" and tab.count(css(".covers li")) == 0
+  })
+}
+
+test "a loop that has books is copied to mend a height, and the original stays as it was" {
+  play(() => {
+    job = issued_yard()
+    tab = job.sue.open_tab("/loops/{job.loop_id}")
+    tab.click("Copy")
+    tab.type("Title", "Yard, mended")
+    tab.type("Height of point 2 (m)", "43.560")
+    tab.click("Save the loop")
+    expect tab.texts(css("#points tbody tr"))[..2] == ["BM1 42.315 +1245", "Gate 43.560 −1870"]
+    expect job.sue.send(Server.loops.one(job.loop_id)).plan == yard()
+    tab.click("Loops")
+    expect tab.texts(css(".covers .badge")) == ["3 legs", "0 books", "3 legs", "1 book"]
   })
 }
