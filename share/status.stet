@@ -3,6 +3,6 @@ pub table Status | label: Str        | tone: Literal {
   blank          | "Not started"     | ""
   measuring      | "In the field"    | "primary"
   remeasuring    | "Measuring again" | "warning"
-  signed         | "Awaiting review" | "hue-3"
+  signed         | "Awaiting review" | "hue-4"
   accepted       | "Accepted"        | "success"
 }

@@ -29,7 +29,7 @@ h2 { font-family: var(--font-heading); font-size: 1.3rem }
 .book-cover { border-inline-start: .75rem solid var(--spine) }
 .book-cover progress { width: 100% }
 .closure { font-variant-numeric: tabular-nums; font-weight: 600 }
-.byline > span + span:not(.badge + *)::before { content: "·"; margin-inline-end: .5rem; color: var(--muted-foreground) }
+.byline { gap: .25rem 1rem }
 .desk-counts { margin-bottom: 2rem }
 .status-cell { display: inline-flex; gap: .5rem; align-items: center }
 
@@ -51,7 +51,7 @@ h2 { font-family: var(--font-heading); font-size: 1.3rem }
 .book { display: grid; grid-template-columns: minmax(0, 1fr) 21rem; gap: 2rem 2.5rem; align-items: start }
 .pages, .book > aside { display: grid; grid-template-columns: minmax(0, 1fr); gap: 2rem }
 .book section { display: grid; grid-template-columns: minmax(0, 1fr); gap: 1rem }
-.book section > *, .task > *, .history li > *, .covers li > div > * { margin-block: 0 }
+.book section > :not(dialog), .task > *, .history li > *, .covers li > div > * { margin-block: 0 }
 @media (max-width: 60rem) { .book { grid-template-columns: minmax(0, 1fr) } }
 @media print { .screen-only, .task { display: none } }
 
@@ -78,7 +78,7 @@ del.ink { color: var(--foreground); font-weight: 400; text-decoration: line-thro
 #ledger tr:has(.next) { --row-background: var(--selected) }
 .leg { display: flex; gap: .6rem; align-items: baseline; padding-block: .2rem }
 .leg span span { display: inline-block }
-.leg b { min-width: 1.2em; color: var(--muted-foreground); font-weight: 400 }
+.leg b { flex: none; min-width: 1.2em; color: var(--muted-foreground); font-weight: 400 }
 .readings { display: grid; justify-items: end; gap: .15rem }
 .crossed, .current { display: flex; flex-wrap: wrap; gap: 0 .6rem; justify-content: end; align-items: center }
 .crossed small { color: var(--destructive); font-style: italic; overflow-wrap: anywhere }

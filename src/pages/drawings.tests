@@ -1,8 +1,13 @@
 import test_tabs { BrowserTab, css }
 import server/scenarios
 import ../entries
-import ../helpers { issued_yard, measured_yard, signed_yard }
+import ../helpers { issued_yard, Job, point, surveyor, yard, measured_yard, signed_yard }
+import ../issuing
+import ../loops
 import ../main { play }
+import ../people { invited }
+import ../course { PointName }
+import ../plan { Plan }
 
 with scenarios, test_tabs
 
@@ -47,5 +52,36 @@ test "the drift starts at zero, adds each leg's difference, and ends at the clos
     // The allowance of 6 mm fills the chart, so a millimeter is 11 units, and up is higher.
     expect (figure(tab, ".target", "y"), figure(tab, ".target", "height")) == (29.0, 132.0)
     expect (figure(tab, ".outside", "y1"), figure(tab, ".outside", "y2")) == (73.0, 128.0)
+  })
+}
+
+// Tom has signed for a level loop, and is out by +1 mm on every leg.
+fn level_loop(leg_count: Size) -> Job {
+  (sue, (tom, tom_id)) = (surveyor("sue"), invited("tom"))
+  points = List.filled_by(
+    leg_count,
+    i => point(i, PointName.of("Milestone {i}") else panic("that fits"), -2.5),
+  )
+  sue.send(
+    Server.issuing.issue(sue.send(Server.loops.add(Plan { ..yard(), points })), [tom_id], none)
+  )
+  job = Job.of(sue, tom)
+  for leg in 0..leg_count { tom.send(Server.entries.record(job.seen(), leg, 9999, 9998)) }
+  tom.send(Server.entries.sign(job.seen(), ""))
+  job
+}
+
+test "the shortest and the longest loops are shown whole" {
+  play(() => {
+    leg_count: Size = each(2, 40)
+    job = level_loop(leg_count)
+    tab = job.tom.open_tab("/books/{job.id}")
+    for part in ["#ledger tbody tr", "#comparison tbody tr", ".loop-map path", "figure .step"] {
+      expect tab.count(css(part)) == leg_count
+    }
+
+    expect tab.texts(css("figure .drift")).last() == "+{leg_count}"
+    expect tab.texts(css("#comparison tbody tr")).last()
+      == "{leg_count} Milestone {leg_count - 1} → Milestone 0 −2.500 0 +1 +1"
   })
 }

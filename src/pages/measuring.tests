@@ -67,6 +67,22 @@ test "a correction crosses out the old reading, for both people to see" {
   })
 }
 
+test "a correction along the way keeps what's typed for the next setup, and doesn't stop it" {
+  play(() => {
+    job = issued_yard()
+    tab = job.tom.open_tab("/books/{job.id}")
+    write_setup(tab, "BM1", "2010", "Gate", "848")
+    tab.type("Back to Gate (mm)", "530")
+    tab.click("Correct the backward reading of leg 1, 2010")
+    tab.type("Correct reading (mm)", "2100")
+    tab.type("Reason", "Swapped")
+    tab.click("Cross out and correct")
+    tab.type("Forward to Pump (mm)", "2410")
+    tab.click("Write in ink")
+    expect ledger(tab)[..2] == ["1 BM1 → Gate Swapped 2010 2100 848", "2 Gate → Pump 530 2410"]
+  })
+}
+
 test "a setup is written once, whatever the network does" {
   play(() => {
     job = issued_yard()

@@ -10,8 +10,12 @@ const right = 590.0
 const zero_line = 95.0
 const half_height = 66.0
 
-// With more legs than this, only the ends of the line are labeled.
-const max_labeled = 10
+// With more legs than this, only the ends of the line have their figures.
+const max_labeled = 12
+
+// About this many characters fit along the bottom. If the points' names don't, the legs are
+// numbered instead.
+const axis_characters = 60
 
 // Gives a figure for each point, and one more for the return to the first.
 fn drifts(found: Report) -> List<Int> {
@@ -23,6 +27,8 @@ fn drifts(found: Report) -> List<Int> {
 pub view DriftChart(shown: Course, found: Report) {
   live values = drifts(found)
   live last = found.legs.size
+  live longest_name = shown.points.map(point => point.name.char_count()).max() else 0
+  live has_names = @longest_name * @last <= axis_characters and @last <= max_labeled
   live extent = max(max(@values.map(it => it.abs()).max() else 0, shown.closing_allowance), 1)
 
   fn x(point: Int) -> F64 { left + (right - left) * F64(point) / F64(@last) }
@@ -61,7 +67,11 @@ pub view DriftChart(shown: Course, found: Report) {
           <text class="drift" x={x(i)} y={y(drift) + if drift < 0 { 17.0 } else { -16.0 }}>
             {signed(drift)}
           </text>
+        }
+        if @has_names {
           <text class="name" x={x(i)} y="197">{shown.points[i % @last].name}</text>
+        } else if i > 0 and i % @last.ceil_div(max_labeled) == 0 {
+          <text class="name" x={(x(i - 1) + x(i)) / 2.0} y="197">"{i}"</text>
         }
       }
     </svg>

@@ -41,8 +41,8 @@ view Heading(book: OpenBook) {
       <h1>{@cover.title}</h1>
       <p class="row byline">
         <StatusBadge status={@cover.status}/>
-        <span>"Kept by {@cover.trainee} for {@cover.surveyor}"</span>
         <DueDate cover={@cover}/>
+        <span>"Kept by {@cover.trainee} for {@cover.surveyor}"</span>
       </p>
     </hgroup>
     <div class="row screen-only">
