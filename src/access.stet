@@ -86,6 +86,10 @@ pub fn State.report(self, user_id: Str, rank: Int, id: Str) -> Report? {
     @books.row(id) is some(held) and (held.trainee_id == user_id or held.surveyor_id == user_id)
   }
 
+  claim if succeeds and result is some(found) and @books.row(id) is some(held) {
+    found.closing_error == report.backward_less_forward(held)
+  }
+
   (written, hand) = @open_book(user_id, rank, id)
   if hand is :trainee and not written.is_signed() { return none }
   if written.first_unmeasured() is not none { return none }

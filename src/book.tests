@@ -91,3 +91,44 @@ test "a book that's full of corrections can still be signed" {
   expect full.refusal(correction(0, :back, 2)) == "This book has no room for more corrections."
   expect full.refusal(signature) is none
 }
+
+type Step = set_up(Reading, Reading) | correct(u8, Side, Reading) | sign | send_back(u8)
+
+// The model has the readings in each place, the legs that are owed a setup, and those that are open
+// to correction.
+test "a book takes just what a plain model takes, and shows the same readings" (steps: List<Step>) {
+  var written = book_with([]), paper = Map<(Int, Side), List<Int>>()
+  var owed: List<Int> = [0, 1, 2], open: List<Int> = [], is_signed = false
+  for step in steps {
+    (mark, is_taken) = match step {
+      :set_up(back, fore) => (setup(owed.first() else 0, back, fore), not owed.is_empty())
+      :correct(n, side, reading) => {
+        leg = Int(n % 3)
+        (
+          correction(leg, side, reading),
+          open.has(leg) and paper.get((leg, side))?.last() != Int(reading),
+        )
+      }
+      :sign => (signature, owed.is_empty() and not is_signed)
+      :send_back(n) => (order(n % 3), is_signed)
+    }
+
+    expect (written.refusal(mark) is none) == is_taken
+    if not is_taken { continue }
+    written.entries.push(Entry { at: Moment.epoch(), mark })
+    match step {
+      :set_up(back, fore) => {
+        leg = owed.remove(0)
+        paper.get_or_insert((leg, :back), []).push(back)
+        paper.get_or_insert((leg, :fore), []).push(fore)
+        open.push(leg)
+      }
+      :correct(n, side, reading) => paper.get_or_insert((Int(n % 3), side), []).push(reading)
+      :sign => (open, is_signed) = ([], true)
+      :send_back(n) => (owed, is_signed) = ([Int(n % 3)], false)
+    }
+
+    expect written.is_signed() == is_signed and written.next_leg() == owed.first()
+    for (leg, side), column in paper { expect readings(written, leg, side) == column }
+  }
+}

@@ -45,6 +45,7 @@ pub proof fn an_order_opens_one_leg(before: Book, entry: Entry, after: Book, leg
 
 pub proof fn an_order_is_answered_by_a_setup(before: Book, entry: Entry, after: Book, next: Entry) {
   require adds(before, entry, after)
+  claim if entry.mark is :order(order) { after.stage() == :remeasuring(order) }
   claim if entry.mark is :order(order) and after.refusal(next.mark) is none {
     next.mark is :setup(setup) and setup.leg == order.leg
   }
@@ -64,5 +65,20 @@ pub proof fn a_whole_book_can_be_signed(before: Book) {
     (before.refusal(:signature("")) is none) == every leg in 0..before.leg_count {
       before.current(leg, :back) is not none and before.current(leg, :fore) is not none
     }
+  }
+}
+
+// The proofs above and in access.stet go by `is_signed`, so this ties it to the entries themselves.
+pub proof fn signed_means_what_it_says(written: Book) {
+  claim if written.entries.is_empty() { not written.is_signed() }
+  claim if written.entries.last()?.mark is some(:order(_)) { not written.is_signed() }
+  claim if written.entries.last()?.mark is some(:signature(_) | :acceptance(_)) {
+    written.is_signed()
+  }
+}
+
+pub proof fn an_accepted_book_takes_nothing(written: Book, entry: Entry) {
+  claim if written.entries.last()?.mark is some(:acceptance(_)) {
+    written.refusal(entry.mark) is not none
   }
 }

@@ -28,6 +28,29 @@ spec fn last_written(entries: [Entry], leg: Int, side: Side) -> Int {
   newest.mark.reading(leg, side) else last_written(entries[..entries.size - 1], leg, side)
 }
 
+// The closing error, as the rules define it.
+pub spec fn backward_less_forward(written: Book) -> Int {
+  legs = range_list(0, written.leg_count)
+  legs.sum(leg => last_written(written.entries, leg, :back))
+    - legs.sum(leg => last_written(written.entries, leg, :fore))
+}
+
+// Whether this compares a leg's current readings with the heights of its two ends.
+spec fn is_comparison(
+  found: LegResult,
+  written: Book,
+  shown: Course,
+  heights: [Height],
+  leg: Int,
+) -> Bool {
+  found.measured_rise
+      == last_written(written.entries, leg, :back) - last_written(written.entries, leg, :fore)
+    and found.reference_height == heights[(leg + 1) % heights.size].units
+    and found.reference_rise == found.reference_height - heights[leg].units
+    and found.difference == found.measured_rise - found.reference_rise
+    and found.is_within == (-shown.leg_allowance <= found.difference <= shown.leg_allowance)
+}
+
 // Call this only once every leg is measured.
 fn reading(written: Book, leg: Int, side: Side) -> Int {
   claim result == last_written(written.entries, leg, side)
@@ -48,24 +71,27 @@ pub fn closing_error(written: Book) -> Int { total(written, :back) - total(writt
 
 pub fn Report.new(written: Book, shown: Course, heights: [Height]) -> Report {
   require heights.size == written.leg_count
-  spec legs = range_list(0, written.leg_count)
-  claim result.closing_error
-    == legs.sum(leg => last_written(written.entries, leg, :back))
-      - legs.sum(leg => last_written(written.entries, leg, :fore))
+  claim result.closing_error == backward_less_forward(written)
+  claim result.closing_error == result.back_total - result.fore_total
+  claim result.legs.size == written.leg_count
+  claim every leg in 0..written.leg_count {
+    is_comparison(result.legs[leg], written, shown, heights, leg)
+  }
 
   // A loop that's too far out is never said to close, in either direction, and a good one is.
   claim result.closes
     == (-shown.closing_allowance <= result.closing_error <= shown.closing_allowance)
 
   // The legs account for all of the closing error, so none of it can hide between them.
-  claim result.legs.size == written.leg_count
   claim result.legs.sum(leg => leg.difference) == result.closing_error
 
   error = closing_error(written)
   var results = List<LegResult>()
   for leg in 0..written.leg_count {
-    // The reference rises so far add up to the climb from the first point, which ends at zero.
     invariant results.size == leg
+    invariant every done in 0..leg { is_comparison(results[done], written, shown, heights, done) }
+
+    // The reference rises so far add up to the climb from the first point, which ends at zero.
     invariant results.sum(done => done.difference)
       == range_list(0, leg).sum(done => last_written(written.entries, done, :back))
         - range_list(0, leg).sum(done => last_written(written.entries, done, :fore))
@@ -86,11 +112,8 @@ pub fn Report.new(written: Book, shown: Course, heights: [Height]) -> Report {
 }
 
 fn compare(written: Book, shown: Course, heights: [Height], leg: Int) -> LegResult {
-  claim result.reference_rise == heights[(leg + 1) % heights.size].units - heights[leg].units
-  claim result.difference
-    == last_written(written.entries, leg, :back)
-      - last_written(written.entries, leg, :fore)
-      - result.reference_rise
+  require 0 <= leg < heights.size
+  claim is_comparison(result, written, shown, heights, leg)
 
   reference_height = heights[end_of(leg, heights.size)].units
   reference_rise = reference_height - heights[leg].units
