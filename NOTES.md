@@ -33,6 +33,7 @@ What can't go wrong:
 - An error that equals its allowance is within it. A book that's outside its allowances can still be signed and accepted.
 - The surveyor sees the result as soon as every leg has readings, even before it's signed.
 - Accepting a book is final.
+- A loop that has books can be copied, to vary it or mend a height. The copy is a separate loop, so a trainee who has signed for the original knows its heights.
 - Books are issued only to trainees who aren't disabled, including those who are only invited. If the invitation is withdrawn, the blank book stays until its surveyor withdraws it. A book can be withdrawn only while it's blank, and a loop can be deleted only while it has no books.
 - A due date can't be in the past when it's set. It's a reminder, and a late book can still be written in and signed.
 - A surveyor who is made a trainee can't see their loops or those loops' books until they're a surveyor again.

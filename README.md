@@ -12,7 +12,7 @@ For every mutation, and checked again as each change is saved (src/rules.stet):
 - Nothing written in a book is changed or removed, and each entry has the server's time.
 - Only a book's owner enters readings or signs, and only its surveyor orders a leg again or accepts.
 - Only a loop's surveyor changes it or issues its books, which start blank and go to other people. A loop and its heights don't change while it has a book.
-- A signed book takes no readings, and an accepted one takes nothing. An order opens one leg, whose new setup has to come next. A book can first be signed exactly when every leg has both readings (src/book_proofs.stet).
+- A signed book takes no readings, and an accepted one takes nothing. An order opens one leg, whose new setup has to come next. A book isn't signed until every leg has both readings (src/book_proofs.stet).
 
 For every book:
 - The closing error is the sum of the current backward readings minus the forward ones. Each leg is compared with the heights of its two ends, the legs' differences add up to the closing error, and "within" means within the allowance (src/report.stet). Looking up the right loop's heights is only tested.
@@ -24,7 +24,7 @@ The proofs take Stet's store and sign-in on trust, and say nothing of calls that
 
 ## What's only tested
 - That no other call gives the heights away. One test plays a scene with two sets of heights, and compares every reply.
-- That a mutation saves the numbers that it was sent, and that a query passes the proved results on unchanged.
+- That a mutation takes a fair entry and saves the numbers that it was sent, and that a query passes the proved results on unchanged.
 - One book for each trainee and loop, which a unique index also enforces. The rest of a book's order of work, which is compared with a plain model.
 - The closing errors in a book's history, the lists, the checks on a new loop, and accounts and roles.
 - Stale screens, races, lost replies, crashes and restarts.

@@ -20,7 +20,8 @@ h2 { font-family: var(--font-heading); font-size: 1.3rem }
 
 /* Cards that each open something. The title's link covers the whole card. */
 .covers { display: grid; grid-template-columns: repeat(auto-fill, minmax(min(19rem, 100%), 1fr)); gap: 1rem; padding: 0; list-style: none }
-.covers > li { position: relative; justify-content: space-between; overflow-wrap: anywhere }
+.covers > li > :last-child { margin-top: auto }
+.covers > li { position: relative; overflow-wrap: anywhere }
 .covers > li:hover { box-shadow: 0 2px 10px #0002 }
 .covers h2 a { color: inherit; text-decoration: none }
 .covers h2 a::after { content: ""; position: absolute; inset: 0 }

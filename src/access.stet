@@ -28,8 +28,15 @@ pub fn State.own_plan(self, surveyor_id: Str, id: Str) -> Plan {
 // ## Books
 // A book is for its trainee and its surveyor. To anyone else, it doesn't exist.
 
+spec fn State.may_open(self, user_id: Str, rank: Int, id: Str) -> Bool {
+  @books.row(id) is some(held)
+    and (held.trainee_id == user_id
+      or (held.surveyor_id == user_id and rank >= Role.surveyor.rank()))
+}
+
 // Returns the book, and which of its two people is asking.
 pub fn State.open_book(self, user_id: Str, rank: Int, id: Str) -> (Book, Hand) {
+  claim succeeds == @may_open(user_id, rank, id)
   claim if succeeds {
     @books.row(id) == result.0
       and user_id == if result.1 is :trainee { result.0.trainee_id } else { result.0.surveyor_id }
@@ -77,13 +84,10 @@ pub fn State.course_of(self, written: Book) -> Course {
 // Returns the closing error and the comparison with the reference heights, or none if the user may
 // not have them yet. This is a trainee's only way to either.
 pub fn State.report(self, user_id: Str, rank: Int, id: Str) -> Report? {
+  claim succeeds == @may_open(user_id, rank, id)
   claim if succeeds and @books.row(id) is some(held) {
     (result is not none)
       == (held.first_unmeasured() is none and (held.trainee_id != user_id or held.is_signed()))
-  }
-
-  claim if succeeds {
-    @books.row(id) is some(held) and (held.trainee_id == user_id or held.surveyor_id == user_id)
   }
 
   claim if succeeds and result is some(found) and @books.row(id) is some(held) {

@@ -1,6 +1,7 @@
 // What is true of every book, whatever has been written in it. Nothing calls these functions.
 import ../share/measures { Side }
 import ./book { Book, Entry }
+import ./course { Remark }
 
 spec fn adds(before: Book, entry: Entry, after: Book) -> Bool {
   after.entries == before.entries + [entry]
@@ -60,9 +61,9 @@ pub proof fn only_a_signature_signs(before: Book, entry: Entry, after: Book) {
 }
 
 // A trainee can sign a first time exactly when every leg has both of its readings.
-pub proof fn a_whole_book_can_be_signed(before: Book) {
+pub proof fn a_whole_book_can_be_signed(before: Book, remark: Remark) {
   claim if before.stage() is :measuring {
-    (before.refusal(:signature("")) is none) == every leg in 0..before.leg_count {
+    (before.refusal(:signature(remark)) is none) == every leg in 0..before.leg_count {
       before.current(leg, :back) is not none and before.current(leg, :fore) is not none
     }
   }

@@ -77,7 +77,14 @@ fn leaves_assigned_loops(before: State, after: State) -> Bool {
     )
 }
 
-fn State.has_books(self, loop_id: Str) -> Bool { @books.count_by(it => it.loop_id, loop_id) > 0 }
+fn State.has_books(self, loop_id: Str) -> Bool {
+  // The mutations go by the same index, so only this would notice if it missed a book.
+  claim every id: Text {
+    if @books.row(id) is some(held) and held.loop_id == loop_id { result }
+  }
+
+  @books.count_by(it => it.loop_id, loop_id) > 0
+}
 
 // ## Books
 // Each of these judges one book that has changed. `was` is none if it has just been issued, and

@@ -87,6 +87,13 @@ test "the surveyor's desk counts and lists each book as it stands" {
     // Tom and Una are both out on the second leg, and only Una on the third.
     tab.visit("/loops/{toms.loop_id}")
     expect tab.texts(css("#points tbody td:last-child")) == ["0 of 2", "2 of 2", "1 of 2"]
+
+    toms.sue.send(Server.entries.order_again(toms.seen(), 1, "Again"))
+    unas.tom.send(Server.entries.sign(unas.seen(), ""))
+    toms.sue.send(Server.entries.accept(unas.seen(), ""))
+    tab.visit("/")
+    expect tab.texts(css(".stats dd")) == ["0", "2", "1", "1"]
+    expect toms.tom.open_tab("/").texts(css(".covers .end")) == ["One leg was sent back"]
     expect signed_in("admin").open_tab("/").has_text(css(".empty"), "You haven't issued any books.")
   })
 }

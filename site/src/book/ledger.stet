@@ -2,6 +2,7 @@
 import calls
 import fields
 import icons { Icon }
+import locale
 import extra/data_table
 import widgets/dialog { Dialog }
 import ../../../share/measures { Side }
@@ -63,7 +64,7 @@ view Readings(book: OpenBook, leg: Int, side: Side, on.correct) {
       if i + 1 < @inks.size {
         <span class="crossed">
           <small>{@inks[i + 1].reason else "Measured again"}</small>
-          <del class="ink">"{ink.reading}"</del>
+          <del class="ink" title="Written {locale.date_time(ink.at)}">"{ink.reading}"</del>
         </span>
       } else if book.legs[leg].may_correct {
         <button
