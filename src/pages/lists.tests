@@ -97,3 +97,41 @@ test "the surveyor's desk counts and lists each book as it stands" {
     expect signed_in("admin").open_tab("/").has_text(css(".empty"), "You haven't issued any books.")
   })
 }
+
+test "closing errors are sorted by their size, whichever way they go" {
+  play(() => {
+    toms = signed_yard()
+    for (name, back) in [("una", 2093), ("vic", 2107)] {
+      job = classmate(toms, name)
+      job.measure()
+      job.tom.send(Server.entries.correct(job.seen(), 0, :back, back, "Misread"))
+    }
+
+    tab = toms.sue.open_tab("/")
+    tab.click("Closing error")
+    expect tab.texts(css("#books .closure")) == ["−2 mm", "+5 mm", "−9 mm, too far out"]
+  })
+}
+
+test "a trainee's books that need work come before a newer one that's signed" {
+  play(() => {
+    older = issued_yard()
+    quay_id = older.sue.send(Server.loops.add(yard("Quay")))
+    older.sue.send(Server.issuing.issue(quay_id, [older.tom_id], none))
+    newer = Job.of(older.sue, older.tom)
+    newer.measure()
+    newer.tom.send(Server.entries.sign(newer.seen(), ""))
+    expect older.tom.open_tab("/").texts(css(".covers h2")) == ["Yard", "Quay"]
+  })
+}
+
+test "only the trainees who can be issued a book are offered" {
+  play(() => {
+    (job, _, (_, vic_id)) = (issued_yard(), invited("una"), invited("vic"))
+    job.sue.send(Server.people.set_disabled(vic_id, true))
+    tab = job.sue.open_tab("/loops/{job.loop_id}")
+    tab.click("Issue books")
+    tab.type("Trainees", "example")
+    expect tab.texts(css("[role=option]")) == ["una (una@example.com)"]
+  })
+}
