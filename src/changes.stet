@@ -35,7 +35,20 @@ fn State.check_loop_is_free(self, surveyor_id: Str, id: Str) {
 
 // ## Books
 
-pub fn State.add_book(edit self, edit tx: Tx, loop_id: Str, trainee_id: Str, due: time.Date?) {
+pub fn State.add_books(edit self, edit tx: Tx, loop_id: Str, trainee_ids: [Text], due: time.Date?) {
+  for trainee_id in trainee_ids {
+    // The books that were already there are left alone.
+    invariant every id: Text {
+      if (old @books).row(id) is some(held) {
+        @books.row(id) is some(kept) and identical(kept, held)
+      }
+    }
+
+    @add_book(edit tx, loop_id, trainee_id, due)
+  }
+}
+
+fn State.add_book(edit self, edit tx: Tx, loop_id: Str, trainee_id: Str, due: time.Date?) {
   leg_count = @own_loop(tx.user_id, loop_id).course.points.size
   if trainee_id == tx.user_id or not is_active_trainee(tx.members.get(trainee_id)) {
     fail calls.invalid("Someone whom you chose is no longer a trainee.", field: "trainee_ids")

@@ -22,7 +22,7 @@ export mutation issue(
     fail calls.invalid("That date has already passed.", field: "due")
   }
 
-  for trainee_id in trainee_ids { db.add_book(edit tx, loop_id, trainee_id, due) }
+  db.add_books(edit tx, loop_id, trainee_ids, due)
 }
 
 export mutation withdraw(_: Staff, edit db: State, edit tx: Tx, id: Text) {
