@@ -98,16 +98,14 @@ type Step = set_up(Reading, Reading) | correct(u8, Side, Reading) | sign | send_
 // to correction.
 test "a book takes just what a plain model takes, and shows the same readings" (steps: List<Step>) {
   var written = book_with([]), paper = Map<(Int, Side), List<Int>>()
-  var owed: List<Int> = [0, 1, 2], open: List<Int> = [], is_signed = false
+  var owed: List<Int> = [0, 1, 2], open: List<Int> = [], is_signed = false, corrections = 0
   for step in steps {
     (mark, is_taken) = match step {
       :set_up(back, fore) => (setup(owed.first() else 0, back, fore), not owed.is_empty())
       :correct(n, side, reading) => {
         leg = Int(n % 3)
-        (
-          correction(leg, side, reading),
-          open.has(leg) and paper.get((leg, side))?.last() != Int(reading),
-        )
+        differs = paper.get((leg, side))?.last() != Int(reading)
+        (correction(leg, side, reading), open.has(leg) and differs and corrections < 200)
       }
       :sign => (signature, owed.is_empty() and not is_signed)
       :send_back(n) => (order(n % 3), is_signed)
@@ -123,7 +121,10 @@ test "a book takes just what a plain model takes, and shows the same readings" (
         paper.get_or_insert((leg, :fore), []).push(fore)
         open.push(leg)
       }
-      :correct(n, side, reading) => paper.get_or_insert((Int(n % 3), side), []).push(reading)
+      :correct(n, side, reading) => {
+        paper.get_or_insert((Int(n % 3), side), []).push(reading)
+        corrections += 1
+      }
       :sign => (open, is_signed) = ([], true)
       :send_back(n) => (owed, is_signed) = ([Int(n % 3)], false)
     }
