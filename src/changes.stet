@@ -80,7 +80,32 @@ pub fn State.remove_blank_book(edit self, tx: Tx, id: Str) {
   @books.remove(id)
 }
 
+// Whether the book that was seen has gained just this mark, and no other book has changed.
+pub spec fn State.has_saved(self, before: State, seen: Seen<Edition>, mark: Mark) -> Bool {
+  @books.differs_only_at(before.books, seen.value.id)
+    and before.books.row(seen.value.id) is some(was)
+    and @books.row(seen.value.id) is some(now)
+    and now.entries.size == was.entries.size + 1
+    and now.entries.last()?.mark == mark
+}
+
+// Whether the mark is the user's to make, in its turn, in a book that they've seen all of.
+pub spec fn State.may_write(self, tx: Tx, seen: Seen<Edition>, mark: Mark) -> Bool {
+  @books.row(seen.value.id) is some(held)
+    and held.refusal(mark) is none
+    and held.entries.size == seen.value.entry_count
+    and match mark {
+      :setup(_) | :correction(_) | :signature(_) => tx.user_id == held.trainee_id
+      :order(_) | :acceptance(_) => tx.user_id == held.surveyor_id
+        and tx.user_id != held.trainee_id
+        and tx.role >= Role.surveyor.rank()
+    }
+}
+
 pub fn State.write(edit self, tx: Tx, seen: Seen<Edition>, mark: Mark) {
+  claim succeeds == (old self).may_write(tx, seen, mark)
+  claim if succeeds { @has_saved(old self, seen, mark) }
+
   id = seen.value.id
   var written = @book_to_write_in(tx.user_id, tx.role, id, mark)
   if written.refusal(mark) is some(why) { fail calls.invalid(why) }

@@ -1,9 +1,12 @@
 // The five things that can be written in a book. Each takes the edition that the writer was looking
 // at, so nobody signs, corrects or accepts readings that they haven't seen.
+//
+// The rules on saved data can't see a request. So each of these claims that it takes every fair
+// entry, and saves just what it was sent.
 import calls { Seen }
 import server/backend { Staff, Tx, User }
 import ../share/measures { Reading, Side }
-import ./book { Correction, Edition, Order, Reason, Setup }
+import ./book { Correction, Edition, Mark, Order, Reason, Setup }
 import ./course { Remark }
 import ./state { State }
 
@@ -16,6 +19,10 @@ export mutation record(
   back: Reading,
   fore: Reading,
 ) {
+  spec asked = Mark.setup(Setup { leg, back, fore })
+  claim succeeds == (old db).may_write(tx, seen, asked)
+  claim if succeeds { db.has_saved(old db, seen, asked) }
+
   db.write(tx, seen, :setup(Setup { leg, back, fore }))
 }
 
@@ -29,10 +36,18 @@ export mutation correct(
   reading: Reading,
   reason: Reason,
 ) {
+  spec asked = Mark.correction(Correction { leg, side, reading, reason })
+  claim succeeds == (old db).may_write(tx, seen, asked)
+  claim if succeeds { db.has_saved(old db, seen, asked) }
+
   db.write(tx, seen, :correction(Correction { leg, side, reading, reason }))
 }
 
 export mutation sign(_: User, edit db: State, edit tx: Tx, seen: Seen<Edition>, remark: Remark) {
+  spec asked = Mark.signature(remark)
+  claim succeeds == (old db).may_write(tx, seen, asked)
+  claim if succeeds { db.has_saved(old db, seen, asked) }
+
   db.write(tx, seen, :signature(remark))
 }
 
@@ -44,9 +59,17 @@ export mutation order_again(
   leg: Int,
   reason: Reason,
 ) {
+  spec asked = Mark.order(Order { leg, reason })
+  claim succeeds == (old db).may_write(tx, seen, asked)
+  claim if succeeds { db.has_saved(old db, seen, asked) }
+
   db.write(tx, seen, :order(Order { leg, reason }))
 }
 
 export mutation accept(_: Staff, edit db: State, edit tx: Tx, seen: Seen<Edition>, remark: Remark) {
+  spec asked = Mark.acceptance(remark)
+  claim succeeds == (old db).may_write(tx, seen, asked)
+  claim if succeeds { db.has_saved(old db, seen, asked) }
+
   db.write(tx, seen, :acceptance(remark))
 }

@@ -1,5 +1,5 @@
 import test_tabs { BrowserTab, css }
-import server/scenarios { wait }
+import server/scenarios { kill, start, wait }
 import ../entries
 import ../helpers { measured_yard }
 import ../main { play }
@@ -27,6 +27,23 @@ test "signing reveals the closing error and each leg, and closes the readings" {
       "3 Pump → BM1 42.315 +625 +626 +1",
     ]
     expect tab.count(css("#ledger tbody button")) == 0 and tab.count(css("dialog")) == 0
+  })
+}
+
+test "the remark that's given at signing is kept for both people, even after a restart" {
+  play(() => {
+    job = measured_yard()
+    tab = job.tom.open_tab("/books/{job.id}")
+    tab.click("Sign the book")
+    tab.type("Remarks (optional)", "Gusty. Una held the staff.")
+    tab.click("Sign and see the result")
+    kill()
+    start([])
+
+    for person in [copy job.tom, copy job.sue] {
+      expect person.open_tab("/books/{job.id}").texts(css(".history q"))
+        == ["Gusty. Una held the staff."]
+    }
   })
 }
 
