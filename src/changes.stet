@@ -44,11 +44,31 @@ pub fn State.add_books(edit self, edit tx: Tx, loop_id: Str, trainee_ids: [Text]
       }
     }
 
+    // Each new one is for this loop, and is its trainee's only book for it.
+    invariant every id: Text {
+      if (old @books).row(id) is none and @books.row(id) is some(added) {
+        added.loop_id == loop_id and @count_of_books(loop_id, added.trainee_id) <= 1
+      }
+    }
+
     @add_book(edit tx, loop_id, trainee_id, due)
   }
 }
 
+// How many books this trainee has for this loop.
+spec fn State.count_of_books(self, loop_id: Str, trainee_id: Str) -> Int {
+  @books.rows_with(it => it.assignment, (Text(loop_id), Text(trainee_id))).size()
+}
+
 fn State.add_book(edit self, edit tx: Tx, loop_id: Str, trainee_id: Str, due: time.Date?) {
+  claim if succeeds { (old self).count_of_books(loop_id, trainee_id) == 0 }
+  claim if succeeds { @count_of_books(loop_id, trainee_id) <= 1 }
+  claim every other: Text {
+    if other != trainee_id {
+      @count_of_books(loop_id, other) <= (old self).count_of_books(loop_id, other)
+    }
+  }
+
   leg_count = @own_loop(tx.user_id, loop_id).course.points.size
   if trainee_id == tx.user_id or not is_active_trainee(tx.members.get(trainee_id)) {
     fail calls.invalid("Someone whom you chose is no longer a trainee.", field: "trainee_ids")

@@ -51,6 +51,19 @@ pub State is saved_state.Stored {
     )
     proved require kept_in_turn
   }
+
+  // These are about all the rows, so a start tests them on any that another release has saved.
+  fn invariants(before: State, after: State, edit checks: saved_state.Checks) {
+    kept_one_book = checks.keeps_rule(
+      "nobody has two books for one loop",
+      after.books.all_new_values(
+        before.books,
+        held => (held.loop_id, held.trainee_id),
+        ((loop_id, trainee_id)) => after.has_one_book_at_most(loop_id, trainee_id),
+      ),
+    )
+    proved require kept_one_book
+  }
 }
 
 // ## Loops
@@ -84,6 +97,25 @@ fn State.has_books(self, loop_id: Str) -> Bool {
   }
 
   @books.count_by(it => it.loop_id, loop_id) > 0
+}
+
+// ## Assignments
+
+spec fn State.is_book_of(self, id: Str, loop_id: Str, trainee_id: Str) -> Bool {
+  @books.row(id) is some(held) and held.loop_id == loop_id and held.trainee_id == trainee_id
+}
+
+fn State.has_one_book_at_most(self, loop_id: Str, trainee_id: Str) -> Bool {
+  // Issuing goes by the same index, so only this would notice if it missed a book.
+  claim every one: Text {
+    every other: Text {
+      if @is_book_of(one, loop_id, trainee_id) and @is_book_of(other, loop_id, trainee_id) {
+        one == other or not result
+      }
+    }
+  }
+
+  @books.count_by(it => it.assignment, (loop_id, trainee_id)) <= 1
 }
 
 // ## Books

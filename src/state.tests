@@ -89,6 +89,27 @@ test "a loop's surveyor issues its books, blank, to other people" {
   }
 }
 
+test "nobody has two books for one loop" {
+  blank = book_with([])
+  expect not is_allowed("sue", blank, current => current.books.put("new", blank))
+  expect not is_allowed("sue", current => {
+    current.books.put("one", blank)
+    current.books.put("two", blank)
+  })
+
+  // A classmate may have one for the same loop, and Tom may have one for another.
+  expect is_allowed("sue", blank, current => current.books.put("new", Book {
+    ..blank,
+    trainee_id: "una",
+  }))
+
+  expect is_allowed("sue", blank, current => {
+    current.loops.put("quay", loop_of("sue", "Quay"))
+    current.heights.put("quay", heights_of("sue", 12.0))
+    current.books.put("new", Book { ..blank, loop_id: "quay" })
+  })
+}
+
 // Whether the rules let this user turn Tom's book from `was` into `now`.
 fn may_rewrite(user_id: Str, was: Book, now: Book) -> Bool {
   is_allowed(user_id, was, current => current.books.put("tom's", now))
