@@ -15,6 +15,14 @@ pub fn State.own_loop(self, surveyor_id: Str, id: Str) -> Loop {
   fail calls.not_found("You have no such loop.")
 }
 
+// Whether what's saved for this loop is that plan, with each height at its own point.
+pub spec fn State.has_plan(self, id: Str, planned: Plan) -> Bool {
+  @loops.row(id) is some(saved)
+    and @heights.row(id) is some(stored)
+    and stored.read(private_rows.read_as(stored.owner)) is some(heights)
+    and planned.consists_of(saved.course, heights)
+}
+
 // The loop together with its private heights.
 pub fn State.own_plan(self, surveyor_id: Str, id: Str) -> Plan {
   claim if succeeds { @loops.row(id)?.surveyor_id == surveyor_id }
@@ -92,6 +100,14 @@ pub fn State.report(self, user_id: Str, rank: Int, id: Str) -> Report? {
 
   claim if succeeds and result is some(found) and @books.row(id) is some(held) {
     found.closing_error == report.backward_less_forward(held)
+  }
+
+  // The book is judged by its own loop's heights and allowances, and by no other's.
+  claim if succeeds and result is some(found) and @books.row(id) is some(held) {
+    @loops.row(held.loop_id) is some(assigned)
+      and @heights.row(held.loop_id) is some(stored)
+      and stored.read(private_rows.read_as(stored.owner)) is some(heights)
+      and found == Report(held, assigned.course, heights)
   }
 
   (written, hand) = @open_book(user_id, rank, id)

@@ -1,6 +1,7 @@
 import calls { Edit }
 import server/scenarios { anonymous }
 import server/two_worlds
+import ../share/measures { Allowance, Height, Meters }
 import ./account { signed_in }
 import ./entries
 import ./helpers { issued_yard, Job, measured_yard, signed_yard, surveyor, yard }
@@ -8,6 +9,7 @@ import ./issuing
 import ./loops
 import ./main { play }
 import ./people { id_of, invited }
+import ./plan { Plan }
 
 with scenarios
 
@@ -41,6 +43,46 @@ test "the surveyor gets the result once every leg is measured" {
     expect job.sue.send(Server.books.one(job.id)).report is none
     job.measure()
     expect job.sue.send(Server.books.one(job.id)).report?.closing_error == -2
+  })
+}
+
+// A loop with the yard's points, where the gate is `rise` mm higher.
+fn raised_yard(rise: Int, allowance: Allowance) -> Plan {
+  var raised = Plan { ..yard(), closing_allowance: allowance, leg_allowance: allowance }
+  raised.points[1].height = Height.of(Meters.units(43_565 + rise)) else panic("that's in range")
+  raised
+}
+
+test "each book is compared with its own loop, among others that are older and newer" {
+  play(() => {
+    (sue, sam, (tom, tom_id)) = (surveyor("sue"), surveyor("sam"), invited("tom"))
+    var jobs = List<Job>()
+    for (owner, plan) in [
+      (copy sue, raised_yard(0, 1)),
+      (copy sue, raised_yard(4, 2)),
+      (copy sam, raised_yard(-20, 25)),
+    ] {
+      owner.send(Server.issuing.issue(owner.send(Server.loops.add(plan)), [tom_id], none))
+      job = Job.of(owner, tom)
+      job.measure()
+      tom.send(Server.entries.sign(job.seen(), ""))
+      jobs.push(job)
+    }
+
+    _ = sue.send(Server.loops.add(raised_yard(300, 0)))
+    expected: List<(List<Int>, Bool, List<Int>)> = [
+      ([2, -5, 1], false, [0, 1]),
+      ([-2, -1, 1], true, []),
+      ([22, -25, 1], true, []),
+    ]
+    for i, job in jobs {
+      for person in [copy job.tom, copy job.sue] {
+        open = person.send(Server.books.one(job.id))
+        (some(found), some(outcome)) = (open.report, open.cover.outcome) else panic("it's signed")
+        expect (found.legs.map(leg => leg.difference), found.closes, outcome.legs_outside)
+          == expected[i]
+      }
+    }
   })
 }
 

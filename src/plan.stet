@@ -15,7 +15,20 @@ pub data Plan {
   points: List<PlannedPoint>,
 }
 
+// Whether the two pieces say just what this plan does, with each height at its own point.
+pub spec fn Plan.consists_of(self, shown: Course, heights: [Height]) -> Bool {
+  (shown.title, shown.instructions) == (@title, @instructions)
+    and (shown.closing_allowance, shown.leg_allowance) == (@closing_allowance, @leg_allowance)
+    and shown.points.size == @points.size
+    and every i, point in @points {
+      heights.get(i) == point.height
+        and shown.points[i] == Point { id: point.id, name: point.name, description: point.description }
+    }
+}
+
 pub fn Plan.new(saved: Course, heights: [Height]) -> Plan {
+  claim result.consists_of(saved, heights)
+
   Course { title, instructions, closing_allowance, leg_allowance, points } = saved
   planned = List.filled_by(points.size, i => PlannedPoint {
     id: points[i].id,
@@ -30,6 +43,7 @@ pub fn Plan.new(saved: Course, heights: [Height]) -> Plan {
 // Returns the part that trainees may see, and the heights. Fails if the loop couldn't be measured.
 pub fn Plan.split(self) -> (Course, List<Height>) {
   claim if succeeds { result.0.points.size == result.1.size }
+  claim if succeeds { @consists_of(result.0, result.1) }
 
   if not (min_points <= @points.size <= max_points) {
     fail calls.invalid("A loop needs from {min_points} to {max_points} points.")
