@@ -36,7 +36,7 @@ pub fn State.own_plan(self, surveyor_id: Str, id: Str) -> Plan {
 // ## Books
 // A book is for its trainee and its surveyor. To anyone else, it doesn't exist.
 
-spec fn State.may_open(self, user_id: Str, rank: Int, id: Str) -> Bool {
+pub spec fn State.may_open(self, user_id: Str, rank: Int, id: Str) -> Bool {
   @books.row(id) is some(held)
     and (held.trainee_id == user_id
       or (held.surveyor_id == user_id and rank >= Role.surveyor.rank()))
@@ -84,6 +84,8 @@ pub fn State.books_issued_by(self, staff: Staff, loop_id: Text?) -> List<Text> {
 
 // Whoever may open a book may read its course.
 pub fn State.course_of(self, written: Book) -> Course {
+  claim @loops.row(written.loop_id)?.course == result
+
   @loops.get(written.loop_id)?.course else panic("a loop that has a book isn't removed")
 }
 

@@ -66,6 +66,8 @@ pub fn Mark.reading(self, leg: Int, side: Side) -> Reading? {
     result == if (fix.leg, fix.side) == (leg, side) { some(fix.reading) } else { none }
   }
 
+  claim if self is not :setup(_) | :correction(_) { result is none }
+
   match self {
     :setup(setup) if setup.leg == leg => if side is :back { setup.back } else { setup.fore }
     :correction(fix) if fix.leg == leg and fix.side == side => fix.reading

@@ -19,7 +19,10 @@ pub proof fn old_readings_stay_visible(
 
   spec (was, now) = (before.inks(leg, side), after.inks(leg, side))
   claim if entry.mark.reading(leg, side) is some(reading) {
-    now.size == was.size + 1 and now[..was.size] == was and now[was.size].reading == reading
+    now.size == was.size + 1
+      and now[..was.size] == was
+      and (now[was.size].reading, now[was.size].at) == (reading, entry.at)
+      and if entry.mark is :correction(fix) { now[was.size].reason == Text(fix.reason) } else { now[was.size].reason is none }
   } else {
     now == was
   }

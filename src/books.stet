@@ -1,6 +1,6 @@
 // One book, open at its pages.
 import server/backend { User }
-import ./book { Edition, Entry, Ink, Order }
+import ./book { Book, Edition, Entry, Ink, Order }
 import ./course { Course }
 import ./covers
 import ./covers { Cover }
@@ -24,7 +24,23 @@ pub data OpenBook {
   may_review: Bool,
 }
 
+// Whether every entry is there, and every reading is in its own place, crossed out or not.
+spec fn OpenBook.shows_all_of(self, written: Book) -> Bool {
+  @entries == written.entries
+    and @legs.size == written.leg_count
+    and every leg, line in @legs {
+      line.back == written.inks(leg, :back) and line.fore == written.inks(leg, :fore)
+    }
+}
+
 export query one(user: User, db: State, id: Text) -> OpenBook {
+  claim succeeds == db.may_open(user.id, user.role, id)
+  claim if succeeds and db.open_book(user.id, user.role, id) returns opened {
+    result.shows_all_of(opened.0) and result.course == db.course_of(opened.0)
+  }
+
+  claim if succeeds { result.report == db.report(user.id, user.role, id) }
+
   (written, hand) = db.open_book(user.id, user.role, id)
   is_own = hand is :trainee
   OpenBook {

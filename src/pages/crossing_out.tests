@@ -1,0 +1,87 @@
+// A correction always leaves the old reading visible, however many follow it.
+import test_tabs { BrowserTab, css }
+import server/scenarios
+import ../../share/measures { Reading }
+import ../entries
+import ../helpers { Job, measured_yard }
+import ../main { play }
+import ./measuring { ledger }
+
+with scenarios, test_tabs
+
+fn open_for_both(job: Job) -> List<BrowserTab> {
+  [job.tom.open_tab("/books/{job.id}"), job.sue.open_tab("/books/{job.id}")]
+}
+
+// Leg 2's forward reading is corrected three times, and once back to its first value.
+fn corrected_yard() -> Job {
+  job = measured_yard()
+  job.tom.send(Server.entries.correct(job.seen(), 1, :fore, 2401, "Swapped"))
+  job.tom.send(Server.entries.correct(job.seen(), 0, :back, 2101, "Parallax"))
+  job.tom.send(Server.entries.correct(job.seen(), 1, :fore, 2410, "Was right"))
+  job.tom.send(Server.entries.correct(job.seen(), 1, :fore, 2408, "Misread"))
+  job
+}
+
+test "every reading stays in its place with its reason, at each stage and for both people" {
+  play(() => {
+    job = corrected_yard()
+    stages_passed = each(0..=3)
+    if stages_passed >= 1 { job.tom.send(Server.entries.sign(job.seen(), "")) }
+    if stages_passed == 2 {
+      job.sue.send(Server.entries.order_again(job.seen(), 1, "Again"))
+    }
+
+    if stages_passed == 3 { job.sue.send(Server.entries.accept(job.seen(), "")) }
+
+    for tab in open_for_both(job) {
+      expect ledger(tab) == [
+        "1 BM1 → Gate Parallax 2100 2101 848",
+        "2 Gate → Pump 530 Swapped 2410 Was right 2401 Misread 2410 2408",
+        "3 Pump → BM1 1726 1100",
+      ]
+      expect tab.texts(css("#ledger del")) == ["2100", "2410", "2401", "2410"]
+    }
+  })
+}
+
+test "a leg that's measured again twice keeps every round, on a phone and on paper too" {
+  play(() => {
+    job = corrected_yard()
+    job.tom.send(Server.entries.sign(job.seen(), ""))
+    rounds: List<(Reading, Reading)> = [(600, 2475), (710, 2586)]
+    for (back, fore) in rounds {
+      job.sue.send(Server.entries.order_again(job.seen(), 1, "Again"))
+      job.tom.send(Server.entries.record(job.seen(), 1, back, fore))
+      job.tom.send(Server.entries.sign(job.seen(), ""))
+    }
+
+    for tab in open_for_both(job) {
+      for (width, is_printing) in [(1280, false), (390, false), (800, true)] {
+        tab.resize(width, 800)
+        tab.set_printing(is_printing)
+        expect tab.texts(css("#ledger del"))
+          == ["2100", "530", "600", "2410", "2401", "2410", "2408", "2475"]
+        expect tab.texts(css("#ledger .current")) == ["2101", "848", "710", "2586", "1726", "1100"]
+      }
+    }
+  })
+}
+
+test "a book that's full of corrections shows all 200, in its readings and in its history" {
+  set_time_limit(2m)
+  play(() => {
+    job = measured_yard()
+    for reading in 1..=200 {
+      job.tom.send(Server.entries.correct(job.seen(), 2, :back, reading, "Try {reading}"))
+    }
+
+    crossed_out = List.filled_by(200, i => if i == 0 { "1726" } else { "{i}" })
+    for tab in open_for_both(job) {
+      expect tab.texts(css("#ledger del")) == crossed_out
+      expect tab.texts(css("#ledger small")) == List.filled_by(200, i => "Try {i + 1}")
+      expect tab.texts(css(".history p"))[3..]
+        == List.filled_by(200, i => "Leg 3: backward {crossed_out[i]} corrected to {i + 1}")
+    }
+  })
+}
