@@ -1,5 +1,7 @@
 // A field book is a list of entries that only grows. The current readings, the crossed-out ones
 // and the book's stage are all read from that list, so they can't disagree with it.
+part likeness
+
 import time
 import ../share/measures { max_points, min_points, Reading, Side }
 import ./course { Remark }

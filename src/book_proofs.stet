@@ -22,7 +22,11 @@ pub proof fn old_readings_stay_visible(
     now.size == was.size + 1
       and now[..was.size] == was
       and (now[was.size].reading, now[was.size].at) == (reading, entry.at)
-      and if entry.mark is :correction(fix) { now[was.size].reason == Text(fix.reason) } else { now[was.size].reason is none }
+      and if entry.mark is :correction(fix) {
+        now[was.size].reason == Text(fix.reason)
+      } else {
+        now[was.size].reason is none
+      }
   } else {
     now == was
   }

@@ -26,11 +26,9 @@ pub data OpenBook {
 
 // Whether every entry is there, and every reading is in its own place, crossed out or not.
 spec fn OpenBook.shows_all_of(self, written: Book) -> Bool {
-  @entries == written.entries
-    and @legs.size == written.leg_count
-    and every leg, line in @legs {
-      line.back == written.inks(leg, :back) and line.fore == written.inks(leg, :fore)
-    }
+  @entries == written.entries and @legs.size == written.leg_count and every leg, line in @legs {
+    line.back == written.inks(leg, :back) and line.fore == written.inks(leg, :fore)
+  }
 }
 
 export query one(user: User, db: State, id: Text) -> OpenBook {

@@ -14,11 +14,15 @@ import server/private_rows
 import server/saved_state
 import ./book_proofs  // so that `stet prove` covers it
 import ./people
+import ./report
 import ./routes
 import ./state { database }
 
 // Nothing else can look inside the saved reference heights.
 claim never uses private_rows.read_as except [state.State.own_plan, state.State.report]
+
+// Nothing else can have a closing error worked out.
+claim never uses report.closing_error except [state.State.report]
 
 fn main() {
   system.private_file_modes()  // so that this machine's other users can't read what it saves

@@ -22,7 +22,8 @@ pub spec fn Plan.consists_of(self, shown: Course, heights: [Height]) -> Bool {
     and shown.points.size == @points.size
     and every i, point in @points {
       heights.get(i) == point.height
-        and shown.points[i] == Point { id: point.id, name: point.name, description: point.description }
+        and shown.points[i]
+          == Point { id: point.id, name: point.name, description: point.description }
     }
 }
 

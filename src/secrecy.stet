@@ -1,4 +1,5 @@
-// The proof that the reference heights stay hidden until a trainee signs. Nothing calls this.
+// The proofs that the reference heights and the closing error stay hidden until a trainee signs.
+// Nothing calls these.
 part of state
 
 // Asks for a book twice, with any other heights saved for any loop in between. Unless the book is
@@ -21,6 +22,40 @@ pub fn heights_make_no_difference(
   db.heights.put(loop_id, other_heights)
   after = reply(() => books.one(user, db, id))
   proof_only(identical(before, after))
+}
+
+// The closing error doesn't depend on the heights, so it needs a proof of its own. A trainee asks
+// for their unsigned book twice, with any other numbers for its readings in between. The replies
+// differ only in the readings themselves, so they have no sum, no rise and no hint of one.
+pub fn readings_are_never_added_up(
+  edit db: State,
+  user: User,
+  id: Text,
+  take other: Book,
+) -> ProofOnly<Bool> fails nothing {
+  proved require db.books.row(id) is some(held) and held.is_like(other)
+  claim result
+
+  written = db.books.get(id) else return proof_only(true)
+  if written.trainee_id != user.id or written.is_signed() { return proof_only(true) }
+  proof book.alike_books_stand_alike(written, other)
+
+  before = books.one(user, db, id) catch _ { return proof_only(false) }
+  db.books.put(id, other)
+  after = books.one(user, db, id) catch _ { return proof_only(false) }
+  proof_only(differ_only_in_readings(before, after))
+}
+
+// This names only what may differ, so it covers any field that's added later.
+spec fn differ_only_in_readings(one: OpenBook, other: OpenBook) -> Bool {
+  OpenBook { ..one, legs: other.legs, entries: other.entries } == other
+    and book.are_alike(one.entries, other.entries)
+    and one.legs.size == other.legs.size
+    and every leg, line in one.legs {
+      LegLine { ..line, back: other.legs[leg].back, fore: other.legs[leg].fore } == other.legs[leg]
+        and book.are_alike_inks(line.back, other.legs[leg].back)
+        and book.are_alike_inks(line.fore, other.legs[leg].fore)
+    }
 }
 
 type Reply<T, E> = sent(T) | refused(E)

@@ -14,7 +14,7 @@ import server/saved_state
 import server/store
 import ../share/measures { Height }
 import ./book { Book, Edition, Entry, Hand, Mark }
-import ./books
+import ./books { LegLine, OpenBook }
 import ./course { Course }
 import ./plan { Plan }
 import ./report { Report }

@@ -1,0 +1,82 @@
+// The page has the readings, so it could add them up even though the server never does.
+import test_tabs { BrowserTab, css }
+import server/scenarios { becomes_true }
+import ../entries
+import ../helpers { issued_yard, Job }
+import ../issuing
+import ../main { play }
+import ../people { invited }
+import ./measuring { write_setup }
+import ./signing { sign }
+
+with scenarios, test_tabs
+
+// `shelf` stays on the list of books. `readings` has three setups, a correction and a setup again.
+data Trainee { job: Job, tab: BrowserTab, shelf: BrowserTab, readings: List<Text> }
+
+fn Trainee.new(job: Job, readings: List<Text>) -> Trainee {
+  (tab, shelf) = (job.tom.open_tab("/books/{job.id}"), job.tom.open_tab("/"))
+  Trainee { job, tab, shelf, readings }
+}
+
+// Writes the two readings that begin at `first`.
+fn Trainee.set_up(self, from: Str, to: Str, first: Int) {
+  write_setup(@tab, from, @readings[first], to, @readings[first + 1])
+}
+
+// All that they can see, with their name, their book's id and each of their readings blotted out.
+fn Trainee.blotted_screens(self) -> Text {
+  @shelf.reload()
+  var seen = "{@tab.title()}\n{@tab.screen()}\n{@shelf.screen()}".replace(@job.id, "ID")
+  for i, reading in @readings { seen = seen.replace(reading, "reading {i}") }
+  seen.replace("tim", "tom")
+}
+
+// Both take the same step, and then see just the same.
+fn expect_alike_after(pair: [Trainee], step: fn(Trainee)) {
+  for trainee in pair { step(trainee) }
+  expect pair[0].blotted_screens() == pair[1].blotted_screens()
+}
+
+test "a good loop and a bad one look alike until they're signed, and again after an order" {
+  play(() => {
+    (toms, (tim, tim_id)) = (issued_yard(), invited("tim"))
+    toms.sue.send(Server.issuing.issue(toms.loop_id, [tim_id], none))
+
+    // Tom's loop closes at −2, −1 and then +4 mm, and Tim's at +998, +1075 and then +3080 mm.
+    pair = [
+      Trainee(toms, ["2311", "1059", "1530", "3410", "1726", "1100", "2312", "1600", "3475"]),
+      Trainee(Job.of(toms.sue, tim), [
+        "4100", "4848", "7530", "5410", "7726", "8100", "4177", "9600", "5475",
+      ]),
+    ]
+
+    expect_alike_after(pair, it => it.set_up("BM1", "Gate", 0))
+    expect_alike_after(pair, it => it.set_up("Gate", "Pump", 2))
+    expect_alike_after(pair, it => it.set_up("Pump", "BM1", 4))
+    expect_alike_after(
+      pair,
+      it => it.tab.click("Correct the backward reading of leg 1, {it.readings[0]}"),
+    )
+    expect_alike_after(pair, it => it.tab.type("Correct reading (mm)", it.readings[6]))
+    expect_alike_after(pair, it => {
+      it.tab.type("Reason", "Misread")
+      it.tab.click("Cross out and correct")
+    })
+
+    expect_alike_after(pair, it => it.tab.click("Sign the book"))
+
+    for trainee in pair { trainee.tab.click("Sign and see the result") }
+    expect pair.map(it => it.tab.texts(css(".sum dd"))[2]) == ["−1 mm", "+1075 mm"]
+
+    expect_alike_after(pair, it => {
+      it.job.sue.send(Server.entries.order_again(it.job.seen(), 1, "Again"))
+      expect becomes_true(15s, () => it.tab.is_visible("Setup 2 of 3"))
+    })
+
+    expect_alike_after(pair, it => it.set_up("Gate", "Pump", 7))
+
+    for trainee in pair { sign(trainee.tab) }
+    expect pair.map(it => it.tab.texts(css(".sum dd"))[2]) == ["+4 mm", "+3080 mm"]
+  })
+}
