@@ -38,6 +38,7 @@ export query one(user: User, db: State, id: Text) -> OpenBook {
   }
 
   claim if succeeds { result.report == db.report(user.id, user.role, id) }
+  claim if succeeds { result.cover == covers.cover(db, user, id) }
 
   (written, hand) = db.open_book(user.id, user.role, id)
   is_own = hand is :trainee

@@ -4,10 +4,20 @@ import server/backend { Staff, User }
 import ../share/status { Status }
 import ./account { name_of }
 import ./book { Book }
+import ./report { Report }
 import ./state { State }
 
 // The short form of a book's report. `legs_outside` lists those that miss their allowance.
 pub data Outcome { closing_error: Int, closes: Bool, legs_outside: List<Int> }
+
+spec fn is_short_form(short: Outcome?, full: Report?) -> Bool {
+  (some(outcome), some(found)) = (short, full) else return short is none and full is none
+  (outcome.closing_error, outcome.closes) == (found.closing_error, found.closes)
+    and every leg: Int {
+      outcome.legs_outside.has(leg)
+        == (0 <= leg < found.legs.size and not found.legs[leg].is_within)
+    }
+}
 
 pub data Cover {
   key id: Text,
@@ -25,17 +35,34 @@ pub data Cover {
   outcome: Outcome?,
 }
 
+// A list says nothing of a book that opening it wouldn't, so what secrecy.stet proves covers both.
+spec fn are_covers_of(db: State, user: User, ids: [Text], listed: [Cover]) -> Bool {
+  listed.size == ids.size
+    and every i, id in ids { cover(db, user, id) returns shown and listed[i] == shown }
+}
+
 // The books that have been issued to the user, newest first.
 export query mine(user: User, db: State) -> List<Cover> {
+  claim if succeeds { are_covers_of(db, user, db.books_kept_by(user), result) }
+
   db.books_kept_by(user).map(id => cover(db, user, id))
 }
 
 // The books that the surveyor has issued, newest first, for one loop or for all of them.
 export query issued(staff: Staff, db: State, loop_id: Text?) -> List<Cover> {
+  claim if succeeds {
+    are_covers_of(db, User.of_staff(staff), db.books_issued_by(staff, loop_id), result)
+  }
+
   db.books_issued_by(staff, loop_id).map(id => cover(db, User.of_staff(staff), id))
 }
 
 pub fn cover(db: State, user: User, id: Str) -> Cover {
+  claim succeeds == db.may_open(user.id, user.role, id)
+  claim if succeeds {
+    is_short_form(result.outcome, db.report(user.id, user.role, id))
+  }
+
   (written, _) = db.open_book(user.id, user.role, id)
   Cover {
     id,

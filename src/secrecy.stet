@@ -3,7 +3,8 @@
 part of state
 
 // Asks for a book twice, with any other heights saved for any loop in between. Unless the book is
-// signed, or the user is its surveyor, they get just the same reply or the same refusal.
+// for that loop, and the user has signed it or is its surveyor, they get just the same reply or the
+// same refusal.
 pub fn heights_make_no_difference(
   edit db: State,
   user: User,
@@ -13,7 +14,7 @@ pub fn heights_make_no_difference(
 ) -> ProofOnly<Bool> fails nothing {
   claim result
 
-  if db.books.get(id) is some(written) {
+  if db.books.get(id) is some(written) and written.loop_id == loop_id {
     is_theirs_and_signed = written.trainee_id == user.id and written.is_signed()
     if is_theirs_and_signed or written.surveyor_id == user.id { return proof_only(true) }
   }
