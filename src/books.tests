@@ -1,12 +1,12 @@
-import calls { Edit }
-import server/scenarios { anonymous }
+import calls { Edit, Seen }
+import server/scenarios { anonymous, TestClient }
 import server/two_worlds
 import ../share/measures { Allowance, Height, Meters }
 import ./account { signed_in }
 import ./entries
 import ./helpers { issued_yard, Job, measured_yard, signed_yard, surveyor, yard }
 import ./issuing
-import ./loops
+import ./loops { OwnLoop }
 import ./main { play }
 import ./people { id_of, invited }
 import ./plan { Plan }
@@ -46,9 +46,13 @@ test "the surveyor gets the result once every leg is measured" {
   })
 }
 
-// A loop with the yard's points, where the gate is `rise` mm higher.
-fn raised_yard(rise: Int, allowance: Allowance) -> Plan {
-  var raised = Plan { ..yard(), closing_allowance: allowance, leg_allowance: allowance }
+// The yard, with its gate `rise` mm higher, and with `allowance` for closing and for each leg.
+fn raised_yard(rise: Int, allowance: Allowance? = none) -> Plan {
+  var raised = yard()
+  if allowance is some(both) {
+    (raised.closing_allowance, raised.leg_allowance) = (both, both)
+  }
+
   raised.points[1].height = Height.of(Meters.units(43_565 + rise)) else panic("that's in range")
   raised
 }
@@ -104,25 +108,34 @@ test "a demoted surveyor can't open their books, which their trainees still can"
   })
 }
 
-// This runs twice with different heights. At the end the outsiders make every call, including any
+// Adds the yard, with its gate at another height in each world. Returns the loop's id.
+fn add_secret_yard(
+  edit worlds: two_worlds.Worlds,
+  sue: TestClient,
+  outsiders: [TestClient],
+) -> Text {
+  loop_id = sue.send(Server.loops.add(yard()))
+  _ = worlds.secretly_either(
+    owner: sue,
+    outsiders: outsiders,
+    () => sue.post_call(Server.loops.update(loop_id, Edit.of(yard(), raised_yard(2)))),
+    () => sue.post_call(Server.loops.update(loop_id, Edit.of(yard(), raised_yard(-564)))),
+  )
+
+  loop_id
+}
+
+// These run twice with different heights. At the end the outsiders make every call, including any
 // that's added later, and the test fails if one of their replies differs.
 test "nothing that a trainee does before signing tells them the heights, even if another has signed" {
   set_time_limit(5m)
   two_worlds.run(play, except: ["POST /_calls/entries/sign"], worlds => {
     (sue, sam, (tom, tom_id), (una, una_id)) =
       (surveyor("sue"), surveyor("sam"), invited("tom"), invited("una"))
-    loop_id = sue.send(Server.loops.add(yard()))
-    var (higher, lower) = (yard(), yard())
-    (higher.points[1].height, lower.points[1].height) = (43.567, 43.001)
-    _ = worlds.secretly_either(
-      owner: sue,
-      outsiders: [tom, sam, anonymous()],
-      () => sue.post_call(Server.loops.update(loop_id, Edit.of(yard(), higher))),
-      () => sue.post_call(Server.loops.update(loop_id, Edit.of(yard(), lower))),
-    )
+    loop_id = add_secret_yard(edit worlds, sue, [tom, sam, anonymous()])
 
     // A right guess at the heights is refused just as a wrong one is.
-    expect sam.send(Server.loops.update(loop_id, Edit.of(higher, yard()))) fails _
+    expect sam.send(Server.loops.update(loop_id, Edit.of(raised_yard(2), yard()))) fails _
 
     sue.send(Server.issuing.issue(loop_id, [tom_id, una_id], none))
     (toms, unas) = (Job.of(sue, tom), Job.of(sue, una))
@@ -130,5 +143,45 @@ test "nothing that a trainee does before signing tells them the heights, even if
     tom.send(Server.entries.correct(toms.seen(), 0, :back, 2101, "Misread"))
     unas.measure()
     una.send(Server.entries.sign(unas.seen(), ""))
+  })
+}
+
+// Signs, and has the second leg sent back. The trainee doesn't look at the result in between, so
+// they have no right to anything that differs between the worlds.
+fn sign_and_send_back(job: Job) {
+  job.tom.send(Server.entries.sign(job.seen(), ""))
+  signed = Seen.of(job.sue.send(Server.books.one(job.id)).edition)
+  job.sue.send(Server.entries.order_again(signed, 1, "Again"))
+}
+
+test "an order hides the heights again, both before and after the leg is measured" {
+  set_time_limit(5m)
+  two_worlds.run(play, except: ["POST /_calls/entries/sign"], worlds => {
+    (sue, (tom, tom_id), (una, una_id)) = (surveyor("sue"), invited("tom"), invited("una"))
+    loop_id = add_secret_yard(edit worlds, sue, [tom, una])
+    sue.send(Server.issuing.issue(loop_id, [tom_id, una_id], none))
+    (toms, unas) = (Job.of(sue, tom), Job.of(sue, una))
+
+    // Tom has just had a second order, and can't sign yet.
+    toms.measure()
+    sign_and_send_back(toms)
+    tom.send(Server.entries.record(toms.seen(), 1, 600, 2475))
+    sign_and_send_back(toms)
+    expect tom.send(Server.entries.sign(toms.seen(), "")) fails e
+      and e.message == "Measure that leg again before you sign."
+
+    // Una has measured and corrected her leg, and only has to sign.
+    unas.measure()
+    sign_and_send_back(unas)
+    una.send(Server.entries.record(unas.seen(), 1, 600, 2475))
+    una.send(Server.entries.correct(unas.seen(), 1, :fore, 2477, "Misread"))
+    expect una.send(Server.books.one(unas.id)).may_sign
+
+    // The test can't make up these calls. The second has a guess that's right in one world.
+    guess = Seen.of(OwnLoop { id: loop_id, plan: raised_yard(2) })
+    for job in [toms, unas] {
+      expect job.tom.send(Server.entries.accept(job.seen(), "")) fails e and e.kind is :forbidden
+      expect job.tom.send(Server.loops.delete(guess)) fails e and e.kind is :forbidden
+    }
   })
 }
