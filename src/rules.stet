@@ -13,7 +13,9 @@ pub State is saved_state.Stored {
     is_surveyor = tx.role >= Role.surveyor.rank()
 
     only_own_name = names.all_changes(before.names, (member_id, _, _) => member_id == tx.user_id)
-    tx.guard_rule("only a surveyor can set someone else's name", only_own_name or is_surveyor)
+    kept_names =
+      tx.keeps_rule("only a surveyor can set someone else's name", only_own_name or is_surveyor)
+    proved require kept_names
 
     kept_own_loops = tx.keeps_rule(
       "only a surveyor has loops, and only they can change them or their heights",
@@ -63,6 +65,14 @@ pub State is saved_state.Stored {
       ),
     )
     proved require kept_one_book
+
+    // Otherwise a loop's books couldn't be opened, and all that's written in them would be lost.
+    kept_heights = checks.keeps_rule(
+      "a loop has heights, which are its surveyor's",
+      after.loops.all_changes(before.loops, (id, _, _) => after.has_own_heights(id))
+        and after.heights.all_changes(before.heights, (id, _, _) => after.has_own_heights(id)),
+    )
+    proved require kept_heights
   }
 }
 
@@ -88,6 +98,10 @@ fn leaves_assigned_loops(before: State, after: State) -> Bool {
       before.heights,
       (id, was, _) => was is none or not before.has_books(id),
     )
+}
+
+fn State.has_own_heights(self, loop_id: Str) -> Bool {
+  @heights.get(loop_id)?.owner == @loops.get(loop_id)?.surveyor_id
 }
 
 fn State.has_books(self, loop_id: Str) -> Bool {

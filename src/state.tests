@@ -28,43 +28,76 @@ fn sample_state() -> State {
   sample
 }
 
-// If `held` is given, it's Tom's book for that loop.
-fn is_allowed(user_id: Str, held: Book? = none, make_edit: fn(edit State)) -> Bool {
+// Returns the name of the first rule that the edit breaks. If `held` is given, it's Tom's book for
+// that loop.
+fn broken_rule(user_id: Str, held: Book? = none, make_edit: fn(edit State)) -> Text? {
   role: Role = if user_id is "sue" | "sam" { :surveyor } else { :trainee }
   var before = sample_state()
   if held is some(written) { before.books.insert("tom's", written) }
   var after = copy before, tx = saved_state.fake_tx(user_id, Moment.epoch(), role.rank())
   make_edit(edit after)
   saved_state.run_rules(before, after, edit tx)
-  tx.broken_rule is none
+  tx.broken_rule.map(broken => "{broken.text()}")
+}
+
+fn is_allowed(user_id: Str, held: Book? = none, make_edit: fn(edit State)) -> Bool {
+  broken_rule(user_id, held, make_edit) is none
+}
+
+// A bad edit often breaks several rules, so a test names the one that it's about by a few of its
+// words.
+fn breaks(rule: Str, user_id: Str, held: Book? = none, make_edit: fn(edit State)) -> Bool {
+  broken_rule(user_id, held, make_edit) is some(name) and name.contains(rule)
 }
 
 test "only a surveyor can set someone else's name" {
   expect is_allowed(each("tom", "sue"), current => current.names.put("tom", "Tom"))
-  expect not is_allowed("una", current => current.names.put("tom", "Tom"))
+  expect breaks("name", "una", current => current.names.put("tom", "Tom"))
 }
 
 test "only a surveyor has loops, and only they can change them" {
   expect is_allowed("sue", current => current.loops.put("yard", loop_of("sue", "Quay")))
-  expect not is_allowed(
+  expect breaks(
+    "only they",
     "sam",
     current => current.loops.put("yard", loop_of(each("sue", "sam"), "Quay")),
   )
-  expect not is_allowed("sue", current => current.loops.put("yard", loop_of("sam")))
-  expect not is_allowed("tom", current => current.loops.put("quay", loop_of("tom")))
+  expect breaks("only they", "sue", current => current.loops.put("yard", loop_of("sam")))
+  expect breaks("only they", "tom", current => current.loops.put("quay", loop_of("tom")))
 }
 
 test "only a loop's surveyor sets its heights" {
   expect is_allowed("sue", current => current.heights.put("yard", heights_of("sue", 12.0)))
-  expect not is_allowed("sam", current => current.heights.put("yard", heights_of("sam", 12.0)))
-  expect not is_allowed("sam", current => current.heights.remove("yard"))
+  expect breaks("only they", "sam", current => current.heights.put("yard", heights_of("sam", 12.0)))
+  expect breaks("only they", "sam", current => current.heights.remove("yard"))
+}
+
+test "a loop has heights, which are its surveyor's" {
+  expect breaks("has heights", "sue", current => current.loops.put("quay", loop_of("sue", "Quay")))
+  expect breaks("has heights", "sue", current => current.heights.remove("yard"))
+  expect breaks("has heights", "sue", current => current.loops.remove("yard"))
+  expect breaks(
+    "has heights",
+    "sue",
+    current => current.heights.put("yard", heights_of("tom", 11.0)),
+  )
+  expect is_allowed("sue", current => {
+    current.loops.remove("yard")
+    current.heights.remove("yard")
+  })
 }
 
 test "a loop and its heights don't change once it has a book" {
   blank = book_with([])
-  expect not is_allowed("sue", blank, current => current.loops.put("yard", loop_of("sue", "Quay")))
-  expect not is_allowed("sue", blank, current => current.loops.remove("yard"))
-  expect not is_allowed(
+  expect breaks(
+    "don't change",
+    "sue",
+    blank,
+    current => current.loops.put("yard", loop_of("sue", "Quay")),
+  )
+  expect breaks("don't change", "sue", blank, current => current.loops.remove("yard"))
+  expect breaks(
+    "don't change",
     "sue",
     blank,
     current => current.heights.put("yard", heights_of("sue", 12.0)),
@@ -74,8 +107,8 @@ test "a loop and its heights don't change once it has a book" {
 test "a loop's surveyor issues its books, blank, to other people" {
   blank = book_with([])
   expect is_allowed("sue", current => current.books.put("new", blank))
-  expect not is_allowed(each("tom", "sam"), current => current.books.put("new", blank))
-  expect not is_allowed("sam", current => current.books.put("new", Book {
+  expect breaks("issues", each("tom", "sam"), current => current.books.put("new", blank))
+  expect breaks("issues", "sam", current => current.books.put("new", Book {
     ..blank,
     surveyor_id: "sam",
   }))
@@ -85,14 +118,14 @@ test "a loop's surveyor issues its books, blank, to other people" {
     Book { ..blank, trainee_id: "sue" },
     Book { ..blank, leg_count: 2 },
   ] {
-    expect not is_allowed("sue", current => current.books.put("new", forged))
+    expect breaks("issues", "sue", current => current.books.put("new", forged))
   }
 }
 
 test "nobody has two books for one loop" {
   blank = book_with([])
-  expect not is_allowed("sue", blank, current => current.books.put("new", blank))
-  expect not is_allowed("sue", current => {
+  expect breaks("two books", "sue", blank, current => current.books.put("new", blank))
+  expect breaks("two books", "sue", current => {
     current.books.put("one", blank)
     current.books.put("two", blank)
   })
@@ -115,38 +148,50 @@ fn may_rewrite(user_id: Str, was: Book, now: Book) -> Bool {
   is_allowed(user_id, was, current => current.books.put("tom's", now))
 }
 
+fn rewrite_breaks(rule: Str, user_id: Str, was: Book, now: Book) -> Bool {
+  breaks(rule, user_id, was, current => current.books.put("tom's", now))
+}
+
 test "nothing in a book is ever changed or removed" {
   begun = book_with([setup(0, 2100, 848)])
   next = book_with([setup(0, 2100, 848), setup(1, 1, 1)])
   expect may_rewrite("tom", begun, next)
-  expect not may_rewrite("tom", begun, book_with([setup(0, 2101, 848), setup(1, 1, 1)]))
-  expect not may_rewrite("tom", begun, book_with([]))
-  expect not may_rewrite("tom", begun, Book { ..next, surveyor_id: "sam" })
-  expect not is_allowed(each("tom", "sue"), begun, current => current.books.remove("tom's"))
+  expect rewrite_breaks("ever changed", "tom", begun, book_with([
+    setup(0, 2101, 848), setup(1, 1, 1),
+  ]))
+  expect rewrite_breaks("ever changed", "tom", begun, book_with([]))
+  expect rewrite_breaks("ever changed", "tom", begun, Book { ..next, surveyor_id: "sam" })
+  expect breaks("ever changed", each("tom", "sue"), begun, current => current.books.remove("tom's"))
   expect is_allowed("sue", book_with([]), current => current.books.remove("tom's"))
-  expect not is_allowed("tom", book_with([]), current => current.books.remove("tom's"))
+  expect breaks("ever changed", "tom", book_with([]), current => current.books.remove("tom's"))
 }
 
 test "only its owner measures and signs, and only its surveyor reviews" {
   for mark in [correction(0, :back, 1), signature] {
     expect may_rewrite("tom", measured(), measured([mark]))
-    expect not may_rewrite(each("sue", "una"), measured(), measured([mark]))
+    expect rewrite_breaks("its owner", each("sue", "una"), measured(), measured([mark]))
   }
 
   for mark in [order(0), acceptance] {
     expect may_rewrite("sue", measured([signature]), measured([signature, mark]))
-    expect not may_rewrite(each("tom", "sam"), measured([signature]), measured([signature, mark]))
+    expect rewrite_breaks(
+      "its owner",
+      each("tom", "sam"),
+      measured([signature]),
+      measured([signature, mark]),
+    )
   }
 }
 
 test "an entry can't be given another time" {
   var postdated = measured([signature])
   postdated.entries[3].at = Moment.epoch() + 1h
-  expect not may_rewrite("tom", measured(), postdated)
+  expect rewrite_breaks("the time", "tom", measured(), postdated)
 }
 
 test "a book only takes the entries that its stage allows" {
-  expect not may_rewrite(
+  expect rewrite_breaks(
+    "its stage",
     "tom",
     measured([signature]),
     measured([signature, correction(0, :back, 1)]),
