@@ -101,7 +101,7 @@ pub fn State.report(self, user_id: Str, rank: Int, id: Str) -> Report? {
   }
 
   claim if succeeds and result is some(found) and @books.row(id) is some(held) {
-    found.closing_error == report.backward_less_forward(held)
+    found.closing_error == report.backward_less_forward(held.entries, held.leg_count)
   }
 
   // The book is judged by its own loop's heights and allowances, and by no other's.

@@ -80,7 +80,7 @@ pub fn Mark.reading(self, leg: Int, side: Side) -> Reading? {
 // A reading as it stands on the page. One that's a correction has a `reason`.
 pub data Ink { reading: Reading, at: Moment, reason: Text? }
 
-fn Entry.ink(self, leg: Int, side: Side) -> Ink? {
+pub fn Entry.ink(self, leg: Int, side: Side) -> Ink? {
   reason: Text? = if @mark is :correction(fix) { Text(fix.reason) } else { none }
   Ink { reading: try @mark.reading(leg, side), at: @at, reason }
 }

@@ -1,6 +1,6 @@
 // What is true of every book, whatever has been written in it. Nothing calls these functions.
 import ../share/measures { Side }
-import ./book { Book, Entry }
+import ./book { Book, Entry, Order, Setup }
 import ./course { Remark }
 
 spec fn adds(before: Book, entry: Entry, after: Book) -> Bool {
@@ -73,6 +73,47 @@ pub proof fn a_whole_book_can_be_signed(before: Book, remark: Remark) {
     (before.refusal(:signature(remark)) is none) == every leg in 0..before.leg_count {
       before.current(leg, :back) is not none and before.current(leg, :fore) is not none
     }
+  }
+}
+
+// That goes for a later signature too.
+pub proof fn no_book_is_signed_with_a_gap(before: Book, remark: Remark, leg: Int, side: Side) {
+  claim if before.refusal(:signature(remark)) is none and 0 <= leg < before.leg_count {
+    before.current(leg, side) is not none
+  }
+}
+
+// A correction crosses out a different reading. A setup, which needs no reason, only does so by
+// order.
+pub proof fn readings_are_replaced_openly(before: Book, entry: Entry) {
+  require before.refusal(entry.mark) is none
+  claim if entry.mark is :correction(fix) {
+    before.current(fix.leg, fix.side) is some(was) and was != fix.reading
+  }
+
+  claim if entry.mark is :setup(setup)
+      and before.current(setup.leg, :back) is not none
+      and before.current(setup.leg, :fore) is not none {
+    before.entries.last()?.mark is some(:order(order)) and order.leg == setup.leg
+  }
+}
+
+// A review before the signature would hint at the result. After it, any leg may be ordered again.
+pub proof fn just_a_signed_book_is_reviewed(before: Book, order: Order, remark: Remark) {
+  spec awaits_review = before.stage() is :signed
+  claim (before.refusal(:acceptance(remark)) is none) == awaits_review
+  claim (before.refusal(:order(order)) is none)
+    == (awaits_review and 0 <= order.leg < before.leg_count)
+}
+
+// A trainee is never stuck, however many corrections they've made. They can write any readings for
+// the leg that's owed, and can sign once none is.
+pub proof fn a_book_can_be_finished(before: Book, setup: Setup, remark: Remark) {
+  claim if before.next_leg() == setup.leg { before.refusal(:setup(setup)) is none }
+  claim if not before.is_signed()
+      and before.next_leg() is none
+      and before.first_unmeasured() is none {
+    before.refusal(:signature(remark)) is none
   }
 }
 

@@ -28,11 +28,35 @@ spec fn last_written(entries: [Entry], leg: Int, side: Side) -> Int {
   newest.mark.reading(leg, side) else last_written(entries[..entries.size - 1], leg, side)
 }
 
+proof fn current_is_last_written(entries: [Entry], leg: Int, side: Side) {
+  claim (entries.filter_map(entry => entry.ink(leg, side)).last()?.reading else 0)
+    == last_written(entries, leg, side)
+
+  if entries.size > 0 {
+    current_is_last_written(entries[..entries.size - 1], leg, side)
+  }
+}
+
+spec fn column_sum(entries: [Entry], leg_count: Int, side: Side) -> Int {
+  range_list(0, leg_count).sum(leg => last_written(entries, leg, side))
+}
+
 // The closing error, as the rules define it.
-pub spec fn backward_less_forward(written: Book) -> Int {
-  legs = range_list(0, written.leg_count)
-  legs.sum(leg => last_written(written.entries, leg, :back))
-    - legs.sum(leg => last_written(written.entries, leg, :fore))
+pub spec fn backward_less_forward(entries: [Entry], leg_count: Int) -> Int {
+  column_sum(entries, leg_count, :back) - column_sum(entries, leg_count, :fore)
+}
+
+spec fn signature_count(entries: [Entry]) -> Int {
+  entries.count(entry => entry.mark is :signature(_))
+}
+
+// Whether each signature has the closing error of what had been written before it.
+spec fn are_signed_errors(errors: [Int], entries: [Entry], leg_count: Int) -> Bool {
+  errors.size == signature_count(entries) and every i, entry in entries {
+    if entry.mark is :signature(_) {
+      errors.get(signature_count(entries[..i])) == backward_less_forward(entries[..i], leg_count)
+    }
+  }
 }
 
 // Whether this compares a leg's current readings with the heights of its two ends.
@@ -55,12 +79,13 @@ spec fn is_comparison(
 fn reading(written: Book, leg: Int, side: Side) -> Int {
   claim result == last_written(written.entries, leg, side)
 
+  // Without this, the prover needs a long search.
+  proof current_is_last_written(written.entries, leg, side)
   written.current(leg, side) else panic("every leg is measured")
 }
 
 fn total(written: Book, side: Side) -> Int {
-  claim result
-    == range_list(0, written.leg_count).sum(leg => last_written(written.entries, leg, side))
+  claim result == column_sum(written.entries, written.leg_count, side)
 
   var sum = 0
   for leg in 0..written.leg_count { sum += reading(written, leg, side) }
@@ -71,8 +96,10 @@ pub fn closing_error(written: Book) -> Int { total(written, :back) - total(writt
 
 pub fn Report.new(written: Book, shown: Course, heights: [Height]) -> Report {
   require heights.size == written.leg_count
-  claim result.closing_error == backward_less_forward(written)
+  claim result.closing_error == backward_less_forward(written.entries, written.leg_count)
+  claim result.back_total == column_sum(written.entries, written.leg_count, :back)
   claim result.closing_error == result.back_total - result.fore_total
+  claim are_signed_errors(result.signed_errors, written.entries, written.leg_count)
   claim result.legs.size == written.leg_count
   claim every leg in 0..written.leg_count {
     is_comparison(result.legs[leg], written, shown, heights, leg)
@@ -133,8 +160,12 @@ fn first_error(written: Book) -> Int {
 }
 
 fn signed_errors(written: Book) -> List<Int> {
+  claim are_signed_errors(result, written.entries, written.leg_count)
+
   var errors = List<Int>()
   for i, entry in written.entries {
+    invariant are_signed_errors(errors, written.entries[..i], written.leg_count)
+
     if entry.mark is :signature(_) {
       errors.push(closing_error(Book { ..written, entries: copy written.entries[..i] }))
     }
