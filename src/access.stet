@@ -7,6 +7,13 @@ part of state
 
 // Gives the newest first, each with its id.
 pub fn State.own_loops(self, staff: Staff) -> List<(Text, Loop)> {
+  claim every (id, saved) in result { @loops.row(id) == saved and saved.surveyor_id == staff.id }
+  claim every id: Text {
+    if @loops.row(id)?.surveyor_id == staff.id {
+      any listed in result { listed.0 == id }
+    }
+  }
+
   @loops.all_with_key(it => it.surveyor, staff.id).reversed().to_list()
 }
 
@@ -15,9 +22,10 @@ pub fn State.own_loop(self, surveyor_id: Str, id: Str) -> Loop {
   fail calls.not_found("You have no such loop.")
 }
 
-// Whether what's saved for this loop is that plan, with each height at its own point.
-pub spec fn State.has_plan(self, id: Str, planned: Plan) -> Bool {
+// Whether this loop is the surveyor's and is saved as planned, with each height at its own point.
+pub spec fn State.has_plan(self, surveyor_id: Str, id: Str, planned: Plan) -> Bool {
   @loops.row(id) is some(saved)
+    and saved.surveyor_id == surveyor_id
     and @heights.row(id) is some(stored)
     and stored.read(private_rows.read_as(stored.owner)) is some(heights)
     and planned.consists_of(saved.course, heights)
@@ -72,11 +80,23 @@ fn State.book_to_write_in(self, user_id: Str, rank: Int, id: Str, mark: Mark) ->
 
 // Gives ids, newest first.
 pub fn State.books_kept_by(self, user: User) -> List<Text> {
+  claim every id: Text { result.has(id) == (@books.row(id)?.trainee_id == user.id) }
+
   @books.all_with_key(it => it.trainee, user.id).reversed().keys()
 }
 
 // Gives ids, newest first, for one loop or for all of the surveyor's.
 pub fn State.books_issued_by(self, staff: Staff, loop_id: Text?) -> List<Text> {
+  claim every id: Text {
+    result.has(id)
+      == (@books.row(id) is some(held)
+        and if loop_id is some(only) {
+          held.loop_id == only and @loops.row(only)?.surveyor_id == staff.id
+        } else {
+          held.surveyor_id == staff.id
+        })
+  }
+
   only = loop_id else return @books.all_with_key(it => it.surveyor, staff.id).reversed().keys()
   if @loops.get(only)?.surveyor_id != staff.id { return [] }
   @books.all_with_key(it => it.loop_id, only).reversed().keys()

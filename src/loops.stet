@@ -17,14 +17,14 @@ export query list(staff: Staff, db: State) -> List<ListedLoop> {
 }
 
 export query one(staff: Staff, db: State, id: Text) -> OwnLoop {
-  claim if succeeds { db.has_plan(id, result.plan) }
+  claim if succeeds { db.has_plan(staff.id, id, result.plan) }
 
   OwnLoop { id, plan: db.own_plan(staff.id, id) }
 }
 
 // Returns the new loop's id.
 export mutation add(_: Staff, edit db: State, edit tx: Tx, plan: Plan) -> Text {
-  claim if succeeds { db.has_plan(result, plan) }
+  claim if succeeds { db.has_plan(tx.user_id, result, plan) }
 
   db.add_loop(edit tx, plan)
 }
@@ -36,7 +36,7 @@ export mutation update(
   id: Text,
   change: Edit<Plan>,
 ) -> Plan {
-  claim if succeeds { db.has_plan(id, result) }
+  claim if succeeds { db.has_plan(tx.user_id, id, result) }
 
   edited = change.over(db.own_plan(tx.user_id, id))
   db.replace_loop(tx, id, edited)

@@ -13,6 +13,9 @@ import server/http
 import server/private_rows
 import server/saved_state
 import ./book_proofs  // so that `stet prove` covers it
+import ./books
+import ./covers
+import ./loops
 import ./people
 import ./report
 import ./routes
@@ -23,6 +26,11 @@ claim never uses private_rows.read_as except [state.State.own_plan, state.State.
 
 // Nothing else can have a closing error worked out.
 claim never uses report.closing_error except [state.State.report]
+
+// Those two take the word of their callers for who is asking, so a new caller has to be listed
+// here.
+claim never uses state.State.report except [books.one, covers.cover]
+claim never uses state.State.own_plan except [loops.one, loops.update, loops.delete]
 
 fn main() {
   system.private_file_modes()  // so that this machine's other users can't read what it saves
