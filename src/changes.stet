@@ -35,8 +35,17 @@ fn State.check_loop_is_free(self, surveyor_id: Str, id: Str) {
 
 // ## Books
 
+// Whether the trainee has a book for this loop, which is due then.
+pub spec fn State.has_issued(self, loop_id: Str, trainee_id: Str, due: time.Date?) -> Bool {
+  any id: Text { @books.row(id) is some(held) and (held.loop_id, held.trainee_id, held.due) == (loop_id, trainee_id, due) }
+}
+
 pub fn State.add_books(edit self, edit tx: Tx, loop_id: Str, trainee_ids: [Text], due: time.Date?) {
-  for trainee_id in trainee_ids {
+  claim if succeeds { every trainee_id in trainee_ids { @has_issued(loop_id, trainee_id, due) } }
+
+  for done, trainee_id in trainee_ids {
+    invariant every i in 0..done { @has_issued(loop_id, trainee_ids[i], due) }
+
     // The books that were already there are left alone.
     invariant every id: Text {
       if (old @books).row(id) is some(held) {
@@ -61,6 +70,7 @@ spec fn State.count_of_books(self, loop_id: Str, trainee_id: Str) -> Int {
 }
 
 fn State.add_book(edit self, edit tx: Tx, loop_id: Str, trainee_id: Str, due: time.Date?) {
+  claim if succeeds { @has_issued(loop_id, trainee_id, due) }
   claim if succeeds { (old self).count_of_books(loop_id, trainee_id) == 0 }
   claim if succeeds { @count_of_books(loop_id, trainee_id) <= 1 }
   claim every other: Text {

@@ -13,6 +13,10 @@ export mutation issue(
   trainee_ids: List<Text>,
   due: time.Date?,
 ) {
+  claim if succeeds {
+    every trainee_id in trainee_ids { db.has_issued(loop_id, trainee_id, due) }
+  }
+
   if trainee_ids.is_empty() {
     fail calls.invalid("Choose at least one trainee.", field: "trainee_ids")
   }

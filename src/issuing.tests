@@ -26,11 +26,29 @@ test "each trainee gets a blank book of their own" {
   })
 }
 
+test "a whole class is issued its books at once, and all of them are listed" {
+  play(() => {
+    sue = surveyor("sue")
+    for i in 0..60 {
+      sue.send(Server.people.invite("Trainee {i}", "t{i}@example.com", :trainee))
+    }
+
+    ids = sue.send(Server.people.list()).filter(it => it.role is :trainee).map(it => it.id)
+    loop_id = sue.send(Server.loops.add(yard()))
+    sue.send(Server.issuing.issue(loop_id, ids, none))
+
+    expect sue.send(Server.covers.issued(loop_id)).map(it => it.trainee)
+      == List.filled_by(60, i => "Trainee {59 - i}")
+    expect sue.send(Server.loops.list())[0].book_count == 60
+  })
+}
+
 test "a book isn't issued twice, or to anyone but a trainee, and then none of the batch is" {
   play(() => {
     (job, (_, una_id), (_, vic_id)) = (issued_yard(), invited("una"), invited("vic"))
     signed_in("admin").send(Server.people.set_disabled(vic_id, true))
-    for other in [job.tom_id, una_id, vic_id, invited("sam", :surveyor).1, "nobody"] {
+    (sam_id, ann_id) = (invited("sam", :surveyor).1, invited("ann", :admin).1)
+    for other in [job.tom_id, una_id, vic_id, sam_id, ann_id, id_of(job.sue, "sue"), "nobody"] {
       expect job.sue.send(Server.issuing.issue(job.loop_id, [una_id, other], none)) fails e
         and e.field == "trainee_ids"
     }

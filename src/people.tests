@@ -43,7 +43,7 @@ test "an admin invites a surveyor, demotes them, and disables them" with scenari
 test "a surveyor can't give a role, or change their equals or an admin" with scenarios {
   play(() => {
     ((ann, _), _) = (invited("ann", :surveyor), invited("bo", :surveyor))
-    inviting = Server.people.invite("cy", "cy@example.com", :surveyor)
+    inviting = Server.people.invite("cy", "cy@example.com", each(Role.surveyor, Role.admin))
     expect ann.send(inviting) fails e and e.kind is :forbidden
     for person in ann.send(Server.people.list()) {
       expect ann.send(Server.people.set_disabled(person.id, true)) fails e and e.kind is :forbidden
