@@ -1,6 +1,6 @@
 // One book, open at its pages.
 import server/backend { User }
-import ./book { Book, Edition, Entry, Ink, Order }
+import ./book { Book, Edition, Entry, Hand, Ink, Order }
 import ./course { Course }
 import ./covers
 import ./covers { Cover }
@@ -31,10 +31,23 @@ spec fn OpenBook.shows_all_of(self, written: Book) -> Bool {
   }
 }
 
+// Whether the page is told to offer just the entries that the book would take from this person.
+spec fn OpenBook.offers_what_is_allowed(self, written: Book, hand: Hand) -> Bool {
+  @is_own == (hand is :trainee)
+    and @may_sign == (@is_own and written.refusal(:signature("")) is none)
+    and @may_review == (not @is_own and written.refusal(:acceptance("")) is none)
+    and @next_leg == written.next_leg()
+    and every leg, line in @legs {
+      line.may_correct == (@is_own and written.correction_refusal(leg) is none)
+    }
+}
+
 export query one(user: User, db: State, id: Text) -> OpenBook {
   claim succeeds == db.may_open(user.id, user.role, id)
   claim if succeeds and db.open_book(user.id, user.role, id) returns opened {
-    result.shows_all_of(opened.0) and result.course == db.course_of(opened.0)
+    result.shows_all_of(opened.0)
+      and result.course == db.course_of(opened.0)
+      and result.offers_what_is_allowed(opened.0, opened.1)
   }
 
   claim if succeeds { result.report == db.report(user.id, user.role, id) }

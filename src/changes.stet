@@ -37,11 +37,16 @@ fn State.check_loop_is_free(self, surveyor_id: Str, id: Str) {
 
 // Whether the trainee has a book for this loop, which is due then.
 pub spec fn State.has_issued(self, loop_id: Str, trainee_id: Str, due: time.Date?) -> Bool {
-  any id: Text { @books.row(id) is some(held) and (held.loop_id, held.trainee_id, held.due) == (loop_id, trainee_id, due) }
+  any id: Text {
+    @books.row(id) is some(held)
+      and (held.loop_id, held.trainee_id, held.due) == (loop_id, trainee_id, due)
+  }
 }
 
 pub fn State.add_books(edit self, edit tx: Tx, loop_id: Str, trainee_ids: [Text], due: time.Date?) {
-  claim if succeeds { every trainee_id in trainee_ids { @has_issued(loop_id, trainee_id, due) } }
+  claim if succeeds {
+    every trainee_id in trainee_ids { @has_issued(loop_id, trainee_id, due) }
+  }
 
   for done, trainee_id in trainee_ids {
     invariant every i in 0..done { @has_issued(loop_id, trainee_ids[i], due) }

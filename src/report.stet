@@ -46,6 +46,16 @@ pub spec fn backward_less_forward(entries: [Entry], leg_count: Int) -> Int {
   column_sum(entries, leg_count, :back) - column_sum(entries, leg_count, :fore)
 }
 
+// What the closing error would be if nothing had been crossed out.
+spec fn error_as_first_written(written: Book) -> Int {
+  range_list(0, written.leg_count)
+    .sum(leg => first_written(written, leg, :back) - first_written(written, leg, :fore))
+}
+
+spec fn first_written(written: Book, leg: Int, side: Side) -> Int {
+  written.inks(leg, side).first()?.reading else 0
+}
+
 spec fn signature_count(entries: [Entry]) -> Int {
   entries.count(entry => entry.mark is :signature(_))
 }
@@ -80,7 +90,10 @@ fn reading(written: Book, leg: Int, side: Side) -> Int {
   claim result == last_written(written.entries, leg, side)
 
   // Without this, the prover needs a long search.
-  proof current_is_last_written(written.entries, leg, side)
+  prove (written.current(leg, side) else 0) == last_written(written.entries, leg, side) by {
+    current_is_last_written(written.entries, leg, side)
+  }
+
   written.current(leg, side) else panic("every leg is measured")
 }
 
@@ -100,6 +113,7 @@ pub fn Report.new(written: Book, shown: Course, heights: [Height]) -> Report {
   claim result.back_total == column_sum(written.entries, written.leg_count, :back)
   claim result.closing_error == result.back_total - result.fore_total
   claim are_signed_errors(result.signed_errors, written.entries, written.leg_count)
+  claim result.first_error == error_as_first_written(written)
   claim result.legs.size == written.leg_count
   claim every leg in 0..written.leg_count {
     is_comparison(result.legs[leg], written, shown, heights, leg)
@@ -151,6 +165,8 @@ fn compare(written: Book, shown: Course, heights: [Height], leg: Int) -> LegResu
 }
 
 fn first_error(written: Book) -> Int {
+  claim result == error_as_first_written(written)
+
   var error = 0
   for leg in 0..written.leg_count {
     error += written.inks(leg, :back)[0].reading - written.inks(leg, :fore)[0].reading
