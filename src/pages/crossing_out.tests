@@ -1,6 +1,6 @@
 // A correction always leaves the old reading visible, however many follow it.
 import test_tabs { BrowserTab, css }
-import server/scenarios
+import server/scenarios { wait }
 import ../../share/measures { Reading }
 import ../entries
 import ../helpers { Job, measured_yard }
@@ -41,7 +41,49 @@ test "every reading stays in its place with its reason, at each stage and for bo
         "3 Pump → BM1 1726 1100",
       ]
       expect tab.texts(css("#ledger del")) == ["2100", "2410", "2401", "2410"]
+      expect tab.texts(css(".history .crossing_out q"))
+        == ["Swapped", "Parallax", "Was right", "Misread"]
     }
+  })
+}
+
+test "a crossed-out reading says when it was written, and not when it was crossed out" {
+  play(() => {
+    job = measured_yard()
+    for reading in [1101, 1102] {
+      wait(1h)
+      job.tom.send(Server.entries.correct(job.seen(), 2, :fore, Reading(reading), "Misread"))
+    }
+
+    tab = job.sue.open_tab("/books/{job.id}")
+    for (reading, written) in [("1100", "9:0"), ("1101", "10:0")] {
+      expect tab.attribute(css("#ledger del", text: reading), "title") is some(title)
+        and title.starts_with("Written Mar 1, 2027, {written}")
+    }
+  })
+}
+
+test "each button corrects its own place, and names the reading that's there now" {
+  play(() => {
+    job = corrected_yard()
+    tab = job.tom.open_tab("/books/{job.id}")
+    places = [
+      (1, "backward", "BM1", 2101), (1, "forward", "Gate", 848),
+      (2, "backward", "Gate", 530), (2, "forward", "Pump", 2408),
+      (3, "backward", "Pump", 1726), (3, "forward", "BM1", 1100),
+    ]
+    for (leg, direction, point, reading) in places {
+      tab.click("Correct the {direction} reading of leg {leg}, {reading}")
+      expect tab.has_text(
+        css("dialog"),
+        "On leg {leg}, the {direction} reading to {point} is {reading}.",
+      )
+      tab.type("Correct reading (mm)", "{reading + 10}")
+      tab.type("Reason", "Misread")
+      tab.click("Cross out and correct")
+    }
+
+    expect tab.texts(css("#ledger .current")) == ["2111", "858", "540", "2418", "1736", "1110"]
   })
 }
 

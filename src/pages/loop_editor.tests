@@ -1,5 +1,5 @@
-import test_tabs { BrowserTab, css }
-import server/scenarios
+import test_tabs { BrowserTab, css, TabStorageArea }
+import server/scenarios { wait }
 import ../helpers { issued_yard, surveyor, yard }
 import ../loops
 import ../main { play }
@@ -40,6 +40,28 @@ test "a slipped decimal point is explained, and what was typed stays" {
     tab.click("Save the loop")
     expect tab.has_text(css(".field-error"), "One setup can't reach here from BM1")
     expect tab.value("Height of point 2 (m)") == "435.65"
+  })
+}
+
+// All that the browser has stored, wherever it has put it.
+fn kept_on_device(tab: BrowserTab) -> Text {
+  TabStorageArea.all
+    .flat_map(area => tab.stored_keys(area).filter_map(key => tab.stored(area, key)))
+    .join("\n")
+}
+
+test "a height that's typed isn't kept on the device, which a trainee may use next" {
+  play(() => {
+    sue = surveyor("sue")
+    id = sue.send(Server.loops.add(yard()))
+    tab = sue.open_tab(each("/loops/new", "/loops/{id}/edit", "/loops/{id}/copy"))
+    type_point(tab, 2, "Culvert", "47.777")
+    wait(10s)
+    tab.hide()
+
+    kept = kept_on_device(tab)
+    expect kept.contains("Culvert")
+    for height in ["47.777", "47777", "42.315", "42315"] { expect not kept.contains(height) }
   })
 }
 

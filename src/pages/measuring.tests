@@ -3,8 +3,11 @@ import server/scenarios { becomes_true, wait }
 import ../account { joined }
 import ../books
 import ../entries
-import ../helpers { issued_yard, measured_yard }
+import ../helpers { issued_yard, Job, measured_yard, surveyor, yard }
+import ../issuing
+import ../loops
 import ../main { play }
+import ../people { invited }
 
 with scenarios, test_tabs
 
@@ -35,6 +38,20 @@ test "a trainee is led round the loop, and the surveyor sees each setup arrive" 
     expect ledger(tab) == expected and not tab.is_visible("Write in ink")
     expect becomes_true(15s, () => ledger(watching) == expected)
     expect watching.count(css("#ledger tbody button")) == 0
+  })
+}
+
+test "a trainee is told the allowances, the instructions and where to find each point" {
+  play(() => {
+    (sue, (tom, tom_id)) = (surveyor("sue"), invited("tom"))
+    var plan = yard()
+    (plan.points[0].description, plan.points[2].description) = ("Brass bolt", "Top of the flange")
+    sue.send(Server.issuing.issue(sue.send(Server.loops.add(plan)), [tom_id], none))
+
+    tab = tom.open_tab("/books/{Job.of(sue, tom).id}")
+    expect tab.is_visible("3 legs · close within ±6 mm · each leg within ±3 mm")
+    expect tab.texts(css("aside .prose")) == ["Keep the sights equal."]
+    expect tab.texts(css("dl.points > *")) == ["BM1", "Brass bolt", "Pump", "Top of the flange"]
   })
 }
 

@@ -22,6 +22,7 @@ test "a leg is ordered again, measured, signed for and accepted" {
       15s,
       () => field.is_visible("sue ordered leg 2, Gate → Pump, measured again."),
     )
+    expect field.texts(css(".alert p")) == ["Check the bubble"]
     expect field.count(css("#result")) == 0 and not field.screen().contains("closing at")
     write_setup(field, "Gate", "600", "Pump", "2475")
     expect ledger(field)[1] == "2 Gate → Pump Measured again 530 600 Measured again 2410 2475"
@@ -34,6 +35,7 @@ test "a leg is ordered again, measured, signed for and accepted" {
     desk.type("Remarks (optional)", "Well done")
     desk.click("Accept the book")
     expect becomes_true(15s, () => field.is_visible("sue accepted this book."))
+    expect field.texts(css(".alert p")) == ["Well done"]
     expect not desk.is_visible("Order a leg again")
     expect field.texts(css(".history p"))[3..] == [
       "tom signed, closing at −2 mm",
