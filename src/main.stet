@@ -32,6 +32,15 @@ claim never uses report.closing_error except [state.State.report]
 claim never uses state.State.report except [books.one, covers.cover]
 claim never uses state.State.own_plan except [loops.one, loops.update, loops.delete]
 
+// A query that's added later can't add up the readings for itself either. secrecy.stet covers the
+// first two of these, and the others return nothing.
+claim never uses state.State.open_book except [
+  books.one,
+  covers.cover,
+  state.State.write,
+  state.State.remove_blank_book,
+]
+
 fn main() {
   system.private_file_modes()  // so that this machine's other users can't read what it saves
   host = settings.host("HOST") else "127.0.0.1"
