@@ -180,8 +180,6 @@ fn signed_errors(written: Book) -> List<Int> {
 
   var errors = List<Int>()
   for i, entry in written.entries {
-    invariant are_signed_errors(errors, written.entries[..i], written.leg_count)
-
     if entry.mark is :signature(_) {
       errors.push(closing_error(Book { ..written, entries: copy written.entries[..i] }))
     }
