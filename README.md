@@ -5,30 +5,45 @@ A leveling field book for survey trainees. A surveyor sets out a loop of marked 
     ADMIN_EMAIL=you@example.com ADMIN_PASSWORD=… stet run --watch    # then open http://127.0.0.1:8081
     stet prove && stet test
 
-Sign in as the admin, who is also a surveyor, and set out a loop. Anyone who creates an account is a trainee, and `stet run` prints the code that it would mail them. Admins make surveyors under People, and can demote or disable each other. The server also starts with no settings, but then has no surveyor. The tests and `--watch` need Node 22.15 or later, and one page test needs Chromium.
+Sign in as the admin, who is also a surveyor, and set out a loop. Anyone who creates an account is a trainee, and `stet run` prints the code that it would mail them. Admins make surveyors under People, and can demote or disable each other. The server also starts with no settings, but then has no surveyor. The tests and `--watch` need Node 22.15 or later, and two page tests need Chromium.
 
 ## What's proved
 For every mutation, and checked again as each change is saved (src/rules.stet):
 - Nothing written in a book is changed or removed, and each entry has the server's time.
 - Only a book's owner enters readings or signs, and only its surveyor orders a leg again or accepts.
 - Only a loop's surveyor changes it or issues its books, which start blank and go to other people. A loop and its heights don't change while it has a book.
-- A signed book takes no readings, and an accepted one takes nothing. An order opens one leg, whose new setup has to come next. A book isn't signed until every leg has both readings (src/book_proofs.stet).
+- Nobody has two books for one loop, and a loop always has heights that belong to its surveyor. A new release also tests these two on the saved rows as it starts.
+- A signed book takes no readings, and an accepted one takes nothing. An order opens one leg, whose new setup has to come next. A book isn't signed until every leg has both readings, or reviewed until it's signed (src/book_proofs.stet).
+- Only a surveyor sets someone else's name.
+
+That what's sent is what's saved:
+- A setup, correction, signature, order or acceptance is taken exactly when it's the caller's to make, the book's stage allows it, and they've seen the whole book. It's saved just as it was sent, with its reason or remark (src/entries.stet). The leg that's owed can always be written, and a whole book can be signed (src/book_proofs.stet).
+- A loop that's accepted is saved and read back with each height at its own point (src/loops.stet). When books are issued, everyone who was chosen gets one, with its due date (src/issuing.stet).
 
 For every book:
-- The closing error is the sum of the current backward readings minus the forward ones. Each leg is compared with the heights of its two ends, the legs' differences add up to the closing error, and "within" means within the allowance (src/report.stet). Looking up the right loop's heights is only tested.
-- A new reading is listed after the old ones, and takes none of them away (src/book_proofs.stet).
-- A book opens only for its trainee and its surveyor. Once every leg is measured the surveyor gets its result, and the trainee gets that just while it's signed (src/access.stet).
-- Until then, what a trainee is sent when they open the book doesn't depend on the saved heights at all (src/secrecy.stet). Only two functions can read those, which the compiler checks (src/main.stet).
+- The closing error is the sum of the current backward readings minus the forward ones. That also holds of the errors that are given for each signature, and for the first readings. Each leg is compared with the heights of its two ends, the legs' differences add up to the closing error, and "within" means within the allowance (src/report.stet). The heights and allowances are those of the book's own loop (src/access.stet).
+- A new reading is listed after the old ones, with its time and reason, and takes none of them away (src/book_proofs.stet). Whoever opens the book is sent all of them (src/books.stet).
+- A book opens only for its trainee and its surveyor. Once every leg is measured the surveyor gets its result, and the trainee gets that just while it's signed. A list of books has all of the user's and no others, and gives the same results as opening them (src/access.stet, src/covers.stet).
 
-The proofs take Stet's store and sign-in on trust, and say nothing of calls that panic. Whoever can edit the server's data folder can alter a book.
+What stays hidden from a trainee whose book isn't signed, which includes one that has been sent back:
+- What they're sent when they open it doesn't depend on the saved heights at all. A signed book depends on no other loop's (src/secrecy.stet).
+- If their readings had been any other numbers, they'd be sent just the same, apart from the readings themselves. So they aren't sent the closing error, a total or a hint of either (src/secrecy.stet). Nor does a refused entry hint at it (src/likeness.stet).
+- The compiler checks which functions can read the heights, work out a closing error or call `open_book` (src/main.stet).
+
+The proofs end at the server's replies. They take Stet's store and sign-in on trust, and say nothing of timing, or of calls that panic. The two in src/secrecy.stet are about opening a book, and so about its cover in a list, and not about a query that's added later. Whoever can edit the server's data folder can alter a book.
+
+## What's checked at run time
+- That a loop has a height for each point, whenever a result is worked out. It's proved that loops are saved that way today, but it isn't a rule for every mutation.
+- The limits on a reading, a height, an allowance and each text, as a call arrives.
 
 ## What's only tested
-- That no other call gives the heights away. One test plays a scene with two sets of heights, and compares every reply.
-- That a mutation takes a fair entry and saves the numbers that it was sent, and that a query passes the proved results on unchanged.
-- One book for each trainee and loop, which a unique index also enforces. The rest of a book's order of work, which is compared with a plain model.
-- The closing errors in a book's history, the lists, the checks on a new loop, and accounts and roles.
+- That no other call gives the heights away. Two scenes are played with two sets of heights, and compare every reply. One stops before the first signature, and the other after legs have been ordered again.
+- The whole page. The scenes in src/pages read back its figures, tables and drawings, and every crossed-out reading up to the limit of 200. One compares the screens of a good and a bad loop at each step until they're signed, so that the page doesn't add up the readings itself.
+- That legs are entered in order and a fair correction is taken, which is compared with a plain model.
+- Which loops and issues are accepted, including that books only go to trainees, and that an edit saves what was typed.
+- The order of the lists, the list of loops, and the status and counts on a cover.
+- Accounts and roles.
 - Stale screens, races, lost replies, crashes and restarts.
-- The whole page. The scenes in src/pages read back its figures, tables and drawings.
 
 ## Finding your way
 src/book.stet is a book, and src/report.stet works out its result. src/state.stet has the tables, and src/routes.stet lists the files whose queries and mutations the page calls. The page starts at site/src/app.stet. Run `stet accept` after changing a saved type.

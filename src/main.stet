@@ -27,12 +27,11 @@ claim never uses private_rows.read_as except [state.State.own_plan, state.State.
 // Nothing else can have a closing error worked out.
 claim never uses report.closing_error except [state.State.report]
 
-// Those two take the word of their callers for who is asking, so a new caller has to be listed
-// here.
+// These take their caller's word for who is asking, so a new caller has to be listed here.
 claim never uses state.State.report except [books.one, covers.cover]
 claim never uses state.State.own_plan except [loops.one, loops.update, loops.delete]
 
-// A query that's added later can't add up the readings for itself either. secrecy.stet covers the
+// Nothing else can take a book from its table, and so add up its readings. secrecy.stet covers the
 // first two of these, and the others return nothing.
 claim never uses state.State.open_book except [
   books.one,
