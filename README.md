@@ -18,7 +18,7 @@ For every mutation, and checked again as each change is saved (src/rules.stet):
 
 That what's sent is what's saved:
 - A setup, correction, signature, order or acceptance is taken exactly when it's the caller's to make, the book's stage allows it, and they've seen the whole book. It's saved just as it was sent, with its reason or remark (src/entries.stet). The leg that's owed can always be written, and a whole book can be signed (src/book_proofs.stet).
-- A loop that's accepted is saved and read back with each height at its own point (src/loops.stet). When books are issued, everyone who was chosen gets one, with its due date (src/issuing.stet).
+- A new loop is saved as it was sent, and a loop is read back as it was saved, with each height at its own point (src/loops.stet). When books are issued, everyone who was chosen gets one, with its due date (src/issuing.stet).
 
 For every book:
 - The closing error is the sum of the current backward readings minus the forward ones. That also holds of the errors that are given for each signature, and for the first readings. Each leg is compared with the heights of its two ends, the legs' differences add up to the closing error, and "within" means within the allowance (src/report.stet). The heights and allowances are those of the book's own loop (src/access.stet).
@@ -27,7 +27,7 @@ For every book:
 
 What stays hidden from a trainee whose book isn't signed, which includes one that has been sent back:
 - What they're sent when they open it doesn't depend on the saved heights at all. A signed book depends on no other loop's (src/secrecy.stet).
-- If their readings had been any other numbers, they'd be sent just the same, apart from the readings themselves. So they aren't sent the closing error, a total or a hint of either (src/secrecy.stet). Nor does a refused entry hint at it (src/likeness.stet).
+- If their readings had been any other numbers, they'd be sent just the same, apart from the readings themselves. So they aren't sent the closing error, a total or a hint of either (src/secrecy.stet). Nor does it decide whether an entry is refused (src/likeness.stet).
 - The compiler checks which functions can read the heights, work out a closing error or call `open_book` (src/main.stet).
 
 The proofs end at the server's replies. They take Stet's store and sign-in on trust, and say nothing of timing, or of calls that panic. The two in src/secrecy.stet are about opening a book, and so about its cover in a list, and not about a query that's added later. Whoever can edit the server's data folder can alter a book.
