@@ -1,7 +1,8 @@
 // A correction always leaves the old reading visible, however many follow it.
-import test_tabs { BrowserTab, css }
+import test_tabs { BoundingBox, BrowserTab, css }
 import server/scenarios { wait }
 import ../../share/measures { Reading }
+import ../book { Reason }
 import ../entries
 import ../helpers { Job, measured_yard }
 import ../main { play }
@@ -125,5 +126,26 @@ test "a book that's full of corrections shows all 200, in its readings and in it
       expect tab.texts(css(".history p"))[3..]
         == List.filled_by(200, i => "Leg 3: backward {crossed_out[i]} corrected to {i + 1}")
     }
+  })
+}
+
+// Whether each of these is within the width of `frame`, so that none of it is cut off.
+pub fn fit_across(boxes: [BoundingBox], frame: BoundingBox) -> Bool {
+  boxes.all(box => box.x >= frame.x - 0.5 and box.x + box.width <= frame.x + frame.width + 0.5)
+}
+
+test "a reason that's too wide to wrap doesn't push the readings out of their cell" {
+  play(() => {
+    job = measured_yard()
+
+    // This is one letter with 199 marks on it, so it has nowhere to break.
+    reason = Reason("a" + "\u{0489}".repeat(199))
+    job.tom.send(Server.entries.correct(job.seen(), 0, :back, 2121, reason))
+
+    tab = job.sue.open_tab("/books/{job.id}")
+    cell = css("#ledger tbody tr:first-child > :nth-child(2)")
+    readings = css("#ledger tbody tr:first-child > :nth-child(2) .ink")
+    expect tab.texts(readings) == ["2100", "2121"]
+    expect fit_across(tab.bounding_boxes(readings), tab.bounding_box(cell))
   })
 }
