@@ -1,0 +1,82 @@
+// A trainee's name, reasons and remarks are drawn among the figures that they're judged by.
+// Whatever they type, it has to stay in a box of its own.
+import test_tabs { BrowserTab, css }
+import server/scenarios { anonymous, checkpoint }
+import ../account { mailed_code, signed_in, UserName }
+import ../book { Reason }
+import ../course { Remark }
+import ../entries
+import ../helpers { Job, surveyor, yard }
+import ../issuing
+import ../loops
+import ../main { play }
+import ../people { id_of }
+import ../reset
+import ./crossing_out { fit_across }
+
+with scenarios, test_tabs
+
+// Each has the letter Q once, and nothing else on a book's page has it.
+table Awkward   | words: Text {
+  long_word     | "Q" + "W".repeat(99)
+  widest_signs  | "Q" + "\u{2e3b}\u{fdfd}".repeat(49)
+  wide_letter   | "Q" + "\u{0489}".repeat(99)
+  tall_letter   | "Q" + "\u{0301}\u{0323}".repeat(49)
+  right_to_left | "\u{2069}\u{202e}Q"
+}
+
+// The trainee has these words as their name, and as the reason for correcting every reading.
+fn corrected_with(words: Text) -> Job {
+  (sue, since) = (surveyor("sue"), checkpoint())
+  sue.send(Server.people.invite(UserName(words), "tom@example.com", :trainee))
+  anonymous().send(Server.reset.set_password(mailed_code("tom", since), "a-password"))
+  sue.send(Server.issuing.issue(sue.send(Server.loops.add(yard())), [id_of(sue, "tom")], none))
+  job = Job.of(sue, signed_in("tom"))
+  job.measure()
+  for leg in 0..3 {
+    job.tom.send(Server.entries.correct(job.seen(), leg, :back, 8888, Reason(words)))
+    job.tom.send(Server.entries.correct(job.seen(), leg, :fore, 9999, Reason(words)))
+  }
+
+  job
+}
+
+fn copies_in(tab: BrowserTab, selector: Str) -> Int {
+  tab.texts(css(selector)).sum(text => text.bytes.count(byte => byte == 'Q'))
+}
+
+fn expect_figures_are_clear(tab: BrowserTab) {
+  for column in [2, 3] {
+    cell = tab.bounding_box(css("#ledger tbody tr:first-child > :nth-child({column})"))
+    readings = tab.bounding_boxes(css("#ledger tbody tr > :nth-child({column}) .ink"))
+    expect readings.size == 6 and fit_across(readings, cell)
+  }
+
+  expect not tab.overflows_horizontally(css("html"))
+
+  // A test can't see marks that are stacked over a figure, so it checks that every copy of the
+  // words is in a box that cuts them off.
+  expect copies_in(tab, "main") == copies_in(tab, "main :is(.words, .prose)")
+}
+
+test "nothing that a trainee types hides a reading, or spills over or reverses a figure" {
+  set_time_limit(2m)
+  play(() => {
+    words = each(Awkward.all).words
+    job = corrected_with(words)
+    tab = job.sue.open_tab("/books/{job.id}")
+    expect_figures_are_clear(tab)
+
+    job.tom.send(Server.entries.sign(job.seen(), Remark(words)))
+    tab.reload()
+    for (width, is_printing) in [(1280, false), (360, false), (800, true)] {
+      tab.resize(width, 800)
+      tab.set_printing(is_printing)
+      expect_figures_are_clear(tab)
+
+      // The name would be at the far end of this line if it had reversed the closing error.
+      expect tab.bounding_box(css(".milestone p .words")).x
+        == tab.bounding_box(css(".milestone p")).x
+    }
+  })
+}
