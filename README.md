@@ -5,7 +5,7 @@ A leveling field book for survey trainees. A surveyor sets out a loop of marked 
     ADMIN_EMAIL=you@example.com ADMIN_PASSWORD=… stet run --watch    # then open http://127.0.0.1:8081
     stet prove && stet test
 
-Sign in as the admin, who is also a surveyor, and set out a loop. Anyone who creates an account is a trainee, and `stet run` prints the code that it would mail them. Admins make surveyors under People, and can demote or disable each other. The server also starts with no settings, but then has no surveyor. The tests and `--watch` need Node 22.15 or later, and two page tests need Chromium.
+Sign in as the admin, who is also a surveyor, and set out a loop. Anyone who creates an account is a trainee, and `stet run` prints the code that it would mail them. Admins make surveyors under People, and can demote or disable each other. The server also starts with no settings, but then has no surveyor. The tests and `--watch` need Node 22.15 or later, and some page tests need Chromium.
 
 ## What's proved
 For every mutation, and checked again as each change is saved (src/rules.stet):
@@ -38,7 +38,7 @@ The proofs end at the server's replies. They take Stet's store and sign-in on tr
 
 ## What's only tested
 - That no other call gives the heights away. Two scenes are played with two sets of heights, and compare every reply. One stops before the first signature, and the other after legs have been ordered again.
-- The whole page. The scenes in src/pages read back its figures, tables and drawings, and every crossed-out reading up to the limit of 200. One compares the screens of a good and a bad loop at each step until they're signed, so that the page doesn't add up the readings itself.
+- The whole page. The scenes in src/pages read back its figures, tables and drawings, and every crossed-out reading up to the limit of 200. One compares the screens of a good and a bad loop at each step until they're signed, so that the page doesn't add up the readings itself. Another gives a trainee awkward names and reasons, and checks that no reading is pushed out of sight.
 - That legs are entered in order and a fair correction is taken, which is compared with a plain model.
 - Which loops and issues are accepted, including that books only go to trainees, and that an edit saves what was typed.
 - The order of the lists, the list of loops, and the status and counts on a cover.

@@ -31,11 +31,14 @@ h2 { font-family: var(--font-heading); font-size: 1.3rem }
 .book-cover progress { width: 100% }
 .closure { font-variant-numeric: tabular-nums; font-weight: 600 }
 .byline { gap: .25rem 1rem }
+.byline > * { min-width: 0 }
 .desk-counts { margin-bottom: 2rem }
 .status-cell { display: inline-flex; gap: .5rem; align-items: center }
 
-/* What someone has typed, with its line breaks. */
-.prose { white-space: pre-line; overflow-wrap: anywhere; max-width: 70ch }
+/* What someone has typed. One letter can be any width or height, so it's cut off at its box. */
+.words, .prose { min-width: 0; overflow: clip; overflow-wrap: anywhere }
+.words { display: inline-block; max-width: 100%; vertical-align: top }
+.prose { white-space: pre-line; max-width: 70ch }
 
 .plan { max-width: 56rem }
 .plan-heading { display: grid; grid-template-columns: 1fr 12rem 12rem; gap: 1rem }
@@ -80,9 +83,9 @@ del.ink { color: var(--foreground); font-weight: 400; text-decoration: line-thro
 .leg { display: flex; gap: .6rem; align-items: baseline; padding-block: .2rem }
 .leg span span { display: inline-block }
 .leg b { flex: none; min-width: 1.2em; color: var(--muted-foreground); font-weight: 400 }
-.readings { display: grid; justify-items: end; gap: .15rem }
-.crossed, .current { display: flex; flex-wrap: wrap; gap: 0 .6rem; justify-content: end; align-items: center }
-.crossed small { color: var(--destructive); font-style: italic; overflow-wrap: anywhere }
+.readings { display: grid; grid-template-columns: minmax(0, 1fr); justify-items: end; gap: .15rem }
+.crossed, .current { max-width: 100%; display: flex; flex-wrap: wrap; gap: 0 .6rem; justify-content: end; align-items: center }
+.crossed small { color: var(--destructive); font-style: italic }
 button.current { width: 100%; min-height: 1.75rem; color: var(--muted-foreground) }
 button.current:hover { color: var(--primary-text) }
 
@@ -110,7 +113,7 @@ button.current:hover { color: var(--primary-text) }
 }
 
 /* A line runs down the history, with a dot for each entry. */
-.history { list-style: none; padding: 0; margin-inline-start: .3rem; border-inline-start: 1px solid var(--ruling); display: grid; gap: .7rem }
+.history { list-style: none; padding: 0; margin-inline-start: .3rem; border-inline-start: 1px solid var(--ruling); display: grid; grid-template-columns: minmax(0, 1fr); gap: .7rem }
 .history li { position: relative; padding-inline-start: 1rem; overflow-wrap: anywhere }
 .history li::before { content: ""; position: absolute; inset-inline-start: -5px; top: .45em; width: 9px; height: 9px; border-radius: 50%; background: var(--ruling) }
 .history .crossing_out::before { background: var(--destructive) }

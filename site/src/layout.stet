@@ -59,6 +59,10 @@ view NavLink(href: Href, section: Str, icon: icons.Drawing, label: Str) {
   </a>
 }
 
+// A name or a few words that someone has typed, within a line. They're kept in a box of their own,
+// where they can't cover, push aside or reverse what's around them.
+pub view Words(text: Str) { <span class="words">{text}</span> }
+
 // An input and its label. If what's typed is refused, Stet puts the reason after the label, inside
 // the div.
 pub view Field(label: Str, hint: Str = "", ...input) {

@@ -3,14 +3,16 @@ import locale
 import ../../../share/measures { Side }
 import ../../../src/books { OpenBook }
 import ../figures { signed }
+import ../layout { Words }
 import ./legs
 
 type Kind = reading | crossing_out | milestone
 
-// `remark` is in the writer's own words.
-data Event { at: Moment, kind: Kind, text: Text, remark: Text = "" }
+// `who` is a name that `text` follows, and `remark` is in the writer's own words.
+data Event { at: Moment, kind: Kind, who: Text? = none, text: Text, remark: Text = "" }
 
 fn events(open: OpenBook) -> List<Event> {
+  (trainee, surveyor) = (open.cover.trainee, open.cover.surveyor)
   var found = List<Event>(), latest = Map<(Int, Side), Int>(), signatures = 0
   for entry in open.entries {
     at = entry.at
@@ -30,15 +32,16 @@ fn events(open: OpenBook) -> List<Event> {
         found.push(Event { at, kind: :crossing_out, text, remark: fix.reason })
       }
       :signature(remark) => {
-        found.push(Event { at, kind: :milestone, text: signing(open, signatures), remark })
+        text = signing(open, signatures)
+        found.push(Event { at, kind: :milestone, who: trainee, text, remark })
         signatures += 1
       }
       :order(order) => {
-        text = "{open.cover.surveyor} ordered leg {order.leg + 1} again"
-        found.push(Event { at, kind: :milestone, text, remark: order.reason })
+        text = "ordered leg {order.leg + 1} again"
+        found.push(Event { at, kind: :milestone, who: surveyor, text, remark: order.reason })
       }
       :acceptance(remark) => {
-        found.push(Event { at, kind: :milestone, text: "{open.cover.surveyor} accepted", remark })
+        found.push(Event { at, kind: :milestone, who: surveyor, text: "accepted", remark })
       }
     }
   }
@@ -47,8 +50,8 @@ fn events(open: OpenBook) -> List<Event> {
 }
 
 fn signing(open: OpenBook, earlier_signatures: Int) -> Text {
-  found = open.report else return "{open.cover.trainee} signed"
-  "{open.cover.trainee} signed, closing at {signed(found.signed_errors[earlier_signatures])} mm"
+  found = open.report else return "signed"
+  "signed, closing at {signed(found.signed_errors[earlier_signatures])} mm"
 }
 
 pub view History(book: OpenBook) {
@@ -59,7 +62,10 @@ pub view History(book: OpenBook) {
     <ol class="history">
       for i, happened in events(book) key i {
         <li class={happened.kind.name}>
-          <p>{happened.text}</p>
+          <p>
+            if happened.who is some(name) { <Words text={name}/>" " }
+            {happened.text}
+          </p>
           if not happened.remark.is_blank() { <q class="prose">{happened.remark}</q> }
           <small class="muted">{locale.date_time(happened.at)}</small>
         </li>

@@ -63,7 +63,7 @@ view Readings(book: OpenBook, leg: Int, side: Side, on.correct) {
     for i, ink in @inks key i {
       if i + 1 < @inks.size {
         <span class="crossed">
-          <small>{@inks[i + 1].reason else "Measured again"}</small>
+          <small class="words">{@inks[i + 1].reason else "Measured again"}</small>
           <del class="ink" title="Written {locale.date_time(ink.at)}">"{ink.reading}"</del>
         </span>
       } else if book.legs[leg].may_correct {

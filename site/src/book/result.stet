@@ -6,6 +6,7 @@ import ../../../src/books { OpenBook }
 import ../../../src/course { Course }
 import ../../../src/report { Report }
 import ../figures { meters, signed }
+import ../layout { Words }
 import ../tables
 import ./drift_chart { DriftChart }
 import ./legs
@@ -15,7 +16,8 @@ pub view Result(book: OpenBook, found: Report) {
     <h2>"Result"</h2>
     if book.cover.status is :measuring | :remeasuring {
       <p class="muted">
-        "This may still change, and {book.cover.trainee} can't see it until they sign."
+        "This may still change, and "<Words text={book.cover.trainee}/>
+        " can't see it until they sign."
       </p>
     }
     <Verdict shown={book.course} found={found}/>

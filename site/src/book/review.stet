@@ -7,7 +7,7 @@ import ../../../src/books { OpenBook }
 import ../../../src/entries
 import ../../../src/report { Report }
 import ../figures { signed }
-import ../layout { Field }
+import ../layout { Field, Words }
 import ./legs
 
 type Choice = accept | order
@@ -17,7 +17,7 @@ pub view ReviewCard(book: OpenBook, found: Report) {
   var choice: Choice? = none
 
   <div class="card stack task">
-    <h2>"{book.cover.trainee} has signed"</h2>
+    <h2><Words text={book.cover.trainee}/>" has signed"</h2>
     <p>
       "Look over the result and any crossed-out readings. Then accept the book, or send one leg back."
     </p>
@@ -44,7 +44,8 @@ pub view ReviewCard(book: OpenBook, found: Report) {
     <Dialog aria-label="Order a leg again" on.close={@choice = none}>
       <h2>"Order a leg again"</h2>
       <p>
-        "Only that leg reopens. The result is hidden from {book.cover.trainee} until they sign again."
+        "Only that leg reopens. The result is hidden from "<Words text={book.cover.trainee}/>
+        " until they sign again."
       </p>
       // allow(unchecked-edit): The leg is only a suggestion, and the decision is checked.
       <form on.submit={await Server.entries.order_again(@decision.seen, form)}>

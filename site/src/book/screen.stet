@@ -6,7 +6,7 @@ import ../../../src/books { OpenBook }
 import ../../../src/issuing
 import ../badges { DueDate, StatusBadge }
 import ../figures
-import ../layout { Shell }
+import ../layout { Shell, Words }
 import ./history { History }
 import ./ledger { Ledger }
 import ./loop_map { LoopMap }
@@ -42,7 +42,7 @@ view Heading(book: OpenBook) {
       <p class="row byline">
         <StatusBadge status={@cover.status}/>
         <DueDate cover={@cover}/>
-        <span>"Kept by {@cover.trainee} for {@cover.surveyor}"</span>
+        <span>"Kept by "<Words text={@cover.trainee}/>" for "<Words text={@cover.surveyor}/></span>
       </p>
     </hgroup>
     <div class="row screen-only">
