@@ -149,3 +149,25 @@ test "a reason that's too wide to wrap doesn't push the readings out of their ce
     expect fit_across(tab.bounding_boxes(readings), tab.bounding_box(cell))
   })
 }
+
+test "a correction can't pass for a leg that the surveyor ordered again" {
+  play(() => {
+    job = measured_yard()
+    job.tom.send(Server.entries.correct(job.seen(), 0, :back, 2200, "Measured again"))
+    job.tom.send(Server.entries.correct(job.seen(), 0, :fore, 950, "Measured again"))
+    job.tom.send(Server.entries.sign(job.seen(), ""))
+    job.sue.send(Server.entries.order_again(job.seen(), 1, "Again"))
+    job.tom.send(Server.entries.record(job.seen(), 1, 600, 2475))
+
+    tab = job.sue.open_tab("/books/{job.id}")
+    by_leg = [1, 2].map(
+      leg => (
+        tab.count(css("#ledger tbody tr:nth-child({leg}) q")),
+        tab.count(css("#ledger tbody tr:nth-child({leg}) .badge")),
+      )
+    )
+
+    // The trainee's words are in quotes, and only an order has a badge.
+    expect by_leg == [(2, 0), (0, 2)]
+  })
+}
