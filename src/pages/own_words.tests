@@ -2,11 +2,12 @@
 // Whatever they type, it has to stay in a box of its own.
 import test_tabs { BrowserTab, css }
 import server/scenarios { anonymous, checkpoint }
+import ../../share/measures { Side }
 import ../account { mailed_code, signed_in, UserName }
 import ../book { Reason }
 import ../course { Remark }
 import ../entries
-import ../helpers { Job, surveyor, yard }
+import ../helpers { Job, signed_yard, surveyor, yard }
 import ../issuing
 import ../loops
 import ../main { play }
@@ -77,6 +78,38 @@ test "nothing that a trainee types hides a reading, or spills over or reverses a
       // The name would be at the far end of this line if it had reversed the closing error.
       expect tab.bounding_box(css(".milestone p .words")).x
         == tab.bounding_box(css(".milestone p")).x
+    }
+  })
+}
+
+type Leg = Int where 0 <= it < 3
+
+// After its order, a leg is set up again, and then corrected once for each reason.
+data Round { leg: Leg, reasons: List<Reason> } where reasons.size <= 2
+
+type Rounds = List<Round> where it.size <= 3
+
+test "each crossed-out reading has the trainee's quoted reason or an order's badge" (
+  rounds: Rounds,
+) {
+  set_time_limit(2m)
+  play(() => {
+    job = signed_yard()
+    for round in rounds {
+      job.sue.send(Server.entries.order_again(job.seen(), round.leg, "Again"))
+      job.tom.send(Server.entries.record(job.seen(), round.leg, 600, 2475))
+      for i, reason in round.reasons {
+        job.tom.send(Server.entries.correct(job.seen(), round.leg, Side.all[i], 1, reason))
+      }
+
+      job.tom.send(Server.entries.sign(job.seen(), ""))
+    }
+
+    tab = job.sue.open_tab("/books/{job.id}")
+    for leg in 0..3 {
+      (row, own) = ("#ledger tbody tr:nth-child({leg + 1})", rounds.filter(it => it.leg == leg))
+      expect tab.count(css("{row} .badge")) == 2 * own.size
+      expect tab.count(css("{row} q")) == own.sum(it => it.reasons.size)
     }
   })
 }
