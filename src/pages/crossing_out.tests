@@ -169,5 +169,9 @@ test "a correction can't pass for a leg that the surveyor ordered again" {
 
     // The trainee's words are in quotes, and only an order has a badge.
     expect by_leg == [(2, 0), (0, 2)]
+
+    tab.resize(320, 800)
+    cell = "#ledger tbody tr:nth-child(2) > :nth-child(2)"
+    expect fit_across(tab.bounding_boxes(css("{cell} .badge")), tab.bounding_box(css(cell)))
   })
 }

@@ -63,7 +63,12 @@ view Readings(book: OpenBook, leg: Int, side: Side, on.correct) {
     for i, ink in @inks key i {
       if i + 1 < @inks.size {
         <span class="crossed">
-          <small class="words">{@inks[i + 1].reason else "Measured again"}</small>
+          // A trainee can type any words, so an order is told by its badge.
+          if @inks[i + 1].reason is some(reason) {
+            <small class="words"><q>{reason}</q></small>
+          } else {
+            <span class="badge warning">"Measured again"</span>
+          }
           <del class="ink" title="Written {locale.date_time(ink.at)}">"{ink.reading}"</del>
         </span>
       } else if book.legs[leg].may_correct {
