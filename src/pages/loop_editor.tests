@@ -65,6 +65,42 @@ test "a height that's typed isn't kept on the device, which a trainee may use ne
   })
 }
 
+type Edit = height | new_point | removed_point
+
+// The heights aren't stored, so nothing could bring them back.
+test "the editor asks before a link or a reload loses any kind of edit" {
+  play(() => {
+    sue = surveyor("sue")
+    id = sue.send(Server.loops.add(yard()))
+    address: Text = each("/loops/new", "/loops/{id}/edit", "/loops/{id}/copy")
+    tab = sue.open_tab(address)
+    match each(Edit.all) {
+      :height => tab.type("Height of point 2 (m)", "47.777")
+      :new_point => tab.click("Add a point")
+      :removed_point => tab.click("Remove point 1")
+    }
+
+    tab.click("People")
+    expect tab.address() == address
+    tab.reload()
+    expect tab.browser_messages() == ["Leave without saving this loop?", "Leave site?"]
+  })
+}
+
+test "the editor doesn't ask if nothing has changed, or at Save or Cancel" {
+  play(() => {
+    sue = surveyor("sue")
+    id = sue.send(Server.loops.add(yard()))
+    tab = sue.open_tab(each("/loops/new", "/loops/{id}/edit", "/loops/{id}/copy"))
+    tab.reload()
+    tab.type("Title", "Quay")
+    for n in 1..=3 { type_point(tab, n, "P{n}", "{n}") }
+    tab.click(each("Save the loop", "Cancel"))
+    tab.click("People")
+    expect tab.address() == "/people" and tab.browser_messages().is_empty()
+  })
+}
+
 test "a point keeps its height when it's moved" {
   play(() => {
     sue = surveyor("sue")
