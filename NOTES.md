@@ -27,7 +27,7 @@ What can't go wrong:
 
 ## Other rules
 - A loop has 2 to 40 points with different names, and its last leg returns to the first point.
-- The loop editor doesn't keep typed heights on the device, so they're lost if it's reloaded before they're saved.
+- The loop editor doesn't keep typed heights on the device, so it asks before a link or a reload would lose unsaved work. A phone may not ask at a reload.
 - A reading is a whole number of millimeters from 0 to 9,999, so there are no inverted-staff readings. Heights are in meters, to the millimeter, and neighboring points can't be further apart in height than one setup can measure.
 - Legs are entered in order, both readings at once.
 - A correction needs a reason, and has to differ from the reading that it replaces. A book takes 200 corrections, and can still be finished and signed after that.

@@ -1,5 +1,6 @@
 // The screens on which a surveyor sets out, copies or edits a loop.
 import editing { Draft }
+import form_state
 import icons { Icon }
 import router
 import extra/sortable { Sortable }
@@ -33,6 +34,7 @@ view NewLoopForm(original: Plan?) {
   })
 
   <form
+    id="plan"
     class="plan"
     edits={edit @draft}
     key={1}
@@ -52,6 +54,7 @@ view EditLoop(id: Text) at "/loops/{id}/edit" in Shell {
   <title>"Edit {@saved.plan.title}"</title>
   <h1>"Edit {@saved.plan.title}"</h1>
   <form
+    id="plan"
     class="plan"
     edits={edit @draft}
     key={id}
@@ -65,6 +68,13 @@ view EditLoop(id: Text) at "/loops/{id}/edit" in Shell {
 }
 
 view PlanFields(edit plan: Draft<Plan>, on.cancel) {
+  // The heights aren't stored on the device, so nothing could bring them back.
+  task ask_before_leaving {
+    run while form_state.is_dirty("plan")
+
+    await router.ask_before_leaving("Leave without saving this loop?")
+  }
+
   <div class="plan-heading">
     <Field label="Title" value={edit @plan.title} required/>
     <Field
