@@ -1,4 +1,4 @@
-import test_tabs { css }
+import test_tabs { BrowserTab, css }
 import server/scenarios { becomes_true, wait }
 import ../entries
 import ../helpers { measured_yard, signed_yard }
@@ -76,5 +76,22 @@ test "the surveyor sees when each correction was made, and what they did to the 
     expect times[2].starts_with("Mar 1, 2027, 9:0") and times[3].starts_with("Mar 1, 2027, 10:0")
     expect desk.texts(css(".sum dd"))[2] == "0 mm"
     expect desk.is_visible("As first written, before anything was crossed out, it was −2 mm.")
+  })
+}
+
+pub fn tap_outside_dialog(tab: BrowserTab) {
+  tab.point_at(css("dialog"), -20.0, -20.0)
+  tab.pointer_down()
+  tab.pointer_up()
+}
+
+test "a stray tap beside the dialog doesn't lose a surveyor's remarks" {
+  play(() => {
+    job = signed_yard()
+    desk = job.sue.open_tab("/books/{job.id}")
+    desk.click("Accept")
+    desk.type("Remarks (optional)", "Well done")
+    tap_outside_dialog(desk)
+    expect desk.count(css("dialog")) == 1 and desk.value("Remarks (optional)") == "Well done"
   })
 }

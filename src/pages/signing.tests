@@ -75,3 +75,21 @@ test "a trainee is stopped once if a reading changed while they were about to si
     expect tab.texts(css(".sum dd"))[2] == "−1 mm"
   })
 }
+
+test "a trainee who goes back to correct a reading keeps the remark that they've typed" {
+  play(() => {
+    job = measured_yard()
+    tab = job.tom.open_tab("/books/{job.id}")
+    tab.click("Sign the book")
+    tab.type("Remarks (optional)", "Gusty")
+    tab.click("Not yet")
+    tab.click("Correct the backward reading of leg 1, 2100")
+    tab.type("Correct reading (mm)", "2101")
+    tab.type("Reason", "Misread")
+    tab.click("Cross out and correct")
+
+    sign(tab)
+    expect tab.texts(css(".history q")) == ["Misread", "Gusty"]
+    expect not tab.screen().contains("may not have been saved")
+  })
+}
