@@ -1,6 +1,7 @@
 // The page. Each screen is a view with an address, in one of the files that are imported here.
 import calls { CallError }
 import site
+import widgets/dialog
 import ./layout { Layout }
 import ./account_screen
 import ./book/screen
@@ -11,6 +12,9 @@ import ./loops_screen
 import ./people_screen
 import ./reset_screens
 import ./welcome { Welcome }
+
+// A tap beside a Dialog closes it, and loses what was typed in it. An AlertDialog stays open.
+claim never uses dialog.Dialog
 
 const config = site.Config {}
 
