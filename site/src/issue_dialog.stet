@@ -1,7 +1,7 @@
 // The dialog in which a surveyor assigns a loop to trainees.
 import text_search
 import widgets/combobox { MultiSelect, Option }
-import widgets/dialog { Dialog }
+import widgets/dialog { AlertDialog }
 import widgets/toasts
 import ../../src/issuing
 import ../../src/people
@@ -16,7 +16,7 @@ pub view IssueDialog(loop_id: Text, holder_ids: List<Text>, on.close) {
   var chosen: List<Option> = []
   var search = ""
 
-  <Dialog aria-label="Issue books" on.close={on.close()}>
+  <AlertDialog aria-label="Issue books" on.close={on.close()}>
     <h2>"Issue books"</h2>
     // allow(unchecked-edit): This only adds books, and shows nothing that it replaces.
     <form
@@ -53,5 +53,5 @@ pub view IssueDialog(loop_id: Text, holder_ids: List<Text>, on.close) {
         <button class="primary">"Issue"</button>
       </footer>
     </form>
-  </Dialog>
+  </AlertDialog>
 }

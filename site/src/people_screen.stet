@@ -2,7 +2,7 @@
 import fields
 import icons { Icon }
 import extra/data_table { DataTable }
-import widgets/dialog { Dialog }
+import widgets/dialog { AlertDialog }
 import widgets/toasts
 import ../../src/account
 import ../../src/people { Person }
@@ -106,7 +106,7 @@ view PersonButtons(person: Person, is_admin: Bool) {
 }
 
 view InviteDialog(is_admin: Bool, on.close) {
-  <Dialog aria-label="Invitation" on.close={on.close()}>
+  <AlertDialog aria-label="Invitation" on.close={on.close()}>
     <h2>"Invite someone"</h2>
     <form
       on.submit={
@@ -133,5 +133,5 @@ view InviteDialog(is_admin: Bool, on.close) {
         <button class="primary">"Invite"</button>
       </footer>
     </form>
-  </Dialog>
+  </AlertDialog>
 }

@@ -79,7 +79,7 @@ test "the surveyor sees when each correction was made, and what they did to the 
   })
 }
 
-pub fn tap_outside_dialog(tab: BrowserTab) {
+fn tap_outside_dialog(tab: BrowserTab) {
   tab.point_at(css("dialog"), -20.0, -20.0)
   tab.pointer_down()
   tab.pointer_up()

@@ -4,7 +4,7 @@ import fields
 import icons { Icon }
 import locale
 import extra/data_table
-import widgets/dialog { Dialog }
+import widgets/dialog { AlertDialog }
 import ../../../share/measures { Side }
 import ../../../src/book { Ink }
 import ../../../src/books { OpenBook }
@@ -89,7 +89,7 @@ view Readings(book: OpenBook, leg: Int, side: Side, on.correct) {
 view CorrectionDialog(book: OpenBook, leg: Int, side: Side, on.close) {
   live decision = calls.deciding_on(book.edition)
 
-  <Dialog aria-label="Correct a reading" on.close={on.close()}>
+  <AlertDialog aria-label="Correct a reading" on.close={on.close()}>
     <h2>"Correct a reading"</h2>
     <p>
       "On leg {leg + 1}, the {legs.direction(side)} reading to {legs.sighted(book.course, leg, side).name} is "
@@ -110,5 +110,5 @@ view CorrectionDialog(book: OpenBook, leg: Int, side: Side, on.close) {
         <button class="primary">"Cross out and correct"</button>
       </footer>
     </form>
-  </Dialog>
+  </AlertDialog>
 }

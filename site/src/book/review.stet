@@ -1,7 +1,7 @@
 // A surveyor accepts a signed book, or orders one leg measured again.
 import calls
 import icons { Icon }
-import widgets/dialog { Dialog }
+import widgets/dialog { AlertDialog }
 import ../../../src/book { Order }
 import ../../../src/books { OpenBook }
 import ../../../src/entries
@@ -31,17 +31,17 @@ pub view ReviewCard(book: OpenBook, found: Report) {
     </div>
   </div>
   if @choice == :accept {
-    <Dialog aria-label="Accept the book" on.close={@choice = none}>
+    <AlertDialog aria-label="Accept the book" on.close={@choice = none}>
       <h2>"Accept the book"</h2>
       <p>"This is final. No leg can be measured again afterward."</p>
       <form on.submit={await Server.entries.accept(@decision.seen, form)}>
         <label>"Remarks (optional)" <textarea name="remark"></textarea></label>
         <Buttons accept="Accept the book" on.cancel={@choice = none}/>
       </form>
-    </Dialog>
+    </AlertDialog>
   }
   if @choice == :order {
-    <Dialog aria-label="Order a leg again" on.close={@choice = none}>
+    <AlertDialog aria-label="Order a leg again" on.close={@choice = none}>
       <h2>"Order a leg again"</h2>
       <p>
         "Only that leg reopens. The result is hidden from "<Words text={book.cover.trainee}/>
@@ -53,7 +53,7 @@ pub view ReviewCard(book: OpenBook, found: Report) {
         <Field label="Reason" name="reason" placeholder="Check that the staff is upright" required/>
         <Buttons accept="Send the order" on.cancel={@choice = none}/>
       </form>
-    </Dialog>
+    </AlertDialog>
   }
 }
 

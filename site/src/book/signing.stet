@@ -1,13 +1,14 @@
 // A trainee signs for their readings, without knowing yet how well they close.
 import calls
 import icons { Icon }
-import widgets/dialog { Dialog }
+import widgets/dialog { AlertDialog }
 import ../../../src/books { OpenBook }
 import ../../../src/entries
 
 pub view SigningCard(book: OpenBook) {
   live decision = calls.deciding_on(book.edition)
   var is_signing = false
+  var remark = ""  // This outlasts the dialog, since they may go back to correct a reading.
 
   <div class="card stack task">
     <h2>
@@ -27,7 +28,7 @@ pub view SigningCard(book: OpenBook) {
     </div>
   </div>
   if @is_signing {
-    <Dialog aria-label="Sign the book" on.close={@is_signing = false}>
+    <AlertDialog aria-label="Sign the book" on.close={@is_signing = false}>
       <h2>"Sign the book"</h2>
       <p>
         "I took these readings myself, and wrote them as I read them. I can't correct them after I sign."
@@ -36,13 +37,17 @@ pub view SigningCard(book: OpenBook) {
       <form on.submit={await Server.entries.sign(@decision.seen, form)}>
         <label>
           "Remarks (optional)"
-          <textarea name="remark" placeholder="Weather, instrument, who held the staff"></textarea>
+          <textarea
+            name="remark"
+            value={edit @remark}
+            placeholder="Weather, instrument, who held the staff"
+          ></textarea>
         </label>
         <footer>
           <button type="button" on.click={@is_signing = false}>"Not yet"</button>
           <button class="primary">"Sign and see the result"</button>
         </footer>
       </form>
-    </Dialog>
+    </AlertDialog>
   }
 }
