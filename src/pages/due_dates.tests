@@ -1,0 +1,50 @@
+// A due date goes by the calendar of whoever is looking at it.
+import test_tabs { BrowserTab, css }
+import time
+import server/scenarios { wait }
+import ../covers
+import ../helpers { surveyor, yard }
+import ../issuing
+import ../loops
+import ../main { play }
+import ../people { invited }
+
+with scenarios, test_tabs
+
+fn issue_to_all(tab: BrowserTab, due: Str) {
+  tab.click("Issue books")
+  tab.click("Choose all who have no book (1)")
+  tab.type("Due (optional)", due)
+  tab.click("Issue")
+}
+
+test "a book isn't issued overdue" {
+  play(() => {
+    (sue, (tom, _)) = (surveyor("sue"), invited("tom"))
+    tab = sue.open_tab("/loops/{sue.send(Server.loops.add(yard()))}")
+    issue_to_all(tab, "2027-02-28")
+    expect tom.send(Server.covers.mine()).is_empty() and tab.count(css(".field-error")) == 1
+  })
+}
+
+test "a due date in another year says so" {
+  play(() => {
+    (sue, (tom, tom_id)) = (surveyor("sue"), invited("tom"))
+    due = time.Date.parse("2072-03-02")
+    sue.send(Server.issuing.issue(sue.send(Server.loops.add(yard())), [tom_id], due))
+    expect tom.open_tab("/").is_visible("Due Mar 2, 2072")
+  })
+}
+
+test "a desk that's left open overnight shows what has become overdue" {
+  play(() => {
+    (sue, (_, tom_id)) = (surveyor("sue"), invited("tom"))
+    due = time.Date.parse("2027-03-01")
+    sue.send(Server.issuing.issue(sue.send(Server.loops.add(yard())), [tom_id], due))
+    wait(14h + 50m)
+    desk = sue.open_tab("/")
+    expect desk.is_visible("Due Mar 1")
+    wait(12m)
+    expect desk.is_visible("Overdue since Mar 1")
+  })
+}
