@@ -1,5 +1,5 @@
 // A due date goes by the calendar of whoever is looking at it.
-import test_tabs { BrowserTab, css }
+import test_tabs { BrowserTab, css, open_blank_tab }
 import time
 import server/scenarios { wait }
 import ../covers
@@ -46,5 +46,36 @@ test "a desk that's left open overnight shows what has become overdue" {
     expect desk.is_visible("Due Mar 1")
     wait(12m)
     expect desk.is_visible("Overdue since Mar 1")
+  })
+}
+
+// A scene starts at 09:00 UTC on March 1.
+table Place | zone: Str            | today: Str {
+  samoa     | "Pacific/Pago_Pago"  | "2027-02-28"
+  london    | "Europe/London"      | "2027-03-01"
+  kiribati  | "Pacific/Kiritimati" | "2027-03-01"
+}
+
+test "wherever a surveyor is, just the dates from their today are taken, and read back in full" {
+  set_time_limit(2m)
+  play(() => {
+    (place, days) = (each(Place.all), each(-1, 0, 1, 300, 366, 3653))
+    due = time.Date.parse(place.today)?.plus_days(days) else panic("that's a date")
+    (sue, (tom, _)) = (surveyor("sue"), invited("tom"))
+
+    sue.open_tab("/", browser: "desk").close()  // This signs that browser in.
+    tab = open_blank_tab(browser: "desk")
+    tab.set_time_zone(place.zone)
+    tab.visit("/loops/{sue.send(Server.loops.add(yard()))}")
+    issue_to_all(tab, "{due}")
+
+    if days < 0 {
+      expect tom.send(Server.covers.mine()).is_empty()
+      return
+    }
+
+    shown = tab.texts(css(".status-cell small"))[0]
+    expect shown.starts_with("Due ")
+      and shown.ends_with(if due.year == 2027 { " {due.day}" } else { " {due.day}, {due.year}" })
   })
 }
