@@ -36,5 +36,5 @@ What can't go wrong:
 - Accepting a book is final.
 - A loop that has books can be copied, to vary it or mend a height. The copy is a separate loop, so a trainee who has signed for the original knows its heights.
 - Books are issued only to trainees who aren't disabled, including those who are only invited. If the invitation is withdrawn, the blank book stays until its surveyor withdraws it. A book can be withdrawn only while it's blank, and a loop can be deleted only while it has no books.
-- A due date can't be in the past when it's set. It's a reminder, and a late book can still be written in and signed.
+- A due date can't be before the surveyor's today when it's set. The page checks that, and the server refuses only a date that has passed everywhere. It's shown with its year unless that's this year. It's a reminder, and a late book can still be written in and signed.
 - A surveyor who is made a trainee can't see their loops or those loops' books until they're a surveyor again.

@@ -1,8 +1,8 @@
 // The small labels that say where a book stands.
 import locale
-import time
 import ../../share/status { Status }
 import ../../src/covers { Cover, Outcome }
+import ./calendar
 import ./figures
 
 pub view StatusBadge(status: Status) { <span class="badge {status.tone}">{status.label}</span> }
@@ -17,13 +17,12 @@ pub view Closure(outcome: Outcome) {
 
 // A book is only overdue until its first signature. An order doesn't make it late again.
 pub view DueDate(cover: Cover) {
-  var today: time.Date? = locale.local_date(Clock.now())
-
   due = cover.due else return
+  day = locale.date(due, if due.year == calendar.today?.year { :month_and_day } else { :medium })
 
-  if cover.status is :blank | :measuring and @today is some(today) and due < today {
-    <span class="danger">"Overdue since {locale.date(due, :month_and_day)}"</span>
+  if cover.status is :blank | :measuring and calendar.today is some(today) and due < today {
+    <span class="danger">"Overdue since {day}"</span>
   } else {
-    <span>"Due {locale.date(due, :month_and_day)}"</span>
+    <span>"Due {day}"</span>
   }
 }

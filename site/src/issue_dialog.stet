@@ -5,6 +5,7 @@ import widgets/dialog { AlertDialog }
 import widgets/toasts
 import ../../src/issuing
 import ../../src/people
+import ./calendar
 import ./layout { Field }
 
 // `holder_ids` are the trainees who already have a book for this loop.
@@ -46,7 +47,7 @@ pub view IssueDialog(loop_id: Text, holder_ids: List<Text>, on.close) {
           </div>
         }
       </fieldset>
-      <Field label="Due (optional)" name="due" type="date"/>
+      <Field label="Due (optional)" name="due" type="date" min={calendar.today}/>
       <p class="muted">"Once a loop has a book, its points and heights can't be edited."</p>
       <footer>
         <button type="button" on.click={on.close()}>"Cancel"</button>
