@@ -38,6 +38,7 @@ The proofs end at the server's replies. They take Stet's store and sign-in on tr
 
 ## What's only tested
 - That no other call gives the heights away. Two scenes are played with two sets of heights, and compare every reply. One stops before the first signature, and the other after legs have been ordered again.
+- That a trainee can use no calls but those that src/access.tests lists. So a new query, which could add up their readings, fails the tests until someone lists it.
 - The whole page. The scenes in src/pages read back its figures, tables and drawings, and every crossed-out reading up to the limit of 200. One compares the screens of a good and a bad loop at each step until they're signed, so that the page doesn't add up the readings itself. Another gives a trainee awkward names and reasons, and checks that no reading is pushed out of sight.
 - That legs are entered in order and a fair correction is taken, which is compared with a plain model.
 - Which loops and issues are accepted, including that books only go to trainees, and that an edit saves what was typed.

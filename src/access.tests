@@ -46,6 +46,16 @@ const only_for_admins = """
   /_calls/people/set_disabled
   """
 
+// secrecy.stet is about these calls. Any other could add up a trainee's readings for them, so prove
+// that it doesn't before you list it here.
+const closed_to_trainees = """
+  /_calls/* except /_calls/books/one /_calls/covers/mine
+  /_calls/entries/record /_calls/entries/correct /_calls/entries/sign
+  /_calls/account/my_name /_calls/account/is_surveyor /_calls/account/is_admin
+  /_calls/account/join /_calls/account/sign_in /_calls/account/change_password
+  /_calls/reset/send_link /_calls/reset/set_password /_calls/session /_calls/sign_out /_calls/live
+  """
+
 // This is called for each of two users, on one server. If the test can't make an export work, it
 // prints a line to add here, and a release waits for that.
 fn set_up_users(name: Str) -> Customer {
@@ -59,13 +69,17 @@ fn set_up_users(name: Str) -> Customer {
   // This invitation is left for the test to withdraw.
   admin.send(Server.people.invite("Newcomer", "new-{name}@example.com", :trainee))
   Customer {
-    people: [user],
+    people: [copy user],
     staff: [copy admin, copy surveyor],  // They may use the routes below.
     staff_only: [
       "/_calls/people/*", "/_calls/loops/*", "/_calls/issuing/*", "/_calls/covers/issued",
       "/_calls/entries/order_again", "/_calls/entries/accept",
     ],
-    refused: [(signed_out, "/_calls/account/my_name"), (surveyor, only_for_admins)],
+    refused: [
+      (signed_out, "/_calls/account/my_name"),
+      (surveyor, only_for_admins),
+      (user, closed_to_trainees),
+    ],
     leavers: [(leaver, admin.new_call(Server.people.set_disabled(leaver_id, true)))],
   }
 }

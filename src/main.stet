@@ -31,8 +31,9 @@ claim never uses report.closing_error except [state.State.report]
 claim never uses state.State.report except [books.one, covers.cover]
 claim never uses state.State.own_plan except [loops.one, loops.update, loops.delete]
 
-// Nothing else can take a book from its table, and so add up its readings. secrecy.stet covers the
-// first two of these, and the others return nothing.
+// Other modules get a book's readings through this, and so could add them up. secrecy.stet covers
+// the first two of these, and the others return nothing. A new call that goes another way has to be
+// listed in access.tests before a trainee can use it.
 claim never uses state.State.open_book except [
   books.one,
   covers.cover,
