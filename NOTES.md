@@ -1,11 +1,14 @@
 # Notes
 
 ## Open questions
+- **May a trainee hold unsigned books for two loops that share heights?** They can today, as when a loop is copied to mend a height and issued again. They can then sign one with made-up readings, and see the heights for the other. We could refuse the second book while the first is unsigned, but a book that's been written in can't be withdrawn, so a mended loop would have to wait.
+- **Should anyone be able to join?** They can today, under any name, even a classmate's. "Choose all" then issues a book to a trainee's second account too, which they can sign to see the heights. Setting `anyone_may_join` to false in share/joining.stet makes it by invitation only.
 - **A trainee can add up their own readings.** The closing error follows from what they wrote, so the app can only keep from telling them. The reference heights are the real secret, and the surveyor sees every correction with its time and reason. Is that enough?
 - **May a leg be ordered again before the book is signed?** We say no, since the order would hint at the result.
-- **A trainee who measures a leg again has already seen the result.** We hide it until they sign again, but they may remember it.
+- **A trainee who measures a leg again has already seen the result.** We hide it until they sign again, but they may remember it, and can then write readings that match exactly. Showing the heights only once a book is accepted would stop that, but the spec says that signing reveals them.
 - **Is a leg always one instrument setup?** We say yes, so a surveyor marks every change point.
 - **Should another surveyor be able to take over a loop?** We say no, since its heights are private. If its surveyor leaves, its books can still be finished and signed, but not reviewed.
+- **Should a signature keep the name that it was made under?** A book shows its trainee's current name. Nobody can change a name today once its owner has signed in, but the rules would let a later feature do so, and signed books would then show the new one.
 
 ## Rules that always hold
 Who may do what:
@@ -31,6 +34,7 @@ What can't go wrong:
 - A reading is a whole number of millimeters from 0 to 9,999, so there are no inverted-staff readings. Heights are in meters, to the millimeter, and neighboring points can't be further apart in height than one setup can measure.
 - Legs are entered in order, both readings at once.
 - A correction needs a reason, and has to differ from the reading that it replaces. A book takes 200 corrections, and can still be finished and signed after that.
+- In the table of readings, a correction's reason is in quotes, and only a leg that was ordered again has a badge.
 - An error that equals its allowance is within it. A book that's outside its allowances can still be signed and accepted.
 - The surveyor sees the result as soon as every leg has readings, even before it's signed.
 - Accepting a book is final.

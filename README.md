@@ -30,7 +30,7 @@ What stays hidden from a trainee whose book isn't signed, which includes one tha
 - If their readings had been any other numbers, they'd be sent just the same, apart from the readings themselves. So they aren't sent the closing error, a total or a hint of either (src/secrecy.stet). Nor does it decide whether an entry is refused (src/likeness.stet).
 - The compiler checks which functions can read the heights, work out a closing error or call `open_book` (src/main.stet).
 
-The proofs end at the server's replies. They take Stet's store and sign-in on trust, and say nothing of timing, or of calls that panic. The two in src/secrecy.stet are about opening a book, and so about its cover in a list, and not about a query that's added later. Whoever can edit the server's data folder can alter a book.
+The proofs end at the server's replies. They take Stet's store and sign-in on trust, and say nothing of timing, of the size of a surveyor's replies on the network, or of calls that panic. The two in src/secrecy.stet are about opening a book, and so about its cover in a list, and not about a query that's added later. Whoever can edit the server's data folder can alter a book.
 
 ## What's checked at run time
 - That a loop has a height for each point, whenever a result is worked out. It's proved that loops are saved that way today, but it isn't a rule for every mutation.
@@ -41,7 +41,7 @@ The proofs end at the server's replies. They take Stet's store and sign-in on tr
 - That a trainee can use no calls but those that src/access.tests lists. So a new query, which could add up their readings, fails the tests until someone lists it.
 - The whole page. The scenes in src/pages read back its figures, tables and drawings, and every crossed-out reading up to the limit of 200. One compares the screens of a good and a bad loop at each step until they're signed, so that the page doesn't add up the readings itself. Another gives a trainee awkward names and reasons, and checks that no reading is pushed out of sight.
 - That legs are entered in order and a fair correction is taken, which is compared with a plain model.
-- Which loops and issues are accepted, including that books only go to trainees, and that an edit saves what was typed.
+- Which loops and issues are accepted, including that books only go to trainees and to nobody who wasn't chosen, and that an edit saves what was typed.
 - The order of the lists, the list of loops, and the status and counts on a cover.
 - Accounts and roles.
 - Stale screens, races, lost replies, crashes and restarts.
@@ -49,7 +49,7 @@ The proofs end at the server's replies. They take Stet's store and sign-in on tr
 ## Finding your way
 src/book.stet is a book, and src/report.stet works out its result. src/state.stet has the tables, and src/routes.stet lists the files whose queries and mutations the page calls. The page starts at site/src/app.stet. Run `stet accept` after changing a saved type.
 
-The page uses Stet's look, data tables, sortable list, dialogs, toasts, icons and MultiSelect. It leaves out tabs, so that a book reads and prints as one page. The two drawings are SVG of our own, since there's no part for charts.
+The page uses Stet's look, data tables, sortable list, dialogs, toasts, icons and MultiSelect. It leaves out tabs, so that a book reads and prints as one page, and `drafts.Autosave`, which would store a loop's heights on the device. The two drawings are SVG of our own, since there's no part for charts.
 
 ## Putting it online
 Stet's pages are experimental.

@@ -46,8 +46,8 @@ const only_for_admins = """
   /_calls/people/set_disabled
   """
 
-// secrecy.stet is about these calls. Any other could add up a trainee's readings for them, so prove
-// that it doesn't before you list it here.
+// A new call could add up a trainee's readings for them. Prove that it doesn't, as secrecy.stet
+// does for opening a book, before you list it here.
 const closed_to_trainees = """
   /_calls/* except /_calls/books/one /_calls/covers/mine
   /_calls/entries/record /_calls/entries/correct /_calls/entries/sign

@@ -1,5 +1,5 @@
 // A trainee's name, reasons and remarks are drawn among the figures that they're judged by.
-// Whatever they type, it has to stay in a box of its own.
+// Whatever they type, it has to stay in a box of its own, and can't pass for the app's words.
 import test_tabs { BrowserTab, css }
 import server/scenarios { anonymous, checkpoint }
 import ../../share/measures { Side }
