@@ -3,11 +3,6 @@
 ## Open questions
 - **May a trainee hold unsigned books for two loops that share heights?** They can today, as when a loop is copied to mend a height and issued again. They can then sign one with made-up readings, and see the heights for the other. We could refuse the second book while the first is unsigned, but a book that's been written in can't be withdrawn, so a mended loop would have to wait.
 - **Should anyone be able to join?** They can today, under any name, even a classmate's. "Choose all" then issues a book to a trainee's second account too, which they can sign to see the heights. Setting `anyone_may_join` to false in share/joining.stet makes it by invitation only.
-- **A trainee can add up their own readings.** The closing error follows from what they wrote, so the app can only keep from telling them. The reference heights are the real secret, and the surveyor sees every correction with its time and reason. Is that enough?
-- **May a leg be ordered again before the book is signed?** We say no, since the order would hint at the result.
-- **A trainee who measures a leg again has already seen the result.** We hide it until they sign again, but they may remember it, and can then write readings that match exactly. Showing the heights only once a book is accepted would stop that, but the spec says that signing reveals them.
-- **Is a leg always one instrument setup?** We say yes, so a surveyor marks every change point.
-- **Should another surveyor be able to take over a loop?** We say no, since its heights are private. If its surveyor leaves, its books can still be finished and signed, but not reviewed.
 - **Should a signature keep the name that it was made under?** A book shows its trainee's current name. Nobody can change a name today once its owner has signed in, but the rules would let a later feature do so, and signed books would then show the new one.
 
 ## Rules that always hold
@@ -22,16 +17,18 @@ What can't go wrong:
 2. Nothing written in a book is ever changed or removed. A correction leaves the old reading visible, crossed out.
 3. Only a book's owner enters readings in it or signs it. Only its surveyor orders a leg again or accepts it.
 4. Every entry has the time at which the server took it.
-5. A trainee isn't shown the reference heights, the comparison with them or the closing error unless their book is signed.
+5. A trainee isn't shown the reference heights, the comparison with them or the closing error unless their book is signed. They may add up their own readings, but the app never does it for them while it's unsigned. A trainee who is sent back has seen the result, which is accepted, and it stays hidden until they sign again.
 6. A book can't be signed until every leg has both readings.
-7. A signed book takes no readings. An order opens just the one leg, which has to be measured again before the book is signed again.
+7. A signed book takes no readings. A leg is ordered again only after signing. An order opens just the one leg, which has to be measured again before the book is signed again.
 8. A loop, with its heights and allowances, can't change once it has a book.
 9. Nobody has two books for one loop, or a book for their own loop.
+10. No other surveyor takes over a loop. If its surveyor leaves, its books can still be finished and signed, but not reviewed.
 
 ## Other rules
 - A loop has 2 to 40 points with different names, and its last leg returns to the first point.
 - The loop editor doesn't keep typed heights on the device, so it asks before a link or a reload would lose unsaved work. A phone may not ask at a reload.
 - A reading is a whole number of millimeters from 0 to 9,999, so there are no inverted-staff readings. Heights are in meters, to the millimeter, and neighboring points can't be further apart in height than one setup can measure.
+- A leg is one instrument setup, for now, so a surveyor marks every change point.
 - Legs are entered in order, both readings at once.
 - A correction needs a reason, and has to differ from the reading that it replaces. A book takes 200 corrections, and can still be finished and signed after that.
 - In the table of readings, a correction's reason is in quotes, and only a leg that was ordered again has a badge.
