@@ -17,6 +17,13 @@ pub State is saved_state.Stored {
       tx.keeps_rule("only a surveyor can set someone else's name", only_own_name or is_surveyor)
     proved require kept_names
 
+    // Otherwise a trainee could sign a book from a second account, and read the heights.
+    kept_invitations = tx.keeps_rule(
+      "only a surveyor adds a person",
+      is_surveyor or names.all_changes(before.names, (_, was, _) => was is not none),
+    )
+    proved require kept_invitations
+
     kept_own_loops = tx.keeps_rule(
       "only a surveyor has loops, and only they can change them or their heights",
       changes_own_loops(before, after, tx.user_id, is_surveyor),

@@ -23,6 +23,7 @@ fn heights_of(surveyor_id: Str, second: Height) -> Private<List<Height>> {
 // Sue and Sam are surveyors, and everyone else is a trainee. Sue has a loop.
 fn sample_state() -> State {
   var sample = State {}
+  sample.names.insert("tom", "Thomas")
   sample.loops.insert("yard", loop_of("sue"))
   sample.heights.insert("yard", heights_of("sue", 11.0))
   sample
@@ -53,6 +54,11 @@ fn breaks(rule: Str, user_id: Str, held: Book? = none, make_edit: fn(edit State)
 test "only a surveyor can set someone else's name" {
   expect is_allowed(each("tom", "sue"), current => current.names.put("tom", "Tom"))
   expect breaks("name", "una", current => current.names.put("tom", "Tom"))
+}
+
+test "only a surveyor adds a person" {
+  expect is_allowed("sue", current => current.names.put("una", "Una"))
+  expect breaks("adds a person", "una", current => current.names.put("una", "Una"))
 }
 
 test "only a surveyor has loops, and only they can change them" {
