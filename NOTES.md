@@ -2,7 +2,6 @@
 
 ## Open questions
 - **May a trainee hold unsigned books for two loops that share heights?** They can today, as when a loop is copied to mend a height and issued again. They can then sign one with made-up readings, and see the heights for the other. We could refuse the second book while the first is unsigned, but a book that's been written in can't be withdrawn, so a mended loop would have to wait.
-- **Should anyone be able to join?** They can today, under any name, even a classmate's. "Choose all" then issues a book to a trainee's second account too, which they can sign to see the heights. Setting `anyone_may_join` to false in share/joining.stet makes it by invitation only.
 - **Should a signature keep the name that it was made under?** A book shows its trainee's current name. Nobody can change a name today once its owner has signed in, but the rules would let a later feature do so, and signed books would then show the new one.
 
 ## Rules that always hold
@@ -10,7 +9,7 @@ Who may do what:
 - A **trainee** sees only their own books. They enter readings, correct them and sign.
 - A **surveyor** sees only their own loops and the books issued for them, with every crossed-out reading. They set out loops, issue books, order a leg measured again and accept a book. They can also invite and disable trainees.
 - An **admin** is a surveyor who also gives out roles. That shows them nobody else's heights or books.
-- A **visitor** sees nothing. Anyone who joins is a trainee.
+- A **visitor** sees nothing, and can't create an account. People join only by a surveyor's invitation, and those who joined by themselves earlier keep their accounts.
 
 What can't go wrong:
 1. The closing error is exactly the sum of the current backward readings minus the sum of the current forward ones.

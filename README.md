@@ -5,7 +5,9 @@ A leveling field book for survey trainees. A surveyor sets out a loop of marked 
     ADMIN_EMAIL=you@example.com ADMIN_PASSWORD=… stet run --watch    # then open http://127.0.0.1:8081
     stet prove && stet test
 
-Sign in as the admin, who is also a surveyor, and set out a loop. Anyone who creates an account is a trainee, and `stet run` prints the code that it would mail them. Admins make surveyors under People, and can demote or disable each other. The server also starts with no settings, but then has no surveyor. The tests and `--watch` need Node 22.15 or later, and some page tests need Chromium.
+Sign in as the admin, who is also a surveyor, and set out a loop. Admins make surveyors under People, and can demote or disable each other. The server also starts with no settings, but then has no surveyor. The tests and `--watch` need Node 22.15 or later, and some page tests need Chromium.
+
+**A class gets in by invitation only.** Under People, a surveyor presses "Invite someone" and gives each trainee's name and email address. The trainee is mailed a link, which lasts a week, and chooses a password there. Inviting them again sends a new link, and books can be issued before they accept. So the server needs its mail settings (below), though `stet run` prints each mail instead. Accounts from when anyone could join still work, so look through People and disable any second ones.
 
 ## What's proved
 For every mutation, and checked again as each change is saved (src/rules.stet):
@@ -14,7 +16,7 @@ For every mutation, and checked again as each change is saved (src/rules.stet):
 - Only a loop's surveyor changes it or issues its books, which start blank and go to other people. A loop and its heights don't change while it has a book.
 - Nobody has two books for one loop, and a loop always has heights that belong to its surveyor. A new release also tests these two on the saved rows as it starts.
 - A signed book takes no readings, and an accepted one takes nothing. An order opens one leg, whose new setup has to come next. A book isn't signed until every leg has both readings, or reviewed until it's signed (src/book_proofs.stet).
-- Only a surveyor sets someone else's name.
+- Only a surveyor adds a person's name, as an invitation does, or sets someone else's.
 
 That what's sent is what's saved:
 - A setup, correction, signature, order or acceptance is taken exactly when it's the caller's to make, the book's stage allows it, and they've seen the whole book. It's saved just as it was sent, with its reason or remark (src/entries.stet). The leg that's owed can always be written, and a whole book can be signed (src/book_proofs.stet).

@@ -53,7 +53,7 @@ view PeopleScreen() at "/people" in Shell {
   <header>
     <hgroup>
       <h1>"People"</h1>
-      <p>"Anyone who creates an account is a trainee. An admin can make them a surveyor."</p>
+      <p>"People join by invitation only. An admin can make a trainee a surveyor."</p>
     </hgroup>
     <button class="primary" on.click={@is_inviting = true}>
       <Icon name={icons.user_plus}/>"Invite someone"
