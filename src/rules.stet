@@ -59,6 +59,12 @@ pub State is saved_state.Stored {
       books.all_changes(before.books, (_, was, now) => is_in_turn(was, now)),
     )
     proved require kept_in_turn
+
+    kept_legible = tx.keeps_rule(
+      "each new reason, name and title has a visible letter or digit",
+      adds_only_legible_text(before, after),
+    )
+    proved require kept_legible
   }
 
   // These are about all the rows, so a start tests them on any that another release has saved.
@@ -177,4 +183,28 @@ fn is_own_hand(was: Book?, now: Book?, user_id: Str, time_saved: Moment) -> Bool
 fn is_in_turn(was: Book?, now: Book?) -> Bool {
   (some(earlier), some(entry)) = (was, now?.entries.last()) else return true
   earlier.refusal(entry.mark) is none
+}
+
+// ## Text
+
+// What was saved before this rule stays as it is, so only new text is judged.
+fn adds_only_legible_text(before: State, after: State) -> Bool {
+  after.names.all_new_values(before.names, name => name, name => is_legible(name))
+    and after.loops.all_new_values(before.loops, row => row.course.title, it => is_legible(it))
+    and after.loops.all_new_values(
+      before.loops,
+      row => row.course.points,
+      points => points.all(point => is_legible(point.name)),
+    )
+    and after.books.all_changes(before.books, (_, _, now) => gives_legible_reason(now))
+}
+
+// Only the last entry of a book that has changed is new.
+fn gives_legible_reason(now: Book?) -> Bool {
+  entry = now?.entries.last() else return true
+  match entry.mark {
+    :correction(fix) => is_legible(fix.reason)
+    :order(order) => is_legible(order.reason)
+    :setup(_) | :signature(_) | :acceptance(_) => true
+  }
 }

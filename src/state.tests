@@ -203,3 +203,20 @@ test "a book only takes the entries that its stage allows" {
     measured([signature, correction(0, :back, 1)]),
   )
 }
+
+test "each new reason, name and title has a visible letter or digit" {
+  expect breaks("visible", "sue", current => current.names.put(each("tom", "una"), "."))
+  expect breaks("visible", "sue", current => current.loops.put("yard", loop_of("sue", ".")))
+
+  var unnamed = loop_of("sue")
+  unnamed.course.points[2].name = "."
+  expect breaks("visible", "sue", current => current.loops.put("yard", unnamed))
+
+  fix = Mark.correction(book.Correction { leg: 0, side: :back, reading: 1, reason: "." })
+  again = Mark.order(book.Order { leg: 0, reason: "." })
+  expect rewrite_breaks("visible", "tom", measured(), measured([fix]))
+  expect rewrite_breaks("visible", "sue", measured([signature]), measured([signature, again]))
+
+  // An older book that has such a reason can go on.
+  expect may_rewrite("tom", measured([fix]), measured([fix, signature]))
+}
