@@ -29,6 +29,8 @@ What can't go wrong:
 - A reading is a whole number of millimeters from 0 to 9,999, so there are no inverted-staff readings. Heights are in meters, to the millimeter, and neighboring points can't be further apart in height than one setup can measure.
 - A leg is one instrument setup, for now, so a surveyor marks every change point.
 - Legs are entered in order, both readings at once.
+- A correction's reason, an order's reason, a person's name, a loop's title and a point's name each need a visible letter or digit, in any script. Any numeral counts, such as Ⅳ. Otherwise it's refused at its field, and nothing is saved. Remarks, instructions and descriptions may be anything.
+- What was saved without such a letter or digit still opens, and its books can be issued and finished. To save an edit or a copy of such a loop, the surveyor has to mend its title and names.
 - A correction needs a reason, and has to differ from the reading that it replaces. A book takes 200 corrections, and can still be finished and signed after that.
 - In the table of readings, a correction's reason is in quotes, and only a leg that was ordered again has a badge.
 - An error that equals its allowance is within it. A book that's outside its allowances can still be signed and accepted.

@@ -17,9 +17,10 @@ For every mutation, and checked again as each change is saved (src/rules.stet):
 - Nobody has two books for one loop, and a loop always has heights that belong to its surveyor. A new release also tests these two on the saved rows as it starts.
 - A signed book takes no readings, and an accepted one takes nothing. An order opens one leg, whose new setup has to come next. A book isn't signed until every leg has both readings, or reviewed until it's signed (src/book_proofs.stet).
 - Only a surveyor adds a person's name, as an invitation does, or sets someone else's.
+- No reason, person's name, title or point's name is saved without a visible letter or digit. Which characters count is only tested, and older text stays as it is.
 
 That what's sent is what's saved:
-- A setup, correction, signature, order or acceptance is taken exactly when it's the caller's to make, the book's stage allows it, and they've seen the whole book. It's saved just as it was sent, with its reason or remark (src/entries.stet). The leg that's owed can always be written, and a whole book can be signed (src/book_proofs.stet).
+- A setup, correction, signature, order or acceptance is taken exactly when it's the caller's to make, the book's stage allows it, they've seen the whole book, and any reason has a visible letter or digit. It's saved just as it was sent, with its reason or remark (src/entries.stet). The leg that's owed can always be written, and a whole book can be signed (src/book_proofs.stet).
 - A new loop is saved as it was sent, and a loop is read back as it was saved, with each height at its own point (src/loops.stet). When books are issued, everyone who was chosen gets one, with its due date (src/issuing.stet).
 
 For every book:
@@ -60,5 +61,5 @@ For a hosting service, run `stet release --verify --target x86_64-linux-gnu` and
 - HOST=0.0.0.0 serves other machines, and PORT is 8080 by default. HOSTS lists the names that people call it by, separated by commas, such as notes.example.com or a router's nas.lan or nas.fritz.box. The server refuses any other, apart from an address or a local name such as localhost.
 - STET_BEHIND_PROXY=https says that a proxy in front of it handles TLS. With no proxy, as on a local network, set it to `none`. Passwords and cookies then travel unencrypted.
 - DATA is the folder that it saves in, which has to be on a disk that lasts. After the first start, set DATA_THERE=1, so that it won't start empty if that disk is missing. Back it up with `out/backup --from FOLDER --to NEW_FOLDER`, and never with cp.
-- ADMIN_EMAIL and ADMIN_PASSWORD add an admin, and ADMIN_NAME is the name on the books that they issue. Use an address that's yours, since its mail can reset the password. If no admin can sign in, a new address adds another.
+- ADMIN_EMAIL and ADMIN_PASSWORD add an admin, and ADMIN_NAME is the name on the books that they issue, which needs a letter or a digit. Use an address that's yours, since its mail can reset the password. If no admin can sign in, a new address adds another.
 - SMTP is the mail relay's HOST:PORT, and SMTP_LOGIN is user:password@HOST if it needs a login. MAIL_FROM is the sender's address, and SITE_URL is where a mail's links lead.

@@ -33,6 +33,14 @@ pub table Mark.hand(self) -> Hand {
   :order(_) or :acceptance(_)                  => :surveyor
 }
 
+pub fn Mark.reason(self) -> Text? {
+  match self {
+    :correction(fix) => Text(fix.reason)
+    :order(order) => Text(order.reason)
+    :setup(_) | :signature(_) | :acceptance(_) => none
+  }
+}
+
 pub data Book {
   loop_id: Text,
   trainee_id: Text,

@@ -124,11 +124,14 @@ pub spec fn State.has_saved(self, before: State, seen: Seen<Edition>, mark: Mark
     and now.entries.last()?.mark == mark
 }
 
-// Whether the mark is the user's to make, in its turn, in a book that they've seen all of.
+// Whether the mark is the user's to make, in its turn, in a book that they've seen all of. Any
+// reason has to be legible.
 pub spec fn State.may_write(self, tx: Tx, seen: Seen<Edition>, mark: Mark) -> Bool {
   @books.row(seen.value.id) is some(held)
     and held.refusal(mark) is none
     and held.entries.size == seen.value.entry_count
+    and (if mark is :correction(fix) { is_legible(fix.reason) })
+    and (if mark is :order(order) { is_legible(order.reason) })
     and match mark {
       :setup(_) | :correction(_) | :signature(_) => tx.user_id == held.trainee_id
       :order(_) | :acceptance(_) => tx.user_id == held.surveyor_id
@@ -144,6 +147,7 @@ pub fn State.write(edit self, tx: Tx, seen: Seen<Edition>, mark: Mark) {
   id = seen.value.id
   var written = @book_to_write_in(tx.user_id, tx.role, id, mark)
   if written.refusal(mark) is some(why) { fail calls.invalid(why) }
+  if mark.reason() is some(reason) { check_legible(reason, "reason") }
   seen.check_unchanged(written.edition(id))
   written.entries.push(Entry { at: tx.now, mark })
   @books.put(id, written)

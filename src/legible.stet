@@ -1,8 +1,16 @@
 // A reason, a name or a title has to say something. Their types can't require that, since older
 // rows that don't still have to open. So it's a rule for new ones (rules.stet).
+import calls
 import unicode
 
 pub fn is_legible(text: Str) -> Bool { text.chars.any(c => is_visible_letter_or_digit(c)) }
+
+// Refuses the call, at the form's field that has this name.
+pub fn check_legible(text: Str, field: Str) {
+  if not is_legible(text) {
+    fail calls.invalid("Include at least one letter or digit.", field: field)
+  }
+}
 
 // Some scripts have digits that aren't decimal, such as Ethiopic's, so any numeral counts.
 fn is_visible_letter_or_digit(c: Char) -> Bool {

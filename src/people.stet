@@ -12,6 +12,7 @@ import server/password_reset
 import ./account
 import ./account { UserName }
 import ./account_mail
+import ./legible { check_legible, is_legible }
 import ./roles
 import ./roles { Role }
 import ./state { database, State }
@@ -27,7 +28,14 @@ pub fn add_first_admin() {
     "ADMIN_PASSWORD",
     database,
     Role.admin.rank(),
-    (draft, admin) => { draft.state.names.insert(admin.id, name) },
+    (draft, admin) => {
+      // This is only tested here, so that an admin who was added earlier can't stop a start.
+      if not is_legible(name) {
+        fail config.invalid("ADMIN_NAME", "include a letter or a digit")
+      }
+
+      draft.state.names.insert(admin.id, name)
+    },
   )
 }
 
@@ -67,6 +75,7 @@ data Invitation { name: UserName, email: Text, role: Role }
 Invitation is backend.Change {
   fn save(self, staff: Staff, edit db: State, edit tx: Tx) {
     if @role is not :trainee { roles.check_at_least(staff.role, :admin) }
+    check_legible(@name, "name")
     member = password_reset.invite(edit tx, @email, members.as_staff(staff), database)
     members.set_role(edit tx, member.id, @role.rank(), members.as_staff(staff), database)
     db.names.put(member.id, @name)

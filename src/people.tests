@@ -1,5 +1,5 @@
 import test_tabs { css }
-import server/scenarios { TestClient, anonymous, checkpoint }
+import server/scenarios { TestClient, anonymous, checkpoint, kill, start }
 import ./account { mailed_code, signed_in }
 import ./main { play }
 import ./people
@@ -63,5 +63,19 @@ test "an admin can disable another, even the first, but not themselves" with sce
 test "the first admin has the name that the settings give" with scenarios {
   play(() => {
     expect signed_in("admin").send(Server.account.my_name()) == "Ada"
+  })
+}
+
+test "an invisible ADMIN_NAME adds no admin, and doesn't stop one who's there" with scenarios {
+  play(() => {
+    kill()
+    start(["ADMIN_NAME=."])
+    expect signed_in("admin").send(Server.account.my_name()) == "Ada"
+
+    kill()
+    since = checkpoint()
+    start(["ADMIN_NAME=.", "ADMIN_EMAIL=ann@example.com"])
+    expect since.was_logged("ADMIN_NAME: include a letter or a digit")
+    expect signed_in("admin").send(Server.people.list()).map(it => it.name) == ["Ada"]
   })
 }

@@ -4,6 +4,7 @@ import calls
 import unicode
 import ../share/measures { Allowance, end_of, Height, max_points, max_reading, min_points }
 import ./course { Course, Point, PointName, Remark, Title }
+import ./legible { check_legible }
 
 pub data PlannedPoint { key id: Int, name: PointName, description: Remark, height: Height }
 
@@ -41,7 +42,8 @@ pub fn Plan.new(saved: Course, heights: [Height]) -> Plan {
   Plan { title, instructions, closing_allowance, leg_allowance, points: planned }
 }
 
-// Returns the part that trainees may see, and the heights. Fails if the loop couldn't be measured.
+// Returns the part that trainees may see, and the heights. Fails if the loop couldn't be read or
+// measured.
 pub fn Plan.split(self) -> (Course, List<Height>) {
   claim if succeeds { result.0.points.size == result.1.size }
   claim if succeeds { @consists_of(result.0, result.1) }
@@ -50,6 +52,8 @@ pub fn Plan.split(self) -> (Course, List<Height>) {
     fail calls.invalid("A loop needs from {min_points} to {max_points} points.")
   }
 
+  check_legible(@title, "title")
+  for i, point in @points { check_legible(point.name, "points[{i}].name") }
   check_distinct(@points)
   check_within_reach(@points)
   shown = Course {

@@ -16,7 +16,7 @@ import ../share/measures { Height }
 import ./book { Book, Edition, Entry, Hand, Mark }
 import ./books { LegLine, OpenBook }
 import ./course { Course }
-import ./legible { is_legible }
+import ./legible { check_legible, is_legible }
 import ./plan { Plan }
 import ./report { Report }
 import ./roles { Role }

@@ -9,6 +9,7 @@ import ../course { Remark }
 import ../entries
 import ../helpers { Job, signed_yard, surveyor, yard }
 import ../issuing
+import ../legible { is_legible }
 import ../loops
 import ../main { play }
 import ../people { id_of }
@@ -84,8 +85,11 @@ test "nothing that a trainee types hides a reading, or spills over or reverses a
 
 type Leg = Int where 0 <= it < 3
 
+// Any other is refused, as legible.tests shows.
+type LegibleReason = Reason where is_legible(it)
+
 // After its order, a leg is set up again, and then corrected once for each reason.
-data Round { leg: Leg, reasons: List<Reason> } where reasons.size <= 2
+data Round { leg: Leg, reasons: List<LegibleReason> } where reasons.size <= 2
 
 type Rounds = List<Round> where it.size <= 3
 
