@@ -220,3 +220,7 @@ test "each new reason, name and title has a visible letter or digit" {
   // An older book that has such a reason can go on.
   expect may_rewrite("tom", measured([fix]), measured([fix, signature]))
 }
+
+test "nobody renames a trainee who has signed a book" {
+  expect not is_allowed("sue", measured([signature]), current => current.names.put("tom", "Una"))
+}
