@@ -63,6 +63,11 @@ pub fn cover(db: State, user: User, id: Str) -> Cover {
     is_short_form(result.outcome, db.report(user.id, user.role, id))
   }
 
+  // The name comes from nowhere but its trainee's row, which rules.stet fixes at the first entry.
+  claim if succeeds and db.open_book(user.id, user.role, id) returns opened {
+    result.trainee == (db.names.row(opened.0.trainee_id) else "A former invitee")
+  }
+
   (written, _) = db.open_book(user.id, user.role, id)
   Cover {
     id,

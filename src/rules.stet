@@ -24,6 +24,13 @@ pub State is saved_state.Stored {
     )
     proved require kept_invitations
 
+    // A book shows the name that's in this table.
+    kept_names_in_ink = tx.keeps_rule(
+      "whoever has written in a book keeps their name",
+      names.all_changes(before.names, (member_id, _, _) => not after.has_written(member_id)),
+    )
+    proved require kept_names_in_ink
+
     kept_own_loops = tx.keeps_rule(
       "only a surveyor has loops, and only they can change them or their heights",
       changes_own_loops(before, after, tx.user_id, is_surveyor),
@@ -87,6 +94,19 @@ pub State is saved_state.Stored {
     )
     proved require kept_heights
   }
+}
+
+// ## Names
+
+fn State.has_written(self, trainee_id: Str) -> Bool {
+  claim result == any id: Text {
+    @books.row(id) is some(held) and held.trainee_id == trainee_id and not held.entries.is_empty()
+  }
+
+  @books
+    .all_with_key(it => it.trainee, trainee_id)
+    .values()
+    .any(held => not held.entries.is_empty())
 }
 
 // ## Loops

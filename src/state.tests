@@ -221,6 +221,13 @@ test "each new reason, name and title has a visible letter or digit" {
   expect may_rewrite("tom", measured([fix]), measured([fix, signature]))
 }
 
-test "nobody renames a trainee who has signed a book" {
-  expect not is_allowed("sue", measured([signature]), current => current.names.put("tom", "Una"))
+test "whoever has written in a book keeps their name" {
+  written = each(book_with([setup(0, 1, 1)]), measured([signature]))
+  user_id = each("sue", "sam", "tom")
+  expect breaks("keeps their name", user_id, written, current => current.names.put("tom", "Una"))
+  expect breaks("keeps their name", user_id, written, current => current.names.remove("tom"))
+
+  // A blank book doesn't fix a name, and nor does a classmate's.
+  expect is_allowed("sue", book_with([]), current => current.names.put("tom", "Una"))
+  expect is_allowed("sue", written, current => current.names.put("una", "Una"))
 }
