@@ -2,7 +2,6 @@
 
 ## Open questions
 - **May a trainee hold unsigned books for two loops that share heights?** They can today, as when a loop is copied to mend a height and issued again. They can then sign one with made-up readings, and see the heights for the other. We could refuse the second book while the first is unsigned, but a book that's been written in can't be withdrawn, so a mended loop would have to wait.
-- **Should a signature keep the name that it was made under?** A book shows its trainee's current name. Nobody can change a name today once its owner has signed in, but the rules would let a later feature do so, and signed books would then show the new one.
 
 ## Rules that always hold
 Who may do what:
@@ -22,6 +21,7 @@ What can't go wrong:
 8. A loop, with its heights and allowances, can't change once it has a book.
 9. Nobody has two books for one loop, or a book for their own loop.
 10. No other surveyor takes over a loop. If its surveyor leaves, its books can still be finished and signed, but not reviewed.
+11. A book that has been written in keeps its trainee's name. Inviting someone again before they've accepted may still change theirs.
 
 ## Other rules
 - A loop has 2 to 40 points with different names, and its last leg returns to the first point.

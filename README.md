@@ -16,7 +16,7 @@ For every mutation, and checked again as each change is saved (src/rules.stet):
 - Only a loop's surveyor changes it or issues its books, which start blank and go to other people. A loop and its heights don't change while it has a book.
 - Nobody has two books for one loop, and a loop always has heights that belong to its surveyor. A new release also tests these two on the saved rows as it starts.
 - A signed book takes no readings, and an accepted one takes nothing. An order opens one leg, whose new setup has to come next. A book isn't signed until every leg has both readings, or reviewed until it's signed (src/book_proofs.stet).
-- Only a surveyor adds a person's name, as an invitation does, or sets someone else's.
+- Only a surveyor adds a person's name, as an invitation does, or sets someone else's. Once a trainee has written in a book, nobody changes or removes their name, and that's the name that their books are sent with (src/covers.stet).
 - No reason, person's name, title or point's name is saved without a visible letter or digit. Which characters count is only tested, and older text stays as it is.
 
 That what's sent is what's saved:

@@ -2,6 +2,15 @@
 // whom the change is made for.
 part of state
 
+// ## Names
+
+// Call this before a name is set or removed.
+pub fn State.check_name_is_free(self, member_id: Str) {
+  if @has_written(member_id) {
+    fail error.conflict("This person has written in a book, so their name can't change.")
+  }
+}
+
 // ## Loops
 
 // Returns the new loop's id.

@@ -34,6 +34,7 @@ pub fn add_first_admin() {
         fail config.invalid("ADMIN_NAME", "include a letter or a digit")
       }
 
+      draft.state.check_name_is_free(admin.id)
       draft.state.names.insert(admin.id, name)
     },
   )
@@ -78,6 +79,7 @@ Invitation is backend.Change {
     check_legible(@name, "name")
     member = password_reset.invite(edit tx, @email, members.as_staff(staff), database)
     members.set_role(edit tx, member.id, @role.rank(), members.as_staff(staff), database)
+    db.check_name_is_free(member.id)
     db.names.put(member.id, @name)
   }
 }
@@ -85,6 +87,7 @@ Invitation is backend.Change {
 // Removes someone who hasn't accepted, which ends their link and frees their address.
 export mutation withdraw(staff: Staff, edit db: State, edit tx: Tx, id: Text) {
   members.withdraw_invitation(edit tx, id, members.as_staff(staff), database)
+  db.check_name_is_free(id)
   db.names.remove(id)
 }
 

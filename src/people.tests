@@ -1,6 +1,9 @@
 import test_tabs { css }
 import server/scenarios { TestClient, anonymous, checkpoint, kill, start }
 import ./account { mailed_code, signed_in }
+import ./covers
+import ./helpers { signed_yard }
+import ./issuing
 import ./main { play }
 import ./people
 import ./reset
@@ -77,5 +80,18 @@ test "an invisible ADMIN_NAME adds no admin, and doesn't stop one who's there" w
     start(["ADMIN_NAME=.", "ADMIN_EMAIL=ann@example.com"])
     expect since.was_logged("ADMIN_NAME: include a letter or a digit")
     expect signed_in("admin").send(Server.people.list()).map(it => it.name) == ["Ada"]
+  })
+}
+
+test "inviting someone again changes their name only until they've accepted" with scenarios {
+  play(() => {
+    job = signed_yard()
+    job.sue.send(Server.people.invite("Oona", "una@example.com", :trainee))
+    job.sue.send(Server.issuing.issue(job.loop_id, [id_of(job.sue, "una")], none))
+    job.sue.send(Server.people.invite("Una", "una@example.com", :trainee))
+
+    expect job.sue.send(Server.people.invite("Una", "tom@example.com", :trainee)) fails _
+    expect job.sue.send(Server.people.withdraw(job.tom_id)) fails _
+    expect job.sue.send(Server.covers.issued(none)).map(it => it.trainee) == ["Una", "tom"]
   })
 }

@@ -6,6 +6,7 @@ part rules
 part secrecy
 
 import calls { Seen }
+import error
 import time
 import server/backend { Staff, Tx, User }
 import server/members
