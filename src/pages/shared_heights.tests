@@ -1,7 +1,8 @@
 // Signing one book shows a trainee the heights for any other whose loop shares them.
 import test_tabs { BrowserTab, css }
+import unicode
 import server/scenarios { TestClient, wait }
-import ../course { Title }
+import ../course { PointName, Title }
 import ../entries
 import ../helpers { Job, point, surveyor, yard }
 import ../issuing
@@ -61,5 +62,66 @@ test "the surveyor's page for each book lists the trainee's other, with its firs
     expect tab.address() == "/books/{toms.id}" and notice(tab) == ["Yard 2, not signed"]
     expect listed(sue, unas).is_empty()
     expect listed(tom, toms).is_empty() and listed(tom, second).is_empty()
+  })
+}
+
+// Four marks stand on a site. A loop leaves each out, or gives it one of two heights.
+type Use = low | high | left_out
+
+data DrawnLoop {
+  marks: [Use; 4],
+  is_sams: Bool,
+  is_walked_backward: Bool,
+  is_in_capitals: Bool,
+  is_toms: Bool,
+  is_unas: Bool,
+}
+
+type DrawnLoops = List<DrawnLoop> where it.size <= 4
+
+// It begins with two points that no other loop has, at a height that the marks use too.
+fn DrawnLoop.points(self, number: Int) -> List<PlannedPoint> {
+  var points: List<PlannedPoint> = [
+    point(8, PointName("A{number}"), 10.000),
+    point(9, PointName("B{number}"), 10.000),
+  ]
+  for i, name in ["bm1", "gate", "\u{e9}cluse", "oak"] {
+    if @marks[i] is :left_out { continue }
+    spelling = if @is_in_capitals { " {unicode.nfd(unicode.upper(name))}" } else { Text(name) }
+    points.push(point(i, PointName(spelling), if @marks[i] is :low { 10.000 } else { 10.001 }))
+  }
+
+  if @is_walked_backward { points.reversed() } else { points }
+}
+
+fn DrawnLoop.shares_heights_with(self, other: DrawnLoop) -> Bool {
+  @is_sams == other.is_sams
+    and [0, 1, 2, 3].count(i => @marks[i] is not :left_out and @marks[i] == other.marks[i]) >= 2
+}
+
+test "each book's page lists just its trainee's books for loops that share heights" (
+  drawn: DrawnLoops,
+) {
+  set_time_limit(3m)
+  play(() => {
+    (sue, sam, tom, una) = (surveyor("sue"), surveyor("sam"), invited("tom"), invited("una"))
+    var issued = List<(Int, Job)>()
+    for i, one in drawn {
+      owner = if one.is_sams { sam } else { sue }
+      loop_id = set_out(owner, Title("Loop {i}"), one.points(i))
+      for (is_issued, (trainee, id)) in [(one.is_toms, copy tom), (one.is_unas, copy una)] {
+        if not is_issued { continue }
+        owner.send(Server.issuing.issue(loop_id, [id], none))
+        issued.push((i, Job.of(owner, trainee)))
+      }
+    }
+
+    for (i, job) in issued {
+      others = issued.filter(((other, theirs)) => {
+        other != i and theirs.tom_id == job.tom_id and drawn[i].shares_heights_with(drawn[other])
+      })
+
+      expect listed(job.sue, job) == others.reversed().map(it => "Loop {it.0}, not signed")
+    }
   })
 }
