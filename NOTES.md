@@ -22,6 +22,8 @@ What can't go wrong:
 9. Nobody has two books for one loop, or a book for their own loop.
 10. No other surveyor takes over a loop. If its surveyor leaves, its books can still be finished and signed, but not reviewed.
 11. A book that has been written in keeps its trainee's name. Inviting someone again before they've accepted may still change theirs.
+12. Whenever one trainee has books for two of a surveyor's loops that share heights, the surveyor's page for each book says so. Two loops of one surveyor *share heights* if two or more points have the same name and the same height in both, in any order. Names are compared as they are within a loop, so without regard to case.
+13. Whether loops share heights changes nothing that a trainee or another surveyor is sent.
 
 ## Other rules
 - A loop has 2 to 40 points with different names, and its last leg returns to the first point.
@@ -37,6 +39,7 @@ What can't go wrong:
 - The surveyor sees the result as soon as every leg has readings, even before it's signed.
 - Accepting a book is final.
 - A loop that has books can be copied, to vary it or mend a height. The copy is a separate loop, so a trainee who has signed for the original knows its heights.
+- The surveyor's page for a book lists that trainee's books for loops that share heights with it, newest first. Each has its title, a link, and the time of its first signature or "not signed". If there are none, nothing is shown.
 - Books are issued only to trainees who aren't disabled, including those who are only invited. If the invitation is withdrawn, the blank book stays until its surveyor withdraws it. A book can be withdrawn only while it's blank, and a loop can be deleted only while it has no books.
 - A due date can't be before the surveyor's today when it's set. The page checks that, and the server refuses only a date that has passed everywhere. It's shown with its year unless that's this year. It's a reminder, and a late book can still be written in and signed.
 - A surveyor who is made a trainee can't see their loops or those loops' books until they're a surveyor again.

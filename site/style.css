@@ -63,6 +63,11 @@ h2 { font-family: var(--font-heading); font-size: 1.3rem }
 .points dt { font-size: inherit; font-weight: 600; color: var(--foreground); white-space: nowrap }
 .points dd { margin: 0; color: var(--muted-foreground) }
 
+/* The books, or the trainees, that a warning about shared heights is for. */
+.shared-heights > div { min-width: 0 }
+.shared-heights ul { margin-block: .25rem 0 }
+.shared-heights a svg { margin-inline-end: .3rem }
+
 /* The card for whatever someone has to do next. */
 .task { border-top: 4px solid var(--spine) }
 .task footer { justify-content: space-between; align-items: center }

@@ -133,6 +133,18 @@ pub fn Book.stage(self) -> Stage {
 
 pub fn Book.is_signed(self) -> Bool { @stage() is :signed | :accepted }
 
+// When the trainee first saw the heights. An order hides them again, but can't undo that.
+pub fn Book.first_signed(self) -> Moment? {
+  claim (result is none) == every entry in @entries { entry.mark is not :signature(_) }
+  claim every i, entry in @entries {
+    if entry.mark is :signature(_) and (every j in 0..i { @entries[j].mark is not :signature(_) }) {
+      result == entry.at
+    }
+  }
+
+  @entries.first_where(entry => entry.mark is :signature(_))?.at
+}
+
 // The leg at which the trainee has to set up next, if there is one.
 pub fn Book.next_leg(self) -> Int? {
   match @stage() {

@@ -5,7 +5,7 @@ import ./course { Course }
 import ./covers
 import ./covers { Cover }
 import ./report { Report }
-import ./state { State }
+import ./state { RelatedBook, State }
 
 // Each side lists its readings oldest first, so all but the last are crossed out.
 pub data LegLine { back: List<Ink>, fore: List<Ink>, may_correct: Bool }
@@ -19,6 +19,7 @@ pub data OpenBook {
   order: Order?,  // until the trainee has signed again
   next_leg: Int?,
   report: Report?,
+  related: List<RelatedBook>,  // for the surveyor alone
   is_own: Bool,
   may_sign: Bool,
   may_review: Bool,
@@ -51,6 +52,7 @@ export query one(user: User, db: State, id: Text) -> OpenBook {
   }
 
   claim if succeeds { result.report == db.report(user.id, user.role, id) }
+  claim if succeeds { result.related == db.related_to_book(user.id, user.role, id) }
   claim if succeeds { result.cover == covers.cover(db, user, id) }
 
   (written, hand) = db.open_book(user.id, user.role, id)
@@ -68,6 +70,7 @@ export query one(user: User, db: State, id: Text) -> OpenBook {
     order: if written.stage() is :remeasuring(order) { order } else { none },
     next_leg: written.next_leg(),
     report: db.report(user.id, user.role, id),
+    related: db.related_to_book(user.id, user.role, id),
     is_own,
     may_sign: is_own and written.signature_refusal() is none,
     may_review: not is_own and written.review_refusal() is none,

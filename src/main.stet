@@ -29,7 +29,16 @@ claim never uses report.closing_error except [state.State.report]
 
 // These take their caller's word for who is asking, so a new caller has to be listed here.
 claim never uses state.State.report except [books.one, covers.cover]
-claim never uses state.State.own_plan except [loops.one, loops.update, loops.delete]
+
+claim never uses state.State.own_plan except [
+  loops.one,
+  loops.update,
+  loops.delete,
+  state.State.share_heights,
+]
+
+claim never uses state.State.share_heights except [state.State.related_to_book]
+claim never uses state.State.related_to_book except [books.one]
 
 // Other modules get a book's readings through this, and so could add them up. secrecy.stet covers
 // the first two of these, and the others return nothing. A new call that goes another way has to be

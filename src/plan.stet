@@ -95,3 +95,38 @@ fn check_within_reach(points: [PlannedPoint]) {
     }
   }
 }
+
+// ## Shared heights
+
+spec fn Plan.has_point_like(self, point: PlannedPoint) -> Bool {
+  any own in @points {
+    own.height == point.height and unicode.name_key(own.name) == unicode.name_key(point.name)
+  }
+}
+
+// Whether two or more points have the same name and height in both. Signing for either loop then
+// shows a rise that the other has too.
+pub fn Plan.shares_heights_with(self, other: Plan) -> Bool {
+  claim result == any first in @points {
+    any second in @points {
+      unicode.name_key(first.name) != unicode.name_key(second.name)
+        and other.has_point_like(first)
+        and other.has_point_like(second)
+    }
+  }
+
+  theirs = other.named_heights()
+  common = @named_heights().filter(it => theirs.has(it))
+  common.any(it => it.name != common[0].name)
+}
+
+data NamedHeight { height: Height, name: Text }
+
+fn Plan.named_heights(self) -> List<NamedHeight> {
+  @points.map(point => NamedHeight { height: point.height, name: unicode.name_key(point.name) })
+}
+
+// So if one book's page lists another, the other's lists it too.
+pub proof fn sharing_is_mutual(one: Plan, other: Plan) {
+  claim one.shares_heights_with(other) == other.shares_heights_with(one)
+}

@@ -4,7 +4,8 @@ part of state
 
 // Asks for a book twice, with any other heights saved for any loop in between. Unless the book is
 // for that loop, and the user has signed it or is its surveyor, they get just the same reply or the
-// same refusal.
+// same refusal. This leaves out the related books that a book's surveyor is sent, since
+// `related_to_book` claims exactly what those are.
 pub fn heights_make_no_difference(
   edit db: State,
   user: User,
@@ -19,10 +20,16 @@ pub fn heights_make_no_difference(
     if is_theirs_and_signed or written.surveyor_id == user.id { return proof_only(true) }
   }
 
-  before = reply(() => books.one(user, db, id))
+  is_surveyor =
+    db.books.get(id) is some(held) and held.surveyor_id == user.id and held.trainee_id != user.id
+  before = reply(() => without_related_if(is_surveyor, books.one(user, db, id)))
   db.heights.put(loop_id, other_heights)
-  after = reply(() => books.one(user, db, id))
+  after = reply(() => without_related_if(is_surveyor, books.one(user, db, id)))
   proof_only(identical(before, after))
+}
+
+fn without_related_if(is_left_out: Bool, take opened: OpenBook) -> OpenBook {
+  if is_left_out { OpenBook { ..opened, related: [] } } else { opened }
 }
 
 // The closing error doesn't depend on the heights, so it needs a proof of its own. A trainee asks

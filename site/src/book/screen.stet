@@ -10,6 +10,7 @@ import ../layout { Shell, Words }
 import ./history { History }
 import ./ledger { Ledger }
 import ./loop_map { LoopMap }
+import ./related { RelatedBooks }
 import ./result { Result }
 import ./review { AcceptanceNotice, OrderNotice, ReviewCard }
 import ./setup_form { SetupForm }
@@ -22,6 +23,7 @@ view BookScreen(id: Text) at "/books/{id}" in Shell {
   <Heading book={@book}/>
   <div class="book">
     <div class="pages">
+      <RelatedBooks book={@book}/>
       <NextStep book={@book}/>
       if @book.report is some(found) { <Result book={@book} found={found}/> }
       <Ledger book={@book}/>
