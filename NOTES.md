@@ -1,7 +1,7 @@
 # Notes
 
 ## Open questions
-- **May a trainee hold unsigned books for two loops that share heights?** They can today, as when a loop is copied to mend a height and issued again. They can then sign one with made-up readings, and see the heights for the other. We could refuse the second book while the first is unsigned, but a book that's been written in can't be withdrawn, so a mended loop would have to wait.
+There are none.
 
 ## Rules that always hold
 Who may do what:
@@ -39,6 +39,7 @@ What can't go wrong:
 - The surveyor sees the result as soon as every leg has readings, even before it's signed.
 - Accepting a book is final.
 - A loop that has books can be copied, to vary it or mend a height. The copy is a separate loop, so a trainee who has signed for the original knows its heights.
+- Sharing heights never stops a book from being issued. The form names each chosen trainee who has a book, at any stage, for a loop that shares heights with this one, and gives those loops' titles. While it names anyone, its button reads "Issue anyway".
 - The surveyor's page for a book lists that trainee's books for loops that share heights with it, newest first. Each has its title, a link, and the time of its first signature or "not signed". If there are none, nothing is shown.
 - Books are issued only to trainees who aren't disabled, including those who are only invited. If the invitation is withdrawn, the blank book stays until its surveyor withdraws it. A book can be withdrawn only while it's blank, and a loop can be deleted only while it has no books.
 - A due date can't be before the surveyor's today when it's set. The page checks that, and the server refuses only a date that has passed everywhere. It's shown with its year unless that's this year. It's a reminder, and a late book can still be written in and signed.

@@ -64,7 +64,7 @@ h2 { font-family: var(--font-heading); font-size: 1.3rem }
 .points dd { margin: 0; color: var(--muted-foreground) }
 
 /* The books, or the trainees, that a warning about shared heights is for. */
-.shared-heights > div { min-width: 0 }
+.shared-heights > div { min-width: 0; overflow-wrap: anywhere }
 .shared-heights ul { margin-block: .25rem 0 }
 .shared-heights a svg { margin-inline-end: .3rem }
 

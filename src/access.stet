@@ -213,3 +213,38 @@ pub fn State.related_to_book(self, user_id: Str, rank: Int, id: Str) -> List<Rel
     )
   )
 }
+
+// Everyone's books for loops that share heights with this one.
+pub fn State.related_to_loop(self, staff: Staff, loop_id: Str) -> List<RelatedBook> {
+  claim @are_as_saved(result)
+  claim every id: Text {
+    (any listed in result { listed.id == id })
+      == (@books.row(id) is some(held) and @are_sharing(staff.id, loop_id, held.loop_id))
+  }
+
+  own = @loops.all_with_key(it => it.surveyor, staff.id).keys()
+  sharing = own.filter(other_id => @share_heights(staff.id, loop_id, other_id))
+  prove every other_id: Text {
+    sharing.has(other_id) == @are_sharing(staff.id, loop_id, other_id)
+  }
+
+  @related_books(@books_for(sharing))
+}
+
+// Gives the ids of all the books for these loops.
+fn State.books_for(self, loop_ids: [Text]) -> List<Text> {
+  claim every id: Text {
+    result.has(id) == (@books.row(id) is some(held) and loop_ids.has(held.loop_id))
+  }
+
+  var ids = List<Text>()
+  for done, loop_id in loop_ids {
+    invariant every id: Text {
+      ids.has(id) == (@books.row(id) is some(held) and loop_ids[..done].has(held.loop_id))
+    }
+
+    ids.append(@books.all_with_key(it => it.loop_id, loop_id).keys())
+  }
+
+  ids
+}

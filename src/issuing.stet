@@ -2,7 +2,14 @@
 import calls
 import time
 import server/backend { Staff, Tx }
-import ./state { State }
+import ./state { RelatedBook, State }
+
+// The form warns of these. Repeating a loop is often deliberate, so `issue` doesn't refuse it.
+export query related(staff: Staff, db: State, loop_id: Text) -> List<RelatedBook> {
+  claim succeeds and result == db.related_to_loop(staff, loop_id)
+
+  db.related_to_loop(staff, loop_id)
+}
 
 // Issues a book to each of these trainees, or else to none of them.
 export mutation issue(

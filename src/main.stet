@@ -37,7 +37,11 @@ claim never uses state.State.own_plan except [
   state.State.share_heights,
 ]
 
-claim never uses state.State.share_heights except [state.State.related_to_book]
+claim never uses state.State.share_heights except [
+  state.State.related_to_book,
+  state.State.related_to_loop,
+]
+
 claim never uses state.State.related_to_book except [books.one]
 
 // Other modules get a book's readings through this, and so could add them up. secrecy.stet covers

@@ -1,4 +1,5 @@
 // The dialog in which a surveyor assigns a loop to trainees.
+import icons { Icon }
 import text_search
 import widgets/combobox { MultiSelect, Option }
 import widgets/dialog { AlertDialog }
@@ -6,7 +7,10 @@ import widgets/toasts
 import ../../src/issuing
 import ../../src/people
 import ./calendar
-import ./layout { Field }
+import ./layout { Field, Words }
+
+// A chosen trainee, and the loops that they have books for which share heights with this one.
+data Warning { key trainee_id: Text, trainee: Text, titles: List<Text> }
 
 // `holder_ids` are the trainees who already have a book for this loop.
 pub view IssueDialog(loop_id: Text, holder_ids: List<Text>, on.close) {
@@ -16,6 +20,14 @@ pub view IssueDialog(loop_id: Text, holder_ids: List<Text>, on.close) {
     .map(it => Option { value: it.id, label: "{it.name} ({it.email})" })
   var chosen: List<Option> = []
   var search = ""
+  live related = Server.issuing.related(loop_id)
+  live warnings = @chosen
+    .map(option => Warning {
+      trainee_id: option.value,
+      trainee: option.label,
+      titles: (@related else []).filter(it => it.trainee_id == option.value).map(it => it.title),
+    })
+    .filter(warning => not warning.titles.is_empty())
 
   <AlertDialog aria-label="Issue books" on.close={on.close()}>
     <h2>"Issue books"</h2>
@@ -47,12 +59,37 @@ pub view IssueDialog(loop_id: Text, holder_ids: List<Text>, on.close) {
           </div>
         }
       </fieldset>
+      if not @warnings.is_empty() { <SharedHeights warnings={@warnings}/> }
       <Field label="Due (optional)" name="due" type="date" min={calendar.today}/>
       <p class="muted">"Once a loop has a book, its points and heights can't be edited."</p>
       <footer>
         <button type="button" on.click={on.close()}>"Cancel"</button>
-        <button class="primary">"Issue"</button>
+        // This waits until it's known whether there's anything to warn of.
+        <button class="primary" disabled={@related is none}>
+          if @warnings.is_empty() { "Issue" } else { "Issue anyway" }
+        </button>
       </footer>
     </form>
   </AlertDialog>
+}
+
+view SharedHeights(warnings: List<Warning>) {
+  <div class="alert warning shared-heights" role="status">
+    <Icon name={icons.triangle_alert}/>
+    <div>
+      <strong>"These trainees have books for loops that share heights with this one."</strong>
+      <p>"Signing one book shows them heights for the other."</p>
+      <ul>
+        for warning in warnings {
+          <li>
+            <Words text={warning.trainee}/>": "
+            for i, title in warning.titles key i {
+              if i > 0 { ", " }
+              <bdi>{title}</bdi>
+            }
+          </li>
+        }
+      </ul>
+    </div>
+  </div>
 }

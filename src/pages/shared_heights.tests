@@ -41,6 +41,86 @@ fn notice(tab: BrowserTab) -> List<Text> {
 
 fn listed(reader: TestClient, job: Job) -> List<Text> { notice(reader.open_tab("/books/{job.id}")) }
 
+// Opens the form for issuing books, and chooses these trainees.
+fn choosing(owner: TestClient, loop_id: Str, names: [Str]) -> BrowserTab {
+  tab = owner.open_tab("/loops/{loop_id}")
+  tab.click("Issue books")
+  for name in names { choose(tab, name) }
+  tab
+}
+
+fn choose(tab: BrowserTab, name: Str) {
+  tab.type("Trainees", name)
+  tab.click(css("[role=option]", text: "{name} ({name}@example.com)"))
+}
+
+fn button(tab: BrowserTab) -> Text { tab.texts(css("dialog .primary")).join("") }
+
+test "the form names each chosen trainee who has a book that shares heights, and still issues" {
+  play(() => {
+    class = Class()
+    tab = choosing(class.toms.sue, class.mended_id, ["tom", "una"])
+    expect notice(tab) == ["tom (tom@example.com): Yard"] and button(tab) == "Issue anyway"
+
+    tab.click(css(".chip:first-of-type .chip-remove"))
+    expect notice(tab).is_empty() and button(tab) == "Issue"
+
+    choose(tab, "tom")
+    tab.click("Issue anyway")
+    expect tab.texts(css("#books .row-link")).sorted() == ["tom", "una"]
+  })
+}
+
+test "the form warns of a book at any stage, gives every title, and follows new books" {
+  play(() => {
+    Class { toms, una_id, mended_id, .. } = Class()
+    toms.measure()
+    toms.tom.send(Server.entries.sign(toms.seen(), ""))
+    toms.sue.send(Server.entries.accept(toms.seen(), ""))
+    tab = choosing(toms.sue, set_out(toms.sue, "Yard 3", yard_points), [])
+    tab.click("Choose all who have no book (2)")
+    expect notice(tab) == ["tom (tom@example.com): Yard"]
+
+    toms.sue.send(Server.issuing.issue(mended_id, [toms.tom_id, una_id], none))
+    wait(15s)
+    expect notice(tab) == ["tom (tom@example.com): Yard, Yard 2", "una (una@example.com): Yard 2"]
+  })
+}
+
+test "loops that each share heights with a third needn't share them with each other" {
+  play(() => {
+    Class { toms, .. } = Class()
+    sue = copy toms.sue
+    lane_id = set_out(sue, "Lane", [
+      point(1, "gate", 11.250), point(2, "Oak", 12.000), point(3, "bm1", 10.000),
+    ])
+    field_id = set_out(sue, "Field", [
+      point(1, "BM1", 10.000), point(2, "Gate", 11.251), point(3, "Oak", 12.000),
+    ])
+    first = choosing(sue, field_id, ["tom"])
+    expect notice(first).is_empty() and button(first) == "Issue"
+
+    tab = choosing(sue, lane_id, ["tom"])
+    expect notice(tab) == ["tom (tom@example.com): Yard"]
+    tab.click("Issue anyway")
+    expect notice(choosing(sue, field_id, ["tom"])) == ["tom (tom@example.com): Lane"]
+  })
+}
+
+test "another surveyor's loop never counts" {
+  play(() => {
+    (Class { toms, mended_id, .. }, sam) = (Class(), surveyor("sam"))
+    tab = choosing(sam, set_out(sam, "Sam's yard", yard_points), ["tom"])
+    expect notice(tab).is_empty()
+    tab.click("Issue")
+
+    sams = Job.of(sam, toms.tom)
+    expect listed(sam, sams).is_empty() and listed(toms.sue, toms).is_empty()
+    expect notice(choosing(toms.sue, mended_id, ["tom"])) == ["tom (tom@example.com): Yard"]
+    expect sam.send(Server.issuing.related(each(toms.loop_id, mended_id))).is_empty()
+  })
+}
+
 test "the surveyor's page for each book lists the trainee's other, with its first signature" {
   play(() => {
     Class { toms, una, una_id, mended_id } = Class()

@@ -19,7 +19,7 @@ pub view RelatedBooks(book: OpenBook) {
           <li>
             // An old title may be invisible, so the link has an icon too.
             <a href="/books/{other.id}">
-              <Icon name={icons.notebook_text}/><Words text={other.title}/>
+              <Icon name={icons.notebook_text}/><bdi>{other.title}</bdi>
             </a>
             if other.first_signed is some(at) {
               ", first signed {locale.date_time(at)}"
