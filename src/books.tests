@@ -185,3 +185,42 @@ test "an order hides the heights again, both before and after the leg is measure
     }
   })
 }
+
+// The second loop shares heights with the first in one world, and is 5 mm higher in the other.
+test "a trainee and another surveyor can't tell whether loops share heights" {
+  set_time_limit(5m)
+  two_worlds.run(play, except: ["POST /_calls/entries/sign"], worlds => {
+    (first, sam) = (signed_yard(), surveyor("sam"))
+    (sue, tom) = (copy first.sue, copy first.tom)
+    sam.send(Server.issuing.issue(sam.send(Server.loops.add(yard())), [first.tom_id], none))
+
+    var shifted = yard()
+    for i in 0..3 {
+      shifted.points[i].height = Height(shifted.points[i].height + 0.005)
+    }
+
+    loop_id = sue.send(Server.loops.add(yard()))
+    _ = worlds.secretly_either(
+      owner: sue,
+      outsiders: [tom, sam, anonymous()],
+      () => sue.post_call(Server.loops.update(loop_id, Edit.of(yard(), raised_yard(2)))),
+      () => sue.post_call(Server.loops.update(loop_id, Edit.of(yard(), shifted))),
+    )
+
+    sue.send(Server.issuing.issue(loop_id, [first.tom_id], none))
+    second = Job.of(sue, tom)
+    second.measure()
+    tom.send(Server.entries.correct(second.seen(), 0, :back, 2101, "Misread"))
+  })
+}
+
+test "a promotion doesn't show a trainee which of their books share heights" {
+  play(() => {
+    job = issued_yard()
+    job.sue.send(Server.issuing.issue(job.sue.send(Server.loops.add(yard())), [job.tom_id], none))
+    signed_in("admin").send(Server.people.set_role(job.tom_id, :admin))
+    expect job.sue.send(Server.books.one(job.id)).related.size == 1
+    expect job.tom.send(Server.books.one(job.id)).related.is_empty()
+    expect job.tom.send(Server.issuing.related(job.loop_id)).is_empty()
+  })
+}

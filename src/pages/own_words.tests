@@ -34,6 +34,9 @@ fn corrected_with(words: Text) -> Job {
   anonymous().send(Server.reset.set_password(mailed_code("tom", since), "a-password"))
   sue.send(Server.issuing.issue(sue.send(Server.loops.add(yard())), [id_of(sue, "tom")], none))
   job = Job.of(sue, signed_in("tom"))
+
+  // The surveyor's page names them again if they have another book that shares heights.
+  sue.send(Server.issuing.issue(sue.send(Server.loops.add(yard())), [job.tom_id], none))
   job.measure()
   for leg in 0..3 {
     job.tom.send(Server.entries.correct(job.seen(), leg, :back, 8888, Reason(words)))
