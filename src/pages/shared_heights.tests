@@ -87,6 +87,19 @@ test "the form warns of a book at any stage, gives every title, and follows new 
   })
 }
 
+test "the form can't be sent until it knows whom to warn of" {
+  play(() => {
+    class = Class()
+    tab = class.toms.sue.open_tab("/loops/{class.mended_id}")
+    tab.set_network(:offline)
+    tab.click("Issue books")
+    expect tab.is_disabled("Issue")
+    tab.set_network(:ok)
+    wait(15s)
+    expect not tab.is_disabled("Issue")
+  })
+}
+
 test "loops that each share heights with a third needn't share them with each other" {
   play(() => {
     Class { toms, .. } = Class()
