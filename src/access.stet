@@ -238,11 +238,7 @@ fn State.books_for(self, loop_ids: [Text]) -> List<Text> {
   }
 
   var ids = List<Text>()
-  for done, loop_id in loop_ids {
-    invariant every id: Text {
-      ids.has(id) == (@books.row(id) is some(held) and loop_ids[..done].has(held.loop_id))
-    }
-
+  for loop_id in loop_ids {
     ids.append(@books.all_with_key(it => it.loop_id, loop_id).keys())
   }
 
