@@ -1,7 +1,7 @@
 # Notes
 
 ## Open questions
-There are none.
+- **Should a book keep its surveyor's name too?** Only its trainee's is fixed. Nothing can rename a surveyor who has signed in today, but the rules would let a later feature do so, and their books would then show the new name.
 
 ## Rules that always hold
 Who may do what:
@@ -22,7 +22,7 @@ What can't go wrong:
 9. Nobody has two books for one loop, or a book for their own loop.
 10. No other surveyor takes over a loop. If its surveyor leaves, its books can still be finished and signed, but not reviewed.
 11. A book that has been written in keeps its trainee's name. Inviting someone again before they've accepted may still change theirs.
-12. Whenever one trainee has books for two of a surveyor's loops that share heights, the surveyor's page for each book says so. Two loops of one surveyor *share heights* if two or more points have the same name and the same height in both, in any order. Names are compared as they are within a loop, so without regard to case.
+12. Whenever one trainee has books for two of a surveyor's loops that share heights, the surveyor's page for each book says so. Two loops of one surveyor *share heights* if two or more points have the same name and the same height in both, in any order. Names are compared as they are within a loop, so case and spaces at the ends don't count.
 13. Whether loops share heights changes nothing that a trainee or another surveyor is sent.
 
 ## Other rules

@@ -9,6 +9,8 @@ Sign in as the admin, who is also a surveyor, and set out a loop. Admins make su
 
 **A class gets in by invitation only.** Under People, a surveyor presses "Invite someone" and gives each trainee's name and email address. The trainee is mailed a link, which lasts a week, and chooses a password there. Inviting them again sends a new link, and books can be issued before they accept. So the server needs its mail settings (below), though `stet run` prints each mail instead. Accounts from when anyone could join still work, so look through People and disable any second ones.
 
+**Signing one book can show a trainee the heights for another,** if two or more points have the same name and height in both loops. The form for issuing books warns of that, and the surveyor's page for each book lists the others. Renamed points, shifted heights and other surveyors' loops aren't noticed.
+
 ## What's proved
 For every mutation, and checked again as each change is saved (src/rules.stet):
 - Nothing written in a book is changed or removed, and each entry has the server's time.
@@ -28,10 +30,15 @@ For every book:
 - A new reading is listed after the old ones, with its time and reason, and takes none of them away (src/book_proofs.stet). Whoever opens the book is sent all of them (src/books.stet).
 - A book opens only for its trainee and its surveyor. Once every leg is measured the surveyor gets its result, and the trainee gets that just while it's signed. A list of books has all of the user's and no others, and gives the same results as opening them (src/access.stet, src/covers.stet).
 
+For loops that share heights:
+- Two loops are found to share heights exactly when two or more points match in name and height, and that holds both ways round (src/plan.stet). Names are compared by Stet's `unicode.name_key`, as they are within a loop.
+- A surveyor who opens a book is sent all of that trainee's books for the surveyor's own loops that share heights with it, and no others. Each has its title and the time of its first signature. The form for issuing is sent the same for all trainees (src/access.stet). Picking out the chosen ones is only tested.
+- A trainee is sent none of them, and their book doesn't depend on any other loop's heights. Nor does anything else that its surveyor is sent with it (src/secrecy.stet).
+
 What stays hidden from a trainee whose book isn't signed, which includes one that has been sent back:
 - What they're sent when they open it doesn't depend on the saved heights at all. A signed book depends on no other loop's (src/secrecy.stet).
 - If their readings had been any other numbers, they'd be sent just the same, apart from the readings themselves. So they aren't sent the closing error, a total or a hint of either (src/secrecy.stet). Nor does it decide whether an entry is refused (src/likeness.stet).
-- The compiler checks which functions can read the heights, work out a closing error or call `open_book` (src/main.stet).
+- The compiler checks which functions can read or compare the heights, work out a closing error or call `open_book` (src/main.stet).
 
 The proofs end at the server's replies. They take Stet's store and sign-in on trust, and say nothing of timing, of the size of a surveyor's replies on the network, or of calls that panic. The two in src/secrecy.stet are about opening a book, and so about its cover in a list, and not about a query that's added later. Whoever can edit the server's data folder can alter a book.
 
@@ -41,12 +48,15 @@ The proofs end at the server's replies. They take Stet's store and sign-in on tr
 
 ## What's only tested
 - That no other call gives the heights away. Two scenes are played with two sets of heights, and compare every reply. One stops before the first signature, and the other after legs have been ordered again.
+- That no other call tells a trainee or another surveyor whether loops share heights. A third scene is played both ways, and compares every reply.
 - That a trainee can use no calls but those that src/access.tests lists. So a new query, which could add up their readings, fails the tests until someone lists it.
 - The whole page. The scenes in src/pages read back its figures, tables and drawings, and every crossed-out reading up to the limit of 200. One compares the screens of a good and a bad loop at each step until they're signed, so that the page doesn't add up the readings itself. Another gives a trainee awkward names and reasons, and checks that no reading is pushed out of sight.
 - That legs are entered in order and a fair correction is taken, which is compared with a plain model.
 - Which loops and issues are accepted, including that books only go to trainees and to nobody who wasn't chosen, and that an edit saves what was typed.
 - The order of the lists, the list of loops, and the status and counts on a cover.
-- Accounts and roles.
+- Accounts and roles, including that a visitor can't get an account.
+- That a legible name or title is taken, and that an illegible one is refused at its own field.
+- That older data still works, with its uninvited trainee and its invisible reason (src/pages/old_store.tests).
 - Stale screens, races, lost replies, crashes and restarts.
 
 ## Finding your way
@@ -62,4 +72,4 @@ For a hosting service, run `stet release --verify --target x86_64-linux-gnu` and
 - STET_BEHIND_PROXY=https says that a proxy in front of it handles TLS. With no proxy, as on a local network, set it to `none`. Passwords and cookies then travel unencrypted.
 - DATA is the folder that it saves in, which has to be on a disk that lasts. After the first start, set DATA_THERE=1, so that it won't start empty if that disk is missing. Back it up with `out/backup --from FOLDER --to NEW_FOLDER`, and never with cp.
 - ADMIN_EMAIL and ADMIN_PASSWORD add an admin, and ADMIN_NAME is the name on the books that they issue, which needs a letter or a digit. Use an address that's yours, since its mail can reset the password. If no admin can sign in, a new address adds another.
-- SMTP is the mail relay's HOST:PORT, and SMTP_LOGIN is user:password@HOST if it needs a login. MAIL_FROM is the sender's address, and SITE_URL is where a mail's links lead.
+- SMTP is the mail relay's HOST:PORT, without which nobody can be invited, and SMTP_LOGIN is user:password@HOST if it needs a login. MAIL_FROM is the sender's address, and SITE_URL is where a mail's links lead.
