@@ -1,0 +1,68 @@
+// The files in src/store_before_runs were saved in a scene, by the last release in which a leg was
+// one setup. Sue issued `helpers.yard` to Tom and Una, who both began with `Job.measure`. Tom
+// corrected leg 2, signed, measured it again by order, corrected that, and was accepted. Una has
+// signed, and Sue has ordered her leg 2 again.
+import test_tabs { css }
+import server/scenarios
+import ../account { signed_in }
+import ../helpers { Job }
+import ../main { play_on }
+import ./measuring { write_setup }
+import ./signing { sign }
+
+with scenarios, test_tabs
+
+const first_journal: [u8] = embed "../store_before_runs/state.0"
+const second_journal: [u8] = embed "../store_before_runs/state.1"
+const journal_end: [u8] = embed "../store_before_runs/state.end"
+
+fn play_on_saved_book(trainee: Str, scene: fn(Job)) {
+  play_on(
+    [
+      ("data/state.0", first_journal),
+      ("data/state.1", second_journal),
+      ("data/state.end", journal_end),
+    ],
+    () => scene(Job.of(signed_in("sue"), signed_in(trainee))),
+  )
+}
+
+test "a book that was accepted has the same readings, closing errors and verdicts" {
+  play_on_saved_book("tom", job => {
+    for person in [copy job.tom, copy job.sue] {
+      tab = person.open_tab("/books/{job.id}")
+      expect tab.texts(css("#ledger del")) == ["530", "2410", "2411", "2457"]
+      expect tab.texts(css("#ledger .current")) == ["2100", "848", "600", "2471", "1726", "1100"]
+      expect tab.texts(css(".sum dd")) == ["4426", "4419", "+7 mm"]
+      expect tab.is_visible("Doesn't close within ±6 mm")
+      expect tab.has_text(css(".verdict"), "it was −2 mm.")
+      expect tab.texts(css("#comparison tbody tr")) == [
+        "1 BM1 → Gate 43.565 +1250 +1252 +2",
+        "2 Gate → Pump 41.690 −1875 −1871 Out +4",
+        "3 Pump → BM1 42.315 +625 +626 +1",
+      ]
+      expect tab.texts(css(".history p")) == [
+        "Leg 1: back 2100, forward 848",
+        "Leg 2: back 530, forward 2410",
+        "Leg 3: back 1726, forward 1100",
+        "Leg 2: forward 2410 corrected to 2411",
+        "tom signed, closing at −3 mm",
+        "sue ordered leg 2 again",
+        "Leg 2 again: back 600, forward 2457",
+        "Leg 2: forward 2457 corrected to 2471",
+        "tom signed, closing at +7 mm",
+        "sue accepted",
+      ]
+    }
+  })
+}
+
+test "an order that was waiting can be answered" {
+  play_on_saved_book("una", job => {
+    tab = job.tom.open_tab("/books/{job.id}")
+    write_setup(tab, "Gate", "600", "Pump", "2475")
+    sign(tab)
+    expect tab.texts(css("#ledger del")) == ["530", "2410"]
+    expect tab.texts(css(".sum dd")) == ["4426", "4423", "+3 mm"]
+  })
+}
