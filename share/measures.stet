@@ -3,6 +3,9 @@
 pub const min_points = 2
 pub const max_points = 40
 
+// The most setups that one run of a leg may have.
+pub const max_setups = 20
+
 // A leveling staff is read to four digits.
 pub const max_reading = 9_999
 
@@ -10,6 +13,9 @@ pub type Reading = Int where 0 <= it <= max_reading, "Enter whole millimeters, f
 
 // At each setup, the staff is read back to the last point, and then forward to the next.
 pub type Side = back | fore
+
+// Where the forward staff stands. A setup that goes to its leg's end mark finishes the leg.
+pub type Target = mark | change_point
 
 // Heights are quoted in meters, and `units` gives them in millimeters.
 pub type Meters = Decimal(3)

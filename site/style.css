@@ -82,16 +82,19 @@ del.ink { color: var(--foreground); font-weight: 400; text-decoration: line-thro
 #ledger table { table-layout: fixed; width: 100% }
 #ledger :is(th, td) { min-width: 0; padding-inline: .7rem; border-color: var(--ruling) }
 #ledger :is(th, td):not(:first-child) { border-inline-start: 1px solid var(--margin-line) }
-#ledger td { vertical-align: bottom; padding-block: .5rem }
+#ledger td { vertical-align: bottom; padding-block: .5rem; white-space: normal }
+#ledger .setup td:first-child > span { display: inline-block }
+#ledger .leg-heading th { background: var(--muted); color: var(--foreground); font-size: inherit; font-weight: 600; text-align: start; white-space: normal }
+#ledger .leg-heading:has(.next) th { background: var(--selected) }
+#ledger .crossed_out { --row-background: var(--destructive-soft) }
+#ledger .crossed_out.setup td { border-bottom-style: dashed }
 #ledger tr:last-child td { border-bottom: 0 }
-#ledger tr:has(.next) { --row-background: var(--selected) }
 .leg { display: flex; gap: .6rem; align-items: baseline; padding-block: .2rem }
 .leg span span { display: inline-block }
 .leg b { flex: none; min-width: 1.2em; color: var(--muted-foreground); font-weight: 400 }
 .readings { display: grid; grid-template-columns: minmax(0, 1fr); justify-items: end; gap: .15rem }
 .crossed, .current { max-width: 100%; display: flex; flex-wrap: wrap; gap: 0 .6rem; justify-content: end; align-items: center }
 .crossed small { color: var(--destructive); font-style: italic }
-.crossed .badge { max-width: 100%; height: auto; white-space: normal }
 button.current { width: 100%; min-height: 1.75rem; color: var(--muted-foreground) }
 button.current:hover { color: var(--primary-text) }
 

@@ -117,7 +117,7 @@ pub fn State.report(self, user_id: Str, rank: Int, id: Str) -> Report? {
   claim succeeds == @may_open(user_id, rank, id)
   claim if succeeds and @books.row(id) is some(held) {
     (result is not none)
-      == (held.first_unmeasured() is none and (held.trainee_id != user_id or held.is_signed()))
+      == (held.first_unfinished() is none and (held.trainee_id != user_id or held.is_signed()))
   }
 
   claim if succeeds and result is some(found) and @books.row(id) is some(held) {
@@ -134,7 +134,7 @@ pub fn State.report(self, user_id: Str, rank: Int, id: Str) -> Report? {
 
   (written, hand) = @open_book(user_id, rank, id)
   if hand is :trainee and not written.is_signed() { return none }
-  if written.first_unmeasured() is not none { return none }
+  if written.first_unfinished() is not none { return none }
   stored = @heights.get(written.loop_id) else panic("every loop has heights")
   heights =
     stored.read(private_rows.read_as(written.surveyor_id)) else panic("they're its surveyor's")

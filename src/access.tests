@@ -93,7 +93,7 @@ fn issue_books(name: Str, surveyor: TestClient, trainee: TestClient, classmate_i
     job = Job.of(surveyor, trainee)
     if stage == "blank" { continue }
     job.measure()
-    trainee.send(Server.entries.correct(job.seen(), 0, :back, 2101, "Misread"))
+    trainee.send(Server.entries.correct(job.seen(), 0, 0, :back, 2101, "Misread"))
     if stage == "signed" {
       trainee.send(Server.entries.sign(job.seen(), "Signed by {name}"))
     }

@@ -1,9 +1,11 @@
 // A field book is a list of entries that only grows. The current readings, the crossed-out ones
 // and the book's stage are all read from that list, so they can't disagree with it.
 part likeness
+part run_spec
 
 import time
-import ../share/measures { max_points, min_points, Reading, Side }
+import ../share/measures { max_points, min_points, Reading, Side, Target }
+import ../share/runs { Ink, Line, Run, Runs }
 import ./course { Remark }
 
 // This keeps one book from growing without end. It doesn't count setups or signatures.
@@ -12,8 +14,12 @@ const max_corrections = 200
 pub type Reason = Text
   where not it.is_blank() and it.char_count() <= 200, "Give a reason, in up to 200 characters."
 
-pub data Setup { leg: Int, back: Reading, fore: Reading }
-pub data Correction { leg: Int, side: Side, reading: Reading, reason: Reason }
+// The defaults are for entries that were saved when every leg was one setup.
+pub data Setup { leg: Int, back: Reading, fore: Reading, to: Target = :mark }
+
+// `setup` is a place in the leg's current run, from 0.
+pub data Correction { leg: Int, setup: Int = 0, side: Side, reading: Reading, reason: Reason }
+
 pub data Order { leg: Int, reason: Reason }
 
 pub type Mark =
@@ -58,58 +64,54 @@ pub fn Book.edition(self, id: Str) -> Edition { Edition { id, entry_count: @entr
 
 // ## Readings
 
-// The reading that this mark writes in one place of the book, if any.
-pub fn Mark.reading(self, leg: Int, side: Side) -> Reading? {
-  // The code and the claims about it both call this, so only these would notice a mistake in it.
-  claim if self is :setup(setup) {
-    result
-      == if setup.leg != leg {
-        none
-      } else if side is :fore {
-        some(setup.fore)
-      } else {
-        some(setup.back)
+// Everything that has been written for one leg, crossed out or not.
+pub fn Book.runs(self, leg: Int) -> Runs {
+  claim are_runs_of(result, @entries, leg)
+
+  var found = Runs {}
+  for at, entry in @entries {
+    invariant are_runs_of(found, @entries[..at], leg)
+
+    match entry.mark {
+      :setup(setup) if setup.leg == leg => {
+        // Only an order lets a setup follow a finished run.
+        if found.current.is_finished { found.crossed_out.push(replace(edit found.current, Run {})) }
+        found.current.lines.push(Line {
+          back: [Ink { reading: setup.back, at: entry.at, reason: none }],
+          fore: [Ink { reading: setup.fore, at: entry.at, reason: none }],
+        })
+
+        found.current.is_finished = setup.to is :mark
       }
+      // A book takes no other correction, as `book_proofs.new_readings_are_shown` proves.
+      :correction(fix) if fix.leg == leg and 0 <= fix.setup < found.current.lines.size => {
+        ink = Ink { reading: fix.reading, at: entry.at, reason: Text(fix.reason) }
+        edit line = found.current.lines[fix.setup]
+        if fix.side is :back { line.back.push(ink) } else { line.fore.push(ink) }
+      }
+      else => ()
+    }
   }
 
-  claim if self is :correction(fix) {
-    result == if (fix.leg, fix.side) == (leg, side) { some(fix.reading) } else { none }
-  }
-
-  claim if self is not :setup(_) | :correction(_) { result is none }
-
-  match self {
-    :setup(setup) if setup.leg == leg => if side is :back { setup.back } else { setup.fore }
-    :correction(fix) if fix.leg == leg and fix.side == side => fix.reading
-    else => none
-  }
+  found
 }
 
-// A reading as it stands on the page. One that's a correction has a `reason`.
-pub data Ink { reading: Reading, at: Moment, reason: Text? }
-
-pub fn Entry.ink(self, leg: Int, side: Side) -> Ink? {
-  reason: Text? = if @mark is :correction(fix) { Text(fix.reason) } else { none }
-  Ink { reading: try @mark.reading(leg, side), at: @at, reason }
+pub fn Book.current(self, leg: Int, setup: Int, side: Side) -> Reading? {
+  @runs(leg).current.reading(setup, side)
 }
 
-// Every reading that has been written in one place, oldest first. All but the last are crossed out.
-pub fn Book.inks(self, leg: Int, side: Side) -> List<Ink> {
-  @entries.filter_map(entry => entry.ink(leg, side))
-}
+pub fn Book.is_finished(self, leg: Int) -> Bool { @runs(leg).current.is_finished }
 
-pub fn Book.current(self, leg: Int, side: Side) -> Reading? { @inks(leg, side).last()?.reading }
-
-fn Book.is_measured(self, leg: Int) -> Bool {
-  @current(leg, :back) is not none and @current(leg, :fore) is not none
-}
-
-pub fn Book.first_unmeasured(self) -> Int? {
+pub fn Book.first_unfinished(self) -> Int? {
   for leg in 0..@leg_count {
-    if not @is_measured(leg) { return leg }
+    if not @is_finished(leg) { return leg }
   }
 
   none
+}
+
+pub fn Book.finished_count(self) -> Int {
+  List.filled_by(@leg_count, leg => Int(leg)).count(leg => @is_finished(leg))
 }
 
 pub fn Book.correction_count(self) -> Int { @entries.count(entry => entry.mark is :correction(_)) }
@@ -145,13 +147,14 @@ pub fn Book.first_signed(self) -> Moment? {
   @entries.first_where(entry => entry.mark is :signature(_))?.at
 }
 
+// Nothing but a new setup may follow an order, so that's owed while the order is the last entry.
+fn Book.has_unanswered_order(self) -> Bool { @entries.last()?.mark is some(:order(_)) }
+
 // The leg at which the trainee has to set up next, if there is one.
 pub fn Book.next_leg(self) -> Int? {
   match @stage() {
-    :measuring => @first_unmeasured()
-    // Nothing but the new setup may follow an order, so it's owed while the order is the last
-    // entry.
-    :remeasuring(order) if @entries.last()?.mark is some(:order(_)) => order.leg
+    :measuring => @first_unfinished()
+    :remeasuring(order) if @has_unanswered_order() or not @is_finished(order.leg) => order.leg
     else => none
   }
 }
@@ -165,11 +168,14 @@ pub fn Book.refusal(self, mark: Mark) -> Str? {
   }
 
   match mark {
-    :setup(setup) => @setup_refusal(setup.leg)
-    :correction(fix) if @current(fix.leg, fix.side) == fix.reading and not @is_signed() => {
-      "That's the reading that the book already has."
+    :setup(setup) => @setup_refusal(setup.leg, setup.to)
+    :correction(fix) => match @current(fix.leg, fix.setup, fix.side) {
+      none => @correction_refusal(fix.leg) else "That leg has no such setup."
+      some(was) if was == fix.reading and not @is_signed() => {
+        "That's the reading that the book already has."
+      }
+      else => @correction_refusal(fix.leg)
     }
-    :correction(fix) => @correction_refusal(fix.leg)
     :signature(_) => @signature_refusal()
     :order(order) if not (0 <= order.leg < @leg_count) => "This loop has no such leg."
     :order(_) | :acceptance(_) => @review_refusal()
@@ -179,11 +185,15 @@ pub fn Book.refusal(self, mark: Mark) -> Str? {
 const is_closed = "This book is signed, so its readings can't change."
 const only_one_leg = "Only the leg that the surveyor named can be measured again."
 
-fn Book.setup_refusal(self, leg: Int) -> Str? {
+fn Book.setup_refusal(self, leg: Int, to: Target) -> Str? {
   if @is_signed() { return is_closed }
-  if @next_leg() == leg { return none }
+  if @next_leg() == leg {
+    if to is :mark or @runs(leg).has_room_for_change_point() { return none }
+    return "A leg takes up to 20 setups, so this one has to go to the mark."
+  }
+
   if @stage() is :remeasuring(order) and order.leg != leg { return only_one_leg }
-  if @is_measured(leg) {
+  if @is_finished(leg) {
     return "That leg already has its readings. Correct one if it's wrong."
   }
 
@@ -193,14 +203,17 @@ fn Book.setup_refusal(self, leg: Int) -> Str? {
 pub fn Book.correction_refusal(self, leg: Int) -> Str? {
   if @is_signed() { return is_closed }
   if @stage() is :remeasuring(order) and order.leg != leg { return only_one_leg }
-  if @next_leg() == leg or not @is_measured(leg) { return "Measure that leg first." }
+  if @has_unanswered_order() or @runs(leg).current.lines.is_empty() {
+    return "Measure that leg first."
+  }
+
   if @correction_count() >= max_corrections { return "This book has no room for more corrections." }
   none
 }
 
 pub fn Book.signature_refusal(self) -> Str? {
   if @is_signed() { return "This book is already signed." }
-  if @first_unmeasured() is not none { return "Measure every leg before you sign." }
+  if @first_unfinished() is not none { return "Measure every leg before you sign." }
   if @next_leg() is not none { return "Measure that leg again before you sign." }
   none
 }

@@ -13,8 +13,12 @@ pub fn book_with(marks: [Mark]) -> Book {
 
 pub fn setup(leg: Int, back: Reading, fore: Reading) -> Mark { :setup(Setup { leg, back, fore }) }
 
-pub fn correction(leg: Int, side: Side, reading: Reading) -> Mark {
-  :correction(Correction { leg, side, reading, reason: "Misread" })
+pub fn to_change_point(leg: Int, back: Reading, fore: Reading) -> Mark {
+  :setup(Setup { leg, back, fore, to: :change_point })
+}
+
+pub fn correction(leg: Int, side: Side, reading: Reading, at_setup: Int = 0) -> Mark {
+  :correction(Correction { leg, setup: at_setup, side, reading, reason: "Misread" })
 }
 
 pub fn order(leg: Int) -> Mark { :order(Order { leg, reason: "Check the staff" }) }
@@ -28,16 +32,24 @@ pub fn measured(more: List<Mark> = []) -> Book {
   book_with(setups + more)
 }
 
-fn readings(written: Book, leg: Int, side: Side) -> List<Int> {
-  written.inks(leg, side).map(ink => Int(ink.reading))
+// Every reading on one side of a leg, from the top of the page.
+pub fn readings(shown: Runs, side: Side) -> List<Int> {
+  by_run(shown, side).flat_map(run => run.flat_map(inks => inks))
+}
+
+// The same, for each setup of each run.
+fn by_run(shown: Runs, side: Side) -> List<List<List<Int>>> {
+  (shown.crossed_out + [shown.current]).map(
+    run => run.lines.map(line => line.inks(side).map(ink => Int(ink.reading)))
+  )
 }
 
 test "a correction or a new setup is added after the old reading, and becomes the current one" {
   written = measured([correction(1, :fore, 2401), signature, order(1), setup(1, 600, 2475)])
-  expect readings(written, 1, :fore) == [2410, 2401, 2475]
-  expect readings(written, 1, :back) == [530, 600]
-  expect readings(written, 0, :fore) == [848]
-  expect written.current(1, :fore) == 2475
+  expect readings(written.runs(1), :fore) == [2410, 2401, 2475]
+  expect readings(written.runs(1), :back) == [530, 600]
+  expect readings(written.runs(0), :fore) == [848]
+  expect written.current(1, 0, :fore) == 2475
 }
 
 test "legs are measured in order, and once each" {
@@ -46,6 +58,28 @@ test "legs are measured in order, and once each" {
   expect begun.refusal(setup(each(-1, 2, 3), 1, 1)) == "Measure the legs in order."
   expect begun.refusal(setup(0, 1, 1)) is some(why) and why.starts_with("That leg already has")
   expect measured().refusal(setup(3, 1, 1)) is not none
+}
+
+test "a leg is owed until its run reaches the mark, and any of its setups can be corrected" {
+  begun = book_with([setup(0, 2100, 848), to_change_point(1, 1, 2), to_change_point(1, 3, 4)])
+  expect begun.next_leg() == 1 and begun.finished_count() == 1
+  expect begun.refusal(setup(2, 1, 1)) == "Measure the legs in order."
+  expect begun.refusal(correction(1, :back, 1, at_setup: 1)) is none
+  expect begun.refusal(correction(1, :back, 1, at_setup: 0)) is not none
+  expect begun.refusal(correction(1, :back, 9, at_setup: each(-1, 2)))
+    == "That leg has no such setup."
+}
+
+test "the 20th setup can only go to the mark, and a new run has all 20 again" {
+  expect book_with(List.filled(18, to_change_point(0, 1, 1))).refusal(to_change_point(0, 1, 1))
+    is none
+  nineteen = List.filled(19, to_change_point(0, 1, 1))
+  expect book_with(nineteen).refusal(to_change_point(0, 1, 1))
+    == "A leg takes up to 20 setups, so this one has to go to the mark."
+  expect book_with(nineteen).refusal(setup(0, 1, 1)) is none
+
+  ordered = book_with(nineteen + measured([signature, order(0)]).entries.map(entry => entry.mark))
+  expect ordered.refusal(to_change_point(0, 1, 1)) is none
 }
 
 test "a correction needs an earlier reading that's different" {
@@ -92,44 +126,101 @@ test "a book that's full of corrections can still be signed" {
   expect full.refusal(signature) is none
 }
 
-type Step = set_up(Reading, Reading) | correct(u8, Side, Reading) | sign | send_back(u8)
+type Step =
+  | set_up(Reading, Reading, Target)
+  | walk_on(u8)  // through many change points, so that some runs reach their limit
+  | correct(leg: u8, setup: u8, side: Side, reading: Reading)
+  | sign
+  | send_back(u8)
 
-// The model has the readings in each place, the legs that are owed a setup, and those that are open
-// to correction.
+// The model has how many runs each leg has begun, how many setups its latest has, the readings in
+// each place, the legs that are owed a setup, and those that are open to correction.
+data Model {
+  runs: List<Int> = [1, 1, 1],
+  setups: List<Int> = [0, 0, 0],
+  paper: Map<(Int, Int, Int, Side), List<Int>> = Map(),
+  owed: List<Int> = [0, 1, 2],
+  open: Set<Int> = Set(),
+  is_just_ordered: Bool = false,
+  is_signed: Bool = false,
+  corrections: Int = 0,
+}
+
+fn Model.column(edit self, leg: Int, at_setup: Int, side: Side) -> edit List<Int> {
+  @paper.get_or_insert((leg, @runs[leg] - 1, at_setup, side), [])
+}
+
+// Returns whether the mark was taken.
+fn Model.write(edit self, mark: Mark) -> Bool {
+  match mark {
+    :setup(Setup { leg, back, fore, to }) => {
+      if @owed.first() != leg { return false }
+      if @is_just_ordered {
+        (@runs[leg], @setups[leg], @is_just_ordered) = (@runs[leg] + 1, 0, false)
+      }
+
+      if @setups[leg] == 19 and to is :change_point { return false }
+      @column(leg, @setups[leg], :back).push(back)
+      @column(leg, @setups[leg], :fore).push(fore)
+      @setups[leg] += 1
+      @open.add(leg)
+      if to is :mark { _ = @owed.remove(0) }
+    }
+    :correction(fix) => {
+      if not @open.has(fix.leg) or fix.setup >= @setups[fix.leg] { return false }
+      if @column(fix.leg, fix.setup, fix.side).last() == Int(fix.reading) { return false }
+      if @corrections == 200 { return false }
+      @column(fix.leg, fix.setup, fix.side).push(fix.reading)
+      @corrections += 1
+    }
+    :signature(_) => {
+      if @is_signed or not @owed.is_empty() { return false }
+      (@open, @is_signed) = (Set(), true)
+    }
+    :order(Order { leg, .. }) => {
+      if not @is_signed { return false }
+      (@owed, @is_just_ordered, @is_signed) = ([leg], true, false)
+    }
+    :acceptance(_) => panic("no step accepts")
+  }
+
+  true
+}
+
+fn Step.marks(self, owed: Int) -> List<Mark> {
+  match self {
+    :set_up(back, fore, to) => [:setup(Setup { leg: owed, back, fore, to })]
+    :walk_on(count) => List.filled_by(count % 24, i => to_change_point(owed, Reading(i), 500))
+    :correct(leg, at_setup, side, reading) => [
+      correction(leg % 3, side, reading, at_setup: at_setup % 4),
+    ]
+    :sign => [signature]
+    :send_back(leg) => [order(leg % 3)]
+  }
+}
+
 test "a book takes just what a plain model takes, and shows the same readings" (steps: List<Step>) {
-  var written = book_with([]), paper = Map<(Int, Side), List<Int>>()
-  var owed: List<Int> = [0, 1, 2], open: List<Int> = [], is_signed = false, corrections = 0
+  // Few lists of steps would get as far as a signature by themselves.
+  start = each(book_with([]), measured([signature]))
+  var written = copy start, model = Model {}
+  for entry in start.entries { expect model.write(entry.mark) }
   for step in steps {
-    (mark, is_taken) = match step {
-      :set_up(back, fore) => (setup(owed.first() else 0, back, fore), not owed.is_empty())
-      :correct(n, side, reading) => {
-        leg = Int(n % 3)
-        differs = paper.get((leg, side))?.last() != Int(reading)
-        (correction(leg, side, reading), open.has(leg) and differs and corrections < 200)
-      }
-      :sign => (signature, owed.is_empty() and not is_signed)
-      :send_back(n) => (order(n % 3), is_signed)
+    for mark in step.marks(model.owed.first() else 0) {
+      is_taken = model.write(mark)
+      expect (written.refusal(mark) is none) == is_taken
+      if is_taken { written.entries.push(Entry { at: Moment.epoch(), mark }) }
     }
 
-    expect (written.refusal(mark) is none) == is_taken
-    if not is_taken { continue }
-    written.entries.push(Entry { at: Moment.epoch(), mark })
-    match step {
-      :set_up(back, fore) => {
-        leg = owed.remove(0)
-        paper.get_or_insert((leg, :back), []).push(back)
-        paper.get_or_insert((leg, :fore), []).push(fore)
-        open.push(leg)
+    expect written.is_signed() == model.is_signed and written.next_leg() == model.owed.first()
+    var paper = Map<(Int, Int, Int, Side), List<Int>>()
+    for leg in 0..3 {
+      for side in Side.all {
+        for run, columns in by_run(written.runs(leg), side) {
+          for at_setup, column in columns { paper[(leg, run, at_setup, side)] = column }
+        }
       }
-      :correct(n, side, reading) => {
-        paper.get_or_insert((Int(n % 3), side), []).push(reading)
-        corrections += 1
-      }
-      :sign => (open, is_signed) = ([], true)
-      :send_back(n) => (owed, is_signed) = ([Int(n % 3)], false)
     }
 
-    expect written.is_signed() == is_signed and written.next_leg() == owed.first()
-    for (leg, side), column in paper { expect readings(written, leg, side) == column }
+    expect paper == model.paper
   }
 }

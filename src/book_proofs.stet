@@ -1,52 +1,74 @@
 // What is true of every book, whatever has been written in it. Nothing calls these functions.
 import ../share/measures { Side }
-import ./book { Book, Entry, Order, Setup }
+import ../share/runs { Ink }
+import ./book { Book, Entry, inks_written, newest_ink, Order, Setup, shape }
 import ./course { Remark }
 
 spec fn adds(before: Book, entry: Entry, after: Book) -> Bool {
   after.entries == before.entries + [entry]
 }
 
-// An entry adds its reading below those that were there, and takes none away.
+// An entry adds its reading below those that were there, in the leg's current run, and takes none
+// away from any run.
 pub proof fn old_readings_stay_visible(
   before: Book,
   entry: Entry,
   after: Book,
   leg: Int,
+  run: Int,
+  setup: Int,
   side: Side,
 ) {
   require adds(before, entry, after)
 
-  spec (was, now) = (before.inks(leg, side), after.inks(leg, side))
-  claim if entry.mark.reading(leg, side) is some(reading) {
-    now.size == was.size + 1
-      and now[..was.size] == was
-      and (now[was.size].reading, now[was.size].at) == (reading, entry.at)
-      and if entry.mark is :correction(fix) {
-        now[was.size].reason == Text(fix.reason)
-      } else {
-        now[was.size].reason is none
-      }
-  } else {
-    now == was
+  spec was = inks_written(before.entries, leg, run, setup, side)
+  claim inks_written(after.entries, leg, run, setup, side)
+    == if run == shape(after.entries, leg).crossed_out.size
+        and newest_ink(after.entries, leg, setup, side) is some(ink) {
+          was + [ink]
+        } else {
+          was
+        }
+}
+
+// No reading that a book takes is left off the page.
+pub proof fn new_readings_are_shown(before: Book, entry: Entry, after: Book) {
+  require adds(before, entry, after) and before.refusal(entry.mark) is none
+  claim if entry.mark is :setup(setup) {
+    after.runs(setup.leg).current.lines.last() is some(line)
+      and line.back == [Ink { reading: setup.back, at: entry.at, reason: none }]
+      and line.fore == [Ink { reading: setup.fore, at: entry.at, reason: none }]
+  }
+
+  claim if entry.mark is :correction(fix) {
+    after.runs(fix.leg).current.lines.get(fix.setup) is some(line)
+      and line.inks(fix.side).last()
+        == Ink { reading: fix.reading, at: entry.at, reason: fix.reason }
   }
 }
 
-pub proof fn a_surveyor_writes_no_readings(entry: Entry, leg: Int, side: Side) {
-  claim if entry.mark.hand() is :surveyor { entry.mark.reading(leg, side) is none }
+// Whether the leg has the same runs, with the same readings, in both.
+spec fn leaves_leg(before: Book, after: Book, leg: Int) -> Bool {
+  after.runs(leg) == before.runs(leg)
 }
 
-pub proof fn a_signed_book_takes_no_readings(before: Book, entry: Entry, leg: Int, side: Side) {
+pub proof fn a_surveyor_writes_no_readings(before: Book, entry: Entry, after: Book, leg: Int) {
+  require adds(before, entry, after)
+  claim if entry.mark.hand() is :surveyor { leaves_leg(before, after, leg) }
+}
+
+pub proof fn a_signed_book_takes_no_readings(before: Book, entry: Entry, after: Book, leg: Int) {
+  require adds(before, entry, after)
   claim if before.is_signed() and before.refusal(entry.mark) is none {
-    entry.mark.reading(leg, side) is none
+    leaves_leg(before, after, leg)
   }
 }
 
 // The order stands until the next signature, and until then no other leg's readings can change.
-pub proof fn an_order_opens_one_leg(before: Book, entry: Entry, after: Book, leg: Int, side: Side) {
+pub proof fn an_order_opens_one_leg(before: Book, entry: Entry, after: Book, leg: Int) {
   require adds(before, entry, after)
   claim if before.stage() is :remeasuring(order) and before.refusal(entry.mark) is none {
-    (leg == order.leg or entry.mark.reading(leg, side) is none)
+    (leg == order.leg or leaves_leg(before, after, leg))
       and (entry.mark is :signature(_) or after.stage() == before.stage())
   }
 }
@@ -67,19 +89,18 @@ pub proof fn only_a_signature_signs(before: Book, entry: Entry, after: Book) {
   }
 }
 
-// A trainee can sign a first time exactly when every leg has both of its readings.
+// A trainee can sign a first time exactly when every leg is finished.
 pub proof fn a_whole_book_can_be_signed(before: Book, remark: Remark) {
   claim if before.stage() is :measuring {
-    (before.refusal(:signature(remark)) is none) == every leg in 0..before.leg_count {
-      before.current(leg, :back) is not none and before.current(leg, :fore) is not none
-    }
+    (before.refusal(:signature(remark)) is none)
+      == every leg in 0..before.leg_count { shape(before.entries, leg).current.is_finished }
   }
 }
 
 // That goes for a later signature too.
-pub proof fn no_book_is_signed_with_a_gap(before: Book, remark: Remark, leg: Int, side: Side) {
+pub proof fn no_book_is_signed_with_a_gap(before: Book, remark: Remark, leg: Int) {
   claim if before.refusal(:signature(remark)) is none and 0 <= leg < before.leg_count {
-    before.current(leg, side) is not none
+    shape(before.entries, leg).current.is_finished
   }
 }
 
@@ -88,12 +109,10 @@ pub proof fn no_book_is_signed_with_a_gap(before: Book, remark: Remark, leg: Int
 pub proof fn readings_are_replaced_openly(before: Book, entry: Entry) {
   require before.refusal(entry.mark) is none
   claim if entry.mark is :correction(fix) {
-    before.current(fix.leg, fix.side) is some(was) and was != fix.reading
+    before.current(fix.leg, fix.setup, fix.side) is some(was) and was != fix.reading
   }
 
-  claim if entry.mark is :setup(setup)
-      and before.current(setup.leg, :back) is not none
-      and before.current(setup.leg, :fore) is not none {
+  claim if entry.mark is :setup(setup) and shape(before.entries, setup.leg).current.is_finished {
     before.entries.last()?.mark is some(:order(order)) and order.leg == setup.leg
   }
 }
@@ -106,13 +125,16 @@ pub proof fn just_a_signed_book_is_reviewed(before: Book, order: Order, remark: 
     == (awaits_review and 0 <= order.leg < before.leg_count)
 }
 
-// A trainee is never stuck, however many corrections they've made. They can write any readings for
-// the leg that's owed, and can sign once none is.
+// A trainee is never stuck, however many corrections they've made. They can take the leg that's
+// owed to its mark with any readings, and can sign once none is owed.
 pub proof fn a_book_can_be_finished(before: Book, setup: Setup, remark: Remark) {
-  claim if before.next_leg() == setup.leg { before.refusal(:setup(setup)) is none }
+  claim if before.next_leg() == setup.leg and setup.to is :mark {
+    before.refusal(:setup(setup)) is none
+  }
+
   claim if not before.is_signed()
       and before.next_leg() is none
-      and before.first_unmeasured() is none {
+      and before.first_unfinished() is none {
     before.refusal(:signature(remark)) is none
   }
 }

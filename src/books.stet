@@ -1,20 +1,20 @@
 // One book, open at its pages.
 import server/backend { User }
-import ./book { Book, Edition, Entry, Hand, Ink, Order }
+import ../share/runs { Runs }
+import ./book { Book, Edition, Entry, Hand, Order }
 import ./course { Course }
 import ./covers
 import ./covers { Cover }
 import ./report { Report }
 import ./state { RelatedBook, State }
 
-// Each side lists its readings oldest first, so all but the last are crossed out.
-pub data LegLine { back: List<Ink>, fore: List<Ink>, may_correct: Bool }
+pub data OpenLeg { runs: Runs, may_correct: Bool }
 
 pub data OpenBook {
   edition: Edition,
   cover: Cover,
   course: Course,
-  legs: List<LegLine>,
+  legs: List<OpenLeg>,
   entries: List<Entry>,
   order: Order?,  // until the trainee has signed again
   next_leg: Int?,
@@ -27,9 +27,9 @@ pub data OpenBook {
 
 // Whether every entry is there, and every reading is in its own place, crossed out or not.
 spec fn OpenBook.shows_all_of(self, written: Book) -> Bool {
-  @entries == written.entries and @legs.size == written.leg_count and every leg, line in @legs {
-    line.back == written.inks(leg, :back) and line.fore == written.inks(leg, :fore)
-  }
+  @entries == written.entries
+    and @legs.size == written.leg_count
+    and every leg, shown in @legs { book.are_runs_of(shown.runs, written.entries, leg) }
 }
 
 // Whether the page is told to offer just the entries that the book would take from this person.
@@ -38,8 +38,8 @@ spec fn OpenBook.offers_what_is_allowed(self, written: Book, hand: Hand) -> Bool
     and @may_sign == (@is_own and written.refusal(:signature("")) is none)
     and @may_review == (not @is_own and written.refusal(:acceptance("")) is none)
     and @next_leg == written.next_leg()
-    and every leg, line in @legs {
-      line.may_correct == (@is_own and written.correction_refusal(leg) is none)
+    and every leg, shown in @legs {
+      shown.may_correct == (@is_own and written.correction_refusal(leg) is none)
     }
 }
 
@@ -61,9 +61,8 @@ export query one(user: User, db: State, id: Text) -> OpenBook {
     edition: written.edition(id),
     cover: covers.cover(db, user, id),
     course: db.course_of(written),
-    legs: List.filled_by(written.leg_count, leg => LegLine {
-      back: written.inks(leg, :back),
-      fore: written.inks(leg, :fore),
+    legs: List.filled_by(written.leg_count, leg => OpenLeg {
+      runs: written.runs(leg),
       may_correct: is_own and written.correction_refusal(leg) is none,
     }),
     entries: written.entries,

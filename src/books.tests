@@ -30,7 +30,7 @@ test "a trainee gets the result only while their book is signed" {
 
     job.sue.send(Server.entries.order_again(job.seen(), 1, "Again"))
     expect shown_to_tom(job) == (none, none)
-    job.tom.send(Server.entries.record(job.seen(), 1, 600, 2475))
+    job.tom.send(Server.entries.record(job.seen(), 1, 600, 2475, :mark))
     expect shown_to_tom(job) == (none, none)
     job.tom.send(Server.entries.sign(job.seen(), ""))
     expect shown_to_tom(job) == (3, 3)
@@ -140,7 +140,7 @@ test "nothing that a trainee does before signing tells them the heights, even if
     sue.send(Server.issuing.issue(loop_id, [tom_id, una_id], none))
     (toms, unas) = (Job.of(sue, tom), Job.of(sue, una))
     toms.measure()
-    tom.send(Server.entries.correct(toms.seen(), 0, :back, 2101, "Misread"))
+    tom.send(Server.entries.correct(toms.seen(), 0, 0, :back, 2101, "Misread"))
     unas.measure()
     una.send(Server.entries.sign(unas.seen(), ""))
   })
@@ -165,7 +165,7 @@ test "an order hides the heights again, both before and after the leg is measure
     // Tom has just had a second order, and can't sign yet.
     toms.measure()
     sign_and_send_back(toms)
-    tom.send(Server.entries.record(toms.seen(), 1, 600, 2475))
+    tom.send(Server.entries.record(toms.seen(), 1, 600, 2475, :mark))
     sign_and_send_back(toms)
     expect tom.send(Server.entries.sign(toms.seen(), "")) fails e
       and e.message == "Measure that leg again before you sign."
@@ -173,8 +173,8 @@ test "an order hides the heights again, both before and after the leg is measure
     // Una has measured and corrected her leg, and only has to sign.
     unas.measure()
     sign_and_send_back(unas)
-    una.send(Server.entries.record(unas.seen(), 1, 600, 2475))
-    una.send(Server.entries.correct(unas.seen(), 1, :fore, 2477, "Misread"))
+    una.send(Server.entries.record(unas.seen(), 1, 600, 2475, :mark))
+    una.send(Server.entries.correct(unas.seen(), 1, 0, :fore, 2477, "Misread"))
     expect una.send(Server.books.one(unas.id)).may_sign
 
     // The test can't make up these calls. The second has a guess that's right in one world.
@@ -210,7 +210,7 @@ test "a trainee and another surveyor can't tell whether loops share heights" {
     sue.send(Server.issuing.issue(loop_id, [first.tom_id], none))
     second = Job.of(sue, tom)
     second.measure()
-    tom.send(Server.entries.correct(second.seen(), 0, :back, 2101, "Misread"))
+    tom.send(Server.entries.correct(second.seen(), 0, 0, :back, 2101, "Misread"))
   })
 }
 

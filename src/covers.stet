@@ -77,7 +77,7 @@ pub fn cover(db: State, user: User, id: Str) -> Cover {
     trainee: name_of(db, written.trainee_id),
     surveyor: name_of(db, written.surveyor_id),
     status: status_of(written),
-    legs_measured: written.first_unmeasured() else written.leg_count,
+    legs_measured: written.finished_count(),
     leg_count: written.leg_count,
     correction_count: written.correction_count(),
     due: written.due,

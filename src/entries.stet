@@ -5,7 +5,7 @@
 // entry, and saves just what it was sent.
 import calls { Seen }
 import server/backend { Staff, Tx, User }
-import ../share/measures { Reading, Side }
+import ../share/measures { Reading, Side, Target }
 import ./book { Correction, Edition, Mark, Order, Reason, Setup }
 import ./course { Remark }
 import ./state { State }
@@ -18,12 +18,13 @@ export mutation record(
   leg: Int,
   back: Reading,
   fore: Reading,
+  to: Target,
 ) {
-  spec asked = Mark.setup(Setup { leg, back, fore })
+  spec asked = Mark.setup(Setup { leg, back, fore, to })
   claim succeeds == (old db).may_write(tx, seen, asked)
   claim if succeeds { db.has_saved(old db, seen, asked) }
 
-  db.write(tx, seen, :setup(Setup { leg, back, fore }))
+  db.write(tx, seen, :setup(Setup { leg, back, fore, to }))
 }
 
 export mutation correct(
@@ -32,15 +33,16 @@ export mutation correct(
   edit tx: Tx,
   seen: Seen<Edition>,
   leg: Int,
+  setup: Int,
   side: Side,
   reading: Reading,
   reason: Reason,
 ) {
-  spec asked = Mark.correction(Correction { leg, side, reading, reason })
+  spec asked = Mark.correction(Correction { leg, setup, side, reading, reason })
   claim succeeds == (old db).may_write(tx, seen, asked)
   claim if succeeds { db.has_saved(old db, seen, asked) }
 
-  db.write(tx, seen, :correction(Correction { leg, side, reading, reason }))
+  db.write(tx, seen, :correction(Correction { leg, setup, side, reading, reason }))
 }
 
 export mutation sign(_: User, edit db: State, edit tx: Tx, seen: Seen<Edition>, remark: Remark) {

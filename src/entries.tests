@@ -1,6 +1,7 @@
 import tasks
 import server/scenarios { kill, start, wait }
 import ./account { joined, signed_in }
+import ./book
 import ./books
 import ./helpers { issued_yard, Job, measured_yard, signed_yard, surveyor }
 import ./issuing
@@ -10,17 +11,17 @@ import ./people
 with scenarios
 
 fn backsights(job: Job, leg: Int) -> List<Int> {
-  job.sue.send(Server.books.one(job.id)).legs[leg].back.map(ink => Int(ink.reading))
+  book.readings(job.sue.send(Server.books.one(job.id)).legs[leg].runs, :back)
 }
 
 test "the surveyor sees a crossed-out reading, with when and why, even after a restart" {
   play(() => {
     job = measured_yard()
     wait(10m)
-    job.tom.send(Server.entries.correct(job.seen(), 1, :back, 503, "Swapped two digits"))
+    job.tom.send(Server.entries.correct(job.seen(), 1, 0, :back, 503, "Swapped two digits"))
     kill()
     start([])
-    inks = job.sue.send(Server.books.one(job.id)).legs[1].back
+    inks = job.sue.send(Server.books.one(job.id)).legs[1].runs.current.lines[0].back
     expect backsights(job, 1) == [530, 503]
     expect inks[1].reason == "Swapped two digits" and inks[1].at - inks[0].at >= 10m
   })
@@ -31,13 +32,13 @@ test "nobody but its owner enters readings in a book, or signs it" {
     job = issued_yard()
     others = [copy job.sue, joined("una"), surveyor("sam"), signed_in("admin")]
     for other in others {
-      expect other.send(Server.entries.record(job.seen(), 0, 1, 1)) fails _
+      expect other.send(Server.entries.record(job.seen(), 0, 1, 1, :mark)) fails _
     }
 
     job.measure()
     for i, other in others {
       kind: calls.CallErrorKind = if i == 0 { :forbidden } else { :not_found }
-      expect other.send(Server.entries.correct(job.seen(), 0, :back, 1, "Why not")) fails e
+      expect other.send(Server.entries.correct(job.seen(), 0, 0, :back, 1, "Why not")) fails e
         and e.kind == kind
       expect other.send(Server.entries.sign(job.seen(), "")) fails e and e.kind == kind
       if i > 0 {
@@ -67,15 +68,15 @@ test "nobody but its surveyor orders a leg again, or accepts a book" {
 test "a leg that's measured again keeps its old readings, and the others stay closed" {
   play(() => {
     job = signed_yard()
-    expect job.tom.send(Server.entries.correct(job.seen(), 1, :back, 535, "To close")) fails e
+    expect job.tom.send(Server.entries.correct(job.seen(), 1, 0, :back, 535, "To close")) fails e
       and e.message == "This book is signed, so its readings can't change."
     job.sue.send(Server.entries.order_again(job.seen(), 1, "Check the bubble"))
-    expect job.tom.send(Server.entries.correct(job.seen(), 0, :back, 2102, "To close")) fails e
+    expect job.tom.send(Server.entries.correct(job.seen(), 0, 0, :back, 2102, "To close")) fails e
       and e.message.starts_with("Only the leg that the surveyor named")
     expect job.tom.send(Server.entries.sign(job.seen(), "")) fails e
       and e.message == "Measure that leg again before you sign."
 
-    job.tom.send(Server.entries.record(job.seen(), 1, 600, 2475))
+    job.tom.send(Server.entries.record(job.seen(), 1, 600, 2475, :mark))
     job.tom.send(Server.entries.sign(job.seen(), ""))
     job.sue.send(Server.entries.accept(job.seen(), "Good"))
     expect backsights(job, 1) == [530, 600]
@@ -86,14 +87,14 @@ test "nobody signs or accepts readings that they haven't seen" {
   play(() => {
     job = measured_yard()
     before_correction = job.seen()
-    job.tom.send(Server.entries.correct(job.seen(), 0, :back, 2101, "Misread"))
+    job.tom.send(Server.entries.correct(job.seen(), 0, 0, :back, 2101, "Misread"))
     expect job.tom.send(Server.entries.sign(before_correction, "")) fails e
       and e.code == "changed_elsewhere"
 
     job.tom.send(Server.entries.sign(job.seen(), ""))
     first_signing = job.seen()
     job.sue.send(Server.entries.order_again(job.seen(), 1, "Again"))
-    job.tom.send(Server.entries.record(job.seen(), 1, 600, 2475))
+    job.tom.send(Server.entries.record(job.seen(), 1, 600, 2475, :mark))
     job.tom.send(Server.entries.sign(job.seen(), ""))
     expect job.sue.send(Server.entries.accept(first_signing, "")) fails e
       and e.code == "changed_elsewhere"
@@ -105,7 +106,7 @@ test "when a first reading races a withdrawal, exactly one of them happens" {
     simulate(only: [], () => {
       job = issued_yard()
       calls_made = [
-        Server.entries.record(job.seen(), 0, 2100, 848),
+        Server.entries.record(job.seen(), 0, 2100, 848, :mark),
         Server.issuing.withdraw(job.id),
       ]
       people = [copy job.tom, copy job.sue]
@@ -121,7 +122,7 @@ test "when a correction races a signature, exactly one of them happens" {
     simulate(only: [], () => {
       job = measured_yard()
       calls_made = [
-        Server.entries.correct(job.seen(), 0, :back, 1, "Misread"),
+        Server.entries.correct(job.seen(), 0, 0, :back, 1, "Misread"),
         Server.entries.sign(job.seen(), ""),
       ]
       replies = tasks.map_index(2, i => job.tom.post_call(calls_made[i]))
@@ -135,7 +136,7 @@ test "a setup is saved once, even if the server crashes or its disk fails" {
   play(() => {
     job = issued_yard()
     same_call = job.tom.with_header("idempotency-key", "first-setup")
-    recording = Server.entries.record(job.seen(), 0, 2100, 848)
+    recording = Server.entries.record(job.seen(), 0, 2100, 848, :mark)
     _ = simulate(() => same_call.post_call(recording))
     same_call.send(recording)
     expect backsights(job, 0) == [2100]

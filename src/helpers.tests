@@ -50,9 +50,9 @@ pub fn Job.seen(self) -> Seen<Edition> { Seen.of(@tom.send(Server.books.one(@id)
 
 // The legs are out by +2, −5 and +1 mm, so the closing error is −2 mm.
 pub fn Job.measure(self) {
-  @tom.send(Server.entries.record(@seen(), 0, 2100, 848))
-  @tom.send(Server.entries.record(@seen(), 1, 530, 2410))
-  @tom.send(Server.entries.record(@seen(), 2, 1726, 1100))
+  @tom.send(Server.entries.record(@seen(), 0, 2100, 848, :mark))
+  @tom.send(Server.entries.record(@seen(), 1, 530, 2410, :mark))
+  @tom.send(Server.entries.record(@seen(), 2, 1726, 1100, :mark))
 }
 
 pub fn measured_yard() -> Job {

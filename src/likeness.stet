@@ -18,25 +18,80 @@ pub spec fn are_alike(some_entries: [Entry], others: [Entry]) -> Bool {
     and every i in 0..others.size { some_entries[i].blotted() == others[i].blotted() }
 }
 
-pub spec fn are_alike_inks(inks: [Ink], others: [Ink]) -> Bool {
+spec fn are_alike_inks(inks: [Ink], others: [Ink]) -> Bool {
   inks.size == others.size and every i in 0..others.size {
     Ink { ..inks[i], reading: 0 } == Ink { ..others[i], reading: 0 }
   }
+}
+
+// Each of these names only what may differ, so it covers any field that's added later.
+spec fn is_alike_run(one: Run, other: Run) -> Bool {
+  Run { ..one, lines: other.lines } == other
+    and one.lines.size == other.lines.size
+    and every setup, line in one.lines {
+      Line { ..line, back: other.lines[setup].back, fore: other.lines[setup].fore }
+          == other.lines[setup]
+        and are_alike_inks(line.back, other.lines[setup].back)
+        and are_alike_inks(line.fore, other.lines[setup].fore)
+    }
+}
+
+pub spec fn are_alike_runs(one: Runs, other: Runs) -> Bool {
+  Runs { ..one, crossed_out: other.crossed_out, current: other.current } == other
+    and is_alike_run(one.current, other.current)
+    and one.crossed_out.size == other.crossed_out.size
+    and every run, crossed in one.crossed_out { is_alike_run(crossed, other.crossed_out[run]) }
 }
 
 pub spec fn Book.is_like(self, other: Book) -> Bool {
   Book { ..self, entries: other.entries } == other and are_alike(@entries, other.entries)
 }
 
-proof fn same_places(entries: [Entry], others: [Entry], leg: Int, side: Side) {
+proof fn same_shape(entries: [Entry], others: [Entry], leg: Int) {
   require are_alike(entries, others)
-  claim are_alike_inks(
-    entries.filter_map(entry => entry.ink(leg, side)),
-    others.filter_map(entry => entry.ink(leg, side)),
-  )
+  claim shape(entries, leg) == shape(others, leg)
 
   if entries.size > 0 {
-    same_places(entries[..entries.size - 1], others[..others.size - 1], leg, side)
+    same_shape(entries[..entries.size - 1], others[..others.size - 1], leg)
+  }
+}
+
+proof fn same_places(
+  entries: [Entry],
+  others: [Entry],
+  leg: Int,
+  run: Int,
+  setup: Int,
+  side: Side,
+) {
+  require are_alike(entries, others)
+  claim are_alike_inks(
+    inks_written(entries, leg, run, setup, side),
+    inks_written(others, leg, run, setup, side),
+  )
+
+  same_shape(entries, others, leg)
+  if entries.size > 0 {
+    same_places(entries[..entries.size - 1], others[..others.size - 1], leg, run, setup, side)
+  }
+}
+
+proof fn same_runs(one: Book, other: Book, leg: Int) {
+  require one.is_like(other)
+  claim are_alike_runs(one.runs(leg), other.runs(leg))
+
+  same_shape(one.entries, other.entries, leg)
+  prove every run: Int {
+    every setup: Int {
+      every side: Side {
+        are_alike_inks(
+          inks_written(one.entries, leg, run, setup, side),
+          inks_written(other.entries, leg, run, setup, side),
+        )
+      }
+    }
+  } by {
+    same_places(one.entries, other.entries, leg, run, setup, side)
   }
 }
 
@@ -56,21 +111,16 @@ pub proof fn alike_books_stand_alike(one: Book, other: Book) {
   require one.is_like(other)
   claim one.stage() == other.stage()
   claim one.correction_count() == other.correction_count()
-  claim every leg: Int {
-    every side: Side { are_alike_inks(one.inks(leg, side), other.inks(leg, side)) }
-  }
-
-  claim every leg: Int { one.is_measured(leg) == other.is_measured(leg) }
-  claim one.first_unmeasured() == other.first_unmeasured()
+  claim every leg: Int { are_alike_runs(one.runs(leg), other.runs(leg)) }
+  claim one.first_unfinished() == other.first_unfinished()
+  claim one.finished_count() == other.finished_count()
   claim one.next_leg() == other.next_leg()
   claim every leg: Int { one.correction_refusal(leg) == other.correction_refusal(leg) }
   claim one.signature_refusal() == other.signature_refusal()
 
   same_steps(one.entries, other.entries)
-  prove every leg: Int {
-    every side: Side { are_alike_inks(one.inks(leg, side), other.inks(leg, side)) }
-  } by {
-    same_places(one.entries, other.entries, leg, side)
+  prove every leg: Int { are_alike_runs(one.runs(leg), other.runs(leg)) } by {
+    same_runs(one, other, leg)
   }
 }
 
@@ -86,5 +136,5 @@ pub proof fn refusals_ignore_the_numbers(one: Book, other: Book, entry: Entry, o
 }
 
 spec fn Book.already_has(self, mark: Mark) -> Bool {
-  mark is :correction(fix) and @current(fix.leg, fix.side) == fix.reading
+  mark is :correction(fix) and @current(fix.leg, fix.setup, fix.side) == fix.reading
 }

@@ -1,7 +1,7 @@
 // How well a book's readings close, and how they compare with the reference heights. Every figure
 // is in millimeters.
 import ../share/measures { end_of, Height, Side }
-import ./book { Book, Entry }
+import ./book { Book, Entry, inks_written, shape }
 import ./course { Course }
 
 pub data LegResult {
@@ -18,27 +18,24 @@ pub data Report {
   closing_error: Int,
   closes: Bool,
   legs: List<LegResult>,
-  first_error: Int,          // what the closing error would be if nothing had been crossed out
+  first_error: Int,          // the closing error of each leg's first finished run, uncorrected
   signed_errors: List<Int>,  // what it was at each signature
 }
 
-// The current reading, as the rules define it: the last one that was written in that place.
-spec fn last_written(entries: [Entry], leg: Int, side: Side) -> Int {
-  newest = entries.last() else return 0
-  newest.mark.reading(leg, side) else last_written(entries[..entries.size - 1], leg, side)
+// The current reading, as the rules define it: the last one that was written in that place of the
+// leg's latest run.
+spec fn last_written(entries: [Entry], leg: Int, setup: Int, side: Side) -> Int {
+  latest = shape(entries, leg).crossed_out.size
+  inks_written(entries, leg, latest, setup, side).last()?.reading else 0
 }
 
-proof fn current_is_last_written(entries: [Entry], leg: Int, side: Side) {
-  claim (entries.filter_map(entry => entry.ink(leg, side)).last()?.reading else 0)
-    == last_written(entries, leg, side)
-
-  if entries.size > 0 {
-    current_is_last_written(entries[..entries.size - 1], leg, side)
-  }
+spec fn leg_sum(entries: [Entry], leg: Int, side: Side) -> Int {
+  range_list(0, shape(entries, leg).current.setups)
+    .sum(setup => last_written(entries, leg, setup, side))
 }
 
 spec fn column_sum(entries: [Entry], leg_count: Int, side: Side) -> Int {
-  range_list(0, leg_count).sum(leg => last_written(entries, leg, side))
+  range_list(0, leg_count).sum(leg => leg_sum(entries, leg, side))
 }
 
 // The closing error, as the rules define it.
@@ -46,14 +43,19 @@ pub spec fn backward_less_forward(entries: [Entry], leg_count: Int) -> Int {
   column_sum(entries, leg_count, :back) - column_sum(entries, leg_count, :fore)
 }
 
-// What the closing error would be if nothing had been crossed out.
 spec fn error_as_first_written(written: Book) -> Int {
-  range_list(0, written.leg_count)
-    .sum(leg => first_written(written, leg, :back) - first_written(written, leg, :fore))
+  range_list(0, written.leg_count).sum(leg => rise_as_first_written(written.entries, leg))
 }
 
-spec fn first_written(written: Book, leg: Int, side: Side) -> Int {
-  written.inks(leg, side).first()?.reading else 0
+// The rise of the leg's first run that reached the mark, before its corrections.
+spec fn rise_as_first_written(entries: [Entry], leg: Int) -> Int {
+  end = entries.find_where(it => it.mark is :setup(setup) and (setup.leg, setup.to) == (leg, :mark))
+    else return 0
+  entries[..end + 1].sum(entry => rise_written(entry, leg))
+}
+
+spec fn rise_written(entry: Entry, leg: Int) -> Int {
+  if entry.mark is :setup(setup) and setup.leg == leg { setup.back - setup.fore } else { 0 }
 }
 
 spec fn signature_count(entries: [Entry]) -> Int {
@@ -77,31 +79,32 @@ spec fn is_comparison(
   heights: [Height],
   leg: Int,
 ) -> Bool {
-  found.measured_rise
-      == last_written(written.entries, leg, :back) - last_written(written.entries, leg, :fore)
+  found.measured_rise == leg_sum(written.entries, leg, :back) - leg_sum(written.entries, leg, :fore)
     and found.reference_height == heights[(leg + 1) % heights.size].units
     and found.reference_rise == found.reference_height - heights[leg].units
     and found.difference == found.measured_rise - found.reference_rise
     and found.is_within == (-shown.leg_allowance <= found.difference <= shown.leg_allowance)
 }
 
-// Call this only once every leg is measured.
-fn reading(written: Book, leg: Int, side: Side) -> Int {
-  claim result == last_written(written.entries, leg, side)
+// The sum of one side of the leg's current run. Call this only once every leg is finished.
+fn leg_total(written: Book, leg: Int, side: Side) -> Int {
+  claim result == leg_sum(written.entries, leg, side)
 
-  // Without this, the prover needs a long search.
-  prove (written.current(leg, side) else 0) == last_written(written.entries, leg, side) by {
-    current_is_last_written(written.entries, leg, side)
+  run = written.runs(leg).current
+  if not run.is_finished { panic("every leg is finished") }
+  var sum = 0
+  for setup in 0..run.lines.size {
+    sum += run.reading(setup, side) else panic("a setup has both readings")
   }
 
-  written.current(leg, side) else panic("every leg is measured")
+  sum
 }
 
 fn total(written: Book, side: Side) -> Int {
   claim result == column_sum(written.entries, written.leg_count, side)
 
   var sum = 0
-  for leg in 0..written.leg_count { sum += reading(written, leg, side) }
+  for leg in 0..written.leg_count { sum += leg_total(written, leg, side) }
   sum
 }
 
@@ -134,8 +137,8 @@ pub fn Report.new(written: Book, shown: Course, heights: [Height]) -> Report {
 
     // The reference rises so far add up to the climb from the first point, which ends at zero.
     invariant results.sum(done => done.difference)
-      == range_list(0, leg).sum(done => last_written(written.entries, done, :back))
-        - range_list(0, leg).sum(done => last_written(written.entries, done, :fore))
+      == range_list(0, leg).sum(done => leg_sum(written.entries, done, :back))
+        - range_list(0, leg).sum(done => leg_sum(written.entries, done, :fore))
         - (if leg < heights.size { heights[leg].units - heights[0].units } else { 0 })
 
     results.push(compare(written, shown, heights, leg))
@@ -158,7 +161,7 @@ fn compare(written: Book, shown: Course, heights: [Height], leg: Int) -> LegResu
 
   reference_height = heights[end_of(leg, heights.size)].units
   reference_rise = reference_height - heights[leg].units
-  measured_rise = reading(written, leg, :back) - reading(written, leg, :fore)
+  measured_rise = leg_total(written, leg, :back) - leg_total(written, leg, :fore)
   difference = measured_rise - reference_rise
   is_within = difference.abs() <= shown.leg_allowance
   LegResult { measured_rise, reference_rise, difference, is_within, reference_height }
@@ -168,11 +171,22 @@ fn first_error(written: Book) -> Int {
   claim result == error_as_first_written(written)
 
   var error = 0
-  for leg in 0..written.leg_count {
-    error += written.inks(leg, :back)[0].reading - written.inks(leg, :fore)[0].reading
+  for leg in 0..written.leg_count { error += first_rise(written, leg) }
+  error
+}
+
+fn first_rise(written: Book, leg: Int) -> Int {
+  claim result == rise_as_first_written(written.entries, leg)
+
+  var rise = 0
+  for entry in written.entries {
+    if entry.mark is :setup(setup) and setup.leg == leg {
+      rise += setup.back - setup.fore
+      if setup.to is :mark { return rise }
+    }
   }
 
-  error
+  panic("every leg is finished")
 }
 
 fn signed_errors(written: Book) -> List<Int> {

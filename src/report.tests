@@ -1,4 +1,4 @@
-import ./book { correction, measured, order, setup, signature }
+import ./book { correction, measured, order, setup, signature, to_change_point }
 import ./helpers { yard }
 
 // The yard allows 6 mm for closing, and 3 mm for each leg.
@@ -25,6 +25,25 @@ test "crossed-out readings don't count" {
     order(1),
     setup(1, 600, 2475),
   ])) == 3
+}
+
+test "a leg counts every setup of its latest run, and none of an earlier one" {
+  found = report_on(measured([
+    signature,
+    order(1),
+    to_change_point(1, 100, 1100),
+    to_change_point(1, 200, 700),
+    setup(1, 300, 670),
+    correction(1, :fore, 701, at_setup: 1),
+    signature,
+    order(1),
+    to_change_point(1, 400, 1400),
+    setup(1, 500, 1377),
+    signature,
+  ]))
+  expect found.legs.map(leg => leg.measured_rise) == [1252, -1877, 626]
+  expect (found.back_total, found.fore_total, found.closing_error) == (4726, 4725, 1)
+  expect found.first_error == -2 and found.signed_errors == [-2, 7, 1]
 }
 
 test "an error that equals its allowance is within it" {

@@ -59,10 +59,9 @@ spec fn differ_only_in_readings(one: OpenBook, other: OpenBook) -> Bool {
   OpenBook { ..one, legs: other.legs, entries: other.entries } == other
     and book.are_alike(one.entries, other.entries)
     and one.legs.size == other.legs.size
-    and every leg, line in one.legs {
-      LegLine { ..line, back: other.legs[leg].back, fore: other.legs[leg].fore } == other.legs[leg]
-        and book.are_alike_inks(line.back, other.legs[leg].back)
-        and book.are_alike_inks(line.fore, other.legs[leg].fore)
+    and every leg, shown in one.legs {
+      OpenLeg { ..shown, runs: other.legs[leg].runs } == other.legs[leg]
+        and book.are_alike_runs(shown.runs, other.legs[leg].runs)
     }
 }
 

@@ -15,7 +15,7 @@ import server/saved_state
 import server/store
 import ../share/measures { Height }
 import ./book { Book, Edition, Entry, Hand, Mark }
-import ./books { LegLine, OpenBook }
+import ./books { OpenBook, OpenLeg }
 import ./course { Course }
 import ./legible { check_legible, is_legible }
 import ./plan { Plan }

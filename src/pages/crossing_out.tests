@@ -17,10 +17,10 @@ fn open_for_both(job: Job) -> List<BrowserTab> {
 // Leg 2's forward reading is corrected three times, and once back to its first value.
 fn corrected_yard() -> Job {
   job = measured_yard()
-  job.tom.send(Server.entries.correct(job.seen(), 1, :fore, 2401, "Swapped"))
-  job.tom.send(Server.entries.correct(job.seen(), 0, :back, 2101, "Parallax"))
-  job.tom.send(Server.entries.correct(job.seen(), 1, :fore, 2410, "Was right"))
-  job.tom.send(Server.entries.correct(job.seen(), 1, :fore, 2408, "Misread"))
+  job.tom.send(Server.entries.correct(job.seen(), 1, 0, :fore, 2401, "Swapped"))
+  job.tom.send(Server.entries.correct(job.seen(), 0, 0, :back, 2101, "Parallax"))
+  job.tom.send(Server.entries.correct(job.seen(), 1, 0, :fore, 2410, "Was right"))
+  job.tom.send(Server.entries.correct(job.seen(), 1, 0, :fore, 2408, "Misread"))
   job
 }
 
@@ -37,9 +37,12 @@ test "every reading stays in its place with its reason, at each stage and for bo
 
     for tab in open_for_both(job) {
       expect ledger(tab) == [
-        "1 BM1 → Gate Parallax 2100 2101 848",
-        "2 Gate → Pump 530 Swapped 2410 Was right 2401 Misread 2410 2408",
-        "3 Pump → BM1 1726 1100",
+        "1 BM1 → Gate",
+        "BM1 → Gate Parallax 2100 2101 848",
+        "2 Gate → Pump",
+        "Gate → Pump 530 Swapped 2410 Was right 2401 Misread 2410 2408",
+        "3 Pump → BM1",
+        "Pump → BM1 1726 1100",
       ]
       expect tab.texts(css("#ledger del")) == ["2100", "2410", "2401", "2410"]
       expect tab.texts(css(".history .crossing_out q"))
@@ -53,7 +56,7 @@ test "a crossed-out reading says when it was written, and not when it was crosse
     job = measured_yard()
     for reading in [1101, 1102] {
       wait(1h)
-      job.tom.send(Server.entries.correct(job.seen(), 2, :fore, Reading(reading), "Misread"))
+      job.tom.send(Server.entries.correct(job.seen(), 2, 0, :fore, Reading(reading), "Misread"))
     }
 
     tab = job.sue.open_tab("/books/{job.id}")
@@ -95,7 +98,7 @@ test "a leg that's measured again twice keeps every round, on a phone and on pap
     rounds: List<(Reading, Reading)> = [(600, 2475), (710, 2586)]
     for (back, fore) in rounds {
       job.sue.send(Server.entries.order_again(job.seen(), 1, "Again"))
-      job.tom.send(Server.entries.record(job.seen(), 1, back, fore))
+      job.tom.send(Server.entries.record(job.seen(), 1, back, fore, :mark))
       job.tom.send(Server.entries.sign(job.seen(), ""))
     }
 
@@ -104,7 +107,7 @@ test "a leg that's measured again twice keeps every round, on a phone and on pap
         tab.resize(width, 800)
         tab.set_printing(is_printing)
         expect tab.texts(css("#ledger del"))
-          == ["2100", "530", "600", "2410", "2401", "2410", "2408", "2475"]
+          == ["2100", "530", "2410", "2401", "2410", "2408", "600", "2475"]
         expect tab.texts(css("#ledger .current")) == ["2101", "848", "710", "2586", "1726", "1100"]
       }
     }
@@ -116,7 +119,7 @@ test "a book that's full of corrections shows all 200, in its readings and in it
   play(() => {
     job = measured_yard()
     for reading in 1..=200 {
-      job.tom.send(Server.entries.correct(job.seen(), 2, :back, reading, "Try {reading}"))
+      job.tom.send(Server.entries.correct(job.seen(), 2, 0, :back, reading, "Try {reading}"))
     }
 
     crossed_out = List.filled_by(200, i => if i == 0 { "1726" } else { "{i}" })
@@ -140,11 +143,11 @@ test "a reason that's too wide to wrap doesn't push the readings out of their ce
 
     // This is one letter with 199 marks on it, so it has nowhere to break.
     reason = Reason("a" + "\u{0489}".repeat(199))
-    job.tom.send(Server.entries.correct(job.seen(), 0, :back, 2121, reason))
+    job.tom.send(Server.entries.correct(job.seen(), 0, 0, :back, 2121, reason))
 
     tab = job.sue.open_tab("/books/{job.id}")
-    cell = css("#ledger tbody tr:first-child > :nth-child(2)")
-    readings = css("#ledger tbody tr:first-child > :nth-child(2) .ink")
+    cell = css("#ledger tr[data-leg='1'] > :nth-child(2)")
+    readings = css("#ledger tr[data-leg='1'] > :nth-child(2) .ink")
     expect tab.texts(readings) == ["2100", "2121"]
     expect fit_across(tab.bounding_boxes(readings), tab.bounding_box(cell))
   })
@@ -153,25 +156,25 @@ test "a reason that's too wide to wrap doesn't push the readings out of their ce
 test "a correction can't pass for a leg that the surveyor ordered again" {
   play(() => {
     job = measured_yard()
-    job.tom.send(Server.entries.correct(job.seen(), 0, :back, 2200, "Measured again"))
-    job.tom.send(Server.entries.correct(job.seen(), 0, :fore, 950, "Measured again"))
+    job.tom.send(Server.entries.correct(job.seen(), 0, 0, :back, 2200, "Measured again"))
+    job.tom.send(Server.entries.correct(job.seen(), 0, 0, :fore, 950, "Measured again"))
     job.tom.send(Server.entries.sign(job.seen(), ""))
     job.sue.send(Server.entries.order_again(job.seen(), 1, "Again"))
-    job.tom.send(Server.entries.record(job.seen(), 1, 600, 2475))
+    job.tom.send(Server.entries.record(job.seen(), 1, 600, 2475, :mark))
 
     tab = job.sue.open_tab("/books/{job.id}")
     by_leg = [1, 2].map(
       leg => (
-        tab.count(css("#ledger tbody tr:nth-child({leg}) q")),
-        tab.count(css("#ledger tbody tr:nth-child({leg}) .badge")),
+        tab.count(css("#ledger tr[data-leg='{leg}'] q")),
+        tab.count(css("#ledger tr[data-leg='{leg}'] .badge")),
       )
     )
 
     // The trainee's words are in quotes, and only an order has a badge.
-    expect by_leg == [(2, 0), (0, 2)]
+    expect by_leg == [(2, 0), (0, 1)]
 
     tab.resize(320, 800)
-    cell = "#ledger tbody tr:nth-child(2) > :nth-child(2)"
+    cell = "#ledger .why > td"
     expect fit_across(tab.bounding_boxes(css("{cell} .badge")), tab.bounding_box(css(cell)))
   })
 }

@@ -22,14 +22,14 @@ fn ring(tab: BrowserTab) -> List<Text> {
 test "the ring shows how far the trainee has come, and judges legs only once they've signed" {
   play(() => {
     job = issued_yard()
-    job.tom.send(Server.entries.record(job.seen(), 0, 2100, 848))
+    job.tom.send(Server.entries.record(job.seen(), 0, 2100, 848, :mark))
     tab = job.tom.open_tab("/books/{job.id}")
     expect ring(tab) == ["measured", "next", "to_do"]
     expect tab.texts(css(".loop-map .point-name")) == ["BM1", "Gate", "Pump"]
     expect tab.texts(css(".loop-map .progress")) == ["1 of 3"]
 
-    job.tom.send(Server.entries.record(job.seen(), 1, 530, 2410))
-    job.tom.send(Server.entries.record(job.seen(), 2, 1726, 1100))
+    job.tom.send(Server.entries.record(job.seen(), 1, 530, 2410, :mark))
+    job.tom.send(Server.entries.record(job.seen(), 2, 1726, 1100, :mark))
     tab.reload()
     expect ring(tab) == ["measured", "measured", "measured"]
     job.tom.send(Server.entries.sign(job.seen(), ""))
@@ -66,7 +66,10 @@ fn level_loop(leg_count: Size) -> Job {
     Server.issuing.issue(sue.send(Server.loops.add(Plan { ..yard(), points })), [tom_id], none)
   )
   job = Job.of(sue, tom)
-  for leg in 0..leg_count { tom.send(Server.entries.record(job.seen(), leg, 9999, 9998)) }
+  for leg in 0..leg_count {
+    tom.send(Server.entries.record(job.seen(), leg, 9999, 9998, :mark))
+  }
+
   tom.send(Server.entries.sign(job.seen(), ""))
   job
 }
@@ -76,7 +79,7 @@ test "the shortest and the longest loops are shown whole" {
     leg_count: Size = each(2, 40)
     job = level_loop(leg_count)
     tab = job.tom.open_tab("/books/{job.id}")
-    for part in ["#ledger tbody tr", "#comparison tbody tr", ".loop-map path", "figure .step"] {
+    for part in ["#ledger .setup", "#comparison tbody tr", ".loop-map path", "figure .step"] {
       expect tab.count(css(part)) == leg_count
     }
 

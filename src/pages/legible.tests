@@ -19,7 +19,7 @@ test "a correction's reason needs a visible letter or digit, in any script" {
     before = job.sue.send(Server.books.one(job.id))
     invisible: [Reason] = ["\u{200e}", "\u{2800}", "\u{3164}", "\u{ad}", "\u{301}", "."]
     for reason in invisible {
-      expect job.tom.send(Server.entries.correct(job.seen(), 0, :back, 1, reason)) fails e
+      expect job.tom.send(Server.entries.correct(job.seen(), 0, 0, :back, 1, reason)) fails e
         and e.field == "reason"
     }
 
@@ -27,8 +27,9 @@ test "a correction's reason needs a visible letter or digit, in any script" {
 
     visible: [Reason] = ["7", "誤読", "Misread."]
     for i, reason in visible {
-      job.tom.send(Server.entries.correct(job.seen(), i, :back, 1, reason))
-      expect job.sue.send(Server.books.one(job.id)).legs[i].back[1].reason == Text(reason)
+      job.tom.send(Server.entries.correct(job.seen(), i, 0, :back, 1, reason))
+      expect job.sue.send(Server.books.one(job.id)).legs[i].runs.current.lines[0].back[1].reason
+        == Text(reason)
     }
   })
 }

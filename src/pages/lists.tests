@@ -69,10 +69,10 @@ test "the surveyor's desk counts and lists each book as it stands" {
     (unas, vics) = (classmate(toms, "una"), classmate(toms, "vic"))
     _ = classmate(toms, "wes")
     wait(2m)
-    vics.tom.send(Server.entries.record(vics.seen(), 0, 2100, 848))
+    vics.tom.send(Server.entries.record(vics.seen(), 0, 2100, 848, :mark))
     wait(2m)
     unas.measure()
-    unas.tom.send(Server.entries.correct(unas.seen(), 2, :back, 1737, "Misread"))
+    unas.tom.send(Server.entries.correct(unas.seen(), 2, 0, :back, 1737, "Misread"))
     wait(2m)
 
     tab = toms.sue.open_tab("/")
@@ -104,7 +104,7 @@ test "closing errors are sorted by their size, whichever way they go" {
     for (name, back) in [("una", 2093), ("vic", 2107)] {
       job = classmate(toms, name)
       job.measure()
-      job.tom.send(Server.entries.correct(job.seen(), 0, :back, back, "Misread"))
+      job.tom.send(Server.entries.correct(job.seen(), 0, 0, :back, back, "Misread"))
     }
 
     tab = toms.sue.open_tab("/")

@@ -17,7 +17,13 @@ pub fn write_setup(tab: BrowserTab, from: Str, back: Str, to: Str, fore: Str) {
   tab.click("Write in ink")
 }
 
+// Each leg has a heading, and then its lines.
 pub fn ledger(tab: BrowserTab) -> List<Text> { tab.texts(css("#ledger tbody tr")) }
+
+// The lines under one heading. The first leg is number 1.
+pub fn lines_of(tab: BrowserTab, leg: Int) -> List<Text> {
+  tab.texts(css("#ledger tr[data-leg='{leg}']"))
+}
 
 test "a trainee is led round the loop, and the surveyor sees each setup arrive" {
   play(() => {
@@ -31,9 +37,12 @@ test "a trainee is led round the loop, and the surveyor sees each setup arrive" 
     write_setup(tab, "Pump", "1726", "BM1", "1100")
 
     expected: List<Text> = [
-      "1 BM1 → Gate 2100 848",
-      "2 Gate → Pump 530 2410",
-      "3 Pump → BM1 1726 1100",
+      "1 BM1 → Gate",
+      "BM1 → Gate 2100 848",
+      "2 Gate → Pump",
+      "Gate → Pump 530 2410",
+      "3 Pump → BM1",
+      "Pump → BM1 1726 1100",
     ]
     expect ledger(tab) == expected and not tab.is_visible("Write in ink")
     expect becomes_true(15s, () => ledger(watching) == expected)
@@ -78,7 +87,7 @@ test "a correction crosses out the old reading, for both people to see" {
     tab.click("Cross out and correct")
 
     for shown in [tab, job.sue.open_tab("/books/{job.id}")] {
-      expect ledger(shown)[1] == "2 Gate → Pump 530 Swapped two digits 2410 2401"
+      expect lines_of(shown, 2) == ["Gate → Pump 530 Swapped two digits 2410 2401"]
       expect shown.texts(css("#ledger del")) == ["2410"]
     }
   })
@@ -96,7 +105,8 @@ test "a correction along the way keeps what's typed for the next setup, and does
     tab.click("Cross out and correct")
     tab.type("Forward to Pump (mm)", "2410")
     tab.click("Write in ink")
-    expect ledger(tab)[..2] == ["1 BM1 → Gate Swapped 2010 2100 848", "2 Gate → Pump 530 2410"]
+    expect lines_of(tab, 1) == ["BM1 → Gate Swapped 2010 2100 848"]
+    expect lines_of(tab, 2) == ["Gate → Pump 530 2410"]
   })
 }
 
@@ -121,7 +131,7 @@ test "readings that are typed with no signal stay in the form until they can be 
     expect tab.value("Back to BM1 (mm)") == "2100"
     tab.set_network(:ok)
     tab.click("Write in ink")
-    expect ledger(tab)[0] == "1 BM1 → Gate 2100 848"
+    expect lines_of(tab, 1) == ["BM1 → Gate 2100 848"]
   })
 }
 
@@ -131,10 +141,10 @@ test "a setup that arrives late doesn't replace one from another device, or land
     tab = job.tom.open_tab("/books/{job.id}")
     tab.set_network(:late_request(2s))
     write_setup(tab, "BM1", "1111", "Gate", "2222")
-    job.tom.send(Server.entries.record(job.seen(), 0, 2100, 848))
+    job.tom.send(Server.entries.record(job.seen(), 0, 2100, 848, :mark))
     wait(10s)
     expect tab.has_text(css("body"), "That leg already has its readings.")
-    expect ledger(tab)[..2] == ["1 BM1 → Gate 2100 848", "2 Gate → Pump"]
+    expect lines_of(tab, 1) == ["BM1 → Gate 2100 848"] and lines_of(tab, 2).is_empty()
   })
 }
 

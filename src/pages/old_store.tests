@@ -41,10 +41,11 @@ test "an old book with an invisible reason opens, and can be finished, signed an
     job = Job.of(signed_in("sue"), signed_in("tom"))
     (toms, sues) = (job.tom.open_tab("/books/{job.id}"), job.sue.open_tab("/books/{job.id}"))
     for tab in [toms, sues] { expect tab.texts(css("#ledger del")) == ["2010"] }
-    expect job.sue.send(Server.books.one(job.id)).legs[0].back[1].reason == "\u{200e}"
+    expect job.sue.send(Server.books.one(job.id)).legs[0].runs.current.lines[0].back[1].reason
+      == "\u{200e}"
 
-    job.tom.send(Server.entries.record(job.seen(), 1, 530, 2410))
-    job.tom.send(Server.entries.record(job.seen(), 2, 1726, 1100))
+    job.tom.send(Server.entries.record(job.seen(), 1, 530, 2410, :mark))
+    job.tom.send(Server.entries.record(job.seen(), 2, 1726, 1100, :mark))
     toms.reload()
     sign(toms)
     expect toms.texts(css(".sum dd"))[2] == "−2 mm"

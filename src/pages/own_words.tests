@@ -39,8 +39,8 @@ fn corrected_with(words: Text) -> Job {
   sue.send(Server.issuing.issue(sue.send(Server.loops.add(yard())), [job.tom_id], none))
   job.measure()
   for leg in 0..3 {
-    job.tom.send(Server.entries.correct(job.seen(), leg, :back, 8888, Reason(words)))
-    job.tom.send(Server.entries.correct(job.seen(), leg, :fore, 9999, Reason(words)))
+    job.tom.send(Server.entries.correct(job.seen(), leg, 0, :back, 8888, Reason(words)))
+    job.tom.send(Server.entries.correct(job.seen(), leg, 0, :fore, 9999, Reason(words)))
   }
 
   job
@@ -52,7 +52,7 @@ fn copies_in(tab: BrowserTab, selector: Str) -> Int {
 
 fn expect_figures_are_clear(tab: BrowserTab) {
   for column in [2, 3] {
-    cell = tab.bounding_box(css("#ledger tbody tr:first-child > :nth-child({column})"))
+    cell = tab.bounding_box(css("#ledger tr[data-leg='1'] > :nth-child({column})"))
     readings = tab.bounding_boxes(css("#ledger tbody tr > :nth-child({column}) .ink"))
     expect readings.size == 6 and fit_across(readings, cell)
   }
@@ -104,9 +104,9 @@ test "each crossed-out reading has the trainee's quoted reason or an order's bad
     job = signed_yard()
     for round in rounds {
       job.sue.send(Server.entries.order_again(job.seen(), round.leg, "Again"))
-      job.tom.send(Server.entries.record(job.seen(), round.leg, 600, 2475))
+      job.tom.send(Server.entries.record(job.seen(), round.leg, 600, 2475, :mark))
       for i, reason in round.reasons {
-        job.tom.send(Server.entries.correct(job.seen(), round.leg, Side.all[i], 1, reason))
+        job.tom.send(Server.entries.correct(job.seen(), round.leg, 0, Side.all[i], 1, reason))
       }
 
       job.tom.send(Server.entries.sign(job.seen(), ""))
@@ -114,8 +114,8 @@ test "each crossed-out reading has the trainee's quoted reason or an order's bad
 
     tab = job.sue.open_tab("/books/{job.id}")
     for leg in 0..3 {
-      (row, own) = ("#ledger tbody tr:nth-child({leg + 1})", rounds.filter(it => it.leg == leg))
-      expect tab.count(css("{row} .badge")) == 2 * own.size
+      (row, own) = ("#ledger tr[data-leg='{leg + 1}']", rounds.filter(it => it.leg == leg))
+      expect tab.count(css("{row} .badge")) == own.size
       expect tab.count(css("{row} q")) == own.sum(it => it.reasons.size)
     }
   })

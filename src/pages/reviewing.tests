@@ -3,7 +3,7 @@ import server/scenarios { becomes_true, wait }
 import ../entries
 import ../helpers { measured_yard, signed_yard }
 import ../main { play }
-import ./measuring { ledger, write_setup }
+import ./measuring { lines_of, write_setup }
 import ./signing { sign }
 
 with scenarios, test_tabs
@@ -25,7 +25,7 @@ test "a leg is ordered again, measured, signed for and accepted" {
     expect field.texts(css(".alert p")) == ["Check the bubble"]
     expect field.count(css("#result")) == 0 and not field.screen().contains("closing at")
     write_setup(field, "Gate", "600", "Pump", "2475")
-    expect ledger(field)[1] == "2 Gate → Pump Measured again 530 600 Measured again 2410 2475"
+    expect lines_of(field, 2) == ["Gate → Pump 530 2410", "Measured again", "Gate → Pump 600 2475"]
     expect field.texts(css("#ledger tbody button")) == ["600", "2475"]
     sign(field)
     expect field.texts(css(".sum dd")) == ["4426", "4423", "+3 mm"]
@@ -64,8 +64,8 @@ test "the surveyor sees when each correction was made, and what they did to the 
   play(() => {
     job = measured_yard()
     wait(1h)
-    job.tom.send(Server.entries.correct(job.seen(), 1, :fore, 2401, "Swapped"))
-    job.tom.send(Server.entries.correct(job.seen(), 1, :fore, 2408, "Misread"))
+    job.tom.send(Server.entries.correct(job.seen(), 1, 0, :fore, 2401, "Swapped"))
+    job.tom.send(Server.entries.correct(job.seen(), 1, 0, :fore, 2408, "Misread"))
     desk = job.sue.open_tab("/books/{job.id}")
     expect desk.texts(css(".history p"))[2..] == [
       "Leg 3: back 1726, forward 1100",

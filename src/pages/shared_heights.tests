@@ -141,12 +141,15 @@ test "the surveyor's page for each book lists the trainee's other, with its firs
     sue.send(Server.issuing.issue(mended_id, [toms.tom_id, una_id], none))
     (second, unas) = (Job.of(sue, tom), Job.of(sue, una))
 
-    for leg in 0..3 { tom.send(Server.entries.record(toms.seen(), leg, 0, 0)) }
+    for leg in 0..3 {
+      tom.send(Server.entries.record(toms.seen(), leg, 0, 0, :mark))
+    }
+
     tom.send(Server.entries.sign(toms.seen(), ""))
     wait(1h)
     sue.send(Server.entries.order_again(toms.seen(), 0, "Again"))
     expect listed(sue, second) == ["Yard, first signed Mar 1, 2027, 9:00 AM"]
-    tom.send(Server.entries.record(toms.seen(), 0, 2100, 850))
+    tom.send(Server.entries.record(toms.seen(), 0, 2100, 850, :mark))
     tom.send(Server.entries.sign(toms.seen(), ""))
 
     tab = sue.open_tab("/books/{second.id}")

@@ -50,7 +50,7 @@ test "the remark that's given at signing is kept for both people, even after a r
 test "the sums use a corrected reading, and a loop that's too far out is said to be" {
   play(() => {
     job = measured_yard()
-    job.tom.send(Server.entries.correct(job.seen(), 0, :back, 2200, "Misread"))
+    job.tom.send(Server.entries.correct(job.seen(), 0, 0, :back, 2200, "Misread"))
     watching = job.sue.open_tab("/books/{job.id}")
     expect watching.has_text(css("#result"), "tom can't see it until they sign")
     expect not watching.is_visible("Sign the book")
@@ -67,7 +67,7 @@ test "a trainee is stopped once if a reading changed while they were about to si
     job = measured_yard()
     tab = job.tom.open_tab("/books/{job.id}")
     tab.click("Sign the book")
-    job.tom.send(Server.entries.correct(job.seen(), 0, :back, 2101, "From my phone"))
+    job.tom.send(Server.entries.correct(job.seen(), 0, 0, :back, 2101, "From my phone"))
     wait(15s)
     tab.click("Sign and see the result")
     expect tab.has_text(css("body"), "has changed since") and tab.count(css("#result")) == 0

@@ -6,75 +6,115 @@ import locale
 import extra/data_table
 import widgets/dialog { AlertDialog }
 import ../../../share/measures { Side }
-import ../../../src/book { Ink }
+import ../../../share/runs { Ink, Run }
 import ../../../src/books { OpenBook }
+import ../../../src/course { Course }
 import ../../../src/entries
 import ../layout { Field }
 import ../tables
 import ./legs
 import ./setup_form { ReadingField }
 
-data LedgerRow { leg: Int, name: Text }
+data LedgerRow { leg: Int }
 
 LedgerRow is fields.Fields
 
-fn inks_at(open: OpenBook, leg: Int, side: Side) -> List<Ink> {
-  if side is :back { open.legs[leg].back } else { open.legs[leg].fore }
-}
+// Where a reading is. `run` counts the runs above its own, so a new run has new places.
+data Place { leg: Int, run: Int, setup: Int, side: Side }
 
 // No rises or totals are shown here, since they would tell the trainee how the loop is closing.
 pub view Ledger(book: OpenBook) {
-  live rows =
-    List.filled_by(book.legs.size, leg => LedgerRow { leg, name: legs.name(book.course, leg) })
+  live rows = List.filled_by(book.legs.size, leg => LedgerRow { leg })
   live columns = [
-    data_table.column("name", "Leg", sortable: false, cell_class: "wrap"),
-    data_table.column("back", "Back (mm)", numeric: true, cell_class: "wrap", has_data: false),
-    data_table.column("fore", "Forward (mm)", numeric: true, cell_class: "wrap", has_data: false),
+    data_table.column("leg", "Setup", sortable: false),
+    data_table.column("back", "Back (mm)", numeric: true, has_data: false),
+    data_table.column("fore", "Forward (mm)", numeric: true, has_data: false),
   ]
   live table = data_table.table(@rows, row => "{row.leg}", @columns, tables.whole_loop)
-  var correcting: (Int, Side)? = none
+  var correcting: Place? = none
 
   <section>
     <h2>"Readings"</h2>
     <data_table.Table id="ledger" table={@table} label="Readings" cards={false}>
-      view cell(row, field) {
-        if Side.from_name(field) is some(side) {
-          <Readings
-            book={book}
-            leg={row.leg}
-            side={side}
-            on.correct={@correcting = (row.leg, side)}
-          />
-        } else {
-          <legs.LegLabel shown={book.course} leg={row.leg} is_next={book.next_leg == row.leg}/>
-        }
+      view row(_, row) {
+        <LegRows book={book} leg={row.record.leg} on.correct={@correcting = value}/>
       }
     </data_table.Table>
-    if @correcting is some((leg, side)) {
-      <CorrectionDialog book={book} leg={leg} side={side} on.close={@correcting = none}/>
+
+    // Another device may have crossed out the run since this was opened.
+    if @correcting is some(place) and place.run == book.legs[place.leg].runs.crossed_out.size {
+      <CorrectionDialog book={book} place={place} on.close={@correcting = none}/>
     }
   </section>
 }
 
-view Readings(book: OpenBook, leg: Int, side: Side, on.correct) {
-  live inks = inks_at(book, leg, side)
+// A leg's heading, and then each of its runs.
+view LegRows(book: OpenBook, leg: Int, on.correct: Place) {
+  live runs = book.legs[leg].runs
 
+  <tr class="leg-heading">
+    <th colspan="3">
+      <legs.LegLabel shown={book.course} leg={leg} is_next={book.next_leg == leg}/>
+    </th>
+  </tr>
+  for i, run in @runs.crossed_out key i {
+    <RunRows shown={book.course} leg={leg} run={run} standing={:crossed_out}/>
+    <tr class="crossed_out why" data-leg="{leg + 1}">
+      <td colspan="3"><span class="badge warning">"Measured again"</span></td>
+    </tr>
+  }
+  <RunRows
+    shown={book.course}
+    leg={leg}
+    run={@runs.current}
+    standing={if book.legs[leg].may_correct { :open } else { :closed }}
+    on.correct={on.correct(Place {
+      leg,
+      run: @runs.crossed_out.size,
+      setup: value.0,
+      side: value.1,
+    })}
+  />
+}
+
+// A current run is open if the reader may correct it.
+type Standing = crossed_out | open | closed
+
+view RunRows(shown: Course, leg: Int, run: Run, standing: Standing, on.correct: (Int, Side)) {
+  for setup, line in run.lines key setup {
+    <tr class="setup" class.crossed_out={standing is :crossed_out} data-leg="{leg + 1}">
+      <td>
+        <span>"{legs.sighted(shown, leg, run, setup, :back)} →"</span>" "
+        <span>{legs.sighted(shown, leg, run, setup, :fore)}</span>
+      </td>
+      for side in Side.all {
+        <td>
+          <Readings
+            inks={line.inks(side)}
+            standing={standing}
+            name="the {legs.direction(side)} reading of {legs.place(leg, run, setup)}"
+            on.correct={on.correct((setup, side))}
+          />
+        </td>
+      }
+    </tr>
+  }
+}
+
+view Readings(inks: [Ink], standing: Standing, name: Str, on.correct) {
   <div class="readings">
-    for i, ink in @inks key i {
-      if i + 1 < @inks.size {
+    for i, ink in inks key i {
+      if i + 1 < inks.size or standing is :crossed_out {
         <span class="crossed">
-          // A trainee can type any words, so an order is told by its badge.
-          if @inks[i + 1].reason is some(reason) {
+          if inks.get(i + 1)?.reason is some(reason) {
             <small class="words"><q>{reason}</q></small>
-          } else {
-            <span class="badge warning">"Measured again"</span>
           }
           <del class="ink" title="Written {locale.date_time(ink.at)}">"{ink.reading}"</del>
         </span>
-      } else if book.legs[leg].may_correct {
+      } else if standing is :open {
         <button
           class="plain current"
-          aria-label="Correct the {legs.direction(side)} reading of leg {leg + 1}, {ink.reading}"
+          aria-label="Correct {name}, {ink.reading}"
           on.click={on.correct()}
         >
           <Icon name={icons.pencil}/><span class="ink">"{ink.reading}"</span>
@@ -86,20 +126,23 @@ view Readings(book: OpenBook, leg: Int, side: Side, on.correct) {
   </div>
 }
 
-view CorrectionDialog(book: OpenBook, leg: Int, side: Side, on.close) {
+view CorrectionDialog(book: OpenBook, place: Place, on.close) {
   live decision = calls.deciding_on(book.edition)
+  live run = book.legs[place.leg].runs.current
 
   <AlertDialog aria-label="Correct a reading" on.close={on.close()}>
+    Place { leg, run: _, setup, side } = place
+    point = legs.sighted(book.course, leg, @run, setup, side)
     <h2>"Correct a reading"</h2>
     <p>
-      "On leg {leg + 1}, the {legs.direction(side)} reading to {legs.sighted(book.course, leg, side).name} is "
-      <span class="ink">"{inks_at(book, leg, side).last()?.reading else 0}"</span>
+      "On {legs.place(leg, @run, setup)}, the {legs.direction(side)} reading to {point} is "
+      <span class="ink">"{@run.reading(setup, side) else 0}"</span>
       ". It will be crossed out, and {book.cover.surveyor} will see it with your reason."
     </p>
     <form
-      key={(leg, side)}
+      key={(leg, place.run, setup, side)}
       on.submit={
-        await Server.entries.correct(@decision.seen, leg, side, form)
+        await Server.entries.correct(@decision.seen, leg, setup, side, form)
         on.close()
       }
     >

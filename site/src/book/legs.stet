@@ -1,14 +1,38 @@
-// What the page calls a leg and its two ends.
+// What the page calls a leg, its setups and the points that they sight.
 import ../../../share/measures { end_of, Side }
+import ../../../share/runs { Run }
 import ../../../src/course { Course, Point }
 
-// The point on which the staff stands for this reading.
-pub fn sighted(shown: Course, leg: Int, side: Side) -> Point {
+// The mark at which a leg begins or ends.
+pub fn mark(shown: Course, leg: Int, side: Side) -> Point {
   shown.points[if side is :back { leg } else { end_of(leg, shown.points.size) }]
 }
 
 pub fn name(shown: Course, leg: Int) -> Text {
-  "{sighted(shown, leg, :back).name} → {sighted(shown, leg, :fore).name}"
+  "{mark(shown, leg, :back).name} → {mark(shown, leg, :fore).name}"
+}
+
+// The change point to which this setup goes, if it doesn't go to the mark.
+pub fn change_point(setup: Int) -> Text { "change point {setup + 1}" }
+
+pub fn behind(shown: Course, leg: Int, setup: Int) -> Text {
+  if setup == 0 { mark(shown, leg, :back).name } else { change_point(setup - 1) }
+}
+
+// The point on which the staff stood for this reading.
+pub fn sighted(shown: Course, leg: Int, run: Run, setup: Int, side: Side) -> Text {
+  if side is :back { return behind(shown, leg, setup) }
+  is_last = run.is_finished and setup + 1 == run.lines.size
+  if is_last { mark(shown, leg, :fore).name } else { change_point(setup) }
+}
+
+// As in "leg 2, setup 3", or just "leg 2" if its first setup reached the mark.
+pub fn place(leg: Int, run: Run, setup: Int) -> Text {
+  if run.is_finished and run.lines.size == 1 {
+    "leg {leg + 1}"
+  } else {
+    "leg {leg + 1}, setup {setup + 1}"
+  }
 }
 
 pub table direction(side: Side) -> Str {
@@ -21,8 +45,8 @@ pub view LegLabel(shown: Course, leg: Int, is_next: Bool = false) {
   <span class="leg" class.next={is_next}>
     <b>"{leg + 1}"</b>
     <span>
-      <span>"{sighted(shown, leg, :back).name} →"</span>" "
-      <span>{sighted(shown, leg, :fore).name}</span>
+      <span>"{mark(shown, leg, :back).name} →"</span>" "
+      <span>{mark(shown, leg, :fore).name}</span>
     </span>
   </span>
 }

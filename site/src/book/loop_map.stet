@@ -17,7 +17,7 @@ fn state_of(open: OpenBook, leg: Int) -> LegState {
     return if found.legs[leg].is_within { :within } else { :outside }
   }
 
-  if open.legs[leg].back.is_empty() { :to_do } else { :measured }
+  if open.legs[leg].runs.current.is_finished { :measured } else { :to_do }
 }
 
 data Spot { x: F64, y: F64 }

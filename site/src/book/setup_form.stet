@@ -8,8 +8,8 @@ import ./legs
 
 pub view SetupForm(book: OpenBook, leg: Int) {
   live decision = calls.deciding_on(book.edition)
-  live behind = legs.sighted(book.course, leg, :back)
-  live ahead = legs.sighted(book.course, leg, :fore)
+  live behind = legs.mark(book.course, leg, :back)
+  live ahead = legs.mark(book.course, leg, :fore)
 
   <form
     class="card task"
@@ -24,6 +24,7 @@ pub view SetupForm(book: OpenBook, leg: Int) {
     if book.entries.is_empty() and not book.course.instructions.is_blank() {
       <p class="prose narrow-only">{book.course.instructions}</p>
     }
+    <input type="hidden" name="to" value="mark"/>
     <div class="sights">
       <ReadingField
         label="Back to {@behind.name} (mm)"
