@@ -31,7 +31,7 @@ What can't go wrong:
 - The loop editor doesn't keep typed heights on the device, so it asks before a link or a reload would lose unsaved work. A phone may not ask at a reload.
 - A reading is a whole number of millimeters from 0 to 9,999, so there are no inverted-staff readings. Heights are in meters, to the millimeter, and neighboring points may differ by up to 100.000 m.
 - A leg is measured by a *run* of 1 to 20 setups. At each, the trainee says whether the forward staff is on the leg's end mark, which *finishes* the leg, or on a change point. The 20th can only go to the mark.
-- The form has the mark already chosen for a run's first setup, and for its 20th. For any other, the trainee has to choose.
+- The form has the mark already chosen for a run's first setup. After a change point the trainee has to choose, even at the 20th, where only the mark is offered.
 - Change points have no reference height, and are numbered from 1 within each run.
 - The next setup is always for the first unfinished leg, and has both readings at once. A list's "2 of 3 legs" counts the finished ones, even if an earlier one has been started again.
 - Any current reading can be corrected, whether or not its run is finished.

@@ -71,6 +71,10 @@ h2 { font-family: var(--font-heading); font-size: 1.3rem }
 /* The card for whatever someone has to do next. */
 .task { border-top: 4px solid var(--spine) }
 .task footer { justify-content: space-between; align-items: center }
+.targets { display: flex; flex-wrap: wrap; gap: .5rem; overflow-wrap: anywhere }
+.targets label { flex: 1 1 8rem; padding: .7rem; border: 1px solid var(--input); border-radius: var(--radius) }
+.targets label:has(:checked) { border-color: var(--primary-text); background: var(--selected) }
+.targets small { flex-basis: 100% }
 .sights { display: grid; grid-template-columns: 1fr 1fr; gap: 1rem; overflow-wrap: anywhere }
 @media (max-width: 30rem) { .sights { grid-template-columns: 1fr } }
 .reading-field { font: 600 1.75rem var(--font-figures); height: 3.25rem; color: var(--primary-text) }

@@ -1,7 +1,7 @@
 // What the scenes share.
 import calls { Seen }
 import server/scenarios { TestClient }
-import ../share/measures { Height }
+import ../share/measures { Height, Reading, Target }
 import ./course { PointName, Title }
 import ./book { Edition }
 import ./books
@@ -29,12 +29,25 @@ pub fn yard(title: Title = "Yard") -> Plan {
   }
 }
 
+// Its legs rise 1,250 mm, rise 12,150 mm and fall 13,400 mm, so two of them need change points.
+pub fn hill() -> Plan {
+  Plan {
+    title: "Hill",
+    instructions: "",
+    closing_allowance: 8,
+    leg_allowance: 3,
+    points: [point(1, "BM1", 10.000), point(2, "Gate", 11.250), point(3, "Tower", 23.400)],
+  }
+}
+
 // The surveyor Sue has issued the book `id` to the trainee Tom.
 pub data Job { sue: TestClient, tom: TestClient, tom_id: Text, loop_id: Text, id: Text }
 
-pub fn issued_yard() -> Job {
+pub fn issued_yard() -> Job { issued(yard()) }
+
+pub fn issued(plan: Plan) -> Job {
   (sue, (tom, tom_id)) = (surveyor("sue"), invited("tom"))
-  loop_id = sue.send(Server.loops.add(yard()))
+  loop_id = sue.send(Server.loops.add(plan))
   sue.send(Server.issuing.issue(loop_id, [tom_id], none))
   Job.of(sue, tom)
 }
@@ -47,6 +60,14 @@ pub fn Job.of(sue: TestClient, tom: TestClient) -> Job {
 
 // The book as it is now, for the next call.
 pub fn Job.seen(self) -> Seen<Edition> { Seen.of(@tom.send(Server.books.one(@id)).edition) }
+
+// Writes each pair of back and forward readings. All but the last go to change points.
+pub fn Job.run(self, leg: Int, pairs: [(Reading, Reading)], last_to: Target = :mark) {
+  for i, (back, fore) in pairs {
+    to: Target = if i + 1 == pairs.size { last_to } else { :change_point }
+    @tom.send(Server.entries.record(@seen(), leg, back, fore, to))
+  }
+}
 
 // The legs are out by +2, −5 and +1 mm, so the closing error is −2 mm.
 pub fn Job.measure(self) {

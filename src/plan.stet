@@ -2,7 +2,7 @@
 // so that the course can be shown to trainees without the heights.
 import calls
 import unicode
-import ../share/measures { Allowance, end_of, Height, max_points, max_reading, min_points }
+import ../share/measures { Allowance, end_of, Height, max_points, min_points }
 import ./course { Course, Point, PointName, Remark, Title }
 import ./legible { check_legible }
 
@@ -83,13 +83,16 @@ fn check_distinct(points: [PlannedPoint]) {
   }
 }
 
-// This also catches most misplaced decimal points.
+// How many millimeters apart in height neighboring marks may be.
+const max_rise = 100_000
+
+// This also catches some misplaced decimal points.
 fn check_within_reach(points: [PlannedPoint]) {
   for leg, start in points {
     end = end_of(leg, points.size)
-    if (points[end].height.units - start.height.units).abs() > max_reading {
+    if (points[end].height.units - start.height.units).abs() > max_rise {
       fail calls.invalid(
-        "One setup can't reach here from {start.name}, which is 10 m or more above or below.",
+        "One leg can't reach here from {start.name}, which is more than 100 m above or below.",
         field: "points[{end}].height",
       )
     }

@@ -22,11 +22,12 @@ test "a point isn't listed twice, however it's spelled" {
   expect repeated.split() fails e and e.field == "points[2].name"
 }
 
-test "each leg is within reach of one setup, including the one that closes the loop" {
-  _ = with_points([point(1, "A", 0.0), point(2, "B", 9.999)]).split()
-  expect with_points([point(1, "A", 0.0), point(2, "B", -10.0)]).split() fails e
+test "neighboring marks differ by up to 100 m, including the last and the first" {
+  _ = with_points([point(1, "A", 0.0), point(2, "B", each(100.0, -100.0))]).split()
+  expect with_points([point(1, "A", 0.0), point(2, "B", each(100.001, -100.001))]).split() fails e
     and e.field == "points[1].height"
-  expect with_points([point(1, "A", 0.0), point(2, "B", 6.0), point(3, "C", 12.0)]).split() fails e
+  expect with_points([point(1, "A", 0.0), point(2, "B", 60.0), point(3, "C", 120.0)])
+      .split() fails e
     and e.field == "points[0].height"
 }
 

@@ -94,7 +94,7 @@ view PlanFields(edit plan: Draft<Plan>, on.cancel) {
   <hgroup>
     <h2>"Marked points"</h2>
     <p>
-      "List them in walking order, one instrument setup apart. The last leg returns to the first point by itself. Trainees don't see the heights until they sign."
+      "List them in walking order. Trainees choose their own change points between them. The last leg returns to the first point by itself. Trainees don't see the heights until they sign."
     </p>
   </hgroup>
   <PointList points={edit @plan.points}/>

@@ -71,7 +71,7 @@ test "a good loop and a bad one look alike until they're signed, and again after
 
     expect_alike_after(pair, it => {
       it.job.sue.send(Server.entries.order_again(it.job.seen(), 1, "Again"))
-      expect becomes_true(15s, () => it.tab.is_visible("Setup 2 of 3"))
+      expect becomes_true(15s, () => it.tab.is_visible("Leg 2 of 3, setup 1"))
     })
 
     expect_alike_after(pair, it => it.set_up("Gate", "Pump", 7))

@@ -38,7 +38,7 @@ test "a slipped decimal point is explained, and what was typed stays" {
     tab = sue.open_tab("/loops/{sue.send(Server.loops.add(yard()))}/edit")
     tab.type("Height of point 2 (m)", "435.65")
     tab.click("Save the loop")
-    expect tab.has_text(css(".field-error"), "One setup can't reach here from BM1")
+    expect tab.has_text(css(".field-error"), "One leg can't reach here from BM1")
     expect tab.value("Height of point 2 (m)") == "435.65"
   })
 }

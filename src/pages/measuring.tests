@@ -31,7 +31,7 @@ test "a trainee is led round the loop, and the surveyor sees each setup arrive" 
     (tab, watching) = (job.tom.open_tab("/"), job.sue.open_tab("/books/{job.id}"))
     tab.click("Yard")
     write_setup(tab, "BM1", "2100", "Gate", "0848")
-    expect tab.is_visible("Setup 2 of 3") and tab.is_focused("Back to Gate (mm)")
+    expect tab.is_visible("Leg 2 of 3, setup 1") and tab.is_focused("Back to Gate (mm)")
     expect tab.value("Back to Gate (mm)") == ""
     write_setup(tab, "Gate", "530", "Pump", "2410")
     write_setup(tab, "Pump", "1726", "BM1", "1100")
@@ -117,7 +117,7 @@ test "a setup is written once, whatever the network does" {
     tab.set_network(each(:lost_request(1), :lost_reply(1), :repeat(5s)))
     write_setup(tab, "BM1", "2100", "Gate", "848")
     wait(45s)
-    expect job.seen().value.entry_count == 1 and tab.is_visible("Setup 2 of 3")
+    expect job.seen().value.entry_count == 1 and tab.is_visible("Leg 2 of 3, setup 1")
   })
 }
 

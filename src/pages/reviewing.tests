@@ -56,7 +56,7 @@ test "a surveyor can order a leg other than the one that's suggested" {
     desk.type("Leg", "3. Pump → BM1 (+1 mm)")
     desk.type("Reason", "For practice")
     desk.click("Send the order")
-    expect job.tom.open_tab("/books/{job.id}").is_visible("Setup 3 of 3")
+    expect job.tom.open_tab("/books/{job.id}").is_visible("Leg 3 of 3, setup 1")
   })
 }
 

@@ -7,7 +7,8 @@ import server/scenarios
 import ../account { signed_in }
 import ../helpers { Job }
 import ../main { play_on }
-import ./measuring { write_setup }
+import ./change_points { set_up }
+import ./measuring { lines_of }
 import ./signing { sign }
 
 with scenarios, test_tabs
@@ -57,12 +58,19 @@ test "a book that was accepted has the same readings, closing errors and verdict
   })
 }
 
-test "an order that was waiting can be answered" {
+test "an order that was waiting can be answered with two setups, which cross out the old pair" {
   play_on_saved_book("una", job => {
     tab = job.tom.open_tab("/books/{job.id}")
-    write_setup(tab, "Gate", "600", "Pump", "2475")
+    set_up(tab, "Gate", "200", "change point 1", "1075")
+    set_up(tab, "change point 1", "400", "Pump", "1400")
     sign(tab)
     expect tab.texts(css("#ledger del")) == ["530", "2410"]
+    expect lines_of(tab, 2) == [
+      "Gate → Pump 530 2410",
+      "Measured again",
+      "Gate → change point 1 200 1075",
+      "change point 1 → Pump 400 1400",
+    ]
     expect tab.texts(css(".sum dd")) == ["4426", "4423", "+3 mm"]
   })
 }

@@ -1,5 +1,5 @@
 // What the page calls a leg, its setups and the points that they sight.
-import ../../../share/measures { end_of, Side }
+import ../../../share/measures { end_of, Side, Target }
 import ../../../share/runs { Run }
 import ../../../src/course { Course, Point }
 
@@ -12,18 +12,24 @@ pub fn name(shown: Course, leg: Int) -> Text {
   "{mark(shown, leg, :back).name} → {mark(shown, leg, :fore).name}"
 }
 
-// The change point to which this setup goes, if it doesn't go to the mark.
-pub fn change_point(setup: Int) -> Text { "change point {setup + 1}" }
+// The point to which a setup reads forward. Change points are numbered within their run.
+pub fn ahead(shown: Course, leg: Int, setup: Int, to: Target) -> Text {
+  if to is :mark { mark(shown, leg, :fore).name } else { "change point {setup + 1}" }
+}
 
 pub fn behind(shown: Course, leg: Int, setup: Int) -> Text {
-  if setup == 0 { mark(shown, leg, :back).name } else { change_point(setup - 1) }
+  if setup == 0 {
+    mark(shown, leg, :back).name
+  } else {
+    ahead(shown, leg, setup - 1, :change_point)
+  }
 }
 
 // The point on which the staff stood for this reading.
 pub fn sighted(shown: Course, leg: Int, run: Run, setup: Int, side: Side) -> Text {
   if side is :back { return behind(shown, leg, setup) }
   is_last = run.is_finished and setup + 1 == run.lines.size
-  if is_last { mark(shown, leg, :fore).name } else { change_point(setup) }
+  ahead(shown, leg, setup, if is_last { :mark } else { :change_point })
 }
 
 // As in "leg 2, setup 3", or just "leg 2" if its first setup reached the mark.

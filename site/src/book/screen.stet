@@ -79,7 +79,7 @@ view WithdrawButton(book: OpenBook) {
 // Whatever this person has to do next.
 view NextStep(book: OpenBook) {
   if book.order is some(order) { <OrderNotice book={book} order={order}/> }
-  if book.is_own and book.next_leg is some(leg) { <SetupForm key={leg} book={book} leg={leg}/> }
+  if book.is_own and book.next_leg is some(leg) { <SetupForm book={book} leg={leg}/> }
   if book.may_sign { <SigningCard book={book}/> }
   if book.may_review and book.report is some(found) { <ReviewCard book={book} found={found}/> }
   if book.entries.last()?.mark is some(:acceptance(remark)) {
