@@ -116,6 +116,9 @@ button.current:hover { color: var(--primary-text) }
 .sum > :last-child { border-top: 1px solid var(--tone); margin-top: .3rem; padding-top: .3rem }
 .sum > :last-child dd { font-size: 2rem; font-weight: 700; color: var(--tone); white-space: nowrap }
 
+.setup-count, .leg-allowance { display: block; color: var(--muted-foreground) }
+.setup-count { margin-inline-start: 1.8rem }
+
 /* All five columns have to fit across a phone. */
 @media (max-width: 40rem) {
   #comparison :is(th, td) { min-width: 0; padding-inline: .25rem; font-size: .8rem; white-space: normal }
@@ -123,6 +126,7 @@ button.current:hover { color: var(--primary-text) }
   .leg { gap: .4rem }
   #ledger :is(th, td) { padding-inline: .5rem }
   .leg b { min-width: 0 }
+  .setup-count { margin-inline-start: .9rem }
 }
 
 /* A line runs down the history, with a dot for each entry. */

@@ -1,6 +1,6 @@
 // How well a book's readings close, and how they compare with the reference heights. Every figure
 // is in millimeters.
-import ../share/measures { end_of, Height, Side }
+import ../share/measures { Allowance, end_of, Height, Side }
 import ./book { Book, Entry, inks_written, shape }
 import ./course { Course }
 
@@ -8,6 +8,8 @@ pub data LegResult {
   measured_rise: Int,
   reference_rise: Int,
   difference: Int,
+  setup_count: Int,
+  allowance: Int,
   is_within: Bool,
   reference_height: Int,  // of the point where the leg ends
 }
@@ -83,7 +85,14 @@ spec fn is_comparison(
     and found.reference_height == heights[(leg + 1) % heights.size].units
     and found.reference_rise == found.reference_height - heights[leg].units
     and found.difference == found.measured_rise - found.reference_rise
-    and found.is_within == (-shown.leg_allowance <= found.difference <= shown.leg_allowance)
+    and found.setup_count == shape(written.entries, leg).current.setups
+    and is_grown_allowance(found.allowance, shown.leg_allowance, found.setup_count)
+    and found.is_within == (-found.allowance <= found.difference <= found.allowance)
+}
+
+// Whether this is the allowance for one setup times the square root of their number, rounded down.
+spec fn is_grown_allowance(grown: Int, for_one: Int, setup_count: Int) -> Bool {
+  grown >= 0 and grown * grown <= for_one * for_one * setup_count < (grown + 1) * (grown + 1)
 }
 
 // The sum of one side of the leg's current run. Call this only once every leg is finished.
@@ -163,8 +172,27 @@ fn compare(written: Book, shown: Course, heights: [Height], leg: Int) -> LegResu
   reference_rise = reference_height - heights[leg].units
   measured_rise = leg_total(written, leg, :back) - leg_total(written, leg, :fore)
   difference = measured_rise - reference_rise
-  is_within = difference.abs() <= shown.leg_allowance
-  LegResult { measured_rise, reference_rise, difference, is_within, reference_height }
+  setup_count = written.runs(leg).current.lines.size
+  allowance = leg_allowance(shown.leg_allowance, setup_count)
+  LegResult {
+    measured_rise,
+    reference_rise,
+    difference,
+    setup_count,
+    allowance,
+    is_within: difference.abs() <= allowance,
+    reference_height,
+  }
+}
+
+// Errors grow with the square root of the number of setups.
+fn leg_allowance(for_one: Allowance, setup_count: Size) -> Int {
+  claim is_grown_allowance(result, for_one, setup_count)
+
+  // So a book from before there were change points is judged as it was.
+  claim if setup_count == 1 { result == for_one }
+
+  (for_one * for_one * setup_count).isqrt()
 }
 
 fn first_error(written: Book) -> Int {

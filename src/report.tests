@@ -1,4 +1,5 @@
-import ./book { correction, measured, order, setup, signature, to_change_point }
+import ../share/measures { Reading }
+import ./book { book_with, correction, measured, order, setup, signature, to_change_point }
 import ./helpers { yard }
 
 // The yard allows 6 mm for closing, and 3 mm for each leg.
@@ -51,6 +52,25 @@ test "an error that equals its allowance is within it" {
   expect not report_on(measured([correction(0, :back, each(2095, 2109))])).closes
   expect report_on(measured([correction(0, :back, each(2095, 2101))])).legs[0].is_within
   expect not report_on(measured([correction(0, :back, each(2094, 2102))])).legs[0].is_within
+}
+
+test "a leg's allowance grows with the square root of its setups, rounded down" {
+  expect [1, 2, 3, 4, 5, 9, 20].map(count => leg_allowance(3, count)) == [3, 4, 5, 6, 6, 9, 13]
+  expect leg_allowance(0, 20) == 0 and leg_allowance(999, 20) == 4467
+}
+
+test "a leg of four setups is allowed twice as much, and the whole loop no more" {
+  (fore, difference) = each((843, 7), (844, 6), (856, -6), (857, -7))
+  found = report_on(
+    book_with(
+      List.filled(3, to_change_point(0, 1500, 1500))
+        + [setup(0, 2100, Reading(fore)), setup(1, 530, 2405), setup(2, 1725, 1100)]
+    )
+  )
+  expect found.legs.map(leg => (leg.setup_count, leg.allowance)) == [(4, 6), (1, 3), (1, 3)]
+  expect found.legs[0].difference == difference and found.closing_error == difference
+  expect found.legs[0].is_within == (difference.abs() == 6)
+    and found.closes == (difference.abs() == 6)
 }
 
 test "the closing error is also given as it was first written, and at each signature" {

@@ -18,7 +18,8 @@ pub fn route(point_names: [Text]) -> Text {
 }
 
 pub fn terms(leg_count: Int, closing_allowance: Int, leg_allowance: Int) -> Text {
-  "{leg_count} legs · close within ±{closing_allowance} mm · each leg within ±{leg_allowance} mm"
+  each_leg = "each leg within ±{leg_allowance} mm × √setups"
+  "{leg_count} legs · close within ±{closing_allowance} mm · {each_leg}"
 }
 
 expect [signed(12), signed(0), signed(-1875)] == ["+12", "0", "−1875"]

@@ -5,6 +5,7 @@ import ../../share/measures { Reading }
 import ../entries
 import ../helpers { hill, issued, Job }
 import ../main { play }
+import ./drawings { ring }
 import ./measuring { lines_of, write_setup }
 import ./signing { sign }
 
@@ -118,6 +119,48 @@ test "there's no signature or result until the last setup, and then every setup 
   })
 }
 
+test "each leg is judged by its own allowance, in the comparison, the drawings and the lists" {
+  play(() => {
+    job = signed_hill()
+    for person in [copy job.tom, copy job.sue] {
+      tab = person.open_tab("/books/{job.id}")
+      expect tab.texts(css("#comparison tbody tr")) == [
+        "1 BM1 → Gate 1 setup 11.250 +1250 +1252 +2 within ±3",
+        "2 Gate → Tower 4 setups 23.400 +12150 +12156 +6 within ±6",
+        "3 Tower → BM1 5 setups 10.000 −13400 −13407 Out −7 outside ±6",
+      ]
+      expect tab.is_visible("Closes within ±8 mm")
+      expect tab.has_text(css(".verdict"), "But 1 leg is outside its allowance.")
+      expect ring(tab) == ["within", "within", "outside"] and tab.count(css("figure .outside")) == 1
+    }
+
+    desk = job.sue.open_tab("/")
+    expect desk.texts(css("#books tbody tr"))[0]
+      .starts_with("tom Hill Awaiting review 3 of 3 0 +1 mm 1 ")
+    desk.visit("/loops/{job.loop_id}")
+    expect desk.texts(css("#points tbody td:last-child")) == ["0 of 1", "0 of 1", "1 of 1"]
+  })
+}
+
+test "an order suggests the leg that's out, and not a longer one with a larger error" {
+  play(() => {
+    job = nearly_measured_hill()
+    job.run(2, [(600, 3205)])
+    job.tom.send(Server.entries.correct(job.seen(), 0, 0, :fore, 846, "Misread"))
+    job.tom.send(Server.entries.sign(job.seen(), ""))
+    desk = job.sue.open_tab("/books/{job.id}")
+    desk.click("Order a leg again")
+    expect desk.texts(css("dialog option")) == [
+      "1. BM1 → Gate (+4 mm, outside ±3)",
+      "2. Gate → Tower (+6 mm, within ±6)",
+      "3. Tower → BM1 (−5 mm, within ±6)",
+    ]
+    desk.type("Reason", "Again")
+    desk.click("Send the order")
+    expect job.tom.open_tab("/books/{job.id}").is_visible("Leg 1 of 3, setup 1")
+  })
+}
+
 test "any setup of a run can be corrected, before or after the run is finished" {
   play(() => {
     job = nearly_measured_hill()
@@ -186,6 +229,8 @@ test "an ordered leg keeps its old run until the first new setup crosses all of 
     set_up(tab, "change point 3", "450", "BM1", "3801")
     sign(tab)
     expect tab.texts(css(".sum dd")) == ["17400", "17393", "+7 mm"]
+    expect tab.texts(css("#comparison tbody tr"))[2]
+      == "3 Tower → BM1 4 setups 10.000 −13400 −13401 −1 within ±6"
     expect tab.has_text(css(".verdict"), "it was +1 mm.")
     expect tab.texts(css(".history p"))[10..] == [
       "tom signed, closing at +1 mm",
@@ -211,5 +256,8 @@ test "after 19 change points only the mark is offered, and only the mark is take
 
     set_up(tab, "change point 19", "2100", "Gate", "848")
     expect lines_of(tab, 1).size == 20 and tab.is_visible("Leg 2 of 3, setup 1")
+    for leg in [1, 2] { job.run(leg, [(0, 0)]) }
+    expect job.sue.open_tab("/books/{job.id}").texts(css("#comparison tbody tr"))[0]
+      == "1 BM1 → Gate 20 setups 11.250 +1250 +1252 +2 within ±13"
   })
 }

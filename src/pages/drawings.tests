@@ -11,7 +11,7 @@ import ../plan { Plan }
 
 with scenarios, test_tabs
 
-fn ring(tab: BrowserTab) -> List<Text> {
+pub fn ring(tab: BrowserTab) -> List<Text> {
   states = ["to_do", "next", "measured", "within", "outside"]
   List.filled_by(3, leg => {
     drawn = tab.attribute(css(".loop-map path:nth-of-type({leg + 1})"), "class") else ""
@@ -85,6 +85,6 @@ test "the shortest and the longest loops are shown whole" {
 
     expect tab.texts(css("figure .drift")).last() == "+{leg_count}"
     expect tab.texts(css("#comparison tbody tr")).last()
-      == "{leg_count} Milestone {leg_count - 1} → Milestone 0 −2.500 0 +1 +1"
+      == "{leg_count} Milestone {leg_count - 1} → Milestone 0 1 setup −2.500 0 +1 +1 within ±3"
   })
 }

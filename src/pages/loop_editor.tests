@@ -24,7 +24,7 @@ test "a surveyor sets out a loop, and reads back its heights and rises" {
     tab.click("Remove point 2")
     tab.click("Save the loop")
 
-    expect tab.is_visible("3 legs · close within ±10 mm · each leg within ±4 mm")
+    expect tab.is_visible("3 legs · close within ±10 mm · each leg within ±4 mm × √setups")
     expect tab.texts(css("#points tbody tr"))
       == ["BM1 42.315 +1185", "Gate 43.500 −1810", "Pump 41.690 +625"]
     tab.click("Loops")

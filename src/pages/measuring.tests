@@ -58,7 +58,7 @@ test "a trainee is told the allowances, the instructions and where to find each 
     sue.send(Server.issuing.issue(sue.send(Server.loops.add(plan)), [tom_id], none))
 
     tab = tom.open_tab("/books/{Job.of(sue, tom).id}")
-    expect tab.is_visible("3 legs · close within ±6 mm · each leg within ±3 mm")
+    expect tab.is_visible("3 legs · close within ±6 mm · each leg within ±3 mm × √setups")
     expect tab.texts(css("aside .prose")) == ["Keep the sights equal."]
     expect tab.texts(css("dl.points > *")) == ["BM1", "Brass bolt", "Pump", "Top of the flange"]
   })

@@ -53,7 +53,7 @@ test "a surveyor can order a leg other than the one that's suggested" {
     job = signed_yard()
     desk = job.sue.open_tab("/books/{job.id}")
     desk.click("Order a leg again")
-    desk.type("Leg", "3. Pump → BM1 (+1 mm)")
+    desk.type("Leg", "3. Pump → BM1 (+1 mm, within ±3)")
     desk.type("Reason", "For practice")
     desk.click("Send the order")
     expect job.tom.open_tab("/books/{job.id}").is_visible("Leg 3 of 3, setup 1")
@@ -75,7 +75,9 @@ test "the surveyor sees when each correction was made, and what they did to the 
     times = desk.texts(css(".history small"))
     expect times[2].starts_with("Mar 1, 2027, 9:0") and times[3].starts_with("Mar 1, 2027, 10:0")
     expect desk.texts(css(".sum dd"))[2] == "0 mm"
-    expect desk.is_visible("As first written, before anything was crossed out, it was −2 mm.")
+    expect desk.is_visible(
+      "As first written, by each leg's first finished run before any correction, it was −2 mm."
+    )
   })
 }
 

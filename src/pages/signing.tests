@@ -20,11 +20,11 @@ test "signing reveals the closing error and each leg, and closes the readings" {
 
     expect tab.texts(css(".sum dd")) == ["4356", "4358", "−2 mm"]
     expect tab.is_visible("Closes within ±6 mm")
-    expect tab.has_text(css(".verdict"), "But 1 leg is more than 3 mm from the reference.")
+    expect tab.has_text(css(".verdict"), "But 1 leg is outside its allowance.")
     expect tab.texts(css("#comparison tbody tr")) == [
-      "1 BM1 → Gate 43.565 +1250 +1252 +2",
-      "2 Gate → Pump 41.690 −1875 −1880 Out −5",
-      "3 Pump → BM1 42.315 +625 +626 +1",
+      "1 BM1 → Gate 1 setup 43.565 +1250 +1252 +2 within ±3",
+      "2 Gate → Pump 1 setup 41.690 −1875 −1880 Out −5 outside ±3",
+      "3 Pump → BM1 1 setup 42.315 +625 +626 +1 within ±3",
     ]
     expect tab.count(css("#ledger tbody button")) == 0 and tab.count(css("dialog")) == 0
   })

@@ -38,9 +38,9 @@ test "a book that was accepted has the same readings, closing errors and verdict
       expect tab.is_visible("Doesn't close within ±6 mm")
       expect tab.has_text(css(".verdict"), "it was −2 mm.")
       expect tab.texts(css("#comparison tbody tr")) == [
-        "1 BM1 → Gate 43.565 +1250 +1252 +2",
-        "2 Gate → Pump 41.690 −1875 −1871 Out +4",
-        "3 Pump → BM1 42.315 +625 +626 +1",
+        "1 BM1 → Gate 1 setup 43.565 +1250 +1252 +2 within ±3",
+        "2 Gate → Pump 1 setup 41.690 −1875 −1871 Out +4 outside ±3",
+        "3 Pump → BM1 1 setup 42.315 +625 +626 +1 within ±3",
       ]
       expect tab.texts(css(".history p")) == [
         "Leg 1: back 2100, forward 848",

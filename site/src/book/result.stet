@@ -4,7 +4,7 @@ import icons { Icon }
 import extra/data_table
 import ../../../src/books { OpenBook }
 import ../../../src/course { Course }
-import ../../../src/report { Report }
+import ../../../src/report { LegResult, Report }
 import ../figures { meters, signed }
 import ../layout { Words }
 import ../tables
@@ -41,36 +41,29 @@ view Verdict(shown: Course, found: Report) {
           <Icon name={icons.circle_alert}/>"Doesn't close within ±{shown.closing_allowance} mm"
         }
       </h3>
-      <p>
-        {about_the_legs(
-          found.closes,
-          found.legs.count(leg => not leg.is_within),
-          shown.leg_allowance,
-        )}
-      </p>
+      <p>{about_the_legs(found.closes, found.legs.count(leg => not leg.is_within))}</p>
       if found.first_error != found.closing_error {
         <p>
-          "As first written, before anything was crossed out, it was {signed(found.first_error)} mm."
+          "As first written, by each leg's first finished run before any correction, it was {signed(found.first_error)} mm."
         </p>
       }
     </div>
   </div>
 }
 
-fn about_the_legs(closes: Bool, outside: Int, allowance: Int) -> Text {
-  off = "{outside.with_noun("leg is", "legs are")} more than {allowance} mm from the reference."
+fn about_the_legs(closes: Bool, outside: Int) -> Text {
+  off = outside.with_noun("leg is outside its allowance.", "legs are outside their allowances.")
   match (closes, outside == 0) {
-    (true, true) => "Every leg is within {allowance} mm of the reference too."
-    (false, true) =>
-      "Every leg is within {allowance} mm of the reference, but the small errors add up."
+    (true, true) => "Every leg is within its allowance too."
+    (false, true) => "Every leg is within its allowance, but the small errors add up."
     (true, false) => "But {off} A loop can close and still hold errors."
     (false, false) => off
   }
 }
 
-expect about_the_legs(true, 0, 3) == "Every leg is within 3 mm of the reference too."
-expect about_the_legs(false, 0, 3).ends_with("but the small errors add up.")
-expect about_the_legs(false, 2, 3) == "2 legs are more than 3 mm from the reference."
+expect about_the_legs(true, 0) == "Every leg is within its allowance too."
+expect about_the_legs(false, 0).ends_with("but the small errors add up.")
+expect about_the_legs(false, 2) == "2 legs are outside their allowances."
 
 data ComparisonRow {
   leg: Int,
@@ -94,6 +87,10 @@ fn comparison_rows(shown: Course, found: Report) -> List<ComparisonRow> {
   })
 }
 
+pub fn against_allowance(compared: LegResult) -> Text {
+  "{if compared.is_within { "within" } else { "outside" }} ±{compared.allowance}"
+}
+
 view Comparison(shown: Course, found: Report) {
   live columns = [
     data_table.column("name", "Leg", sortable: false, cell_class: "wrap"),
@@ -112,17 +109,24 @@ view Comparison(shown: Course, found: Report) {
     cards={false}
   >
     view cell(row, field) {
+      compared = found.legs[row.leg]
       match field {
-        "name" => <legs.LegLabel shown={shown} leg={row.leg}/>
-        "difference" if not found.legs[row.leg].is_within => <span class="closure danger">
-          <span class="badge danger">"Out"</span>" {row.difference}"
-        </span>
-        "difference" => <span class="closure">{row.difference}</span>
+        "name" => {
+          <legs.LegLabel shown={shown} leg={row.leg}/>
+          <small class="setup-count">{compared.setup_count.with_noun("setup", "setups")}</small>
+        }
+        "difference" => {
+          <span class="closure" class.danger={not compared.is_within}>
+            if not compared.is_within { <span class="badge danger">"Out"</span>" " }
+            {row.difference}
+          </span>
+          <small class="leg-allowance">{against_allowance(compared)}</small>
+        }
         else => "{@table.cell_text(row, field)}"
       }
     }
   </data_table.Table>
   <small class="muted">
-    "Each leg ends at the surveyor's height, in meters. The other columns give its rise or fall, in millimeters."
+    "Each leg ends at the surveyor's height, in meters. The other columns give its rise or fall, in millimeters. Its allowance is ±{shown.leg_allowance} mm times the square root of its number of setups, rounded down."
   </small>
 }

@@ -9,6 +9,7 @@ import ../../../src/report { Report }
 import ../figures { signed }
 import ../layout { Field, Words }
 import ./legs
+import ./result { against_allowance }
 
 type Choice = accept | order
 
@@ -57,16 +58,16 @@ pub view ReviewCard(book: OpenBook, found: Report) {
   }
 }
 
-// This suggests the leg that's furthest from the reference.
+// This suggests the leg that's furthest outside its allowance, or else nearest to it.
 view LegChoice(book: OpenBook, found: Report) {
-  live sizes = found.legs.map(result => result.difference.abs())
+  live excesses = found.legs.map(it => it.difference.abs() - it.allowance)
 
   <label>
     "Leg"
-    <select name="leg" value="{@sizes.find(@sizes.max() else 0) else 0}">
-      for leg, result in found.legs key leg {
+    <select name="leg" value="{@excesses.find(@excesses.max() else 0) else 0}">
+      for leg, compared in found.legs key leg {
         <option value="{leg}">
-          "{leg + 1}. {legs.name(book.course, leg)} ({signed(result.difference)} mm)"
+          "{leg + 1}. {legs.name(book.course, leg)} ({signed(compared.difference)} mm, {against_allowance(compared)})"
         </option>
       }
     </select>
