@@ -13,7 +13,11 @@ pub fn Line.inks(self, side: Side) -> [Ink] {
 }
 
 // Each setup goes to a change point, apart from the last one of a finished run.
-pub data Run { lines: List<Line> = [], is_finished: Bool = false }
+pub data Run {
+  lines: List<Line> = [],
+  is_finished: Bool = false,
+  reason: Text? = none,  // if its trainee crossed it out by starting the leg again
+}
 
 // The reading that stands in one place, if the run has such a setup.
 pub fn Run.reading(self, setup: Int, side: Side) -> Reading? {

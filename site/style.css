@@ -98,7 +98,7 @@ del.ink { color: var(--foreground); font-weight: 400; text-decoration: line-thro
 .leg b { flex: none; min-width: 1.2em; color: var(--muted-foreground); font-weight: 400 }
 .readings { display: grid; grid-template-columns: minmax(0, 1fr); justify-items: end; gap: .15rem }
 .crossed, .current { max-width: 100%; display: flex; flex-wrap: wrap; gap: 0 .6rem; justify-content: end; align-items: center }
-.crossed small { color: var(--destructive); font-style: italic }
+.crossed small, .why small { color: var(--destructive); font-style: italic }
 button.current { width: 100%; min-height: 1.75rem; color: var(--muted-foreground) }
 button.current:hover { color: var(--primary-text) }
 

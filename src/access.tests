@@ -50,7 +50,7 @@ const only_for_admins = """
 // does for opening a book, before you list it here.
 const closed_to_trainees = """
   /_calls/* except /_calls/books/one /_calls/covers/mine
-  /_calls/entries/record /_calls/entries/correct /_calls/entries/sign
+  /_calls/entries/record /_calls/entries/correct /_calls/entries/start_again /_calls/entries/sign
   /_calls/account/my_name /_calls/account/is_surveyor /_calls/account/is_admin
   /_calls/account/join /_calls/account/sign_in /_calls/account/change_password
   /_calls/reset/send_link /_calls/reset/set_password /_calls/session /_calls/sign_out /_calls/live

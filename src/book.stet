@@ -8,7 +8,8 @@ import ../share/measures { max_points, min_points, Reading, Side, Target }
 import ../share/runs { Ink, Line, Run, Runs }
 import ./course { Remark }
 
-// This keeps one book from growing without end. It doesn't count setups or signatures.
+// This keeps one book from growing without end. It counts fresh starts, but not setups or
+// signatures.
 const max_corrections = 200
 
 pub type Reason = Text
@@ -20,11 +21,13 @@ pub data Setup { leg: Int, back: Reading, fore: Reading, to: Target = :mark }
 // `setup` is a place in the leg's current run, from 0.
 pub data Correction { leg: Int, setup: Int = 0, side: Side, reading: Reading, reason: Reason }
 
+pub data FreshStart { leg: Int, reason: Reason }
 pub data Order { leg: Int, reason: Reason }
 
 pub type Mark =
   | setup(Setup)
   | correction(Correction)
+  | fresh_start(FreshStart)  // which crosses out the leg's current run
   | signature(Remark)
   | order(Order)  // to measure one leg again
   | acceptance(Remark)
@@ -35,13 +38,14 @@ pub data Entry { at: Moment, mark: Mark }
 pub type Hand = trainee | surveyor
 
 pub table Mark.hand(self) -> Hand {
-  :setup(_) or :correction(_) or :signature(_) => :trainee
-  :order(_) or :acceptance(_)                  => :surveyor
+  :setup(_) or :correction(_) or :fresh_start(_) or :signature(_) => :trainee
+  :order(_) or :acceptance(_)                                     => :surveyor
 }
 
 pub fn Mark.reason(self) -> Text? {
   match self {
     :correction(fix) => Text(fix.reason)
+    :fresh_start(start) => Text(start.reason)
     :order(order) => Text(order.reason)
     :setup(_) | :signature(_) | :acceptance(_) => none
   }
@@ -89,6 +93,10 @@ pub fn Book.runs(self, leg: Int) -> Runs {
         edit line = found.current.lines[fix.setup]
         if fix.side is :back { line.back.push(ink) } else { line.fore.push(ink) }
       }
+      :fresh_start(start) if start.leg == leg => {
+        found.current.reason = Text(start.reason)
+        found.crossed_out.push(replace(edit found.current, Run {}))
+      }
       else => ()
     }
   }
@@ -114,7 +122,9 @@ pub fn Book.finished_count(self) -> Int {
   List.filled_by(@leg_count, leg => Int(leg)).count(leg => @is_finished(leg))
 }
 
-pub fn Book.correction_count(self) -> Int { @entries.count(entry => entry.mark is :correction(_)) }
+pub fn Book.correction_count(self) -> Int {
+  @entries.count(entry => entry.mark is :correction(_) | :fresh_start(_))
+}
 
 // ## Stages
 
@@ -122,7 +132,7 @@ pub type Stage = measuring | signed | remeasuring(Order) | accepted
 
 fn Mark.stage_begun(self) -> Stage? {
   match self {
-    :setup(_) | :correction(_) => none
+    :setup(_) | :correction(_) | :fresh_start(_) => none
     :signature(_) => :signed
     :order(order) => :remeasuring(order)
     :acceptance(_) => :accepted
@@ -176,6 +186,7 @@ pub fn Book.refusal(self, mark: Mark) -> Str? {
       }
       else => @correction_refusal(fix.leg)
     }
+    :fresh_start(start) => @correction_refusal(start.leg)
     :signature(_) => @signature_refusal()
     :order(order) if not (0 <= order.leg < @leg_count) => "This loop has no such leg."
     :order(_) | :acceptance(_) => @review_refusal()
@@ -200,6 +211,7 @@ fn Book.setup_refusal(self, leg: Int, to: Target) -> Str? {
   "Measure the legs in order."
 }
 
+// This goes for starting the leg again too.
 pub fn Book.correction_refusal(self, leg: Int) -> Str? {
   if @is_signed() { return is_closed }
   if @stage() is :remeasuring(order) and order.leg != leg { return only_one_leg }

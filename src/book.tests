@@ -21,6 +21,8 @@ pub fn correction(leg: Int, side: Side, reading: Reading, at_setup: Int = 0) -> 
   :correction(Correction { leg, setup: at_setup, side, reading, reason: "Misread" })
 }
 
+pub fn fresh_start(leg: Int) -> Mark { :fresh_start(FreshStart { leg, reason: "Kicked" }) }
+
 pub fn order(leg: Int) -> Mark { :order(Order { leg, reason: "Check the staff" }) }
 
 pub const signature: Mark = :signature("")
@@ -126,10 +128,21 @@ test "a book that's full of corrections can still be signed" {
   expect full.refusal(signature) is none
 }
 
+test "fresh starts count toward the 200, and the leg can be finished after the last" {
+  var marks: List<Mark> = List.filled(199, correction(0, :back, 1))
+  expect measured(marks).refusal(fresh_start(1)) is none
+  marks.push(fresh_start(1))
+  expect measured(marks).refusal(each(correction(0, :back, 2), fresh_start(0)))
+    == "This book has no room for more corrections."
+  expect measured(marks).refusal(setup(1, 1, 1)) is none
+  expect measured(marks + [setup(1, 1, 1)]).refusal(signature) is none
+}
+
 type Step =
   | set_up(Reading, Reading, Target)
   | walk_on(u8)  // through many change points, so that some runs reach their limit
   | correct(leg: u8, setup: u8, side: Side, reading: Reading)
+  | start_again(u8)
   | sign
   | send_back(u8)
 
@@ -173,6 +186,13 @@ fn Model.write(edit self, mark: Mark) -> Bool {
       @column(fix.leg, fix.setup, fix.side).push(fix.reading)
       @corrections += 1
     }
+    :fresh_start(FreshStart { leg, .. }) => {
+      if not @open.has(leg) or @corrections == 200 { return false }
+      (@runs[leg], @setups[leg]) = (@runs[leg] + 1, 0)
+      _ = @open.swap_remove(leg)
+      if not @owed.has(leg) { @owed = (@owed + [leg]).sorted() }
+      @corrections += 1
+    }
     :signature(_) => {
       if @is_signed or not @owed.is_empty() { return false }
       (@open, @is_signed) = (Set(), true)
@@ -194,6 +214,7 @@ fn Step.marks(self, owed: Int) -> List<Mark> {
     :correct(leg, at_setup, side, reading) => [
       correction(leg % 3, side, reading, at_setup: at_setup % 4),
     ]
+    :start_again(leg) => [fresh_start(leg % 3)]
     :sign => [signature]
     :send_back(leg) => [order(leg % 3)]
   }

@@ -143,6 +143,8 @@ test "nothing that a trainee does before signing tells them the heights, even if
     tom.send(Server.entries.correct(toms.seen(), 0, 0, :back, 2101, "Misread"))
     unas.measure()
     una.send(Server.entries.sign(unas.seen(), ""))
+    tom.send(Server.entries.start_again(toms.seen(), 1, "Kicked the plate"))
+    toms.run(1, [(200, 1100), (330, 1310)])
   })
 }
 
@@ -169,10 +171,14 @@ test "an order hides the heights again, both before and after the leg is measure
     sign_and_send_back(toms)
     expect tom.send(Server.entries.sign(toms.seen(), "")) fails e
       and e.message == "Measure that leg again before you sign."
+    expect tom.send(Server.entries.start_again(toms.seen(), 1, "Kicked the plate")) fails e
+      and e.message == "Measure that leg first."
 
-    // Una has measured and corrected her leg, and only has to sign.
+    // Una has started her leg again, measured it and corrected it, and only has to sign.
     unas.measure()
     sign_and_send_back(unas)
+    unas.run(1, [(200, 1100)], last_to: :change_point)
+    una.send(Server.entries.start_again(unas.seen(), 1, "Kicked the plate"))
     una.send(Server.entries.record(unas.seen(), 1, 600, 2475, :mark))
     una.send(Server.entries.correct(unas.seen(), 1, 0, :fore, 2477, "Misread"))
     expect una.send(Server.books.one(unas.id)).may_sign
@@ -209,6 +215,8 @@ test "a trainee and another surveyor can't tell whether loops share heights" {
 
     sue.send(Server.issuing.issue(loop_id, [first.tom_id], none))
     second = Job.of(sue, tom)
+    second.run(0, [(200, 1100)], last_to: :change_point)
+    tom.send(Server.entries.start_again(second.seen(), 0, "Kicked the plate"))
     second.measure()
     tom.send(Server.entries.correct(second.seen(), 0, 0, :back, 2101, "Misread"))
   })

@@ -140,9 +140,10 @@ pub spec fn State.may_write(self, tx: Tx, seen: Seen<Edition>, mark: Mark) -> Bo
     and held.refusal(mark) is none
     and held.entries.size == seen.value.entry_count
     and (if mark is :correction(fix) { is_legible(fix.reason) })
+    and (if mark is :fresh_start(start) { is_legible(start.reason) })
     and (if mark is :order(order) { is_legible(order.reason) })
     and match mark {
-      :setup(_) | :correction(_) | :signature(_) => tx.user_id == held.trainee_id
+      :setup(_) | :correction(_) | :fresh_start(_) | :signature(_) => tx.user_id == held.trainee_id
       :order(_) | :acceptance(_) => tx.user_id == held.surveyor_id
         and tx.user_id != held.trainee_id
         and tx.role >= Role.surveyor.rank()

@@ -1,4 +1,4 @@
-// The five things that can be written in a book. Each takes the edition that the writer was looking
+// The six things that can be written in a book. Each takes the edition that the writer was looking
 // at, so nobody signs, corrects or accepts readings that they haven't seen.
 //
 // The rules on saved data can't see a request. So each of these claims that it takes every fair
@@ -6,7 +6,7 @@
 import calls { Seen }
 import server/backend { Staff, Tx, User }
 import ../share/measures { Reading, Side, Target }
-import ./book { Correction, Edition, Mark, Order, Reason, Setup }
+import ./book { Correction, Edition, FreshStart, Mark, Order, Reason, Setup }
 import ./course { Remark }
 import ./state { State }
 
@@ -43,6 +43,21 @@ export mutation correct(
   claim if succeeds { db.has_saved(old db, seen, asked) }
 
   db.write(tx, seen, :correction(Correction { leg, setup, side, reading, reason }))
+}
+
+export mutation start_again(
+  _: User,
+  edit db: State,
+  edit tx: Tx,
+  seen: Seen<Edition>,
+  leg: Int,
+  reason: Reason,
+) {
+  spec asked = Mark.fresh_start(FreshStart { leg, reason })
+  claim succeeds == (old db).may_write(tx, seen, asked)
+  claim if succeeds { db.has_saved(old db, seen, asked) }
+
+  db.write(tx, seen, :fresh_start(FreshStart { leg, reason }))
 }
 
 export mutation sign(_: User, edit db: State, edit tx: Tx, seen: Seen<Edition>, remark: Remark) {

@@ -1,7 +1,7 @@
 import tasks
 import server/scenarios { kill, start, wait }
 import ./account { joined, signed_in }
-import ./book
+import ./book { Reason }
 import ./books
 import ./helpers { issued_yard, Job, measured_yard, signed_yard, surveyor }
 import ./issuing
@@ -39,6 +39,8 @@ test "nobody but its owner enters readings in a book, or signs it" {
     for i, other in others {
       kind: calls.CallErrorKind = if i == 0 { :forbidden } else { :not_found }
       expect other.send(Server.entries.correct(job.seen(), 0, 0, :back, 1, "Why not")) fails e
+        and e.kind == kind
+      expect other.send(Server.entries.start_again(job.seen(), 0, "Why not")) fails e
         and e.kind == kind
       expect other.send(Server.entries.sign(job.seen(), "")) fails e and e.kind == kind
       if i > 0 {
@@ -80,6 +82,60 @@ test "a leg that's measured again keeps its old readings, and the others stay cl
     job.tom.send(Server.entries.sign(job.seen(), ""))
     job.sue.send(Server.entries.accept(job.seen(), "Good"))
     expect backsights(job, 1) == [530, 600]
+  })
+}
+
+// Tom asks to start the leg again. This returns why he can't, and checks that nothing has changed.
+fn refusal_to_start(job: Job, leg: Int, reason: Reason = "Kicked the plate") -> Text {
+  before = job.sue.send(Server.books.one(job.id))
+  job.tom.send(Server.entries.start_again(job.seen(), leg, reason)) catch e {
+    expect job.sue.send(Server.books.one(job.id)) == before
+    return e.message
+  }
+
+  panic("it was taken")
+}
+
+test "a leg is only started again with a legible reason, when its readings could be corrected" {
+  play(() => {
+    job = issued_yard()
+    expect refusal_to_start(job, each(-1, 0, 3)) == "Measure that leg first."
+    job.measure()
+    expect refusal_to_start(job, 0, ".") == "Include at least one letter or digit."
+    job.tom.send(Server.entries.sign(job.seen(), ""))
+    expect refusal_to_start(job, 0) == "This book is signed, so its readings can't change."
+
+    job.sue.send(Server.entries.order_again(job.seen(), 2, "Again"))
+    expect refusal_to_start(job, 2) == "Measure that leg first."
+    job.run(2, [(300, 3700)], last_to: :change_point)
+    expect refusal_to_start(job, 1).starts_with("Only the leg that the surveyor named")
+    job.tom.send(Server.entries.start_again(job.seen(), 2, "Kicked the plate"))
+    expect refusal_to_start(job, 2) == "Measure that leg first."
+  })
+}
+
+test "when a fresh start races a setup, a correction or a signature, exactly one of them happens" {
+  play(() => {
+    rival = each("setup", "correction", "signature")
+    simulate(only: [], () => {
+      job = measured_yard()
+      if rival == "setup" {
+        job.tom.send(Server.entries.start_again(job.seen(), 2, "Kicked"))
+      }
+
+      seen = job.seen()
+      calls_made = [
+        Server.entries.start_again(seen, 0, "Kicked"),
+        match rival {
+          "setup" => Server.entries.record(seen, 2, 1, 1, :change_point)
+          "correction" => Server.entries.correct(seen, 0, 0, :back, 1, "Misread")
+          else => Server.entries.sign(seen, "")
+        },
+      ]
+      replies = tasks.map_index(2, i => job.tom.post_call(calls_made[i]))
+      expect replies.count(reply => reply.status() < 300) == 1
+      expect job.seen().value.entry_count == seen.value.entry_count + 1
+    })
   })
 }
 

@@ -99,8 +99,8 @@ proof fn same_steps(entries: [Entry], others: [Entry]) {
   require are_alike(entries, others)
   claim entries.filter_map(entry => entry.mark.stage_begun())
     == others.filter_map(entry => entry.mark.stage_begun())
-  claim entries.count(entry => entry.mark is :correction(_))
-    == others.count(entry => entry.mark is :correction(_))
+  claim entries.count(entry => entry.mark is :correction(_) | :fresh_start(_))
+    == others.count(entry => entry.mark is :correction(_) | :fresh_start(_))
 
   if entries.size > 0 {
     same_steps(entries[..entries.size - 1], others[..others.size - 1])

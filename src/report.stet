@@ -53,7 +53,9 @@ spec fn error_as_first_written(written: Book) -> Int {
 spec fn rise_as_first_written(entries: [Entry], leg: Int) -> Int {
   end = entries.find_where(it => it.mark is :setup(setup) and (setup.leg, setup.to) == (leg, :mark))
     else return 0
-  entries[..end + 1].sum(entry => rise_written(entry, leg))
+  last_start =
+    entries[..end].find_last_where(it => it.mark is :fresh_start(start) and start.leg == leg)
+  entries[(last_start else 0)..end + 1].sum(entry => rise_written(entry, leg))
 }
 
 spec fn rise_written(entry: Entry, leg: Int) -> Int {
@@ -208,9 +210,13 @@ fn first_rise(written: Book, leg: Int) -> Int {
 
   var rise = 0
   for entry in written.entries {
-    if entry.mark is :setup(setup) and setup.leg == leg {
-      rise += setup.back - setup.fore
-      if setup.to is :mark { return rise }
+    match entry.mark {
+      :setup(setup) if setup.leg == leg => {
+        rise += setup.back - setup.fore
+        if setup.to is :mark { return rise }
+      }
+      :fresh_start(start) if start.leg == leg => rise = 0
+      else => ()
     }
   }
 

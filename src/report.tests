@@ -1,5 +1,7 @@
 import ../share/measures { Reading }
-import ./book { book_with, correction, measured, order, setup, signature, to_change_point }
+import ./book {
+  book_with, correction, fresh_start, measured, order, setup, signature, to_change_point,
+}
 import ./helpers { yard }
 
 // The yard allows 6 mm for closing, and 3 mm for each leg.
@@ -82,4 +84,21 @@ test "the closing error is also given as it was first written, and at each signa
     signature,
   ]))
   expect found.first_error == -2 and found.signed_errors == [8, 13]
+}
+
+test "as first written takes a leg's first run that reached the mark, and no earlier or later one" {
+  found = report_on(book_with([
+    setup(0, 2100, 848),
+    to_change_point(1, 9000, 1),
+    fresh_start(1),
+    to_change_point(1, 200, 1000),
+    fresh_start(0),
+    setup(0, 2130, 850),
+    correction(1, :back, 300),
+    setup(1, 330, 1410),
+    fresh_start(1),
+    setup(1, 600, 2475),
+    setup(2, 1726, 1100),
+  ]))
+  expect found.first_error == -2 and found.closing_error == 31
 }

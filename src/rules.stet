@@ -192,7 +192,7 @@ fn is_in_ink(was: Book?, now: Book?, user_id: Str) -> Bool {
 fn is_own_hand(was: Book?, now: Book?, user_id: Str, time_saved: Moment) -> Bool {
   (some(earlier), some(entry)) = (was, now?.entries.last()) else return true
   writer_id = match entry.mark {
-    :setup(_) | :correction(_) | :signature(_) => earlier.trainee_id
+    :setup(_) | :correction(_) | :fresh_start(_) | :signature(_) => earlier.trainee_id
     :order(_) | :acceptance(_) => earlier.surveyor_id
   }
 
@@ -224,6 +224,7 @@ fn gives_legible_reason(now: Book?) -> Bool {
   entry = now?.entries.last() else return true
   match entry.mark {
     :correction(fix) => is_legible(fix.reason)
+    :fresh_start(start) => is_legible(start.reason)
     :order(order) => is_legible(order.reason)
     :setup(_) | :signature(_) | :acceptance(_) => true
   }

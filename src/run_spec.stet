@@ -2,12 +2,12 @@
 // readings and about the result go by this, and none of it calls the code that they check.
 part of book
 
-pub spec data RunShape { setups: Int, is_finished: Bool }
+pub spec data RunShape { setups: Int, is_finished: Bool, reason: Text? = none }
 
 // A leg's runs, without their readings.
 pub spec data Shape { crossed_out: [RunShape], current: RunShape }
 
-// A setup carries on the current run, unless that has reached the mark.
+// A setup carries on the current run, unless that has reached the mark. A fresh start ends the run.
 pub spec fn shape(entries: [Entry], leg: Int) -> Shape {
   claim result.current.setups >= if result.current.is_finished { 1 } else { 0 }
 
@@ -22,6 +22,10 @@ pub spec fn shape(entries: [Entry], leg: Int) -> Shape {
     :setup(setup) if setup.leg == leg => Shape {
       crossed_out: was.crossed_out,
       current: RunShape { setups: was.current.setups + 1, is_finished: setup.to is :mark },
+    }
+    :fresh_start(start) if start.leg == leg => Shape {
+      crossed_out: was.crossed_out + [RunShape { ..was.current, reason: start.reason }],
+      current: RunShape { setups: 0, is_finished: false },
     }
     else => was
   }
@@ -64,7 +68,7 @@ pub spec fn inks_written(entries: [Entry], leg: Int, run: Int, setup: Int, side:
 
 spec fn is_run(shown: Run, expected: RunShape, entries: [Entry], leg: Int, run: Int) -> Bool {
   shown.lines.size == expected.setups
-    and shown.is_finished == expected.is_finished
+    and (shown.is_finished, shown.reason) == (expected.is_finished, expected.reason)
     and every setup, line in shown.lines {
       line.back == inks_written(entries, leg, run, setup, :back)
         and line.fore == inks_written(entries, leg, run, setup, :fore)

@@ -1,6 +1,6 @@
 // These tests break each rule in rules.stet on purpose. The mutations never do, so nothing else
 // would notice if a rule were weakened or removed.
-import ./book { acceptance, book_with, correction, measured, order, setup, signature }
+import ./book { acceptance, book_with, correction, fresh_start, measured, order, setup, signature }
 import ./course { Point }
 
 fn loop_of(surveyor_id: Str, title: course.Title = "Yard") -> Loop {
@@ -173,7 +173,7 @@ test "nothing in a book is ever changed or removed" {
 }
 
 test "only its owner measures and signs, and only its surveyor reviews" {
-  for mark in [correction(0, :back, 1), signature] {
+  for mark in [correction(0, :back, 1), fresh_start(0), signature] {
     expect may_rewrite("tom", measured(), measured([mark]))
     expect rewrite_breaks("its owner", each("sue", "una"), measured(), measured([mark]))
   }
@@ -200,7 +200,7 @@ test "a book only takes the entries that its stage allows" {
     "its stage",
     "tom",
     measured([signature]),
-    measured([signature, correction(0, :back, 1)]),
+    measured([signature, each(correction(0, :back, 1), fresh_start(0))]),
   )
 }
 
@@ -214,7 +214,8 @@ test "each new reason, name and title has a visible letter or digit" {
 
   fix = Mark.correction(book.Correction { leg: 0, side: :back, reading: 1, reason: "." })
   again = Mark.order(book.Order { leg: 0, reason: "." })
-  expect rewrite_breaks("visible", "tom", measured(), measured([fix]))
+  start = Mark.fresh_start(book.FreshStart { leg: 0, reason: "." })
+  expect rewrite_breaks("visible", "tom", measured(), measured([each(fix, start)]))
   expect rewrite_breaks("visible", "sue", measured([signature]), measured([signature, again]))
 
   // An older book that has such a reason can go on.

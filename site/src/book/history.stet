@@ -44,6 +44,11 @@ fn events(open: OpenBook) -> List<Event> {
         latest[(fix.leg, fix.setup, fix.side)] = fix.reading
         found.push(Event { at, kind: :crossing_out, text, remark: fix.reason })
       }
+      :fresh_start(start) => {
+        progress[start.leg] = Progress {}
+        text = "Leg {start.leg + 1} started again"
+        found.push(Event { at, kind: :crossing_out, text, remark: start.reason })
+      }
       :signature(remark) => {
         text = signing(open, signatures)
         found.push(Event { at, kind: :milestone, who: trainee, text, remark })

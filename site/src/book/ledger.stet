@@ -60,7 +60,14 @@ view LegRows(book: OpenBook, leg: Int, on.correct: Place) {
   for i, run in @runs.crossed_out key i {
     <RunRows shown={book.course} leg={leg} run={run} standing={:crossed_out}/>
     <tr class="crossed_out why" data-leg="{leg + 1}">
-      <td colspan="3"><span class="badge warning">"Measured again"</span></td>
+      <td colspan="3">
+        // A trainee can type any words, so an order is told by its badge.
+        if run.reason is some(reason) {
+          <small>"Started again: "<span class="words"><q>{reason}</q></span></small>
+        } else {
+          <span class="badge warning">"Measured again"</span>
+        }
+      </td>
     </tr>
   }
   <RunRows
