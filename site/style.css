@@ -89,6 +89,8 @@ del.ink { color: var(--foreground); font-weight: 400; text-decoration: line-thro
 #ledger td { vertical-align: bottom; padding-block: .5rem; white-space: normal }
 #ledger .setup td:first-child > span { display: inline-block }
 #ledger .leg-heading th { background: var(--muted); color: var(--foreground); font-size: inherit; font-weight: 600; text-align: start; white-space: normal }
+#ledger .leg-heading div { display: flex; gap: .5rem; justify-content: space-between; align-items: center }
+#ledger .leg-heading button { flex: none }
 #ledger .leg-heading:has(.next) th { background: var(--selected) }
 #ledger .crossed_out { --row-background: var(--destructive-soft) }
 #ledger .crossed_out.setup td { border-bottom-style: dashed }

@@ -6,12 +6,14 @@ import ../helpers { issued_yard, Job }
 import ../issuing
 import ../main { play }
 import ../people { invited }
-import ./measuring { write_setup }
+import ./change_points { set_up }
+import ./fresh_starts { start_again }
 import ./signing { sign }
 
 with scenarios, test_tabs
 
-// `shelf` stays on the list of books. `readings` has three setups, a correction and a setup again.
+// `shelf` stays on the list of books. `readings` has three setups, a correction, a setup again and
+// two through change points.
 data Trainee { job: Job, tab: BrowserTab, shelf: BrowserTab, readings: List<Text> }
 
 fn Trainee.new(job: Job, readings: List<Text>) -> Trainee {
@@ -21,7 +23,7 @@ fn Trainee.new(job: Job, readings: List<Text>) -> Trainee {
 
 // Writes the two readings that begin at `first`.
 fn Trainee.set_up(self, from: Str, to: Str, first: Int) {
-  write_setup(@tab, from, @readings[first], to, @readings[first + 1])
+  set_up(@tab, from, @readings[first], to, @readings[first + 1])
 }
 
 // All that they can see, with their name, their book's id and each of their readings blotted out.
@@ -43,11 +45,15 @@ test "a good loop and a bad one look alike until they're signed, and again after
     (toms, (tim, tim_id)) = (issued_yard(), invited("tim"))
     toms.sue.send(Server.issuing.issue(toms.loop_id, [tim_id], none))
 
-    // Tom's loop closes at −2, −1 and then +4 mm, and Tim's at +998, +1075 and then +3080 mm.
+    // Tom's loop closes at −2, −1 and then +2 mm, and Tim's at +998, +1075 and then −1920 mm.
     pair = [
-      Trainee(toms, ["2311", "1059", "1530", "3410", "1726", "1100", "2312", "1600", "3475"]),
+      Trainee(toms, [
+        "2311", "1059", "1530", "3410", "1726", "1100", "2312", "1600", "3475", "1234", "1235",
+        "1357", "1359",
+      ]),
       Trainee(Job.of(toms.sue, tim), [
-        "4100", "4848", "7530", "5410", "7726", "8100", "4177", "9600", "5475",
+        "4100", "4848", "7530", "5410", "7726", "8100", "4177", "9600", "5475", "8642", "2468",
+        "1199", "6199",
       ]),
     ]
 
@@ -74,9 +80,12 @@ test "a good loop and a bad one look alike until they're signed, and again after
       expect becomes_true(15s, () => it.tab.is_visible("Leg 2 of 3, setup 1"))
     })
 
-    expect_alike_after(pair, it => it.set_up("Gate", "Pump", 7))
+    expect_alike_after(pair, it => it.set_up("Gate", "change point 1", 9))
+    expect_alike_after(pair, it => start_again(it.tab, 2, "Kicked the plate"))
+    expect_alike_after(pair, it => it.set_up("Gate", "change point 1", 11))
+    expect_alike_after(pair, it => it.set_up("change point 1", "Pump", 7))
 
     for trainee in pair { sign(trainee.tab) }
-    expect pair.map(it => it.tab.texts(css(".sum dd"))[2]) == ["+4 mm", "+3080 mm"]
+    expect pair.map(it => it.tab.texts(css(".sum dd"))[2]) == ["+2 mm", "−1920 mm"]
   })
 }

@@ -18,7 +18,9 @@ pub fn write_setup(tab: BrowserTab, from: Str, back: Str, to: Str, fore: Str) {
 }
 
 // Each leg has a heading, and then its lines.
-pub fn ledger(tab: BrowserTab) -> List<Text> { tab.texts(css("#ledger tbody tr")) }
+pub fn ledger(tab: BrowserTab) -> List<Text> {
+  tab.texts(css("#ledger .leg, #ledger tr[data-leg]"))
+}
 
 // The lines under one heading. The first leg is number 1.
 pub fn lines_of(tab: BrowserTab, leg: Int) -> List<Text> {

@@ -27,7 +27,8 @@ table Awkward   | words: Text {
   right_to_left | "\u{2069}\u{202e}Q"
 }
 
-// The trainee has these words as their name, and as the reason for correcting every reading.
+// The trainee has these words as their name, and as the reason for starting a leg again and for
+// correcting every current reading.
 fn corrected_with(words: Text) -> Job {
   (sue, since) = (surveyor("sue"), checkpoint())
   sue.send(Server.people.invite(UserName(words), "tom@example.com", :trainee))
@@ -37,6 +38,8 @@ fn corrected_with(words: Text) -> Job {
 
   // The surveyor's page names them again if they have another book that shares heights.
   sue.send(Server.issuing.issue(sue.send(Server.loops.add(yard())), [job.tom_id], none))
+  job.run(0, [(7777, 7777)], last_to: :change_point)
+  job.tom.send(Server.entries.start_again(job.seen(), 0, Reason(words)))
   job.measure()
   for leg in 0..3 {
     job.tom.send(Server.entries.correct(job.seen(), leg, 0, :back, 8888, Reason(words)))
@@ -52,9 +55,9 @@ fn copies_in(tab: BrowserTab, selector: Str) -> Int {
 
 fn expect_figures_are_clear(tab: BrowserTab) {
   for column in [2, 3] {
-    cell = tab.bounding_box(css("#ledger tr[data-leg='1'] > :nth-child({column})"))
+    cell = tab.bounding_box(css("#ledger tr[data-leg='2'] > :nth-child({column})"))
     readings = tab.bounding_boxes(css("#ledger tbody tr > :nth-child({column}) .ink"))
-    expect readings.size == 6 and fit_across(readings, cell)
+    expect readings.size == 7 and fit_across(readings, cell)
   }
 
   expect not tab.overflows_horizontally(css("html"))

@@ -26,7 +26,7 @@ test "a leg is ordered again, measured, signed for and accepted" {
     expect field.count(css("#result")) == 0 and not field.screen().contains("closing at")
     write_setup(field, "Gate", "600", "Pump", "2475")
     expect lines_of(field, 2) == ["Gate → Pump 530 2410", "Measured again", "Gate → Pump 600 2475"]
-    expect field.texts(css("#ledger tbody button")) == ["600", "2475"]
+    expect field.texts(css("#ledger tbody button")) == ["Start again", "600", "2475"]
     sign(field)
     expect field.texts(css(".sum dd")) == ["4426", "4423", "+3 mm"]
 

@@ -12,6 +12,7 @@ import ../../../src/course { Course }
 import ../../../src/entries
 import ../layout { Field }
 import ../tables
+import ./fresh_start { FreshStartDialog }
 import ./legs
 import ./setup_form { ReadingField }
 
@@ -32,29 +33,43 @@ pub view Ledger(book: OpenBook) {
   ]
   live table = data_table.table(@rows, row => "{row.leg}", @columns, tables.whole_loop)
   var correcting: Place? = none
+  var restarting: (Int, Int)? = none  // a leg and its run
+
+  fn current_run(leg: Int) -> Int { book.legs[leg].runs.crossed_out.size }
 
   <section>
     <h2>"Readings"</h2>
     <data_table.Table id="ledger" table={@table} label="Readings" cards={false}>
       view row(_, row) {
-        <LegRows book={book} leg={row.record.leg} on.correct={@correcting = value}/>
+        leg = row.record.leg
+        <LegRows book={book} leg={leg} on.correct={@correcting = value} on.start_again={@restarting = (leg, current_run(leg))}/>
       }
     </data_table.Table>
 
-    // Another device may have crossed out the run since this was opened.
-    if @correcting is some(place) and place.run == book.legs[place.leg].runs.crossed_out.size {
+    // Another device may have crossed out the run since a dialog was opened.
+    if @correcting is some(place) and place.run == current_run(place.leg) {
       <CorrectionDialog book={book} place={place} on.close={@correcting = none}/>
+    }
+    if @restarting is some((leg, run)) and run == current_run(leg) {
+      <FreshStartDialog book={book} leg={leg} on.close={@restarting = none}/>
     }
   </section>
 }
 
 // A leg's heading, and then each of its runs.
-view LegRows(book: OpenBook, leg: Int, on.correct: Place) {
+view LegRows(book: OpenBook, leg: Int, on.correct: Place, on.start_again) {
   live runs = book.legs[leg].runs
 
   <tr class="leg-heading">
     <th colspan="3">
-      <legs.LegLabel shown={book.course} leg={leg} is_next={book.next_leg == leg}/>
+      <div>
+        <legs.LegLabel shown={book.course} leg={leg} is_next={book.next_leg == leg}/>
+        if book.legs[leg].may_correct {
+          <button class="ghost small screen-only" aria-label="Start leg {leg + 1} again" on.click={on.start_again()}>
+            <Icon name={icons.rotate_ccw}/>"Start again"
+          </button>
+        }
+      </div>
     </th>
   </tr>
   for i, run in @runs.crossed_out key i {
