@@ -88,12 +88,12 @@ del.ink { color: var(--foreground); font-weight: 400; text-decoration: line-thro
 #ledger :is(th, td):not(:first-child) { border-inline-start: 1px solid var(--margin-line) }
 #ledger td { vertical-align: bottom; padding-block: .5rem; white-space: normal }
 #ledger .setup td:first-child > span { display: inline-block }
-#ledger .leg-heading th { background: var(--muted); color: var(--foreground); font-size: inherit; font-weight: 600; text-align: start; white-space: normal }
+#ledger .leg-heading th { position: static; background: var(--muted); color: var(--foreground); font-size: inherit; font-weight: 600; text-align: start; white-space: normal }
 #ledger .leg-heading div { display: flex; gap: .5rem; justify-content: space-between; align-items: center }
 #ledger .leg-heading button { flex: none }
 #ledger .leg-heading:has(.next) th { background: var(--selected) }
 #ledger .crossed_out { --row-background: var(--destructive-soft) }
-#ledger .crossed_out.setup td { border-bottom-style: dashed }
+#ledger .why td { height: auto }
 #ledger tr:last-child td { border-bottom: 0 }
 .leg { display: flex; gap: .6rem; align-items: baseline; padding-block: .2rem }
 .leg span span { display: inline-block }
@@ -127,6 +127,10 @@ button.current:hover { color: var(--primary-text) }
   #comparison th * { white-space: normal }
   .leg { gap: .4rem }
   #ledger :is(th, td) { padding-inline: .5rem }
+  #ledger thead th:first-child { width: 42% }
+  #ledger thead th, #ledger thead th * { white-space: normal }
+  #ledger .setup td:first-child { font-size: .8rem; padding-inline-end: 0 }
+  button.current { column-gap: .3rem }
   .leg b { min-width: 0 }
   .setup-count { margin-inline-start: .9rem }
 }
@@ -139,6 +143,22 @@ button.current:hover { color: var(--primary-text) }
 .history .milestone::before { background: var(--primary-text) }
 .history .milestone p { font-weight: 600 }
 .history q { display: block; font-style: italic }
+
+/* A long book has every line on the page, but the browser lays each out as it comes into view. It
+   can't do that for a table's rows, so they're grids here. */
+@media screen {
+  .long #ledger :is(table, thead, tbody) { display: block }
+  .long #ledger tr { display: grid; grid-template-columns: 42% 29% 29% }
+  .long #ledger tr > th { width: auto; height: auto; min-height: 2rem; align-content: center }
+  .long #ledger tr > td { height: auto; align-content: end; border-bottom: 0 }
+  .long #ledger tbody tr + tr { border-top: 1px solid var(--ruling) }
+  .long #ledger [colspan] { grid-column: 1 / -1 }
+  .long #ledger .setup, .long .history li { content-visibility: auto; contain-intrinsic-height: auto 3rem }
+
+  /* Such a line is cut off at its edge, so this makes room for the dot. */
+  .long .history li { margin-inline-start: -5px; padding-inline-start: calc(1rem + 5px) }
+  .long .history li::before { inset-inline-start: 0 }
+}
 
 .sign-in { width: 100%; max-width: 24rem; margin-inline: auto }
 .signed-out { visibility: hidden }

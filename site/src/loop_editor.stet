@@ -85,7 +85,7 @@ view PlanFields(edit plan: Draft<Plan>, on.cancel) {
     />
     <Field
       label="Leg allowance (± mm)"
-      hint="For one setup. It grows by √setups."
+      hint="For 1 setup, and double for 4"
       value={edit @plan.leg_allowance}
       inputmode="numeric"
       required

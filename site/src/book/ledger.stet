@@ -27,7 +27,7 @@ data Place { leg: Int, run: Int, setup: Int, side: Side }
 pub view Ledger(book: OpenBook) {
   live rows = List.filled_by(book.legs.size, leg => LedgerRow { leg })
   live columns = [
-    data_table.column("leg", "Setup", sortable: false),
+    data_table.column("setup", "Setup", has_data: false),
     data_table.column("back", "Back (mm)", numeric: true, has_data: false),
     data_table.column("fore", "Forward (mm)", numeric: true, has_data: false),
   ]

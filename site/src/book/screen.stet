@@ -16,12 +16,15 @@ import ./review { AcceptanceNotice, OrderNotice, ReviewCard }
 import ./setup_form { SetupForm }
 import ./signing { SigningCard }
 
+// With more entries than this, style.css lays out only the lines that are in view.
+const long_book = 250
+
 view BookScreen(id: Text) at "/books/{id}" in Shell {
   live book = await Server.books.one(id)
 
   <title>"{@book.course.title}, by {@book.cover.trainee}"</title>
   <Heading book={@book}/>
-  <div class="book">
+  <div class="book" class.long={@book.entries.size > long_book}>
     <div class="pages">
       <RelatedBooks book={@book}/>
       <NextStep book={@book}/>
