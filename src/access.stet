@@ -124,6 +124,11 @@ pub fn State.report(self, user_id: Str, rank: Int, id: Str) -> Report? {
     found.closing_error == report.backward_less_forward(held.entries, held.leg_count)
   }
 
+  // No result counts part of a run.
+  claim if succeeds and result is not none and @books.row(id) is some(held) {
+    every leg in 0..held.leg_count { book.shape(held.entries, leg).current.is_finished }
+  }
+
   // The book is judged by its own loop's heights and allowances, and by no other's.
   claim if succeeds and result is some(found) and @books.row(id) is some(held) {
     @loops.row(held.loop_id) is some(assigned)

@@ -1,7 +1,7 @@
 // What is true of every book, whatever has been written in it. Nothing calls these functions.
 import ../share/measures { Side }
 import ../share/runs { Ink }
-import ./book { Book, Entry, inks_written, newest_ink, Order, Setup, shape }
+import ./book { Book, Correction, Entry, inks_written, newest_ink, Order, RunShape, Setup, shape }
 import ./course { Remark }
 
 spec fn adds(before: Book, entry: Entry, after: Book) -> Bool {
@@ -47,9 +47,58 @@ pub proof fn new_readings_are_shown(before: Book, entry: Entry, after: Book) {
   }
 }
 
+// A run is crossed out whole, goes below the earlier ones, and never changes again.
+pub proof fn runs_are_crossed_out_whole(before: Book, entry: Entry, after: Book, leg: Int) {
+  require adds(before, entry, after)
+
+  spec (was, now) = (shape(before.entries, leg), shape(after.entries, leg))
+  claim now.crossed_out == was.crossed_out
+    or now.crossed_out
+      == was.crossed_out + [RunShape { ..was.current, reason: entry.mark.reason() }]
+  claim now.crossed_out.size > was.crossed_out.size or now.current.setups >= was.current.setups
+}
+
 // Whether the leg has the same runs, with the same readings, in both.
 spec fn leaves_leg(before: Book, after: Book, leg: Int) -> Bool {
   after.runs(leg) == before.runs(leg)
+}
+
+// A fresh start may stand in for any correction, and counts as one. It leaves its leg unfinished,
+// with no current setup, and every other leg as it was.
+pub proof fn a_leg_can_be_started_again(
+  before: Book,
+  fix: Correction,
+  entry: Entry,
+  after: Book,
+  other_leg: Int,
+) {
+  require adds(before, entry, after)
+  claim if entry.mark is :fresh_start(start) {
+    (if fix.leg == start.leg and before.refusal(:correction(fix)) is none {
+      before.refusal(entry.mark) is none
+    })
+      and after.correction_count() == before.correction_count() + 1
+      and shape(after.entries, start.leg).current == RunShape { setups: 0, is_finished: false }
+      and (other_leg == start.leg or leaves_leg(before, after, other_leg))
+  }
+}
+
+// Until a first signature, a setup is only taken for the first unfinished leg.
+pub proof fn legs_are_measured_in_order(before: Book, setup: Setup, earlier_leg: Int) {
+  claim if before.stage() is :measuring and before.refusal(:setup(setup)) is none {
+    0 <= setup.leg < before.leg_count
+      and not shape(before.entries, setup.leg).current.is_finished
+      and if 0 <= earlier_leg < setup.leg { shape(before.entries, earlier_leg).current.is_finished }
+  }
+}
+
+// The owed leg may go to a change point exactly when that leaves a 20th setup for the mark.
+pub proof fn a_run_has_up_to_20_setups(before: Book, entry: Entry, after: Book) {
+  require adds(before, entry, after)
+  claim if entry.mark is :setup(setup) and setup.to is :change_point {
+    (before.refusal(entry.mark) is none)
+      == (before.next_leg() == setup.leg and shape(after.entries, setup.leg).current.setups < 20)
+  }
 }
 
 pub proof fn a_surveyor_writes_no_readings(before: Book, entry: Entry, after: Book, leg: Int) {

@@ -40,6 +40,19 @@ spec fn column_sum(entries: [Entry], leg_count: Int, side: Side) -> Int {
   range_list(0, leg_count).sum(leg => leg_sum(entries, leg, side))
 }
 
+// Nothing from an earlier run stays in a leg's sums, and no setup of the latest is left out.
+pub proof fn runs_are_never_mixed(before: Book, entry: Entry, after: Book, leg: Int, side: Side) {
+  require after.entries == before.entries + [entry]
+
+  spec (was, now) = (leg_sum(before.entries, leg, side), leg_sum(after.entries, leg, side))
+  claim if entry.mark is :fresh_start(start) and start.leg == leg { now == 0 }
+  claim if entry.mark is :setup(setup) and setup.leg == leg {
+    now
+      == (if side is :back { setup.back } else { setup.fore })
+        + if before.is_finished(leg) { 0 } else { was }
+  }
+}
+
 // The closing error, as the rules define it.
 pub spec fn backward_less_forward(entries: [Entry], leg_count: Int) -> Int {
   column_sum(entries, leg_count, :back) - column_sum(entries, leg_count, :fore)
@@ -51,11 +64,18 @@ spec fn error_as_first_written(written: Book) -> Int {
 
 // The rise of the leg's first run that reached the mark, before its corrections.
 spec fn rise_as_first_written(entries: [Entry], leg: Int) -> Int {
-  end = entries.find_where(it => it.mark is :setup(setup) and (setup.leg, setup.to) == (leg, :mark))
-    else return 0
-  last_start =
-    entries[..end].find_last_where(it => it.mark is :fresh_start(start) and start.leg == leg)
-  entries[(last_start else 0)..end + 1].sum(entry => rise_written(entry, leg))
+  end = entries.find_where(entry => finishes(entry, leg)) else return 0
+  rise_since_fresh_start(entries[..end + 1], leg)
+}
+
+spec fn finishes(entry: Entry, leg: Int) -> Bool {
+  entry.mark is :setup(setup) and (setup.leg, setup.to) == (leg, :mark)
+}
+
+spec fn rise_since_fresh_start(entries: [Entry], leg: Int) -> Int {
+  newest = entries.last() else return 0
+  if newest.mark is :fresh_start(start) and start.leg == leg { return 0 }
+  rise_since_fresh_start(entries[..entries.size - 1], leg) + rise_written(newest, leg)
 }
 
 spec fn rise_written(entry: Entry, leg: Int) -> Int {
@@ -209,7 +229,10 @@ fn first_rise(written: Book, leg: Int) -> Int {
   claim result == rise_as_first_written(written.entries, leg)
 
   var rise = 0
-  for entry in written.entries {
+  for at, entry in written.entries {
+    invariant rise == rise_since_fresh_start(written.entries[..at], leg)
+    invariant every i in 0..at { not finishes(written.entries[i], leg) }
+
     match entry.mark {
       :setup(setup) if setup.leg == leg => {
         rise += setup.back - setup.fore

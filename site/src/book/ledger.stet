@@ -42,7 +42,12 @@ pub view Ledger(book: OpenBook) {
     <data_table.Table id="ledger" table={@table} label="Readings" cards={false}>
       view row(_, row) {
         leg = row.record.leg
-        <LegRows book={book} leg={leg} on.correct={@correcting = value} on.start_again={@restarting = (leg, current_run(leg))}/>
+        <LegRows
+          book={book}
+          leg={leg}
+          on.correct={@correcting = value}
+          on.start_again={@restarting = (leg, current_run(leg))}
+        />
       }
     </data_table.Table>
 
@@ -65,7 +70,11 @@ view LegRows(book: OpenBook, leg: Int, on.correct: Place, on.start_again) {
       <div>
         <legs.LegLabel shown={book.course} leg={leg} is_next={book.next_leg == leg}/>
         if book.legs[leg].may_correct {
-          <button class="ghost small screen-only" aria-label="Start leg {leg + 1} again" on.click={on.start_again()}>
+          <button
+            class="ghost small screen-only"
+            aria-label="Start leg {leg + 1} again"
+            on.click={on.start_again()}
+          >
             <Icon name={icons.rotate_ccw}/>"Start again"
           </button>
         }
