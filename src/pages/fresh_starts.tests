@@ -25,7 +25,7 @@ test "a run that's started again stays whole above its successor, and counts as 
     job.tom.send(Server.entries.correct(job.seen(), 1, 1, :back, 3050, "Swapped"))
     tab = job.tom.open_tab("/books/{job.id}")
     start_again(tab, 2, "Kicked the plate")
-    expect tab.count(css("dialog")) == 0 and tab.is_focused("Back to Gate (mm)")
+    expect tab.count(css("dialog, #notices button")) == 0 and tab.is_focused("Back to Gate (mm)")
     expect tab.is_visible("Leg 2 of 3, setup 1") and tab.is_checked("Tower")
 
     job.run(1, [(4500, 450), (4500, 450), (4500, 450)])
