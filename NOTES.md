@@ -1,7 +1,7 @@
 # Notes
 
 ## Open questions
-None.
+- **Should a trainee see rises and heights before they sign?** The ticket for those columns wants to spare trainees the calculator, and doesn't say when. But the starting height is a reference height, and the last height or the sum of the rises gives away the closing error. SPEC.md and rule 5 hide both until the signature, so a trainee gets the columns only while their book is signed, and still needs a calculator in the field. Showing them sooner would mean changing that rule.
 
 ## Rules that always hold
 Who may do what:
@@ -15,7 +15,7 @@ What can't go wrong:
 2. Nothing written in a book is ever changed or removed. A correction leaves the old reading visible, crossed out, and every reading of every run stays visible to the trainee and the surveyor.
 3. Only a book's owner enters readings in it, starts a leg again or signs it. Only its surveyor orders a leg again or accepts it.
 4. Every entry has the time at which the server took it.
-5. A trainee isn't shown the reference heights, the comparison with them or the closing error unless their book is signed. They may add up their own readings, but while it's unsigned the app gives them no rise or subtotal, and the heights never affect what they're offered or refused. A trainee who is sent back has seen the result, which is accepted, and it stays hidden until they sign again.
+5. A trainee isn't shown the reference heights, the comparison with them or the closing error unless their book is signed. They may add up their own readings, but while it's unsigned the app gives them no rise, height or subtotal, and the heights never affect what they're offered or refused. A trainee who is sent back has seen the result, which is accepted, and it stays hidden until they sign again.
 6. A book can't be signed until every leg is finished.
 7. A signed book takes no readings. A leg is ordered again only after signing. An order opens just the one leg, which has to be measured again before the book is signed again.
 8. A loop, with its heights and allowances, can't change once it has a book.
@@ -25,6 +25,8 @@ What can't go wrong:
 12. Whenever one trainee has books for two of a surveyor's loops that share heights, the surveyor's page for each book says so. Two loops of one surveyor *share heights* if two or more points have the same name and the same height in both, in any order. Names are compared as they are within a loop, so case and spaces at the ends don't count.
 13. Whether loops share heights changes nothing that a trainee or another surveyor is sent.
 14. A result counts each leg by exactly one finished run, its latest. It never counts part of a run, or mixes two. So there's a result only while every leg is finished, for the surveyor too.
+15. In a whole loop, the last height on the page of readings minus the starting height is exactly the closing error.
+16. A crossed-out reading never counts toward a rise or a height.
 
 ## Other rules
 - A loop has 2 to 40 points with different names, and its last leg returns to the first point.
@@ -43,6 +45,9 @@ What can't go wrong:
 - What was saved without such a letter or digit still opens, and its books can be issued and finished. To save an edit or a copy of such a loop, the surveyor has to mend its title and names.
 - A correction needs a reason, and has to differ from the reading that it replaces. A book takes 200 corrections and fresh starts in all, and can still be finished and signed after that.
 - The table of readings has a line for each setup, under its leg. A crossed-out run stays whole above its successor. A trainee's reason is in quotes, and only a run that an order replaced has a badge.
+- The table also gives each current setup's *rise*, its current backward reading minus its forward one, and the *height* of the point where its forward staff stood. That's the first point's reference height, which is on a line above the first leg, plus every current rise so far in the loop's order. It isn't reset at a mark or adjusted for the closing error, and has no limits.
+- A crossed-out run has no rises or heights. An unfinished leg's setups have both, and those of later legs have only a rise until it's finished.
+- The surveyor sees the rises, the heights and the starting line at every stage. A trainee sees them only while the book is signed, so an order takes them away again. Until then their table has neither column, and says that signing adds them.
 - An error that equals its allowance is within it. A book that's outside its allowances can still be signed and accepted.
 - The surveyor sees the result whenever every leg is finished, even before it's signed. The history's closing errors are part of the result, so they go when it does.
 - Accepting a book is final.
