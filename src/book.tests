@@ -1,3 +1,5 @@
+import ./levels { Level, Levels }
+
 // A book for three legs that has these marks, whether or not it would have taken them.
 pub fn book_with(marks: [Mark]) -> Book {
   Book {
@@ -207,6 +209,28 @@ fn Model.write(edit self, mark: Mark) -> Bool {
   true
 }
 
+fn Model.current(self, leg: Int, at_setup: Int, side: Side) -> Int {
+  @paper.get((leg, @runs[leg] - 1, at_setup, side))?.last() else panic("it was written")
+}
+
+// Each height is added up afresh, from every current rise up to its own.
+fn Model.levels(self, start: Int) -> List<List<Level>> {
+  rises = List.filled_by(3, leg => List.filled_by(@setups[leg], at_setup => {
+    @current(leg, at_setup, :back) - @current(leg, at_setup, :fore)
+  }))
+
+  // A leg that has just been ordered is owed, but its old run still stands.
+  gap = if @is_just_ordered { 3 } else { @owed.first() else 3 }
+  List.filled_by(3, leg => List.filled_by(@setups[leg], at_setup => Level {
+    rise: rises[leg][at_setup],
+    height: if leg > gap {
+      none
+    } else {
+      start + rises[..leg].sum(it => it.sum()) + rises[leg][..at_setup + 1].sum()
+    },
+  }))
+}
+
 fn Step.marks(self, owed: Int) -> List<Mark> {
   match self {
     :set_up(back, fore, to) => [:setup(Setup { leg: owed, back, fore, to })]
@@ -243,5 +267,6 @@ test "a book takes just what a plain model takes, and shows the same readings" (
     }
 
     expect paper == model.paper
+    expect Levels(written, 42.315).legs == model.levels(42_315)
   }
 }
