@@ -112,7 +112,7 @@ pub fn State.course_of(self, written: Book) -> Course {
 // ## Results
 
 // Returns the closing error and the comparison with the reference heights, or none if the user may
-// not have them yet. This is a trainee's only way to either.
+// not have them yet. This and `levels` are a trainee's only ways to either.
 pub fn State.report(self, user_id: Str, rank: Int, id: Str) -> Report? {
   claim succeeds == @may_open(user_id, rank, id)
   claim if succeeds and @books.row(id) is some(held) {
@@ -138,12 +138,25 @@ pub fn State.report(self, user_id: Str, rank: Int, id: Str) -> Report? {
   }
 
   (written, hand) = @open_book(user_id, rank, id)
-  if hand is :trainee and not written.is_signed() { return none }
-  if written.first_unfinished() is not none { return none }
+  if not may_see_figures(written, hand) or written.first_unfinished() is not none { return none }
+  Report(written, @course_of(written), @heights_of(written))
+}
+
+// Returns each setup's rise and height, or none if the user may not have them yet. They start from
+// a reference height and add up to the closing error, so they're as secret as the report. But they
+// don't wait for every leg to be finished.
+pub fn State.levels(self, user_id: Str, rank: Int, id: Str) -> Levels? {
+  (written, hand) = @open_book(user_id, rank, id)
+  if not may_see_figures(written, hand) { return none }
+  Levels(written, @heights_of(written)[0])
+}
+
+fn may_see_figures(written: Book, hand: Hand) -> Bool { hand is :surveyor or written.is_signed() }
+
+// This doesn't test who is asking, so main.stet lists the functions that may reach it.
+fn State.heights_of(self, written: Book) -> List<Height> {
   stored = @heights.get(written.loop_id) else panic("every loop has heights")
-  heights =
-    stored.read(private_rows.read_as(written.surveyor_id)) else panic("they're its surveyor's")
-  Report(written, @course_of(written), heights)
+  stored.read(private_rows.read_as(written.surveyor_id)) else panic("they're its surveyor's")
 }
 
 // ## Shared heights

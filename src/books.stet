@@ -5,6 +5,7 @@ import ./book { Book, Edition, Entry, Hand, Order }
 import ./course { Course }
 import ./covers
 import ./covers { Cover }
+import ./levels { Levels }
 import ./report { Report }
 import ./state { RelatedBook, State }
 
@@ -19,6 +20,7 @@ pub data OpenBook {
   order: Order?,  // until the trainee has signed again
   next_leg: Int?,
   report: Report?,
+  levels: Levels?,
   related: List<RelatedBook>,  // for the surveyor alone
   is_own: Bool,
   may_sign: Bool,
@@ -69,6 +71,7 @@ export query one(user: User, db: State, id: Text) -> OpenBook {
     order: if written.stage() is :remeasuring(order) { order } else { none },
     next_leg: written.next_leg(),
     report: db.report(user.id, user.role, id),
+    levels: db.levels(user.id, user.role, id),
     related: db.related_to_book(user.id, user.role, id),
     is_own,
     may_sign: is_own and written.signature_refusal() is none,

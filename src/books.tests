@@ -46,6 +46,32 @@ test "the surveyor gets the result once every leg is measured" {
   })
 }
 
+// The starting height and then each setup's, if the person is sent any levels.
+fn heights_sent(person: TestClient, job: Job) -> List<Int?>? {
+  levels = try person.send(Server.books.one(job.id)).levels
+  [some(levels.start)].list() + levels.legs.flat_map(leg => leg.map(level => level.height))
+}
+
+test "a trainee gets the rises and heights only while signed, and the surveyor always" {
+  play(() => {
+    job = issued_yard()
+    expect heights_sent(job.tom, job) is none and heights_sent(job.sue, job) == [42_315]
+    job.measure()
+    first: List<Int?> = [42_315, 43_567, 41_687, 42_313]
+    expect heights_sent(job.tom, job) is none and heights_sent(job.sue, job) == first
+    job.tom.send(Server.entries.sign(job.seen(), ""))
+    expect heights_sent(job.tom, job) == first
+
+    job.sue.send(Server.entries.order_again(job.seen(), 1, "Again"))
+    expect heights_sent(job.tom, job) is none and heights_sent(job.sue, job) == first
+    job.run(1, [(600, 2475)])
+    second: List<Int?> = [42_315, 43_567, 41_692, 42_318]
+    expect heights_sent(job.tom, job) is none and heights_sent(job.sue, job) == second
+    job.tom.send(Server.entries.sign(job.seen(), ""))
+    expect heights_sent(job.tom, job) == second
+  })
+}
+
 // The yard, with its gate `rise` mm higher, and with `allowance` for closing and for each leg.
 fn raised_yard(rise: Int, allowance: Allowance? = none) -> Plan {
   var raised = yard()
@@ -94,7 +120,7 @@ test "a promotion doesn't show a trainee the heights" {
   play(() => {
     job = measured_yard()
     signed_in("admin").send(Server.people.set_role(job.tom_id, :admin))
-    expect shown_to_tom(job) == (none, none)
+    expect shown_to_tom(job) == (none, none) and heights_sent(job.tom, job) is none
     expect job.tom.send(Server.loops.one(job.loop_id)) fails e and e.kind is :not_found
   })
 }
@@ -108,18 +134,21 @@ test "a demoted surveyor can't open their books, which their trainees still can"
   })
 }
 
-// Adds the yard, with its gate at another height in each world. Returns the loop's id.
+// Adds the yard, with its first point and its gate at other heights in each world. Returns the
+// loop's id.
 fn add_secret_yard(
   edit worlds: two_worlds.Worlds,
   sue: TestClient,
   outsiders: [TestClient],
 ) -> Text {
   loop_id = sue.send(Server.loops.add(yard()))
+  var lowered = raised_yard(-564)
+  lowered.points[0].height = 42.207
   _ = worlds.secretly_either(
     owner: sue,
     outsiders: outsiders,
     () => sue.post_call(Server.loops.update(loop_id, Edit.of(yard(), raised_yard(2)))),
-    () => sue.post_call(Server.loops.update(loop_id, Edit.of(yard(), raised_yard(-564)))),
+    () => sue.post_call(Server.loops.update(loop_id, Edit.of(yard(), lowered))),
   )
 
   loop_id

@@ -15,6 +15,7 @@ import server/saved_state
 import ./book_proofs  // so that `stet prove` covers it
 import ./books
 import ./covers
+import ./levels
 import ./loops
 import ./people
 import ./report
@@ -22,13 +23,17 @@ import ./routes
 import ./state { database }
 
 // Nothing else can look inside the saved reference heights.
-claim never uses private_rows.read_as except [state.State.own_plan, state.State.report]
+claim never uses private_rows.read_as except [state.State.own_plan, state.State.report, state.State.levels]
 
-// Nothing else can have a closing error worked out.
+// Nothing else can have a closing error worked out, or the rises and heights that give it away.
 claim never uses report.closing_error except [state.State.report]
+
+claim never uses levels.Levels.new except [state.State.levels]
 
 // These take their caller's word for who is asking, so a new caller has to be listed here.
 claim never uses state.State.report except [books.one, covers.cover]
+
+claim never uses state.State.levels except [books.one]
 
 claim never uses state.State.own_plan except [
   loops.one,

@@ -18,6 +18,7 @@ import ./book { Book, Edition, Entry, Hand, Mark }
 import ./books { OpenBook, OpenLeg }
 import ./course { Course }
 import ./legible { check_legible, is_legible }
+import ./levels { Levels }
 import ./plan { Plan }
 import ./report { Report }
 import ./roles { Role }
