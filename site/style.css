@@ -94,6 +94,7 @@ del.ink { color: var(--foreground); font-weight: 400; text-decoration: line-thro
 #ledger .leg-heading:has(.next) th { background: var(--selected) }
 #ledger .crossed_out { --row-background: var(--destructive-soft) }
 #ledger .why td { height: auto }
+#ledger .start td { font-weight: 600 }
 #ledger tr:last-child td { border-bottom: 0 }
 .leg { display: flex; gap: .6rem; align-items: baseline; padding-block: .2rem }
 .leg span span { display: inline-block }
@@ -103,6 +104,17 @@ del.ink { color: var(--foreground); font-weight: 400; text-decoration: line-thro
 .crossed small, .why small { color: var(--destructive); font-style: italic }
 button.current { width: 100%; min-height: 1.75rem; color: var(--muted-foreground) }
 button.current:hover { color: var(--primary-text) }
+
+/* Rises and heights are worked out and not read, so they aren't in ink. Their columns have room for
+   the widest, which are −9999 and 16999.200. */
+#ledger.reduced { --rise-width: 5.5rem; --height-width: 7.25rem; --row-columns: 29% repeat(2, minmax(0, 1fr)) var(--rise-width) var(--height-width) }
+#ledger.reduced thead th, #ledger.reduced thead th * { white-space: normal }
+#ledger.reduced thead th:nth-child(1) { width: 29% }
+#ledger.reduced thead th:nth-child(4) { width: var(--rise-width) }
+#ledger.reduced thead th:nth-child(5) { width: var(--height-width) }
+#ledger.reduced td:first-child { overflow-wrap: anywhere }
+#ledger .level { text-align: end; white-space: nowrap }
+#ledger .level span { font: 1rem var(--font-figures) }
 
 .signature { font: italic 1.75rem var(--font-heading); color: var(--primary-text); border-bottom: 1px solid var(--input); overflow-wrap: anywhere }
 
@@ -148,16 +160,33 @@ button.current:hover { color: var(--primary-text) }
    can't do that for a table's rows, so they're grids here. */
 @media screen {
   .long #ledger :is(table, thead, tbody) { display: block }
-  .long #ledger tr { display: grid; grid-template-columns: 42% 29% 29% }
+  .long #ledger tr { display: grid; grid-template-columns: var(--row-columns, 42% 29% 29%) }
   .long #ledger tr > th { width: auto; height: auto; min-height: 2rem; align-content: center }
   .long #ledger tr > td { height: auto; align-content: end; border-bottom: 0 }
   .long #ledger tbody tr + tr { border-top: 1px solid var(--ruling) }
   .long #ledger [colspan] { grid-column: 1 / -1 }
+  .long #ledger .start > :first-child { grid-column: 1 / -2 }
   .long #ledger .setup, .long .history li { content-visibility: auto; contain-intrinsic-height: auto 3rem }
 
   /* Such a line is cut off at its edge, so this makes room for the dot. */
   .long .history li { margin-inline-start: -5px; padding-inline-start: calc(1rem + 5px) }
   .long .history li::before { inset-inline-start: 0 }
+}
+
+/* A phone has no room for a setup's points beside four figures, so they go on a line above. */
+@media (max-width: 40rem) {
+  #ledger.reduced :is(table, thead, tbody) { display: block }
+  #ledger.reduced thead tr > th:nth-child(n) { width: auto }
+  #ledger.reduced tr { display: grid; grid-template-columns: 25% 25% 19% 31% }
+  #ledger.reduced tr > * { height: auto; padding-block: .4rem; align-content: end; border-bottom: 0 }
+  #ledger.reduced tr > :not(:first-child) { padding-inline: .3rem }
+  #ledger.reduced tbody tr + tr { border-top: 1px solid var(--ruling) }
+  #ledger.reduced tr > :first-child { grid-column: 1 / -1 }
+  #ledger.reduced .start > :first-child { grid-column: 1 / -2 }
+  #ledger.reduced thead th:first-child, #ledger.reduced .setup td:first-child { padding-block: .25rem; border-bottom: 1px dotted var(--ruling) }
+  #ledger.reduced tr:not(.start) > :nth-child(2) { border-inline-start: 0 }
+  #ledger.reduced .leg-heading th { box-shadow: none }
+  #ledger.reduced .level span { font-size: .875rem }
 }
 
 .sign-in { width: 100%; max-width: 24rem; margin-inline: auto }

@@ -23,7 +23,11 @@ import ./routes
 import ./state { database }
 
 // Nothing else can look inside the saved reference heights.
-claim never uses private_rows.read_as except [state.State.own_plan, state.State.report, state.State.levels]
+claim never uses private_rows.read_as except [
+  state.State.own_plan,
+  state.State.report,
+  state.State.levels,
+]
 
 // Nothing else can have a closing error worked out, or the rises and heights that give it away.
 claim never uses report.closing_error except [state.State.report]

@@ -10,7 +10,7 @@ import ./measuring { ledger }
 
 with scenarios, test_tabs
 
-fn open_for_both(job: Job) -> List<BrowserTab> {
+pub fn open_for_both(job: Job) -> List<BrowserTab> {
   [job.tom.open_tab("/books/{job.id}"), job.sue.open_tab("/books/{job.id}")]
 }
 

@@ -19,12 +19,20 @@ pub fn write_setup(tab: BrowserTab, from: Str, back: Str, to: Str, fore: Str) {
 
 // Each leg has a heading, and then its lines.
 pub fn ledger(tab: BrowserTab) -> List<Text> {
-  tab.texts(css("#ledger .leg, #ledger tr[data-leg]"))
+  headings = tab.texts(css("#ledger .leg"))
+  var found = List<Text>()
+  for i, heading in headings { found += [heading] + lines_of(tab, i + 1) }
+  found
 }
 
-// The lines under one heading. The first leg is number 1.
+// The lines under one heading, without the rises and heights, which only some readers have. The
+// first leg is number 1.
 pub fn lines_of(tab: BrowserTab, leg: Int) -> List<Text> {
-  tab.texts(css("#ledger tr[data-leg='{leg}']"))
+  List
+    .filled_by(tab.count(css("#ledger tbody tr")), i => {
+      tab.texts(css("#ledger tr:nth-child({i + 1})[data-leg='{leg}'] > :not(.level)")).join(" ")
+    })
+    .filter(line => not line.is_empty())
 }
 
 test "a trainee is led round the loop, and the surveyor sees each setup arrive" {

@@ -8,6 +8,7 @@ import ../account { signed_in }
 import ../helpers { Job }
 import ../main { play_on }
 import ./change_points { set_up }
+import ./reducing { heights, rises, start_line }
 import ./measuring { lines_of }
 import ./signing { sign }
 
@@ -28,12 +29,15 @@ fn play_on_saved_book(trainee: Str, scene: fn(Job)) {
   )
 }
 
-test "a book that was accepted has the same readings, closing errors and verdicts" {
+test "a book that was accepted has the same readings, result and history, and gains its levels" {
   play_on_saved_book("tom", job => {
     for person in [copy job.tom, copy job.sue] {
       tab = person.open_tab("/books/{job.id}")
       expect tab.texts(css("#ledger del")) == ["530", "2410", "2411", "2457"]
       expect tab.texts(css("#ledger .current")) == ["2100", "848", "600", "2471", "1726", "1100"]
+      expect start_line(tab) == ["Starts at BM1 42.315"]
+      expect rises(tab) == ["+1252", "", "−1871", "+626"]
+      expect heights(tab) == ["43.567", "", "41.696", "42.322"]
       expect tab.texts(css(".sum dd")) == ["4426", "4419", "+7 mm"]
       expect tab.is_visible("Doesn't close within ±6 mm")
       expect tab.has_text(css(".verdict"), "it was −2 mm.")

@@ -10,6 +10,8 @@ import ../../../share/runs { Ink, Run }
 import ../../../src/books { OpenBook }
 import ../../../src/course { Course }
 import ../../../src/entries
+import ../../../src/levels { Level }
+import ../figures { meters, signed }
 import ../layout { Field }
 import ../tables
 import ./fresh_start { FreshStartDialog }
@@ -23,14 +25,11 @@ LedgerRow is fields.Fields
 // Where a reading is. `run` counts the runs above its own, so a new run has new places.
 data Place { leg: Int, run: Int, setup: Int, side: Side }
 
-// No rises or totals are shown here, since they would tell the trainee how the loop is closing.
+// The rises and heights tell how the loop is closing, so they're never worked out here. The server
+// sends them to whoever may see them.
 pub view Ledger(book: OpenBook) {
   live rows = List.filled_by(book.legs.size, leg => LedgerRow { leg })
-  live columns = [
-    data_table.column("setup", "Setup", has_data: false),
-    data_table.column("back", "Back (mm)", numeric: true, has_data: false),
-    data_table.column("fore", "Forward (mm)", numeric: true, has_data: false),
-  ]
+  live columns = columns_of(book)
   live table = data_table.table(@rows, row => "{row.leg}", @columns, tables.whole_loop)
   var correcting: Place? = none
   var restarting: (Int, Int)? = none  // a leg and its run
@@ -39,17 +38,33 @@ pub view Ledger(book: OpenBook) {
 
   <section>
     <h2>"Readings"</h2>
-    <data_table.Table id="ledger" table={@table} label="Readings" cards={false}>
+    <data_table.Table
+      id="ledger"
+      class.reduced={book.levels is not none}
+      table={@table}
+      label="Readings"
+      cards={false}
+    >
       view row(_, row) {
         leg = row.record.leg
+        if leg == 0 and book.levels is some(levels) {
+          <tr class="start">
+            <td colspan="4">"Starts at {legs.behind(book.course, 0, 0)}"</td>
+            <td class="level"><span>{meters(levels.start)}</span></td>
+          </tr>
+        }
         <LegRows
           book={book}
           leg={leg}
+          column_count={@columns.size}
           on.correct={@correcting = value}
           on.start_again={@restarting = (leg, current_run(leg))}
         />
       }
     </data_table.Table>
+    if book.levels is none {
+      <small class="muted">"Each setup's rise and height are added when you sign."</small>
+    }
 
     // Another device may have crossed out the run since a dialog was opened.
     if @correcting is some(place) and place.run == current_run(place.leg) {
@@ -61,12 +76,27 @@ pub view Ledger(book: OpenBook) {
   </section>
 }
 
+fn columns_of(book: OpenBook) -> List<data_table.Column> {
+  var columns: List<data_table.Column> = [
+    data_table.column("setup", "Setup", has_data: false),
+    data_table.column("back", "Back (mm)", numeric: true, has_data: false),
+    data_table.column("fore", "Forward (mm)", numeric: true, has_data: false),
+  ]
+  if book.levels is not none {
+    columns.push(data_table.column("rise", "Rise (mm)", numeric: true, has_data: false))
+    columns.push(data_table.column("height", "Height (m)", numeric: true, has_data: false))
+  }
+
+  columns
+}
+
 // A leg's heading, and then each of its runs.
-view LegRows(book: OpenBook, leg: Int, on.correct: Place, on.start_again) {
+view LegRows(book: OpenBook, leg: Int, column_count: Int, on.correct: Place, on.start_again) {
   live runs = book.legs[leg].runs
+  live levels = book.levels.map(all => all.legs[leg])
 
   <tr class="leg-heading">
-    <th colspan="3">
+    <th colspan={column_count}>
       <div>
         <legs.LegLabel shown={book.course} leg={leg} is_next={book.next_leg == leg}/>
         if book.legs[leg].may_correct {
@@ -82,9 +112,9 @@ view LegRows(book: OpenBook, leg: Int, on.correct: Place, on.start_again) {
     </th>
   </tr>
   for i, run in @runs.crossed_out key i {
-    <RunRows shown={book.course} leg={leg} run={run} standing={:crossed_out}/>
+    <RunRows shown={book.course} leg={leg} run={run} levels={@levels} standing={:crossed_out}/>
     <tr class="crossed_out why" data-leg="{leg + 1}">
-      <td colspan="3">
+      <td colspan={column_count}>
         // A trainee can type any words, so an order is told by its badge.
         if run.reason is some(reason) {
           <small>"Started again: "<span class="words"><q>{reason}</q></span></small>
@@ -98,6 +128,7 @@ view LegRows(book: OpenBook, leg: Int, on.correct: Place, on.start_again) {
     shown={book.course}
     leg={leg}
     run={@runs.current}
+    levels={@levels}
     standing={if book.legs[leg].may_correct { :open } else { :closed }}
     on.correct={on.correct(Place {
       leg,
@@ -111,7 +142,15 @@ view LegRows(book: OpenBook, leg: Int, on.correct: Place, on.start_again) {
 // A current run is open if the reader may correct it.
 type Standing = crossed_out | open | closed
 
-view RunRows(shown: Course, leg: Int, run: Run, standing: Standing, on.correct: (Int, Side)) {
+// `levels` are those of the leg's current run, if the reader may see them.
+view RunRows(
+  shown: Course,
+  leg: Int,
+  run: Run,
+  levels: List<Level>?,
+  standing: Standing,
+  on.correct: (Int, Side),
+) {
   for setup, line in run.lines key setup {
     <tr class="setup" class.crossed_out={standing is :crossed_out} data-leg="{leg + 1}">
       <td>
@@ -126,6 +165,15 @@ view RunRows(shown: Course, leg: Int, run: Run, standing: Standing, on.correct: 
             name="the {legs.direction(side)} reading of {legs.place(leg, run, setup)}"
             on.correct={on.correct((setup, side))}
           />
+        </td>
+      }
+      if levels is some(current) {
+        level = if standing is :crossed_out { none } else { some(current[setup]) }
+        <td class="level">
+          if level?.rise is some(rise) { <span>{signed(rise)}</span> }
+        </td>
+        <td class="level">
+          if level?.height is some(height) { <span>{meters(height)}</span> }
         </td>
       }
     </tr>
