@@ -109,9 +109,9 @@ button.current:hover { color: var(--primary-text) }
    the widest, which are −9999 and 16999.200. */
 #ledger.reduced { --rise-width: 5.5rem; --height-width: 7.25rem; --row-columns: 29% repeat(2, minmax(0, 1fr)) var(--rise-width) var(--height-width) }
 #ledger.reduced thead th, #ledger.reduced thead th * { white-space: normal }
-#ledger.reduced thead th:nth-child(1) { width: 29% }
-#ledger.reduced thead th:nth-child(4) { width: var(--rise-width) }
-#ledger.reduced thead th:nth-child(5) { width: var(--height-width) }
+#ledger.reduced th:where(:first-child) { width: 29% }
+#ledger th:nth-child(4) { width: var(--rise-width) }
+#ledger th:nth-child(5) { width: var(--height-width) }
 #ledger.reduced td:first-child { overflow-wrap: anywhere }
 #ledger .level { text-align: end; white-space: nowrap }
 #ledger .level span { font: 1rem var(--font-figures) }
@@ -176,7 +176,7 @@ button.current:hover { color: var(--primary-text) }
 /* A phone has no room for a setup's points beside four figures, so they go on a line above. */
 @media (max-width: 40rem) {
   #ledger.reduced :is(table, thead, tbody) { display: block }
-  #ledger.reduced thead tr > th:nth-child(n) { width: auto }
+  #ledger.reduced tr > th { width: auto }
   #ledger.reduced tr { display: grid; grid-template-columns: 25% 25% 19% 31% }
   #ledger.reduced tr > * { height: auto; padding-block: .4rem; align-content: end; border-bottom: 0 }
   #ledger.reduced tr > :not(:first-child) { padding-inline: .3rem }

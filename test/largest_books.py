@@ -81,6 +81,9 @@ class Book:
             assert seconds < 1
             assert json.dumps(opened["legs"]).count('"reading"') == readings
             assert opened["report"]["closing_error"] == closing_error
+            levels = [level for leg in opened["levels"]["legs"] for level in leg]
+            assert len(levels) == LEGS * SETUPS
+            assert levels[-1]["height"] - opened["levels"]["start"] == closing_error
             assert {leg["allowance"] for leg in opened["report"]["legs"]} == {13}
 
 
