@@ -146,6 +146,19 @@ pub fn State.report(self, user_id: Str, rank: Int, id: Str) -> Report? {
 // a reference height and add up to the closing error, so they're as secret as the report. But they
 // don't wait for every leg to be finished.
 pub fn State.levels(self, user_id: Str, rank: Int, id: Str) -> Levels? {
+  claim succeeds == @may_open(user_id, rank, id)
+  claim if succeeds and @books.row(id) is some(held) {
+    (result is not none) == (held.trainee_id != user_id or held.is_signed())
+  }
+
+  // They start from the first point of the book's own loop.
+  claim if succeeds and result is some(found) and @books.row(id) is some(held) {
+    @heights.row(held.loop_id) is some(stored)
+      and stored.read(private_rows.read_as(stored.owner)) is some(heights)
+      and heights.first() is some(start)
+      and found == Levels(held, start)
+  }
+
   (written, hand) = @open_book(user_id, rank, id)
   if not may_see_figures(written, hand) { return none }
   Levels(written, @heights_of(written)[0])

@@ -34,6 +34,18 @@ spec fn OpenBook.shows_all_of(self, written: Book) -> Bool {
     and every leg, shown in @legs { book.are_runs_of(shown.runs, written.entries, leg) }
 }
 
+// Whether there's a rise for just the setups that aren't crossed out, and each is the difference of
+// the two readings that stand beside it.
+spec fn OpenBook.has_rises_of_what_stands(self, reduced: Levels) -> Bool {
+  reduced.legs.size == @legs.size and every leg, shown in @legs {
+    reduced.legs[leg].size == shown.runs.current.lines.size
+      and every setup, line in shown.runs.current.lines {
+        reduced.legs[leg][setup].rise
+          == (line.back.last()?.reading else 0) - (line.fore.last()?.reading else 0)
+      }
+  }
+}
+
 // Whether the page is told to offer just the entries that the book would take from this person.
 spec fn OpenBook.offers_what_is_allowed(self, written: Book, hand: Hand) -> Bool {
   @is_own == (hand is :trainee)
@@ -54,8 +66,17 @@ export query one(user: User, db: State, id: Text) -> OpenBook {
   }
 
   claim if succeeds { result.report == db.report(user.id, user.role, id) }
+  claim if succeeds { result.levels == db.levels(user.id, user.role, id) }
   claim if succeeds { result.related == db.related_to_book(user.id, user.role, id) }
   claim if succeeds { result.cover == covers.cover(db, user, id) }
+
+  claim if succeeds and result.levels is some(reduced) { result.has_rises_of_what_stands(reduced) }
+
+  // Whoever is sent a result is sent heights that end just that far from where they began.
+  claim if succeeds and result.report is some(found) {
+    result.levels is some(reduced)
+      and reduced.legs.last()?.last()?.height == reduced.start + found.closing_error
+  }
 
   (written, hand) = db.open_book(user.id, user.role, id)
   is_own = hand is :trainee

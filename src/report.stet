@@ -26,7 +26,7 @@ pub data Report {
 
 // The current reading, as the rules define it: the last one that was written in that place of the
 // leg's latest run.
-spec fn last_written(entries: [Entry], leg: Int, setup: Int, side: Side) -> Int {
+pub spec fn last_written(entries: [Entry], leg: Int, setup: Int, side: Side) -> Int {
   latest = shape(entries, leg).crossed_out.size
   inks_written(entries, leg, latest, setup, side).last()?.reading else 0
 }
