@@ -1,6 +1,6 @@
 # Field Book in Ink
 
-A leveling field book for survey trainees. A surveyor sets out a loop of marked points with private heights, and issues a book to each trainee. The trainee writes a backward and a forward reading at each setup, and takes each leg in a run of up to 20 setups, through change points of their own. They can cross out a reading or a whole run, but never erase it. Signing reveals the closing error and how each leg compares. The surveyor then accepts the book, or orders one leg measured again. NOTES.md has the rules and the open questions.
+A leveling field book for survey trainees. A surveyor sets out a loop of marked points with private heights, and issues a book to each trainee. The trainee writes a backward and a forward reading at each setup, and takes each leg in a run of up to 20 setups, through change points of their own. They can cross out a reading or a whole run, but never erase it. Signing reveals the closing error, how each leg compares, and each setup's rise and height, which the surveyor sees as they're written. The surveyor then accepts the book, or orders one leg measured again. NOTES.md has the rules and the open questions.
 
     ADMIN_EMAIL=you@example.com ADMIN_PASSWORD=… stet run --watch    # then open http://127.0.0.1:8081
     stet prove && stet test
@@ -30,6 +30,7 @@ For every book:
 - The closing error is the sum of the current backward readings minus the forward ones. That also holds of the error that's given for each signature. "As first written" takes each leg's first run that reached the mark, before its corrections (src/report.stet).
 - There's a result only while every leg is finished (src/access.stet). It counts every setup of each leg's latest run, and nothing from an earlier one (src/report.stet).
 - Each leg is compared with the heights of its two ends, and the legs' differences add up to the closing error. A leg's allowance is the loop's times the square root of its setups, rounded down, and "within" means within that (src/report.stet). The heights and allowances are those of the book's own loop (src/access.stet).
+- Each current setup has one rise, which is the difference of the two readings that stand beside it, and a crossed-out reading or run counts toward none. Its height is that of the first point of the book's own loop plus every current rise so far, and there's none just while an earlier leg is unfinished. In a whole loop, the last height minus the starting height is the closing error (src/levels.stet, src/books.stet). The surveyor is always sent these, and the trainee just while the book is signed (src/access.stet).
 - A new reading is listed after the old ones, with its time and reason, and takes none of them away. A run is crossed out whole, and never changes after that (src/book_proofs.stet). Whoever opens the book is sent every reading of every run, in order (src/books.stet).
 - A book opens only for its trainee and its surveyor. While every leg is finished the surveyor gets its result, and the trainee gets that just while it's signed. A list of books has all of the user's and no others, and gives the same results as opening them (src/access.stet, src/covers.stet).
 
@@ -40,13 +41,13 @@ For loops that share heights:
 
 What stays hidden from a trainee whose book isn't signed, which includes one that has been sent back:
 - What they're sent when they open it doesn't depend on the saved heights at all. A signed book depends on no other loop's (src/secrecy.stet).
-- If their readings had been any other numbers, they'd be sent just the same, apart from the readings themselves. So they aren't sent the closing error, a total or a hint of either (src/secrecy.stet). Nor does it decide whether an entry is refused (src/likeness.stet).
-- The compiler checks which functions can read or compare the heights, work out a closing error or call `open_book` (src/main.stet).
+- If their readings had been any other numbers, they'd be sent just the same, apart from the readings themselves. So they aren't sent the closing error, a rise, a height, a total or a hint of one (src/secrecy.stet). Nor does it decide whether an entry is refused (src/likeness.stet).
+- The compiler checks which functions can read or compare the heights, work out a closing error or the rises and heights, or call `open_book` (src/main.stet).
 
 The proofs end at the server's replies. They take Stet's store and sign-in on trust, and say nothing of timing, of the size of a surveyor's replies on the network, or of calls that panic. The two in src/secrecy.stet are about opening a book, and so about its cover in a list, and not about a query that's added later. Whoever can edit the server's data folder can alter a book.
 
 ## What's checked at run time
-- That a loop has a height for each point, whenever a result is worked out. It's proved that loops are saved that way today, but it isn't a rule for every mutation.
+- That a loop has a height for each point, whenever a result is worked out, and one for its first point whenever the rises and heights are. It's proved that loops are saved that way today, but it isn't a rule for every mutation.
 - That every leg was finished at each earlier signature, whenever that one's closing error is worked out. It's proved that no book is signed otherwise.
 - The limits on a reading, a height, an allowance and each text, as a call arrives.
 
@@ -54,18 +55,18 @@ The proofs end at the server's replies. They take Stet's store and sign-in on tr
 - That no other call gives the heights away. Two scenes are played with two sets of heights, and compare every reply. One stops before the first signature, and the other after legs have been ordered again.
 - That no other call tells a trainee or another surveyor whether loops share heights. A third scene is played both ways, and compares every reply.
 - That a trainee can use no calls but those that src/access.tests lists. So a new query, which could add up their readings, fails the tests until someone lists it.
-- The whole page. The scenes in src/pages read back its figures, tables and drawings, the names of change points, what the form offers, and every reading of a book with 800 setups and 200 corrections. One compares the screens of a good and a bad loop at each step until they're signed, so that the page doesn't add up the readings itself. Another gives a trainee awkward names and reasons, and checks that no reading is pushed out of sight.
+- The whole page. The scenes in src/pages read back its figures, tables and drawings, the names of change points, what the form offers, every reading of a book with 800 setups and 200 corrections, and that the widest rises and heights fit on a phone and on paper. One compares the screens of a good and a bad loop at each step until they're signed, so that the page doesn't add up the readings itself. Another gives a trainee awkward names and reasons, and checks that no reading is pushed out of sight.
 - That a fair correction is taken, and the limit of 200 on corrections and fresh starts. Which entries a book takes is compared with a plain model.
 - Which loops and issues are accepted, including that books only go to trainees and to nobody who wasn't chosen, and that an edit saves what was typed.
 - The order of the lists, the list of loops, and the status and counts on a cover.
 - Accounts and roles, including that a visitor can't get an account.
 - That a legible name or title is taken, and that an illegible one is refused at its own field.
-- That older data still works, with its uninvited trainee and its invisible reason (src/pages/old_store.tests), and that books from before change points have the same figures (src/pages/store_before_runs.tests).
-- That the server sends the largest books within a second (test/largest_books.py). Drawing them was only timed by hand, in Chromium: about 0.7 s for 800 setups and 200 corrections, and about 3 s if each of the 200 is a fresh start that crosses out 20 more setups.
+- That older data still works, with its uninvited trainee and its invisible reason (src/pages/old_store.tests), and that books from before change points have the same figures and gain their rises and heights (src/pages/store_before_runs.tests).
+- That the server sends the largest books within a second (test/largest_books.py). Drawing them was only timed by hand, in Chromium: about 0.9 s for 800 setups and 200 corrections, and about 3.5 s if each of the 200 is a fresh start that crosses out 20 more setups.
 - Stale screens, races, lost replies, crashes and restarts.
 
 ## Finding your way
-src/book.stet is a book, share/runs.stet is a leg as it's shown, src/run_spec.stet defines a run for the proofs, and src/report.stet works out its result. src/state.stet has the tables, and src/routes.stet lists the files whose queries and mutations the page calls. The page starts at site/src/app.stet. Run `stet accept` after changing a saved type.
+src/book.stet is a book, share/runs.stet is a leg as it's shown, src/run_spec.stet defines a run for the proofs, src/report.stet works out its result, and src/levels.stet its rises and heights. src/state.stet has the tables, and src/routes.stet lists the files whose queries and mutations the page calls. The page starts at site/src/app.stet. Run `stet accept` after changing a saved type.
 
 The page uses Stet's look, data tables, sortable list, dialogs, toasts, icons and MultiSelect. It leaves out tabs, so that a book reads and prints as one page, and `drafts.Autosave`, which would store a loop's heights on the device. The readings are a data table with rows of our own, since its `GroupedTable` folds groups away and draws only the rows in view. The two drawings are SVG of our own, since there's no part for charts.
 
