@@ -12,39 +12,57 @@ Sign in as the admin, who is also a surveyor, and set out a loop. Admins make su
 **Signing one book can show a trainee the heights for another,** if two or more points have the same name and height in both loops. The form for issuing books warns of that, and the surveyor's page for each book lists the others. Renamed points, shifted heights and other surveyors' loops aren't noticed.
 
 ## What's proved
-For every mutation, and checked again as each change is saved (src/rules.stet):
+The proofs are about what the server saves and sends. The page that shows it is only tested.
+
+What can be saved. src/rules.stet also checks each change as it's saved.
 - Nothing written in a book is changed or removed, and each entry has the server's time.
 - Only a book's owner enters readings, starts a leg again or signs, and only its surveyor orders a leg again or accepts.
 - Only a loop's surveyor changes it or issues its books, which start blank and go to other people. A loop and its heights don't change while it has a book.
-- Nobody has two books for one loop, and a loop always has heights that belong to its surveyor. A new release also tests these two on the saved rows as it starts.
-- A signed book takes no readings, and an accepted one takes nothing. An order opens one leg, whose new setup has to come next. A book isn't signed until every leg is finished, or reviewed until it's signed (src/book_proofs.stet).
-- Until the first signature, a setup is only taken for the first unfinished leg. A run's 20th setup can't go to a change point, and any earlier one can. A leg can be started again whenever a correction to it would be taken, which counts as one correction and changes no other leg (src/book_proofs.stet).
-- Only a surveyor adds a person's name, as an invitation does, or sets someone else's. Once a trainee has written in a book, nobody changes or removes their name, and that's the name that their books are sent with (src/covers.stet).
+- No account has two books for one loop, and a loop always has heights that belong to its surveyor. A new release also tests these two on the saved rows as it starts.
+- Only a surveyor adds a person's name, as an invitation does, or sets someone else's. Once a trainee has written in a book, nobody changes or removes their name, and their books are sent with that name (src/covers.stet).
 - No reason, person's name, title or point's name is saved without a visible letter or digit. Which characters count is only tested, and older text stays as it is.
 
-That what's sent is what's saved:
-- A setup, correction, fresh start, signature, order or acceptance is taken exactly when it's the caller's to make, the book's stage allows it, they've seen the whole book, and any reason has a visible letter or digit. It's saved just as it was sent, with its reason or remark (src/entries.stet). The leg that's owed can always be taken to its mark, and a whole book can be signed (src/book_proofs.stet).
-- A new loop is saved as it was sent, and a loop is read back as it was saved, with each height at its own point (src/loops.stet). When books are issued, everyone who was chosen gets one, with its due date (src/issuing.stet).
+The order of work in a book (src/book_proofs.stet):
+- Until the first signature, a setup is only taken for the first unfinished leg.
+- The leg that a book asks for can always be taken to its mark. Any setup but a run's 20th can go to a change point instead.
+- A leg can be started again whenever a correction to it would be taken. That counts as one correction, and changes no other leg.
+- A book can't be signed until every leg is finished. It can be then, unless it's still asking for a leg that was ordered again.
+- A book isn't reviewed until it's signed. A signed book takes no readings, and an accepted one takes nothing.
+- An order opens just one leg, and the next entry has to be a setup for it.
 
-For every book:
-- The closing error is the sum of the current backward readings minus the forward ones. That also holds of the error that's given for each signature. "As first written" takes each leg's first run that reached the mark, before its corrections (src/report.stet).
+It's only tested that an unfinished book always asks for a leg, and that a fair correction is taken. So it isn't proved that a trainee can always carry on.
+
+That what's sent is what's saved:
+- A setup, correction, fresh start, signature, order or acceptance is saved just as it was sent, with its reason or remark. It's refused in just four cases: it isn't that person's to make, the book's own rules refuse it, the book has changed since they saw it, or its reason has no visible letter or digit (src/entries.stet). The book's rules are the order of work above, and those on corrections in NOTES.md, such as the limit of 200.
+- A new loop is saved as it was sent, and a loop is read back as it was saved, with each height at its own point (src/loops.stet).
+- When books are issued, everyone who was chosen gets one, with its due date (src/issuing.stet).
+
+The readings and the figures:
+- A new reading is listed after the old ones, with its time and reason, and takes none of them away. A run is crossed out whole, and never changes after that (src/book_proofs.stet).
+- The closing error is the sum of the current backward readings minus the forward ones. The error that's given for each signature is what that was at the time. "As first written" takes each leg's first run that reached the mark, before its corrections (src/report.stet).
 - There's a result only while every leg is finished (src/access.stet). It counts every setup of each leg's latest run, and nothing from an earlier one (src/report.stet).
-- Each leg is compared with the heights of its two ends, and the legs' differences add up to the closing error. A leg's allowance is the loop's times the square root of its setups, rounded down, and "within" means within that (src/report.stet). The heights and allowances are those of the book's own loop (src/access.stet).
-- Each current setup has one rise, which is the difference of the two readings that stand beside it, and a crossed-out reading or run counts toward none. Its height is that of the first point of the book's own loop plus every current rise so far, and there's none just while an earlier leg is unfinished. In a whole loop, the last height minus the starting height is the closing error (src/levels.stet, src/books.stet). The surveyor is always sent these, and the trainee just while the book is signed (src/access.stet).
-- A new reading is listed after the old ones, with its time and reason, and takes none of them away. A run is crossed out whole, and never changes after that (src/book_proofs.stet). Whoever opens the book is sent every reading of every run, in order (src/books.stet).
-- A book opens only for its trainee and its surveyor. While every leg is finished the surveyor gets its result, and the trainee gets that just while it's signed. A list of books has all of the user's and no others, and gives the same results as opening them (src/access.stet, src/covers.stet).
+- Each leg is compared with the heights of its two ends, and the legs' differences add up to the closing error. A leg's allowance is the loop's leg allowance times the square root of its number of setups, rounded down. A leg or a loop is called "within" exactly when it's within its allowance (src/report.stet). The heights and allowances are those of the book's own loop (src/access.stet).
+- Each current setup has one rise, which is its current backward reading minus its forward one. Nothing that's crossed out counts (src/levels.stet, src/books.stet).
+- A setup's height is that of its loop's first point, plus every current rise so far. It has one unless an earlier leg is unfinished. In a whole loop, the last height minus the starting height is the closing error (src/levels.stet, src/books.stet).
+
+Who is sent what (src/access.stet):
+- A book opens only for its trainee and its surveyor, and both are sent every reading of every run, in order (src/books.stet).
+- The surveyor always gets the rises and heights, and gets the result whenever every leg is finished. The trainee gets these only while the book is signed.
+- A list of books has all of the user's and no others, and gives the same results as opening them (src/covers.stet).
+
+What stays hidden from a trainee while their book isn't signed (src/secrecy.stet):
+- What they're sent when they open it doesn't depend on any reference heights.
+- If their readings had been any other numbers, they'd be sent just the same, apart from the readings themselves. So they aren't sent the closing error, a rise, a height or a total.
+- A refusal gives no hint either. The only one that depends on the numbers is of a correction that repeats the current reading (src/likeness.stet).
+
+That covers opening a book and listing it, and wouldn't cover a call that's added later. But the compiler checks which functions can read the reference heights or ask for a result, against the lists in src/main.stet. A trainee can still add up their own readings, and one who has been sent back has already seen the heights.
 
 For loops that share heights:
-- Two loops are found to share heights exactly when two or more points match in name and height, and that holds both ways round (src/plan.stet). Names are compared by Stet's `unicode.name_key`, as they are within a loop.
-- A surveyor who opens a book is sent all of that trainee's books for the surveyor's own loops that share heights with it, and no others. Each has its title and the time of its first signature. The form for issuing is sent the same for all trainees (src/access.stet). Picking out the chosen ones is only tested.
-- A trainee is sent none of them, and their book doesn't depend on any other loop's heights. Nor does anything else that its surveyor is sent with it (src/secrecy.stet).
+- Two loops are found to share heights exactly when two or more points match in name and height (src/plan.stet). Names are compared as they are within a loop, so case and spaces at the ends don't count.
+- A surveyor who opens a book is sent a list of that trainee's other books whose loops share heights with it. It has all of those among the surveyor's own loops, and no others, each with its title and the time of its first signature. The form for issuing is sent such a list for all trainees (src/access.stet). Picking out the chosen ones is only tested.
+- A trainee isn't sent that list. Nothing else that's sent with a book depends on another loop's heights (src/secrecy.stet).
 
-What stays hidden from a trainee whose book isn't signed, which includes one that has been sent back:
-- What they're sent when they open it doesn't depend on the saved heights at all. A signed book depends on no other loop's (src/secrecy.stet).
-- If their readings had been any other numbers, they'd be sent just the same, apart from the readings themselves. So they aren't sent the closing error, a rise, a height, a total or a hint of one (src/secrecy.stet). Nor does it decide whether an entry is refused (src/likeness.stet).
-- The compiler checks which functions can read or compare the heights, work out a closing error or the rises and heights, or call `open_book` (src/main.stet).
-
-The proofs end at the server's replies. They take Stet's store and sign-in on trust, and say nothing of timing, of the size of a surveyor's replies on the network, or of calls that panic. The two in src/secrecy.stet are about opening a book, and so about its cover in a list, and not about a query that's added later. Whoever can edit the server's data folder can alter a book.
+All of the proofs take Stet's store and sign-in on trust. They say nothing of timing, of the size of a surveyor's replies on the network, or of calls that panic. Whoever can edit the server's data folder can alter a book.
 
 ## What's checked at run time
 - That a loop has a height for each point, whenever a result is worked out, and one for its first point whenever the rises and heights are. It's proved that loops are saved that way today, but it isn't a rule for every mutation.
@@ -56,7 +74,7 @@ The proofs end at the server's replies. They take Stet's store and sign-in on tr
 - That no other call tells a trainee or another surveyor whether loops share heights. A third scene is played both ways, and compares every reply.
 - That a trainee can use no calls but those that src/access.tests lists. So a new query, which could add up their readings, fails the tests until someone lists it.
 - The whole page. The scenes in src/pages read back its figures, tables and drawings, the names of change points, what the form offers, every reading of a book with 800 setups and 200 corrections, and that the widest rises and heights fit on a phone and on paper. One compares the screens of a good and a bad loop at each step until they're signed, so that the page doesn't add up the readings itself. Another gives a trainee awkward names and reasons, and checks that no reading is pushed out of sight.
-- That a fair correction is taken, and the limit of 200 on corrections and fresh starts. Which entries a book takes is compared with a plain model.
+- That an unfinished book always asks for a leg, that a fair correction is taken, and the limit of 200 on corrections and fresh starts. Which entries a book takes is compared with a plain model.
 - Which loops and issues are accepted, including that books only go to trainees and to nobody who wasn't chosen, and that an edit saves what was typed.
 - The order of the lists, the list of loops, and the status and counts on a cover.
 - Accounts and roles, including that a visitor can't get an account.
