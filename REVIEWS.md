@@ -35,3 +35,33 @@ README.md or NOTES.md names each of these, and I saw each happen.
 - **Any surveyor can rename or uninvite another's trainee who hasn't accepted yet.** The blank book that was issued to them then shows the new name, or "A former invitee".
 - **After 200 corrections and fresh starts, a slip can't be mended** until the book is signed and that leg is ordered again.
 - **Trainees get no rises or heights until they sign,** which is still the open question in NOTES.md.
+
+## 2027-01-09, second review, at 6a92296
+
+Two small bugs, both in the layout on a phone. I found no lost data, no wrong figure, and no call that gives the heights away. The code hasn't changed since the review above, so its three bugs still stand, and matter more than these.
+
+### What I tried
+I looked where that review didn't, on the built server and in Chromium. Phones were emulated, and the passing of days was simulated in scenes.
+- Mail, through a relay of my own: 60 invitations behind one that bounced and one that was put off, odd addresses, and a restart while the relay was down.
+- Links that were used twice, had expired, or were for someone who had been disabled. Inviting again after eight days, which keeps the books that were issued. A changed password, and restarts with ADMIN_EMAIL set to a trainee or a demoted admin.
+- Changes under an open page: a demotion, a withdrawn book, a book issued during an edit, and a session that ends behind a dialog or with readings typed.
+- Back and Forward between two half-typed books, double clicks, typing during a slow save, dragging points with the mouse, and half a due date.
+- Searching and sorting the list of books, issuing to 60 trainees at once, the two drawings, long titles and names, and printing from dark mode.
+- 30 trainees writing at once with the surveyor's list open, to 630 signed books and about 64,000 entries. That list was sent in 46 ms, and was the same after a restart. A book with 41 orders had the right error at each signature.
+- `stet release` builds. I couldn't try `--verify`, `stet deploy docker` or out/backup, since this toolchain lacks the tools for them. So restoring a backup is still untried.
+
+### Bugs, worst first
+1. **On a phone, a long title with no spaces makes the page wider than the screen, and pushes the navigation bar off it.**
+   - Input: a loop titled Churchyard_Loop_Autumn_2027_Group_B. As its trainee, open the book on a screen 390 pixels wide and 750 high, and press a reading to correct it.
+   - Right: the page fits the screen, as it does for a longer title with spaces. A title may have 80 characters, and this has 35.
+   - Seen: the page is 461 pixels wide, and the title is cut off after "_Gr". The bar with Books and Account is below the bottom of the screen, and the dialog runs off its right edge. With 62 characters the page is 774 wide, and so is the loop's own page. The reader has to drag or zoom out.
+2. **On a phone, the drawing of the loop cuts off wide names.**
+   - Input: a loop of BM1, MANHOLE_MH12, Gate and MONUMENT-104. Open its book at 390 or 360 pixels.
+   - Right: each name is whole, since 12 characters are allowed.
+   - Seen: at 390 they read "MANHOLE_MH" and "ONUMENT-104", and the page can't be dragged to show the rest. "Lamp post 14" fits, and the table of readings has every name whole.
+
+### For the owner to decide
+I saw each of these happen. None breaks a stated rule.
+- **Nobody in the app is told when an invitation can't be delivered.** That happened for an address that the relay refused, and for josé@example.com through a relay that takes only ASCII. Both invitations were accepted and listed under People. Only the server's log says that the mail was given up, and it doesn't give the address.
+- **The books of two trainees with the same name can't be told apart.** With two Ann Lees, the list of books gives just the name for each. Only People and the form for issuing give the address.
+- **Ending a surveyor's session hides an open page, but leaves its heights in it.** Sue left a loop open on one computer, and changed her password from another. The first showed only the sign-in form, but 23.400 was still in the page's text, where a browser's developer tools can read it. That matters if trainees share her computer.
