@@ -76,6 +76,14 @@ pub fn Job.measure(self) {
   @tom.send(Server.entries.record(@seen(), 2, 1726, 1100, :mark))
 }
 
+// The hill's legs are out by +10, 0 and 0 mm, and Tom signs for that.
+pub fn Job.sign_for_hill(self) {
+  @run(0, [(2100, 840)])
+  @run(1, [(6075, 0), (6075, 0)])
+  @run(2, [(0, 6700), (0, 6700)])
+  @tom.send(Server.entries.sign(@seen(), ""))
+}
+
 pub fn measured_yard() -> Job {
   job = issued_yard()
   job.measure()
