@@ -59,8 +59,8 @@ def server():
         process.wait()
 
 
-def invite_tom():
-    signed_in("sue").call("people/invite", name="Tom", email="tom@example.com", role="trainee")
+def invite_tom(name="Tom"):
+    signed_in("sue").call("people/invite", name=name, email="tom@example.com", role="trainee")
     code = until(lambda: re.search(r"/reset#([\w-]+)", open("server.log").read()))[1]
     Client().call("reset/set_password", code=code, password=PASSWORD)
     return signed_in("tom")
@@ -73,8 +73,8 @@ class Book:
         points = [dict(id=i, name=name, description="By the wall", height=heights[name]) for i, name in enumerate(heights)]
         self.plan = dict(title=title, instructions="", closing_allowance=8, leg_allowance=leg_allowance, points=points)
         self.loop_id = sue.call("loops/add", plan=self.plan)
-        tom_id = next(it["id"] for it in sue.call("people/list") if it["name"] == "Tom")
-        sue.call("issuing/issue", loop_id=self.loop_id, trainee_ids=[tom_id], due=None)
+        tom_id = next(it["id"] for it in sue.call("people/list") if it["email"] == "tom@example.com")
+        sue.call("issuing/issue", loop_id=self.loop_id, trainee_ids=[tom_id], due="2099-12-31")
         self.sue, self.tom, self.id, self.entry_count = sue, tom, tom.call("covers/mine")[0]["id"], 0
 
     def write(self, export, **arguments):
