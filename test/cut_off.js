@@ -7,7 +7,9 @@
   const around = element => element ? [element, ...element.matches(":modal, :popover-open") ? [] : around(element.parentElement)] : [];
   const shown = selector => [...document.querySelectorAll(selector)].filter(it => it.checkVisibility());
 
-  function boxesOf(text, start = 0, end = text.length) {
+  function boxesOf(text, start, end) {
+    // A range doesn't know that a drawing has squeezed its text.
+    if (text.parentElement instanceof SVGTextElement) return [...text.parentElement.getClientRects()];
     const range = new Range();
     range.setStart(text, start);
     range.setEnd(text, end);

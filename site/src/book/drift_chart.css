@@ -8,10 +8,10 @@ figcaption { color: var(--muted-foreground); font-size: .85rem; margin-top: .25r
 .step.outside { stroke: var(--destructive); stroke-width: 4 }
 circle { fill: var(--foreground) }
 
-text { text-anchor: middle; dominant-baseline: central; font-size: 12px; fill: var(--foreground) }
+text { text-anchor: middle; dominant-baseline: central; fill: var(--foreground) }
 .drift { font-weight: 600; paint-order: stroke; stroke: var(--background); stroke-width: 3px }
 .name { fill: var(--muted-foreground) }
 .allowance { text-anchor: start; fill: var(--success) }
 
-/* The drawing shrinks on a phone, so its text has to grow. */
-@media (max-width: 40rem) { text { font-size: 19px } }
+@media (max-width: 40rem) { .for-desks { display: none } }
+@media not all and (max-width: 40rem) { .for-phones { display: none } }

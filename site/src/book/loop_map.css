@@ -10,9 +10,7 @@ path { fill: none; stroke-width: 4 }
 circle { fill: var(--background); stroke: var(--foreground); stroke-width: 2 }
 circle.start { fill: var(--foreground) }
 
-text { text-anchor: middle; dominant-baseline: central; fill: var(--foreground); font-size: 14px }
-.left { text-anchor: end }
-.right { text-anchor: start }
+text { text-anchor: middle; dominant-baseline: central; fill: var(--foreground) }
 .point-name { font-weight: 600 }
 .leg-number { fill: var(--muted-foreground); font-size: 13px }
 .progress { font: 600 26px var(--font-heading) }

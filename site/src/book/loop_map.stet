@@ -1,10 +1,12 @@
 // The loop drawn as a ring, walked clockwise from the top. It isn't to scale.
 import math
 import ../../../src/books { OpenBook }
+import ./lettering { edge, Name, Span }
 
 const center_x = 190.0
 const center_y = 125.0
 const radius = 92.0
+const name_size = 14.0
 
 // With more points than this, their names would overlap.
 const max_labeled = 14
@@ -53,7 +55,7 @@ pub view LoopMap(book: OpenBook) {
         r={if @count <= max_labeled { 6 } else { 4 }}
       />
       if @count <= max_labeled or i % @count.ceil_div(8) == 0 and i + 2 < @count {
-        <PointLabel name={point.name} at={spot(F64(i), @count, radius + 17.0)}/>
+        <PointLabel name={point.name} point={i} count={@count}/>
       }
     }
     <text class="progress" x={center_x} y={center_y - 6.0}>{@progress}</text>
@@ -61,15 +63,20 @@ pub view LoopMap(book: OpenBook) {
   </svg>
 }
 
-// A name runs away from the ring, on whichever side it is.
-view PointLabel(name: Str, at: Spot) {
-  <text
-    class="point-name"
-    class.left={at.x < center_x - 5.0}
-    class.right={at.x > center_x + 5.0}
-    x={at.x}
-    y={at.y}
-  >
-    {name}
-  </text>
+// A name runs away from the ring, on whichever side it is. It's left out if it has no room there.
+view PointLabel(name: Str, point: Int, count: Int) {
+  at = spot(F64(point), count, radius + 17.0)
+  room = if at.x < center_x - 5.0 {
+    Span { left: edge, right: at.x }
+  } else if at.x > center_x + 5.0 {
+    Span { left: at.x, right: 2.0 * center_x - edge }
+  } else {
+    // With this many points, the names on either side are level with one at the top or the bottom.
+    reach = if 10 < count <= max_labeled { 42.0 } else { center_x }
+    Span { left: center_x - reach, right: center_x + reach }
+  }
+
+  span = lettering.place(name, name_size, at.x, room) else return
+
+  <Name class="point-name" name={name} at={span} y={at.y} font-size={name_size}/>
 }
