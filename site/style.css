@@ -16,6 +16,7 @@
 h2 { font-family: var(--font-heading); font-size: 1.3rem }
 
 .account { flex-wrap: nowrap }
+.account .wide-only { max-width: 25vw; white-space: normal; overflow-wrap: anywhere }
 .short-form { max-width: 28rem }
 
 /* Cards that each open something. The title's link covers the whole card. */
@@ -33,7 +34,15 @@ h2 { font-family: var(--font-heading); font-size: 1.3rem }
 .byline { gap: .25rem 1rem }
 .byline > * { min-width: 0 }
 .desk-counts { margin-bottom: 2rem }
-.status-cell { display: inline-flex; gap: .5rem; align-items: center }
+.status-cell { display: inline-flex; flex-wrap: wrap; gap: 0 .5rem; align-items: center }
+
+/* A table wraps its words to keep every column in view, and on a phone its rows become cards. */
+:is(#books, #points, #comparison) :is(th, th *, td) { min-width: 0; white-space: normal }
+:is(#books, #points, #comparison) td.wrap { min-width: 5rem; overflow-wrap: anywhere }
+@media (48rem < width <= 64rem) { :is(#books, #comparison) :is(th, td) { padding-inline: .45rem } }
+
+/* A select would cut off the end of its choice, where a leg has its figures. */
+dialog select { height: auto; padding-block: .4rem; white-space: normal; overflow-wrap: anywhere }
 
 /* What someone has typed. One letter can be any width or height, so it's cut off at its box. */
 .words, .prose { min-width: 0; overflow: clip; overflow-wrap: anywhere }
@@ -42,13 +51,14 @@ h2 { font-family: var(--font-heading); font-size: 1.3rem }
 
 .plan { max-width: 56rem }
 .plan-heading { display: grid; grid-template-columns: 1fr 12rem 12rem; gap: 1rem }
-.plan-point { flex: 1; padding-block: .4rem .6rem; display: grid; grid-template-columns: 9rem 9rem 1fr auto; gap: .75rem; align-items: start }
+.plan-point { flex: 1; padding-block: .4rem .6rem; display: grid; grid-template-columns: 13rem 8rem 1fr auto; gap: .75rem; align-items: start }
 .plan-point > button { margin-top: 1.6rem }
 @media (max-width: 44rem) {
   .plan-heading { grid-template-columns: 1fr 1fr }
   .plan-heading > :first-child { grid-column: span 2 }
-  .plan-point { grid-template-columns: 1fr 1fr auto }
-  .plan-point > :nth-child(3) { grid-area: 2 / 1 / auto / span 3 }
+  .plan-point { grid-template-columns: 1fr auto }
+  .plan-point > :is(:nth-child(1), :nth-child(3)) { grid-column: span 2 }
+  .plan-point > button { grid-area: 2 / 2 }
 }
 
 /* An open book has its pages, and a margin beside them. */
@@ -59,8 +69,8 @@ h2 { font-family: var(--font-heading); font-size: 1.3rem }
 @media (max-width: 60rem) { .book { grid-template-columns: minmax(0, 1fr) } }
 @media print { .screen-only, .task { display: none } }
 
-.points { display: grid; grid-template-columns: auto 1fr; gap: .25rem .75rem; overflow-wrap: anywhere }
-.points dt { font-size: inherit; font-weight: 600; color: var(--foreground); white-space: nowrap }
+.points { display: grid; grid-template-columns: fit-content(60%) 1fr; gap: .25rem .75rem; overflow-wrap: anywhere }
+.points dt { font-size: inherit; font-weight: 600; color: var(--foreground) }
 .points dd { margin: 0; color: var(--muted-foreground) }
 
 /* The books, or the trainees, that a warning about shared heights is for. */
@@ -69,13 +79,13 @@ h2 { font-family: var(--font-heading); font-size: 1.3rem }
 .shared-heights a svg { margin-inline-end: .3rem }
 
 /* The card for whatever someone has to do next. */
-.task { border-top: 4px solid var(--spine) }
+.task { border-top: 4px solid var(--spine); overflow-wrap: anywhere }
 .task footer { justify-content: space-between; align-items: center }
-.targets { display: flex; flex-wrap: wrap; gap: .5rem; overflow-wrap: anywhere }
+.targets { display: flex; flex-wrap: wrap; gap: .5rem }
 .targets label { flex: 1 1 8rem; padding: .7rem; border: 1px solid var(--input); border-radius: var(--radius) }
 .targets label:has(:checked) { border-color: var(--primary-text); background: var(--selected) }
 .targets small { flex-basis: 100% }
-.sights { display: grid; grid-template-columns: 1fr 1fr; gap: 1rem; overflow-wrap: anywhere }
+.sights { display: grid; grid-template-columns: 1fr 1fr; gap: 1rem }
 @media (max-width: 30rem) { .sights { grid-template-columns: 1fr } }
 .reading-field { font: 600 1.75rem var(--font-figures); height: 3.25rem; color: var(--primary-text) }
 
@@ -87,6 +97,7 @@ del.ink { color: var(--foreground); font-weight: 400; text-decoration: line-thro
 #ledger :is(th, td) { min-width: 0; padding-inline: .7rem; border-color: var(--ruling) }
 #ledger :is(th, td):not(:first-child) { border-inline-start: 1px solid var(--margin-line) }
 #ledger td { vertical-align: bottom; padding-block: .5rem; white-space: normal }
+#ledger td:first-child { overflow-wrap: anywhere }
 #ledger .setup td:first-child > span { display: inline-block }
 #ledger .leg-heading th { position: static; background: var(--muted); color: var(--foreground); font-size: inherit; font-weight: 600; text-align: start; white-space: normal }
 #ledger .leg-heading div { display: flex; gap: .5rem; justify-content: space-between; align-items: center }
@@ -96,7 +107,7 @@ del.ink { color: var(--foreground); font-weight: 400; text-decoration: line-thro
 #ledger .why td { height: auto }
 #ledger .start td { font-weight: 600 }
 #ledger tr:last-child td { border-bottom: 0 }
-.leg { display: flex; gap: .6rem; align-items: baseline; padding-block: .2rem }
+.leg { display: flex; gap: .6rem; align-items: baseline; padding-block: .2rem; overflow-wrap: anywhere }
 .leg span span { display: inline-block }
 .leg b { flex: none; min-width: 1.2em; color: var(--muted-foreground); font-weight: 400 }
 .readings { display: grid; grid-template-columns: minmax(0, 1fr); justify-items: end; gap: .15rem }
@@ -112,7 +123,6 @@ button.current:hover { color: var(--primary-text) }
 #ledger.reduced th:where(:first-child) { width: 29% }
 #ledger th:nth-child(4) { width: var(--rise-width) }
 #ledger th:nth-child(5) { width: var(--height-width) }
-#ledger.reduced td:first-child { overflow-wrap: anywhere }
 #ledger .level { text-align: end; white-space: nowrap }
 #ledger .level span { font: 1rem var(--font-figures) }
 
@@ -124,8 +134,8 @@ button.current:hover { color: var(--primary-text) }
 .verdict > div { flex: 1 1 14rem }
 .verdict h3 { display: flex; gap: .4rem; align-items: center; color: var(--tone); font-size: 1.15rem }
 .sum { flex: 1 1 16rem; display: grid; gap: .1rem }
-.sum > div { display: flex; justify-content: space-between; align-items: baseline; gap: 1rem }
-.sum dd { margin: 0; font-family: var(--font-figures) }
+.sum > div { display: flex; flex-wrap: wrap; align-items: baseline; gap: 0 1rem }
+.sum dd { margin: 0 0 0 auto; font-family: var(--font-figures) }
 .sum > :nth-child(2) dd::before { content: "− " }
 .sum > :last-child { border-top: 1px solid var(--tone); margin-top: .3rem; padding-top: .3rem }
 .sum > :last-child dd { font-size: 2rem; font-weight: 700; color: var(--tone); white-space: nowrap }
@@ -133,10 +143,7 @@ button.current:hover { color: var(--primary-text) }
 .setup-count, .leg-allowance { display: block; color: var(--muted-foreground) }
 .setup-count { margin-inline-start: 1.8rem }
 
-/* All five columns have to fit across a phone. */
 @media (max-width: 40rem) {
-  #comparison :is(th, td) { min-width: 0; padding-inline: .25rem; font-size: .8rem; white-space: normal }
-  #comparison th * { white-space: normal }
   .leg { gap: .4rem }
   #ledger :is(th, td) { padding-inline: .5rem }
   #ledger thead th:first-child { width: 42% }

@@ -38,7 +38,7 @@
   }
 
   for (const drawing of shown("svg[role=img]")) {
-    const labels = [...drawing.querySelectorAll("text")].filter(it => it.getBoundingClientRect().width > 0);
+    const labels = [...drawing.querySelectorAll("text")].filter(it => it.checkVisibility());
     labels.forEach((label, i) => {
       const other = labels.slice(0, i).find(it => overlap(it.getBoundingClientRect(), label.getBoundingClientRect()));
       if (other) faults.push(`${label.textContent} is drawn over ${other.textContent}`);

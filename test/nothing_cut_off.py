@@ -8,7 +8,7 @@ from rig import Book, invite_tom, server, signed_in
 CUT_OFF = pathlib.Path(__file__).with_name("cut_off.js").read_text()
 
 # The narrowest phone, a usual one, just above each change of layout, and a desktop.
-WIDTHS = [320, 390, 481, 641, 705, 769, 961, 1025, 1280]
+WIDTHS = [320, 390, 481, 641, 705, 769, 850, 961, 1025, 1280]
 
 
 def loop(names, low, high):

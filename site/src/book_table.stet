@@ -37,7 +37,7 @@ fn BookRow.new(cover: Cover) -> BookRow {
 pub view BookTable(covers: List<Cover>, shows_loop: Bool) {
   live by_id = Map.of(covers, cover => (cover.id, cover))
   live columns = [
-    data_table.column("trainee", "Trainee"),
+    data_table.column("trainee", "Trainee", cell_class: "wrap"),
     data_table.column(
       "title",
       "Loop",
@@ -59,7 +59,13 @@ pub view BookTable(covers: List<Cover>, shows_loop: Bool) {
     default_sort: "-last_written",
   )
 
-  <DataTable id="books" table={@table} label="Field books" empty="No books have been issued yet.">
+  <DataTable
+    id="books"
+    class="in-pane"
+    table={@table}
+    label="Field books"
+    empty="No books have been issued yet."
+  >
     view cell(row, field) {
       cover = @by_id.get(row.id) else return
       match field {

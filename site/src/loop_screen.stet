@@ -97,7 +97,7 @@ fn point_rows(shown: Plan, outcomes: [Outcome]) -> List<PointRow> {
 
 view PointTable(shown: Plan, outcomes: List<Outcome>) {
   live columns = [
-    data_table.column("name", "Point", sortable: false),
+    data_table.column("name", "Point", sortable: false, cell_class: "wrap"),
     data_table.column("description", "Where to find it", sortable: false, cell_class: "wrap"),
     data_table.column("height", "Height (m)", sortable: false, numeric: true),
     data_table.column("rise", "Rise to the next (mm)", sortable: false, numeric: true),

@@ -13,5 +13,5 @@ text { text-anchor: middle; dominant-baseline: central; fill: var(--foreground) 
 .name { fill: var(--muted-foreground) }
 .allowance { text-anchor: start; fill: var(--success) }
 
-@media (max-width: 40rem) { .for-desks { display: none } }
-@media not all and (max-width: 40rem) { .for-phones { display: none } }
+@media (max-width: 40rem) { .for-desks text { display: none } }
+@media not all and (max-width: 40rem) { .for-phones text { display: none } }

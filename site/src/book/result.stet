@@ -102,26 +102,21 @@ view Comparison(shown: Course, found: Report) {
   live table =
     data_table.table(comparison_rows(shown, found), row => "{row.leg}", @columns, tables.whole_loop)
 
-  <data_table.Table
-    id="comparison"
-    table={@table}
-    label="Each leg against the reference"
-    cards={false}
-  >
+  <data_table.Table id="comparison" table={@table} label="Each leg against the reference">
     view cell(row, field) {
       compared = found.legs[row.leg]
       match field {
-        "name" => {
+        "name" => <div>
           <legs.LegLabel shown={shown} leg={row.leg}/>
           <small class="setup-count">{compared.setup_count.with_noun("setup", "setups")}</small>
-        }
-        "difference" => {
+        </div>
+        "difference" => <div>
           <span class="closure" class.danger={not compared.is_within}>
             if not compared.is_within { <span class="badge danger">"Out"</span>" " }
             {row.difference}
           </span>
           <small class="leg-allowance">{against_allowance(compared)}</small>
-        }
+        </div>
         else => "{@table.cell_text(row, field)}"
       }
     }
