@@ -27,7 +27,7 @@ def chromium():
 
 class Chromium:
     def __init__(self, process):
-        self.process, self.unread, self.last_id = process, b"", 0
+        self.process, self.unread, self.last_id, self.computers = process, b"", 0, {}
 
     def send(self, method, session=None, **params):
         self.last_id += 1
@@ -46,9 +46,10 @@ class Chromium:
                 return reply["result"]
 
     def open_tab(self, client):
-        """A tab in a browser of its own, which has this client's session."""
-        context = self.send("Target.createBrowserContext")["browserContextId"]
-        target = self.send("Target.createTarget", url="about:blank", browserContextId=context)["targetId"]
+        """A tab that has this client's session. Only that client's tabs share its cookies and storage."""
+        if client not in self.computers:
+            self.computers[client] = self.send("Target.createBrowserContext")["browserContextId"]
+        target = self.send("Target.createTarget", url="about:blank", browserContextId=self.computers[client])["targetId"]
         tab = Tab(self, self.send("Target.attachToTarget", targetId=target, flatten=True)["sessionId"])
         name, value = client.cookie.split("=", 1)
         tab.send("Network.setCookie", name=name, value=value, url=os.environ["URL"])
