@@ -1,5 +1,5 @@
 """Drives Chromium, for what a scene can't see: where each letter is drawn, and what's hidden."""
-import contextlib, json, os, shutil, signal, subprocess, sys
+import contextlib, json, os, shutil, signal, subprocess, sys, tempfile
 from rig import until
 
 
@@ -13,9 +13,11 @@ def chromium():
             reason.write("Chromium wasn't found")
         sys.exit()
 
+    profile = tempfile.mkdtemp(dir=os.getcwd())
+
     # It takes commands on descriptor 3 and answers on 4. Its sandbox won't start as root, and it
     # only opens our own pages.
-    flags = ["--headless", "--no-sandbox", "--hide-scrollbars", "--remote-debugging-pipe", "--user-data-dir=profile"]
+    flags = ["--headless", "--no-sandbox", "--hide-scrollbars", "--remote-debugging-pipe", f"--user-data-dir={profile}"]
     command = ["sh", "-c", 'exec "$@" 3<&0 4>&1 >chromium.log 2>&1', "sh", path, *flags]
     process = subprocess.Popen(command, stdin=subprocess.PIPE, stdout=subprocess.PIPE, start_new_session=True)
     try:

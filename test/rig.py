@@ -1,5 +1,5 @@
 """What the scripts share: the built server, and clients that call it."""
-import contextlib, http.client, json, os, re, subprocess, time, uuid
+import contextlib, http.client, json, os, re, subprocess, tempfile, time, uuid
 
 PASSWORD = "a long enough password"
 
@@ -9,7 +9,7 @@ def until(find):
         if found := find():
             return found
         time.sleep(0.05)
-    raise TimeoutError(open("server.log").read())
+    raise TimeoutError(open("server.log").read()[-1000:])
 
 
 class Client:
@@ -47,8 +47,9 @@ def signed_in(name):
 
 @contextlib.contextmanager
 def server():
-    """Runs the built program, whose admin is the surveyor Sue."""
+    """Runs the built program with no data yet. Its admin is the surveyor Sue."""
     settings = dict(ADMIN_NAME="Sue", ADMIN_EMAIL="sue@example.com", ADMIN_PASSWORD=PASSWORD, SMTP="log")
+    settings["DATA"] = tempfile.mkdtemp(dir=os.getcwd())
     with open("server.log", "w") as log:
         process = subprocess.Popen(os.environ["PROGRAM"], env=os.environ | settings, stdout=log, stderr=log)
     try:

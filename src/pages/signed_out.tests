@@ -3,7 +3,8 @@ import test_tabs { BrowserTab, css }
 import server/scenarios { becomes_true }
 import ../account { sign_in_by_form, signed_in }
 import ../books
-import ../helpers { issued_yard }
+import ../helpers { issued_yard, signed_yard, surveyor, yard }
+import ../loops
 import ../main { play }
 
 with scenarios, test_tabs
@@ -31,5 +32,41 @@ test "a trainee's half-typed setup is still there when they've signed in again" 
     tab.type("Forward to change point 1 (mm)", "840")
     tab.click("Write in ink")
     expect tab.texts(css("#ledger .setup")) == ["BM1 → change point 1 2100 840"]
+  })
+}
+
+test "a surveyor's half-written order keeps its leg and its reason, and the result comes back" {
+  play(() => {
+    job = signed_yard()
+    tab = job.sue.open_tab("/books/{job.id}")
+    tab.click("Order a leg again")
+    is_chosen = each(true, false)
+    if is_chosen { tab.type("Leg", "3. Pump → BM1 (+1 mm, within ±3)") }
+    tab.type("Reason", "Staff not upright")
+    sign_out_from_elsewhere(tab, "sue")
+    sign_in_again(tab, "sue")
+    expect tab.texts(css(".sum dd")) == ["4356", "4358", "−2 mm"]
+
+    // Leg 2 is the one that's suggested.
+    tab.click("Send the order")
+    order = job.tom.send(Server.books.one(job.id)).order
+    expect order?.leg == (if is_chosen { 2 } else { 1 }) and order?.reason == "Staff not upright"
+  })
+}
+
+test "the loop editor has its heights again after a sign-in, with all that was typed" {
+  play(() => {
+    sue = surveyor("sue")
+    id = sue.send(Server.loops.add(yard()))
+    tab = sue.open_tab(each("/loops/{id}/edit", "/loops/{id}/copy"))
+    tab.type("Title", "Quay")
+    tab.type("Height of point 2 (m)", "47.777")
+    sign_out_from_elsewhere(tab, "sue")
+    sign_in_again(tab, "sue")
+    expect tab.value("Height of point 2 (m)") == "47.777"
+
+    tab.click("Save the loop")
+    expect tab.texts(css("h1")) == ["Quay"]
+    expect tab.texts(css("#points td:nth-child(3)")) == ["42.315", "47.777", "41.690"]
   })
 }
