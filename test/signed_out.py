@@ -99,7 +99,7 @@ def signed_out_pages(browser, heights, readings, typed):
 
     change_password_elsewhere("sue")
     change_password_elsewhere("tom")
-    ids_and_times = r"[0-9a-f-]{32,36}|\d{4}-\d\d-\d\dT[\d:.]+Z|\w{3} \d+, \d{4}, \d+:\d\d\s[AP]M|(?<=>)[^<]*(?=</time>)"
+    ids_and_times = r"[0-9a-f-]{32,}|\d{4}-\d\d-\d\dT[\d:.]+Z|\w{3} \d+, \d{4}, \d+:\d\d\s[AP]M|(?<=>)[^<]*(?=</time>)"
     blots = re.compile("|".join([ids_and_times, *(rf"\b{reading}\b" for pair in readings for reading in pair)]))
     return {name: blots.sub("…", contents_once_signed_out(tab)).split("<") for name, tab in tabs.items()}
 

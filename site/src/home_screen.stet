@@ -4,6 +4,7 @@ import ../../src/covers { Cover }
 import ./badges { Closure, DueDate, StatusBadge }
 import ./book_table { BookTable }
 import ./layout { Shell }
+import ./withheld
 
 view Home() at "/" in Shell {
   live is_surveyor = await Server.account.is_surveyor()
@@ -13,7 +14,7 @@ view Home() at "/" in Shell {
   if @is_surveyor { <Desk/> }
 
   // A surveyor may still have books from when they were a trainee.
-  if not @is_surveyor or not @own.is_empty() { <Shelf own={@own}/> }
+  if not @is_surveyor or not @own.is_empty() { <Shelf own={withheld.covers(@own)}/> }
 }
 
 view Desk() {
@@ -26,7 +27,7 @@ view Desk() {
     </hgroup>
   </header>
 
-  issued = @found else return
+  issued = withheld.covers(@found else return)
 
   if issued.is_empty() {
     <div class="empty">

@@ -144,15 +144,18 @@ view PointFields(edit point: Draft<PlannedPoint>, number: Int, may_remove: Bool,
   <div class="plan-point">
     <Field label="Point {number}" value={edit @point.name} required autocomplete="off"/>
 
-    // The device may be a shared one, which a trainee takes into the field next.
-    <Field
-      label="Height (m)"
-      aria-label="Height of point {number} (m)"
-      value={edit @point.height}
-      required
-      autocomplete="off"
-      data-never-store=""
-    />
+    // The device may be a shared one, which a trainee takes into the field next. So a height isn't
+    // stored, and has no field while the page is signed out.
+    if not Server.session_ended {
+      <Field
+        label="Height (m)"
+        aria-label="Height of point {number} (m)"
+        value={edit @point.height}
+        required
+        autocomplete="off"
+        data-never-store=""
+      />
+    }
     <Field
       label="Where to find it"
       aria-label="Where to find it (point {number})"

@@ -14,6 +14,7 @@ import ./figures
 import ./issue_dialog { IssueDialog }
 import ./layout { Shell }
 import ./tables
+import ./withheld
 
 view LoopScreen(id: Text) at "/loops/{id}" in Shell {
   live saved = await Server.loops.one(id)
@@ -46,13 +47,15 @@ view LoopScreen(id: Text) at "/loops/{id}" in Shell {
   if not @issued.is_empty() {
     <section>
       <h2>"Field books"</h2>
-      <BookTable covers={@issued} shows_loop={false}/>
+      <BookTable covers={withheld.covers(@issued)} shows_loop={false}/>
     </section>
   }
-  <section>
-    <h2>"Points and private heights"</h2>
-    <PointTable shown={@shown} outcomes={@issued.filter_map(cover => cover.outcome)}/>
-  </section>
+  if not Server.session_ended {
+    <section>
+      <h2>"Points and private heights"</h2>
+      <PointTable shown={@shown} outcomes={@issued.filter_map(cover => cover.outcome)}/>
+    </section>
+  }
 }
 
 view EditButtons(saved: OwnLoop) {

@@ -5,7 +5,6 @@ import widgets/dialog { AlertDialog }
 import ../../../src/book { Order }
 import ../../../src/books { OpenBook }
 import ../../../src/entries
-import ../../../src/report { Report }
 import ../figures { signed }
 import ../layout { Field, Words }
 import ./legs
@@ -13,7 +12,7 @@ import ./result { against_allowance }
 
 type Choice = accept | order
 
-pub view ReviewCard(book: OpenBook, found: Report) {
+pub view ReviewCard(book: OpenBook) {
   live decision = calls.deciding_on(book.edition)
   var choice: Choice? = none
 
@@ -50,7 +49,7 @@ pub view ReviewCard(book: OpenBook, found: Report) {
       </p>
       // allow(unchecked-edit): The leg is only a suggestion, and the decision is checked.
       <form on.submit={await Server.entries.order_again(@decision.seen, form)}>
-        <LegChoice book={book} found={found}/>
+        <LegChoice book={book}/>
         <Field label="Reason" name="reason" placeholder="Check that the staff is upright" required/>
         <Buttons accept="Send the order" on.cancel={@choice = none}/>
       </form>
@@ -58,17 +57,19 @@ pub view ReviewCard(book: OpenBook, found: Report) {
   }
 }
 
-// This suggests the leg that's furthest outside its allowance, or else nearest to it.
-view LegChoice(book: OpenBook, found: Report) {
-  live excesses = found.legs.map(it => it.difference.abs() - it.allowance)
+// This suggests the leg that's furthest outside its allowance, or else nearest to it. It's
+// drawn even while the result is withheld, so that it keeps the leg that was chosen.
+view LegChoice(book: OpenBook) {
+  live compared = book.report?.legs else []
+  live excesses = @compared.map(it => it.difference.abs() - it.allowance)
 
   <label>
     "Leg"
     <select name="leg" value="{@excesses.find(@excesses.max() else 0) else 0}">
-      for leg, compared in found.legs key leg {
-        <option value="{leg}">
-          "{leg + 1}. {legs.name(book.course, leg)} ({signed(compared.difference)} mm, {against_allowance(compared)})"
-        </option>
+      for leg in 0..book.legs.size {
+        how_far =
+          @compared.get(leg).map(it => " ({signed(it.difference)} mm, {against_allowance(it)})")
+        <option value="{leg}">"{leg + 1}. {legs.name(book.course, leg)}{how_far else ""}"</option>
       }
     </select>
   </label>

@@ -7,6 +7,7 @@ import ../../../src/issuing
 import ../badges { DueDate, StatusBadge }
 import ../figures
 import ../layout { Shell, Words }
+import ../withheld
 import ./history { History }
 import ./ledger { Ledger }
 import ./loop_map { LoopMap }
@@ -20,7 +21,8 @@ import ./signing { SigningCard }
 const long_book = 250
 
 view BookScreen(id: Text) at "/books/{id}" in Shell {
-  live book = await Server.books.one(id)
+  live sent = await Server.books.one(id)
+  live book = withheld.book(@sent)
 
   <title>"{@book.course.title}, by {@book.cover.trainee}"</title>
   <Heading book={@book}/>
@@ -84,7 +86,7 @@ view NextStep(book: OpenBook) {
   if book.order is some(order) { <OrderNotice book={book} order={order}/> }
   if book.is_own and book.next_leg is some(leg) { <SetupForm book={book} leg={leg}/> }
   if book.may_sign { <SigningCard book={book}/> }
-  if book.may_review and book.report is some(found) { <ReviewCard book={book} found={found}/> }
+  if book.may_review { <ReviewCard book={book}/> }
   if book.entries.last()?.mark is some(:acceptance(remark)) {
     <AcceptanceNotice book={book} remark={remark}/>
   }
