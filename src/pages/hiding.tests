@@ -2,7 +2,7 @@
 import test_tabs { BrowserTab, css }
 import server/scenarios { becomes_true }
 import ../entries
-import ../helpers { issued_yard, Job }
+import ../helpers { issued_yard, Job, signed_yard }
 import ../issuing
 import ../main { play }
 import ../people { invited }
@@ -41,6 +41,7 @@ fn expect_alike_after(pair: [Trainee], step: fn(Trainee)) {
 }
 
 test "a good loop and a bad one look alike until they're signed, and again after an order" {
+  set_time_limit(2m)
   play(() => {
     (toms, (tim, tim_id)) = (issued_yard(), invited("tim"))
     toms.sue.send(Server.issuing.issue(toms.loop_id, [tim_id], none))
@@ -87,5 +88,27 @@ test "a good loop and a bad one look alike until they're signed, and again after
 
     for trainee in pair { sign(trainee.tab) }
     expect pair.map(it => it.tab.texts(css(".sum dd"))[2]) == ["+2 mm", "−1920 mm"]
+  })
+}
+
+// Back draws a screen's old answers until it has new ones, which with no signal may be a long time.
+test "Back doesn't bring a result back once the page has heard of an order" {
+  play(() => {
+    job = signed_yard()
+    is_in_book = each(true, false)
+    tab = job.tom.open_tab(if is_in_book { "/" } else { "/books/{job.id}" })
+    tab.click(if is_in_book { "Yard" } else { "Books" })
+    job.sue.send(Server.entries.order_again(job.seen(), 1, "Again"))
+    expect becomes_true(15s, () => tab.is_visible("Measuring again"))
+
+    tab.set_network(:offline)
+    tab.back()
+    expect tab.is_visible("Yard")
+    for figure in ["−2 mm", "43.565", "+1252"] { expect not tab.screen().contains(figure) }
+
+    tab.set_network(:ok)
+    job.run(1, [(530, 2407)])
+    job.tom.send(Server.entries.sign(job.seen(), ""))
+    expect becomes_true(1m, () => tab.screen().contains("+1 mm"))
   })
 }
