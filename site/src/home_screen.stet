@@ -10,6 +10,12 @@ view Home() at "/" in Shell {
   live is_surveyor = await Server.account.is_surveyor()
   live own = await Server.covers.mine()
 
+  task note_orders {
+    restart on @own
+
+    withheld.note_orders(@own)
+  }
+
   <title>"Field books"</title>
   if @is_surveyor { <Desk/> }
 

@@ -1,16 +1,31 @@
-// When a session ends, the screen is only made invisible, so that it keeps what was typed. But
-// developer tools can still read it, and a trainee may use the computer next. So a screen draws the
-// server's answers as they're given here, with no height, rise or result while it's signed out.
+// The page can hold an answer for longer than its reader may see the heights, rises and result in
+// it. So a screen draws the server's answers as they're given here.
 import ../../src/books { OpenBook }
 import ../../src/covers { Cover }
 
-pub fn covers(sent: [Cover]) -> List<Cover> { sent.map(it => cover(it)) }
+// For each of the reader's books that the page knows was sent back, when it was last written in.
+var sent_back = Map<Text, Moment>()
 
-fn cover(sent: Cover) -> Cover {
-  if Server.session_ended { Cover { ..sent, outcome: none } } else { sent }
+pub fn note_orders(own: [Cover]) {
+  for it in own {
+    if it.status is :remeasuring and not is_withheld(it) { @sent_back[it.id] = it.last_written }
+  }
 }
 
+// When a session ends, the screen is only made invisible, so that it keeps what was typed, and the
+// next person could read it with developer tools. And Back draws a screen's old answers until it
+// has new ones, though they may be from before an order.
+fn is_withheld(sent: Cover) -> Bool {
+  Server.session_ended or @sent_back.get(sent.id) is some(at) and sent.last_written < at
+}
+
+fn cover(sent: Cover) -> Cover {
+  if is_withheld(sent) { Cover { ..sent, outcome: none } } else { sent }
+}
+
+pub fn covers(sent: [Cover]) -> List<Cover> { sent.map(it => cover(it)) }
+
 pub fn book(sent: OpenBook) -> OpenBook {
-  if not Server.session_ended { return sent }
+  if not is_withheld(sent.cover) { return sent }
   OpenBook { ..sent, cover: cover(sent.cover), report: none, levels: none }
 }

@@ -24,6 +24,13 @@ view BookScreen(id: Text) at "/books/{id}" in Shell {
   live sent = await Server.books.one(id)
   live book = withheld.book(@sent)
 
+  task note_order {
+    run while @sent.is_own
+    restart on @sent.cover
+
+    withheld.note_orders([@sent.cover])
+  }
+
   <title>"{@book.course.title}, by {@book.cover.trainee}"</title>
   <Heading book={@book}/>
   <div class="book" class.long={@book.entries.size > long_book}>
