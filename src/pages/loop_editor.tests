@@ -6,7 +6,7 @@ import ../main { play }
 
 with scenarios, test_tabs
 
-fn type_point(tab: BrowserTab, number: Int, name: Str, height: Str) {
+pub fn type_point(tab: BrowserTab, number: Int, name: Str, height: Str) {
   tab.type("Point {number}", name)
   tab.type("Height of point {number} (m)", height)
 }
