@@ -59,3 +59,68 @@ test "a height with two marks, a fourth decimal or nothing in it is refused at i
     for typed in ["1,210.315", "1.210,315", "42.3151", ""] { expect_refused(tab, typed) }
   })
 }
+
+table Language | tag: Str {
+  english      | "en-US"
+  german       | "de-DE"
+  swiss        | "de-CH"
+  french       | "fr-FR"
+  portuguese   | "pt-BR"
+  arabic       | "ar-EG"
+  hindi        | "hi-IN"
+}
+
+// Each has a decimal mark, a minus sign and the code of its zero.
+table Spelling | mark: Str  | minus: Str | zero: Int {
+  point        | "."        | "-"        | 0x30
+  comma        | ","        | "-"        | 0x30
+  as_shown     | "."        | "−"        | 0x30
+  arabic       | "\u{66b}"  | "-"        | 0x660
+  full_width   | "\u{ff0c}" | "\u{ff0d}" | 0xff10
+}
+
+fn Spelling.digits(self, ascii: Str) -> Text {
+  ascii.bytes.map(digit => "{Char(@zero + Int(digit - '0'))}").join("")
+}
+
+type WholeMeters = Int where 0 <= it < 1000
+type Millimeters = Int where 0 <= it < 1000
+
+test "a height is saved as the number that was typed, whatever the language and the spelling" (
+  language: Language,
+  is_negative: Bool,
+  whole: WholeMeters,
+  part: Millimeters,
+) {
+  set_time_limit(2m)
+  play(() => {
+    tab = editor_in(language.tag)
+    typed = Spelling.all.map(it => {
+      sign = if is_negative { it.minus } else { "" }
+      "{sign}{it.digits("{whole}")}{it.mark}{it.digits(part.zero_pad(3))}"
+    })
+
+    for _ in 3..typed.size { tab.click("Add a point") }
+    set_out(tab, typed.map(it => it[..]))
+    admin = signed_in("admin")
+    saved = admin.send(Server.loops.list())
+      .flat_map(it => admin.send(Server.loops.one(it.id)).plan.points)
+    meant = (1000 * whole + part) * if is_negative { -1 } else { 1 }
+    expect saved.map(it => it.height.units) == List.filled(typed.size, meant)
+  })
+}
+
+test "no mark separates thousands, and the limits on a height stay" {
+  play(() => {
+    tab = editor_in(each(Language.all).tag)
+    for typed in ["1,000,000", "1.000.000", "1,000.0", "1.000,0", "1 000", "1'000", "1,,5"] {
+      expect_refused(tab, typed)
+    }
+
+    for typed in ["9000,001", "-1000.001"] {
+      expect_refused(tab, typed)
+      expect tab.texts(css(".field-error"))
+        == ["Enter a height in meters, from -1000.000 to 9000.000."]
+    }
+  })
+}
