@@ -21,7 +21,7 @@ pub type Target = mark | change_point
 pub type Meters = Decimal(3)
 
 pub type Height = Meters
-  where -1_000_000 <= it.units <= 9_000_000, "Enter a height in meters, from -1,000 to 9,000."
+  where -1_000_000 <= it.units <= 9_000_000, "Enter a height in meters, from -1000.000 to 9000.000."
 
 // How many millimeters an error may be, either way, and still be good work.
 pub type Allowance = Int where 0 <= it <= 999, "Enter whole millimeters, from 0 to 999."

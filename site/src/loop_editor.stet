@@ -7,6 +7,7 @@ import extra/sortable { Sortable }
 import ../../share/measures { max_points, min_points }
 import ../../src/loops
 import ../../src/plan { Plan, PlannedPoint }
+import ./height_field { HeightField }
 import ./layout { Field, Shell }
 
 view NewLoop() at "/loops/new" in Shell {
@@ -143,19 +144,7 @@ view PointList(edit points: Draft<List<PlannedPoint>>) {
 view PointFields(edit point: Draft<PlannedPoint>, number: Int, may_remove: Bool, on.remove) {
   <div class="plan-point">
     <Field label="Point {number}" value={edit @point.name} required autocomplete="off"/>
-
-    // The device may be a shared one, which a trainee takes into the field next. So a height isn't
-    // stored, and has no field while the page is signed out.
-    if not Server.session_ended {
-      <Field
-        label="Height (m)"
-        aria-label="Height of point {number} (m)"
-        value={edit @point.height}
-        required
-        autocomplete="off"
-        data-never-store=""
-      />
-    }
+    <HeightField aria-label="Height of point {number} (m)" height={edit @point.height}/>
     <Field
       label="Where to find it"
       aria-label="Where to find it (point {number})"

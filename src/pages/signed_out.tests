@@ -64,6 +64,7 @@ test "the loop editor has its heights again after a sign-in, with all that was t
     sign_out_from_elsewhere(tab, "sue")
     sign_in_again(tab, "sue")
     expect tab.value("Height of point 2 (m)") == "47.777"
+    expect not tab.screen().contains("may not have been saved")
 
     tab.click("Save the loop")
     expect tab.texts(css("h1")) == ["Quay"]

@@ -50,13 +50,13 @@ fn expect_refused(tab: BrowserTab, typed: Str) {
   expect tab.count(css(".field-error")) == 1
   expect tab.attribute("Height of point 2 (m)", "aria-invalid") == "true"
   expect tab.value("Height of point 2 (m)") == typed and tab.value("Title") == "Yard"
-  expect signed_in("admin").send(Server.loops.list()).is_empty()
 }
 
 test "a height with two marks, a fourth decimal or nothing in it is refused at its field" {
   play(() => {
     tab = editor_in(each(languages))
     for typed in ["1,210.315", "1.210,315", "42.3151", ""] { expect_refused(tab, typed) }
+    expect signed_in("admin").send(Server.loops.list()).is_empty()
   })
 }
 
@@ -111,6 +111,7 @@ test "a height is saved as the number that was typed, whatever the language and 
 }
 
 test "no mark separates thousands, and the limits on a height stay" {
+  set_time_limit(2m)
   play(() => {
     tab = editor_in(each(Language.all).tag)
     for typed in ["1,000,000", "1.000.000", "1,000.0", "1.000,0", "1 000", "1'000", "1,,5"] {
@@ -122,5 +123,7 @@ test "no mark separates thousands, and the limits on a height stay" {
       expect tab.texts(css(".field-error"))
         == ["Enter a height in meters, from -1000.000 to 9000.000."]
     }
+
+    expect signed_in("admin").send(Server.loops.list()).is_empty()
   })
 }
