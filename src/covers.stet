@@ -30,6 +30,7 @@ pub data Cover {
   legs_measured: Int,
   leg_count: Int,
   correction_count: Int,
+  entry_count: Int,  // which tells a newer cover from an older one
   due: time.Date?,
   last_written: Moment,
   outcome: Outcome?,
@@ -80,6 +81,7 @@ pub fn cover(db: State, user: User, id: Str) -> Cover {
     legs_measured: written.finished_count(),
     leg_count: written.leg_count,
     correction_count: written.correction_count(),
+    entry_count: written.entries.size,
     due: written.due,
     last_written: written.entries.last()?.at else written.issued,
     outcome: db.report(user.id, user.role, id).map(found => Outcome {

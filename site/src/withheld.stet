@@ -3,12 +3,12 @@
 import ../../src/books { OpenBook }
 import ../../src/covers { Cover }
 
-// For each of the reader's books that the page knows was sent back, when it was last written in.
-var sent_back = Map<Text, Moment>()
+// For each of the reader's books that the page knows was sent back, how many entries it had then.
+var sent_back = Map<Text, Int>()
 
 pub fn note_orders(own: [Cover]) {
   for it in own {
-    if it.status is :remeasuring and not is_withheld(it) { @sent_back[it.id] = it.last_written }
+    if it.status is :remeasuring and not is_withheld(it) { @sent_back[it.id] = it.entry_count }
   }
 }
 
@@ -16,7 +16,7 @@ pub fn note_orders(own: [Cover]) {
 // next person could read it with developer tools. And Back draws a screen's old answers until it
 // has new ones, though they may be from before an order.
 fn is_withheld(sent: Cover) -> Bool {
-  Server.session_ended or @sent_back.get(sent.id) is some(at) and sent.last_written < at
+  Server.session_ended or sent.entry_count < (@sent_back.get(sent.id) else 0)
 }
 
 fn cover(sent: Cover) -> Cover {
