@@ -49,6 +49,10 @@ dialog select { height: auto; padding-block: .4rem; white-space: normal; overflo
 .words { display: inline-block; max-width: 100%; vertical-align: top }
 .prose { white-space: pre-line; max-width: 70ch }
 
+/* A point's name in a leg or a route, which reads in its own direction, as it does in a drawing. */
+.stop { display: inline-block; max-width: 100%; vertical-align: top; overflow-wrap: anywhere }
+svg text { unicode-bidi: plaintext }
+
 .plan { max-width: 56rem }
 .plan-heading { display: grid; grid-template-columns: 1fr 12rem 12rem; gap: 1rem }
 .plan-point { flex: 1; padding-block: .4rem .6rem; display: grid; grid-template-columns: 13rem 8rem 1fr auto; gap: .75rem; align-items: start }
@@ -98,7 +102,6 @@ del.ink { color: var(--foreground); font-weight: 400; text-decoration: line-thro
 #ledger :is(th, td):not(:first-child) { border-inline-start: 1px solid var(--margin-line) }
 #ledger td { vertical-align: bottom; padding-block: .5rem; white-space: normal }
 #ledger td:first-child { overflow-wrap: anywhere }
-#ledger .setup td:first-child > span { display: inline-block }
 #ledger .leg-heading th { position: static; background: var(--muted); color: var(--foreground); font-size: inherit; font-weight: 600; text-align: start; white-space: normal }
 #ledger .leg-heading div { display: flex; gap: .5rem; justify-content: space-between; align-items: center }
 #ledger .leg-heading button { flex: none }
@@ -107,8 +110,7 @@ del.ink { color: var(--foreground); font-weight: 400; text-decoration: line-thro
 #ledger .why td { height: auto }
 #ledger .start td { font-weight: 600 }
 #ledger tr:last-child td { border-bottom: 0 }
-.leg { display: flex; gap: .6rem; align-items: baseline; padding-block: .2rem; overflow-wrap: anywhere }
-.leg span span { display: inline-block }
+.leg { display: flex; gap: .6rem; align-items: baseline; padding-block: .2rem }
 .leg b { flex: none; min-width: 1.2em; color: var(--muted-foreground); font-weight: 400 }
 .readings { display: grid; grid-template-columns: minmax(0, 1fr); justify-items: end; gap: .15rem }
 .crossed, .current { max-width: 100%; display: flex; flex-wrap: wrap; gap: 0 .6rem; justify-content: end; align-items: center }

@@ -12,11 +12,6 @@ pub fn meters(millimeters: Int) -> Text {
   "{sign}{millimeters.abs() / 1000}.{(millimeters.abs() % 1000).zero_pad(3)}"
 }
 
-// The points in order, and then the first again.
-pub fn route(point_names: [Text]) -> Text {
-  "{point_names.join(" → ")} → {point_names.first() else ""}"
-}
-
 pub fn terms(leg_count: Int, closing_allowance: Int, leg_allowance: Int) -> Text {
   each_leg = "each leg within ±{leg_allowance} mm × √setups"
   "{leg_count} legs · close within ±{closing_allowance} mm · {each_leg}"

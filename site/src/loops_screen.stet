@@ -1,8 +1,8 @@
 // A surveyor's list of their loops.
 import icons { Icon }
 import ../../src/loops { ListedLoop }
-import ./figures
 import ./layout { Shell }
+import ./walks { Walk }
 
 view LoopsScreen() at "/loops" in Shell {
   live listed = await Server.loops.list()
@@ -26,7 +26,7 @@ view LoopsScreen() at "/loops" in Shell {
 view LoopCard(summary: ListedLoop) {
   <li class="card stack">
     <h2><a href="/loops/{summary.id}">{summary.title}</a></h2>
-    <p class="muted">{figures.route(summary.point_names)}</p>
+    <p class="muted"><Walk names={summary.point_names + [summary.point_names[0]]}/></p>
     <p class="row">
       <span class="badge">"{summary.point_names.size} legs"</span>
       <span class="badge" class.primary={summary.book_count > 0}>

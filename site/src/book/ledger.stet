@@ -14,6 +14,7 @@ import ../../../src/levels { Level }
 import ../figures { meters, signed }
 import ../layout { Field }
 import ../tables
+import ../walks { Walk }
 import ./fresh_start { FreshStartDialog }
 import ./legs
 import ./setup_form { ReadingField }
@@ -153,10 +154,7 @@ view RunRows(
 ) {
   for setup, line in run.lines key setup {
     <tr class="setup" class.crossed_out={standing is :crossed_out} data-leg="{leg + 1}">
-      <td>
-        <span>"{legs.sighted(shown, leg, run, setup, :back)} →"</span>" "
-        <span>{legs.sighted(shown, leg, run, setup, :fore)}</span>
-      </td>
+      <td><Walk names={Side.all.map(side => legs.sighted(shown, leg, run, setup, side))}/></td>
       for side in Side.all {
         <td>
           <Readings

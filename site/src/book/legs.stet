@@ -2,14 +2,16 @@
 import ../../../share/measures { end_of, Side, Target }
 import ../../../share/runs { Run }
 import ../../../src/course { Course, Point }
+import ../walks { Walk }
 
 // The mark at which a leg begins or ends.
 pub fn mark(shown: Course, leg: Int, side: Side) -> Point {
   shown.points[if side is :back { leg } else { end_of(leg, shown.points.size) }]
 }
 
-pub fn name(shown: Course, leg: Int) -> Text {
-  "{mark(shown, leg, :back).name} → {mark(shown, leg, :fore).name}"
+// The names of a leg's two marks, in walking order.
+pub fn ends(shown: Course, leg: Int) -> List<Text> {
+  [mark(shown, leg, :back).name, mark(shown, leg, :fore).name]
 }
 
 // The point to which a setup reads forward. Change points are numbered within their run.
@@ -46,13 +48,10 @@ pub table direction(side: Side) -> Str {
   :fore => "forward"
 }
 
-// A leg's number and name in a table. It wraps at the arrow, and not inside a point's name.
+// A leg's number and name in a table.
 pub view LegLabel(shown: Course, leg: Int, is_next: Bool = false) {
   <span class="leg" class.next={is_next}>
     <b>"{leg + 1}"</b>
-    <span>
-      <span>"{mark(shown, leg, :back).name} →"</span>" "
-      <span>{mark(shown, leg, :fore).name}</span>
-    </span>
+    <span><Walk names={ends(shown, leg)}/></span>
   </span>
 }

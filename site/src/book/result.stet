@@ -8,6 +8,7 @@ import ../../../src/report { LegResult, Report }
 import ../figures { meters, signed }
 import ../layout { Words }
 import ../tables
+import ../walks
 import ./drift_chart { DriftChart }
 import ./legs
 
@@ -79,7 +80,7 @@ ComparisonRow is fields.Fields
 fn comparison_rows(shown: Course, found: Report) -> List<ComparisonRow> {
   List.filled_by(found.legs.size, leg => ComparisonRow {
     leg,
-    name: legs.name(shown, leg),
+    name: walks.text(legs.ends(shown, leg)),
     height: meters(found.legs[leg].reference_height),
     reference: signed(found.legs[leg].reference_rise),
     measured: signed(found.legs[leg].measured_rise),

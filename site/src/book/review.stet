@@ -7,6 +7,7 @@ import ../../../src/books { OpenBook }
 import ../../../src/entries
 import ../figures { signed }
 import ../layout { Field, Words }
+import ../walks { Walk }
 import ./legs
 import ./result { against_allowance }
 
@@ -69,7 +70,9 @@ view LegChoice(book: OpenBook) {
       for leg in 0..book.legs.size {
         how_far =
           @compared.get(leg).map(it => " ({signed(it.difference)} mm, {against_allowance(it)})")
-        <option value="{leg}">"{leg + 1}. {legs.name(book.course, leg)}{how_far else ""}"</option>
+        <option value="{leg}">
+          "{leg + 1}. {walks.text(legs.ends(book.course, leg))}{how_far else ""}"
+        </option>
       }
     </select>
   </label>
@@ -87,7 +90,8 @@ pub view OrderNotice(book: OpenBook, order: Order) {
     <Icon name={icons.rotate_ccw}/>
     <div class="prose">
       <strong>
-        "{book.cover.surveyor} ordered leg {order.leg + 1}, {legs.name(book.course, order.leg)}, measured again."
+        <Words text={book.cover.surveyor}/>" ordered leg {order.leg + 1}, "
+        <Walk names={legs.ends(book.course, order.leg)}/>", measured again."
       </strong>
       <p>{order.reason}</p>
     </div>

@@ -5,6 +5,7 @@ import ../../../share/measures { max_setups, Target }
 import ../../../src/books { OpenBook }
 import ../../../src/entries
 import ../layout { Field }
+import ../walks { Walk }
 import ./legs
 
 pub view SetupForm(book: OpenBook, leg: Int) {
@@ -35,7 +36,7 @@ view FormFor(book: OpenBook, leg: Int, setup: Int) {
   >
     <hgroup>
       <p>"Leg {leg + 1} of {book.legs.size}, setup {setup + 1}"</p>
-      <h2>{legs.name(book.course, leg)}</h2>
+      <h2><Walk names={legs.ends(book.course, leg)}/></h2>
     </hgroup>
     // On a phone, the margin that has the instructions is far below.
     if book.entries.is_empty() and not book.course.instructions.is_blank() {
