@@ -2,8 +2,9 @@
 import test_tabs { BoundingBox, BrowserTab, css }
 import server/scenarios
 import ../../share/measures { Reading }
+import ../course { Title }
 import ../entries
-import ../helpers { hill, issued, point }
+import ../helpers { hill, issued, point, yard }
 import ../main { play }
 import ../plan { Plan }
 import ./crossing_out { fit_across, open_for_both }
@@ -65,6 +66,43 @@ test "the widest differences are whole on the narrowest phone, beside the widest
       expect compared(tab, 4) == ["−199980", "+199980"]
       expect compared(tab, 5) == ["Out −299980 outside ±13", "Out +299980 outside ±13"]
       expect tab.texts(css(".sum dd"))[2] == "0 mm"
+    }
+  })
+}
+
+fn expect_whole_title(tab: BrowserTab, width: Int, selector: Str, title: Str) {
+  expect tab.texts(css(selector)) == [title]
+  expect not tab.overflows_horizontally(css("html, main h1, main h2, main td"))
+  expect_in_view(tab, width, "{selector}, .shell > header nav a")
+  expect tab.bounding_boxes(css(".shell > header nav a")).all(box => box.y + box.height <= 800.0)
+}
+
+test "a long title with no spaces is whole on a phone, and so are the bar and a dialog" {
+  set_time_limit(2m)
+  play(() => {
+    title = each(Title("Churchyard_Loop_Autumn_2027_Group_B"), Title("W".repeat(80)))
+    job = issued(yard(title))
+    job.measure()
+    (field, desk) = (job.tom.open_tab("/"), job.sue.open_tab("/"))
+    for width in [320, 390] {
+      for tab in [field, desk] {
+        tab.resize(width, 800)
+        tab.visit("/books/{job.id}")
+        expect_whole_title(tab, width, "h1", title)
+      }
+
+      field.click("Correct the backward reading of leg 1, 2100")
+      expect_in_view(field, width, "dialog")
+      field.visit("/")
+      expect_whole_title(field, width, ".covers h2", title)
+      for (address, selector) in [
+        ("/loops/{job.loop_id}", "h1"),
+        ("/loops", ".covers h2"),
+        ("/", "#books td:nth-child(2)"),
+      ] {
+        desk.visit(address)
+        expect_whole_title(desk, width, selector, title)
+      }
     }
   })
 }
