@@ -1,7 +1,7 @@
 #!/usr/bin/env python3
-"""Opens every screen and dialog of loops with awkward names and figures, at each width where the
+"""Opens every screen and dialog of loops with awkward titles, names and figures, at each width where the
 layout is at its tightest, and checks that everything on it can be read whole."""
-import pathlib, sys
+import itertools, pathlib, sys
 from chromium import chromium
 from rig import Book, invite_tom, server, signed_in
 
@@ -29,6 +29,8 @@ LOOPS = [
     (loop(wide_names("W", 14), "0.000", "0.000"), [(1000, 1000)], 3),
     (loop(wide_names("W", 40), "-1000.000", "-900.000"), [(0, 9999)] * 3, 999),
 ]
+
+TITLES = ["W" * 80, "Churchyard_Loop_Autumn_2027_Group_B", "Щ" * 39 + " " + "ש" * 40]
 
 faults = {}
 
@@ -60,11 +62,25 @@ def check_book(desk, field, book, run):
     check(desk, "the loop editor")
 
 
+def check_spare_loop(desk, book):
+    """A loop with no books can be edited or deleted, and this one shares the book's heights."""
+    spare = book.sue.call("loops/add", plan=book.plan)
+    desk.visit(f"/loops/{spare}/edit", ".plan-point")
+    check(desk, "the loop editor")
+    desk.visit(f"/loops/{spare}", "#points")
+    check_dialog(desk, "Delete")
+    desk.click("Issue books")
+    desk.click("Choose all")
+    desk.wait_for(".shared-heights")
+    check(desk, "the warning of shared heights")
+
+
 with server(), chromium() as browser:
     sue, tom = signed_in("sue"), invite_tom("Tom " + "W" * 60)
     desk, field = browser.open_tab(sue), browser.open_tab(tom)
-    for heights, run, leg_allowance in LOOPS:
-        book = Book(sue, tom, "Hill", heights, leg_allowance)
+    check_spare_loop(desk, Book(sue, tom, TITLES[0], LOOPS[0][0]))
+    for title, (heights, run, leg_allowance) in zip(itertools.cycle(TITLES), LOOPS):
+        book = Book(sue, tom, title, heights, leg_allowance)
         check_book(desk, field, book, run)
 
     field.visit("/", ".book-cover")
@@ -73,6 +89,10 @@ with server(), chromium() as browser:
     check(desk, "the list of loops")
     desk.visit("/", "#books")
     check(desk, "a surveyor's books")
+    desk.click("Filter by Loop")
+    desk.wait_for(".table-choices:popover-open label")
+    desk.run("() => document.querySelector('.table-choices:popover-open input').click()")
+    check(desk, "the filter by loop")
 
     book.write("order_again", leg=0, reason="Again")
     field.visit(f"/books/{book.id}", "form.task")
