@@ -15,14 +15,17 @@
 
 h2 { font-family: var(--font-heading); font-size: 1.3rem }
 
+/* A title may have no spaces. One letter with scores of marks on it can't wrap even so. */
+h1, dialog h2, .covers > li, .shared-heights > div { min-width: 0; overflow-wrap: anywhere; overflow-x: clip }
+
 .account { flex-wrap: nowrap }
-.account .wide-only { max-width: 25vw; white-space: normal; overflow-wrap: anywhere }
+.account .wide-only { max-width: 25vw; max-height: 2lh; overflow: clip; white-space: normal; overflow-wrap: anywhere }
 .short-form { max-width: 28rem }
 
 /* Cards that each open something. The title's link covers the whole card. */
 .covers { display: grid; grid-template-columns: repeat(auto-fill, minmax(min(19rem, 100%), 1fr)); gap: 1rem; padding: 0; list-style: none }
 .covers > li > :last-child { margin-top: auto }
-.covers > li { position: relative; overflow-wrap: anywhere }
+.covers > li { position: relative }
 .covers > li:hover { box-shadow: 0 2px 10px #0002 }
 .covers h2 a { color: inherit; text-decoration: none }
 .covers h2 a::after { content: ""; position: absolute; inset: 0 }
@@ -40,6 +43,11 @@ h2 { font-family: var(--font-heading); font-size: 1.3rem }
 :is(#books, #points, #comparison) :is(th, th *, td) { min-width: 0; white-space: normal }
 :is(#books, #points, #comparison) td.wrap { min-width: 5rem; overflow-wrap: anywhere }
 @media (48rem < width <= 64rem) { :is(#books, #comparison) :is(th, td) { padding-inline: .45rem } }
+
+/* A filter lists the loops by their titles. */
+.table-choices { max-width: min(24rem, 100vw - 2rem) }
+.table-choices label { height: auto }
+.table-choices label > span:first-of-type { white-space: normal; overflow-wrap: anywhere }
 
 /* A select would cut off the end of its choice, where a leg has its figures. */
 dialog select { height: auto; padding-block: .4rem; white-space: normal; overflow-wrap: anywhere }
@@ -78,7 +86,6 @@ svg text { unicode-bidi: plaintext }
 .points dd { margin: 0; color: var(--muted-foreground) }
 
 /* The books, or the trainees, that a warning about shared heights is for. */
-.shared-heights > div { min-width: 0; overflow-wrap: anywhere }
 .shared-heights ul { margin-block: .25rem 0 }
 .shared-heights a svg { margin-inline-end: .3rem }
 
