@@ -1,8 +1,5 @@
 # Notes
 
-## Open questions
-- **Should a trainee see rises and heights before they sign?** The ticket for those columns wants to spare trainees the calculator, and doesn't say when. But the starting height is a reference height, and the last height or the sum of the rises gives away the closing error. SPEC.md and rule 5 hide both until the signature, so a trainee gets the columns only while their book is signed, and still needs a calculator in the field. Showing them sooner would mean changing that rule.
-
 ## Rules that always hold
 Who may do what:
 - A **trainee** sees only their own books. They enter readings, correct them, start a leg again and sign.
@@ -27,10 +24,17 @@ What can't go wrong:
 14. A result counts each leg by exactly one finished run, its latest. It never counts part of a run, or mixes two. So there's a result only while every leg is finished, for the surveyor too.
 15. In a whole loop, the last height on the page of readings minus the starting height is exactly the closing error.
 16. A crossed-out reading never counts toward a rise or a height.
+17. On a screen 320 pixels wide or more, no figure, point's name or title is cut off.
+18. Nothing in the page, whether shown, hidden or in a tooltip, gives a height, rise or result to someone whom it knows to be signed out, or to a trainee whose book is unsigned.
+19. A typed height means the same in every language.
 
 ## Other rules
 - A loop has 2 to 40 points with different names, and its last leg returns to the first point.
 - The loop editor doesn't keep typed heights on the device, so it asks before a link or a reload would lose unsaved work. A phone may not ask at a reload.
+- A typed height may have the digits of any script, and the minus sign that the app writes. A space inside it is refused, and so is a fourth decimal that isn't 0.
+- A leg, a setup or a route is written from left to right in walking order, and each name reads in its own direction.
+- Names and titles wrap. On a narrow screen, each row of a table becomes a card, apart from the readings.
+- A drawing squeezes a name a little to fit, and otherwise leaves it out. The chart then numbers the legs in place of all its names, and gives only as many of its figures as stay apart.
 - A reading is a whole number of millimeters from 0 to 9,999, so there are no inverted-staff readings. Heights are in meters, to the millimeter, and neighboring points may differ by up to 100.000 m.
 - A leg is measured by a *run* of 1 to 20 setups. At each, the trainee says whether the forward staff is on the leg's end mark, which *finishes* the leg, or on a change point. The 20th can only go to the mark.
 - The form has the mark already chosen for a run's first setup. After a change point the trainee has to choose, even at the 20th, where only the mark is offered.

@@ -1,15 +1,19 @@
 # Field Book in Ink
 
-A leveling field book for survey trainees. A surveyor sets out a loop of marked points with private heights, and issues a book to each trainee. The trainee writes a backward and a forward reading at each setup, and takes each leg in a run of up to 20 setups, through change points of their own. They can cross out a reading or a whole run, but never erase it. Signing reveals the closing error, how each leg compares, and each setup's rise and height, which the surveyor sees as they're written. The surveyor then accepts the book, or orders one leg measured again. NOTES.md has the rules and the open questions.
+A leveling field book for survey trainees. A surveyor sets out a loop of marked points with private heights, and issues a book to each trainee. The trainee writes a backward and a forward reading at each setup, and takes each leg in a run of up to 20 setups, through change points of their own. They can cross out a reading or a whole run, but never erase it. Signing reveals the closing error, how each leg compares, and each setup's rise and height, which the surveyor sees as they're written. The surveyor then accepts the book, or orders one leg measured again. NOTES.md has the rules.
 
     ADMIN_EMAIL=you@example.com ADMIN_PASSWORD=… stet run --watch    # then open http://127.0.0.1:8081
     stet prove && stet test
 
-Sign in as the admin, who is also a surveyor, and set out a loop. Admins make surveyors under People, and can demote or disable each other. The server also starts with no settings, but then has no surveyor. The tests and `--watch` need Node 22.15 or later, some page tests need Chromium, and one script needs Python 3.9.
+Sign in as the admin, who is also a surveyor, and set out a loop. Admins make surveyors under People, and can demote or disable each other. The server also starts with no settings, but then has no surveyor. The tests and `--watch` need Node 22.15 or later, some page tests need Chromium, and the scripts need Python 3.9. Those that drive Chromium are skipped without it.
 
 **A class gets in by invitation only.** Under People, a surveyor presses "Invite someone" and gives each trainee's name and email address. The trainee is mailed a link, which lasts a week, and chooses a password there. Inviting them again sends a new link, and books can be issued before they accept. So the server needs its mail settings (below), though `stet run` prints each mail instead. Accounts from when anyone could join still work, so look through People and disable any second ones.
 
 **Signing one book can show a trainee the heights for another,** if two or more points have the same name and height in both loops. The form for issuing books warns of that, and the surveyor's page for each book lists the others. Renamed points, shifted heights and other surveyors' loops aren't noticed.
+
+**In a height, a point or a comma is always the decimal mark,** in every language, and never separates thousands. So 1,250 and 1.250 both mean 1.250 m, and a height with two such marks is refused at its field. Heights go from −1000.000 to 9000.000, and are always shown with a point.
+
+**Once a page learns that it's signed out, it has no height, rise or result in its text, fields or attributes.** Signing in there as the same person brings the screen back with all that was typed, including a half-typed setup and unsaved heights in the loop editor. A reload loses those heights. A page that can't reach the server doesn't learn that it's signed out, and a tab in the background learns when it's next shown. The page's script also keeps the figures in its memory until the tab is reloaded or closed, where a debugger could find them, and the readings stay in the page. So before you leave a shared computer, sign out or close the tab.
 
 ## What's proved
 The proofs are about what the server saves and sends. The page that shows it is only tested.
@@ -74,6 +78,10 @@ All of the proofs take Stet's store and sign-in on trust. They say nothing of ti
 - That no other call tells a trainee or another surveyor whether loops share heights. A third scene is played both ways, and compares every reply.
 - That a trainee can use no calls but those that src/access.tests lists. So a new query, which could add up their readings, fails the tests until someone lists it.
 - The whole page. The scenes in src/pages read back its figures, tables and drawings, the names of change points, what the form offers, every reading of a book with 800 setups and 200 corrections, and that the widest rises and heights fit on a phone and on paper. One compares the screens of a good and a bad loop at each step until they're signed, so that the page doesn't add up the readings itself. Another gives a trainee awkward names and reasons, and checks that no reading is pushed out of sight.
+- That nothing is cut off from 320 pixels up. test/nothing_cut_off.py measures every word on the screens and dialogs for books and loops, with awkward titles, names and figures, at ten widths. That's in Chromium alone, and another browser may not wrap the choice in "Order a leg again". Two things can still be cut off: one letter with so many marks on it that it's wider than its line, and text that's longer than its field in the loop editor, where it scrolls.
+- That a signed-out page gives nothing away. test/signed_out.py compares all that each screen holds for a good loop and a bad one. Scenes check that typing is kept, and that Back doesn't show a trainee a result once the page has heard of an order.
+- That every arrow points along the walk, with Hebrew, Arabic and mixed names (test/walking_order.py).
+- That a typed height is saved as the same number, in seven languages (src/pages/typed_heights.tests).
 - That an unfinished book always asks for a leg, that a fair correction is taken, and the limit of 200 on corrections and fresh starts. Which entries a book takes is compared with a plain model.
 - Which loops and issues are accepted, including that books only go to trainees and to nobody who wasn't chosen, and that an edit saves what was typed.
 - The order of the lists, the list of loops, and the status and counts on a cover.
