@@ -77,7 +77,11 @@ class Tab:
         return self.run("selector => document.querySelector(selector) !== null", selector)
 
     def wait_for(self, selector):
-        until(lambda: self.has(selector))
+        try:
+            until(lambda: self.has(selector))
+        except TimeoutError:
+            shown = self.run("() => `${location.pathname}\\n${document.body.innerText}`")
+            raise TimeoutError(f"{selector} never came. The page is {shown}") from None
 
     def visit(self, path, selector):
         """Opens a screen, and waits until the page's script has drawn `selector`."""

@@ -6,15 +6,27 @@ from rig import PASSWORD, Book, invite_tom, server, signed_in, until
 
 NEW_PASSWORD = "another long password"
 
-CONTENTS = """() => [
-  document.documentElement.outerHTML,
-  ...[...document.querySelectorAll("input, select, textarea")].map(field => field.value),
-].join("\\n")"""
+# Stet says "Please sign in." a moment after the dialog opens, in a notice or an error page's heading.
+# So the notices are read for their other words, and that heading is left out.
+CONTENTS = """() => {
+  const notices = [...document.querySelectorAll("#notices")].map(it => it.outerHTML);
+  const words = notices.join("").split(/<[^>]*>/).map(it => it.trim());
+  return [
+    notices.reduce((page, it) => page.replace(it, ""), document.documentElement.outerHTML)
+      .replace(/<h1>(Please sign in|You have no such loop)\\./, "<h1>"),
+    ...words.filter(it => !["", "Please sign in.", "Dismiss"].includes(it)),
+    ...[...document.querySelectorAll("input, select, textarea")].map(field => field.value),
+  ].join("<");
+}"""
 
 
 def opened(browser, client, path, selector):
     tab = browser.open_tab(client)
     tab.visit(path, selector)
+
+    # Stet may reload an untouched page as a visitor's, which would leave nothing to look through.
+    for step in ["mousePressed", "mouseReleased"]:
+        tab.send("Input.dispatchMouseEvent", type=step, x=1, y=400, button="left", clickCount=1)
     return tab
 
 
@@ -113,7 +125,7 @@ def check_two_worlds():
     differences = {name: [line for line in difflib.ndiff(good[name], bad[name]) if line[0] in "+-"] for name in good}
     for name, lines in differences.items():
         if lines:
-            print(f"{name} differs in {len(lines)} places, such as:", *lines[-2:], sep="\n  ")
+            print(f"{name} differs in {len(lines)} places, such as:", *lines[:10], sep="\n  ")
     assert not any(differences.values())
 
 
