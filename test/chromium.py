@@ -1,6 +1,15 @@
 """Drives Chromium, for what a scene can't see: where each letter is drawn, and what's hidden."""
-import contextlib, json, os, shutil, signal, subprocess, sys, tempfile
+import contextlib, json, os, shutil, signal, subprocess, sys, tempfile, time
 from rig import until
+
+
+def wait_for_play_sh():
+    """Scripts run side by side, and play.sh often fails to tidy up if other browsers are busy."""
+    find = "pgrep -f '^[^ ]+ [^ ]*/(play.sh|screenshots.mjs)'"
+    for _ in range(120):
+        if subprocess.run(find, shell=True, capture_output=True).returncode != 0:
+            return
+        time.sleep(0.5)
 
 
 @contextlib.contextmanager
@@ -13,6 +22,7 @@ def chromium():
             reason.write("Chromium wasn't found")
         sys.exit()
 
+    wait_for_play_sh()
     profile = tempfile.mkdtemp(dir=os.getcwd())
 
     # It takes commands on descriptor 3 and answers on 4. Its sandbox won't start as root, and it

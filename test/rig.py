@@ -15,7 +15,7 @@ def until(find):
 class Client:
     def __init__(self):
         self.connection = http.client.HTTPConnection("127.0.0.1", int(os.environ["PORT"]))
-        self.cookie = ""
+        self.cookie, self.last_used = "", 0
 
     def is_up(self):
         try:
@@ -25,6 +25,8 @@ class Client:
             return False
 
     def call(self, export, **arguments):
+        if time.monotonic() - self.last_used > 1:
+            self.connection.close()  # The server may have, while a script was busy with its browser.
         headers = {
             "Content-Type": "application/json",
             "Idempotency-Key": str(uuid.uuid4()),
@@ -33,7 +35,7 @@ class Client:
         self.connection.request("POST", f"/_calls/{export}", json.dumps(arguments), headers)
         reply = self.connection.getresponse()
         body = reply.read()
-        self.connection.close()  # The server would, while a script is busy with its browser.
+        self.last_used = time.monotonic()
         assert reply.status == 200, (export, reply.status, body)
         self.cookie = reply.getheader("Set-Cookie", self.cookie).split(";")[0]
         return json.loads(body)
