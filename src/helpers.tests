@@ -1,5 +1,6 @@
-// What the scenes share.
+// The loops and books that scenes start from. pages/page_helpers.tests has the steps on a page.
 import calls { Seen }
+import test_tabs { BrowserTab }
 import server/scenarios { TestClient }
 import ../share/measures { Height, Reading, Target }
 import ./course { PointName, Title }
@@ -13,6 +14,8 @@ import ./people { invited }
 import ./plan { Plan, PlannedPoint }
 
 pub fn surveyor(name: Str) -> TestClient { invited(name, :surveyor).0 }
+
+// ## Loops
 
 pub fn point(id: Int, name: PointName, height: Height) -> PlannedPoint {
   PlannedPoint { id, name, description: "", height }
@@ -39,6 +42,38 @@ pub fn hill() -> Plan {
     points: [point(1, "BM1", 10.000), point(2, "Gate", 11.250), point(3, "Tower", 23.400)],
   }
 }
+
+// ## Readings
+// Each of these measures a whole loop, and is named by its closing error.
+
+// One leg's pairs of back and forward readings.
+pub type Readings = List<(Reading, Reading)>
+
+// The legs are out by +2, −5 and +1 mm.
+pub const yard_at_minus_2: List<Readings> = [[(2100, 848)], [(530, 2410)], [(1726, 1100)]]
+
+// The legs are out by +10, 0 and 0 mm.
+pub const hill_at_plus_10: List<Readings> = [
+  [(2100, 840)],
+  [(6075, 0), (6075, 0)],
+  [(0, 6700), (0, 6700)],
+]
+
+// The legs are out by +2, +6 and −7 mm.
+pub const hill_at_plus_1: List<Readings> = [
+  [(2100, 848)],
+  [(3600, 400), (3500, 450), (3400, 500), (3300, 294)],
+  [(400, 3200), (450, 3150), (500, 3100), (550, 3250), (600, 3207)],
+]
+
+// The legs are out by +2, +6 and −9 mm.
+pub const hill_at_minus_1: List<Readings> = [
+  [(2100, 848)],
+  [(3600, 400), (3500, 450), (3400, 500), (3300, 294)],
+  [(400, 4900), (450, 4850), (500, 5009)],
+]
+
+// ## Books
 
 // The surveyor Sue has issued the book `id` to the trainee Tom.
 pub data Job { sue: TestClient, tom: TestClient, tom_id: Text, loop_id: Text, id: Text }
@@ -69,19 +104,20 @@ pub fn Job.run(self, leg: Int, pairs: [(Reading, Reading)], last_to: Target = :m
   }
 }
 
-// The legs are out by +2, −5 and +1 mm, so the closing error is −2 mm.
-pub fn Job.measure(self) {
-  @tom.send(Server.entries.record(@seen(), 0, 2100, 848, :mark))
-  @tom.send(Server.entries.record(@seen(), 1, 530, 2410, :mark))
-  @tom.send(Server.entries.record(@seen(), 2, 1726, 1100, :mark))
+// Finishes each leg in turn, from the first.
+pub fn Job.measure(self, runs: [Readings] = yard_at_minus_2) {
+  for leg, pairs in runs { @run(leg, pairs) }
 }
 
-// The hill's legs are out by +10, 0 and 0 mm, and Tom signs for that.
-pub fn Job.sign_for_hill(self) {
-  @run(0, [(2100, 840)])
-  @run(1, [(6075, 0), (6075, 0)])
-  @run(2, [(0, 6700), (0, 6700)])
-  @tom.send(Server.entries.sign(@seen(), ""))
+pub fn Job.open_for_both(self) -> List<BrowserTab> {
+  [@tom.open_tab("/books/{@id}"), @sue.open_tab("/books/{@id}")]
+}
+
+pub fn signed(plan: Plan, runs: [Readings]) -> Job {
+  job = issued(plan)
+  job.measure(runs)
+  job.tom.send(Server.entries.sign(job.seen(), ""))
+  job
 }
 
 pub fn measured_yard() -> Job {
@@ -90,8 +126,4 @@ pub fn measured_yard() -> Job {
   job
 }
 
-pub fn signed_yard() -> Job {
-  job = measured_yard()
-  job.tom.send(Server.entries.sign(job.seen(), ""))
-  job
-}
+pub fn signed_yard() -> Job { signed(yard(), yard_at_minus_2) }

@@ -3,38 +3,21 @@ import test_tabs { BrowserTab, css }
 import server/scenarios { wait }
 import ../../share/measures { Reading }
 import ../entries
-import ../helpers { hill, issued, Job }
+import ../helpers { hill, hill_at_plus_1, issued, Job, signed }
 import ../main { play }
-import ./drawings { ring }
-import ./measuring { lines_of, write_setup }
-import ./signing { sign }
+import ./page_helpers { choose_and_write, lines_of, ring, sign_by_form, write_setup }
 
 with scenarios, test_tabs
-
-// Chooses where the forward staff stands, and writes both readings.
-pub fn set_up(tab: BrowserTab, from: Str, back: Str, to: Str, fore: Str) {
-  tab.click(css(".targets label", text: to))
-  write_setup(tab, from, back, to, fore)
-}
 
 fn targets(tab: BrowserTab) -> List<Text> { tab.texts(css(".targets label")) }
 
 fn chosen(tab: BrowserTab) -> List<Text> { tab.texts(css(".targets label:has(:checked)")) }
 
-// All of Tom's setups but the last, which is 600/3207.
+// All of `hill_at_plus_1` but its last setup, which is 600/3207.
 fn nearly_measured_hill() -> Job {
   job = issued(hill())
-  job.run(0, [(2100, 848)])
-  job.run(1, [(3600, 400), (3500, 450), (3400, 500), (3300, 294)])
-  job.run(2, [(400, 3200), (450, 3150), (500, 3100), (550, 3250)], last_to: :change_point)
-  job
-}
-
-// The legs are out by +2, +6 and −7 mm, over 1, 4 and 5 setups.
-pub fn signed_hill() -> Job {
-  job = nearly_measured_hill()
-  job.run(2, [(600, 3207)])
-  job.tom.send(Server.entries.sign(job.seen(), ""))
+  job.measure(hill_at_plus_1[..2])
+  job.run(2, hill_at_plus_1[2][..4], last_to: :change_point)
   job
 }
 
@@ -44,7 +27,7 @@ test "the mark is chosen for a run's first setup, and after a change point the t
     tab = job.tom.open_tab("/books/{job.id}")
     write_setup(tab, "BM1", "2100", "Gate", "848")
     expect targets(tab) == ["Tower", "change point 1"] and chosen(tab) == ["Tower"]
-    set_up(tab, "Gate", "3600", "change point 1", "400")
+    choose_and_write(tab, "Gate", "3600", "change point 1", "400")
 
     expect tab.texts(css(".task hgroup > *")) == ["Leg 2 of 3, setup 2", "Gate → Tower"]
     expect targets(tab) == ["Tower", "change point 2"] and chosen(tab).is_empty()
@@ -59,8 +42,8 @@ test "the mark is chosen for a run's first setup, and after a change point the t
     expect tab.value("Forward to change point 2 (mm)") == "450"
     tab.click("Write in ink")
     expect chosen(tab).is_empty()
-    set_up(tab, "change point 2", "3400", "change point 3", "500")
-    set_up(tab, "change point 3", "3300", "Tower", "294")
+    choose_and_write(tab, "change point 2", "3400", "change point 3", "500")
+    choose_and_write(tab, "change point 3", "3300", "Tower", "294")
     expect lines_of(tab, 2) == [
       "Gate → change point 1 3600 400",
       "change point 1 → change point 2 3500 450",
@@ -113,15 +96,15 @@ test "there's no signature or result until the last setup, and then every setup 
       and e.message == "Measure every leg before you sign."
     expect desk.texts(css(".loop-map .progress")) == ["2 of 3"]
 
-    set_up(tab, "change point 4", "600", "BM1", "3207")
-    sign(tab)
+    choose_and_write(tab, "change point 4", "600", "BM1", "3207")
+    sign_by_form(tab)
     expect tab.texts(css(".sum dd")) == ["18400", "18399", "+1 mm"]
   })
 }
 
 test "each leg is judged by its own allowance, in the comparison, the drawings and the lists" {
   play(() => {
-    job = signed_hill()
+    job = signed(hill(), hill_at_plus_1)
     for person in [copy job.tom, copy job.sue] {
       tab = person.open_tab("/books/{job.id}")
       expect tab.texts(css("#comparison tbody tr")) == [
@@ -198,13 +181,13 @@ test "any setup of a run can be corrected, before or after the run is finished" 
 
 test "an ordered leg keeps its old run until the first new setup crosses all of it out" {
   play(() => {
-    job = signed_hill()
+    job = signed(hill(), hill_at_plus_1)
     job.sue.send(Server.entries.order_again(job.seen(), 2, "Again"))
     (tab, desk) = (job.tom.open_tab("/books/{job.id}"), job.sue.open_tab("/books/{job.id}"))
     expect desk.texts(css(".sum dd"))[2] == "+1 mm" and desk.count(css("#ledger del")) == 0
     expect tab.is_visible("Leg 3 of 3, setup 1") and chosen(tab) == ["BM1"]
 
-    set_up(tab, "Tower", "300", "change point 1", "3700")
+    choose_and_write(tab, "Tower", "300", "change point 1", "3700")
     desk.reload()
     for shown in [tab, desk] {
       expect lines_of(shown, 3) == [
@@ -224,10 +207,10 @@ test "an ordered leg keeps its old run until the first new setup crosses all of 
     expect job.tom.send(Server.entries.correct(job.seen(), 1, 0, :back, 1, "Misread")) fails e
       and e.message.starts_with("Only the leg that the surveyor named")
 
-    set_up(tab, "change point 1", "350", "change point 2", "3700")
-    set_up(tab, "change point 2", "400", "change point 3", "3700")
-    set_up(tab, "change point 3", "450", "BM1", "3801")
-    sign(tab)
+    choose_and_write(tab, "change point 1", "350", "change point 2", "3700")
+    choose_and_write(tab, "change point 2", "400", "change point 3", "3700")
+    choose_and_write(tab, "change point 3", "450", "BM1", "3801")
+    sign_by_form(tab)
     expect tab.texts(css(".sum dd")) == ["17400", "17393", "+7 mm"]
     expect tab.texts(css("#comparison tbody tr"))[2]
       == "3 Tower → BM1 4 setups 10.000 −13400 −13401 −1 within ±6"
@@ -249,12 +232,12 @@ test "after 19 change points only the mark is offered, and only the mark is take
     job = issued(hill())
     job.run(0, List.filled(18, (Reading(1500), Reading(1500))), last_to: :change_point)
     tab = job.tom.open_tab("/books/{job.id}")
-    set_up(tab, "change point 18", "1500", "change point 19", "1500")
+    choose_and_write(tab, "change point 18", "1500", "change point 19", "1500")
     expect targets(tab) == ["Gate"]
     expect job.tom.send(Server.entries.record(job.seen(), 0, 1, 1, :change_point)) fails e
       and e.message == "A leg takes up to 20 setups, so this one has to go to the mark."
 
-    set_up(tab, "change point 19", "2100", "Gate", "848")
+    choose_and_write(tab, "change point 19", "2100", "Gate", "848")
     expect lines_of(tab, 1).size == 20 and tab.is_visible("Leg 2 of 3, setup 1")
     for leg in [1, 2] { job.run(leg, [(0, 0)]) }
     expect job.sue.open_tab("/books/{job.id}").texts(css("#comparison tbody tr"))[0]

@@ -6,13 +6,9 @@ import ../book { Reason }
 import ../entries
 import ../helpers { Job, measured_yard }
 import ../main { play }
-import ./measuring { ledger }
+import ./page_helpers { fit_across, ledger }
 
 with scenarios, test_tabs
-
-pub fn open_for_both(job: Job) -> List<BrowserTab> {
-  [job.tom.open_tab("/books/{job.id}"), job.sue.open_tab("/books/{job.id}")]
-}
 
 // Leg 2's forward reading is corrected three times, and once back to its first value.
 fn corrected_yard() -> Job {
@@ -35,7 +31,7 @@ test "every reading stays in its place with its reason, at each stage and for bo
 
     if stages_passed == 3 { job.sue.send(Server.entries.accept(job.seen(), "")) }
 
-    for tab in open_for_both(job) {
+    for tab in job.open_for_both() {
       expect ledger(tab) == [
         "1 BM1 → Gate",
         "BM1 → Gate Parallax 2100 2101 848",
@@ -102,7 +98,7 @@ test "a leg that's measured again twice keeps every round, on a phone and on pap
       job.tom.send(Server.entries.sign(job.seen(), ""))
     }
 
-    for tab in open_for_both(job) {
+    for tab in job.open_for_both() {
       for (width, is_printing) in [(1280, false), (390, false), (800, true)] {
         tab.resize(width, 800)
         tab.set_printing(is_printing)
@@ -123,18 +119,13 @@ test "a book that's full of corrections shows all 200, in its readings and in it
     }
 
     crossed_out = List.filled_by(200, i => if i == 0 { "1726" } else { "{i}" })
-    for tab in open_for_both(job) {
+    for tab in job.open_for_both() {
       expect tab.texts(css("#ledger del")) == crossed_out
       expect tab.texts(css("#ledger small")) == List.filled_by(200, i => "Try {i + 1}")
       expect tab.texts(css(".history p"))[3..]
         == List.filled_by(200, i => "Leg 3: backward {crossed_out[i]} corrected to {i + 1}")
     }
   })
-}
-
-// Whether each of these is within the width of `frame`, so that none of it is cut off.
-pub fn fit_across(boxes: [BoundingBox], frame: BoundingBox) -> Bool {
-  boxes.all(box => box.x >= frame.x - 0.5 and box.x + box.width <= frame.x + frame.width + 0.5)
 }
 
 test "a reason that's too wide to wrap doesn't push the readings out of their cell" {

@@ -1,23 +1,16 @@
 import test_tabs { BrowserTab, css }
 import server/scenarios
 import ../entries
-import ../helpers { issued_yard, Job, point, surveyor, yard, measured_yard, signed_yard }
+import ../helpers { issued_yard, Job, point, signed_yard, surveyor, yard }
 import ../issuing
 import ../loops
 import ../main { play }
 import ../people { invited }
 import ../course { PointName }
 import ../plan { Plan }
+import ./page_helpers { ring }
 
 with scenarios, test_tabs
-
-pub fn ring(tab: BrowserTab) -> List<Text> {
-  states = ["to_do", "next", "measured", "within", "outside"]
-  List.filled_by(3, leg => {
-    drawn = tab.attribute(css(".loop-map path:nth-of-type({leg + 1})"), "class") else ""
-    Text(states.first_where(state => drawn.words().list().has(state)) else "")
-  })
-}
 
 test "the ring shows how far the trainee has come, and judges legs only once they've signed" {
   play(() => {

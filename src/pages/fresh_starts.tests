@@ -2,20 +2,13 @@
 import test_tabs { BrowserTab, css }
 import server/scenarios { becomes_true }
 import ../entries
-import ../helpers { hill, issued, measured_yard }
+import ../helpers { hill, hill_at_plus_1, issued, measured_yard, signed }
 import ../main { play }
-import ./change_points { set_up, signed_hill }
-import ./drawings { ring }
-import ./measuring { lines_of, write_setup }
-import ./signing { sign }
+import ./page_helpers {
+  choose_and_write, lines_of, ring, sign_by_form, start_again_by_form, write_setup,
+}
 
 with scenarios, test_tabs
-
-pub fn start_again(tab: BrowserTab, leg: Int, reason: Str) {
-  tab.click("Start leg {leg} again")
-  tab.type("Reason", reason)
-  tab.click("Cross out and start again")
-}
 
 test "a run that's started again stays whole above its successor, and counts as one correction" {
   play(() => {
@@ -24,7 +17,7 @@ test "a run that's started again stays whole above its successor, and counts as 
     job.run(1, [(3600, 400), (3500, 450)], last_to: :change_point)
     job.tom.send(Server.entries.correct(job.seen(), 1, 1, :back, 3050, "Swapped"))
     tab = job.tom.open_tab("/books/{job.id}")
-    start_again(tab, 2, "Kicked the plate")
+    start_again_by_form(tab, 2, "Kicked the plate")
     expect tab.count(css("dialog, #notices button")) == 0 and tab.is_focused("Back to Gate (mm)")
     expect tab.is_visible("Leg 2 of 3, setup 1") and tab.is_checked("Tower")
 
@@ -33,7 +26,7 @@ test "a run that's started again stays whole above its successor, and counts as 
     tab.reload()
     write_setup(tab, "Tower", "0", "BM1", "9999")
     expect tab.count(css(".alert, .field-error, .form-error")) == 0
-    sign(tab)
+    sign_by_form(tab)
 
     for shown in [tab, job.sue.open_tab("/books/{job.id}")] {
       expect lines_of(shown, 2) == [
@@ -70,14 +63,14 @@ test "an earlier leg that's started again comes first, and a later one keeps its
     job.run(1, [(3600, 400)], last_to: :change_point)
     tab = job.tom.open_tab("/books/{job.id}")
     expect tab.count(css("#ledger .leg-heading button")) == 2
-    start_again(tab, 1, "Wrong peg")
+    start_again_by_form(tab, 1, "Wrong peg")
     expect job.tom.send(Server.entries.record(job.seen(), 1, 3500, 450, :change_point)) fails e
       and e.message == "Measure the legs in order."
     expect tab.texts(css("#ledger button.current")) == ["3600", "400"]
 
     write_setup(tab, "BM1", "2101", "Gate", "850")
     expect tab.is_visible("Leg 2 of 3, setup 2")
-    set_up(tab, "change point 1", "3500", "Tower", "450")
+    choose_and_write(tab, "change point 1", "3500", "Tower", "450")
     expect lines_of(tab, 2) == ["Gate → change point 1 3600 400", "change point 1 → Tower 3500 450"]
     expect tab.texts(css("#ledger del")) == ["2100", "848"]
   })
@@ -87,7 +80,7 @@ test "a fresh start takes away the result and the signature, but not the other f
   play(() => {
     job = measured_yard()
     tab = job.tom.open_tab("/books/{job.id}")
-    start_again(tab, 1, "Wrong peg")
+    start_again_by_form(tab, 1, "Wrong peg")
     expect not tab.is_visible("Sign the book") and ring(tab) == ["next", "measured", "measured"]
     expect job.sue.open_tab("/books/{job.id}").count(css("#result")) == 0
     expect job.tom.open_tab("/").texts(css(".covers .end")) == ["2 of 3 legs"]
@@ -96,7 +89,7 @@ test "a fresh start takes away the result and the signature, but not the other f
 
 test "an ordered leg can be started again once it has a new setup, and no other can" {
   play(() => {
-    job = signed_hill()
+    job = signed(hill(), hill_at_plus_1)
     job.sue.send(Server.entries.order_again(job.seen(), 0, "Again"))
     tab = job.tom.open_tab("/books/{job.id}")
     expect tab.count(css("#ledger tbody button")) == 0
@@ -104,7 +97,7 @@ test "an ordered leg can be started again once it has a new setup, and no other 
     expect tab.count(css("#ledger .leg-heading button")) == 1
 
     // These words can't pass for the order's badge.
-    start_again(tab, 1, "Measured again")
+    start_again_by_form(tab, 1, "Measured again")
     expect not tab.is_visible("Sign the book")
     write_setup(tab, "BM1", "2100", "Gate", "850")
     expect lines_of(tab, 1) == [
@@ -115,7 +108,7 @@ test "an ordered leg can be started again once it has a new setup, and no other 
       "BM1 → Gate 2100 850",
     ]
     expect tab.count(css("#ledger .badge")) == 1 and tab.count(css("#ledger q")) == 1
-    sign(tab)
+    sign_by_form(tab)
     expect tab.texts(css(".sum dd"))[2] == "−1 mm"
   })
 }
@@ -124,7 +117,7 @@ test "an invisible reason for a fresh start is refused at its field" {
   play(() => {
     job = measured_yard()
     tab = job.tom.open_tab("/books/{job.id}")
-    start_again(tab, 1, ".")
+    start_again_by_form(tab, 1, ".")
     expect tab.texts(css(".field-error")) == ["Include at least one letter or digit."]
     expect tab.is_focused("Reason") and job.seen().value.entry_count == 3
   })

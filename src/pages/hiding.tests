@@ -6,9 +6,7 @@ import ../helpers { issued_yard, Job, signed_yard }
 import ../issuing
 import ../main { play }
 import ../people { invited }
-import ./change_points { set_up }
-import ./fresh_starts { start_again }
-import ./signing { sign }
+import ./page_helpers { choose_and_write, sign_by_form, start_again_by_form }
 
 with scenarios, test_tabs
 
@@ -22,8 +20,8 @@ fn Trainee.new(job: Job, readings: List<Text>) -> Trainee {
 }
 
 // Writes the two readings that begin at `first`.
-fn Trainee.set_up(self, from: Str, to: Str, first: Int) {
-  set_up(@tab, from, @readings[first], to, @readings[first + 1])
+fn Trainee.write(self, from: Str, to: Str, first: Int) {
+  choose_and_write(@tab, from, @readings[first], to, @readings[first + 1])
 }
 
 // All that they can see, with their name, their book's id and each of their readings blotted out.
@@ -58,9 +56,9 @@ test "a good loop and a bad one look alike until they're signed, and again after
       ]),
     ]
 
-    expect_alike_after(pair, it => it.set_up("BM1", "Gate", 0))
-    expect_alike_after(pair, it => it.set_up("Gate", "Pump", 2))
-    expect_alike_after(pair, it => it.set_up("Pump", "BM1", 4))
+    expect_alike_after(pair, it => it.write("BM1", "Gate", 0))
+    expect_alike_after(pair, it => it.write("Gate", "Pump", 2))
+    expect_alike_after(pair, it => it.write("Pump", "BM1", 4))
     expect_alike_after(
       pair,
       it => it.tab.click("Correct the backward reading of leg 1, {it.readings[0]}"),
@@ -81,12 +79,12 @@ test "a good loop and a bad one look alike until they're signed, and again after
       expect becomes_true(15s, () => it.tab.is_visible("Leg 2 of 3, setup 1"))
     })
 
-    expect_alike_after(pair, it => it.set_up("Gate", "change point 1", 9))
-    expect_alike_after(pair, it => start_again(it.tab, 2, "Kicked the plate"))
-    expect_alike_after(pair, it => it.set_up("Gate", "change point 1", 11))
-    expect_alike_after(pair, it => it.set_up("change point 1", "Pump", 7))
+    expect_alike_after(pair, it => it.write("Gate", "change point 1", 9))
+    expect_alike_after(pair, it => start_again_by_form(it.tab, 2, "Kicked the plate"))
+    expect_alike_after(pair, it => it.write("Gate", "change point 1", 11))
+    expect_alike_after(pair, it => it.write("change point 1", "Pump", 7))
 
-    for trainee in pair { sign(trainee.tab) }
+    for trainee in pair { sign_by_form(trainee.tab) }
     expect pair.map(it => it.tab.texts(css(".sum dd"))[2]) == ["+2 mm", "−1920 mm"]
   })
 }

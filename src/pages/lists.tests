@@ -2,7 +2,6 @@ import test_tabs { css }
 import time
 import server/scenarios { becomes_true, wait }
 import ../account { joined, signed_in }
-import ../covers
 import ../entries
 import ../helpers { issued_yard, Job, signed_yard, surveyor, yard }
 import ../issuing

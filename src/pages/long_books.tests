@@ -9,8 +9,7 @@ import ../entries
 import ../helpers { hill, issued, Job, point }
 import ../main { play }
 import ../plan { Plan }
-import ./crossing_out { fit_across }
-import ./reducing { heights, rises, start_line }
+import ./page_helpers { fit_across, heights, rises, start_line }
 
 with scenarios, test_tabs
 

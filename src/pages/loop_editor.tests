@@ -3,13 +3,9 @@ import server/scenarios { wait }
 import ../helpers { issued_yard, surveyor, yard }
 import ../loops
 import ../main { play }
+import ./page_helpers { type_point }
 
 with scenarios, test_tabs
-
-pub fn type_point(tab: BrowserTab, number: Int, name: Str, height: Str) {
-  tab.type("Point {number}", name)
-  tab.type("Height of point {number} (m)", height)
-}
 
 test "a surveyor sets out a loop, and reads back its heights and rises" {
   play(() => {

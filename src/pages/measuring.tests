@@ -1,39 +1,15 @@
 import test_tabs { BrowserTab, css }
 import server/scenarios { becomes_true, wait }
 import ../account { joined }
-import ../books
 import ../entries
 import ../helpers { issued_yard, Job, measured_yard, surveyor, yard }
 import ../issuing
 import ../loops
 import ../main { play }
 import ../people { invited }
+import ./page_helpers { ledger, lines_of, write_setup }
 
 with scenarios, test_tabs
-
-pub fn write_setup(tab: BrowserTab, from: Str, back: Str, to: Str, fore: Str) {
-  tab.type("Back to {from} (mm)", back)
-  tab.type("Forward to {to} (mm)", fore)
-  tab.click("Write in ink")
-}
-
-// Each leg has a heading, and then its lines.
-pub fn ledger(tab: BrowserTab) -> List<Text> {
-  headings = tab.texts(css("#ledger .leg"))
-  var found = List<Text>()
-  for i, heading in headings { found += [heading] + lines_of(tab, i + 1) }
-  found
-}
-
-// The lines under one heading, without the rises and heights, which only some readers have. The
-// first leg is number 1.
-pub fn lines_of(tab: BrowserTab, leg: Int) -> List<Text> {
-  List
-    .filled_by(tab.count(css("#ledger tbody tr")), i => {
-      tab.texts(css("#ledger tr:nth-child({i + 1})[data-leg='{leg}'] > :not(.level)")).join(" ")
-    })
-    .filter(line => not line.is_empty())
-}
 
 test "a trainee is led round the loop, and the surveyor sees each setup arrive" {
   play(() => {

@@ -9,7 +9,7 @@ import ../books
 import ../entries
 import ../helpers { Job }
 import ../main { play_on }
-import ./signing { sign }
+import ./page_helpers { sign_by_form }
 
 with scenarios, test_tabs
 
@@ -47,7 +47,7 @@ test "an old book with an invisible reason opens, and can be finished, signed an
     job.tom.send(Server.entries.record(job.seen(), 1, 530, 2410, :mark))
     job.tom.send(Server.entries.record(job.seen(), 2, 1726, 1100, :mark))
     toms.reload()
-    sign(toms)
+    sign_by_form(toms)
     expect toms.texts(css(".sum dd"))[2] == "−2 mm"
 
     job.sue.send(Server.entries.accept(job.seen(), ""))

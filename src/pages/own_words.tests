@@ -14,7 +14,7 @@ import ../loops
 import ../main { play }
 import ../people { id_of }
 import ../reset
-import ./crossing_out { fit_across }
+import ./page_helpers { fit_across }
 
 with scenarios, test_tabs
 

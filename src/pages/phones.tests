@@ -4,10 +4,10 @@ import server/scenarios
 import ../../share/measures { Reading }
 import ../course { Title }
 import ../entries
-import ../helpers { hill, issued, point, yard }
+import ../helpers { hill, hill_at_plus_10, issued, point, signed, yard }
 import ../main { play }
 import ../plan { Plan }
-import ./crossing_out { fit_across, open_for_both }
+import ./page_helpers { fit_across }
 
 with scenarios, test_tabs
 
@@ -35,9 +35,8 @@ test "a result with wide names is whole on a phone, for its trainee and its surv
       point(2, "MANHOLE_MH12", 111.250),
       point(3, "WAR_MEMORIAL", 123.400),
     ].list()
-    job = issued(Plan { ..hill(), points })
-    job.sign_for_hill()
-    for tab in open_for_both(job) {
+    job = signed(Plan { ..hill(), points }, hill_at_plus_10)
+    for tab in job.open_for_both() {
       for width in [320, 360, 390] {
         expect_whole_result(tab, width)
         expect compared(tab, 2) == ["111.250", "123.400", "110.000"]
@@ -60,7 +59,7 @@ test "the widest differences are whole on the narrowest phone, beside the widest
     job.run(0, List.filled(20, (Reading(0), Reading(9999))))
     job.run(1, List.filled(20, (Reading(9999), Reading(0))))
     job.tom.send(Server.entries.sign(job.seen(), ""))
-    for tab in open_for_both(job) {
+    for tab in job.open_for_both() {
       expect_whole_result(tab, 320)
       expect compared(tab, 3) == ["+100000", "−100000"]
       expect compared(tab, 4) == ["−199980", "+199980"]

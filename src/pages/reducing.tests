@@ -2,34 +2,17 @@
 import test_tabs { BrowserTab, css }
 import server/scenarios { becomes_true }
 import ../entries
-import ../helpers { hill, issued, Job, point }
+import ../helpers { hill, hill_at_minus_1, issued, point, signed }
 import ../main { play }
 import ../plan { Plan }
-import ./crossing_out { open_for_both }
-import ./signing { sign }
+import ./page_helpers { heights, rises, sign_by_form, start_line }
 
 with scenarios, test_tabs
 
-// These have a text for every setup, which is empty if it has no such figure.
-pub fn rises(tab: BrowserTab) -> List<Text> { tab.texts(css("#ledger .setup > :nth-child(4)")) }
-
-pub fn heights(tab: BrowserTab) -> List<Text> { tab.texts(css("#ledger .setup > :nth-child(5)")) }
-
-pub fn start_line(tab: BrowserTab) -> List<Text> { tab.texts(css("#ledger tbody tr:first-child")) }
-
-fn measured_hill() -> Job {
-  job = issued(hill())
-  job.run(0, [(2100, 848)])
-  job.run(1, [(3600, 400), (3500, 450), (3400, 500), (3300, 294)])
-  job.run(2, [(400, 4900), (450, 4850), (500, 5009)])
-  job
-}
-
 test "a signed book has a rise and a height for each setup, which end at the closing error" {
   play(() => {
-    job = measured_hill()
-    job.tom.send(Server.entries.sign(job.seen(), ""))
-    for tab in open_for_both(job) {
+    job = signed(hill(), hill_at_minus_1)
+    for tab in job.open_for_both() {
       expect tab.texts(css("#ledger thead th"))
         == ["Setup", "Back (mm)", "Forward (mm)", "Rise (mm)", "Height (m)"]
       expect start_line(tab) == ["Starts at BM1 10.000"] and tab.count(css("#ledger .start")) == 1
@@ -43,12 +26,11 @@ test "a signed book has a rise and a height for each setup, which end at the clo
 
 test "a leg that's measured again has figures for its new run, and none for its old one" {
   play(() => {
-    job = measured_hill()
-    job.tom.send(Server.entries.sign(job.seen(), ""))
+    job = signed(hill(), hill_at_minus_1)
     job.sue.send(Server.entries.order_again(job.seen(), 2, "Again"))
     job.run(2, [(300, 3700), (350, 3700), (400, 3700), (450, 3801)])
     job.tom.send(Server.entries.sign(job.seen(), ""))
-    for tab in open_for_both(job) {
+    for tab in job.open_for_both() {
       expect rises(tab)[..5] == ["+1252", "+3200", "+3050", "+2900", "+3006"]
       expect heights(tab)[..5] == ["11.252", "14.452", "17.502", "20.402", "23.408"]
       expect rises(tab)[5..] == ["", "", "", "−3400", "−3350", "−3300", "−3351"]
@@ -69,7 +51,7 @@ test "a corrected setup has one rise and one height, and a run that was started 
     job.tom.send(Server.entries.correct(job.seen(), 0, 0, :fore, 840, "Misread"))
     job.tom.send(Server.entries.sign(job.seen(), ""))
     job.sue.send(Server.entries.accept(job.seen(), ""))
-    for tab in open_for_both(job) {
+    for tab in job.open_for_both() {
       expect tab.texts(css("#ledger .setup")) == [
         "BM1 → Gate 2100 Misread 850 840 +1260 11.260",
         "Gate → change point 1 3600 400",
@@ -111,7 +93,7 @@ test "a rise or a height of zero has no sign, and a height may be negative" {
     job.run(0, [(1000, 1000), (1000, 1250), (1000, 1005)])
     job.run(1, [(1255, 1000)])
     job.tom.send(Server.entries.sign(job.seen(), ""))
-    for tab in open_for_both(job) {
+    for tab in job.open_for_both() {
       expect start_line(tab) == ["Starts at Quay 0.250"]
       expect rises(tab) == ["0", "−250", "−5", "+255"]
       expect heights(tab) == ["0.250", "0.000", "−0.005", "0.250"]
@@ -127,10 +109,11 @@ fn expect_only_readings(tab: BrowserTab) {
 
 test "a trainee has no rises or heights until they sign, and an order takes them away again" {
   play(() => {
-    job = measured_hill()
+    job = issued(hill())
+    job.measure(hill_at_minus_1)
     tab = job.tom.open_tab("/books/{job.id}")
     expect_only_readings(tab)
-    sign(tab)
+    sign_by_form(tab)
     expect heights(tab).last() == "9.999"
     expect not tab.is_visible("Each setup's rise and height are added when you sign.")
 
@@ -140,7 +123,7 @@ test "a trainee has no rises or heights until they sign, and an order takes them
     job.run(0, [(2100, 850)])
     expect becomes_true(15s, () => tab.is_visible("Sign the book"))
     expect_only_readings(tab)
-    sign(tab)
+    sign_by_form(tab)
     expect heights(tab).last() == "9.997"
   })
 }

@@ -3,8 +3,7 @@ import server/scenarios { becomes_true, wait }
 import ../entries
 import ../helpers { measured_yard, signed_yard }
 import ../main { play }
-import ./measuring { lines_of, write_setup }
-import ./signing { sign }
+import ./page_helpers { lines_of, sign_by_form, write_setup }
 
 with scenarios, test_tabs
 
@@ -27,7 +26,7 @@ test "a leg is ordered again, measured, signed for and accepted" {
     write_setup(field, "Gate", "600", "Pump", "2475")
     expect lines_of(field, 2) == ["Gate → Pump 530 2410", "Measured again", "Gate → Pump 600 2475"]
     expect field.texts(css("#ledger tbody button")) == ["Start again", "600", "2475"]
-    sign(field)
+    sign_by_form(field)
     expect field.texts(css(".sum dd")) == ["4426", "4423", "+3 mm"]
 
     expect becomes_true(15s, () => desk.is_visible("Accept"))

@@ -3,20 +3,16 @@ import server/scenarios { kill, start, wait }
 import ../entries
 import ../helpers { measured_yard }
 import ../main { play }
+import ./page_helpers { sign_by_form }
 
 with scenarios, test_tabs
-
-pub fn sign(tab: BrowserTab) {
-  tab.click("Sign the book")
-  tab.click("Sign and see the result")
-}
 
 test "signing reveals the closing error and each leg, and closes the readings" {
   play(() => {
     job = measured_yard()
     tab = job.tom.open_tab("/books/{job.id}")
     expect tab.count(css("#result")) == 0 and not tab.screen().contains("43.565")
-    sign(tab)
+    sign_by_form(tab)
 
     expect tab.texts(css(".sum dd")) == ["4356", "4358", "−2 mm"]
     expect tab.is_visible("Closes within ±6 mm")
@@ -56,7 +52,7 @@ test "the sums use a corrected reading, and a loop that's too far out is said to
     expect not watching.is_visible("Sign the book")
 
     tab = job.tom.open_tab("/books/{job.id}")
-    sign(tab)
+    sign_by_form(tab)
     expect tab.texts(css(".sum dd")) == ["4456", "4358", "+98 mm"]
     expect tab.is_visible("Doesn't close within ±6 mm")
   })
@@ -88,7 +84,7 @@ test "a trainee who goes back to correct a reading keeps the remark that they've
     tab.type("Reason", "Misread")
     tab.click("Cross out and correct")
 
-    sign(tab)
+    sign_by_form(tab)
     expect tab.texts(css(".history q")) == ["Misread", "Gusty"]
     expect not tab.screen().contains("may not have been saved")
   })

@@ -7,10 +7,7 @@ import server/scenarios
 import ../account { signed_in }
 import ../helpers { Job }
 import ../main { play_on }
-import ./change_points { set_up }
-import ./reducing { heights, rises, start_line }
-import ./measuring { lines_of }
-import ./signing { sign }
+import ./page_helpers { choose_and_write, heights, lines_of, rises, sign_by_form, start_line }
 
 with scenarios, test_tabs
 
@@ -65,9 +62,9 @@ test "a book that was accepted has the same readings, result and history, and ga
 test "an order that was waiting can be answered with two setups, which cross out the old pair" {
   play_on_saved_book("una", job => {
     tab = job.tom.open_tab("/books/{job.id}")
-    set_up(tab, "Gate", "200", "change point 1", "1075")
-    set_up(tab, "change point 1", "400", "Pump", "1400")
-    sign(tab)
+    choose_and_write(tab, "Gate", "200", "change point 1", "1075")
+    choose_and_write(tab, "change point 1", "400", "Pump", "1400")
+    sign_by_form(tab)
     expect tab.texts(css("#ledger del")) == ["530", "2410"]
     expect lines_of(tab, 2) == [
       "Gate → Pump 530 2410",

@@ -4,7 +4,7 @@ import server/scenarios
 import ../account { sign_in_by_form, signed_in }
 import ../loops
 import ../main { play }
-import ./loop_editor { type_point }
+import ./page_helpers { type_point }
 
 with scenarios, test_tabs
 
