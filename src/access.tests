@@ -3,7 +3,6 @@ import server/scenarios { anonymous, TestClient }
 import server/two_worlds
 import ./account { joined, signed_in }
 import ./course { Title }
-import ./entries
 import ./helpers { Job, yard }
 import ./issuing
 import ./loops
@@ -93,9 +92,7 @@ fn issue_books(name: Str, surveyor: TestClient, trainee: TestClient, classmate_i
     job = Job.of(surveyor, trainee)
     if stage == "blank" { continue }
     job.measure()
-    trainee.send(Server.entries.correct(job.seen(), 0, 0, :back, 2101, "Misread"))
-    if stage == "signed" {
-      trainee.send(Server.entries.sign(job.seen(), "Signed by {name}"))
-    }
+    job.correct(0, 0, :back, 2101, "Misread")
+    if stage == "signed" { job.sign("Signed by {name}") }
   }
 }

@@ -16,8 +16,8 @@ with scenarios
 // The closing error that Tom is sent with the open book, and with its cover.
 fn shown_to_tom(job: Job) -> (Int?, Int?) {
   (
-    job.tom.send(Server.books.one(job.id)).report?.closing_error,
-    job.tom.send(Server.covers.mine())[0].outcome?.closing_error,
+    job.trainee.send(Server.books.one(job.id)).report?.closing_error,
+    job.trainee.send(Server.covers.mine())[0].outcome?.closing_error,
   )
 }
 
@@ -25,14 +25,14 @@ test "a trainee gets the result only while their book is signed" {
   play(() => {
     job = measured_yard()
     expect shown_to_tom(job) == (none, none)
-    job.tom.send(Server.entries.sign(job.seen(), ""))
+    job.sign()
     expect shown_to_tom(job) == (-2, -2)
 
-    job.sue.send(Server.entries.order_again(job.seen(), 1, "Again"))
+    job.order_again(1)
     expect shown_to_tom(job) == (none, none)
-    job.tom.send(Server.entries.record(job.seen(), 1, 600, 2475, :mark))
+    job.record(1, 600, 2475)
     expect shown_to_tom(job) == (none, none)
-    job.tom.send(Server.entries.sign(job.seen(), ""))
+    job.sign()
     expect shown_to_tom(job) == (3, 3)
   })
 }
@@ -40,9 +40,9 @@ test "a trainee gets the result only while their book is signed" {
 test "the surveyor gets the result once every leg is measured" {
   play(() => {
     job = issued_yard()
-    expect job.sue.send(Server.books.one(job.id)).report is none
+    expect job.surveyor.send(Server.books.one(job.id)).report is none
     job.measure()
-    expect job.sue.send(Server.books.one(job.id)).report?.closing_error == -2
+    expect job.surveyor.send(Server.books.one(job.id)).report?.closing_error == -2
   })
 }
 
@@ -55,20 +55,20 @@ fn heights_sent(person: TestClient, job: Job) -> List<Int?>? {
 test "a trainee gets the rises and heights only while signed, and the surveyor always" {
   play(() => {
     job = issued_yard()
-    expect heights_sent(job.tom, job) is none and heights_sent(job.sue, job) == [42_315]
+    expect heights_sent(job.trainee, job) is none and heights_sent(job.surveyor, job) == [42_315]
     job.measure()
     first: List<Int?> = [42_315, 43_567, 41_687, 42_313]
-    expect heights_sent(job.tom, job) is none and heights_sent(job.sue, job) == first
-    job.tom.send(Server.entries.sign(job.seen(), ""))
-    expect heights_sent(job.tom, job) == first
+    expect heights_sent(job.trainee, job) is none and heights_sent(job.surveyor, job) == first
+    job.sign()
+    expect heights_sent(job.trainee, job) == first
 
-    job.sue.send(Server.entries.order_again(job.seen(), 1, "Again"))
-    expect heights_sent(job.tom, job) is none and heights_sent(job.sue, job) == first
+    job.order_again(1)
+    expect heights_sent(job.trainee, job) is none and heights_sent(job.surveyor, job) == first
     job.run(1, [(600, 2475)])
     second: List<Int?> = [42_315, 43_567, 41_692, 42_318]
-    expect heights_sent(job.tom, job) is none and heights_sent(job.sue, job) == second
-    job.tom.send(Server.entries.sign(job.seen(), ""))
-    expect heights_sent(job.tom, job) == second
+    expect heights_sent(job.trainee, job) is none and heights_sent(job.surveyor, job) == second
+    job.sign()
+    expect heights_sent(job.trainee, job) == second
   })
 }
 
@@ -95,7 +95,7 @@ test "each book is compared with its own loop, among others that are older and n
       owner.send(Server.issuing.issue(owner.send(Server.loops.add(plan)), [tom_id], none))
       job = Job.of(owner, tom)
       job.measure()
-      tom.send(Server.entries.sign(job.seen(), ""))
+      job.sign()
       jobs.push(job)
     }
 
@@ -106,7 +106,7 @@ test "each book is compared with its own loop, among others that are older and n
       ([22, -25, 1], true, []),
     ]
     for i, job in jobs {
-      for person in [copy job.tom, copy job.sue] {
+      for person in [copy job.trainee, copy job.surveyor] {
         open = person.send(Server.books.one(job.id))
         (some(found), some(outcome)) = (open.report, open.cover.outcome) else panic("it's signed")
         expect (found.legs.map(leg => leg.difference), found.closes, outcome.legs_outside)
@@ -119,9 +119,9 @@ test "each book is compared with its own loop, among others that are older and n
 test "a promotion doesn't show a trainee the heights" {
   play(() => {
     job = measured_yard()
-    signed_in("admin").send(Server.people.set_role(job.tom_id, :admin))
-    expect shown_to_tom(job) == (none, none) and heights_sent(job.tom, job) is none
-    expect job.tom.send(Server.loops.one(job.loop_id)) fails e and e.kind is :not_found
+    signed_in("admin").send(Server.people.set_role(job.trainee_id, :admin))
+    expect shown_to_tom(job) == (none, none) and heights_sent(job.trainee, job) is none
+    expect job.trainee.send(Server.loops.one(job.loop_id)) fails e and e.kind is :not_found
   })
 }
 
@@ -129,7 +129,7 @@ test "a demoted surveyor can't open their books, which their trainees still can"
   play(() => {
     (job, admin) = (signed_yard(), signed_in("admin"))
     admin.send(Server.people.set_role(id_of(admin, "sue"), :trainee))
-    expect job.sue.send(Server.books.one(job.id)) fails e and e.kind is :not_found
+    expect job.surveyor.send(Server.books.one(job.id)) fails e and e.kind is :not_found
     expect shown_to_tom(job) == (-2, -2)
   })
 }
@@ -169,10 +169,10 @@ test "nothing that a trainee does before signing tells them the heights, even if
     sue.send(Server.issuing.issue(loop_id, [tom_id, una_id], none))
     (toms, unas) = (Job.of(sue, tom), Job.of(sue, una))
     toms.measure()
-    tom.send(Server.entries.correct(toms.seen(), 0, 0, :back, 2101, "Misread"))
+    toms.correct(0, 0, :back, 2101, "Misread")
     unas.measure()
-    una.send(Server.entries.sign(unas.seen(), ""))
-    tom.send(Server.entries.start_again(toms.seen(), 1, "Kicked the plate"))
+    unas.sign()
+    toms.start_again(1, "Kicked the plate")
     toms.run(1, [(200, 1100), (330, 1310)])
   })
 }
@@ -180,9 +180,9 @@ test "nothing that a trainee does before signing tells them the heights, even if
 // Signs, and has the second leg sent back. The trainee doesn't look at the result in between, so
 // they have no right to anything that differs between the worlds.
 fn sign_and_send_back(job: Job) {
-  job.tom.send(Server.entries.sign(job.seen(), ""))
-  signed = Seen.of(job.sue.send(Server.books.one(job.id)).edition)
-  job.sue.send(Server.entries.order_again(signed, 1, "Again"))
+  job.sign()
+  signed = Seen.of(job.surveyor.send(Server.books.one(job.id)).edition)
+  job.surveyor.send(Server.entries.order_again(signed, 1, "Again"))
 }
 
 test "an order hides the heights again, both before and after the leg is measured" {
@@ -196,27 +196,27 @@ test "an order hides the heights again, both before and after the leg is measure
     // Tom has just had a second order, and can't sign yet.
     toms.measure()
     sign_and_send_back(toms)
-    tom.send(Server.entries.record(toms.seen(), 1, 600, 2475, :mark))
+    toms.record(1, 600, 2475)
     sign_and_send_back(toms)
-    expect tom.send(Server.entries.sign(toms.seen(), "")) fails e
-      and e.message == "Measure that leg again before you sign."
-    expect tom.send(Server.entries.start_again(toms.seen(), 1, "Kicked the plate")) fails e
+    expect toms.sign() fails e and e.message == "Measure that leg again before you sign."
+    expect toms.start_again(1, "Kicked the plate") fails e
       and e.message == "Measure that leg first."
 
     // Una has started her leg again, measured it and corrected it, and only has to sign.
     unas.measure()
     sign_and_send_back(unas)
     unas.run(1, [(200, 1100)], last_to: :change_point)
-    una.send(Server.entries.start_again(unas.seen(), 1, "Kicked the plate"))
-    una.send(Server.entries.record(unas.seen(), 1, 600, 2475, :mark))
-    una.send(Server.entries.correct(unas.seen(), 1, 0, :fore, 2477, "Misread"))
+    unas.start_again(1, "Kicked the plate")
+    unas.record(1, 600, 2475)
+    unas.correct(1, 0, :fore, 2477, "Misread")
     expect una.send(Server.books.one(unas.id)).may_sign
 
     // The test can't make up these calls. The second has a guess that's right in one world.
     guess = Seen.of(OwnLoop { id: loop_id, plan: raised_yard(2) })
     for job in [toms, unas] {
-      expect job.tom.send(Server.entries.accept(job.seen(), "")) fails e and e.kind is :forbidden
-      expect job.tom.send(Server.loops.delete(guess)) fails e and e.kind is :forbidden
+      expect job.trainee.send(Server.entries.accept(job.seen(), "")) fails e
+        and e.kind is :forbidden
+      expect job.trainee.send(Server.loops.delete(guess)) fails e and e.kind is :forbidden
     }
   })
 }
@@ -226,8 +226,8 @@ test "a trainee and another surveyor can't tell whether loops share heights" {
   set_time_limit(5m)
   two_worlds.run(play, except: ["POST /_calls/entries/sign"], worlds => {
     (first, sam) = (signed_yard(), surveyor("sam"))
-    (sue, tom) = (copy first.sue, copy first.tom)
-    sam.send(Server.issuing.issue(sam.send(Server.loops.add(yard())), [first.tom_id], none))
+    (sue, tom) = (copy first.surveyor, copy first.trainee)
+    sam.send(Server.issuing.issue(sam.send(Server.loops.add(yard())), [first.trainee_id], none))
 
     var shifted = yard()
     for i in 0..3 {
@@ -242,22 +242,24 @@ test "a trainee and another surveyor can't tell whether loops share heights" {
       () => sue.post_call(Server.loops.update(loop_id, Edit.of(yard(), shifted))),
     )
 
-    sue.send(Server.issuing.issue(loop_id, [first.tom_id], none))
+    sue.send(Server.issuing.issue(loop_id, [first.trainee_id], none))
     second = Job.of(sue, tom)
     second.run(0, [(200, 1100)], last_to: :change_point)
-    tom.send(Server.entries.start_again(second.seen(), 0, "Kicked the plate"))
+    second.start_again(0, "Kicked the plate")
     second.measure()
-    tom.send(Server.entries.correct(second.seen(), 0, 0, :back, 2101, "Misread"))
+    second.correct(0, 0, :back, 2101, "Misread")
   })
 }
 
 test "a promotion doesn't show a trainee which of their books share heights" {
   play(() => {
     job = issued_yard()
-    job.sue.send(Server.issuing.issue(job.sue.send(Server.loops.add(yard())), [job.tom_id], none))
-    signed_in("admin").send(Server.people.set_role(job.tom_id, :admin))
-    expect job.sue.send(Server.books.one(job.id)).related.size == 1
-    expect job.tom.send(Server.books.one(job.id)).related.is_empty()
-    expect job.tom.send(Server.issuing.related(job.loop_id)).is_empty()
+    job.surveyor.send(
+      Server.issuing.issue(job.surveyor.send(Server.loops.add(yard())), [job.trainee_id], none)
+    )
+    signed_in("admin").send(Server.people.set_role(job.trainee_id, :admin))
+    expect job.surveyor.send(Server.books.one(job.id)).related.size == 1
+    expect job.trainee.send(Server.books.one(job.id)).related.is_empty()
+    expect job.trainee.send(Server.issuing.related(job.loop_id)).is_empty()
   })
 }

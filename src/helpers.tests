@@ -1,12 +1,13 @@
 // The loops and books that scenes start from. pages/page_helpers.tests has the steps on a page.
 import calls { Seen }
 import test_tabs { BrowserTab }
+import time
 import server/scenarios { TestClient }
-import ../share/measures { Height, Reading, Target }
-import ./course { PointName, Title }
-import ./book { Edition }
+import ../share/measures { Height, Reading, Side, Target }
+import ./course { PointName, Remark, Title }
+import ./book { Edition, Reason }
 import ./books
-import ./covers
+import ./covers { Cover }
 import ./entries
 import ./issuing
 import ./loops
@@ -75,50 +76,37 @@ pub const hill_at_minus_1: List<Readings> = [
 
 // ## Books
 
-// The surveyor Sue has issued the book `id` to the trainee Tom.
-pub data Job { sue: TestClient, tom: TestClient, tom_id: Text, loop_id: Text, id: Text }
-
-pub fn issued_yard() -> Job { issued(yard()) }
-
-pub fn issued(plan: Plan) -> Job {
-  (sue, (tom, tom_id)) = (surveyor("sue"), invited("tom"))
-  loop_id = sue.send(Server.loops.add(plan))
-  sue.send(Server.issuing.issue(loop_id, [tom_id], none))
-  Job.of(sue, tom)
+// The surveyor has issued the book `id` to the trainee.
+pub data Job {
+  surveyor: TestClient,
+  trainee: TestClient,
+  trainee_id: Text,
+  loop_id: Text,
+  id: Text,
 }
 
 // The newest book that the trainee has been issued.
-pub fn Job.of(sue: TestClient, tom: TestClient) -> Job {
-  newest = copy tom.send(Server.covers.mine())[0]
-  Job { sue, tom, tom_id: newest.trainee_id, loop_id: newest.loop_id, id: newest.id }
+pub fn Job.of(issuer: TestClient, trainee: TestClient) -> Job {
+  Cover { trainee_id, loop_id, id, .. } = copy trainee.send(Server.covers.mine())[0]
+  Job { surveyor: issuer, trainee, trainee_id, loop_id, id }
 }
 
-// The book as it is now, for the next call.
-pub fn Job.seen(self) -> Seen<Edition> { Seen.of(@tom.send(Server.books.one(@id)).edition) }
-
-// Writes each pair of back and forward readings. All but the last go to change points.
-pub fn Job.run(self, leg: Int, pairs: [(Reading, Reading)], last_to: Target = :mark) {
-  for i, (back, fore) in pairs {
-    to: Target = if i + 1 == pairs.size { last_to } else { :change_point }
-    @tom.send(Server.entries.record(@seen(), leg, back, fore, to))
-  }
-}
-
-// Finishes each leg in turn, from the first.
-pub fn Job.measure(self, runs: [Readings] = yard_at_minus_2) {
-  for leg, pairs in runs { @run(leg, pairs) }
-}
-
-pub fn Job.open_for_both(self) -> List<BrowserTab> {
-  [@tom.open_tab("/books/{@id}"), @sue.open_tab("/books/{@id}")]
+// Sue sets out the loop, and issues it to Tom.
+pub fn issued(plan: Plan, due: time.Date? = none) -> Job {
+  (sue, (tom, tom_id)) = (surveyor("sue"), invited("tom"))
+  loop_id = sue.send(Server.loops.add(plan))
+  sue.send(Server.issuing.issue(loop_id, [tom_id], due))
+  Job.of(sue, tom)
 }
 
 pub fn signed(plan: Plan, runs: [Readings]) -> Job {
   job = issued(plan)
   job.measure(runs)
-  job.tom.send(Server.entries.sign(job.seen(), ""))
+  job.sign()
   job
 }
+
+pub fn issued_yard() -> Job { issued(yard()) }
 
 pub fn measured_yard() -> Job {
   job = issued_yard()
@@ -127,3 +115,47 @@ pub fn measured_yard() -> Job {
 }
 
 pub fn signed_yard() -> Job { signed(yard(), yard_at_minus_2) }
+
+pub fn Job.open_for_both(self) -> List<BrowserTab> {
+  [@trainee.open_tab("/books/{@id}"), @surveyor.open_tab("/books/{@id}")]
+}
+
+// ## Entries
+// Each is sent by the person whose entry it is. Legs and setups are numbered from 0, as in a call.
+
+// The book as it is now, for the next call.
+pub fn Job.seen(self) -> Seen<Edition> { Seen.of(@trainee.send(Server.books.one(@id)).edition) }
+
+pub fn Job.record(self, leg: Int, back: Reading, fore: Reading, to: Target = :mark) {
+  @trainee.send(Server.entries.record(@seen(), leg, back, fore, to))
+}
+
+// Writes each pair of back and forward readings. All but the last go to change points.
+pub fn Job.run(self, leg: Int, pairs: [(Reading, Reading)], last_to: Target = :mark) {
+  for i, (back, fore) in pairs {
+    @record(leg, back, fore, to: if i + 1 == pairs.size { last_to } else { :change_point })
+  }
+}
+
+// Finishes each leg in turn, from the first.
+pub fn Job.measure(self, runs: [Readings] = yard_at_minus_2) {
+  for leg, pairs in runs { @run(leg, pairs) }
+}
+
+pub fn Job.correct(self, leg: Int, setup: Int, side: Side, reading: Reading, reason: Reason) {
+  @trainee.send(Server.entries.correct(@seen(), leg, setup, side, reading, reason))
+}
+
+pub fn Job.start_again(self, leg: Int, reason: Reason) {
+  @trainee.send(Server.entries.start_again(@seen(), leg, reason))
+}
+
+pub fn Job.sign(self, remark: Remark = "") { @trainee.send(Server.entries.sign(@seen(), remark)) }
+
+pub fn Job.order_again(self, leg: Int, reason: Reason = "Again") {
+  @surveyor.send(Server.entries.order_again(@seen(), leg, reason))
+}
+
+pub fn Job.accept(self, remark: Remark = "") {
+  @surveyor.send(Server.entries.accept(@seen(), remark))
+}

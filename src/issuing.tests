@@ -48,12 +48,20 @@ test "a book isn't issued twice, or to anyone but a trainee, and then none of th
     (job, (_, una_id), (_, vic_id)) = (issued_yard(), invited("una"), invited("vic"))
     signed_in("admin").send(Server.people.set_disabled(vic_id, true))
     (sam_id, ann_id) = (invited("sam", :surveyor).1, invited("ann", :admin).1)
-    for other in [job.tom_id, una_id, vic_id, sam_id, ann_id, id_of(job.sue, "sue"), "nobody"] {
-      expect job.sue.send(Server.issuing.issue(job.loop_id, [una_id, other], none)) fails e
+    for other in [
+      job.trainee_id,
+      una_id,
+      vic_id,
+      sam_id,
+      ann_id,
+      id_of(job.surveyor, "sue"),
+      "nobody",
+    ] {
+      expect job.surveyor.send(Server.issuing.issue(job.loop_id, [una_id, other], none)) fails e
         and e.field == "trainee_ids"
     }
 
-    expect job.sue.send(Server.covers.issued(none)).size == 1
+    expect job.surveyor.send(Server.covers.issued(none)).size == 1
   })
 }
 
@@ -61,7 +69,7 @@ test "of several tabs that issue the same book at once, one succeeds" {
   play(() => {
     (job, (una, una_id)) = (issued_yard(), invited("una"))
     issuing = Server.issuing.issue(job.loop_id, [una_id], none)
-    replies = tasks.map_index(3, _ => job.sue.post_call(issuing))
+    replies = tasks.map_index(3, _ => job.surveyor.post_call(issuing))
     expect replies.count(reply => reply.status() < 300) == 1
     expect una.send(Server.covers.mine()).size == 1
   })
@@ -71,10 +79,10 @@ test "a due date can't have passed everywhere" {
   play(() => {
     // It's 09:00 UTC on March 1, which is still February 28 in the Pacific.
     (job, (_, una_id)) = (issued_yard(), invited("una"))
-    expect job.sue.send(
+    expect job.surveyor.send(
       Server.issuing.issue(job.loop_id, [una_id], time.Date.parse("2027-02-27"))
     ) fails e and e.message == "That date has already passed."
-    job.sue.send(Server.issuing.issue(job.loop_id, [una_id], time.Date.parse("2027-02-28")))
+    job.surveyor.send(Server.issuing.issue(job.loop_id, [una_id], time.Date.parse("2027-02-28")))
   })
 }
 
@@ -83,7 +91,7 @@ test "only the loop's surveyor issues or withdraws its books" {
     (job, (_, una_id)) = (issued_yard(), invited("una"))
     for (other, kind) in [
       (surveyor("sam"), calls.CallErrorKind.not_found),
-      (job.tom, calls.CallErrorKind.forbidden),
+      (job.trainee, calls.CallErrorKind.forbidden),
     ] {
       expect other.send(Server.issuing.issue(job.loop_id, [una_id], none)) fails e
         and e.kind == kind
@@ -97,22 +105,22 @@ test "a surveyor who has been demoted or disabled can't issue books" {
     (job, admin, (_, una_id)) = (issued_yard(), signed_in("admin"), invited("una"))
     issuing = Server.issuing.issue(job.loop_id, [una_id], none)
     admin.send(Server.people.set_role(id_of(admin, "sue"), :trainee))
-    expect job.sue.send(issuing) fails e and e.kind is :forbidden
+    expect job.surveyor.send(issuing) fails e and e.kind is :forbidden
     admin.send(Server.people.set_disabled(id_of(admin, "sue"), true))
-    expect job.sue.send(issuing) fails e and e.kind is :signed_out
+    expect job.surveyor.send(issuing) fails e and e.kind is :signed_out
   })
 }
 
 test "an invitee can be issued a book, which can still be withdrawn if their invitation is" {
   play(() => {
     job = issued_yard()
-    job.sue.send(Server.people.invite("una", "una@example.com", :trainee))
-    una_id = id_of(job.sue, "una")
-    job.sue.send(Server.issuing.issue(job.loop_id, [una_id], none))
-    job.sue.send(Server.people.withdraw(una_id))
-    left = job.sue.send(Server.covers.issued(none))[0]
+    job.surveyor.send(Server.people.invite("una", "una@example.com", :trainee))
+    una_id = id_of(job.surveyor, "una")
+    job.surveyor.send(Server.issuing.issue(job.loop_id, [una_id], none))
+    job.surveyor.send(Server.people.withdraw(una_id))
+    left = job.surveyor.send(Server.covers.issued(none))[0]
     expect left.trainee == "A former invitee"
-    job.sue.send(Server.issuing.withdraw(left.id))
+    job.surveyor.send(Server.issuing.withdraw(left.id))
   })
 }
 
@@ -121,11 +129,11 @@ test "a loop is fixed for as long as it has a book" {
     job = issued_yard()
     editing = Server.loops.update(job.loop_id, Edit.of(yard(), yard("Quay")))
     deleting = Server.loops.delete(Seen.of(OwnLoop { id: job.loop_id, plan: yard() }))
-    expect job.sue.send(editing) fails e and e.message.contains("can't change")
-    expect job.sue.send(deleting) fails e and e.message.contains("can't change")
+    expect job.surveyor.send(editing) fails e and e.message.contains("can't change")
+    expect job.surveyor.send(deleting) fails e and e.message.contains("can't change")
 
-    job.sue.send(Server.issuing.withdraw(job.id))
-    expect job.tom.send(Server.covers.mine()).is_empty()
-    _ = job.sue.send(editing)
+    job.surveyor.send(Server.issuing.withdraw(job.id))
+    expect job.trainee.send(Server.covers.mine()).is_empty()
+    _ = job.surveyor.send(editing)
   })
 }

@@ -86,12 +86,12 @@ test "an invisible ADMIN_NAME adds no admin, and doesn't stop one who's there" w
 test "inviting someone again changes their name only until they've accepted" with scenarios {
   play(() => {
     job = signed_yard()
-    job.sue.send(Server.people.invite("Oona", "una@example.com", :trainee))
-    job.sue.send(Server.issuing.issue(job.loop_id, [id_of(job.sue, "una")], none))
-    job.sue.send(Server.people.invite("Una", "una@example.com", :trainee))
+    job.surveyor.send(Server.people.invite("Oona", "una@example.com", :trainee))
+    job.surveyor.send(Server.issuing.issue(job.loop_id, [id_of(job.surveyor, "una")], none))
+    job.surveyor.send(Server.people.invite("Una", "una@example.com", :trainee))
 
-    expect job.sue.send(Server.people.invite("Una", "tom@example.com", :trainee)) fails _
-    expect job.sue.send(Server.people.withdraw(job.tom_id)) fails _
-    expect job.sue.send(Server.covers.issued(none)).map(it => it.trainee) == ["Una", "tom"]
+    expect job.surveyor.send(Server.people.invite("Una", "tom@example.com", :trainee)) fails _
+    expect job.surveyor.send(Server.people.withdraw(job.trainee_id)) fails _
+    expect job.surveyor.send(Server.covers.issued(none)).map(it => it.trainee) == ["Una", "tom"]
   })
 }

@@ -2,7 +2,6 @@
 import test_tabs { BrowserTab, css }
 import server/scenarios { wait }
 import ../../share/measures { Reading }
-import ../entries
 import ../helpers { hill, hill_at_plus_1, issued, Job, signed }
 import ../main { play }
 import ./page_helpers { choose_and_write, lines_of, ring, sign_by_form, write_setup }
@@ -24,7 +23,7 @@ fn nearly_measured_hill() -> Job {
 test "the mark is chosen for a run's first setup, and after a change point the trainee has to say" {
   play(() => {
     job = issued(hill())
-    tab = job.tom.open_tab("/books/{job.id}")
+    tab = job.trainee.open_tab("/books/{job.id}")
     write_setup(tab, "BM1", "2100", "Gate", "848")
     expect targets(tab) == ["Tower", "change point 1"] and chosen(tab) == ["Tower"]
     choose_and_write(tab, "Gate", "3600", "change point 1", "400")
@@ -64,7 +63,7 @@ test "the mark is chosen for a run's first setup, and after a change point the t
 test "a reload brings back the chosen change point with the readings that were typed" {
   play(() => {
     job = issued(hill())
-    tab = job.tom.open_tab("/books/{job.id}")
+    tab = job.trainee.open_tab("/books/{job.id}")
     tab.click("change point 1")
     tab.type("Forward to change point 1 (mm)", "400")
     wait(10s)
@@ -77,7 +76,7 @@ test "a reload brings back the chosen change point with the readings that were t
 test "a setup that arrives late isn't added to a run that another device has carried on" {
   play(() => {
     job = issued(hill())
-    tab = job.tom.open_tab("/books/{job.id}")
+    tab = job.trainee.open_tab("/books/{job.id}")
     tab.set_network(:late_request(2s))
     write_setup(tab, "BM1", "1111", "Gate", "2222")
     job.run(0, [(2100, 848)], last_to: :change_point)
@@ -90,10 +89,10 @@ test "a setup that arrives late isn't added to a run that another device has car
 test "there's no signature or result until the last setup, and then every setup counts" {
   play(() => {
     job = nearly_measured_hill()
-    (tab, desk) = (job.tom.open_tab("/books/{job.id}"), job.sue.open_tab("/books/{job.id}"))
+    (tab, desk) =
+      (job.trainee.open_tab("/books/{job.id}"), job.surveyor.open_tab("/books/{job.id}"))
     expect not tab.is_visible("Sign the book") and desk.count(css("#result")) == 0
-    expect job.tom.send(Server.entries.sign(job.seen(), "")) fails e
-      and e.message == "Measure every leg before you sign."
+    expect job.sign() fails e and e.message == "Measure every leg before you sign."
     expect desk.texts(css(".loop-map .progress")) == ["2 of 3"]
 
     choose_and_write(tab, "change point 4", "600", "BM1", "3207")
@@ -105,7 +104,7 @@ test "there's no signature or result until the last setup, and then every setup 
 test "each leg is judged by its own allowance, in the comparison, the drawings and the lists" {
   play(() => {
     job = signed(hill(), hill_at_plus_1)
-    for person in [copy job.tom, copy job.sue] {
+    for person in [copy job.trainee, copy job.surveyor] {
       tab = person.open_tab("/books/{job.id}")
       expect tab.texts(css("#comparison tbody tr")) == [
         "1 BM1 → Gate 1 setup 11.250 +1250 +1252 +2 within ±3",
@@ -117,7 +116,7 @@ test "each leg is judged by its own allowance, in the comparison, the drawings a
       expect ring(tab) == ["within", "within", "outside"] and tab.count(css("figure .outside")) == 1
     }
 
-    desk = job.sue.open_tab("/")
+    desk = job.surveyor.open_tab("/")
     expect desk.texts(css("#books tbody tr"))[0]
       .starts_with("tom Hill Awaiting review 3 of 3 0 +1 mm 1 ")
     desk.visit("/loops/{job.loop_id}")
@@ -129,9 +128,9 @@ test "an order suggests the leg that's out, and not a longer one with a larger e
   play(() => {
     job = nearly_measured_hill()
     job.run(2, [(600, 3205)])
-    job.tom.send(Server.entries.correct(job.seen(), 0, 0, :fore, 846, "Misread"))
-    job.tom.send(Server.entries.sign(job.seen(), ""))
-    desk = job.sue.open_tab("/books/{job.id}")
+    job.correct(0, 0, :fore, 846, "Misread")
+    job.sign()
+    desk = job.surveyor.open_tab("/books/{job.id}")
     desk.click("Order a leg again")
     expect desk.texts(css("dialog option")) == [
       "1. BM1 → Gate (+4 mm, outside ±3)",
@@ -140,14 +139,14 @@ test "an order suggests the leg that's out, and not a longer one with a larger e
     ]
     desk.type("Reason", "Again")
     desk.click("Send the order")
-    expect job.tom.open_tab("/books/{job.id}").is_visible("Leg 1 of 3, setup 1")
+    expect job.trainee.open_tab("/books/{job.id}").is_visible("Leg 1 of 3, setup 1")
   })
 }
 
 test "any setup of a run can be corrected, before or after the run is finished" {
   play(() => {
     job = nearly_measured_hill()
-    tab = job.tom.open_tab("/books/{job.id}")
+    tab = job.trainee.open_tab("/books/{job.id}")
     places = [
       ("backward", "leg 3, setup 2", "change point 1", 450),
       ("forward", "leg 3, setup 4", "change point 4", 3250),
@@ -182,8 +181,9 @@ test "any setup of a run can be corrected, before or after the run is finished" 
 test "an ordered leg keeps its old run until the first new setup crosses all of it out" {
   play(() => {
     job = signed(hill(), hill_at_plus_1)
-    job.sue.send(Server.entries.order_again(job.seen(), 2, "Again"))
-    (tab, desk) = (job.tom.open_tab("/books/{job.id}"), job.sue.open_tab("/books/{job.id}"))
+    job.order_again(2)
+    (tab, desk) =
+      (job.trainee.open_tab("/books/{job.id}"), job.surveyor.open_tab("/books/{job.id}"))
     expect desk.texts(css(".sum dd"))[2] == "+1 mm" and desk.count(css("#ledger del")) == 0
     expect tab.is_visible("Leg 3 of 3, setup 1") and chosen(tab) == ["BM1"]
 
@@ -203,8 +203,8 @@ test "an ordered leg keeps its old run until the first new setup crosses all of 
     }
 
     expect tab.texts(css("#ledger button.current")) == ["300", "3700"]
-    expect job.tom.send(Server.entries.sign(job.seen(), "")) fails _
-    expect job.tom.send(Server.entries.correct(job.seen(), 1, 0, :back, 1, "Misread")) fails e
+    expect job.sign() fails _
+    expect job.correct(1, 0, :back, 1, "Misread") fails e
       and e.message.starts_with("Only the leg that the surveyor named")
 
     choose_and_write(tab, "change point 1", "350", "change point 2", "3700")
@@ -231,16 +231,16 @@ test "after 19 change points only the mark is offered, and only the mark is take
   play(() => {
     job = issued(hill())
     job.run(0, List.filled(18, (Reading(1500), Reading(1500))), last_to: :change_point)
-    tab = job.tom.open_tab("/books/{job.id}")
+    tab = job.trainee.open_tab("/books/{job.id}")
     choose_and_write(tab, "change point 18", "1500", "change point 19", "1500")
     expect targets(tab) == ["Gate"]
-    expect job.tom.send(Server.entries.record(job.seen(), 0, 1, 1, :change_point)) fails e
+    expect job.record(0, 1, 1, to: :change_point) fails e
       and e.message == "A leg takes up to 20 setups, so this one has to go to the mark."
 
     choose_and_write(tab, "change point 19", "2100", "Gate", "848")
     expect lines_of(tab, 1).size == 20 and tab.is_visible("Leg 2 of 3, setup 1")
     for leg in [1, 2] { job.run(leg, [(0, 0)]) }
-    expect job.sue.open_tab("/books/{job.id}").texts(css("#comparison tbody tr"))[0]
+    expect job.surveyor.open_tab("/books/{job.id}").texts(css("#comparison tbody tr"))[0]
       == "1 BM1 → Gate 20 setups 11.250 +1250 +1252 +2 within ±13"
   })
 }

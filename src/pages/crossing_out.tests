@@ -3,7 +3,6 @@ import test_tabs { BoundingBox, BrowserTab, css }
 import server/scenarios { wait }
 import ../../share/measures { Reading }
 import ../book { Reason }
-import ../entries
 import ../helpers { Job, measured_yard }
 import ../main { play }
 import ./page_helpers { fit_across, ledger }
@@ -13,10 +12,10 @@ with scenarios, test_tabs
 // Leg 2's forward reading is corrected three times, and once back to its first value.
 fn corrected_yard() -> Job {
   job = measured_yard()
-  job.tom.send(Server.entries.correct(job.seen(), 1, 0, :fore, 2401, "Swapped"))
-  job.tom.send(Server.entries.correct(job.seen(), 0, 0, :back, 2101, "Parallax"))
-  job.tom.send(Server.entries.correct(job.seen(), 1, 0, :fore, 2410, "Was right"))
-  job.tom.send(Server.entries.correct(job.seen(), 1, 0, :fore, 2408, "Misread"))
+  job.correct(1, 0, :fore, 2401, "Swapped")
+  job.correct(0, 0, :back, 2101, "Parallax")
+  job.correct(1, 0, :fore, 2410, "Was right")
+  job.correct(1, 0, :fore, 2408, "Misread")
   job
 }
 
@@ -24,12 +23,10 @@ test "every reading stays in its place with its reason, at each stage and for bo
   play(() => {
     job = corrected_yard()
     stages_passed = each(0..=3)
-    if stages_passed >= 1 { job.tom.send(Server.entries.sign(job.seen(), "")) }
-    if stages_passed == 2 {
-      job.sue.send(Server.entries.order_again(job.seen(), 1, "Again"))
-    }
+    if stages_passed >= 1 { job.sign() }
+    if stages_passed == 2 { job.order_again(1) }
 
-    if stages_passed == 3 { job.sue.send(Server.entries.accept(job.seen(), "")) }
+    if stages_passed == 3 { job.accept() }
 
     for tab in job.open_for_both() {
       expect ledger(tab) == [
@@ -52,10 +49,10 @@ test "a crossed-out reading says when it was written, and not when it was crosse
     job = measured_yard()
     for reading in [1101, 1102] {
       wait(1h)
-      job.tom.send(Server.entries.correct(job.seen(), 2, 0, :fore, Reading(reading), "Misread"))
+      job.correct(2, 0, :fore, Reading(reading), "Misread")
     }
 
-    tab = job.sue.open_tab("/books/{job.id}")
+    tab = job.surveyor.open_tab("/books/{job.id}")
     for (reading, written) in [("1100", "9:0"), ("1101", "10:0")] {
       expect tab.attribute(css("#ledger del", text: reading), "title") is some(title)
         and title.starts_with("Written Mar 1, 2027, {written}")
@@ -66,7 +63,7 @@ test "a crossed-out reading says when it was written, and not when it was crosse
 test "each button corrects its own place, and names the reading that's there now" {
   play(() => {
     job = corrected_yard()
-    tab = job.tom.open_tab("/books/{job.id}")
+    tab = job.trainee.open_tab("/books/{job.id}")
     places = [
       (1, "backward", "BM1", 2101), (1, "forward", "Gate", 848),
       (2, "backward", "Gate", 530), (2, "forward", "Pump", 2408),
@@ -90,12 +87,12 @@ test "each button corrects its own place, and names the reading that's there now
 test "a leg that's measured again twice keeps every round, on a phone and on paper too" {
   play(() => {
     job = corrected_yard()
-    job.tom.send(Server.entries.sign(job.seen(), ""))
+    job.sign()
     rounds: List<(Reading, Reading)> = [(600, 2475), (710, 2586)]
     for (back, fore) in rounds {
-      job.sue.send(Server.entries.order_again(job.seen(), 1, "Again"))
-      job.tom.send(Server.entries.record(job.seen(), 1, back, fore, :mark))
-      job.tom.send(Server.entries.sign(job.seen(), ""))
+      job.order_again(1)
+      job.record(1, back, fore)
+      job.sign()
     }
 
     for tab in job.open_for_both() {
@@ -114,9 +111,7 @@ test "a book that's full of corrections shows all 200, in its readings and in it
   set_time_limit(2m)
   play(() => {
     job = measured_yard()
-    for reading in 1..=200 {
-      job.tom.send(Server.entries.correct(job.seen(), 2, 0, :back, reading, "Try {reading}"))
-    }
+    for reading in 1..=200 { job.correct(2, 0, :back, reading, "Try {reading}") }
 
     crossed_out = List.filled_by(200, i => if i == 0 { "1726" } else { "{i}" })
     for tab in job.open_for_both() {
@@ -134,9 +129,9 @@ test "a reason that's too wide to wrap doesn't push the readings out of their ce
 
     // This is one letter with 199 marks on it, so it has nowhere to break.
     reason = Reason("a" + "\u{0489}".repeat(199))
-    job.tom.send(Server.entries.correct(job.seen(), 0, 0, :back, 2121, reason))
+    job.correct(0, 0, :back, 2121, reason)
 
-    tab = job.sue.open_tab("/books/{job.id}")
+    tab = job.surveyor.open_tab("/books/{job.id}")
     cell = css("#ledger tr[data-leg='1'] > :nth-child(2)")
     readings = css("#ledger tr[data-leg='1'] > :nth-child(2) .ink")
     expect tab.texts(readings) == ["2100", "2121"]
@@ -147,13 +142,13 @@ test "a reason that's too wide to wrap doesn't push the readings out of their ce
 test "a correction can't pass for a leg that the surveyor ordered again" {
   play(() => {
     job = measured_yard()
-    job.tom.send(Server.entries.correct(job.seen(), 0, 0, :back, 2200, "Measured again"))
-    job.tom.send(Server.entries.correct(job.seen(), 0, 0, :fore, 950, "Measured again"))
-    job.tom.send(Server.entries.sign(job.seen(), ""))
-    job.sue.send(Server.entries.order_again(job.seen(), 1, "Again"))
-    job.tom.send(Server.entries.record(job.seen(), 1, 600, 2475, :mark))
+    job.correct(0, 0, :back, 2200, "Measured again")
+    job.correct(0, 0, :fore, 950, "Measured again")
+    job.sign()
+    job.order_again(1)
+    job.record(1, 600, 2475)
 
-    tab = job.sue.open_tab("/books/{job.id}")
+    tab = job.surveyor.open_tab("/books/{job.id}")
     by_leg = [1, 2].map(
       leg => (
         tab.count(css("#ledger tr[data-leg='{leg}'] q")),

@@ -1,9 +1,6 @@
 import test_tabs { BrowserTab, css }
 import server/scenarios
-import ../entries
-import ../helpers { issued_yard, Job, point, signed_yard, surveyor, yard }
-import ../issuing
-import ../loops
+import ../helpers { issued_yard, Job, point, signed, signed_yard, yard }
 import ../main { play }
 import ../people { invited }
 import ../course { PointName }
@@ -15,17 +12,17 @@ with scenarios, test_tabs
 test "the ring shows how far the trainee has come, and judges legs only once they've signed" {
   play(() => {
     job = issued_yard()
-    job.tom.send(Server.entries.record(job.seen(), 0, 2100, 848, :mark))
-    tab = job.tom.open_tab("/books/{job.id}")
+    job.record(0, 2100, 848)
+    tab = job.trainee.open_tab("/books/{job.id}")
     expect ring(tab) == ["measured", "next", "to_do"]
     expect tab.texts(css(".loop-map .point-name")) == ["BM1", "Gate", "Pump"]
     expect tab.texts(css(".loop-map .progress")) == ["1 of 3"]
 
-    job.tom.send(Server.entries.record(job.seen(), 1, 530, 2410, :mark))
-    job.tom.send(Server.entries.record(job.seen(), 2, 1726, 1100, :mark))
+    job.record(1, 530, 2410)
+    job.record(2, 1726, 1100)
     tab.reload()
     expect ring(tab) == ["measured", "measured", "measured"]
-    job.tom.send(Server.entries.sign(job.seen(), ""))
+    job.sign()
     tab.reload()
     expect ring(tab) == ["within", "outside", "within"]
   })
@@ -38,7 +35,7 @@ fn figure(tab: BrowserTab, selector: Str, attribute: Str) -> F64 {
 test "the drift starts at zero, adds each leg's difference, and ends at the closing error" {
   play(() => {
     job = signed_yard()
-    tab = job.tom.open_tab("/books/{job.id}")
+    tab = job.trainee.open_tab("/books/{job.id}")
     expect tab.texts(css("figure .drift")) == ["0", "+2", "−3", "−2"]
     expect tab.texts(css("figure .name")) == ["BM1", "Gate", "Pump", "BM1"]
 
@@ -50,28 +47,15 @@ test "the drift starts at zero, adds each leg's difference, and ends at the clos
 
 // Tom has signed for a level loop, and is out by +1 mm on every leg.
 fn level_loop(leg_count: Size) -> Job {
-  (sue, (tom, tom_id)) = (surveyor("sue"), invited("tom"))
-  points = List.filled_by(
-    leg_count,
-    i => point(i, PointName.of("Milestone {i}") else panic("that fits"), -2.5),
-  )
-  sue.send(
-    Server.issuing.issue(sue.send(Server.loops.add(Plan { ..yard(), points })), [tom_id], none)
-  )
-  job = Job.of(sue, tom)
-  for leg in 0..leg_count {
-    tom.send(Server.entries.record(job.seen(), leg, 9999, 9998, :mark))
-  }
-
-  tom.send(Server.entries.sign(job.seen(), ""))
-  job
+  points = List.filled_by(leg_count, i => point(i, PointName("Milestone {i}"), -2.5))
+  signed(Plan { ..yard(), points }, List.filled(leg_count, [(9999, 9998)]))
 }
 
 test "the shortest and the longest loops are shown whole" {
   play(() => {
     leg_count: Size = each(2, 40)
     job = level_loop(leg_count)
-    tab = job.tom.open_tab("/books/{job.id}")
+    tab = job.trainee.open_tab("/books/{job.id}")
     for part in ["#ledger .setup", "#comparison tbody tr", ".loop-map path", "figure .step"] {
       expect tab.count(css(part)) == leg_count
     }

@@ -3,8 +3,7 @@ import test_tabs { BrowserTab, css, open_blank_tab }
 import time
 import server/scenarios { wait }
 import ../covers
-import ../helpers { surveyor, yard }
-import ../issuing
+import ../helpers { issued, surveyor, yard }
 import ../loops
 import ../main { play }
 import ../people { invited }
@@ -29,20 +28,16 @@ test "a book isn't issued overdue" {
 
 test "a due date in another year says so" {
   play(() => {
-    (sue, (tom, tom_id)) = (surveyor("sue"), invited("tom"))
-    due = time.Date.parse("2072-03-02")
-    sue.send(Server.issuing.issue(sue.send(Server.loops.add(yard())), [tom_id], due))
-    expect tom.open_tab("/").is_visible("Due Mar 2, 2072")
+    job = issued(yard(), due: time.Date.parse("2072-03-02"))
+    expect job.trainee.open_tab("/").is_visible("Due Mar 2, 2072")
   })
 }
 
 test "a desk that's left open overnight shows what has become overdue" {
   play(() => {
-    (sue, (_, tom_id)) = (surveyor("sue"), invited("tom"))
-    due = time.Date.parse("2027-03-01")
-    sue.send(Server.issuing.issue(sue.send(Server.loops.add(yard())), [tom_id], due))
+    job = issued(yard(), due: time.Date.parse("2027-03-01"))
     wait(14h + 50m)
-    desk = sue.open_tab("/")
+    desk = job.surveyor.open_tab("/")
     expect desk.is_visible("Due Mar 1")
     wait(12m)
     expect desk.is_visible("Overdue since Mar 1")

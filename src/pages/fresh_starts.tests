@@ -1,7 +1,6 @@
 // A trainee may start a leg again, which crosses out its whole run.
 import test_tabs { BrowserTab, css }
 import server/scenarios { becomes_true }
-import ../entries
 import ../helpers { hill, hill_at_plus_1, issued, measured_yard, signed }
 import ../main { play }
 import ./page_helpers {
@@ -15,20 +14,20 @@ test "a run that's started again stays whole above its successor, and counts as 
     job = issued(hill())
     job.run(0, [(2100, 850)])
     job.run(1, [(3600, 400), (3500, 450)], last_to: :change_point)
-    job.tom.send(Server.entries.correct(job.seen(), 1, 1, :back, 3050, "Swapped"))
-    tab = job.tom.open_tab("/books/{job.id}")
+    job.correct(1, 1, :back, 3050, "Swapped")
+    tab = job.trainee.open_tab("/books/{job.id}")
     start_again_by_form(tab, 2, "Kicked the plate")
     expect tab.count(css("dialog, #notices button")) == 0 and tab.is_focused("Back to Gate (mm)")
     expect tab.is_visible("Leg 2 of 3, setup 1") and tab.is_checked("Tower")
 
     job.run(1, [(4500, 450), (4500, 450), (4500, 450)])
-    job.tom.send(Server.entries.correct(job.seen(), 1, 1, :fore, 455, "Misread"))
+    job.correct(1, 1, :fore, 455, "Misread")
     tab.reload()
     write_setup(tab, "Tower", "0", "BM1", "9999")
     expect tab.count(css(".alert, .field-error, .form-error")) == 0
     sign_by_form(tab)
 
-    for shown in [tab, job.sue.open_tab("/books/{job.id}")] {
+    for shown in [tab, job.surveyor.open_tab("/books/{job.id}")] {
       expect lines_of(shown, 2) == [
         "Gate → change point 1 3600 400",
         "change point 1 → change point 2 Swapped 3500 3050 450",
@@ -51,7 +50,7 @@ test "a run that's started again stays whole above its successor, and counts as 
       expect shown.count(css("#ledger tbody button")) == 0
     }
 
-    listed = job.sue.open_tab("/").texts(css("#books tbody tr"))
+    listed = job.surveyor.open_tab("/").texts(css("#books tbody tr"))
     expect listed[0].starts_with("tom Hill Awaiting review 3 of 3 3 +3396 mm")
   })
 }
@@ -61,10 +60,10 @@ test "an earlier leg that's started again comes first, and a later one keeps its
     job = issued(hill())
     job.run(0, [(2100, 848)])
     job.run(1, [(3600, 400)], last_to: :change_point)
-    tab = job.tom.open_tab("/books/{job.id}")
+    tab = job.trainee.open_tab("/books/{job.id}")
     expect tab.count(css("#ledger .leg-heading button")) == 2
     start_again_by_form(tab, 1, "Wrong peg")
-    expect job.tom.send(Server.entries.record(job.seen(), 1, 3500, 450, :change_point)) fails e
+    expect job.record(1, 3500, 450, to: :change_point) fails e
       and e.message == "Measure the legs in order."
     expect tab.texts(css("#ledger button.current")) == ["3600", "400"]
 
@@ -79,19 +78,19 @@ test "an earlier leg that's started again comes first, and a later one keeps its
 test "a fresh start takes away the result and the signature, but not the other finished legs" {
   play(() => {
     job = measured_yard()
-    tab = job.tom.open_tab("/books/{job.id}")
+    tab = job.trainee.open_tab("/books/{job.id}")
     start_again_by_form(tab, 1, "Wrong peg")
     expect not tab.is_visible("Sign the book") and ring(tab) == ["next", "measured", "measured"]
-    expect job.sue.open_tab("/books/{job.id}").count(css("#result")) == 0
-    expect job.tom.open_tab("/").texts(css(".covers .end")) == ["2 of 3 legs"]
+    expect job.surveyor.open_tab("/books/{job.id}").count(css("#result")) == 0
+    expect job.trainee.open_tab("/").texts(css(".covers .end")) == ["2 of 3 legs"]
   })
 }
 
 test "an ordered leg can be started again once it has a new setup, and no other can" {
   play(() => {
     job = signed(hill(), hill_at_plus_1)
-    job.sue.send(Server.entries.order_again(job.seen(), 0, "Again"))
-    tab = job.tom.open_tab("/books/{job.id}")
+    job.order_again(0)
+    tab = job.trainee.open_tab("/books/{job.id}")
     expect tab.count(css("#ledger tbody button")) == 0
     write_setup(tab, "BM1", "1500", "Gate", "900")
     expect tab.count(css("#ledger .leg-heading button")) == 1
@@ -116,7 +115,7 @@ test "an ordered leg can be started again once it has a new setup, and no other 
 test "an invisible reason for a fresh start is refused at its field" {
   play(() => {
     job = measured_yard()
-    tab = job.tom.open_tab("/books/{job.id}")
+    tab = job.trainee.open_tab("/books/{job.id}")
     start_again_by_form(tab, 1, ".")
     expect tab.texts(css(".field-error")) == ["Include at least one letter or digit."]
     expect tab.is_focused("Reason") and job.seen().value.entry_count == 3
@@ -126,9 +125,9 @@ test "an invisible reason for a fresh start is refused at its field" {
 test "a dialog closes when another device crosses out the run that it was opened for" {
   play(() => {
     job = measured_yard()
-    tab = job.tom.open_tab("/books/{job.id}")
+    tab = job.trainee.open_tab("/books/{job.id}")
     tab.click(each("Correct the backward reading of leg 2, 530", "Start leg 2 again"))
-    job.tom.send(Server.entries.start_again(job.seen(), 1, "Wrong peg"))
+    job.start_again(1, "Wrong peg")
     job.run(1, [(600, 2475)])
     expect becomes_true(15s, () => lines_of(tab, 2).last() == "Gate → Pump 600 2475")
     expect tab.count(css("dialog")) == 0

@@ -1,7 +1,6 @@
 // The page has the readings, so it could add them up even though the server never does.
 import test_tabs { BrowserTab, css }
 import server/scenarios { becomes_true }
-import ../entries
 import ../helpers { issued_yard, Job, signed_yard }
 import ../issuing
 import ../main { play }
@@ -15,7 +14,7 @@ with scenarios, test_tabs
 data Trainee { job: Job, tab: BrowserTab, shelf: BrowserTab, readings: List<Text> }
 
 fn Trainee.new(job: Job, readings: List<Text>) -> Trainee {
-  (tab, shelf) = (job.tom.open_tab("/books/{job.id}"), job.tom.open_tab("/"))
+  (tab, shelf) = (job.trainee.open_tab("/books/{job.id}"), job.trainee.open_tab("/"))
   Trainee { job, tab, shelf, readings }
 }
 
@@ -42,7 +41,7 @@ test "a good loop and a bad one look alike until they're signed, and again after
   set_time_limit(2m)
   play(() => {
     (toms, (tim, tim_id)) = (issued_yard(), invited("tim"))
-    toms.sue.send(Server.issuing.issue(toms.loop_id, [tim_id], none))
+    toms.surveyor.send(Server.issuing.issue(toms.loop_id, [tim_id], none))
 
     // Tom's loop closes at −2, −1 and then +2 mm, and Tim's at +998, +1075 and then −1920 mm.
     pair = [
@@ -50,7 +49,7 @@ test "a good loop and a bad one look alike until they're signed, and again after
         "2311", "1059", "1530", "3410", "1726", "1100", "2312", "1600", "3475", "1234", "1235",
         "1357", "1359",
       ]),
-      Trainee(Job.of(toms.sue, tim), [
+      Trainee(Job.of(toms.surveyor, tim), [
         "4100", "4848", "7530", "5410", "7726", "8100", "4177", "9600", "5475", "8642", "2468",
         "1199", "6199",
       ]),
@@ -75,7 +74,7 @@ test "a good loop and a bad one look alike until they're signed, and again after
     expect pair.map(it => it.tab.texts(css(".sum dd"))[2]) == ["−1 mm", "+1075 mm"]
 
     expect_alike_after(pair, it => {
-      it.job.sue.send(Server.entries.order_again(it.job.seen(), 1, "Again"))
+      it.job.order_again(1)
       expect becomes_true(15s, () => it.tab.is_visible("Leg 2 of 3, setup 1"))
     })
 
@@ -94,9 +93,9 @@ test "Back doesn't bring a result back once the page has heard of an order" {
   play(() => {
     job = signed_yard()
     is_in_book = each(true, false)
-    tab = job.tom.open_tab(if is_in_book { "/" } else { "/books/{job.id}" })
+    tab = job.trainee.open_tab(if is_in_book { "/" } else { "/books/{job.id}" })
     tab.click(if is_in_book { "Yard" } else { "Books" })
-    job.sue.send(Server.entries.order_again(job.seen(), 1, "Again"))
+    job.order_again(1)
     expect becomes_true(15s, () => tab.is_visible("Measuring again"))
 
     tab.set_network(:offline)
@@ -106,7 +105,7 @@ test "Back doesn't bring a result back once the page has heard of an order" {
 
     tab.set_network(:ok)
     job.run(1, [(530, 2407)])
-    job.tom.send(Server.entries.sign(job.seen(), ""))
+    job.sign()
     expect becomes_true(1m, () => tab.screen().contains("+1 mm"))
   })
 }

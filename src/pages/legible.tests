@@ -3,7 +3,6 @@ import test_tabs { css }
 import server/scenarios { checkpoint, wait }
 import ../book { Reason }
 import ../books
-import ../entries
 import ../helpers { measured_yard, signed_yard, surveyor, yard }
 import ../loops
 import ../main { play }
@@ -16,20 +15,20 @@ const refusal = "Include at least one letter or digit."
 test "a correction's reason needs a visible letter or digit, in any script" {
   play(() => {
     job = measured_yard()
-    before = job.sue.send(Server.books.one(job.id))
+    before = job.surveyor.send(Server.books.one(job.id))
     invisible: [Reason] = ["\u{200e}", "\u{2800}", "\u{3164}", "\u{ad}", "\u{301}", "."]
     for reason in invisible {
-      expect job.tom.send(Server.entries.correct(job.seen(), 0, 0, :back, 1, reason)) fails e
-        and e.field == "reason"
+      expect job.correct(0, 0, :back, 1, reason) fails e and e.field == "reason"
     }
 
-    expect job.sue.send(Server.books.one(job.id)) == before
+    expect job.surveyor.send(Server.books.one(job.id)) == before
 
     visible: [Reason] = ["7", "誤読", "Misread."]
     for i, reason in visible {
-      job.tom.send(Server.entries.correct(job.seen(), i, 0, :back, 1, reason))
-      expect job.sue.send(Server.books.one(job.id)).legs[i].runs.current.lines[0].back[1].reason
-        == Text(reason)
+      job.correct(i, 0, :back, 1, reason)
+      expect job.surveyor.send(
+        Server.books.one(job.id)
+      ).legs[i].runs.current.lines[0].back[1].reason == Text(reason)
     }
   })
 }
@@ -37,7 +36,7 @@ test "a correction's reason needs a visible letter or digit, in any script" {
 test "an invisible reason for a correction is refused at its field" {
   play(() => {
     job = measured_yard()
-    tab = job.tom.open_tab("/books/{job.id}")
+    tab = job.trainee.open_tab("/books/{job.id}")
     tab.click("Correct the backward reading of leg 1, 2100")
     tab.type("Correct reading (mm)", "2101")
     tab.type("Reason", "\u{200e}")
@@ -50,7 +49,7 @@ test "an invisible reason for a correction is refused at its field" {
 test "an invisible reason for an order is refused at its field" {
   play(() => {
     job = signed_yard()
-    tab = job.sue.open_tab("/books/{job.id}")
+    tab = job.surveyor.open_tab("/books/{job.id}")
     tab.click("Order a leg again")
     tab.type("Reason", "\u{200e}")
     tab.click("Send the order")
@@ -89,11 +88,12 @@ test "an invisible title or point's name is refused at its field, in a copy or a
 test "remarks, instructions and descriptions may be anything" {
   play(() => {
     job = measured_yard()
-    job.tom.send(Server.entries.sign(job.seen(), "\u{200e}"))
-    job.sue.send(Server.entries.accept(job.seen(), "."))
+    job.sign("\u{200e}")
+    job.accept(".")
 
     var plan = yard()
     (plan.instructions, plan.points[0].description) = ("\u{200e}", "→")
-    expect job.sue.send(Server.loops.one(job.sue.send(Server.loops.add(plan)))).plan == plan
+    expect job.surveyor.send(Server.loops.one(job.surveyor.send(Server.loops.add(plan)))).plan
+      == plan
   })
 }

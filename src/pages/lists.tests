@@ -2,8 +2,7 @@ import test_tabs { css }
 import time
 import server/scenarios { becomes_true, wait }
 import ../account { joined, signed_in }
-import ../entries
-import ../helpers { issued_yard, Job, signed_yard, surveyor, yard }
+import ../helpers { issued, issued_yard, Job, signed_yard, surveyor, yard }
 import ../issuing
 import ../loops
 import ../main { play }
@@ -39,17 +38,15 @@ test "a surveyor issues a book, and it appears on the trainee's open screen" {
 
 test "a late book is marked overdue, and can still be signed" {
   play(() => {
-    (sue, (tom, tom_id)) = (surveyor("sue"), invited("tom"))
-    due = time.Date.parse("2027-03-01")
-    sue.send(Server.issuing.issue(sue.send(Server.loops.add(yard())), [tom_id], due))
+    job = issued(yard(), due: time.Date.parse("2027-03-01"))
+    tom = copy job.trainee
     expect tom.open_tab("/").is_visible("Due Mar 1")
     wait(24h)
     expect tom.open_tab("/").is_visible("Overdue since Mar 1")
 
-    job = Job.of(sue, tom)
     job.measure()
     expect tom.open_tab("/").is_visible("Ready to sign")
-    tom.send(Server.entries.sign(job.seen(), ""))
+    job.sign()
     tab = tom.open_tab("/")
     expect tab.is_visible("−2 mm") and tab.is_visible("Due Mar 1")
   })
@@ -58,8 +55,8 @@ test "a late book is marked overdue, and can still be signed" {
 // Issues the same loop to one more trainee.
 fn classmate(first: Job, name: Str) -> Job {
   (trainee, id) = invited(name)
-  first.sue.send(Server.issuing.issue(first.loop_id, [id], none))
-  Job.of(first.sue, trainee)
+  first.surveyor.send(Server.issuing.issue(first.loop_id, [id], none))
+  Job.of(first.surveyor, trainee)
 }
 
 test "the surveyor's desk counts and lists each book as it stands" {
@@ -68,13 +65,13 @@ test "the surveyor's desk counts and lists each book as it stands" {
     (unas, vics) = (classmate(toms, "una"), classmate(toms, "vic"))
     _ = classmate(toms, "wes")
     wait(2m)
-    vics.tom.send(Server.entries.record(vics.seen(), 0, 2100, 848, :mark))
+    vics.record(0, 2100, 848)
     wait(2m)
     unas.measure()
-    unas.tom.send(Server.entries.correct(unas.seen(), 2, 0, :back, 1737, "Misread"))
+    unas.correct(2, 0, :back, 1737, "Misread")
     wait(2m)
 
-    tab = toms.sue.open_tab("/")
+    tab = toms.surveyor.open_tab("/")
     expect tab.texts(css(".stats dd")) == ["1", "2", "1", "0"]
     expect tab.texts(css("#books tbody tr")) == [
       "una Yard In the field 3 of 3 1 +9 mm, too far out 2 2 minutes ago",
@@ -87,12 +84,12 @@ test "the surveyor's desk counts and lists each book as it stands" {
     tab.visit("/loops/{toms.loop_id}")
     expect tab.texts(css("#points tbody td:last-child")) == ["0 of 2", "2 of 2", "1 of 2"]
 
-    toms.sue.send(Server.entries.order_again(toms.seen(), 1, "Again"))
-    unas.tom.send(Server.entries.sign(unas.seen(), ""))
-    toms.sue.send(Server.entries.accept(unas.seen(), ""))
+    toms.order_again(1)
+    unas.sign()
+    unas.accept()
     tab.visit("/")
     expect tab.texts(css(".stats dd")) == ["0", "2", "1", "1"]
-    expect toms.tom.open_tab("/").texts(css(".covers .end")) == ["One leg was sent back"]
+    expect toms.trainee.open_tab("/").texts(css(".covers .end")) == ["One leg was sent back"]
     expect signed_in("admin").open_tab("/").has_text(css(".empty"), "You haven't issued any books.")
   })
 }
@@ -103,10 +100,10 @@ test "closing errors are sorted by their size, whichever way they go" {
     for (name, back) in [("una", 2093), ("vic", 2107)] {
       job = classmate(toms, name)
       job.measure()
-      job.tom.send(Server.entries.correct(job.seen(), 0, 0, :back, back, "Misread"))
+      job.correct(0, 0, :back, back, "Misread")
     }
 
-    tab = toms.sue.open_tab("/")
+    tab = toms.surveyor.open_tab("/")
     tab.click("Closing error")
     expect tab.texts(css("#books .closure")) == ["−2 mm", "+5 mm", "−9 mm, too far out"]
   })
@@ -115,20 +112,20 @@ test "closing errors are sorted by their size, whichever way they go" {
 test "a trainee's books that need work come before a newer one that's signed" {
   play(() => {
     older = issued_yard()
-    quay_id = older.sue.send(Server.loops.add(yard("Quay")))
-    older.sue.send(Server.issuing.issue(quay_id, [older.tom_id], none))
-    newer = Job.of(older.sue, older.tom)
+    quay_id = older.surveyor.send(Server.loops.add(yard("Quay")))
+    older.surveyor.send(Server.issuing.issue(quay_id, [older.trainee_id], none))
+    newer = Job.of(older.surveyor, older.trainee)
     newer.measure()
-    newer.tom.send(Server.entries.sign(newer.seen(), ""))
-    expect older.tom.open_tab("/").texts(css(".covers h2")) == ["Yard", "Quay"]
+    newer.sign()
+    expect older.trainee.open_tab("/").texts(css(".covers h2")) == ["Yard", "Quay"]
   })
 }
 
 test "only the trainees who can be issued a book are offered" {
   play(() => {
     (job, _, (_, vic_id)) = (issued_yard(), invited("una"), invited("vic"))
-    job.sue.send(Server.people.set_disabled(vic_id, true))
-    tab = job.sue.open_tab("/loops/{job.loop_id}")
+    job.surveyor.send(Server.people.set_disabled(vic_id, true))
+    tab = job.surveyor.open_tab("/loops/{job.loop_id}")
     tab.click("Issue books")
     tab.type("Trainees", "example")
     expect tab.texts(css("[role=option]")) == ["una (una@example.com)"]

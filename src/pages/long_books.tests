@@ -24,7 +24,7 @@ fn long_book(leg_count: Size) -> Job {
       seen = Seen.of(Edition { id: job.id, entry_count: 25 * leg + step })
       reading = Reading(1000 + 20 * leg + step % 20)
       to: Target = if step == 19 { :mark } else { :change_point }
-      job.tom.send(
+      job.trainee.send(
         if step < 20 {
           Server.entries.record(seen, leg, reading, reading, to)
         } else {
@@ -41,9 +41,9 @@ test "a signed book of 40 legs of 20 setups, with 200 corrections, shows every r
   set_time_limit(5m)
   play(() => {
     job = long_book(40)
-    expect job.tom.send(Server.entries.start_again(job.seen(), 0, "Kicked the plate")) fails e
+    expect job.start_again(0, "Kicked the plate") fails e
       and e.message == "This book has no room for more corrections."
-    job.tom.send(Server.entries.sign(job.seen(), ""))
+    job.sign()
 
     expected = List.filled_by(800, i => 1000 + i).flat_map(n => if n % 20 < 5 {
       ["{n}", "{n + 1}", "{n}"].list()
@@ -51,7 +51,7 @@ test "a signed book of 40 legs of 20 setups, with 200 corrections, shows every r
       ["{n}", "{n}"].list()
     })
 
-    for person in [copy job.tom, copy job.sue] {
+    for person in [copy job.trainee, copy job.surveyor] {
       tab = person.open_tab("/books/{job.id}")
       expect tab.texts(css("#ledger .ink")) == expected
       expect tab.count(css("#ledger del")) == 200 and tab.count(css(".history li")) == 1001
@@ -67,8 +67,8 @@ test "a short book and a long one fit across a phone, and are whole on paper" {
   play(() => {
     leg_count: Size = each(2, 11)
     job = long_book(leg_count)
-    job.tom.send(Server.entries.start_again(job.seen(), 0, "Kicked the plate"))
-    tab = job.tom.open_tab("/books/{job.id}")
+    job.start_again(0, "Kicked the plate")
+    tab = job.trainee.open_tab("/books/{job.id}")
     for (width, is_printing) in [(1280, false), (320, false), (800, true)] {
       tab.resize(width, 800)
       tab.set_printing(is_printing)
@@ -91,10 +91,10 @@ fn steep_book(leg_count: Size, height: Height, back: Reading, fore: Reading) -> 
   for n in 0..20 * leg_count {
     seen = Seen.of(Edition { id: job.id, entry_count: n })
     to: Target = if n % 20 == 19 { :mark } else { :change_point }
-    job.tom.send(Server.entries.record(seen, n / 20, back, fore, to))
+    job.trainee.send(Server.entries.record(seen, n / 20, back, fore, to))
   }
 
-  job.tom.send(Server.entries.sign(job.seen(), ""))
+  job.sign()
   job
 }
 
@@ -120,7 +120,7 @@ test "the highest book that there can be has every figure whole, on a phone and 
   set_time_limit(5m)
   play(() => {
     job = steep_book(40, 9000.000, 9999, 0)
-    tab = job.tom.open_tab("/books/{job.id}")
+    tab = job.trainee.open_tab("/books/{job.id}")
     climbed = List
       .filled_by(800, n => 9_000_000 + 9999 * (n + 1))
       .map(height => "{height / 1000}.{(height % 1000).zero_pad(3)}")
@@ -139,7 +139,7 @@ test "a short book with the widest negative figures has them whole too" {
   set_time_limit(2m)
   play(() => {
     job = steep_book(2, -1000.000, 0, 9999)
-    tab = job.sue.open_tab("/books/{job.id}")
+    tab = job.surveyor.open_tab("/books/{job.id}")
     for (width, is_printing) in screens_and_paper {
       tab.resize(width, 800)
       tab.set_printing(is_printing)

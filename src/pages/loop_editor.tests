@@ -125,13 +125,13 @@ test "deleting a loop asks first" {
 test "a loop that has books is copied to mend a height, and the original stays as it was" {
   play(() => {
     job = issued_yard()
-    tab = job.sue.open_tab("/loops/{job.loop_id}")
+    tab = job.surveyor.open_tab("/loops/{job.loop_id}")
     tab.click("Copy")
     tab.type("Title", "Yard, mended")
     tab.type("Height of point 2 (m)", "43.560")
     tab.click("Save the loop")
     expect tab.texts(css("#points tbody tr"))[..2] == ["BM1 42.315 +1245", "Gate 43.560 −1870"]
-    expect job.sue.send(Server.loops.one(job.loop_id)).plan == yard()
+    expect job.surveyor.send(Server.loops.one(job.loop_id)).plan == yard()
     tab.click("Loops")
     expect tab.texts(css(".covers .badge")) == ["3 legs", "0 books", "3 legs", "1 book"]
   })

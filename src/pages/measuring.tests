@@ -1,10 +1,7 @@
 import test_tabs { BrowserTab, css }
 import server/scenarios { becomes_true, wait }
 import ../account { joined }
-import ../entries
-import ../helpers { issued_yard, Job, measured_yard, surveyor, yard }
-import ../issuing
-import ../loops
+import ../helpers { issued, issued_yard, measured_yard, yard }
 import ../main { play }
 import ../people { invited }
 import ./page_helpers { ledger, lines_of, write_setup }
@@ -14,7 +11,7 @@ with scenarios, test_tabs
 test "a trainee is led round the loop, and the surveyor sees each setup arrive" {
   play(() => {
     job = issued_yard()
-    (tab, watching) = (job.tom.open_tab("/"), job.sue.open_tab("/books/{job.id}"))
+    (tab, watching) = (job.trainee.open_tab("/"), job.surveyor.open_tab("/books/{job.id}"))
     tab.click("Yard")
     write_setup(tab, "BM1", "2100", "Gate", "0848")
     expect tab.is_visible("Leg 2 of 3, setup 1") and tab.is_focused("Back to Gate (mm)")
@@ -38,12 +35,11 @@ test "a trainee is led round the loop, and the surveyor sees each setup arrive" 
 
 test "a trainee is told the allowances, the instructions and where to find each point" {
   play(() => {
-    (sue, (tom, tom_id)) = (surveyor("sue"), invited("tom"))
     var plan = yard()
     (plan.points[0].description, plan.points[2].description) = ("Brass bolt", "Top of the flange")
-    sue.send(Server.issuing.issue(sue.send(Server.loops.add(plan)), [tom_id], none))
+    job = issued(plan)
 
-    tab = tom.open_tab("/books/{Job.of(sue, tom).id}")
+    tab = job.trainee.open_tab("/books/{job.id}")
     expect tab.is_visible("3 legs · close within ±6 mm · each leg within ±3 mm × √setups")
     expect tab.texts(css("aside .prose")) == ["Keep the sights equal."]
     expect tab.texts(css("dl.points > *")) == ["BM1", "Brass bolt", "Pump", "Top of the flange"]
@@ -53,7 +49,7 @@ test "a trainee is told the allowances, the instructions and where to find each 
 test "a reading in meters, or one that's too large, is explained and isn't written" {
   play(() => {
     job = issued_yard()
-    tab = job.tom.open_tab("/books/{job.id}")
+    tab = job.trainee.open_tab("/books/{job.id}")
     write_setup(tab, "BM1", each("2.105", "21000", "-5"), "Gate", "848")
     expect tab.count(css(".field-error")) == 1 and tab.value("Forward to Gate (mm)") == "848"
     expect job.seen().value.entry_count == 0
@@ -63,7 +59,7 @@ test "a reading in meters, or one that's too large, is explained and isn't writt
 test "a correction crosses out the old reading, for both people to see" {
   play(() => {
     job = measured_yard()
-    tab = job.tom.open_tab("/books/{job.id}")
+    tab = job.trainee.open_tab("/books/{job.id}")
     tab.click("Correct the forward reading of leg 2, 2410")
     tab.type("Correct reading (mm)", "2410")
     tab.type("Reason", "Swapped two digits")
@@ -72,7 +68,7 @@ test "a correction crosses out the old reading, for both people to see" {
     tab.type("Correct reading (mm)", "2401")
     tab.click("Cross out and correct")
 
-    for shown in [tab, job.sue.open_tab("/books/{job.id}")] {
+    for shown in [tab, job.surveyor.open_tab("/books/{job.id}")] {
       expect lines_of(shown, 2) == ["Gate → Pump 530 Swapped two digits 2410 2401"]
       expect shown.texts(css("#ledger del")) == ["2410"]
     }
@@ -82,7 +78,7 @@ test "a correction crosses out the old reading, for both people to see" {
 test "a correction along the way keeps what's typed for the next setup, and doesn't stop it" {
   play(() => {
     job = issued_yard()
-    tab = job.tom.open_tab("/books/{job.id}")
+    tab = job.trainee.open_tab("/books/{job.id}")
     write_setup(tab, "BM1", "2010", "Gate", "848")
     tab.type("Back to Gate (mm)", "530")
     tab.click("Correct the backward reading of leg 1, 2010")
@@ -99,7 +95,7 @@ test "a correction along the way keeps what's typed for the next setup, and does
 test "a setup is written once, whatever the network does" {
   play(() => {
     job = issued_yard()
-    tab = job.tom.open_tab("/books/{job.id}")
+    tab = job.trainee.open_tab("/books/{job.id}")
     tab.set_network(each(:lost_request(1), :lost_reply(1), :repeat(5s)))
     write_setup(tab, "BM1", "2100", "Gate", "848")
     wait(45s)
@@ -110,7 +106,7 @@ test "a setup is written once, whatever the network does" {
 test "readings that are typed with no signal stay in the form until they can be written" {
   play(() => {
     job = issued_yard()
-    tab = job.tom.open_tab("/books/{job.id}")
+    tab = job.trainee.open_tab("/books/{job.id}")
     tab.set_network(:offline)
     write_setup(tab, "BM1", "2100", "Gate", "848")
     wait(1m)
@@ -124,10 +120,10 @@ test "readings that are typed with no signal stay in the form until they can be 
 test "a setup that arrives late doesn't replace one from another device, or land on the next leg" {
   play(() => {
     job = issued_yard()
-    tab = job.tom.open_tab("/books/{job.id}")
+    tab = job.trainee.open_tab("/books/{job.id}")
     tab.set_network(:late_request(2s))
     write_setup(tab, "BM1", "1111", "Gate", "2222")
-    job.tom.send(Server.entries.record(job.seen(), 0, 2100, 848, :mark))
+    job.record(0, 2100, 848)
     wait(10s)
     expect tab.has_text(css("body"), "That leg already has its readings.")
     expect lines_of(tab, 1) == ["BM1 → Gate 2100 848"] and lines_of(tab, 2).is_empty()
@@ -138,7 +134,7 @@ test "a surveyor withdraws a blank book, and a stranger is told that there's non
   play(() => {
     job = issued_yard()
     expect joined("una").open_tab("/books/{job.id}").has_text(css("h1"), "You have no such book.")
-    tab = job.sue.open_tab("/books/{job.id}")
+    tab = job.surveyor.open_tab("/books/{job.id}")
     tab.click("Withdraw")
     tab.click("Withdraw the book")
     expect tab.address() == "/loops/{job.loop_id}" and tab.is_visible("Edit")

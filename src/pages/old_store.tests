@@ -6,30 +6,16 @@ import test_tabs { css, open_tab }
 import server/scenarios
 import ../account { sign_in_by_form, signed_in }
 import ../books
-import ../entries
 import ../helpers { Job }
 import ../main { play_on }
 import ./page_helpers { sign_by_form }
 
 with scenarios, test_tabs
 
-const first_journal: [u8] = embed "../old_store/state.0"
-const second_journal: [u8] = embed "../old_store/state.1"
-const journal_end: [u8] = embed "../old_store/state.end"
-
-fn play_on_old_store(scene: fn()) {
-  play_on(
-    [
-      ("data/state.0", first_journal),
-      ("data/state.1", second_journal),
-      ("data/state.end", journal_end),
-    ],
-    scene,
-  )
-}
+const saved = embed "../old_store/"
 
 test "a trainee who joined by themselves can still sign in" {
-  play_on_old_store(() => {
+  play_on(saved, () => {
     tab = open_tab("/")
     sign_in_by_form(tab, "tom", "a-password")
     expect tab.texts(css(".covers h2")) == ["."]
@@ -37,20 +23,21 @@ test "a trainee who joined by themselves can still sign in" {
 }
 
 test "an old book with an invisible reason opens, and can be finished, signed and accepted" {
-  play_on_old_store(() => {
+  play_on(saved, () => {
     job = Job.of(signed_in("sue"), signed_in("tom"))
-    (toms, sues) = (job.tom.open_tab("/books/{job.id}"), job.sue.open_tab("/books/{job.id}"))
+    (toms, sues) =
+      (job.trainee.open_tab("/books/{job.id}"), job.surveyor.open_tab("/books/{job.id}"))
     for tab in [toms, sues] { expect tab.texts(css("#ledger del")) == ["2010"] }
-    expect job.sue.send(Server.books.one(job.id)).legs[0].runs.current.lines[0].back[1].reason
+    expect job.surveyor.send(Server.books.one(job.id)).legs[0].runs.current.lines[0].back[1].reason
       == "\u{200e}"
 
-    job.tom.send(Server.entries.record(job.seen(), 1, 530, 2410, :mark))
-    job.tom.send(Server.entries.record(job.seen(), 2, 1726, 1100, :mark))
+    job.record(1, 530, 2410)
+    job.record(2, 1726, 1100)
     toms.reload()
     sign_by_form(toms)
     expect toms.texts(css(".sum dd"))[2] == "−2 mm"
 
-    job.sue.send(Server.entries.accept(job.seen(), ""))
+    job.accept()
     toms.reload()
     expect toms.is_visible("Sue accepted this book.") and toms.texts(css("#ledger del")) == ["2010"]
   })

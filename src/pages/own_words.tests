@@ -6,7 +6,6 @@ import ../../share/measures { Side }
 import ../account { mailed_code, signed_in, UserName }
 import ../book { Reason }
 import ../course { Remark }
-import ../entries
 import ../helpers { Job, signed_yard, surveyor, yard }
 import ../issuing
 import ../legible { is_legible }
@@ -37,13 +36,13 @@ fn corrected_with(words: Text) -> Job {
   job = Job.of(sue, signed_in("tom"))
 
   // The surveyor's page names them again if they have another book that shares heights.
-  sue.send(Server.issuing.issue(sue.send(Server.loops.add(yard())), [job.tom_id], none))
+  sue.send(Server.issuing.issue(sue.send(Server.loops.add(yard())), [job.trainee_id], none))
   job.run(0, [(7777, 7777)], last_to: :change_point)
-  job.tom.send(Server.entries.start_again(job.seen(), 0, Reason(words)))
+  job.start_again(0, Reason(words))
   job.measure()
   for leg in 0..3 {
-    job.tom.send(Server.entries.correct(job.seen(), leg, 0, :back, 8888, Reason(words)))
-    job.tom.send(Server.entries.correct(job.seen(), leg, 0, :fore, 9999, Reason(words)))
+    job.correct(leg, 0, :back, 8888, Reason(words))
+    job.correct(leg, 0, :fore, 9999, Reason(words))
   }
 
   job
@@ -72,10 +71,10 @@ test "nothing that a trainee types hides a reading, or spills over or reverses a
   play(() => {
     words = each(Awkward.all).words
     job = corrected_with(words)
-    tab = job.sue.open_tab("/books/{job.id}")
+    tab = job.surveyor.open_tab("/books/{job.id}")
     expect_figures_are_clear(tab)
 
-    job.tom.send(Server.entries.sign(job.seen(), Remark(words)))
+    job.sign(Remark(words))
     tab.reload()
     for (width, is_printing) in [(1280, false), (360, false), (800, true)] {
       tab.resize(width, 800)
@@ -106,16 +105,14 @@ test "each crossed-out reading has the trainee's quoted reason or an order's bad
   play(() => {
     job = signed_yard()
     for round in rounds {
-      job.sue.send(Server.entries.order_again(job.seen(), round.leg, "Again"))
-      job.tom.send(Server.entries.record(job.seen(), round.leg, 600, 2475, :mark))
-      for i, reason in round.reasons {
-        job.tom.send(Server.entries.correct(job.seen(), round.leg, 0, Side.all[i], 1, reason))
-      }
+      job.order_again(round.leg)
+      job.record(round.leg, 600, 2475)
+      for i, reason in round.reasons { job.correct(round.leg, 0, Side.all[i], 1, reason) }
 
-      job.tom.send(Server.entries.sign(job.seen(), ""))
+      job.sign()
     }
 
-    tab = job.sue.open_tab("/books/{job.id}")
+    tab = job.surveyor.open_tab("/books/{job.id}")
     for leg in 0..3 {
       (row, own) = ("#ledger tr[data-leg='{leg + 1}']", rounds.filter(it => it.leg == leg))
       expect tab.count(css("{row} .badge")) == own.size

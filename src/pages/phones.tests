@@ -3,7 +3,6 @@ import test_tabs { BoundingBox, BrowserTab, css }
 import server/scenarios
 import ../../share/measures { Reading }
 import ../course { Title }
-import ../entries
 import ../helpers { hill, hill_at_plus_10, issued, point, signed, yard }
 import ../main { play }
 import ../plan { Plan }
@@ -58,7 +57,7 @@ test "the widest differences are whole on the narrowest phone, beside the widest
     job = issued(Plan { ..hill(), points })
     job.run(0, List.filled(20, (Reading(0), Reading(9999))))
     job.run(1, List.filled(20, (Reading(9999), Reading(0))))
-    job.tom.send(Server.entries.sign(job.seen(), ""))
+    job.sign()
     for tab in job.open_for_both() {
       expect_whole_result(tab, 320)
       expect compared(tab, 3) == ["+100000", "−100000"]
@@ -82,7 +81,7 @@ test "a long title with no spaces is whole on a phone, and so are the bar and a 
     title = each(Title("Churchyard_Loop_Autumn_2027_Group_B"), Title("W".repeat(80)))
     job = issued(yard(title))
     job.measure()
-    (field, desk) = (job.tom.open_tab("/"), job.sue.open_tab("/"))
+    (field, desk) = (job.trainee.open_tab("/"), job.surveyor.open_tab("/"))
     for width in [320, 390] {
       for tab in [field, desk] {
         tab.resize(width, 800)

@@ -1,7 +1,6 @@
 // The page of readings has each current setup's rise and height, for whoever may see them.
 import test_tabs { BrowserTab, css }
 import server/scenarios { becomes_true }
-import ../entries
 import ../helpers { hill, hill_at_minus_1, issued, point, signed }
 import ../main { play }
 import ../plan { Plan }
@@ -27,9 +26,9 @@ test "a signed book has a rise and a height for each setup, which end at the clo
 test "a leg that's measured again has figures for its new run, and none for its old one" {
   play(() => {
     job = signed(hill(), hill_at_minus_1)
-    job.sue.send(Server.entries.order_again(job.seen(), 2, "Again"))
+    job.order_again(2)
     job.run(2, [(300, 3700), (350, 3700), (400, 3700), (450, 3801)])
-    job.tom.send(Server.entries.sign(job.seen(), ""))
+    job.sign()
     for tab in job.open_for_both() {
       expect rises(tab)[..5] == ["+1252", "+3200", "+3050", "+2900", "+3006"]
       expect heights(tab)[..5] == ["11.252", "14.452", "17.502", "20.402", "23.408"]
@@ -45,12 +44,12 @@ test "a corrected setup has one rise and one height, and a run that was started 
     job = issued(hill())
     job.run(0, [(2100, 850)])
     job.run(1, [(3600, 400)], last_to: :change_point)
-    job.tom.send(Server.entries.start_again(job.seen(), 1, "Kicked the plate"))
+    job.start_again(1, "Kicked the plate")
     job.run(1, [(4500, 450), (4500, 450), (4500, 450)])
     job.run(2, [(0, 9999), (1000, 4401)])
-    job.tom.send(Server.entries.correct(job.seen(), 0, 0, :fore, 840, "Misread"))
-    job.tom.send(Server.entries.sign(job.seen(), ""))
-    job.sue.send(Server.entries.accept(job.seen(), ""))
+    job.correct(0, 0, :fore, 840, "Misread")
+    job.sign()
+    job.accept()
     for tab in job.open_for_both() {
       expect tab.texts(css("#ledger .setup")) == [
         "BM1 → Gate 2100 Misread 850 840 +1260 11.260",
@@ -74,12 +73,12 @@ fn expect_without_result(tab: BrowserTab, expected_rises: [Text], expected_heigh
 test "the surveyor watches the figures arrive, with no heights after an unfinished leg" {
   play(() => {
     job = issued(hill())
-    desk = job.sue.open_tab("/books/{job.id}")
+    desk = job.surveyor.open_tab("/books/{job.id}")
     expect start_line(desk) == ["Starts at BM1 10.000"]
     job.run(0, [(2100, 850)])
     job.run(1, [(3600, 400)], last_to: :change_point)
     expect_without_result(desk, ["+1250", "+3200"], ["11.250", "14.450"])
-    job.tom.send(Server.entries.start_again(job.seen(), 0, "Wrong peg"))
+    job.start_again(0, "Wrong peg")
     expect_without_result(desk, ["", "+3200"], ["", ""])
     job.run(0, [(2000, 748)])
     expect_without_result(desk, ["", "+1252", "+3200"], ["", "11.252", "14.452"])
@@ -92,7 +91,7 @@ test "a rise or a height of zero has no sign, and a height may be negative" {
     job = issued(Plan { ..hill(), title: "Dock", points })
     job.run(0, [(1000, 1000), (1000, 1250), (1000, 1005)])
     job.run(1, [(1255, 1000)])
-    job.tom.send(Server.entries.sign(job.seen(), ""))
+    job.sign()
     for tab in job.open_for_both() {
       expect start_line(tab) == ["Starts at Quay 0.250"]
       expect rises(tab) == ["0", "−250", "−5", "+255"]
@@ -111,13 +110,13 @@ test "a trainee has no rises or heights until they sign, and an order takes them
   play(() => {
     job = issued(hill())
     job.measure(hill_at_minus_1)
-    tab = job.tom.open_tab("/books/{job.id}")
+    tab = job.trainee.open_tab("/books/{job.id}")
     expect_only_readings(tab)
     sign_by_form(tab)
     expect heights(tab).last() == "9.999"
     expect not tab.is_visible("Each setup's rise and height are added when you sign.")
 
-    job.sue.send(Server.entries.order_again(job.seen(), 0, "Again"))
+    job.order_again(0)
     expect becomes_true(15s, () => tab.is_visible("Leg 1 of 3, setup 1"))
     expect_only_readings(tab)
     job.run(0, [(2100, 850)])

@@ -1,6 +1,5 @@
 import test_tabs { BrowserTab, css }
 import server/scenarios { becomes_true, wait }
-import ../entries
 import ../helpers { measured_yard, signed_yard }
 import ../main { play }
 import ./page_helpers { lines_of, sign_by_form, write_setup }
@@ -10,7 +9,8 @@ with scenarios, test_tabs
 test "a leg is ordered again, measured, signed for and accepted" {
   play(() => {
     job = signed_yard()
-    (desk, field) = (job.sue.open_tab("/books/{job.id}"), job.tom.open_tab("/books/{job.id}"))
+    (desk, field) =
+      (job.surveyor.open_tab("/books/{job.id}"), job.trainee.open_tab("/books/{job.id}"))
     expect not field.is_visible("Accept")
     desk.click("Order a leg again")
     desk.type("Reason", "Check the bubble")
@@ -50,12 +50,12 @@ test "a leg is ordered again, measured, signed for and accepted" {
 test "a surveyor can order a leg other than the one that's suggested" {
   play(() => {
     job = signed_yard()
-    desk = job.sue.open_tab("/books/{job.id}")
+    desk = job.surveyor.open_tab("/books/{job.id}")
     desk.click("Order a leg again")
     desk.type("Leg", "3. Pump → BM1 (+1 mm, within ±3)")
     desk.type("Reason", "For practice")
     desk.click("Send the order")
-    expect job.tom.open_tab("/books/{job.id}").is_visible("Leg 3 of 3, setup 1")
+    expect job.trainee.open_tab("/books/{job.id}").is_visible("Leg 3 of 3, setup 1")
   })
 }
 
@@ -63,9 +63,9 @@ test "the surveyor sees when each correction was made, and what they did to the 
   play(() => {
     job = measured_yard()
     wait(1h)
-    job.tom.send(Server.entries.correct(job.seen(), 1, 0, :fore, 2401, "Swapped"))
-    job.tom.send(Server.entries.correct(job.seen(), 1, 0, :fore, 2408, "Misread"))
-    desk = job.sue.open_tab("/books/{job.id}")
+    job.correct(1, 0, :fore, 2401, "Swapped")
+    job.correct(1, 0, :fore, 2408, "Misread")
+    desk = job.surveyor.open_tab("/books/{job.id}")
     expect desk.texts(css(".history p"))[2..] == [
       "Leg 3: back 1726, forward 1100",
       "Leg 2: forward 2410 corrected to 2401",
@@ -89,7 +89,7 @@ fn tap_outside_dialog(tab: BrowserTab) {
 test "a stray tap beside the dialog doesn't lose a surveyor's remarks" {
   play(() => {
     job = signed_yard()
-    desk = job.sue.open_tab("/books/{job.id}")
+    desk = job.surveyor.open_tab("/books/{job.id}")
     desk.click("Accept")
     desk.type("Remarks (optional)", "Well done")
     tap_outside_dialog(desk)

@@ -3,7 +3,6 @@ import test_tabs { BrowserTab, css }
 import unicode
 import server/scenarios { TestClient, wait }
 import ../course { PointName, Title }
-import ../entries
 import ../helpers { Job, point, surveyor, yard }
 import ../issuing
 import ../loops
@@ -59,7 +58,7 @@ fn button(tab: BrowserTab) -> Text { tab.texts(css("dialog .primary")).join("") 
 test "the form names each chosen trainee who has a book that shares heights, and still issues" {
   play(() => {
     class = Class()
-    tab = choosing(class.toms.sue, class.mended_id, ["tom", "una"])
+    tab = choosing(class.toms.surveyor, class.mended_id, ["tom", "una"])
     expect notice(tab) == ["tom (tom@example.com): Yard"] and button(tab) == "Issue anyway"
 
     tab.click(css(".chip:first-of-type .chip-remove"))
@@ -75,13 +74,13 @@ test "the form warns of a book at any stage, gives every title, and follows new 
   play(() => {
     Class { toms, una_id, mended_id, .. } = Class()
     toms.measure()
-    toms.tom.send(Server.entries.sign(toms.seen(), ""))
-    toms.sue.send(Server.entries.accept(toms.seen(), ""))
-    tab = choosing(toms.sue, set_out(toms.sue, "Yard 3", yard_points), [])
+    toms.sign()
+    toms.accept()
+    tab = choosing(toms.surveyor, set_out(toms.surveyor, "Yard 3", yard_points), [])
     tab.click("Choose all who have no book (2)")
     expect notice(tab) == ["tom (tom@example.com): Yard"]
 
-    toms.sue.send(Server.issuing.issue(mended_id, [toms.tom_id, una_id], none))
+    toms.surveyor.send(Server.issuing.issue(mended_id, [toms.trainee_id, una_id], none))
     wait(15s)
     expect notice(tab) == ["tom (tom@example.com): Yard, Yard 2", "una (una@example.com): Yard 2"]
   })
@@ -90,7 +89,7 @@ test "the form warns of a book at any stage, gives every title, and follows new 
 test "the form can't be sent until it knows whom to warn of" {
   play(() => {
     class = Class()
-    tab = class.toms.sue.open_tab("/loops/{class.mended_id}")
+    tab = class.toms.surveyor.open_tab("/loops/{class.mended_id}")
     tab.set_network(:offline)
     tab.click("Issue books")
     expect tab.is_disabled("Issue")
@@ -103,7 +102,7 @@ test "the form can't be sent until it knows whom to warn of" {
 test "loops that each share heights with a third needn't share them with each other" {
   play(() => {
     Class { toms, .. } = Class()
-    sue = copy toms.sue
+    sue = copy toms.surveyor
     lane_id = set_out(sue, "Lane", [
       point(1, "gate", 11.250), point(2, "Oak", 12.000), point(3, "bm1", 10.000),
     ])
@@ -127,9 +126,9 @@ test "another surveyor's loop never counts" {
     expect notice(tab).is_empty()
     tab.click("Issue")
 
-    sams = Job.of(sam, toms.tom)
-    expect listed(sam, sams).is_empty() and listed(toms.sue, toms).is_empty()
-    expect notice(choosing(toms.sue, mended_id, ["tom"])) == ["tom (tom@example.com): Yard"]
+    sams = Job.of(sam, toms.trainee)
+    expect listed(sam, sams).is_empty() and listed(toms.surveyor, toms).is_empty()
+    expect notice(choosing(toms.surveyor, mended_id, ["tom"])) == ["tom (tom@example.com): Yard"]
     expect sam.send(Server.issuing.related(each(toms.loop_id, mended_id))).is_empty()
   })
 }
@@ -137,20 +136,18 @@ test "another surveyor's loop never counts" {
 test "the surveyor's page for each book lists the trainee's other, with its first signature" {
   play(() => {
     Class { toms, una, una_id, mended_id } = Class()
-    (sue, tom) = (copy toms.sue, copy toms.tom)
-    sue.send(Server.issuing.issue(mended_id, [toms.tom_id, una_id], none))
+    (sue, tom) = (copy toms.surveyor, copy toms.trainee)
+    sue.send(Server.issuing.issue(mended_id, [toms.trainee_id, una_id], none))
     (second, unas) = (Job.of(sue, tom), Job.of(sue, una))
 
-    for leg in 0..3 {
-      tom.send(Server.entries.record(toms.seen(), leg, 0, 0, :mark))
-    }
+    for leg in 0..3 { toms.record(leg, 0, 0) }
 
-    tom.send(Server.entries.sign(toms.seen(), ""))
+    toms.sign()
     wait(1h)
-    sue.send(Server.entries.order_again(toms.seen(), 0, "Again"))
+    toms.order_again(0)
     expect listed(sue, second) == ["Yard, first signed Mar 1, 2027, 9:00 AM"]
-    tom.send(Server.entries.record(toms.seen(), 0, 2100, 850, :mark))
-    tom.send(Server.entries.sign(toms.seen(), ""))
+    toms.record(0, 2100, 850)
+    toms.sign()
 
     tab = sue.open_tab("/books/{second.id}")
     expect notice(tab) == ["Yard, first signed Mar 1, 2027, 9:00 AM"]
@@ -214,10 +211,12 @@ test "each book's page lists just its trainee's books for loops that share heigh
 
     for (i, job) in issued {
       others = issued.filter(((other, theirs)) => {
-        other != i and theirs.tom_id == job.tom_id and drawn[i].shares_heights_with(drawn[other])
+        other != i
+          and theirs.trainee_id == job.trainee_id
+          and drawn[i].shares_heights_with(drawn[other])
       })
 
-      expect listed(job.sue, job) == others.reversed().map(it => "Loop {it.0}, not signed")
+      expect listed(job.surveyor, job) == others.reversed().map(it => "Loop {it.0}, not signed")
     }
   })
 }

@@ -22,7 +22,7 @@ fn sign_in_again(tab: BrowserTab, name: Str) {
 test "a trainee's half-typed setup is still there when they've signed in again" {
   play(() => {
     job = issued_yard()
-    tab = job.tom.open_tab("/books/{job.id}")
+    tab = job.trainee.open_tab("/books/{job.id}")
     tab.type("Back to BM1 (mm)", "2100")
     tab.click("change point 1")
     sign_out_from_elsewhere(tab, "tom")
@@ -38,7 +38,7 @@ test "a trainee's half-typed setup is still there when they've signed in again" 
 test "a surveyor's half-written order keeps its leg and its reason, and the result comes back" {
   play(() => {
     job = signed_yard()
-    tab = job.sue.open_tab("/books/{job.id}")
+    tab = job.surveyor.open_tab("/books/{job.id}")
     tab.click("Order a leg again")
     is_chosen = each(true, false)
     if is_chosen { tab.type("Leg", "3. Pump → BM1 (+1 mm, within ±3)") }
@@ -49,7 +49,7 @@ test "a surveyor's half-written order keeps its leg and its reason, and the resu
 
     // Leg 2 is the one that's suggested.
     tab.click("Send the order")
-    order = job.tom.send(Server.books.one(job.id)).order
+    order = job.trainee.send(Server.books.one(job.id)).order
     expect order?.leg == (if is_chosen { 2 } else { 1 }) and order?.reason == "Staff not upright"
   })
 }

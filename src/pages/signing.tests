@@ -1,6 +1,5 @@
 import test_tabs { BrowserTab, css }
 import server/scenarios { kill, start, wait }
-import ../entries
 import ../helpers { measured_yard }
 import ../main { play }
 import ./page_helpers { sign_by_form }
@@ -10,7 +9,7 @@ with scenarios, test_tabs
 test "signing reveals the closing error and each leg, and closes the readings" {
   play(() => {
     job = measured_yard()
-    tab = job.tom.open_tab("/books/{job.id}")
+    tab = job.trainee.open_tab("/books/{job.id}")
     expect tab.count(css("#result")) == 0 and not tab.screen().contains("43.565")
     sign_by_form(tab)
 
@@ -29,14 +28,14 @@ test "signing reveals the closing error and each leg, and closes the readings" {
 test "the remark that's given at signing is kept for both people, even after a restart" {
   play(() => {
     job = measured_yard()
-    tab = job.tom.open_tab("/books/{job.id}")
+    tab = job.trainee.open_tab("/books/{job.id}")
     tab.click("Sign the book")
     tab.type("Remarks (optional)", "Gusty. Una held the staff.")
     tab.click("Sign and see the result")
     kill()
     start([])
 
-    for person in [copy job.tom, copy job.sue] {
+    for person in [copy job.trainee, copy job.surveyor] {
       expect person.open_tab("/books/{job.id}").texts(css(".history q"))
         == ["Gusty. Una held the staff."]
     }
@@ -46,12 +45,12 @@ test "the remark that's given at signing is kept for both people, even after a r
 test "the sums use a corrected reading, and a loop that's too far out is said to be" {
   play(() => {
     job = measured_yard()
-    job.tom.send(Server.entries.correct(job.seen(), 0, 0, :back, 2200, "Misread"))
-    watching = job.sue.open_tab("/books/{job.id}")
+    job.correct(0, 0, :back, 2200, "Misread")
+    watching = job.surveyor.open_tab("/books/{job.id}")
     expect watching.has_text(css("#result"), "tom can't see it until they sign")
     expect not watching.is_visible("Sign the book")
 
-    tab = job.tom.open_tab("/books/{job.id}")
+    tab = job.trainee.open_tab("/books/{job.id}")
     sign_by_form(tab)
     expect tab.texts(css(".sum dd")) == ["4456", "4358", "+98 mm"]
     expect tab.is_visible("Doesn't close within ±6 mm")
@@ -61,9 +60,9 @@ test "the sums use a corrected reading, and a loop that's too far out is said to
 test "a trainee is stopped once if a reading changed while they were about to sign" {
   play(() => {
     job = measured_yard()
-    tab = job.tom.open_tab("/books/{job.id}")
+    tab = job.trainee.open_tab("/books/{job.id}")
     tab.click("Sign the book")
-    job.tom.send(Server.entries.correct(job.seen(), 0, 0, :back, 2101, "From my phone"))
+    job.correct(0, 0, :back, 2101, "From my phone")
     wait(15s)
     tab.click("Sign and see the result")
     expect tab.has_text(css("body"), "has changed since") and tab.count(css("#result")) == 0
@@ -75,7 +74,7 @@ test "a trainee is stopped once if a reading changed while they were about to si
 test "a trainee who goes back to correct a reading keeps the remark that they've typed" {
   play(() => {
     job = measured_yard()
-    tab = job.tom.open_tab("/books/{job.id}")
+    tab = job.trainee.open_tab("/books/{job.id}")
     tab.click("Sign the book")
     tab.type("Remarks (optional)", "Gusty")
     tab.click("Not yet")

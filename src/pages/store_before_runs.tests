@@ -11,24 +11,12 @@ import ./page_helpers { choose_and_write, heights, lines_of, rises, sign_by_form
 
 with scenarios, test_tabs
 
-const first_journal: [u8] = embed "../store_before_runs/state.0"
-const second_journal: [u8] = embed "../store_before_runs/state.1"
-const journal_end: [u8] = embed "../store_before_runs/state.end"
-
-fn play_on_saved_book(trainee: Str, scene: fn(Job)) {
-  play_on(
-    [
-      ("data/state.0", first_journal),
-      ("data/state.1", second_journal),
-      ("data/state.end", journal_end),
-    ],
-    () => scene(Job.of(signed_in("sue"), signed_in(trainee))),
-  )
-}
+const saved = embed "../store_before_runs/"
 
 test "a book that was accepted has the same readings, result and history, and gains its levels" {
-  play_on_saved_book("tom", job => {
-    for person in [copy job.tom, copy job.sue] {
+  play_on(saved, () => {
+    job = Job.of(signed_in("sue"), signed_in("tom"))
+    for person in [copy job.trainee, copy job.surveyor] {
       tab = person.open_tab("/books/{job.id}")
       expect tab.texts(css("#ledger del")) == ["530", "2410", "2411", "2457"]
       expect tab.texts(css("#ledger .current")) == ["2100", "848", "600", "2471", "1726", "1100"]
@@ -60,8 +48,9 @@ test "a book that was accepted has the same readings, result and history, and ga
 }
 
 test "an order that was waiting can be answered with two setups, which cross out the old pair" {
-  play_on_saved_book("una", job => {
-    tab = job.tom.open_tab("/books/{job.id}")
+  play_on(saved, () => {
+    job = Job.of(signed_in("sue"), signed_in("una"))
+    tab = job.trainee.open_tab("/books/{job.id}")
     choose_and_write(tab, "Gate", "200", "change point 1", "1075")
     choose_and_write(tab, "change point 1", "400", "Pump", "1400")
     sign_by_form(tab)
