@@ -1,6 +1,6 @@
 import test_tabs { BrowserTab, css }
 import server/scenarios
-import ../helpers { issued_yard, Job, point, signed, signed_yard, yard }
+import ../helpers { hill, issued_yard, Job, point, signed, signed_yard, yard }
 import ../main { play }
 import ../people { invited }
 import ../course { PointName }
@@ -63,5 +63,18 @@ test "the shortest and the longest loops are shown whole" {
     expect tab.texts(css("figure .drift")).last() == "+{leg_count}"
     expect tab.texts(css("#comparison tbody tr")).last()
       == "{leg_count} Milestone {leg_count - 1} → Milestone 0 1 setup −2.500 0 +1 +1 within ±3"
+  })
+}
+
+test "a loop of 15 points has only some of its names, numbers and figures drawn" {
+  play(() => {
+    points = List.filled_by(15, i => point(i, PointName("P{i + 1}"), 1.000))
+    job = signed(Plan { ..hill(), points }, List.filled(15, [(1001, 1000)]))
+    tab = job.trainee.open_tab("/books/{job.id}")
+    expect tab.texts(css("figure .drift")) == ["0", "+15"]
+    expect tab.texts(css("figure .name")) == ["2", "4", "6", "8", "10", "12", "14"]
+    expect tab.texts(css(".loop-map .point-name")) == ["P1", "P3", "P5", "P7", "P9", "P11", "P13"]
+    expect tab.texts(css(".loop-map .leg-number")) == ["legs measured"]
+    expect tab.is_visible("Every leg is within its allowance, but the small errors add up.")
   })
 }

@@ -3,7 +3,7 @@ import test_tabs { BrowserTab, css, open_blank_tab }
 import time
 import server/scenarios { wait }
 import ../covers
-import ../helpers { issued, surveyor, yard }
+import ../helpers { hill, hill_at_plus_10, issued, surveyor, yard }
 import ../loops
 import ../main { play }
 import ../people { invited }
@@ -72,5 +72,20 @@ test "wherever a surveyor is, just the dates from their today are taken, and rea
     shown = tab.texts(css(".status-cell small"))[0]
     expect shown.starts_with("Due ")
       and shown.ends_with(if due.year == 2027 { " {due.day}" } else { " {due.day}, {due.year}" })
+  })
+}
+
+test "an order doesn't make a late book overdue again" {
+  play(() => {
+    job = issued(hill(), due: time.Date.parse("2027-03-01"))
+    wait(48h)
+    expect job.trainee.open_tab("/").is_visible("Overdue since Mar 1")
+
+    job.measure(hill_at_plus_10)
+    job.sign()
+    job.order_again(0)
+    for list in [job.trainee.open_tab("/"), job.surveyor.open_tab("/")] {
+      expect list.is_visible("Due Mar 1") and not list.screen().contains("Overdue")
+    }
   })
 }

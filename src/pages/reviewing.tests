@@ -1,7 +1,9 @@
 import test_tabs { BrowserTab, css }
 import server/scenarios { becomes_true, wait }
-import ../helpers { measured_yard, signed_yard }
+import ../account { signed_in }
+import ../helpers { hill, hill_at_plus_10, measured_yard, signed, signed_yard }
 import ../main { play }
+import ../people { id_of }
 import ./page_helpers { lines_of, sign_by_form, write_setup }
 
 with scenarios, test_tabs
@@ -94,5 +96,38 @@ test "a stray tap beside the dialog doesn't lose a surveyor's remarks" {
     desk.type("Remarks (optional)", "Well done")
     tap_outside_dialog(desk)
     expect desk.count(css("dialog")) == 1 and desk.value("Remarks (optional)") == "Well done"
+  })
+}
+
+test "of two legs that are equally near their allowances, an order suggests the earlier" {
+  play(() => {
+    job = signed(hill(), [[(2100, 849)], [(6075, 0), (6078, 0)], [(0, 6700), (0, 6703)]])
+    desk = job.surveyor.open_tab("/books/{job.id}")
+    expect desk.texts(css(".sum dd"))[2] == "+1 mm"
+    desk.click("Order a leg again")
+    expect desk.texts(css("dialog option")) == [
+      "1. BM1 → Gate (+1 mm, within ±3)",
+      "2. Gate → Tower (+3 mm, within ±4)",
+      "3. Tower → BM1 (−3 mm, within ±4)",
+    ]
+    desk.type("Reason", "Again")
+    desk.click("Send the order")
+    expect job.trainee.open_tab("/books/{job.id}").is_visible("Leg 2 of 3, setup 1")
+  })
+}
+
+test "a surveyor who is made a trainee has no such book, until they're a surveyor again" {
+  play(() => {
+    (job, admin) = (signed(hill(), hill_at_plus_10), signed_in("admin"))
+    admin.send(Server.people.set_role(id_of(admin, "sue"), :trainee))
+    desk = job.surveyor.open_tab("/books/{job.id}")
+    expect desk.texts(css("h1")) == ["You have no such book. It may have been withdrawn."]
+
+    admin.send(Server.people.set_role(id_of(admin, "sue"), :surveyor))
+    desk.reload()
+    expect desk.texts(css(".sum dd")) == ["14250", "14240", "+10 mm"]
+    desk.click("Accept")
+    desk.click("Accept the book")
+    expect desk.is_visible("sue accepted this book.")
   })
 }

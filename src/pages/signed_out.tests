@@ -3,7 +3,7 @@ import test_tabs { BrowserTab, css }
 import server/scenarios { becomes_true }
 import ../account { sign_in_by_form, signed_in }
 import ../books
-import ../helpers { issued_yard, signed_yard, surveyor, yard }
+import ../helpers { hill, issued, issued_yard, signed_yard, surveyor, yard }
 import ../loops
 import ../main { play }
 
@@ -69,5 +69,20 @@ test "the loop editor has its heights again after a sign-in, with all that was t
     tab.click("Save the loop")
     expect tab.texts(css("h1")) == ["Quay"]
     expect tab.texts(css("#points td:nth-child(3)")) == ["42.315", "47.777", "41.690"]
+  })
+}
+
+test "Escape doesn't uncover a loop, and nor does a trainee's signing in over it" {
+  play(() => {
+    job = issued(hill())
+    tab = job.surveyor.open_tab("/loops/{job.loop_id}")
+    expect tab.count(css("#points")) == 1
+    sign_out_from_elsewhere(tab, "sue")
+    tab.press("escape")
+    expect tab.is_visible("Your session has ended.")
+
+    sign_in_by_form(tab, "tom", "a-password")
+    expect tab.texts(css("h1")) == ["You don't have permission to do that."]
+    expect tab.count(css("#points")) == 0
   })
 }

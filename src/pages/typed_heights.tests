@@ -127,3 +127,14 @@ test "no mark separates thousands, and the limits on a height stay" {
     expect signed_in("admin").send(Server.loops.list()).is_empty()
   })
 }
+
+test "a height may begin or end with its mark, or have a plus sign, but not a fourth decimal of 0" {
+  play(() => {
+    tab = editor_in(each(languages))
+    set_out(tab, [",5", "5.", "+2,25"])
+    expect points(tab) == ["P1 0.500 +4500", "P2 5.000 −2750", "P3 2.250 −1750"]
+
+    tab.click("Edit")
+    expect_refused(tab, "42.3150")
+  })
+}
