@@ -1,6 +1,11 @@
 """Drives Chromium, for what a scene can't see: where each letter is drawn, and what's hidden."""
-import contextlib, json, os, shutil, signal, subprocess, sys, tempfile, time
+import contextlib, json, os, pathlib, shutil, signal, subprocess, sys, tempfile, time
 from rig import until
+
+
+def javascript(name):
+    """The function in a file beside this one, for `Tab.run`."""
+    return pathlib.Path(__file__).with_name(name).read_text()
 
 
 def wait_for_play_sh():

@@ -1,11 +1,11 @@
 #!/usr/bin/env python3
 """Opens every screen and dialog of loops with awkward titles, names and figures, at each width where the
 layout is at its tightest, and checks that everything on it can be read whole."""
-import itertools, pathlib, sys
-from chromium import chromium
+import itertools, sys
+from chromium import chromium, javascript
 from rig import Book, invite_tom, server, signed_in
 
-CUT_OFF = pathlib.Path(__file__).with_name("cut_off.js").read_text()
+CUT_OFF = javascript("cut_off.js")
 
 # The narrowest phone, a usual one, just above each change of layout, and a desktop.
 WIDTHS = [320, 390, 481, 641, 705, 769, 850, 961, 1025, 1280]

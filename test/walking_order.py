@@ -1,38 +1,9 @@
 #!/usr/bin/env python3
 """Checks in Chromium that legs and routes run from left to right, whatever script their names are in."""
-from chromium import chromium
+from chromium import chromium, javascript
 from rig import Book, invite_tom, server, signed_in
 
-# For each match that has an arrow, its names and arrows as the eye meets them, line by line from
-# the left. An option can't be measured where it is, so its text is set again in a paragraph.
-AS_SEEN = r"""(selector, names) => [...document.querySelectorAll(selector)].flatMap(match => {
-  const isOption = match instanceof HTMLOptionElement;
-  const element = isOption ? document.body.appendChild(document.createElement("p")) : match;
-  if (isOption) element.textContent = match.text;
-
-  const letters = [], texts = document.createTreeWalker(element, NodeFilter.SHOW_TEXT);
-  while (texts.nextNode()) {
-    for (const {0: letter, index} of texts.currentNode.data.matchAll(/[^\s\p{Bidi_Control}]/gu)) {
-      const range = new Range();
-      range.setStart(texts.currentNode, index);
-      range.setEnd(texts.currentNode, index + 1);
-      letters.push({letter, box: range.getBoundingClientRect()});
-    }
-  }
-  if (isOption) element.remove();
-
-  const written = letters.map(it => it.letter).join(""), seen = [];
-  for (const name of [...names, "→"]) {
-    const bare = name.replace(/[\s\p{Bidi_Control}]/gu, "");
-    for (let at = written.indexOf(bare); at >= 0; at = written.indexOf(bare, at + 1)) {
-      const [first, last] = [letters[at].box, letters[at + bare.length - 1].box];
-      const isByArrow = name === "→" || written[at - 1] === "→" || written[at + bare.length] === "→";
-      if (isByArrow) seen.push({name, box: first, isLeftward: last.left < first.left});
-    }
-  }
-  seen.sort((a, b) => Math.abs(a.box.top - b.box.top) > 10 ? a.box.top - b.box.top : a.box.left - b.box.left);
-  return seen.length > 0 ? [seen.map(it => [it.name, it.isLeftward])] : [];
-})"""
+AS_SEEN = javascript("as_seen.js")
 
 
 def walk(*names):
