@@ -15,9 +15,12 @@ IDS_AND_TIMES = [
     r"(?<=>)[^<]*(?=</time>)",  # the words in a <time>, such as "2 minutes ago"
 ]
 
+ATTRIBUTE = r' [\w:-]+="[^"]*"'
+
 
 def contents(tab):
-    return tab.run(CONTENTS)
+    """Each tag's attributes are sorted, since where `autofocus` comes among them depends on timing."""
+    return re.sub(f"({ATTRIBUTE})+", lambda found: "".join(sorted(re.findall(ATTRIBUTE, found[0]))), tab.run(CONTENTS))
 
 
 def blotted(page, readings):
@@ -26,10 +29,10 @@ def blotted(page, readings):
     return re.sub("|".join(IDS_AND_TIMES + numbers), "…", page)
 
 
-def check_alike(good, bad):
+def check_alike(one, other):
     """Each has the contents of the same screens, by name."""
-    differing = [name for name in good if good[name] != bad[name]]
+    differing = [name for name in one if one[name] != other[name]]
     for name in differing:
-        tags = [line for line in difflib.ndiff(good[name].split("<"), bad[name].split("<")) if line[0] in "+-"]
+        tags = [line for line in difflib.ndiff(one[name].split("<"), other[name].split("<")) if line[0] in "+-"]
         print(f"{name} differs in {len(tags)} places, such as:", *tags[:10], sep="\n  ")
     assert not differing

@@ -116,9 +116,10 @@ def signed_out_pages(heights, readings, typed):
         return {name: blotted(contents_once_signed_out(tab), readings) for name, tab in tabs.items()}
 
 
+# The first loop closes and the second is far out.
 check_alike(
-    good=signed_out_pages(["10.000", "11.250", "12.400"], [(3101, 1851), (2902, 1752), (1303, 3703)], "47.777"),
-    bad=signed_out_pages(["-5.125", "3.033", "-20.5"], [(4104, 4204), (5305, 1405), (6506, 7606)], "-8.252"),
+    signed_out_pages(["10.000", "11.250", "12.400"], [(3101, 1851), (2902, 1752), (1303, 3703)], "47.777"),
+    signed_out_pages(["-5.125", "3.033", "-20.5"], [(4104, 4204), (5305, 1405), (6506, 7606)], "-8.252"),
 )
 with server(), chromium() as browser:
     check_three_tabs(browser)
