@@ -63,7 +63,7 @@ That covers opening a book and listing it, and wouldn't cover a call that's adde
 
 For loops that share heights:
 - Two loops are found to share heights exactly when two or more points match in name and height (src/plan.stet). Names are compared as they are within a loop, so case and spaces at the ends don't count.
-- A surveyor who opens a book is sent a list of that trainee's other books whose loops share heights with it. It has all of those among the surveyor's own loops, and no others, each with its title and the time of its first signature. The form for issuing is sent such a list for all trainees (src/access.stet). Picking out the chosen ones is only tested.
+- A surveyor who opens a book is sent a list of that trainee's other books whose loops share heights with it. It has all of those among the surveyor's own loops, and no others, each with its title and the time of its first signature. The form for issuing is sent such a list for all trainees (src/related.stet). Picking out the chosen ones is only tested.
 - A trainee isn't sent that list. Nothing else that's sent with a book depends on another loop's heights (src/secrecy.stet).
 
 All of the proofs take Stet's store and sign-in on trust. They say nothing of timing, of the size of a surveyor's replies on the network, or of calls that panic. Whoever can edit the server's data folder can alter a book.

@@ -43,10 +43,10 @@ claim never uses state.State.own_plan except [
   loops.one,
   loops.update,
   loops.delete,
-  state.State.share_heights,
+  state.State.are_related,
 ]
 
-claim never uses state.State.share_heights except [
+claim never uses state.State.are_related except [
   state.State.related_to_book,
   state.State.related_to_loop,
 ]

@@ -99,7 +99,7 @@ fn check_within_reach(points: [PlannedPoint]) {
   }
 }
 
-// ## Shared heights
+// ## Related loops
 
 spec fn Plan.has_point_like(self, point: PlannedPoint) -> Bool {
   any own in @points {
@@ -109,7 +109,7 @@ spec fn Plan.has_point_like(self, point: PlannedPoint) -> Bool {
 
 // Whether two or more points have the same name and height in both. Signing for either loop then
 // shows a rise that the other has too.
-pub fn Plan.shares_heights_with(self, other: Plan) -> Bool {
+pub fn Plan.matches_at_two_points(self, other: Plan) -> Bool {
   claim result == any first in @points {
     any second in @points {
       unicode.name_key(first.name) != unicode.name_key(second.name)
@@ -130,6 +130,6 @@ fn Plan.named_heights(self) -> List<NamedHeight> {
 }
 
 // So if one book's page lists another, the other's lists it too.
-pub proof fn sharing_is_mutual(one: Plan, other: Plan) {
-  claim one.shares_heights_with(other) == other.shares_heights_with(one)
+pub proof fn matching_is_mutual(one: Plan, other: Plan) {
+  claim one.matches_at_two_points(other) == other.matches_at_two_points(one)
 }

@@ -31,15 +31,15 @@ test "neighboring marks differ by up to 100 m, including the last and the first"
     and e.field == "points[0].height"
 }
 
-test "loops share heights if two points match in name and height, in any order" {
+test "loops match if two points have the same name and height, in any order" {
   first = with_points([point(1, "BM1", 10.000), point(2, "Gate", 11.250), point(3, "Pump", 9.375)])
   lane = with_points([point(1, "gate", 11.250), point(2, "Oak", 12.000), point(3, "bm1", 10.000)])
   field = with_points([point(1, "BM1", 10.000), point(2, "Gate", 11.251), point(3, "Oak", 12.000)])
-  expect lane.shares_heights_with(first) and lane.shares_heights_with(field)
-  expect not field.shares_heights_with(first)
+  expect lane.matches_at_two_points(first) and lane.matches_at_two_points(field)
+  expect not field.matches_at_two_points(first)
 
   // Both the names and the heights are there, but not at the same points.
   swapped =
     with_points([point(1, "BM1", 11.250), point(2, "Gate", 10.000), point(3, "Pump", 9.375)])
-  expect not swapped.shares_heights_with(first)
+  expect not swapped.matches_at_two_points(first)
 }

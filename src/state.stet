@@ -1,7 +1,9 @@
 // What the server saves. The tables are private to this module and its parts: access.stet says who
-// may see what, changes.stet edits them, and rules.stet has what every change has to follow.
+// may see what, changes.stet edits them, rules.stet has what every change has to follow, and
+// related.stet searches them for related loops.
 part access
 part changes
+part related
 part rules
 part secrecy
 

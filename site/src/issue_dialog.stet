@@ -59,7 +59,7 @@ pub view IssueDialog(loop_id: Text, holder_ids: List<Text>, on.close) {
           </div>
         }
       </fieldset>
-      if not @warnings.is_empty() { <SharedHeights warnings={@warnings}/> }
+      if not @warnings.is_empty() { <RelatedWarning warnings={@warnings}/> }
       <Field label="Due (optional)" name="due" type="date" min={calendar.today}/>
       <p class="muted">"Once a loop has a book, its points and heights can't be edited."</p>
       <footer>
@@ -73,7 +73,7 @@ pub view IssueDialog(loop_id: Text, holder_ids: List<Text>, on.close) {
   </AlertDialog>
 }
 
-view SharedHeights(warnings: List<Warning>) {
+view RelatedWarning(warnings: List<Warning>) {
   <div class="alert warning shared-heights" role="status">
     <Icon name={icons.triangle_alert}/>
     <div>
