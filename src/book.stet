@@ -4,7 +4,7 @@ part likeness
 part run_spec
 
 import time
-import ../share/measures { max_points, min_points, Reading, Side, Target }
+import ../share/measures { max_points, max_setups, min_points, Reading, Side, Target }
 import ../share/runs { Ink, Line, Run, Runs }
 import ./course { Remark }
 
@@ -195,12 +195,13 @@ pub fn Book.refusal(self, mark: Mark) -> Str? {
 
 const is_closed = "This book is signed, so its readings can't change."
 const only_one_leg = "Only the leg that the surveyor named can be measured again."
+const run_is_full = "A leg takes up to {max_setups} setups, so this one has to go to the mark."
 
 fn Book.setup_refusal(self, leg: Int, to: Target) -> Str? {
   if @is_signed() { return is_closed }
   if @next_leg() == leg {
     if to is :mark or @runs(leg).has_room_for_change_point() { return none }
-    return "A leg takes up to 20 setups, so this one has to go to the mark."
+    return run_is_full
   }
 
   if @stage() is :remeasuring(order) and order.leg != leg { return only_one_leg }
