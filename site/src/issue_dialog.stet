@@ -7,7 +7,7 @@ import widgets/toasts
 import ../../src/issuing
 import ../../src/people
 import ./calendar
-import ./layout { Field, Words }
+import ./layout { DialogButtons, Field, Words }
 
 // A chosen trainee, and the loops that they have books for which share heights with this one.
 data Warning { key trainee_id: Text, trainee: Text, titles: List<Text> }
@@ -62,13 +62,8 @@ pub view IssueDialog(loop_id: Text, holder_ids: List<Text>, on.close) {
       if not @warnings.is_empty() { <RelatedWarning warnings={@warnings}/> }
       <Field label="Due (optional)" name="due" type="date" min={calendar.today}/>
       <p class="muted">"Once a loop has a book, its points and heights can't be edited."</p>
-      <footer>
-        <button type="button" on.click={on.close()}>"Cancel"</button>
-        // This waits until it's known whether there's anything to warn of.
-        <button class="primary" disabled={@related is none}>
-          if @warnings.is_empty() { "Issue" } else { "Issue anyway" }
-        </button>
-      </footer>
+      // This waits until it's known whether there's anything to warn of.
+      <DialogButtons accept={if @warnings.is_empty() { "Issue" } else { "Issue anyway" }} is_disabled={@related is none} on.cancel={on.close()}/>
     </form>
   </AlertDialog>
 }

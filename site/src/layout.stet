@@ -74,3 +74,11 @@ pub view Field(label: Str, hint: Str = "", ...input) {
     </label>
   </div>
 }
+
+// The footer of a dialog's form.
+pub view DialogButtons(accept: Str, cancel: Str = "Cancel", is_disabled: Bool = false, on.cancel) {
+  <footer>
+    <button type="button" on.click={on.cancel()}>{cancel}</button>
+    <button class="primary" disabled={is_disabled}>{accept}</button>
+  </footer>
+}

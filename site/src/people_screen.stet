@@ -7,7 +7,7 @@ import widgets/toasts
 import ../../src/account
 import ../../src/people { Person }
 import ../../src/roles { Role }
-import ./layout { Field, Shell }
+import ./layout { DialogButtons, Field, Shell }
 
 data PersonRow { id: Text, name: Text, email: Text, role: Text, standing: Text }
 
@@ -128,10 +128,7 @@ view InviteDialog(is_admin: Bool, on.close) {
       if is_admin {
         <p class="muted">"An admin can demote or disable any other admin, including you."</p>
       }
-      <footer>
-        <button type="button" on.click={on.close()}>"Cancel"</button>
-        <button class="primary">"Invite"</button>
-      </footer>
+      <DialogButtons accept="Invite" on.cancel={on.close()}/>
     </form>
   </AlertDialog>
 }

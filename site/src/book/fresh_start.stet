@@ -3,7 +3,7 @@ import calls
 import widgets/dialog { AlertDialog }
 import ../../../src/books { OpenBook }
 import ../../../src/entries
-import ../layout { Field }
+import ../layout { DialogButtons, Field }
 import ./legs
 
 pub view FreshStartDialog(book: OpenBook, leg: Int, on.close) {
@@ -24,10 +24,7 @@ pub view FreshStartDialog(book: OpenBook, leg: Int, on.close) {
       }
     >
       <Field label="Reason" name="reason" placeholder="Kicked the plate" required autofocus/>
-      <footer>
-        <button type="button" on.click={on.close()}>"Cancel"</button>
-        <button class="primary">"Cross out and start again"</button>
-      </footer>
+      <DialogButtons accept="Cross out and start again" on.cancel={on.close()}/>
     </form>
   </AlertDialog>
 }

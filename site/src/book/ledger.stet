@@ -12,7 +12,7 @@ import ../../../src/course { Course }
 import ../../../src/entries
 import ../../../src/levels { Level }
 import ../figures { meters, signed }
-import ../layout { Field }
+import ../layout { DialogButtons, Field }
 import ../tables
 import ../walks { Walk }
 import ./fresh_start { FreshStartDialog }
@@ -225,10 +225,7 @@ view CorrectionDialog(book: OpenBook, place: Place, on.close) {
     >
       <ReadingField label="Correct reading (mm)" name="reading" autofocus/>
       <Field label="Reason" name="reason" placeholder="Swapped two digits" required/>
-      <footer>
-        <button type="button" on.click={on.close()}>"Cancel"</button>
-        <button class="primary">"Cross out and correct"</button>
-      </footer>
+      <DialogButtons accept="Cross out and correct" on.cancel={on.close()}/>
     </form>
   </AlertDialog>
 }

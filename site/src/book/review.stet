@@ -6,7 +6,7 @@ import ../../../src/book { Order }
 import ../../../src/books { OpenBook }
 import ../../../src/entries
 import ../figures { signed }
-import ../layout { Field, Words }
+import ../layout { DialogButtons, Field, Words }
 import ../walks { Walk }
 import ./legs
 import ./result { against_allowance }
@@ -37,7 +37,7 @@ pub view ReviewCard(book: OpenBook) {
       <p>"This is final. No leg can be measured again afterward."</p>
       <form on.submit={await Server.entries.accept(@decision.seen, form)}>
         <label>"Remarks (optional)" <textarea name="remark"></textarea></label>
-        <Buttons accept="Accept the book" on.cancel={@choice = none}/>
+        <DialogButtons accept="Accept the book" on.cancel={@choice = none}/>
       </form>
     </AlertDialog>
   }
@@ -52,7 +52,7 @@ pub view ReviewCard(book: OpenBook) {
       <form on.submit={await Server.entries.order_again(@decision.seen, form)}>
         <LegChoice book={book}/>
         <Field label="Reason" name="reason" placeholder="Check that the staff is upright" required/>
-        <Buttons accept="Send the order" on.cancel={@choice = none}/>
+        <DialogButtons accept="Send the order" on.cancel={@choice = none}/>
       </form>
     </AlertDialog>
   }
@@ -76,13 +76,6 @@ view LegChoice(book: OpenBook) {
       }
     </select>
   </label>
-}
-
-view Buttons(accept: Str, on.cancel) {
-  <footer>
-    <button type="button" on.click={on.cancel()}>"Cancel"</button>
-    <button class="primary">{accept}</button>
-  </footer>
 }
 
 pub view OrderNotice(book: OpenBook, order: Order) {

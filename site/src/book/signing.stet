@@ -4,6 +4,7 @@ import icons { Icon }
 import widgets/dialog { AlertDialog }
 import ../../../src/books { OpenBook }
 import ../../../src/entries
+import ../layout { DialogButtons }
 
 pub view SigningCard(book: OpenBook) {
   live decision = calls.deciding_on(book.edition)
@@ -43,10 +44,7 @@ pub view SigningCard(book: OpenBook) {
             placeholder="Weather, instrument, who held the staff"
           ></textarea>
         </label>
-        <footer>
-          <button type="button" on.click={@is_signing = false}>"Not yet"</button>
-          <button class="primary">"Sign and see the result"</button>
-        </footer>
+        <DialogButtons accept="Sign and see the result" cancel="Not yet" on.cancel={@is_signing = false}/>
       </form>
     </AlertDialog>
   }
