@@ -4,22 +4,22 @@ import widgets/dialog { AlertDialog }
 import ../../../src/books { OpenBook }
 import ../../../src/entries
 import ../layout { DialogButtons, Field }
-import ./legs
+import ./legs { RunId }
 
-pub view FreshStartDialog(book: OpenBook, leg: Int, on.close) {
+pub view FreshStartDialog(book: OpenBook, run: RunId, on.close) {
   live decision = calls.deciding_on(book.edition)
-  live runs = book.legs[leg].runs
-  live setups = @runs.current.lines.size.with_noun("setup", "setups")
+  live start = legs.first_mark(book.course, run.leg)
+  live setups = run.find(book).lines.size.with_noun("setup", "setups")
 
   <AlertDialog aria-label="Start a leg again" on.close={on.close()}>
-    <h2>"Start leg {leg + 1} again"</h2>
+    <h2>"Start leg {run.leg + 1} again"</h2>
     <p>
-      "Its {@setups} will be crossed out, and you'll begin again at {legs.behind(book.course, leg, 0)}. This counts as a correction, and {book.cover.surveyor} will see it with your reason."
+      "Its {@setups} will be crossed out, and you'll begin again at {@start.name}. This counts as a correction, and {book.cover.surveyor} will see it with your reason."
     </p>
     <form
-      key={(leg, @runs.crossed_out.size)}
+      key={(run.leg, run.number)}
       on.submit={
-        await Server.entries.start_again(@decision.seen, leg, form)
+        await Server.entries.start_again(@decision.seen, run.leg, form)
         on.close()
       }
     >

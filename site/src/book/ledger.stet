@@ -1,30 +1,23 @@
 // The page of readings, with every crossed-out one still on it.
-import calls
 import fields
 import icons { Icon }
 import locale
 import extra/data_table
-import widgets/dialog { AlertDialog }
 import ../../../share/measures { Side }
 import ../../../share/runs { Ink, Run }
 import ../../../src/books { OpenBook }
 import ../../../src/course { Course }
-import ../../../src/entries
 import ../../../src/levels { Level }
 import ../figures { meters, signed }
-import ../layout { DialogButtons, Field }
 import ../tables
 import ../walks { Walk }
+import ./correction { CorrectionDialog }
 import ./fresh_start { FreshStartDialog }
-import ./legs
-import ./setup_form { ReadingField }
+import ./legs { Place, RunId }
 
 data LedgerRow { leg: Int }
 
 LedgerRow is fields.Fields
-
-// Where a reading is. `run` counts the runs above its own, so a new run has new places.
-data Place { leg: Int, run: Int, setup: Int, side: Side }
 
 // The rises and heights tell how the loop is closing, so they're never worked out here. The server
 // sends them to whoever may see them.
@@ -33,9 +26,7 @@ pub view Ledger(book: OpenBook) {
   live columns = columns_of(book)
   live table = data_table.table(@rows, row => "{row.leg}", @columns, tables.whole_loop)
   var correcting: Place? = none
-  var restarting: (Int, Int)? = none  // a leg and its run
-
-  fn current_run(leg: Int) -> Int { book.legs[leg].runs.crossed_out.size }
+  var restarting: RunId? = none
 
   <section>
     <h2>"Readings"</h2>
@@ -50,7 +41,7 @@ pub view Ledger(book: OpenBook) {
         leg = row.record.leg
         if leg == 0 and book.levels is some(levels) {
           <tr class="start">
-            <td colspan="4">"Starts at {legs.behind(book.course, 0, 0)}"</td>
+            <td colspan="4">"Starts at {legs.first_mark(book.course, 0).name}"</td>
             <td class="level"><span>{meters(levels.start)}</span></td>
           </tr>
         }
@@ -59,7 +50,7 @@ pub view Ledger(book: OpenBook) {
           leg={leg}
           column_count={@columns.size}
           on.correct={@correcting = value}
-          on.start_again={@restarting = (leg, current_run(leg))}
+          on.start_again={@restarting = value}
         />
       }
     </data_table.Table>
@@ -68,11 +59,11 @@ pub view Ledger(book: OpenBook) {
     }
 
     // Another device may have crossed out the run since a dialog was opened.
-    if @correcting is some(place) and place.run == current_run(place.leg) {
+    if @correcting is some(place) and place.run.is_current(book) {
       <CorrectionDialog book={book} place={place} on.close={@correcting = none}/>
     }
-    if @restarting is some((leg, run)) and run == current_run(leg) {
-      <FreshStartDialog book={book} leg={leg} on.close={@restarting = none}/>
+    if @restarting is some(run) and run.is_current(book) {
+      <FreshStartDialog book={book} run={run} on.close={@restarting = none}/>
     }
   </section>
 }
@@ -92,8 +83,9 @@ fn columns_of(book: OpenBook) -> List<data_table.Column> {
 }
 
 // A leg's heading, and then each of its runs.
-view LegRows(book: OpenBook, leg: Int, column_count: Int, on.correct: Place, on.start_again) {
+view LegRows(book: OpenBook, leg: Int, column_count: Int, on.correct: Place, on.start_again: RunId) {
   live runs = book.legs[leg].runs
+  live current = legs.current_run(book, leg)
   live levels = book.levels.map(all => all.legs[leg])
 
   <tr class="leg-heading">
@@ -104,7 +96,7 @@ view LegRows(book: OpenBook, leg: Int, column_count: Int, on.correct: Place, on.
           <button
             class="ghost small screen-only"
             aria-label="Start leg {leg + 1} again"
-            on.click={on.start_again()}
+            on.click={on.start_again(@current)}
           >
             <Icon name={icons.rotate_ccw}/>"Start again"
           </button>
@@ -131,12 +123,7 @@ view LegRows(book: OpenBook, leg: Int, column_count: Int, on.correct: Place, on.
     run={@runs.current}
     levels={@levels}
     standing={if book.legs[leg].may_correct { :open } else { :closed }}
-    on.correct={on.correct(Place {
-      leg,
-      run: @runs.crossed_out.size,
-      setup: value.0,
-      side: value.1,
-    })}
+    on.correct={on.correct(Place { run: @current, setup: value.0, side: value.1 })}
   />
 }
 
@@ -160,7 +147,7 @@ view RunRows(
           <Readings
             inks={line.inks(side)}
             standing={standing}
-            name="the {legs.direction(side)} reading of {legs.place(leg, run, setup)}"
+            name="the {legs.direction(side)} reading of {legs.setup_name(leg, run, setup)}"
             on.correct={on.correct((setup, side))}
           />
         </td>
@@ -201,31 +188,4 @@ view Readings(inks: [Ink], standing: Standing, name: Str, on.correct) {
       }
     }
   </div>
-}
-
-view CorrectionDialog(book: OpenBook, place: Place, on.close) {
-  live decision = calls.deciding_on(book.edition)
-  live run = book.legs[place.leg].runs.current
-
-  <AlertDialog aria-label="Correct a reading" on.close={on.close()}>
-    Place { leg, run: _, setup, side } = place
-    point = legs.sighted(book.course, leg, @run, setup, side)
-    <h2>"Correct a reading"</h2>
-    <p>
-      "On {legs.place(leg, @run, setup)}, the {legs.direction(side)} reading to {point} is "
-      <span class="ink">"{@run.reading(setup, side) else 0}"</span>
-      ". It will be crossed out, and {book.cover.surveyor} will see it with your reason."
-    </p>
-    <form
-      key={(leg, place.run, setup, side)}
-      on.submit={
-        await Server.entries.correct(@decision.seen, leg, setup, side, form)
-        on.close()
-      }
-    >
-      <ReadingField label="Correct reading (mm)" name="reading" autofocus/>
-      <Field label="Reason" name="reason" placeholder="Swapped two digits" required/>
-      <DialogButtons accept="Cross out and correct" on.cancel={on.close()}/>
-    </form>
-  </AlertDialog>
 }

@@ -23,8 +23,8 @@ pub view SetupForm(book: OpenBook, leg: Int) {
 view FormFor(book: OpenBook, leg: Int, setup: Int) {
   live decision = calls.deciding_on(book.edition)
   live runs = book.legs[leg].runs
-  live start = legs.mark(book.course, leg, :back)
-  live end = legs.mark(book.course, leg, :fore)
+  live start = legs.first_mark(book.course, leg)
+  live end = legs.end_mark(book.course, leg)
   var chosen: Target? = if setup == 0 { :mark } else { none }
 
   fn name_of(target: Target) -> Text { legs.ahead(book.course, leg, setup, target) }
