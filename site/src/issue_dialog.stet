@@ -63,7 +63,11 @@ pub view IssueDialog(loop_id: Text, holder_ids: List<Text>, on.close) {
       <Field label="Due (optional)" name="due" type="date" min={calendar.today}/>
       <p class="muted">"Once a loop has a book, its points and heights can't be edited."</p>
       // This waits until it's known whether there's anything to warn of.
-      <DialogButtons accept={if @warnings.is_empty() { "Issue" } else { "Issue anyway" }} is_disabled={@related is none} on.cancel={on.close()}/>
+      <DialogButtons
+        accept={if @warnings.is_empty() { "Issue" } else { "Issue anyway" }}
+        is_disabled={@related is none}
+        on.cancel={on.close()}
+      />
     </form>
   </AlertDialog>
 }

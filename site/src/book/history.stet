@@ -58,7 +58,9 @@ fn Told.next_setup(self, open: OpenBook, leg: Int) -> SetupId {
 
 // Whether this setup crossed out the run above it. If that has a reason, a fresh start did.
 fn SetupId.answers_an_order(self, open: OpenBook) -> Bool {
-  @number == 0 and @run.number > 0 and RunId { ..@run, number: @run.number - 1 }.find(open).reason is none
+  @number == 0
+    and @run.number > 0
+    and RunId { ..@run, number: @run.number - 1 }.find(open).reason is none
 }
 
 fn Told.tell_setup(edit self, open: OpenBook, setup: Setup) -> Event {
@@ -79,7 +81,8 @@ fn Told.tell_setup(edit self, open: OpenBook, setup: Setup) -> Event {
 fn Told.tell_correction(edit self, open: OpenBook, fix: Correction) -> Event {
   last = @last_setups.get(fix.leg) else panic("a correction follows a setup")
   run = last.run.find(open)
-  edit earlier = @corrections.get_or_insert(Place { run: last.run, setup: fix.setup, side: fix.side }, 0)
+  edit earlier =
+    @corrections.get_or_insert(Place { run: last.run, setup: fix.setup, side: fix.side }, 0)
   was = run.lines[fix.setup].inks(fix.side)[earlier].reading
   earlier += 1
 

@@ -83,7 +83,13 @@ fn columns_of(book: OpenBook) -> List<data_table.Column> {
 }
 
 // A leg's heading, and then each of its runs.
-view LegRows(book: OpenBook, leg: Int, column_count: Int, on.correct: Place, on.start_again: RunId) {
+view LegRows(
+  book: OpenBook,
+  leg: Int,
+  column_count: Int,
+  on.correct: Place,
+  on.start_again: RunId,
+) {
   live runs = book.legs[leg].runs
   live current = legs.current_run(book, leg)
   live levels = book.levels.map(all => all.legs[leg])

@@ -44,7 +44,11 @@ pub view SigningCard(book: OpenBook) {
             placeholder="Weather, instrument, who held the staff"
           ></textarea>
         </label>
-        <DialogButtons accept="Sign and see the result" cancel="Not yet" on.cancel={@is_signing = false}/>
+        <DialogButtons
+          accept="Sign and see the result"
+          cancel="Not yet"
+          on.cancel={@is_signing = false}
+        />
       </form>
     </AlertDialog>
   }
