@@ -4,6 +4,7 @@ import editing { Draft }
 import unicode
 import ../../share/measures { Height }
 import ./layout { Field }
+import ./withheld
 
 // Spells a typed height as a program would. Any point or comma is the decimal mark, so text that
 // has two of them doesn't read as a number.
@@ -36,17 +37,18 @@ pub view HeightField(edit height: Draft<Height>, ...Field) {
     editing.enter(edit @height, respelled(typed), shown: typed)
   }
 
-  if Server.session_ended { return }
-
-  // If the field had this handler itself, the page would warn that its text was lost when it goes.
-  <div on.input={read_again()}>
-    <Field
-      label="Height (m)"
-      value={edit @height}
-      required
-      autocomplete="off"
-      data-never-store=""
-      ...
-    />
-  </div>
+  <withheld.Heights>
+    // If the field had this handler itself, the page would warn that its text was lost when it
+    // goes.
+    <div on.input={read_again()}>
+      <Field
+        label="Height (m)"
+        value={edit @height}
+        required
+        autocomplete="off"
+        data-never-store=""
+        ...
+      />
+    </div>
+  </withheld.Heights>
 }

@@ -8,23 +8,19 @@ import ./withheld
 
 view Home() at "/" in Shell {
   live is_surveyor = await Server.account.is_surveyor()
-  live own = await Server.covers.mine()
-
-  task note_orders {
-    restart on @own
-
-    withheld.note_orders(@own)
-  }
+  live sent = await Server.covers.mine()
+  live own = withheld.own_covers(@sent)
 
   <title>"Field books"</title>
   if @is_surveyor { <Desk/> }
 
   // A surveyor may still have books from when they were a trainee.
-  if not @is_surveyor or not @own.is_empty() { <Shelf own={withheld.covers(@own)}/> }
+  if not @is_surveyor or not @own.shown.is_empty() { <Shelf own={@own.shown}/> }
 }
 
 view Desk() {
-  live found = Server.covers.issued(none)
+  live sent = Server.covers.issued(none)
+  live filtered = withheld.issued_covers(@sent else [])
 
   <header>
     <hgroup>
@@ -33,7 +29,9 @@ view Desk() {
     </hgroup>
   </header>
 
-  issued = withheld.covers(@found else return)
+  if @sent is none { return }
+
+  issued = @filtered.shown
 
   if issued.is_empty() {
     <div class="empty">

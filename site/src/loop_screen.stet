@@ -18,7 +18,9 @@ import ./withheld
 
 view LoopScreen(id: Text) at "/loops/{id}" in Shell {
   live saved = await Server.loops.one(id)
-  live issued = await Server.covers.issued(id)
+  live sent = await Server.covers.issued(id)
+  live filtered = withheld.issued_covers(@sent)
+  live issued = @filtered.shown
   live shown = @saved.plan
   var is_issuing = false
 
@@ -47,15 +49,15 @@ view LoopScreen(id: Text) at "/loops/{id}" in Shell {
   if not @issued.is_empty() {
     <section>
       <h2>"Field books"</h2>
-      <BookTable covers={withheld.covers(@issued)} shows_loop={false}/>
+      <BookTable covers={@issued} shows_loop={false}/>
     </section>
   }
-  if not Server.session_ended {
+  <withheld.Heights>
     <section>
       <h2>"Points and private heights"</h2>
       <PointTable shown={@shown} outcomes={@issued.filter_map(cover => cover.outcome)}/>
     </section>
-  }
+  </withheld.Heights>
 }
 
 view EditButtons(saved: OwnLoop) {

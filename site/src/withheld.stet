@@ -1,31 +1,57 @@
 // The page can hold an answer for longer than its reader may see the heights, rises and result in
-// it. So a screen draws the server's answers as they're given here.
+// it. This file alone decides when they're left out, and a screen draws what it's given here.
+// test/drawn_by_withheld.py fails if a screen goes round it.
 import ../../src/books { OpenBook }
 import ../../src/covers { Cover }
+import ./sent_back
 
-// For each of the reader's books that the page knows was sent back, how many entries it had then.
-var sent_back = Map<Text, Int>()
+// ## When
 
-pub fn note_orders(own: [Cover]) {
-  for it in own {
-    if it.status is :remeasuring and not is_withheld(it) { @sent_back[it.id] = it.entry_count }
+// When a session ends, the screen is only made invisible, so that it keeps what was typed. The next
+// person could still read it with developer tools.
+fn is_signed_out() -> Bool { Server.session_ended }
+
+fn is_withheld(sent: Cover) -> Bool { is_signed_out() or sent_back.is_from_before_an_order(sent) }
+
+// ## What a screen draws
+// Each helper's `shown` is the answer without what's withheld. Those for the reader's own books
+// also note any order, so that a screen has nothing else to remember.
+
+pub helper book(sent: OpenBook) {
+  pub live shown = if is_withheld(sent.cover) {
+    OpenBook { ..sent, cover: cover(sent.cover), report: none, levels: none }
+  } else {
+    sent
+  }
+
+  task note_order {
+    run while sent.is_own
+    restart on sent.cover
+
+    sent_back.note([sent.cover])
   }
 }
 
-// When a session ends, the screen is only made invisible, so that it keeps what was typed, and the
-// next person could read it with developer tools. And Back draws a screen's old answers until it
-// has new ones, though they may be from before an order.
-fn is_withheld(sent: Cover) -> Bool {
-  Server.session_ended or sent.entry_count < (@sent_back.get(sent.id) else 0)
+pub helper own_covers(sent: List<Cover>) {
+  pub live shown = sent.map(it => cover(it))
+
+  task note_orders {
+    restart on sent
+
+    sent_back.note(sent)
+  }
+}
+
+// An order hides nothing from the surveyor, so there's none to note.
+pub helper issued_covers(sent: List<Cover>) {
+  pub live shown = sent.map(it => cover(it))
 }
 
 fn cover(sent: Cover) -> Cover {
   if is_withheld(sent) { Cover { ..sent, outcome: none } } else { sent }
 }
 
-pub fn covers(sent: [Cover]) -> List<Cover> { sent.map(it => cover(it)) }
-
-pub fn book(sent: OpenBook) -> OpenBook {
-  if not is_withheld(sent.cover) { return sent }
-  OpenBook { ..sent, cover: cover(sent.cover), report: none, levels: none }
+// Goes around anything that shows a loop's own heights, or has a field for one.
+pub view Heights(children: view()) {
+  if not is_signed_out() { children() }
 }

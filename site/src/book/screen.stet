@@ -22,14 +22,8 @@ const long_book = 250
 
 view BookScreen(id: Text) at "/books/{id}" in Shell {
   live sent = await Server.books.one(id)
-  live book = withheld.book(@sent)
-
-  task note_order {
-    run while @sent.is_own
-    restart on @sent.cover
-
-    withheld.note_orders([@sent.cover])
-  }
+  live filtered = withheld.book(@sent)
+  live book = @filtered.shown
 
   <title>"{@book.course.title}, by {@book.cover.trainee}"</title>
   <Heading book={@book}/>
