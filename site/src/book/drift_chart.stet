@@ -13,8 +13,12 @@ const zero_line = 95.0
 const half_height = 66.0
 const axis_line = 208.0
 
-// With more legs than this, only the ends of the line have their figures.
-const max_labeled = 12
+// With more legs than this, the chart is crowded. It then has no names along the bottom, and only
+// the ends of the line have their figures.
+const max_roomy_legs = 12
+
+// Where the legs are numbered in place of the names, no more than this many are, evenly spaced.
+const max_leg_numbers = 12
 
 // No font's figures are wider than this, as a share of its size.
 const figure_width = 0.75
@@ -29,6 +33,7 @@ fn drifts(found: Report) -> List<Int> {
 // Where the points and their drifts go. `extent` is the drift at the top of the drawing.
 data Scale { last: Int, extent: Int }
 
+fn Scale.is_crowded(self) -> Bool { @last > max_roomy_legs }
 fn Scale.step(self) -> F64 { (right - left) / F64(@last) }
 fn Scale.x(self, point: Int) -> F64 { left + @step() * F64(point) }
 fn Scale.y(self, drift: Int) -> F64 { zero_line - half_height * F64(drift) / F64(@extent) }
@@ -80,7 +85,7 @@ pub view DriftChart(shown: Course, found: Report) {
 
 // Where each point's name goes along the bottom, if there's room for them all.
 fn name_spans(shown: Course, scale: Scale, size: F64) -> List<Span>? {
-  if scale.last > max_labeled { return none }
+  if scale.is_crowded() { return none }
   var spans = List<Span>()
   for i in 0..=scale.last {
     (x, reach) = (scale.x(i), (scale.step() - size / 2.0) / 2.0)
@@ -93,7 +98,7 @@ fn name_spans(shown: Course, scale: Scale, size: F64) -> List<Span>? {
 
 // How many legs apart the figures have to be, so that they don't run into each other.
 fn figure_spacing(values: [Int], scale: Scale, size: F64) -> Int {
-  if scale.last > max_labeled { return scale.last }
+  if scale.is_crowded() { return scale.last }
   longest = values.map(it => signed(it).char_count()).max() else 0
   (F64(longest) * figure_width * size / scale.step()).ceil().to_int_clamped(1, scale.last)
 }
@@ -105,6 +110,7 @@ view Labels(shown: Course, values: List<Int>, scale: Scale, size: F64, ...g) {
   <g font-size={size} ...>
     <text class="allowance" x={right + 15.0} y={zero_line}>"±{shown.closing_allowance}"</text>
     for i, drift in values key i {
+      // The closing error is always given, so a figure that would be too near to it is left out.
       if i == scale.last or i % @spacing == 0 and i + @spacing <= scale.last {
         offset = if drift < 0 { 1.25 * size } else { -1.25 * size }
         <text class="drift" x={scale.x(i)} y={scale.y(drift) + offset}>{signed(drift)}</text>
@@ -117,7 +123,7 @@ view Labels(shown: Course, values: List<Int>, scale: Scale, size: F64, ...g) {
         <Name class="name" name={shown.points[i % scale.last].name} at={span} y={axis_line}/>
       }
     } else {
-      for leg in 1..=scale.last if leg % scale.last.ceil_div(max_labeled) == 0 {
+      for leg in 1..=scale.last if leg % scale.last.ceil_div(max_leg_numbers) == 0 {
         <text class="name" x={scale.x(leg) - scale.step() / 2.0} y={axis_line}>"{leg}"</text>
       }
     }

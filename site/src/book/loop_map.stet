@@ -8,8 +8,24 @@ const center_y = 125.0
 const radius = 92.0
 const name_size = 14.0
 
-// With more points than this, their names would overlap.
-const max_labeled = 14
+// With more points than this, the ring is crowded. It then has smaller dots, no numbers on its legs
+// and only some of its names.
+const max_roomy_points = 14
+
+// A crowded ring has no more names than this, evenly spaced.
+const max_crowded_names = 8
+
+// The first point's name is centered over the top of the ring, and reaches back over the last few
+// points. So a crowded ring names none that's fewer legs than this before it.
+const legs_kept_clear = 3
+
+fn is_crowded(point_count: Int) -> Bool { point_count > max_roomy_points }
+
+fn is_named(point: Int, point_count: Int) -> Bool {
+  if not is_crowded(point_count) { return true }
+  spacing = point_count.ceil_div(max_crowded_names)
+  point % spacing == 0 and point_count - point >= legs_kept_clear
+}
 
 type LegState = to_do | next | measured | within | outside
 
@@ -41,20 +57,15 @@ pub view LoopMap(book: OpenBook) {
         class={state_of(book, leg).name}
         d="M {from.x} {from.y} A {radius} {radius} 0 0 1 {to.x} {to.y}"
       />
-      if @count <= max_labeled {
+      if not is_crowded(@count) {
         middle = spot(F64(leg) + 0.5, @count, radius - 18.0)
         <text class="leg-number" x={middle.x} y={middle.y}>"{leg + 1}"</text>
       }
     }
     for i, point in book.course.points {
       at = spot(F64(i), @count, radius)
-      <circle
-        class.start={i == 0}
-        cx={at.x}
-        cy={at.y}
-        r={if @count <= max_labeled { 6 } else { 4 }}
-      />
-      if @count <= max_labeled or i % @count.ceil_div(8) == 0 and i + 2 < @count {
+      <circle class.start={i == 0} cx={at.x} cy={at.y} r={if is_crowded(@count) { 4 } else { 6 }}/>
+      if is_named(i, @count) {
         <PointLabel name={point.name} point={i} count={@count}/>
       }
     }
@@ -71,8 +82,9 @@ view PointLabel(name: Str, point: Int, count: Int) {
   } else if at.x > center_x + 5.0 {
     Span { left: at.x, right: 2.0 * center_x - edge }
   } else {
-    // With this many points, the names on either side are level with one at the top or the bottom.
-    reach = if 10 < count <= max_labeled { 42.0 } else { center_x }
+    // From 11 points up, the names on either side are level with one at the top or the bottom, so
+    // it has to stay between them. A crowded ring leaves those two out.
+    reach = if count > 10 and not is_crowded(count) { 42.0 } else { center_x }
     Span { left: center_x - reach, right: center_x + reach }
   }
 
