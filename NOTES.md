@@ -30,6 +30,10 @@ On the page:
 14. A typed height means the same in every language.
 
 ## Other rules
+Accounts:
+- Inviting someone again before they've accepted sends them a new link.
+- Admins can demote or disable each other, but nobody can change their own role or disable themselves.
+
 Loops:
 - A loop's points have different names, and neighboring points may differ by up to 100.000 m.
 - A typed height may have the digits of any script, and the minus sign that the app writes. It's refused at its field if it has two decimal marks, a space inside it or a fourth decimal, even a 0. A height is always shown with a point.
@@ -40,7 +44,7 @@ Issuing books:
 - Books are issued only to trainees who aren't disabled, including those who are only invited. A book can be withdrawn only while it's blank, and stays until then even if its trainee's invitation is withdrawn.
 - A due date can't be before the surveyor's today when it's set. The page checks that, and the server refuses only a date that has passed everywhere. It's shown with its year unless that's this year. A late book is marked overdue until its first signature, and can still be written in and signed.
 - Sharing heights never stops a book from being issued. The form names each chosen trainee who has a book, at any stage, for a loop that shares heights with this one, and gives those loops' titles. While it names anyone, its button reads "Issue anyway".
-- The surveyor's page for a book lists that trainee's books for loops that share heights with it, newest first. Each has its title, a link, and the time of its first signature or "not signed".
+- The surveyor's page for a book lists that trainee's books for loops that share heights with it, newest first. Each has its title, a link, and the time of its first signature or "not signed". If there are none, nothing is shown.
 
 Measuring:
 - A leg is measured by a *run* of setups. At each, the trainee writes both readings at once, and says whether the forward staff is on the leg's end mark, which *finishes* the leg, or on a change point. Change points have no reference height, and are numbered from 1 within each run.
@@ -62,7 +66,7 @@ The result:
 
 Words:
 - The reason for a correction, a fresh start or an order, a person's name, a loop's title and a point's name each need a visible letter or digit, in any script. Any numeral counts, such as Ⅳ. Otherwise it's refused at its field, and nothing is saved. Remarks, instructions and descriptions may be anything.
-- A loop that's already saved without such a letter or digit can be issued and measured. To save an edit or a copy of it, the surveyor has to mend its title and names.
+- Whatever is already saved without such a letter or digit opens, and its books can be issued and finished. To save an edit or a copy of such a loop, the surveyor has to mend its title and names.
 - A leg, a setup or a route is written from left to right in walking order, and each name reads in its own direction.
 - Names and titles wrap. On a narrow screen, each row of a table becomes a card, apart from the readings.
 - A drawing squeezes a name a little to fit, and otherwise leaves it out. The chart then numbers the legs in place of all its names, and gives only as many of its figures as stay apart.
